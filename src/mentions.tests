@@ -1,0 +1,40 @@
+fn found(code: Str) -> Text {
+  var names = Names.new()
+  for name in ["buf", "dev", "dev->regs", "fds[0]", "größe"] { _ = names.add(name) }
+  names.mentioned_in(code).map(resource => names.spellings[resource]).join(" ")
+}
+
+test found {
+  ""                            => ""
+  "send(dev, buf, buf);"        => "dev buf"
+  "buffer = my_buf + buf2;"     => ""
+  "größe += größer;"            => "größe"
+  "dev -> regs->mode = 1;"      => "dev dev->regs"
+  "close(fds[0]);"              => "fds[0]"
+  "close(fds[1]);"              => ""
+  "x.buf = y->buf;"             => ""
+  "for i in 0..buf"             => "buf"
+  "f(...buf)"                   => "buf"
+  "while (n-->buf)"             => "buf"
+  "// Done.\nbuf[0] = 1;"       => "buf"
+  "/* buf */"                   => "buf"
+  `puts("no \"buf\" left");`    => ""
+  `printf("%p\\", buf, "dev");` => "buf"
+  `put('"', buf, '"');`         => "buf"
+  `print(f"{buf}", dev, "")`    => "buf dev"
+  `echo "$buf"`                 => "buf"
+  `// 5" wide: buf`             => "buf"
+}
+
+test "a name is the same however it's spaced" {
+  var names = Names.new()
+  regs = names.add("dev->regs")
+  expect names.add("dev -> regs") == regs and names.find(" dev->regs") == regs
+  expect names.find("dev") is none
+}
+
+test "a resource is found after any line of code" (before: Text) {
+  expect found("{before}\nbuf").words().has("buf")
+}
+
+expect words(`a_1("b c", é)`) == ["a_1", "b", "c", "é"]
