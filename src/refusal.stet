@@ -1,0 +1,33 @@
+// Why a procedure can't be built.
+
+// `step` is a path of numbers that count from 1. "3.then.2" is the second step in the first arm of
+// step 3. The other arms are "otherwise" and "failure". The end of the procedure is "end".
+pub data Refusal { step: Text, reason: Reason }
+
+pub type Reason =
+  | unknown_resource(Text)
+  | blank_name
+  | blank_release
+  | blank_condition
+  | missing_value
+  | unexpected_value
+  | unreachable
+
+Refusal is Shown {
+  fn text(self) -> Text {
+    place = if @step == "end" { "at the end" } else { "step {@step}" }
+    "{place}: {explain(@reason)}"
+  }
+}
+
+fn explain(reason: Reason) -> Text {
+  match reason {
+    :unknown_resource(name) => "no step acquires {name}"
+    :blank_name => "the resource has no name"
+    :blank_release => "the resource has no release"
+    :blank_condition => "the condition is blank"
+    :missing_value => "the procedure has to return a value"
+    :unexpected_value => "the procedure has no result type, so it can't return a value"
+    :unreachable => "every path has finished before this step"
+  }
+}
