@@ -6,6 +6,7 @@
 pub module
 
 import ./src/lower
+import ./src/ownership
 import ./src/refusal
 import ./steps { Acquire, Branch, Call, Finish, Gives, Transfer }
 
@@ -58,5 +59,7 @@ pub fn fails_if(condition: Str, value: Text? = none) -> Failure {
 pub type Procedure { lowered: lower.Lowered }
 
 pub fn build(description: Description) -> Procedure fails Refusal {
-  Procedure { lowered: lower.lower(description) }
+  lowered = lower.lower(description)
+  ownership.check(lowered)
+  Procedure { lowered }
 }

@@ -12,6 +12,12 @@ pub type Reason =
   | missing_value
   | unexpected_value
   | unreachable
+  | used_after_handover(Text)
+  | not_held(Text)
+  | already_held(Text)
+  // These two name the resource that's released, and then the one that its release uses.
+  | release_uses_handed_over(Text, Text)
+  | release_uses_newer(Text, Text)
 
 Refusal is Shown {
   fn text(self) -> Text {
@@ -29,5 +35,11 @@ fn explain(reason: Reason) -> Text {
     :missing_value => "the procedure has to return a value"
     :unexpected_value => "the procedure has no result type, so it can't return a value"
     :unreachable => "every path has finished before this step"
+    :used_after_handover(name) => "{name} is used after it may have been handed over"
+    :not_held(name) => "{name} is handed over, but may not be held"
+    :already_held(name) => "{name} is acquired while it may still be held"
+    :release_uses_handed_over(name, used) =>
+      "releasing {name} uses {used}, which may have been handed over"
+    :release_uses_newer(name, used) => "releasing {name} uses {used}, which would be released first"
   }
 }

@@ -50,3 +50,81 @@ test "a name, a release or a condition can't be blank" {
   expect verdict([branch("", [])]) == "step 1: the condition is blank"
   expect verdict([get("a", fails_if("\n"))]) == "step 1: the condition is blank"
 }
+
+fn give(name: Str) -> Step { transfer([name], "give({name});") }
+
+const stale_a = "a is used after it may have been handed over"
+
+test "every kind of step is refused if it uses what was handed over" {
+  step = each(
+    call("use(a);"),
+    call("", fails_if("a->bad", "1")),
+    call("use(alias);").using(["a"]),
+    acquire("b", "b = from(a);", "put(b);"),
+    branch("a->ready", []),
+    transfer(["a"], ""),
+    transfer([], "", if_held: ["a"]),
+    finish("a->size"),
+    finish("0", ["a"]),
+  )
+
+  expect verdict([get("a"), give("a"), branch("c", [step]), finish("0")], "int")
+    == "step 3.then.1: {stale_a}"
+}
+
+test "a handover on one path is enough, unless that path has finished" {
+  expect verdict([get("a"), branch("c", [], [give("a")]), call("use(a);")]) == "step 3: {stale_a}"
+  expect verdict([get("a"), branch("c", [give("a"), finish()]), call("use(a);")]) == "built"
+  expect verdict([get("a"), branch("c", [give("a")], [call("use(a);")])]) == "built"
+}
+
+test "a name can be used again once it's acquired again, or if the mention is no use" {
+  expect verdict([get("a"), give("a"), get("a", fails_if("!a")), call("use(a);")]) == "built"
+  expect verdict([get("a"), give("a"), call("a = NULL;").ignoring(["a"])]) == "built"
+}
+
+test "a failed transfer leaves the resource usable, unless it's taken even on failure" {
+  failure = Failure { condition: "give(a) < 0", steps: [call("log(a);"), finish()] }
+  expect verdict([get("a"), transfer(["a"], "", failure)]) == "built"
+  expect verdict([get("a"), transfer(["a"], "", failure, true)]) == "step 2.failure.1: {stale_a}"
+}
+
+test "a transfer's condition can't use what its code has handed over" {
+  expect verdict([get("a"), transfer(["a"], "give(a);", fails_if("a->bad"))]) == "step 2: {stale_a}"
+}
+
+test "a resource can't be handed over twice in one step" {
+  expect verdict([get("a"), each(transfer(["a", "a"], ""), finish(gives: ["a", "a"]))])
+    == "step 2: {stale_a}"
+}
+
+test "only what's held can be handed over, unless it's marked as optional" {
+  optional = each(branch("c", [get("a")]), get("a", Failure { condition: "!a", steps: [] }))
+  expect verdict([optional, give("a")]) == "step 2: a is handed over, but may not be held"
+  expect verdict([optional, transfer([], "give(a);", if_held: ["a"])]) == "built"
+  expect verdict([optional, finish(if_held: ["a"])]) == "built"
+}
+
+test "a resource that may be held can't be acquired over" {
+  expect verdict([branch("c", [get("a")]), get("a")])
+    == "step 2: a is acquired while it may still be held"
+  expect verdict([get("a", Failure { condition: "!a", steps: [get("a")] })]) == "built"
+}
+
+test "a release can't use what was handed over" {
+  lock = acquire("lock", "take(a);", "drop(a);")
+  stale = "releasing lock uses a, which may have been handed over"
+  expect verdict([get("a"), lock, give("a")]) == "at the end: {stale}"
+  expect verdict([get("a"), give("a"), acquire("lock", "", "drop(a);")]) == "at the end: {stale}"
+  expect verdict([get("a"), lock, give("a"), call("", fails_if("c")), give("lock")])
+    == "step 4.failure.1: {stale}"
+
+  expect verdict([get("a"), lock, give("a"), give("lock")]) == "built"
+  expect verdict([get("a"), lock, finish(gives: ["a"])]) == "built"
+  expect verdict([get("a"), branch("c", [lock], [give("a")])]) == "built"
+}
+
+test "a release can't use what would be released before it" {
+  expect verdict([acquire("lock", "take();", "drop(a);"), get("a")])
+    == "step 2: releasing lock uses a, which would be released first"
+}

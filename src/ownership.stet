@@ -1,0 +1,115 @@
+// Refuses a procedure if any path through it misuses a resource. Conditions are only text, so every
+// combination of outcomes counts as a path.
+
+import ./holds { Resource }
+import ./lower { Acquisition, Handover, Lowered, Op, Place, always_exits }
+import ./refusal { Reason, Refusal }
+
+// Each field is true if it's so on some path to this point.
+data Status { is_held: Bool, is_missing: Bool, is_handed_over: Bool }
+
+// On some path, `holder` is held and its release uses `needed`.
+data Need { holder: Resource, needed: Resource }
+
+// `unmet` has the needs whose resource was handed over while the holder was held. That's only a
+// fault if the holder is then released, since it may be handed over too.
+type State { statuses: List<Status>, needs: Set<Need>, unmet: Set<Need> }
+
+pub fn check(procedure: Lowered) {
+  untouched = Status { is_held: false, is_missing: true, is_handed_over: false }
+  var state = State {
+    statuses: List.filled(procedure.names.size, untouched),
+    needs: Set(),
+    unmet: Set(),
+  }
+
+  state.follow(procedure.ops, procedure.names)
+}
+
+fn State.follow(edit self, ops: [Op], names: [Text]) {
+  for op in ops {
+    match op {
+      :run(_) => {}
+      :use(resource, place) => @use(resource, place, names)
+      :acquire(acquisition) => @acquire(acquisition, names)
+      :hand_over(handover) => @hand_over(handover, names)
+      :branch(fork) => {
+        var other = copy self
+        @follow(fork.then, names)
+        other.follow(fork.otherwise, names)
+        if always_exits(fork.then) {
+          self = other
+        } else if not always_exits(fork.otherwise) {
+          @join(other)
+        }
+      }
+      :exit(_, place) => if @unmet.keys().first() is some(need) {
+        reason = Reason.release_uses_handed_over(names[need.holder], names[need.needed])
+        fail Refusal { step: place, reason }
+      }
+    }
+  }
+}
+
+fn State.use(self, resource: Resource, place: Place, names: [Text]) {
+  if @statuses[resource].is_handed_over {
+    fail Refusal { step: place, reason: :used_after_handover(names[resource]) }
+  }
+}
+
+fn State.acquire(edit self, acquisition: Acquisition, names: [Text]) {
+  resource = acquisition.release.resource
+  name = names[resource]
+  step = acquisition.place
+
+  // The variable would be overwritten, and what it held would leak.
+  if @statuses[resource].is_held { fail Refusal { step, reason: :already_held(name) } }
+
+  // The newer resource would be released first, and the older one's release would then use it.
+  for need in @needs {
+    if need.needed == resource {
+      fail Refusal { step, reason: :release_uses_newer(names[need.holder], name) }
+    }
+  }
+
+  for needed in acquisition.needs {
+    need = Need { holder: resource, needed }
+    @needs.add(need)
+    if @statuses[needed].is_handed_over { @unmet.add(need) }
+  }
+
+  @statuses[resource] = Status { is_held: true, is_missing: false, is_handed_over: false }
+}
+
+fn State.hand_over(edit self, handover: Handover, names: [Text]) {
+  resource = handover.resource
+
+  // A transfer's code runs on every path, even for an optional resource. A return has no such code.
+  if not (handover.is_optional and handover.is_to_caller) { @use(resource, handover.place, names) }
+  if @statuses[resource].is_missing and not handover.is_optional {
+    fail Refusal { step: handover.place, reason: :not_held(names[resource]) }
+  }
+
+  @statuses[resource] = Status { is_held: false, is_missing: true, is_handed_over: true }
+  @needs.retain(need => need.holder != resource)
+  @unmet.retain(need => need.holder != resource)
+  if not handover.is_to_caller {
+    for need in @needs {
+      if need.needed == resource { @unmet.add(need) }
+    }
+  }
+}
+
+fn State.join(edit self, other: State) {
+  for resource, theirs in other.statuses {
+    ours = @statuses[resource]
+    @statuses[resource] = Status {
+      is_held: ours.is_held or theirs.is_held,
+      is_missing: ours.is_missing or theirs.is_missing,
+      is_handed_over: ours.is_handed_over or theirs.is_handed_over,
+    }
+  }
+
+  @needs.add_all(other.needs)
+  @unmet.add_all(other.unmet)
+}
