@@ -5,9 +5,13 @@
 
 pub module
 
+import ./src/labeled
 import ./src/lower
 import ./src/ownership
+import ./src/plan { Plan }
 import ./src/refusal
+import ./src/render { Frame }
+import ./src/syntax
 import ./steps { Acquire, Branch, Call, Finish, Gives, Transfer }
 
 pub type Description = steps.Description
@@ -15,6 +19,13 @@ pub type Step = steps.Step
 pub type Failure = steps.Failure
 pub type Refusal = refusal.Refusal
 pub type Reason = refusal.Reason
+pub type Syntax = syntax.Syntax
+pub type Labels = syntax.Labels
+pub type SyntaxError = syntax.SyntaxError
+
+pub type Style = labeled
+
+pub const c: Syntax = syntax.c
 
 // Runs `code`, and holds the resource unless that fails. `resource` is how the code refers to it.
 pub fn acquire(resource: Str, code: Str, release: Str, failure: Failure? = none) -> Step {
@@ -55,11 +66,31 @@ pub fn fails_if(condition: Str, value: Text? = none) -> Failure {
   Failure { condition, steps: [finish(value)] }
 }
 
-// A procedure that has passed every check.
-pub type Procedure { lowered: lower.Lowered }
+// A procedure that has passed every check, and whose cleanup is planned.
+pub type Procedure { frame: Frame, plan: Plan }
 
 pub fn build(description: Description) -> Procedure fails Refusal {
   lowered = lower.lower(description)
   ownership.check(lowered)
-  Procedure { lowered }
+  frame = Frame {
+    header: description.header,
+    result_type: description.result_type,
+    locals: description.locals,
+    names: lowered.names,
+    release_codes: lowered.release_codes,
+  }
+
+  Procedure { frame, plan: plan.plan(lowered) }
+}
+
+// Returns the procedure's source code, which ends with a newline.
+pub fn Procedure.emit(self, target: Syntax, style: Style) -> Text fails SyntaxError {
+  syntax.check(target)
+  if style == :labeled and target.labels is none { fail :no_labels }
+
+  body = match style {
+    :labeled => labeled.lay_out(@plan)
+  }
+
+  render.render(@frame, @plan, body, target)
 }

@@ -1,0 +1,27 @@
+// Lays a plan out with its cleanup at the end, and a jump into that from each exit.
+
+import ./lines { Line, before_cleanup, in_sequence }
+import ./plan { Ending, Plan }
+
+pub fn lay_out(plan: Plan) -> List<Line> {
+  var all = ending(plan.body)
+
+  // In this order, every jump goes forward.
+  for number, link in reverse plan.chains.links {
+    if all.last() == Line.jump(number) { _ = all.pop() }
+    all.push(:label(number))
+    all.push(:release(link.hold))
+    all.push(if link.next is some(next) { :jump(next) } else { :return_saved })
+  }
+
+  // Compilers complain of a label that nothing jumps to.
+  targets = Set.of(all.filter_map(line => if line is :jump(number) { some(number) } else { none }))
+  all.retain(line => if line is :label(number) { targets.has(number) } else { true })
+  all
+}
+
+fn ending(planned: Ending) -> List<Line> {
+  var all = in_sequence(planned.actions, ending) + before_cleanup(planned.exit)
+  if planned.exit.cleanup is some(number) { all.push(:jump(number)) }
+  all
+}

@@ -1,0 +1,192 @@
+// Writes a laid-out procedure in a target's syntax.
+
+import ./holds { Flag, Hold, Resource, Truth }
+import ./lines { Line }
+import ./mentions { words }
+import ./plan { Condition, Plan }
+import ./syntax { Syntax, fill }
+
+// The author's text that isn't in the plan.
+pub data Frame {
+  header: Text,
+  result_type: Text?,
+  locals: List<Text>,
+  names: List<Text>,
+  release_codes: List<Text>,
+}
+
+// The names that the package adds.
+data Identifiers { result: Text, flags: Map<Flag, Text>, labels: Map<Int, Text> }
+
+type Writer { syntax: read Syntax, text: Text = "", depth: Size = 0, is_block_empty: Bool = false }
+
+pub fn render(frame: Frame, plan: Plan, body: [Line], syntax: Syntax) -> Text {
+  identifiers = choose_identifiers(frame, plan, body)
+  var writer = Writer { syntax }
+  writer.open(fill(syntax.open_procedure, [("header", frame.header)]))
+  for local in frame.locals { writer.statement(local) }
+  if frame.result_type is some(result_type) and not plan.chains.links.is_empty() {
+    writer.statement(fill(syntax.declare_result, [
+      ("type", result_type),
+      ("name", identifiers.result),
+    ]))
+  }
+
+  for _, name in identifiers.flags {
+    writer.statement(fill(syntax.declare_flag, [("name", name)]))
+  }
+
+  if not writer.is_block_empty { writer.text.add("\n") }
+
+  for line in tidied(body, frame.result_type is none) { writer.line(line, frame, identifiers) }
+  writer.close()
+  writer.text
+}
+
+// Leaves out empty arms, and a last return that has no value.
+fn tidied(body: [Line], returns_nothing: Bool) -> List<Line> {
+  var tidy = List<Line>()
+  for line in body {
+    if line is :close and tidy.last() == Line.otherwise { _ = tidy.pop() }
+    if line is :otherwise and tidy.last() is some(:open_if(condition)) {
+      tidy[tidy.size - 1] =
+        :open_if(Condition { ..condition, is_negated: not condition.is_negated })
+    } else {
+      tidy.push(line)
+    }
+  }
+
+  if returns_nothing and tidy.last() is some(:return_saved | :return_now(_)) { _ = tidy.pop() }
+  tidy
+}
+
+// Picks names that appear nowhere in the author's text, so that neither can capture the other.
+fn choose_identifiers(frame: Frame, plan: Plan, body: [Line]) -> Identifiers {
+  var texts = [frame.header, frame.result_type else ""] + frame.locals + frame.release_codes
+  for line in body {
+    if line is :code(text) | :save_result(text) | :return_now(some(text)) { texts.push(text) }
+    if line is :open_if(condition) { texts.push(condition.text) }
+  }
+
+  var taken = Map<Text, Int>()
+  for text in texts {
+    for word in words(text) { taken[word] = 1 }
+  }
+
+  var identifiers = Identifiers {
+    result: unused("result", edit taken),
+    flags: Map(),
+    labels: Map(),
+  }
+
+  for flag, resource in plan.flags {
+    identifiers.flags[flag] = unused("has_{stem(frame, resource)}", edit taken)
+  }
+
+  for line in body {
+    :label(number) = line else continue
+    resource = plan.chains.links[number].hold.release.resource
+    identifiers.labels[number] = unused("release_{stem(frame, resource)}", edit taken)
+  }
+
+  identifiers
+}
+
+fn stem(frame: Frame, resource: Resource) -> Text { words(frame.names[resource]).join("_") }
+
+// `taken` has each name that's in use, and the last number that was tried after it.
+fn unused(base: Str, edit taken: Map<Text, Int>) -> Text {
+  var name: Text = base
+  while taken.has(name) {
+    taken.increment(base)
+    name = "{base}_{taken[base]}"
+  }
+
+  taken[name] = 1
+  name
+}
+
+fn Writer.line(edit self, line: Line, frame: Frame, identifiers: Identifiers) {
+  match line {
+    :code(code) => @statement(code)
+    :assign(change) => @assign(identifiers.flags[change.flag], @truth(change.value, identifiers))
+    :open_if(condition) => @open_if(condition)
+    :otherwise => {
+      @end_block()
+      @open(@syntax.otherwise)
+    }
+    :close => @close()
+    :release(hold) => @release(hold, frame, identifiers)
+    :save_result(value) => @assign(identifiers.result, value)
+    :return_saved => @return_with(frame.result_type.map(_ => identifiers.result))
+    :return_now(value) => @return_with(value)
+    :jump(number) => @statement(fill(@labels().jump, [("label", identifiers.labels[number])]))
+    :label(number) => {
+      @text.add("{fill(@labels().label, [("label", identifiers.labels[number])])}\n")
+    }
+  }
+}
+
+fn Writer.labels(self) -> syntax.Labels {
+  @syntax.labels else panic("labeled exits are only laid out for a syntax that has labels")
+}
+
+fn Writer.truth(self, truth: Truth, identifiers: Identifiers) -> Text {
+  match truth {
+    :yes => @syntax.true_value
+    :no => @syntax.false_value
+    :flag(flag) => identifiers.flags[flag]
+  }
+}
+
+fn Writer.release(edit self, hold: Hold, frame: Frame, identifiers: Identifiers) {
+  is_guarded = hold.is_held != :yes
+  if is_guarded {
+    @open_if(Condition { text: @truth(hold.is_held, identifiers) })
+  }
+
+  @statement(frame.release_codes[hold.release.code])
+  if is_guarded { @close() }
+}
+
+fn Writer.assign(edit self, name: Str, value: Str) {
+  @statement(fill(@syntax.assign, [("name", name), ("value", value)]))
+}
+
+fn Writer.return_with(edit self, value: Text?) {
+  text = value else return @statement(@syntax.return_nothing)
+  @statement(fill(@syntax.return_value, [("value", text)]))
+}
+
+fn Writer.open_if(edit self, condition: Condition) {
+  template = if condition.is_negated { @syntax.open_if_not } else { @syntax.open_if }
+  @open(fill(template, [("condition", condition.text)]))
+}
+
+fn Writer.open(edit self, text: Str) {
+  @statement(text)
+  @depth += 1
+  @is_block_empty = true
+}
+
+fn Writer.close(edit self) {
+  @end_block()
+  @statement(@syntax.close)
+}
+
+fn Writer.end_block(edit self) {
+  if @is_block_empty { @statement(@syntax.empty_block) }
+  @depth -= 1
+  @is_block_empty = false
+}
+
+// Indents each line of the text. Blank text writes nothing.
+fn Writer.statement(edit self, text: Str) {
+  if text.is_blank() { return }
+  for line in text.lines() {
+    if not line.is_empty() { @text.add(@syntax.indent.repeat(@depth)) }
+    @text.add("{line}\n")
+  }
+
+  @is_block_empty = false
+}

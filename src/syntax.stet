@@ -1,0 +1,94 @@
+// How a target language writes the few statements that the package adds.
+
+// Each template's `$holes` are filled in. If `close` or `declare_result` is blank, it's left out.
+pub data Syntax {
+  indent: Text,
+  open_procedure: Text,    // $header
+  open_if: Text,           // $condition
+  open_if_not: Text,       // $condition
+  otherwise: Text,         // Ends an `if` block, and opens its `else`.
+  close: Text,             // Ends any block.
+  empty_block: Text = "",  // A statement for a block that would have none.
+  declare_result: Text,    // $name, and $type if it's wanted.
+  declare_flag: Text,      // $name. The flag has to start out false.
+  assign: Text,            // $name and $value
+  true_value: Text,
+  false_value: Text,
+  return_value: Text,  // $value
+  return_nothing: Text,
+  labels: Labels? = none,  // Without these, only nested blocks can be emitted.
+}
+
+pub data Labels {
+  jump: Text,   // $label
+  label: Text,  // $label
+}
+
+pub type SyntaxError = no_labels | missing_hole(Text, Text)
+
+SyntaxError is Shown {
+  fn text(self) -> Text {
+    match self {
+      :no_labels => "this syntax has no labels, so it can only be emitted as nested blocks"
+      :missing_hole(field, hole) => "the syntax's {field} has to contain ${hole}"
+    }
+  }
+}
+
+pub const c = Syntax {
+  indent: "    ",
+  open_procedure: "$header\n\{",
+  open_if: `if ($condition) {`,
+  open_if_not: `if (!($condition)) {`,
+  otherwise: `} else {`,
+  close: `}`,
+  declare_result: `$type $name;`,
+  declare_flag: `int $name = 0;`,
+  assign: `$name = $value;`,
+  true_value: `1`,
+  false_value: `0`,
+  return_value: `return $value;`,
+  return_nothing: `return;`,
+  labels: Labels { jump: `goto $label;`, label: `$label:` },
+}
+
+// A template without its hole would silently drop the author's code.
+pub fn check(syntax: Syntax) {
+  require_hole("open_procedure", syntax.open_procedure, "header")
+  require_hole("open_if", syntax.open_if, "condition")
+  require_hole("open_if_not", syntax.open_if_not, "condition")
+  require_hole("declare_flag", syntax.declare_flag, "name")
+  require_hole("assign", syntax.assign, "name")
+  require_hole("assign", syntax.assign, "value")
+  require_hole("return_value", syntax.return_value, "value")
+  if not syntax.declare_result.is_blank() {
+    require_hole("declare_result", syntax.declare_result, "name")
+  }
+
+  if syntax.labels is some(labels) {
+    require_hole("labels.jump", labels.jump, "label")
+    require_hole("labels.label", labels.label, "label")
+  }
+}
+
+fn require_hole(field: Str, template: Str, hole: Str) {
+  if not template.contains("${hole}") { fail SyntaxError.missing_hole(field, hole) }
+}
+
+// Any other `$` is kept, and so is one inside a value.
+pub fn fill(template: Str, holes: [(Str, Str)]) -> Text {
+  var filled = ""
+  for index, part in template.split_text("$") {
+    if index == 0 {
+      filled.add(part)
+    } else if holes.first_where(((name, _)) => part.starts_with(name)) is some((name, value)) {
+      filled.add("{value}{part.trim_prefix(name)}")
+    } else {
+      filled.add("${part}")
+    }
+  }
+
+  filled
+}
+
+expect fill("$$name = $value; $x", [("name", "$value"), ("value", "1")]) == "$$value = 1; $x"

@@ -1,0 +1,28 @@
+// Procedures that the tests of each style share.
+
+import cleanup { Description, Step, acquire, branch, call, fails_if, finish, transfer }
+
+pub fn get(name: Str) -> Step {
+  acquire(name, "{name} = get();", "put({name});", fails_if("!{name}", "-1"))
+}
+
+pub fn returning_int(steps: List<Step>) -> cleanup.Procedure {
+  cleanup.build(Description { header: "int f(void)", result_type: "int", steps })
+}
+
+pub fn straight() -> cleanup.Procedure {
+  returning_int([
+    get("a"),
+    get("b"),
+    call("rc = work(a, b);", fails_if("rc", "rc")),
+    finish("b->n"),
+  ])
+}
+
+pub fn kept_on_success() -> cleanup.Procedure {
+  returning_int([get("a"), get("b"), get("c"), finish("0", ["a", "b", "c"])])
+}
+
+pub fn disagreeing() -> cleanup.Procedure {
+  returning_int([get("a"), branch("big", [get("b")], [transfer(["a"], "give(a);")]), finish("0")])
+}
