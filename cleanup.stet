@@ -7,6 +7,7 @@ pub module
 
 import ./src/labeled
 import ./src/lower
+import ./src/nested
 import ./src/ownership
 import ./src/plan { Plan }
 import ./src/refusal
@@ -23,7 +24,8 @@ pub type Syntax = syntax.Syntax
 pub type Labels = syntax.Labels
 pub type SyntaxError = syntax.SyntaxError
 
-pub type Style = labeled
+// Nested blocks have no jumps. Labeled exits jump to the cleanup, which is at the end.
+pub type Style = nested | labeled
 
 pub const c: Syntax = syntax.c
 
@@ -89,6 +91,7 @@ pub fn Procedure.emit(self, target: Syntax, style: Style) -> Text fails SyntaxEr
   if style == :labeled and target.labels is none { fail :no_labels }
 
   body = match style {
+    :nested => nested.lay_out(@plan)
     :labeled => labeled.lay_out(@plan)
   }
 
