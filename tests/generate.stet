@@ -1,0 +1,145 @@
+// Makes random procedures, and describes them to the package.
+
+import cleanup { Description, Failure, Step }
+import random { Rng }
+import ./model { Check, Code, Gift, Held, Move }
+
+// There are few, so that moves often name the same one.
+pub const resources: List<Text> = ["a", "b", "c", "d"]
+
+pub data Sample { moves: List<Move>, returns_value: Bool }
+
+type Generator { rng: Rng, returns_value: Bool, count: Int = 0 }
+
+// Grows a procedure by putting moves in at random places, and keeping those that the model allows.
+// `visit` sees every attempt, including the faulty ones.
+pub fn grow<E>(seed: Int, attempts: Int, visit: fn(Sample) fails E) -> Sample fails E {
+  var rng = random.new(seed)
+  returns_value = rng.chance(0.7)
+  var generator = Generator { rng, returns_value }
+  var moves: List<Move> = if returns_value { [generator.leave([])] } else { [] }
+  for _ in 0..attempts {
+    var attempt = copy moves
+    generator.insert(edit attempt)
+    visit(Sample { moves: attempt, returns_value })
+    if not model.judge(attempt).is_faulty { moves = attempt }
+  }
+
+  Sample { moves, returns_value }
+}
+
+fn Generator.insert(edit self, edit moves: List<Move>) {
+  at = @rng.below(moves.size + 1)
+  if at < moves.size and @rng.chance(0.6) {
+    match edit moves[at] {
+      :choose(_, then, otherwise) => {
+        return if @rng.chance(0.5) { @insert(edit then) } else { @insert(edit otherwise) }
+      }
+      :get(_, _, some(check)) | :work(_, some(check)) | :give(_, _, some(check), _) => {
+        if @rng.chance(0.3) { return @insert(edit check.moves) }
+      }
+      else => {}
+    }
+  }
+
+  moves.insert(at, @move())
+}
+
+fn Generator.move(edit self) -> Move {
+  match @rng.below(12) {
+    0..=2 => @get(@resource())
+    3 => :work(@code(), @check())
+    4..=6 => :give(@code(), @gift(), @check(), @rng.chance(0.5))
+    7 => :choose(@code(), [], [])
+    8 => :choose(@code(), [@move()], [@move()])
+    9 => {
+      // Branches that may acquire the same things in different orders are the hardest to join.
+      (first, second) = (@resource(), @resource())
+      :choose(@code(), [@get(first), @get(second)], [@get(@resource()), @get(first)])
+    }
+    10 => {
+      gift = @gift()
+      :choose(@code(), [:give(@code(), gift, none, false), @get(gift.resource)], [])
+    }
+    else => @leave(if @rng.chance(0.5) { [@gift()] } else { [] })
+  }
+}
+
+fn Generator.get(edit self, resource: Int) -> Move {
+  // Most releases of a resource read the same, and some use another resource.
+  other = @rng.below(20)
+  used = if other < resources.size and other != resource { some(other) } else { none }
+  release = Code { number: 10_000 + resource * 100 + (used else -1) + 1, used }
+
+  // A step can't be told to use the name that it's acquiring.
+  code = @code(resource)
+  :get(code, Held { resource, release }, @check(resource))
+}
+
+fn Generator.leave(edit self, gifts: List<Gift>) -> Move {
+  :leave(if @returns_value { @code() } else { none }, gifts)
+}
+
+fn Generator.check(edit self, unused: Int? = none) -> Check? {
+  if @rng.chance(0.5) { return none }
+  Check { condition: @code(unused), moves: if @rng.chance(0.85) { [@leave([])] } else { [] } }
+}
+
+fn Generator.code(edit self, unused: Int? = none) -> Code {
+  @count += 1
+  resource = @resource()
+  Code {
+    number: @count,
+    used: if @rng.chance(0.15) and unused != resource { resource } else { none },
+  }
+}
+
+fn Generator.gift(edit self) -> Gift {
+  Gift { resource: @resource(), is_optional: @rng.chance(0.3) }
+}
+
+fn Generator.resource(edit self) -> Int { @rng.below(resources.size) }
+
+// The code calls `op` and `ask`, which record the number that they're given. `op` returns it too.
+pub fn describe(sample: Sample, header: Str, result_type: Str) -> Description {
+  Description {
+    header,
+    result_type: if sample.returns_value { result_type } else { none },
+    steps: steps(sample.moves),
+  }
+}
+
+fn steps(moves: [Move]) -> List<Step> { moves.map(step) }
+
+fn step(move: Move) -> Step {
+  match move {
+    :get(code, held, check) =>
+      cleanup.acquire(resources[held.resource], run(code), run(held.release), failure(check))
+    :work(code, check) => cleanup.call(run(code), failure(check))
+    :give(code, gift, check, even_on_failure) => cleanup.transfer(
+      named([gift], false),
+      run(code),
+      failure(check),
+      even_on_failure,
+      named([gift], true),
+    )
+    :choose(condition, then, otherwise) =>
+      cleanup.branch(call("ask", condition), steps(then), steps(otherwise))
+    :leave(value, gifts) =>
+      cleanup.finish(value.map(code => call("op", code)), named(gifts, false), named(gifts, true))
+  }
+}
+
+fn failure(check: Check?) -> Failure? {
+  check.map(it => Failure { condition: call("ask", it.condition), steps: steps(it.moves) })
+}
+
+fn named(gifts: [Gift], is_optional: Bool) -> List<Text> {
+  gifts.filter(gift => gift.is_optional == is_optional).map(gift => resources[gift.resource])
+}
+
+fn run(code: Code) -> Text { "{call("op", code)};" }
+
+fn call(function: Str, code: Code) -> Text {
+  "{function}({code.number}, {if code.used is some(resource) { resources[resource] } else { "0" }})"
+}

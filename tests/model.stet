@@ -1,0 +1,139 @@
+// A slow, plain account of what a procedure should do. It walks every path with a real stack, and
+// knows nothing of flags or shared cleanup.
+
+// A piece of code, which records its number when it runs, and may use a resource.
+pub data Code { number: Int, used: Int? }
+pub data Held { resource: Int, release: Code }
+pub data Check { condition: Code, moves: List<Move> }
+pub data Gift { resource: Int, is_optional: Bool }
+
+pub type Move =
+  | get(Code, Held, Check?)
+  | work(Code, Check?)
+  // The Bool says that the gift is taken even if the check fails.
+  | give(Code, Gift, Check?, Bool)
+  | choose(Code, List<Move>, List<Move>)
+  | leave(Code?, List<Gift>)
+
+// One path so far. `answers` has the outcome of each condition, and `trace` the code that ran.
+pub data Run {
+  answers: List<Bool> = [],
+  trace: List<Int> = [],
+  value: Int? = none,
+  stack: List<Held> = [],
+  handed_over: List<Int> = [],
+}
+
+pub data Verdict {
+  runs: List<Run> = [],
+  is_faulty: Bool = false,
+  has_disagreement: Bool = false,
+  acquired: Set<Int> = Set(),
+  given: Set<Int> = Set(),
+}
+
+pub fn judge(moves: [Move]) -> Verdict {
+  var verdict = Verdict {}
+  for run in verdict.walk(moves, [Run {}]) { verdict.leave(run, none, []) }
+  if not verdict.acquired.has_all(verdict.given) { verdict.is_faulty = true }
+  verdict
+}
+
+// Returns the runs that carry on after these moves.
+fn Verdict.walk(edit self, moves: [Move], start: List<Run>) -> List<Run> {
+  var runs = copy start
+  for move in moves {
+    if runs.is_empty() { @is_faulty = true }
+    runs = @step(move, runs)
+    if runs.any(run => run.stack != runs[0].stack) { @has_disagreement = true }
+  }
+
+  runs
+}
+
+fn Verdict.step(edit self, move: Move, runs: List<Run>) -> List<Run> {
+  match move {
+    :get(code, held, check) => {
+      (failed, passed) = @split(@run_all(runs, code), check?.condition)
+      @recover(check, failed) + passed.map(run => @get(run, held))
+    }
+    :work(code, check) => {
+      (failed, passed) = @split(@run_all(runs, code), check?.condition)
+      @recover(check, failed) + passed
+    }
+    :give(code, gift, check, even_on_failure) => {
+      (failed, passed) = @split(@run_all(runs, code), check?.condition)
+      if check?.condition.used == gift.resource { @is_faulty = true }
+      @recover(check, failed.map(run => if even_on_failure { @give(run, gift) } else { run }))
+        + passed.map(run => @give(run, gift))
+    }
+    :choose(condition, then, otherwise) => {
+      (yes, no) = @split(runs, condition)
+      @walk(then, yes) + @walk(otherwise, no)
+    }
+    :leave(value, gifts) => {
+      for run in runs { @leave(run, value, gifts) }
+      []
+    }
+  }
+}
+
+fn Verdict.run(edit self, take run: Run, code: Code) -> Run {
+  if code.used is some(resource) and run.handed_over.has(resource) { @is_faulty = true }
+  run.trace.push(code.number)
+  run
+}
+
+fn Verdict.run_all(edit self, runs: [Run], code: Code) -> List<Run> {
+  runs.map(run => @run(run, code))
+}
+
+// Returns the runs in which the condition is true, and those in which it's false or is missing.
+fn Verdict.split(edit self, runs: List<Run>, condition: Code?) -> (List<Run>, List<Run>) {
+  asked = @run_all(runs, condition else return ([], runs))
+  (asked.map(run => answered(run, true)), asked.map(run => answered(run, false)))
+}
+
+fn answered(run: Run, answer: Bool) -> Run { Run { ..run, answers: run.answers + [answer] } }
+
+fn Verdict.recover(edit self, check: Check?, failed: List<Run>) -> List<Run> {
+  if check is some(found) { @walk(found.moves, failed) } else { [] }
+}
+
+fn Verdict.get(edit self, take run: Run, held: Held) -> Run {
+  if run.stack.any(
+    older => older.resource == held.resource or older.release.used == held.resource
+  ) {
+    @is_faulty = true
+  }
+
+  @acquired.add(held.resource)
+  run.stack.push(held)
+  run.handed_over.retain(resource => resource != held.resource)
+  run
+}
+
+fn Verdict.give(edit self, take run: Run, gift: Gift) -> Run {
+  if run.handed_over.has(gift.resource) { @is_faulty = true }
+  run.handed_over.push(gift.resource)
+  @part_with(run, gift)
+}
+
+fn Verdict.part_with(edit self, take run: Run, gift: Gift) -> Run {
+  @given.add(gift.resource)
+  if run.stack.find_where(held => held.resource == gift.resource) is some(at) {
+    _ = run.stack.remove(at)
+  } else if not gift.is_optional {
+    @is_faulty = true
+  }
+
+  run
+}
+
+fn Verdict.leave(edit self, take run: Run, value: Code?, gifts: [Gift]) {
+  if value is some(code) { run = @run(run, code) }
+  run.value = value?.number
+  for gift in gifts { run = @part_with(run, gift) }
+  while run.stack.pop() is some(held) { run = @run(run, held.release) }
+  @runs.push(run)
+}

@@ -1,0 +1,84 @@
+// Compares the package with the model, on every path of random procedures.
+
+import cleanup { Style }
+import ./generate { Sample }
+import ./model
+
+// Runs the C that's emitted for a sample, a line at a time.
+type Machine { answers: List<Bool>, trace: List<Int> = [], variables: Map<Text, Int> = Map() }
+
+fn Machine.run(edit self, lines: [Str]) -> Int? {
+  var at = 2
+  while at < lines.size {
+    line = lines[at].trim().trim_suffix(";")
+    if line.strip_prefix("if ") is some(condition) {
+      if @evaluate(condition.trim_suffix(" \{")) == 0 { at = block_end(lines, at) }
+    } else if line == "} else \{" {
+      at = block_end(lines, at)
+    } else if line.strip_prefix("goto ") is some(label) {
+      at += lines[at..].find_where(later => later == "{label}:") else panic("no label lies ahead")
+    } else if line.strip_prefix("return") is some(value) {
+      return if value.is_empty() { none } else { @evaluate(value.trim()) }
+    } else if line.trim_prefix("int ").cut_text(" = ") is (name, some(value)) {
+      @variables[name] = @evaluate(value)
+    } else if line.starts_with("op(") {
+      _ = @evaluate(line)
+    } else {
+      expect line is "" | "}" | "int result" or line.ends_with(":")
+    }
+
+    at += 1
+  }
+
+  none
+}
+
+fn Machine.evaluate(edit self, text: Str) -> Int {
+  if text.strip_prefix("!") is some(inner) {
+    return if @evaluate(inner) == 0 { 1 } else { 0 }
+  }
+
+  if text.starts_with("(") { return @evaluate(text[1..text.size - 1]) }
+  (function, some(arguments)) = text.cut('(') else {
+    return text.to_int() else @variables.get(text) else panic("{text} has no value")
+  }
+
+  number = arguments.cut(',').0.to_int() else panic("a call starts with its number")
+  @trace.push(number)
+  if function == "op" { number } else if @answers.remove(0) { 1 } else { 0 }
+}
+
+fn block_end(lines: [Str], start: Int) -> Int {
+  closing = "{lines[start][..lines[start].bytes.skip(0, " ")]}}"
+  start
+    + 1
+    + (lines[start + 1..].find_where(line => line.starts_with(closing)) else panic("unclosed"))
+}
+
+fn compare(sample: Sample) {
+  verdict = model.judge(sample.moves)
+  procedure = cleanup.build(generate.describe(sample, "f()", "int")) catch _ {
+    expect verdict.is_faulty
+    return
+  }
+
+  expect not verdict.is_faulty
+  for style in Style.all {
+    code = procedure.emit(cleanup.c, style)
+    expect verdict.has_disagreement or not code.contains("has_")
+    expect style == :labeled or not code.contains("goto")
+    lines = code.lines()
+    for run in verdict.runs {
+      var machine = Machine { answers: run.answers }
+      expect machine.run(lines) == run.value
+      expect machine.trace == run.trace
+    }
+  }
+}
+
+test "a procedure is refused just when a path is faulty, and otherwise each path runs as it should" (
+  seed: Int,
+) {
+  set_time_limit(120s)
+  _ = generate.grow(seed, 24, compare)
+}
