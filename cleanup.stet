@@ -28,6 +28,8 @@ pub type SyntaxError = syntax.SyntaxError
 pub type Style = nested | labeled
 
 pub const c: Syntax = syntax.c
+pub const rust: Syntax = syntax.rust
+pub const python: Syntax = syntax.python
 
 // Runs `code`, and holds the resource unless that fails. `resource` is how the code refers to it.
 pub fn acquire(resource: Str, code: Str, release: Str, failure: Failure? = none) -> Step {

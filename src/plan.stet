@@ -6,6 +6,10 @@ import ./lower { Fork, Lowered, Op }
 
 pub data Condition { text: Text, is_negated: Bool = false }
 
+pub fn Condition.negated(self) -> Condition {
+  Condition { text: @text, is_negated: not @is_negated }
+}
+
 pub type Action =
   | run(Text)
   | assign(Assignment)
@@ -72,8 +76,8 @@ fn Planner.fork(edit self, fork: Fork, edit held: List<Hold>) -> Stretch {
   }
 
   if otherwise.exit is some(exit) {
-    negated = Condition { ..condition, is_negated: true }
-    then.actions.insert(0, :leave_if(negated, Ending { actions: otherwise.actions, exit }))
+    ending = Ending { actions: otherwise.actions, exit }
+    then.actions.insert(0, :leave_if(condition.negated(), ending))
     held = held_by_then
     return then
   }

@@ -38,6 +38,12 @@ pub fn render(frame: Frame, plan: Plan, body: [Line], syntax: Syntax) -> Text {
 
   if not writer.is_block_empty { writer.text.add("\n") }
 
+  if syntax.labels is some(labels) and labels.is_block {
+    for name in reverse identifiers.labels.values() {
+      writer.open(fill(labels.label, [("label", name)]))
+    }
+  }
+
   for line in tidied(body, frame.result_type is none) { writer.line(line, frame, identifiers) }
   writer.close()
   writer.text
@@ -46,11 +52,10 @@ pub fn render(frame: Frame, plan: Plan, body: [Line], syntax: Syntax) -> Text {
 // Leaves out empty arms, and a last return that has no value.
 fn tidied(body: [Line], returns_nothing: Bool) -> List<Line> {
   var tidy = List<Line>()
-  for line in body {
-    if line is :close and tidy.last() == Line.otherwise { _ = tidy.pop() }
+  for index, line in body {
+    if line is :otherwise and body[index + 1] is :close { continue }
     if line is :otherwise and tidy.last() is some(:open_if(condition)) {
-      tidy[tidy.size - 1] =
-        :open_if(Condition { ..condition, is_negated: not condition.is_negated })
+      tidy[tidy.size - 1] = :open_if(condition.negated())
     } else {
       tidy.push(line)
     }
@@ -121,10 +126,15 @@ fn Writer.line(edit self, line: Line, frame: Frame, identifiers: Identifiers) {
     :return_saved => @return_with(frame.result_type.map(_ => identifiers.result))
     :return_now(value) => @return_with(value)
     :jump(number) => @statement(fill(@labels().jump, [("label", identifiers.labels[number])]))
-    :label(number) => {
-      @text.add("{fill(@labels().label, [("label", identifiers.labels[number])])}\n")
-    }
+    :label(number) => @label(identifiers.labels[number])
   }
+}
+
+// A label's block was opened at the top. A plain label goes in the margin.
+fn Writer.label(edit self, name: Str) {
+  if @labels().is_block { return @close() }
+  label = fill(@labels().label, [("label", name)])
+  @text.add("{label}\n")
 }
 
 fn Writer.labels(self) -> syntax.Labels {

@@ -22,6 +22,9 @@ pub data Syntax {
 pub data Labels {
   jump: Text,   // $label
   label: Text,  // $label
+
+  // If this is true, `label` opens a block, and `jump` goes to that block's end.
+  is_block: Bool = false,
 }
 
 pub type SyntaxError = no_labels | missing_hole(Text, Text)
@@ -50,6 +53,40 @@ pub const c = Syntax {
   return_value: `return $value;`,
   return_nothing: `return;`,
   labels: Labels { jump: `goto $label;`, label: `$label:` },
+}
+
+pub const rust = Syntax {
+  indent: "    ",
+  open_procedure: `$header {`,
+  open_if: `if $condition {`,
+  open_if_not: `if !($condition) {`,
+  otherwise: `} else {`,
+  close: `}`,
+  declare_result: `let $name: $type;`,
+  declare_flag: `let mut $name = false;`,
+  assign: `$name = $value;`,
+  true_value: `true`,
+  false_value: `false`,
+  return_value: `return $value;`,
+  return_nothing: `return;`,
+  labels: Labels { jump: `break '$label;`, label: `'$label: {`, is_block: true },
+}
+
+pub const python = Syntax {
+  indent: "    ",
+  open_procedure: `$header:`,
+  open_if: `if $condition:`,
+  open_if_not: `if not ($condition):`,
+  otherwise: `else:`,
+  close: "",
+  empty_block: `pass`,
+  declare_result: "",
+  declare_flag: `$name = False`,
+  assign: `$name = $value`,
+  true_value: `True`,
+  false_value: `False`,
+  return_value: `return $value`,
+  return_nothing: `return`,
 }
 
 // A template without its hole would silently drop the author's code.

@@ -1,0 +1,64 @@
+import cleanup { Description, acquire, branch, call, fails_if }
+
+fn sample() -> cleanup.Procedure {
+  steps = [
+    acquire("a", "get(a);", "put(a);"),
+    call("", fails_if("early()")),
+    branch("big()", [acquire("b", "get(b);", "put(b);")]),
+    branch("poll()", []),
+  ]
+
+  cleanup.build(Description { header: "HEADER", steps })
+}
+
+test "Rust's labeled exits break out of blocks" {
+  expect sample().emit(cleanup.rust, :labeled) == """
+    HEADER \{
+        let mut has_b = false;
+
+        'release_a: \{
+            get(a);
+            if early() \{
+                break 'release_a;
+            }
+            if big() \{
+                get(b);
+                has_b = true;
+            }
+            if poll() \{
+            }
+            if has_b \{
+                put(b);
+            }
+        }
+        put(a);
+    }
+
+    """
+}
+
+test "Python's blocks aren't closed, and are never empty" {
+  expect sample().emit(cleanup.python, :nested) == """
+    HEADER:
+        has_b = False
+
+        get(a);
+        if not (early()):
+            if big():
+                get(b);
+                has_b = True
+            if poll():
+                pass
+            if has_b:
+                put(b);
+        put(a);
+
+    """
+
+  empty = cleanup.build(Description { header: "def f()", steps: [] })
+  expect empty.emit(cleanup.python, :nested) == "def f():\n    pass\n"
+}
+
+test "Python has no labeled exits" {
+  expect sample().emit(cleanup.python, :labeled) fails :no_labels
+}
