@@ -89,7 +89,7 @@ fn Verdict.run_all(edit self, runs: [Run], code: Code) -> List<Run> {
 }
 
 // Returns the runs in which the condition is true, and those in which it's false or is missing.
-fn Verdict.split(edit self, runs: List<Run>, condition: Code?) -> (List<Run>, List<Run>) {
+fn Verdict.split(edit self, take runs: List<Run>, condition: Code?) -> (List<Run>, List<Run>) {
   asked = @run_all(runs, condition else return ([], runs))
   (asked.map(run => answered(run, true)), asked.map(run => answered(run, false)))
 }
