@@ -55,7 +55,7 @@ pub fn transfer(
 }
 
 // Runs one of two lists of steps. What either one acquires is still held afterward.
-pub fn branch(condition: Str, then: List<Step>, otherwise: List<Step> = []) -> Step {
+pub fn branch(condition: Str, take then: List<Step>, take otherwise: List<Step> = []) -> Step {
   Step { action: :branch(Branch { condition, then, otherwise }) }
 }
 

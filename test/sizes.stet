@@ -1,0 +1,44 @@
+// Builds and emits procedures that are far larger than real ones, in each shape that could be slow
+// or deep, and checks how many releases come out.
+
+import cleanup { Description, Step, Style, acquire, branch, call, fails_if, finish, transfer }
+
+data WrongCount { shape: Text, style: Style, releases: Int }
+
+fn get(name: Str) -> Step {
+  acquire(name, "{name} = get(base);", "put(base, {name});", fails_if("!{name}", "-1"))
+}
+
+fn give(name: Str) -> Step { transfer([name], "", fails_if("give({name})", "-2")) }
+
+fn names(count: Size) -> List<Text> { List.filled_by(count, n => "r{n}") }
+
+fn run(shape: Str, body: List<Step>, labeled_releases: Int, nested_releases: Int) {
+  started = Clock.monotonic()
+  steps = [acquire("base", "base = open();", "close(base);")] + body + [finish("0")]
+  procedure = cleanup.build(Description { header: "int f(void)", result_type: "int", steps })
+  for (style, expected) in [(Style.labeled, labeled_releases), (Style.nested, nested_releases)] {
+    releases = procedure.emit(cleanup.c, style).count("put(")
+    if releases != expected { fail WrongCount { shape, style, releases } }
+  }
+
+  Console.print("{shape}: {Clock.monotonic() - started}")
+}
+
+fn main() {
+  run("2,000 held at once", names(2000).map(get), 2000, 2000)
+  run("200,000 calls", [get("a")] + List.filled(200_000, call("use(a);")), 1, 1)
+  run("1,000 items, each handed over", names(1000).flat_map(_ => [get("a"), give("a")]), 1, 1000)
+
+  // There are 2^500 paths. In nested blocks, each failure repeats the releases before it.
+  optional = names(500).map(name => branch("wants({name})", [get(name)]))
+  run("500 optional resources", optional, 500, 500 * 501 / 2)
+
+  // Each handover leaves a list that no earlier cleanup ends with.
+  oldest_first = names(300).map(get) + names(300).map(give)
+  run("300 handed over oldest first", oldest_first, 300 * 301 / 2, 300 * 301 / 2)
+
+  var deep = List<Step>()
+  for name in names(1000) { deep = [branch("is({name})", [get(name)], deep)] }
+  run("1,000 branches deep", deep, 1000, 1000)
+}
