@@ -10,17 +10,61 @@ pub type Chain = Int?
 pub data Link { hold: Hold, next: Chain }
 
 pub type Chains { pub readonly links: List<Link>, numbers: Map<Link, Int> }
+  claim every link, number in @numbers { 0 <= number < @links.size and @links[number] == link }
+  claim every number, link in @links { @numbers.get(link) == number }
+  claim every number, link in @links {
+    if link.next is some(next) { 0 <= next < number }
+  }
+
+  // Nothing is written twice: two links that do the same thing are the same link.
+  claim every i in 0..@links.size {
+    every j in 0..i { @links[i] != @links[j] }
+  }
+
+// Whether following the chain releases just these holds, from the last to the first.
+pub spec fn releases(links: [Link], chain: Chain, holds: [Hold]) -> Bool {
+  newest = holds.last() else return chain is none
+  number = chain else return false
+  0 <= number < links.size
+    and links[number].hold == newest
+    and releases(links, links[number].next, holds[..holds.size - 1])
+}
+
+pub proof fn later_links_change_nothing(
+  links: [Link],
+  longer: [Link],
+  chain: Chain,
+  holds: [Hold],
+) {
+  require links.is_prefix_of(longer), releases(links, chain, holds)
+  claim releases(longer, chain, holds)
+}
 
 pub fn Chains.new() -> Chains { Chains { links: [], numbers: Map() } }
 
 // Returns the chain that releases these holds, which are listed oldest first.
 pub fn Chains.add(edit self, holds: [Hold]) -> Chain {
+  claim releases(@links, result, holds)
+  claim (old @links).is_prefix_of(@links)
+
   var chain: Chain = none
-  for hold in holds { chain = @link(Link { hold, next: chain }) }
+  for at, hold in holds {
+    invariant releases(@links, chain, holds[..at]) and (old @links).is_prefix_of(@links)
+
+    spec before = @links
+    spec older = chain
+    chain = @link(Link { hold, next: chain })
+    proof later_links_change_nothing(before, @links, older, holds[..at])
+  }
+
   chain
 }
 
 fn Chains.link(edit self, link: Link) -> Int {
+  proved require if link.next is some(next) { 0 <= next < @links.size }
+  claim 0 <= result < @links.size and @links[result] == link
+  claim (old @links).is_prefix_of(@links)
+
   if @numbers.get(link) is some(number) { return number }
   @numbers[link] = @links.size
   @links.push(link)

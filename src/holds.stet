@@ -3,6 +3,8 @@
 // That's a list of holds, oldest first. Where the paths disagree, a hold depends on a flag, so the
 // list and the flags together give each path's own resources, in its own order.
 
+part holds_proofs
+
 // Resources, release texts and flags are numbered from 0, in the order that they appear.
 pub type Resource = Int
 pub type Flag = Int
@@ -19,48 +21,173 @@ pub data Junction { holds: List<Hold>, left: List<Assignment>, right: List<Assig
 
 // A hold that one or both of two branches have.
 data Row { release: Release, left: Truth, right: Truth }
+type Side = left | right
+
+fn Row.on(self, side: Side) -> Truth {
+  if side == :left { @left } else { @right }
+}
+
+// Every hold can be true, and has its own flag if it has one.
+pub spec fn is_sound(holds: [Hold], flag_count: Int) -> Bool {
+  has_distinct_flags(holds)
+    and every hold in holds { hold.is_held != :no and is_known(hold.is_held, flag_count) }
+}
+
+pub spec fn is_known(truth: Truth, flag_count: Int) -> Bool {
+  if truth is :flag(flag) { flag < flag_count } else { true }
+}
+
+pub spec fn has_distinct_flags(holds: [Hold]) -> Bool {
+  every i in 0..holds.size {
+    every j in 0..i {
+      holds[i].is_held == :yes or holds[j].is_held != holds[i].is_held
+    }
+  }
+}
+
+// What a truth comes to once the assignments have run in order, in terms of the flags before them.
+pub spec fn traced_back(truth: Truth, assignments: [Assignment]) -> Truth {
+  last = assignments.last() else return truth
+  earlier = if truth == :flag(last.flag) { last.value } else { truth }
+  traced_back(earlier, assignments[..assignments.size - 1])
+}
+
+// What's held on the paths that ran these assignments.
+pub spec fn held_after(assignments: [Assignment], holds: [Hold]) -> [Hold] {
+  holds
+    .map(hold => Hold { ..hold, is_held: traced_back(hold.is_held, assignments) })
+    .filter(hold => hold.is_held != :no)
+}
 
 pub fn acquire(edit holds: List<Hold>, release: Release) {
+  claim holds == old holds + [Hold { release, is_held: :yes }]
+
   holds.push(Hold { release, is_held: :yes })
 }
 
 pub fn hand_over(edit holds: List<Hold>, resource: Resource) {
+  claim holds == (old holds).filter(hold => hold.release.resource != resource)
+  claim every count: Int {
+    if is_sound(old holds, count) { is_sound(holds, count) }
+  }
+
   holds.retain(hold => hold.release.resource != resource)
 }
 
 // `flags` has the resource that each flag stands for, and gets any new ones.
 pub fn join(left: [Hold], right: [Hold], edit flags: List<Resource>) -> Junction {
-  var junction = Junction { holds: [], left: [], right: [] }
-  for row in align(left, right) {
-    var is_held = row.left
-    if row.left != row.right {
-      flag = own_flag(row.left, right) else own_flag(row.right, left) else {
-        flags.push(row.release.resource)
-        flags.size - 1
-      }
+  proved require is_sound(left, flags.size), is_sound(right, flags.size)
 
-      is_held = :flag(flag)
-      if row.left != is_held { junction.left.push(Assignment { flag, value: row.left }) }
-      if row.right != is_held { junction.right.push(Assignment { flag, value: row.right }) }
-    }
+  // Whichever branch ran, and whatever its flags were, the joined list gives just what it held.
+  claim held_after(result.left, result.holds) == left
+  claim held_after(result.right, result.holds) == right
 
-    junction.holds.push(Hold { release: row.release, is_held })
+  // Branches that agree cost nothing.
+  claim if left == right {
+    flags == old flags and result.left.is_empty() and result.right.is_empty()
   }
 
+  claim is_sound(result.holds, flags.size) and flags.size >= old flags.size
+
+  spec flag_count = flags.size
+  rows = align(left, right)
+  proof sound_column(rows, :left, flag_count)
+  proof sound_column(rows, :right, flag_count)
+  holds = merge(rows, edit flags)
+  junction = Junction {
+    holds,
+    left: assignments(rows, :left, holds),
+    right: assignments(rows, :right, holds),
+  }
+
+  proof same_column(rows, :left, junction.holds, junction.left)
+  proof same_column(rows, :right, junction.holds, junction.right)
   junction
 }
 
-// Returns a hold's flag if it can stay in use, which means that the other branch may overwrite it.
-fn own_flag(is_held: Truth, other_branch: [Hold]) -> Flag? {
-  :flag(flag) = is_held else return none
-  if other_branch.any(hold => hold.is_held == is_held) { none } else { flag }
+// Makes a hold of each row, with a flag if the branches disagree about it.
+fn merge(rows: [Row], edit flags: List<Resource>) -> List<Hold> {
+  proved require has_sound_flags(rows, :left, flags.size), has_sound_flags(rows, :right, flags.size)
+  proved require every row in rows { row.left != :no or row.right != :no }
+  claim is_sound(result, flags.size) and flags.size >= old flags.size
+  claim result.size == rows.size and every i, row in rows { result[i].release == row.release }
+  claim can_assign(rows, :left, result) and can_assign(rows, :right, result)
+  claim if every row in rows { row.left == row.right } {
+    flags == old flags and every i, row in rows { result[i].is_held == row.left }
+  }
+
+  var holds = List<Hold>()
+  for at, row in rows {
+    invariant is_sound(holds, flags.size) and flags.size >= old flags.size
+    invariant holds.size == at and every i in 0..at { holds[i].release == rows[i].release }
+    invariant can_assign(rows, :left, holds) and can_assign(rows, :right, holds)
+    invariant every i in 0..at {
+      holds[i].is_held == rows[i].left
+        or holds[i].is_held == rows[i].right
+        or (holds[i].is_held is :flag(flag) and flag >= old flags.size)
+    }
+
+    invariant if every each in rows { each.left == each.right } {
+      flags == old flags and every i in 0..at { holds[i].is_held == rows[i].left }
+    }
+
+    var is_held = row.left
+    if row.left != row.right and not is_spare(row.left, rows, :right) {
+      is_held = if is_spare(row.right, rows, :left) { row.right } else { :flag(flags.size) }
+      if is_held != row.right { flags.push(row.release.resource) }
+    }
+
+    holds.push(Hold { release: row.release, is_held })
+  }
+
+  holds
+}
+
+// Whether this is a flag that one branch doesn't read, and so may overwrite.
+fn is_spare(truth: Truth, rows: [Row], side: Side) -> Bool {
+  truth is :flag(_) and rows.all(row => row.on(side) != truth)
+}
+
+fn assignments(rows: [Row], side: Side, holds: [Hold]) -> List<Assignment> {
+  proved require holds.size == rows.size, can_assign(rows, side, holds), has_distinct_flags(holds)
+  claim every i, hold in holds { traced_back(hold.is_held, result) == rows[i].on(side) }
+  claim if every i, hold in holds { hold.is_held == rows[i].on(side) } { result.is_empty() }
+
+  var needed = List<Assignment>()
+  for at, hold in holds {
+    invariant every i in 0..at { traced_back(holds[i].is_held, needed) == rows[i].on(side) }
+    invariant every row in rows { traced_back(row.on(side), needed) == row.on(side) }
+    invariant if every i, each in holds { each.is_held == rows[i].on(side) } { needed.is_empty() }
+
+    value = rows[at].on(side)
+    if hold.is_held != value and hold.is_held is :flag(flag) {
+      needed.push(Assignment { flag, value })
+    }
+  }
+
+  needed
 }
 
 // Pairs up the holds that both branches have, and keeps each branch's order. If the orders
 // conflict, a resource gets one row for each branch.
 fn align(left: [Hold], right: [Hold]) -> List<Row> {
+  proved require every hold in left { hold.is_held != :no }
+  proved require every hold in right { hold.is_held != :no }
+  claim column(result, :left) == left and column(result, :right) == right
+  claim every row in result { row.left != :no or row.right != :no }
+  claim if left == right {
+    every row in result { row.left == row.right }
+  }
+
   var rows = List<Row>(), l: Size = 0, r: Size = 0
   while l < left.size or r < right.size {
+    invariant l <= left.size and r <= right.size
+    invariant column(rows, :left) == left[..l] and column(rows, :right) == right[..r]
+    invariant every row in rows { row.left != :no or row.right != :no }
+    invariant if left == right {
+      l == r and every row in rows { row.left == row.right }
+    }
+
     decreases left.size - l + right.size - r
 
     if l < left.size and r < right.size and left[l].release == right[r].release {

@@ -1,7 +1,7 @@
 // Works out each exit's cleanup, and the flags that those need. Both styles are laid out from this.
 
 import ./chains { Chain, Chains }
-import ./holds { Assignment, Flag, Hold, Resource }
+import ./holds { Assignment, Flag, Hold, Resource, is_sound }
 import ./lower { Fork, Lowered, Op }
 
 pub data Condition { text: Text, is_negated: Bool = false }
@@ -44,8 +44,13 @@ pub fn plan(procedure: Lowered) -> Plan {
 }
 
 fn Planner.follow(edit self, ops: [Op], edit held: List<Hold>) -> Stretch {
+  proved require is_sound(held, @flags.size)
+  claim is_sound(held, @flags.size) and @flags.size >= old @flags.size
+
   var actions = List<Action>(), exit: Exit? = none
   for op in ops {
+    invariant is_sound(held, @flags.size) and @flags.size >= old @flags.size
+
     match op {
       :run(code) => actions.push(:run(code))
       :use(_, _) => {}
@@ -65,6 +70,9 @@ fn Planner.follow(edit self, ops: [Op], edit held: List<Hold>) -> Stretch {
 
 // An arm that always exits never meets the other, so the other simply carries on after it.
 fn Planner.fork(edit self, fork: Fork, edit held: List<Hold>) -> Stretch {
+  proved require is_sound(held, @flags.size)
+  claim is_sound(held, @flags.size) and @flags.size >= old @flags.size
+
   first_new_flag = @flags.size
   var held_by_then = copy held
   var then = @follow(fork.then, edit held_by_then), otherwise = @follow(fork.otherwise, edit held)
@@ -116,7 +124,10 @@ fn Planner.needed_flags(self) -> Map<Flag, Resource> {
   Map.of(needed.keys().sorted(), flag => (flag, @flags[flag]))
 }
 
+// allow(deep-input): this goes as deep as the branches that the author has built.
 fn drop_other_flags(edit actions: List<Action>, flags: Map<Flag, Resource>) {
+  claim terminates
+
   actions.retain(action => if action is :assign(it) { flags.has(it.flag) } else { true })
   for edit action in actions {
     match edit action {

@@ -45,6 +45,7 @@ fn Generator.insert(edit self, edit moves: List<Move>) {
   moves.insert(at, @move())
 }
 
+// allow(may-not-terminate): each move makes a sixth of another on average, so this soon stops.
 fn Generator.move(edit self) -> Move {
   match @rng.below(12) {
     0..=2 => @get(@resource())

@@ -51,7 +51,7 @@ fn Verdict.walk(edit self, moves: [Move], start: List<Run>) -> List<Run> {
   runs
 }
 
-fn Verdict.step(edit self, move: Move, runs: List<Run>) -> List<Run> {
+fn Verdict.step(edit self, move: Move, take runs: List<Run>) -> List<Run> {
   match move {
     :get(code, held, check) => {
       (failed, passed) = @split(@run_all(runs, code), check?.condition)

@@ -1,0 +1,56 @@
+// The terms and lemmas that the proof of `join` uses.
+
+part of holds
+
+// One branch's holds.
+spec fn column(rows: [Row], side: Side) -> [Hold] {
+  rows
+    .map(row => Hold { release: row.release, is_held: row.on(side) })
+    .filter(hold => hold.is_held != :no)
+}
+
+spec fn has_sound_flags(rows: [Row], side: Side, flag_count: Int) -> Bool {
+  every i in 0..rows.size {
+    is_known(rows[i].on(side), flag_count) and every j in 0..i {
+      rows[i].on(side) is :yes | :no or rows[j].on(side) != rows[i].on(side)
+    }
+  }
+}
+
+// Each hold is already right for this branch, or has a flag that the branch doesn't read.
+spec fn can_assign(rows: [Row], side: Side, holds: [Hold]) -> Bool {
+  holds.size <= rows.size and every i, hold in holds {
+    hold.is_held == rows[i].on(side)
+      or (hold.is_held is :flag(_) and every row in rows { row.on(side) != hold.is_held })
+  }
+}
+
+proof fn sound_column(rows: [Row], side: Side, flag_count: Int) {
+  require is_sound(column(rows, side), flag_count)
+  claim has_sound_flags(rows, side, flag_count)
+
+  if rows.last() is some(last) {
+    earlier = rows[..rows.size - 1]
+    hold = Hold { release: last.release, is_held: last.on(side) }
+    prove rows == earlier + [last]
+    prove column(rows, side)
+      == column(earlier, side) + if hold.is_held == :no { [] } else { [hold] }
+    sound_column(earlier, side, flag_count)
+    prove every row in earlier {
+      row.on(side) == :no
+        or column(earlier, side).has(Hold { release: row.release, is_held: row.on(side) })
+    }
+  }
+}
+
+proof fn same_column(rows: [Row], side: Side, holds: [Hold], assignments: [Assignment]) {
+  require holds.size == rows.size
+  require every i, hold in holds {
+    hold.release == rows[i].release and traced_back(hold.is_held, assignments) == rows[i].on(side)
+  }
+
+  claim held_after(assignments, holds) == column(rows, side)
+
+  prove holds.map(hold => Hold { ..hold, is_held: traced_back(hold.is_held, assignments) })
+    == rows.map(row => Hold { release: row.release, is_held: row.on(side) })
+}
