@@ -5,6 +5,7 @@
 
 import ./holds { Release, Resource }
 import ./mentions { Names }
+import ./paths { can_end }
 import ./refusal { Refusal }
 import ../steps { Acquire, Description, Failure, Finish, Gives, Step, Transfer }
 
@@ -50,6 +51,14 @@ pub fn lower(description: Description) -> Lowered {
 }
 
 pub fn always_exits(ops: [Op]) -> Bool {
+  claim if result {
+    every resource: Resource {
+      every from: Bool {
+        every to: Bool { not can_end(ops, resource, from, to) }
+      }
+    }
+  }
+
   last = ops.last() else return false
   if last is :branch(fork) {
     return always_exits(fork.then) and always_exits(fork.otherwise)

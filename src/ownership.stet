@@ -3,6 +3,7 @@
 
 import ./holds { Resource }
 import ./lower { Acquisition, Handover, Lowered, Op, Place, always_exits }
+import ./paths { can_end, can_misuse }
 import ./refusal { Reason, Refusal }
 
 // Each field is true if it's so on some path to this point.
@@ -16,6 +17,10 @@ data Need { holder: Resource, needed: Resource }
 type State { statuses: List<Status>, needs: Set<Need>, unmet: Set<Need> }
 
 pub fn check(procedure: Lowered) {
+  claim if succeeds {
+    every resource in 0..procedure.names.size { not can_misuse(procedure.ops, resource, false) }
+  }
+
   untouched = Status { is_held: false, is_missing: true, is_handed_over: false }
   var state = State {
     statuses: List.filled(procedure.names.size, untouched),
@@ -27,7 +32,11 @@ pub fn check(procedure: Lowered) {
 }
 
 fn State.follow(edit self, ops: [Op], names: [Text]) {
-  for op in ops {
+  claim if succeeds { covers(ops, old @statuses, @statuses) }
+
+  for at, op in ops {
+    invariant covers(ops[..at], old @statuses, @statuses)
+
     match op {
       :run(_) => {}
       :use(resource, place) => @use(resource, place, names)
@@ -101,6 +110,13 @@ fn State.hand_over(edit self, handover: Handover, names: [Text]) {
 }
 
 fn State.join(edit self, other: State) {
+  proved require other.statuses.size == @statuses.size
+  claim @statuses.size == old @statuses.size
+  claim every resource, status in @statuses {
+    status.is_handed_over
+      == ((old @statuses)[resource].is_handed_over or other.statuses[resource].is_handed_over)
+  }
+
   for resource, theirs in other.statuses {
     ours = @statuses[resource]
     @statuses[resource] = Status {
@@ -112,4 +128,16 @@ fn State.join(edit self, other: State) {
 
   @needs.add_all(other.needs)
   @unmet.add_all(other.unmet)
+}
+
+// No path through `ops` misuses a resource, and `after` has each handover that outlasts them.
+spec fn covers(ops: [Op], before: [Status], after: [Status]) -> Bool {
+  after.size == before.size and every resource in 0..before.size {
+    every from: Bool {
+      if before[resource].is_handed_over or not from {
+        not can_misuse(ops, resource, from)
+          and (after[resource].is_handed_over or not can_end(ops, resource, from, true))
+      }
+    }
+  }
 }
