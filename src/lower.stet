@@ -119,14 +119,18 @@ fn Lowerer.acquire(edit self, acquire: Acquire, step_site: Site) -> List<Op> {
   if acquire.resource.is_blank() { fail Refusal { step: place, reason: :blank_name } }
   if acquire.release.is_blank() { fail Refusal { step: place, reason: :blank_release } }
 
-  // The step has to name the variable that it fills, even if that was handed over earlier.
+  // The step may name the variable that it fills, even if that was handed over earlier. A second
+  // mention, as in "buf = dup(buf);", may read the old value.
   resource = @resource(acquire.resource, place)
   site = Site { place, ignored: step_site.ignored + [resource] }
+  attempt = if acquire.code.is_blank() { acquire.failure?.condition else "" } else { acquire.code }
+  reads_itself = @used_by(attempt, step_site).count(used => used == resource) > 1
+  own_use: List<Op> = if reads_itself { [:use(resource, place)] } else { [] }
 
   code = @release_codes.get_or_insert(acquire.release, @release_codes.size)
   release = Release { resource, code }
   success = Op.acquire(Acquisition { release, needs: @used_by(acquire.release, site), place })
-  @code(acquire.code, site) + @outcomes(acquire.failure, [], [success], site)
+  own_use + @code(acquire.code, site) + @outcomes(acquire.failure, [], [success], site)
 }
 
 fn Lowerer.transfer(edit self, transfer: Transfer, site: Site) -> List<Op> {

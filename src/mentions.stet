@@ -39,9 +39,10 @@ pub fn Names.find(self, name: Str) -> Resource? {
   try @prefixes.get(tokenize(name).map(token => "{token.text} ").join(""))
 }
 
+// Lists a resource once for each time that it's named.
 pub fn Names.mentioned_in(self, code: Str) -> List<Resource> {
   tokens = tokenize(code)
-  var found = Set<Resource>()
+  var found = List<Resource>()
   for start, first in tokens {
     if first.is_member { continue }
 
@@ -49,11 +50,11 @@ pub fn Names.mentioned_in(self, code: Str) -> List<Resource> {
     for token in tokens[start..] {
       key.add("{token.text} ")
       named = @prefixes.get(key) else break
-      if named is some(resource) { found.add(resource) }
+      if named is some(resource) { found.push(resource) }
     }
   }
 
-  found.keys()
+  found
 }
 
 // Returns every word in the code, even those in strings.

@@ -6,7 +6,7 @@ fn found(code: Str) -> Text {
 
 test found {
   ""                            => ""
-  "send(dev, buf, buf);"        => "dev buf"
+  "send(dev, buf, buf);"        => "dev buf buf"
   "buffer = my_buf + buf2;"     => ""
   "größe += größer;"            => "größe"
   "dev -> regs->mode = 1;"      => "dev dev->regs"

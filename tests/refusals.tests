@@ -128,3 +128,18 @@ test "a release can't use what would be released before it" {
   expect verdict([acquire("lock", "take();", "drop(a);"), get("a")])
     == "step 2: releasing lock uses a, which would be released first"
 }
+
+test "acquiring a name again can't read the value that was handed over" {
+  again = each(
+    acquire("a", "a = dup(a);", "put(a);"),
+    acquire("a", "", "put(a);", fails_if("!(a = dup(a))")),
+  )
+
+  expect cleanup.build(Description {
+    header: "f()",
+    steps: [get("a"), give("a"), again],
+  }) fails cleanup.Refusal { step: "3", reason: :used_after_handover("a") }
+
+  expect verdict([get("a"), give("a"), again.ignoring(["a"])]) == "built"
+  expect verdict([again]) == "built"
+}
