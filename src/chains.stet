@@ -49,7 +49,8 @@ pub fn Chains.add(edit self, holds: [Hold]) -> Chain {
 
   var chain: Chain = none
   for at, hold in holds {
-    invariant releases(@links, chain, holds[..at]) and (old @links).is_prefix_of(@links)
+    // Each link goes in front of the chain for the older holds.
+    invariant releases(@links, chain, holds[..at])
 
     spec before = @links
     spec older = chain

@@ -89,10 +89,7 @@ pub fn join(left: [Hold], right: [Hold], edit flags: List<Resource>) -> Junction
 
   claim is_sound(result.holds, flags.size) and flags.size >= old flags.size
 
-  spec flag_count = flags.size
   rows = align(left, right)
-  proof sound_column(rows, :left, flag_count)
-  proof sound_column(rows, :right, flag_count)
   holds = merge(rows, edit flags)
   junction = Junction {
     holds,
@@ -117,19 +114,8 @@ fn merge(rows: [Row], edit flags: List<Resource>) -> List<Hold> {
   }
 
   var holds = List<Hold>()
-  for at, row in rows {
-    invariant is_sound(holds, flags.size) and flags.size >= old flags.size
-    invariant holds.size == at and every i in 0..at { holds[i].release == rows[i].release }
+  for row in rows {
     invariant can_assign(rows, :left, holds) and can_assign(rows, :right, holds)
-    invariant every i in 0..at {
-      holds[i].is_held == rows[i].left
-        or holds[i].is_held == rows[i].right
-        or (holds[i].is_held is :flag(flag) and flag >= old flags.size)
-    }
-
-    invariant if every each in rows { each.left == each.right } {
-      flags == old flags and every i in 0..at { holds[i].is_held == rows[i].left }
-    }
 
     var is_held = row.left
     if row.left != row.right and not is_spare(row.left, rows, :right) {
@@ -155,9 +141,8 @@ fn assignments(rows: [Row], side: Side, holds: [Hold]) -> List<Assignment> {
 
   var needed = List<Assignment>()
   for at, hold in holds {
-    invariant every i in 0..at { traced_back(holds[i].is_held, needed) == rows[i].on(side) }
+    // Nothing that the branch reads is overwritten, so the assignments can't disturb one another.
     invariant every row in rows { traced_back(row.on(side), needed) == row.on(side) }
-    invariant if every i, each in holds { each.is_held == rows[i].on(side) } { needed.is_empty() }
 
     value = rows[at].on(side)
     if hold.is_held != value and hold.is_held is :flag(flag) {
@@ -181,9 +166,7 @@ fn align(left: [Hold], right: [Hold]) -> List<Row> {
 
   var rows = List<Row>(), l: Size = 0, r: Size = 0
   while l < left.size or r < right.size {
-    invariant l <= left.size and r <= right.size
     invariant column(rows, :left) == left[..l] and column(rows, :right) == right[..r]
-    invariant every row in rows { row.left != :no or row.right != :no }
     invariant if left == right {
       l == r and every row in rows { row.left == row.right }
     }

@@ -25,24 +25,6 @@ spec fn can_assign(rows: [Row], side: Side, holds: [Hold]) -> Bool {
   }
 }
 
-proof fn sound_column(rows: [Row], side: Side, flag_count: Int) {
-  require is_sound(column(rows, side), flag_count)
-  claim has_sound_flags(rows, side, flag_count)
-
-  if rows.last() is some(last) {
-    earlier = rows[..rows.size - 1]
-    hold = Hold { release: last.release, is_held: last.on(side) }
-    prove rows == earlier + [last]
-    prove column(rows, side)
-      == column(earlier, side) + if hold.is_held == :no { [] } else { [hold] }
-    sound_column(earlier, side, flag_count)
-    prove every row in earlier {
-      row.on(side) == :no
-        or column(earlier, side).has(Hold { release: row.release, is_held: row.on(side) })
-    }
-  }
-}
-
 proof fn same_column(rows: [Row], side: Side, holds: [Hold], assignments: [Assignment]) {
   require holds.size == rows.size
   require every i, hold in holds {

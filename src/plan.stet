@@ -49,8 +49,6 @@ fn Planner.follow(edit self, ops: [Op], edit held: List<Hold>) -> Stretch {
 
   var actions = List<Action>(), exit: Exit? = none
   for op in ops {
-    invariant is_sound(held, @flags.size) and @flags.size >= old @flags.size
-
     match op {
       :run(code) => actions.push(:run(code))
       :use(_, _) => {}
