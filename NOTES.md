@@ -11,3 +11,17 @@
 4. If any path uses a resource after handing it over, I get a refusal and no code.
 5. The generated code runs my operations in my order, and returns my value, in either style.
 6. There's no flag unless two branches meet that disagree about what's held.
+
+## Other rules
+- Conditions are only text, so every combination of their outcomes counts as a path, even if two are the same.
+- A mention is the whole name, anywhere but straight after `.` or `->`, or inside a plain double-quoted string. Comments count, and so do strings with `{` or `$`, which may interpolate. Spacing inside a name doesn't matter.
+- A mention of a resource that isn't acquired yet, or whose acquisition failed, is allowed, as in `PTR_ERR(clock)`.
+- A name can be acquired again after its handover. That step's code may name it once, to fill it, and a second mention is a use of the old value.
+- If a transfer has code, its failure condition can't use what was handed over. With blank code, the condition is the transfer.
+- A transfer's code runs on every path, even for resources in `if_held`, and they count as handed over on all of them.
+- A resource that `finish` gives to the caller can still be used by the releases that run on the way out.
+- Branches agree about a resource if its name, its release text and its place in the order are the same.
+- A procedure with no result type may run off its end, which releases what's held.
+- The names that are added are `result`, `has_NAME` and `release_NAME`, with a number if the author's text has that word.
+- Each line of a text is indented, even inside a string literal that spans lines.
+- Handing over an older resource gives the later exits their own sequence, and not a flag.
