@@ -2,7 +2,7 @@
 
 import cleanup { Description, Failure, Step }
 import random { Rng }
-import ./model { Check, Code, Gift, Held, Move }
+import ./model { Check, Code, Gifts, Held, Move }
 
 // There are few, so that moves often name the same one.
 pub const resources: List<Text> = ["a", "b", "c", "d"]
@@ -17,7 +17,7 @@ pub fn grow<E>(seed: Int, attempts: Int, visit: fn(Sample) fails E) -> Sample fa
   var rng = random.new(seed)
   returns_value = rng.chance(0.7)
   var generator = Generator { rng, returns_value }
-  var moves: List<Move> = if returns_value { [generator.leave([])] } else { [] }
+  var moves: List<Move> = if returns_value { [generator.leave(Gifts {})] } else { [] }
   for _ in 0..attempts {
     var attempt = copy moves
     generator.insert(edit attempt)
@@ -50,7 +50,7 @@ fn Generator.move(edit self) -> Move {
   match @rng.below(12) {
     0..=2 => @get(@resource())
     3 => :work(@code(), @check())
-    4..=6 => :give(@code(), @gift(), @check(), @rng.chance(0.5))
+    4..=6 => :give(@code(), @gifts(), @check(), @rng.chance(0.5))
     7 => :choose(@code(), [], [])
     8 => :choose(@code(), [@move()], [@move()])
     9 => {
@@ -59,10 +59,11 @@ fn Generator.move(edit self) -> Move {
       :choose(@code(), [@get(first), @get(second)], [@get(@resource()), @get(first)])
     }
     10 => {
-      gift = @gift()
-      :choose(@code(), [:give(@code(), gift, none, false), @get(gift.resource)], [])
+      gifts = @gifts()
+      regained = gifts.all().map(resource => @get(resource))
+      :choose(@code(), [Move.give(@code(), gifts, none, false)] + regained, [])
     }
-    else => @leave(if @rng.chance(0.5) { [@gift()] } else { [] })
+    else => @leave(if @rng.chance(0.5) { @gifts() } else { Gifts {} })
   }
 }
 
@@ -77,13 +78,13 @@ fn Generator.get(edit self, resource: Int) -> Move {
   :get(code, Held { resource, release }, @check(resource))
 }
 
-fn Generator.leave(edit self, gifts: List<Gift>) -> Move {
+fn Generator.leave(edit self, gifts: Gifts) -> Move {
   :leave(if @returns_value { @code() } else { none }, gifts)
 }
 
 fn Generator.check(edit self, unused: Int? = none) -> Check? {
   if @rng.chance(0.5) { return none }
-  Check { condition: @code(unused), moves: if @rng.chance(0.85) { [@leave([])] } else { [] } }
+  Check { condition: @code(unused), moves: if @rng.chance(0.85) { [@leave(Gifts {})] } else { [] } }
 }
 
 fn Generator.code(edit self, unused: Int? = none) -> Code {
@@ -95,8 +96,17 @@ fn Generator.code(edit self, unused: Int? = none) -> Code {
   }
 }
 
-fn Generator.gift(edit self) -> Gift {
-  Gift { resource: @resource(), is_optional: @rng.chance(0.3) }
+// Half of these list one resource, and the rest list several. Now and then one is listed twice.
+fn Generator.gifts(edit self) -> Gifts {
+  var listed = List.filled_by(resources.size, resource => resource), gifts = Gifts {}
+  @rng.shuffle(edit listed)
+  listed.truncate(if @rng.chance(0.5) { 1 } else { 2 + @rng.below(resources.size - 1) })
+  if @rng.chance(0.1) { listed.push(@resource()) }
+  for resource in listed {
+    if @rng.chance(0.4) { gifts.if_held.push(resource) } else { gifts.always.push(resource) }
+  }
+
+  gifts
 }
 
 fn Generator.resource(edit self) -> Int { @rng.below(resources.size) }
@@ -117,17 +127,17 @@ fn step(move: Move) -> Step {
     :get(code, held, check) =>
       cleanup.acquire(resources[held.resource], run(code), run(held.release), failure(check))
     :work(code, check) => cleanup.call(run(code), failure(check))
-    :give(code, gift, check, even_on_failure) => cleanup.transfer(
-      named([gift], false),
+    :give(code, gifts, check, even_on_failure) => cleanup.transfer(
+      named(gifts.always),
       run(code),
       failure(check),
       even_on_failure,
-      named([gift], true),
+      named(gifts.if_held),
     )
     :choose(condition, then, otherwise) =>
       cleanup.branch(call("ask", condition), steps(then), steps(otherwise))
     :leave(value, gifts) =>
-      cleanup.finish(value.map(code => call("op", code)), named(gifts, false), named(gifts, true))
+      cleanup.finish(value.map(code => call("op", code)), named(gifts.always), named(gifts.if_held))
   }
 }
 
@@ -135,9 +145,7 @@ fn failure(check: Check?) -> Failure? {
   check.map(it => Failure { condition: call("ask", it.condition), steps: steps(it.moves) })
 }
 
-fn named(gifts: [Gift], is_optional: Bool) -> List<Text> {
-  gifts.filter(gift => gift.is_optional == is_optional).map(gift => resources[gift.resource])
-}
+fn named(listed: [Int]) -> List<Text> { listed.map(resource => resources[resource]) }
 
 fn run(code: Code) -> Text { "{call("op", code)};" }
 

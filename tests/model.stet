@@ -5,15 +5,17 @@
 pub data Code { number: Int, used: Int? }
 pub data Held { resource: Int, release: Code }
 pub data Check { condition: Code, moves: List<Move> }
-pub data Gift { resource: Int, is_optional: Bool }
+pub data Gifts { always: List<Int> = [], if_held: List<Int> = [] }
+
+pub fn Gifts.all(self) -> List<Int> { @always + @if_held }
 
 pub type Move =
   | get(Code, Held, Check?)
   | work(Code, Check?)
-  // The Bool says that the gift is taken even if the check fails.
-  | give(Code, Gift, Check?, Bool)
+  // The Bool says that the gifts are taken even if the check fails.
+  | give(Code, Gifts, Check?, Bool)
   | choose(Code, List<Move>, List<Move>)
-  | leave(Code?, List<Gift>)
+  | leave(Code?, Gifts)
 
 // One path so far. `answers` has the outcome of each condition, and `trace` the code that ran.
 pub data Run {
@@ -34,7 +36,7 @@ pub data Verdict {
 
 pub fn judge(moves: [Move]) -> Verdict {
   var verdict = Verdict {}
-  for run in verdict.walk(moves, [Run {}]) { verdict.leave(run, none, []) }
+  for run in verdict.walk(moves, [Run {}]) { verdict.leave(run, none, Gifts {}) }
   if not verdict.acquired.has_all(verdict.given) { verdict.is_faulty = true }
   verdict
 }
@@ -61,11 +63,11 @@ fn Verdict.step(edit self, move: Move, take runs: List<Run>) -> List<Run> {
       (failed, passed) = @split(@run_all(runs, code), check?.condition)
       @recover(check, failed) + passed
     }
-    :give(code, gift, check, even_on_failure) => {
+    :give(code, gifts, check, even_on_failure) => {
       (failed, passed) = @split(@run_all(runs, code), check?.condition)
-      if check?.condition.used == gift.resource { @is_faulty = true }
-      @recover(check, failed.map(run => if even_on_failure { @give(run, gift) } else { run }))
-        + passed.map(run => @give(run, gift))
+      if gifts.all().any(gift => check?.condition.used == gift) { @is_faulty = true }
+      @recover(check, failed.map(run => if even_on_failure { @give(run, gifts) } else { run }))
+        + passed.map(run => @give(run, gifts))
     }
     :choose(condition, then, otherwise) => {
       (yes, no) = @split(runs, condition)
@@ -113,27 +115,30 @@ fn Verdict.get(edit self, take run: Run, held: Held) -> Run {
   run
 }
 
-fn Verdict.give(edit self, take run: Run, gift: Gift) -> Run {
-  if run.handed_over.has(gift.resource) { @is_faulty = true }
-  run.handed_over.push(gift.resource)
-  @part_with(run, gift)
-}
-
-fn Verdict.part_with(edit self, take run: Run, gift: Gift) -> Run {
-  @given.add(gift.resource)
-  if run.stack.find_where(held => held.resource == gift.resource) is some(at) {
-    _ = run.stack.remove(at)
-  } else if not gift.is_optional {
-    @is_faulty = true
+fn Verdict.give(edit self, take run: Run, gifts: Gifts) -> Run {
+  for gift in gifts.all() {
+    if run.handed_over.has(gift) { @is_faulty = true }
+    run.handed_over.push(gift)
   }
 
+  @part_with(run, gifts)
+}
+
+fn Verdict.part_with(edit self, take run: Run, gifts: Gifts) -> Run {
+  @given.extend(gifts.all())
+  for gift in gifts.always {
+    if not run.stack.any(held => held.resource == gift) { @is_faulty = true }
+    run.stack.retain(held => held.resource != gift)
+  }
+
+  run.stack.retain(held => not gifts.if_held.has(held.resource))
   run
 }
 
-fn Verdict.leave(edit self, take run: Run, value: Code?, gifts: [Gift]) {
+fn Verdict.leave(edit self, take run: Run, value: Code?, gifts: Gifts) {
   if value is some(code) { run = @run(run, code) }
   run.value = value?.number
-  for gift in gifts { run = @part_with(run, gift) }
+  run = @part_with(run, gifts)
   while run.stack.pop() is some(held) { run = @run(run, held.release) }
   @runs.push(run)
 }

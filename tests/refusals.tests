@@ -143,3 +143,24 @@ test "acquiring a name again can't read the value that was handed over" {
   expect verdict([get("a"), give("a"), again.ignoring(["a"])]) == "built"
   expect verdict([again]) == "built"
 }
+
+test "a required resource has to be held, even beside an optional one" {
+  start = [branch("c", [get("a")]), branch("d", [get("b")]), get("kept")]
+  step =
+    each(transfer(["kept", "a"], "", if_held: ["b"]), finish(gives: ["kept", "a"], if_held: ["b"]))
+
+  expect verdict(start + [step]) == "step 4: a is handed over, but may not be held"
+}
+
+test "each resource that a step lists is handed over" {
+  start = [get("a"), get("b"), get("c"), get("d")]
+  name = each("a", "b", "c", "d")
+  stale = "{name} is used after it may have been handed over"
+  use = call("use({name});")
+  expect verdict(start + [transfer(["a", "b"], "", if_held: ["c", "d"]), use]) == "step 6: {stale}"
+
+  failure = Failure { condition: "failed", steps: [use, finish()] }
+  expect verdict(start + [transfer(["a", "b"], "", failure, true, ["c", "d"])])
+    == "step 5.failure.1: {stale}"
+  expect verdict(start + [transfer(["a", "b"], "", failure, false, ["c", "d"])]) == "built"
+}
