@@ -2,7 +2,7 @@
 
 import cleanup { Description, Failure, Step }
 import random { Rng }
-import ./model { Check, Code, Gifts, Held, Move }
+import ./model { Action, Check, Code, Gifts, Held, Move }
 
 // There are few, so that moves often name the same one.
 pub const resources: List<Text> = ["a", "b", "c", "d"]
@@ -17,7 +17,12 @@ pub fn grow<E>(seed: Int, attempts: Int, visit: fn(Sample) fails E) -> Sample fa
   var rng = random.new(seed)
   returns_value = rng.chance(0.7)
   var generator = Generator { rng, returns_value }
-  var moves: List<Move> = if returns_value { [generator.leave(Gifts {})] } else { [] }
+  var moves: List<Move> = if returns_value {
+    [Move { action: generator.exit(Gifts {}) }]
+  } else {
+    []
+  }
+
   for _ in 0..attempts {
     var attempt = copy moves
     generator.insert(edit attempt)
@@ -31,7 +36,7 @@ pub fn grow<E>(seed: Int, attempts: Int, visit: fn(Sample) fails E) -> Sample fa
 fn Generator.insert(edit self, edit moves: List<Move>) {
   at = @rng.below(moves.size + 1)
   if at < moves.size and @rng.chance(0.6) {
-    match edit moves[at] {
+    match edit moves[at].action {
       :choose(_, then, otherwise) => {
         return if @rng.chance(0.5) { @insert(edit then) } else { @insert(edit otherwise) }
       }
@@ -47,10 +52,10 @@ fn Generator.insert(edit self, edit moves: List<Move>) {
 
 // allow(may-not-terminate): each move makes a sixth of another on average, so this soon stops.
 fn Generator.move(edit self) -> Move {
-  match @rng.below(12) {
-    0..=2 => @get(@resource())
-    3 => :work(@code(), @check())
-    4..=6 => :give(@code(), @gifts(), @check(), @rng.chance(0.5))
+  action: Action = match @rng.below(12) {
+    0..=2 => return @get(@resource())
+    3 => :work(@code_or_blank(), @check())
+    4..=6 => :give(@code_or_blank(), @gifts(), @check(), @rng.chance(0.5))
     7 => :choose(@code(), [], [])
     8 => :choose(@code(), [@move()], [@move()])
     9 => {
@@ -60,40 +65,49 @@ fn Generator.move(edit self) -> Move {
     }
     10 => {
       gifts = @gifts()
-      regained = gifts.all().map(resource => @get(resource))
-      :choose(@code(), [Move.give(@code(), gifts, none, false)] + regained, [])
+      given = Move { action: :give(@code_or_blank(), gifts, none, false) }
+      :choose(@code(), [given] + gifts.all().map(resource => @get(resource)), [])
     }
-    else => @leave(if @rng.chance(0.5) { @gifts() } else { Gifts {} })
+    else => return @leave(if @rng.chance(0.5) { @gifts() } else { Gifts {} })
+  }
+
+  @marked(action)
+}
+
+fn Generator.marked(edit self, action: Action) -> Move {
+  Move {
+    action,
+    using: if @rng.chance(0.06) { [@resource(), @resource()] } else { [] },
+    ignoring: if @rng.chance(0.15) { [@resource(), @resource()] } else { [] },
   }
 }
 
 fn Generator.get(edit self, resource: Int) -> Move {
-  // Most releases of a resource read the same, and some use another resource.
+  // Most releases of a resource read the same, and some name a resource.
   other = @rng.below(20)
-  used = if other < resources.size and other != resource { some(other) } else { none }
+  used = if other < resources.size { some(other) } else { none }
   release = Code { number: 10_000 + resource * 100 + (used else -1) + 1, used }
-
-  // A step can't be told to use the name that it's acquiring.
-  code = @code(resource)
-  :get(code, Held { resource, release }, @check(resource))
+  @marked(:get(@code_or_blank(), Held { resource, release }, @check()))
 }
 
-fn Generator.leave(edit self, gifts: Gifts) -> Move {
+fn Generator.leave(edit self, gifts: Gifts) -> Move { @marked(@exit(gifts)) }
+
+fn Generator.exit(edit self, gifts: Gifts) -> Action {
   :leave(if @returns_value { @code() } else { none }, gifts)
 }
 
-fn Generator.check(edit self, unused: Int? = none) -> Check? {
+fn Generator.check(edit self) -> Check? {
   if @rng.chance(0.5) { return none }
-  Check { condition: @code(unused), moves: if @rng.chance(0.85) { [@leave(Gifts {})] } else { [] } }
+  Check { condition: @code(), moves: if @rng.chance(0.85) { [@leave(Gifts {})] } else { [] } }
 }
 
-fn Generator.code(edit self, unused: Int? = none) -> Code {
+fn Generator.code_or_blank(edit self) -> Code? {
+  if @rng.chance(0.25) { none } else { @code() }
+}
+
+fn Generator.code(edit self) -> Code {
   @count += 1
-  resource = @resource()
-  Code {
-    number: @count,
-    used: if @rng.chance(0.15) and unused != resource { resource } else { none },
-  }
+  Code { number: @count, used: if @rng.chance(0.2) { @resource() } else { none } }
 }
 
 // Half of these list one resource, and the rest list several. Now and then one is listed twice.
@@ -120,10 +134,12 @@ pub fn describe(sample: Sample, header: Str, result_type: Str) -> Description {
   }
 }
 
-fn steps(moves: [Move]) -> List<Step> { moves.map(step) }
+fn steps(moves: [Move]) -> List<Step> {
+  moves.map(move => step(move.action).using(named(move.using)).ignoring(named(move.ignoring)))
+}
 
-fn step(move: Move) -> Step {
-  match move {
+fn step(action: Action) -> Step {
+  match action {
     :get(code, held, check) =>
       cleanup.acquire(resources[held.resource], run(code), run(held.release), failure(check))
     :work(code, check) => cleanup.call(run(code), failure(check))
@@ -147,7 +163,9 @@ fn failure(check: Check?) -> Failure? {
 
 fn named(listed: [Int]) -> List<Text> { listed.map(resource => resources[resource]) }
 
-fn run(code: Code) -> Text { "{call("op", code)};" }
+fn run(code: Code?) -> Text {
+  if code is some(found) { "{call("op", found)};" } else { "" }
+}
 
 fn call(function: Str, code: Code) -> Text {
   "{function}({code.number}, {if code.used is some(resource) { resources[resource] } else { "0" }})"

@@ -9,11 +9,16 @@ pub data Gifts { always: List<Int> = [], if_held: List<Int> = [] }
 
 pub fn Gifts.all(self) -> List<Int> { @always + @if_held }
 
-pub type Move =
-  | get(Code, Held, Check?)
-  | work(Code, Check?)
+// The author says that the move also uses what's in `using`, and that its own pieces of code don't
+// use what's in `ignoring`, though they may name it.
+pub data Move { action: Action, using: List<Int> = [], ignoring: List<Int> = [] }
+
+// A `Code?` that's none is blank.
+pub type Action =
+  | get(Code?, Held, Check?)
+  | work(Code?, Check?)
   // The Bool says that the gifts are taken even if the check fails.
-  | give(Code, Gifts, Check?, Bool)
+  | give(Code?, Gifts, Check?, Bool)
   | choose(Code, List<Move>, List<Move>)
   | leave(Code?, Gifts)
 
@@ -31,13 +36,13 @@ pub data Verdict {
   is_faulty: Bool = false,
   has_disagreement: Bool = false,
   acquired: Set<Int> = Set(),
-  given: Set<Int> = Set(),
+  listed: Set<Int> = Set(),
 }
 
 pub fn judge(moves: [Move]) -> Verdict {
   var verdict = Verdict {}
   for run in verdict.walk(moves, [Run {}]) { verdict.leave(run, none, Gifts {}) }
-  if not verdict.acquired.has_all(verdict.given) { verdict.is_faulty = true }
+  if not verdict.acquired.has_all(verdict.listed) { verdict.is_faulty = true }
   verdict
 }
 
@@ -46,15 +51,44 @@ fn Verdict.walk(edit self, moves: [Move], start: List<Run>) -> List<Run> {
   var runs = copy start
   for move in moves {
     if runs.is_empty() { @is_faulty = true }
-    runs = @step(move, runs)
-    if runs.any(run => run.stack != runs[0].stack) { @has_disagreement = true }
+    if runs.any(run => move.using.any(used => run.handed_over.has(used))) { @is_faulty = true }
+    @listed.extend(move.using + move.ignoring)
+    runs = @step(without_uses(move.action, move.ignoring), runs)
+    if runs.any(run => releases(run) != releases(runs[0])) { @has_disagreement = true }
   }
 
   runs
 }
 
-fn Verdict.step(edit self, move: Move, take runs: List<Run>) -> List<Run> {
-  match move {
+fn releases(run: Run) -> List<Int> { run.stack.map(held => held.release.number) }
+
+// Leaves the moves inside the action as they are.
+fn without_uses(action: Action, ignored: [Int]) -> Action {
+  match action {
+    :get(code, held, check) => {
+      // An acquisition may name the variable that it fills.
+      all = ignored + [held.resource]
+      kept = Held { ..held, release: held.release.without(all) }
+      :get(code?.without(all), kept, check?.without(all))
+    }
+    :work(code, check) => :work(code?.without(ignored), check?.without(ignored))
+    :give(code, gifts, check, even_on_failure) =>
+      :give(code?.without(ignored), gifts, check?.without(ignored), even_on_failure)
+    :choose(condition, then, otherwise) => :choose(condition.without(ignored), then, otherwise)
+    :leave(value, gifts) => :leave(value?.without(ignored), gifts)
+  }
+}
+
+fn Code.without(self, ignored: [Int]) -> Code {
+  if ignored.any(resource => @used == resource) { Code { ..self, used: none } } else { self }
+}
+
+fn Check.without(self, ignored: [Int]) -> Check {
+  Check { ..self, condition: @condition.without(ignored) }
+}
+
+fn Verdict.step(edit self, action: Action, take runs: List<Run>) -> List<Run> {
+  match action {
     :get(code, held, check) => {
       (failed, passed) = @split(@run_all(runs, code), check?.condition)
       @recover(check, failed) + passed.map(run => @get(run, held))
@@ -65,7 +99,12 @@ fn Verdict.step(edit self, move: Move, take runs: List<Run>) -> List<Run> {
     }
     :give(code, gifts, check, even_on_failure) => {
       (failed, passed) = @split(@run_all(runs, code), check?.condition)
-      if gifts.all().any(gift => check?.condition.used == gift) { @is_faulty = true }
+
+      // With blank code, it's the condition that takes the gifts.
+      if code is not none and gifts.all().any(gift => check?.condition.used == gift) {
+        @is_faulty = true
+      }
+
       @recover(check, failed.map(run => if even_on_failure { @give(run, gifts) } else { run }))
         + passed.map(run => @give(run, gifts))
     }
@@ -86,8 +125,8 @@ fn Verdict.run(edit self, take run: Run, code: Code) -> Run {
   run
 }
 
-fn Verdict.run_all(edit self, runs: [Run], code: Code) -> List<Run> {
-  runs.map(run => @run(run, code))
+fn Verdict.run_all(edit self, runs: [Run], code: Code?) -> List<Run> {
+  runs.map(run => if code is some(found) { @run(run, found) } else { run })
 }
 
 // Returns the runs in which the condition is true, and those in which it's false or is missing.
@@ -125,7 +164,7 @@ fn Verdict.give(edit self, take run: Run, gifts: Gifts) -> Run {
 }
 
 fn Verdict.part_with(edit self, take run: Run, gifts: Gifts) -> Run {
-  @given.extend(gifts.all())
+  @listed.extend(gifts.all())
   for gift in gifts.always {
     if not run.stack.any(held => held.resource == gift) { @is_faulty = true }
     run.stack.retain(held => held.resource != gift)

@@ -164,3 +164,17 @@ test "each resource that a step lists is handed over" {
     == "step 5.failure.1: {stale}"
   expect verdict(start + [transfer(["a", "b"], "", failure, false, ["c", "d"])]) == "built"
 }
+
+test "`using` and `ignoring` add up, and only cover their own step" {
+  start = [get("a"), get("b"), get("c"), give("a"), give("b")]
+  expect verdict(start + [call("f(a, b);").ignoring(["a"]).ignoring(["c", "b"])]) == "built"
+  expect verdict(start + [call("f(a, b);").ignoring(["b"])]) == "step 6: {stale_a}"
+  expect verdict(start + [call("").using(["c", "a"]).using(["c"])]) == "step 6: {stale_a}"
+  expect verdict(start + [call("f(a);").ignoring(["a"]).using(["a"])]) == "step 6: {stale_a}"
+  expect verdict(start + [branch("a", [call("f(a);")]).ignoring(["a"])])
+    == "step 6.then.1: {stale_a}"
+}
+
+test "code that's only spaces is blank, so the condition is the transfer" {
+  expect verdict([get("a"), transfer(["a"], each("", " ", "\t\n"), fails_if("give(a)"))]) == "built"
+}
