@@ -22,6 +22,6 @@
 - A resource that `finish` gives to the caller can still be used by the releases that run on the way out.
 - Branches agree about a resource if its name, its release text and its place in the order are the same.
 - A procedure with no result type may run off its end, which releases what's held.
-- The names that are added are `result`, `has_NAME` and `release_NAME`, with a number if the author's text has that word.
+- The names that are added are `result`, `has_NAME` and `release_NAME`, with a number if the author's text or a resource's name has that word.
 - Each line of a text is indented, even inside a string literal that spans lines.
 - Handing over an older resource gives the later exits their own sequence, and not a flag.

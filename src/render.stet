@@ -68,6 +68,9 @@ fn tidied(body: [Line], returns_nothing: Bool) -> List<Line> {
 // Picks names that appear nowhere in the author's text, so that neither can capture the other.
 fn choose_identifiers(frame: Frame, plan: Plan, body: [Line]) -> Identifiers {
   var texts = [frame.header, frame.result_type else ""] + frame.locals + frame.release_codes
+
+  // A macro may refer to a resource whose name is in no other text.
+  texts.extend(frame.names)
   for line in body {
     if line is :code(text) | :save_result(text) | :return_now(some(text)) { texts.push(text) }
     if line is :open_if(condition) { texts.push(condition.text) }
