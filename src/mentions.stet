@@ -5,8 +5,9 @@
 
 import ./holds { Resource }
 
-// A word or a piece of punctuation. A member directly follows `.` or `->`.
-data Token { text: Str, is_member: Bool }
+// A word or a piece of punctuation. A mention can't start straight after `.` or `->`, or inside a
+// plain string. But a name can have those in it, as `dev->regs` and `files["log"]` do.
+data Token { text: Str, can_start: Bool }
 
 const operators: List<Text> = ["...", "..", "->", "--"]
 
@@ -44,7 +45,7 @@ pub fn Names.mentioned_in(self, code: Str) -> List<Resource> {
   tokens = tokenize(code)
   var found = List<Resource>()
   for start, first in tokens {
-    if first.is_member { continue }
+    if not first.can_start { continue }
 
     var key = ""
     for token in tokens[start..] {
@@ -69,21 +70,28 @@ pub fn words(code: Str) -> List<Str> {
   found
 }
 
-// Leaves out spaces and plain strings.
+// Leaves out spaces.
 fn tokenize(code: Str) -> List<Token> {
   var tokens = List<Token>()
   for line in code.lines() {
-    var rest = line, is_member = false, trusts_quotes = true
-    while rest.get(0) is some(first) {
-      // After another kind of quote, as in '"', a double quote may not be the start of a string.
-      if first is '\'' | '`' { trusts_quotes = false }
+    var at: Size = 0, string_end: Size = 0, is_member = false, trusts_quotes = true
+    while line.get(at) is some(first) {
+      is_quoted = at < string_end
+      if trusts_quotes and not is_quoted {
+        // After another kind of quote, as in '"', a double quote may not be the start of a string.
+        if first is '\'' | '`' { trusts_quotes = false }
+        if first == '"' {
+          size = plain_string_size(line[at..])
+          trusts_quotes = size is not none
+          string_end = at + (size else 0)
+        }
+      }
 
-      size = if first == '"' and trusts_quotes { plain_string_size(rest) } else { none }
-      text = rest[..size else token_size(rest)]
-      if first == '"' and size is none { trusts_quotes = false }
-      if size is none and not first.is_space() { tokens.push(Token { text, is_member }) }
+      text = line[at..at + token_size(line[at..])]
+      can_start = not is_member and not is_quoted
+      if not first.is_space() { tokens.push(Token { text, can_start }) }
       is_member = text == "." or text == "->"
-      rest = rest[text.size..]
+      at += text.size
     }
   }
 

@@ -33,6 +33,14 @@ test "a name is the same however it's spaced" {
   expect names.find("dev") is none
 }
 
+test "a string in a name is part of it" {
+  var names = Names.new()
+  (log, out) = (names.add(`files["log"]`), names.add(`files["out"]`))
+  expect log != out and names.find(`files["in"]`) is none
+  expect names.mentioned_in(`copy(files["in"], files["out"])`) == [out]
+  expect names.mentioned_in(`write('x', files["log"])`) == [log]
+}
+
 test "a resource is found after any line of code" (before: Text) {
   expect found("{before}\nbuf").words().has("buf")
 }

@@ -178,3 +178,9 @@ test "`using` and `ignoring` add up, and only cover their own step" {
 test "code that's only spaces is blank, so the condition is the transfer" {
   expect verdict([get("a"), transfer(["a"], each("", " ", "\t\n"), fails_if("give(a)"))]) == "built"
 }
+
+test "names that only differ in a string are different resources" {
+  (log, out) = (`files["log"]`, `files["out"]`)
+  expect verdict([get(log), finish(gives: [out])]) == "step 2: no step acquires {out}"
+  expect verdict([get(log), get(out), give(out), call("use({log});")]) == "built"
+}
