@@ -72,9 +72,15 @@ pub fn words(code: Str) -> List<Str> {
 
 // Leaves out spaces.
 fn tokenize(code: Str) -> List<Token> {
-  var tokens = List<Token>()
+  var tokens = List<Token>(), quotes = 0
   for line in code.lines() {
-    var at: Size = 0, string_end: Size = 0, is_member = false, trusts_quotes = true
+    // If a quote is open at either end of the line, what looks like a string may be the code
+    // between two.
+    starts_closed = quotes % 2 == 0
+    quotes += quote_count(line)
+    var trusts_quotes = starts_closed and quotes % 2 == 0
+
+    var at: Size = 0, string_end: Size = 0, is_member = false
     while line.get(at) is some(first) {
       is_quoted = at < string_end
       if trusts_quotes and not is_quoted {
@@ -102,14 +108,26 @@ fn token_size(code: Str) -> Size {
   operators.first_where(operator => code.starts_with(operator))?.size else max(word_end(code, 0), 1)
 }
 
-// Returns the size of the string that `code` starts with. Returns none if it isn't closed, or if it
-// could interpolate a variable.
+// Counts the double quotes that aren't escaped.
+fn quote_count(line: Str) -> Size {
+  var count: Size = 0, is_escaped = false
+  for byte in line.bytes {
+    if byte == '"' and not is_escaped { count += 1 }
+    is_escaped = byte == '\\' and not is_escaped
+  }
+
+  count
+}
+
+// Returns the size of the string that `code` starts with. Returns none if it isn't closed, if it
+// could interpolate a variable, or if its quote may be in a comment that ends before the next one.
 fn plain_string_size(code: Str) -> Size? {
   var at: Size = 1
   while code.get(at) is some(byte) {
     match byte {
       '"' => return at + 1
       '{' | '$' => return none
+      '*' if code.get(at + 1) == '/' => return none
       '\\' => at += 2
       else => at += 1
     }

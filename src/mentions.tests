@@ -26,6 +26,22 @@ test found {
   `// 5" wide: buf`             => "buf"
 }
 
+test "a quote that doesn't open a string hides nothing" {
+  code = each(
+    `/* 5" wide */ send(buf, "x");`,
+    `/* 5" */ send(buf); /* 6" */`,
+    `send(r"\", buf, "x");`,
+    "send(\"two\nlines\", buf, \"x\");",
+    "send(\"two\nlines\", buf, \"two\nmore\");",
+  )
+
+  expect found(code) == "buf"
+}
+
+test "a string is still skipped after a comment or a long string" {
+  expect found(each(`/* done */ puts("buf");`, "puts(\"two\nlines\");\nputs(\"buf\");")) == ""
+}
+
 test "a name is the same however it's spaced" {
   var names = Names.new()
   regs = names.add("dev->regs")
