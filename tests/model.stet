@@ -47,6 +47,7 @@ pub fn judge(moves: [Move]) -> Verdict {
 }
 
 // Returns the runs that carry on after these moves.
+// allow(may-not-terminate): each call is for the moves inside a move, which `without_uses` keeps.
 fn Verdict.walk(edit self, moves: [Move], start: List<Run>) -> List<Run> {
   var runs = copy start
   for move in moves {
