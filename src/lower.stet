@@ -7,6 +7,7 @@ import ./holds { Release, Resource }
 import ./mentions { Names }
 import ./paths { can_end }
 import ./refusal { Refusal }
+import ./runs { always_finishes }
 import ../steps { Acquire, Description, Failure, Finish, Gives, Step, Transfer }
 
 // A step's path, for a refusal.
@@ -58,6 +59,8 @@ pub fn always_exits(ops: [Op]) -> Bool {
       }
     }
   }
+
+  claim if result { always_finishes(ops) }
 
   last = ops.last() else return false
   if last is :branch(fork) {

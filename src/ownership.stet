@@ -1,10 +1,13 @@
 // Refuses a procedure if any path through it misuses a resource. Conditions are only text, so every
 // combination of outcomes counts as a path.
 
+part ownership_proofs
+
 import ./holds { Resource }
-import ./lower { Acquisition, Handover, Lowered, Op, Place, always_exits }
+import ./lower { Acquisition, Fork, Handover, Lowered, Op, Place, always_exits }
 import ./paths { can_end, can_misuse }
 import ./refusal { Reason, Refusal }
+import ./runs { History, Run, after_op, after_ops, always_finishes }
 
 // Each field is true if it's so on some path to this point.
 data Status { is_held: Bool, is_missing: Bool, is_handed_over: Bool }
@@ -21,6 +24,11 @@ pub fn check(procedure: Lowered) {
     every resource in 0..procedure.names.size { not can_misuse(procedure.ops, resource, false) }
   }
 
+  // No path acquires what it still holds, or has to hand over what it doesn't.
+  claim if succeeds {
+    every history: History { not after_ops(procedure.ops, Run { history }).is_faulty }
+  }
+
   untouched = Status { is_held: false, is_missing: true, is_handed_over: false }
   var state = State {
     statuses: List.filled(procedure.names.size, untouched),
@@ -28,15 +36,24 @@ pub fn check(procedure: Lowered) {
     unmet: Set(),
   }
 
+  spec first = state.statuses
   state.follow(procedure.ops, procedure.names)
+  prove every history: History { not after_ops(procedure.ops, Run { history }).is_faulty } by {
+    prove allows(first, Run { history })
+    unfold tracks(procedure.ops, first, state.statuses)
+  }
 }
 
 fn State.follow(edit self, ops: [Op], names: [Text]) {
   claim if succeeds { covers(ops, old @statuses, @statuses) }
+  claim if succeeds { tracks(ops, old @statuses, @statuses) }
 
   for at, op in ops {
     invariant covers(ops[..at], old @statuses, @statuses)
+    invariant tracks(ops[..at], old @statuses, @statuses)
 
+    spec before = @statuses
+    proof if op is :run(_) | :use(_, _) | :exit(_, _) { track_plain(op, before) }
     match op {
       :run(_) => {}
       :use(resource, place) => @use(resource, place, names)
@@ -46,17 +63,23 @@ fn State.follow(edit self, ops: [Op], names: [Text]) {
         var other = copy self
         @follow(fork.then, names)
         other.follow(fork.otherwise, names)
+        spec then = @statuses
+        spec otherwise = other.statuses
         if always_exits(fork.then) {
           self = other
         } else if not always_exits(fork.otherwise) {
           @join(other)
         }
+
+        proof track_fork(fork, before, then, otherwise, @statuses)
       }
       :exit(_, place) => if @unmet.keys().first() is some(need) {
         reason = Reason.release_uses_handed_over(names[need.holder], names[need.needed])
         fail Refusal { step: place, reason }
       }
     }
+
+    proof track_next(ops, at, old @statuses, before, @statuses)
   }
 }
 
@@ -67,6 +90,8 @@ fn State.use(self, resource: Resource, place: Place, names: [Text]) {
 }
 
 fn State.acquire(edit self, acquisition: Acquisition, names: [Text]) {
+  claim if succeeds { tracks_op(:acquire(acquisition), old @statuses, @statuses) }
+
   resource = acquisition.release.resource
   name = names[resource]
   step = acquisition.place
@@ -91,6 +116,8 @@ fn State.acquire(edit self, acquisition: Acquisition, names: [Text]) {
 }
 
 fn State.hand_over(edit self, handover: Handover, names: [Text]) {
+  claim if succeeds { tracks_op(:hand_over(handover), old @statuses, @statuses) }
+
   resource = handover.resource
 
   // A transfer's code runs on every path, even for an optional resource. A return has no such code.
@@ -111,6 +138,7 @@ fn State.hand_over(edit self, handover: Handover, names: [Text]) {
 
 fn State.join(edit self, other: State) {
   proved require other.statuses.size == @statuses.size
+  claim includes(@statuses, old @statuses) and includes(@statuses, other.statuses)
   claim @statuses.size == old @statuses.size
   claim every resource, status in @statuses {
     status.is_handed_over

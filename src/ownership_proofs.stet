@@ -1,0 +1,70 @@
+// Why no run of a procedure that passes the check is faulty.
+
+part of ownership
+
+// The run is sound so far, and the statuses allow for what it holds and what it doesn't.
+spec fn allows(statuses: [Status], run: Run) -> Bool {
+  not run.is_faulty
+    and (run.has_finished or every resource, status in statuses {
+      if run.holds(resource) { status.is_held } else { status.is_missing }
+    })
+}
+
+spec fn tracks(ops: [Op], before: [Status], after: [Status]) -> Bool {
+  opaque
+  every run: Run {
+    if allows(before, run) { allows(after, after_ops(ops, run)) }
+  }
+}
+
+spec fn tracks_op(op: Op, before: [Status], after: [Status]) -> Bool {
+  opaque
+  every run: Run {
+    if allows(before, run) { allows(after, after_op(op, run)) }
+  }
+}
+
+spec fn includes(wider: [Status], statuses: [Status]) -> Bool {
+  wider.size == statuses.size and every resource, status in statuses {
+    (wider[resource].is_held or not status.is_held)
+      and (wider[resource].is_missing or not status.is_missing)
+  }
+}
+
+proof fn track_next(ops: [Op], at: Int, first: [Status], before: [Status], after: [Status]) {
+  require 0 <= at < ops.size, tracks(ops[..at], first, before), tracks_op(ops[at], before, after)
+  claim tracks(ops[..at + 1], first, after)
+
+  prove every run: Run {
+    after_ops(ops[..at + 1], run) == after_op(ops[at], after_ops(ops[..at], run))
+  }
+}
+
+proof fn track_plain(op: Op, statuses: [Status]) {
+  require op is :run(_) | :use(_, _) | :exit(_, _)
+  claim tracks_op(op, statuses, statuses)
+}
+
+proof fn track_fork(
+  fork: Fork,
+  before: [Status],
+  then: [Status],
+  otherwise: [Status],
+  after: [Status],
+) {
+  require tracks(fork.then, before, then), tracks(fork.otherwise, before, otherwise)
+  require includes(after, then) or always_finishes(fork.then)
+  require includes(after, otherwise) or always_finishes(fork.otherwise)
+  claim tracks_op(:branch(fork), before, after)
+
+  prove every run: Run {
+    if allows(before, run) { allows(after, after_op(:branch(fork), run)) }
+  } by {
+    asked = run.after_asking(fork.condition)
+    prove allows(before, asked)
+    prove allows(then, after_ops(fork.then, asked))
+    prove allows(otherwise, after_ops(fork.otherwise, asked))
+    prove allows(after, after_ops(fork.then, asked))
+    prove allows(after, after_ops(fork.otherwise, asked))
+  }
+}
