@@ -30,6 +30,33 @@ pub spec fn releases(links: [Link], chain: Chain, holds: [Hold]) -> Bool {
     and releases(links, links[number].next, holds[..holds.size - 1])
 }
 
+// A chain's holds, oldest first.
+pub spec fn chain_holds(links: [Link], chain: Chain) -> [Hold] {
+  number = chain else return []
+  if not (0 <= number < links.size) { return [] }
+  chain_holds(links[..number], links[number].next) + [links[number].hold]
+}
+
+pub spec fn is_within(chain: Chain, links: [Link]) -> Bool {
+  if chain is some(number) { 0 <= number < links.size } else { true }
+}
+
+pub proof fn chain_stays(links: [Link], longer: [Link], chain: Chain) {
+  require links.is_prefix_of(longer), is_within(chain, links)
+  claim chain_holds(longer, chain) == chain_holds(links, chain)
+
+  if chain is some(number) { prove longer[..number] == links[..number] }
+}
+
+pub proof fn first_link(chains: Chains, number: Int) {
+  require 0 <= number < chains.links.size
+  claim chain_holds(chains.links, number)
+    == chain_holds(chains.links, chains.links[number].next) + [chains.links[number].hold]
+  claim is_within(chains.links[number].next, chains.links[..number])
+
+  chain_stays(chains.links[..number], chains.links, chains.links[number].next)
+}
+
 pub proof fn later_links_change_nothing(
   links: [Link],
   longer: [Link],
@@ -45,17 +72,21 @@ pub fn Chains.new() -> Chains { Chains { links: [], numbers: Map() } }
 // Returns the chain that releases these holds, which are listed oldest first.
 pub fn Chains.add(edit self, holds: [Hold]) -> Chain {
   claim releases(@links, result, holds)
+  claim chain_holds(@links, result) == holds and is_within(result, @links)
   claim (old @links).is_prefix_of(@links)
 
   var chain: Chain = none
   for at, hold in holds {
     // Each link goes in front of the chain for the older holds.
     invariant releases(@links, chain, holds[..at])
+    invariant chain_holds(@links, chain) == holds[..at] and is_within(chain, @links)
 
     spec before = @links
     spec older = chain
     chain = @link(Link { hold, next: chain })
     proof later_links_change_nothing(before, @links, older, holds[..at])
+    proof chain_stays(before, @links, older)
+    proof if chain is some(number) { first_link(self, number) }
   }
 
   chain

@@ -45,6 +45,24 @@ pub spec fn has_distinct_flags(holds: [Hold]) -> Bool {
   }
 }
 
+pub spec fn has_flag(holds: [Hold], flag: Flag) -> Bool {
+  any hold in holds { hold.is_held == :flag(flag) }
+}
+
+// No flag is assigned twice.
+pub spec fn are_distinct(assignments: [Assignment]) -> Bool {
+  every i in 0..assignments.size {
+    every j in 0..i { assignments[j].flag != assignments[i].flag }
+  }
+}
+
+// The assignments are to flags that the joined list has, and that the branch's own list doesn't.
+pub spec fn are_spare(assignments: [Assignment], own: [Hold], joined: [Hold]) -> Bool {
+  are_distinct(assignments) and every change in assignments {
+    has_flag(joined, change.flag) and not has_flag(own, change.flag)
+  }
+}
+
 // What a truth comes to once the assignments have run in order, in terms of the flags before them.
 pub spec fn traced_back(truth: Truth, assignments: [Assignment]) -> Truth {
   last = assignments.last() else return truth
@@ -88,6 +106,12 @@ pub fn join(left: [Hold], right: [Hold], edit flags: List<Resource>) -> Junction
   }
 
   claim is_sound(result.holds, flags.size) and flags.size >= old flags.size
+  claim are_spare(result.left, left, result.holds) and are_spare(result.right, right, result.holds)
+  claim every flag: Flag {
+    if has_flag(result.holds, flag) {
+      has_flag(left, flag) or has_flag(right, flag) or old flags.size <= flag < flags.size
+    }
+  }
 
   rows = align(left, right)
   holds = merge(rows, edit flags)
@@ -99,6 +123,8 @@ pub fn join(left: [Hold], right: [Hold], edit flags: List<Resource>) -> Junction
 
   proof same_column(rows, :left, junction.holds, junction.left)
   proof same_column(rows, :right, junction.holds, junction.right)
+  proof column_flags(rows, :left)
+  proof column_flags(rows, :right)
   junction
 }
 
@@ -109,6 +135,12 @@ fn merge(rows: [Row], edit flags: List<Resource>) -> List<Hold> {
   claim is_sound(result, flags.size) and flags.size >= old flags.size
   claim result.size == rows.size and every i, row in rows { result[i].release == row.release }
   claim can_assign(rows, :left, result) and can_assign(rows, :right, result)
+  claim every i, row in rows {
+    result[i].is_held == row.left
+      or result[i].is_held == row.right
+      or (result[i].is_held is :flag(flag) and flag >= old flags.size)
+  }
+
   claim if every row in rows { row.left == row.right } {
     flags == old flags and every i, row in rows { result[i].is_held == row.left }
   }
@@ -138,11 +170,23 @@ fn assignments(rows: [Row], side: Side, holds: [Hold]) -> List<Assignment> {
   proved require holds.size == rows.size, can_assign(rows, side, holds), has_distinct_flags(holds)
   claim every i, hold in holds { traced_back(hold.is_held, result) == rows[i].on(side) }
   claim if every i, hold in holds { hold.is_held == rows[i].on(side) } { result.is_empty() }
+  claim are_distinct(result)
+  claim every change in result {
+    has_flag(holds, change.flag) and every row in rows { row.on(side) != :flag(change.flag) }
+  }
 
   var needed = List<Assignment>()
   for at, hold in holds {
     // Nothing that the branch reads is overwritten, so the assignments can't disturb one another.
     invariant every row in rows { traced_back(row.on(side), needed) == row.on(side) }
+    invariant are_distinct(needed)
+    invariant every change in needed {
+      any i in 0..at { holds[i].is_held == :flag(change.flag) }
+    }
+
+    invariant every change in needed {
+      every row in rows { row.on(side) != :flag(change.flag) }
+    }
 
     value = rows[at].on(side)
     if hold.is_held != value and hold.is_held is :flag(flag) {

@@ -36,3 +36,9 @@ proof fn same_column(rows: [Row], side: Side, holds: [Hold], assignments: [Assig
   prove holds.map(hold => Hold { ..hold, is_held: traced_back(hold.is_held, assignments) })
     == rows.map(row => Hold { release: row.release, is_held: row.on(side) })
 }
+
+proof fn column_flags(rows: [Row], side: Side) {
+  claim every flag: Flag {
+    has_flag(column(rows, side), flag) == any row in rows { row.on(side) == :flag(flag) }
+  }
+}
