@@ -1,8 +1,18 @@
 // Works out each exit's cleanup, and the flags that those need. Both styles are laid out from this.
 
-import ./chains { Chain, Chains }
-import ./holds { Assignment, Flag, Hold, Resource, is_sound }
+part plan_proofs
+
+import ./chains { Chain, Chains, Link, chain_holds, chain_stays, is_within }
+import ./holds {
+  Assignment, Flag, Hold, Junction, Resource, Truth, are_distinct, are_spare, has_flag, held_after,
+  is_sound, traced_back,
+}
 import ./lower { Fork, Lowered, Op }
+import ./plan_runs {
+  Progress, actions_in_turn, after_action, after_actions, an_exit_is_final, is_true, live,
+  one_action,
+}
+import ./runs { Run, after_ops, finished_runs_stay, one_op, ops_in_turn }
 
 pub data Condition { text: Text, is_negated: Bool = false }
 
@@ -44,40 +54,74 @@ pub fn plan(procedure: Lowered) -> Plan {
 }
 
 fn Planner.follow(edit self, ops: [Op], edit held: List<Hold>) -> Stretch {
+  spec from = (old self).point(old held)
+
   proved require is_sound(held, @flags.size)
   claim is_sound(held, @flags.size) and @flags.size >= old @flags.size
+  claim is_planned(ops, result.actions, result.exit, from, @point(held))
 
-  var actions = List<Action>(), exit: Exit? = none
-  for op in ops {
-    match op {
-      :run(code) => actions.push(:run(code))
-      :use(_, _) => {}
-      :acquire(acquisition) => holds.acquire(edit held, acquisition.release)
-      :hand_over(handover) => holds.hand_over(edit held, handover.resource)
-      :branch(fork) => {
-        stretch = @fork(fork, edit held)
-        actions.append(stretch.actions)
-        exit = stretch.exit
-      }
-      :exit(value, _) => exit = Exit { value, cleanup: @chains.add(held) }
+  var actions = List<Action>()
+  proof plan_nothing(from)
+  for at, op in ops {
+    invariant is_sound(held, @flags.size) and @flags.size >= old @flags.size
+    invariant is_planned(ops[..at], actions, none, from, @point(held))
+
+    spec middle = @point(held)
+    Stretch { actions: more, exit } = @step(op, edit held)
+    proof plan_next(ops[..at], op, actions, more, exit, from, middle, @point(held))
+    prove ops[..at] + [op] == ops[..at + 1]
+    actions.append(more)
+    if exit is not none {
+      proof plan_rest(ops, at + 1, actions, exit, from, @point(held))
+      return Stretch { actions, exit }
     }
   }
 
-  Stretch { actions, exit }
+  Stretch { actions, exit: none }
+}
+
+fn Planner.step(edit self, op: Op, edit held: List<Hold>) -> Stretch {
+  spec from = (old self).point(old held)
+
+  proved require is_sound(held, @flags.size)
+  claim is_sound(held, @flags.size) and @flags.size >= old @flags.size
+  claim is_planned([op], result.actions, result.exit, from, @point(held))
+
+  var stretch = Stretch { actions: [], exit: none }
+  match op {
+    :run(code) => stretch.actions.push(:run(code))
+    :use(_, _) => {}
+    :acquire(acquisition) => holds.acquire(edit held, acquisition.release)
+    :hand_over(handover) => holds.hand_over(edit held, handover.resource)
+    :branch(fork) => return @fork(fork, edit held)
+    :exit(value, _) => stretch.exit = Exit { value, cleanup: @chains.add(held) }
+  }
+
+  proof plan_plain(op, stretch.actions, stretch.exit, from, @point(held))
+  stretch
 }
 
 // An arm that always exits never meets the other, so the other simply carries on after it.
 fn Planner.fork(edit self, fork: Fork, edit held: List<Hold>) -> Stretch {
+  spec from = (old self).point(old held)
+
   proved require is_sound(held, @flags.size)
   claim is_sound(held, @flags.size) and @flags.size >= old @flags.size
+  claim is_planned([:branch(fork)], result.actions, result.exit, from, @point(held))
 
   first_new_flag = @flags.size
   var held_by_then = copy held
-  var then = @follow(fork.then, edit held_by_then), otherwise = @follow(fork.otherwise, edit held)
+  var then = @follow(fork.then, edit held_by_then)
+  spec middle = @point(held_by_then)
+  var otherwise = @follow(fork.otherwise, edit held)
+  spec end = @point(held)
+  spec (then_arm, otherwise_arm) = (then, otherwise)
+  prove are_planned(fork, then, otherwise, from, middle, end)
   condition = Condition { text: fork.condition }
 
   if then.exit is some(exit) {
     otherwise.actions.insert(0, :leave_if(condition, Ending { actions: then.actions, exit }))
+    proof plan_early_exit(fork, otherwise, then_arm, otherwise_arm, from, middle, end)
     return otherwise
   }
 
@@ -85,17 +129,26 @@ fn Planner.fork(edit self, fork: Fork, edit held: List<Hold>) -> Stretch {
     ending = Ending { actions: otherwise.actions, exit }
     then.actions.insert(0, :leave_if(condition.negated(), ending))
     held = held_by_then
+    proof plan_early_exit(fork, then, then_arm, otherwise_arm, from, middle, end)
     return then
   }
 
   junction = holds.join(held_by_then, held, edit @flags)
   then.actions.append(@assign(junction.left, first_new_flag))
   otherwise.actions.append(@assign(junction.right, first_new_flag))
+  spec joined = junction
   held = junction.holds
-  Stretch { actions: [:branch(condition, then.actions, otherwise.actions)], exit: none }
+  whole = Stretch { actions: [:branch(condition, then.actions, otherwise.actions)], exit: none }
+  proof plan_junction(fork, joined, then_arm, otherwise_arm, whole, from, middle, end, @point(held))
+  whole
 }
 
 fn Planner.assign(edit self, assignments: [Assignment], first_new_flag: Flag) -> List<Action> {
+  spec needed = without_clearing(assignments, first_new_flag)
+
+  claim result == as_actions(needed) and @assignments == old @assignments + needed
+  claim @flags == old @flags and identical(@chains, old @chains)
+
   // An arm is only asked to assign a flag that isn't its own. So one that's newer than the branch
   // hasn't been touched on this path, and is still false.
   changes = assignments.filter(each => each.value != :no or each.flag < first_new_flag)

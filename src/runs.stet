@@ -47,6 +47,13 @@ pub spec data Run {
   is_faulty: Bool = false,
 }
 
+// All that a finished run did, and what it returned.
+pub spec data Outcome { history: History, value: Text? }
+
+pub spec fn Run.outcome(self) -> Outcome? {
+  if @has_finished { Outcome { history: @history, value: @value } } else { none }
+}
+
 pub spec fn Run.holds(self, resource: Resource) -> Bool {
   any release in @held { release.resource == resource }
 }
@@ -157,3 +164,14 @@ pub proof fn finished_runs_stay(ops: [Op], run: Run) {
 pub spec fn always_finishes(ops: [Op]) -> Bool {
   every run: Run { after_ops(ops, run).has_finished }
 }
+
+pub proof fn ops_in_turn(first: [Op], second: [Op], run: Run) {
+  claim after_ops(first + second, run) == after_ops(second, after_ops(first, run))
+
+  if second.size > 0 {
+    ops_in_turn(first, second[..second.size - 1], run)
+    prove (first + second)[..first.size + second.size - 1] == first + second[..second.size - 1]
+  }
+}
+
+pub proof fn one_op(op: Op, run: Run) { claim after_ops([op], run) == after_op(op, run) }
