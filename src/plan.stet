@@ -1,6 +1,6 @@
 // Works out each exit's cleanup, and the flags that those need. Both styles are laid out from this.
 
-part plan_proofs
+part plan_proofs, flag_proofs
 
 import ./chains { Chain, Chains, Link, chain_holds, chain_stays, is_within }
 import ./holds {
@@ -10,9 +10,9 @@ import ./holds {
 import ./lower { Fork, Lowered, Op }
 import ./plan_runs {
   Progress, actions_in_turn, after_action, after_actions, an_exit_is_final, is_true, live,
-  one_action,
+  one_action, planned_outcome,
 }
-import ./runs { Run, after_ops, finished_runs_stay, one_op, ops_in_turn }
+import ./runs { History, Run, after_ops, finished_runs_stay, one_op, ops_in_turn }
 
 pub data Condition { text: Text, is_negated: Bool = false }
 
@@ -44,13 +44,26 @@ type Planner { chains: Chains, flags: List<Resource>, assignments: List<Assignme
 data Stretch { actions: List<Action>, exit: Exit? }
 
 pub fn plan(procedure: Lowered) -> Plan {
+  // On every path, the plan does just what the operations do with a real stack.
+  claim every history: History {
+    planned_outcome(result, history) == after_ops(procedure.ops, Run { history }).outcome()
+  }
+
   var planner = Planner { chains: Chains.new(), flags: [], assignments: [] }, held = List<Hold>()
   var stretch = planner.follow(procedure.ops, edit held)
   exit = stretch.exit else panic("a lowered procedure always exits")
 
+  spec (actions, end) = (stretch.actions, planner.point(held))
   flags = planner.needed_flags()
   drop_other_flags(edit stretch.actions, flags)
-  Plan { body: Ending { actions: stretch.actions, exit }, chains: planner.chains, flags }
+  planned = Plan { body: Ending { actions: stretch.actions, exit }, chains: planner.chains, flags }
+  prove every history: History {
+    planned_outcome(planned, history) == after_ops(procedure.ops, Run { history }).outcome()
+  } by {
+    whole_plan(procedure.ops, actions, planned, end, history)
+  }
+
+  planned
 }
 
 fn Planner.follow(edit self, ops: [Op], edit held: List<Hold>) -> Stretch {
@@ -158,29 +171,65 @@ fn Planner.assign(edit self, assignments: [Assignment], first_new_flag: Flag) ->
 
 // A disagreement may be settled before any exit, as when an optional resource is handed over.
 fn Planner.needed_flags(self) -> Map<Flag, Resource> {
+  claim every link in @chains.links { is_kept(link.hold.is_held, result) }
+  claim are_closed(@assignments, result)
+
   var needed = Set<Flag>()
-  for link in @chains.links {
+  for at, link in @chains.links {
+    invariant every done in @chains.links[..at] {
+      if done.hold.is_held is :flag(flag) { needed.has(flag) }
+    }
+
     if link.hold.is_held is :flag(flag) { needed.add(flag) }
   }
 
   // A flag is also needed if it's copied to one that is.
   var known = 0
   while needed.size > known {
+    invariant known <= needed.size
+    invariant every link in @chains.links {
+      if link.hold.is_held is :flag(flag) { needed.has(flag) }
+    }
+
+    invariant needed.size > known or every change in @assignments {
+      if change.value is :flag(source) and needed.has(change.flag) { needed.has(source) }
+    }
+
     known = needed.size
-    for assignment in reverse @assignments {
+    for at, assignment in reverse @assignments {
+      invariant known <= needed.size
+      invariant every link in @chains.links {
+        if link.hold.is_held is :flag(flag) { needed.has(flag) }
+      }
+
+      invariant needed.size > known or every change in @assignments[at..] {
+        if change.value is :flag(source) and needed.has(change.flag) { needed.has(source) }
+      }
+
       if assignment.value is :flag(source) and needed.has(assignment.flag) { needed.add(source) }
     }
   }
 
-  Map.of(needed.keys().sorted(), flag => (flag, @flags[flag]))
+  in_order = needed.keys().sorted()
+  flags = Map.of(in_order, flag => (flag, @flags[flag]))
+  prove every flag: Flag { in_order.has(flag) == needed.has(flag) }
+  prove every flag: Flag { flags.has(flag) == in_order.has(flag) }
+  flags
 }
 
 // allow(deep-input): this goes as deep as the branches that the author has built.
 fn drop_other_flags(edit actions: List<Action>, flags: Map<Flag, Resource>) {
   claim terminates
+  claim only_drops(old actions, actions, flags)
 
   actions.retain(action => if action is :assign(it) { flags.has(it.flag) } else { true })
-  for edit action in actions {
+  spec wanted = actions
+  prove wanted == (old actions).filter(action => is_wanted(action, flags))
+  for at, edit action in actions {
+    invariant actions.size == wanted.size
+    invariant every i in at..actions.size { actions[i] == wanted[i] }
+    invariant every i in 0..at { only_drops_inside(wanted[i], actions[i], flags) }
+
     match edit action {
       :run(_) | :assign(_) => {}
       :branch(_, then, otherwise) => {
@@ -190,4 +239,6 @@ fn drop_other_flags(edit actions: List<Action>, flags: Map<Flag, Resource>) {
       :leave_if(_, ending) => drop_other_flags(edit ending.actions, flags)
     }
   }
+
+  proof drop_each(old actions, actions, flags)
 }

@@ -1,0 +1,155 @@
+// Why dropping the flags that no cleanup needs changes no path's outcome.
+
+part of plan
+
+spec fn is_kept(truth: Truth, flags: Map<Flag, Resource>) -> Bool {
+  if truth is :flag(flag) { flags.has(flag) } else { true }
+}
+
+// No flag that's kept gets its value from one that isn't.
+spec fn are_closed(assigned: [Assignment], flags: Map<Flag, Resource>) -> Bool {
+  every change in assigned { is_kept(change.value, flags) or not flags.has(change.flag) }
+}
+
+spec fn keeping(progress: Progress, flags: Map<Flag, Resource>) -> Progress {
+  Progress { ..progress, assigned: progress.assigned.filter(change => flags.has(change.flag)) }
+}
+
+// `fewer` does all that `actions` do, apart from assigning the other flags.
+spec fn only_drops(actions: [Action], fewer: [Action], flags: Map<Flag, Resource>) -> Bool {
+  opaque
+  every start: Progress {
+    after_actions(fewer, keeping(start, flags)) == keeping(after_actions(actions, start), flags)
+  }
+}
+
+spec fn is_wanted(action: Action, flags: Map<Flag, Resource>) -> Bool {
+  if action is :assign(change) { flags.has(change.flag) } else { true }
+}
+
+// The two are the same action, but for what's dropped inside it.
+spec fn only_drops_inside(action: Action, fewer: Action, flags: Map<Flag, Resource>) -> Bool {
+  match action {
+    :run(_) | :assign(_) => fewer == action
+    :branch(condition, then, otherwise) => fewer is :branch(same, fewer_then, fewer_otherwise)
+      and same == condition
+      and only_drops(then, fewer_then, flags)
+      and only_drops(otherwise, fewer_otherwise, flags)
+    :leave_if(condition, ending) => fewer is :leave_if(same, fewer_ending)
+      and same == condition
+      and fewer_ending.exit == ending.exit
+      and only_drops(ending.actions, fewer_ending.actions, flags)
+  }
+}
+
+proof fn drop_each(actions: [Action], fewer: [Action], flags: Map<Flag, Resource>) {
+  spec wanted = actions.filter(action => is_wanted(action, flags))
+
+  require fewer.size == wanted.size
+  require every at, action in wanted { only_drops_inside(action, fewer[at], flags) }
+
+  claim only_drops(actions, fewer, flags)
+
+  prove every start: Progress {
+    after_actions(fewer, keeping(start, flags)) == keeping(after_actions(actions, start), flags)
+  } by {
+    drop_on_path(actions, fewer, flags, start)
+  }
+}
+
+proof fn drop_on_path(
+  actions: [Action],
+  fewer: [Action],
+  flags: Map<Flag, Resource>,
+  start: Progress,
+) {
+  spec wanted = actions.filter(action => is_wanted(action, flags))
+
+  require fewer.size == wanted.size
+  require every at, action in wanted { only_drops_inside(action, fewer[at], flags) }
+
+  claim after_actions(fewer, keeping(start, flags)) == keeping(after_actions(actions, start), flags)
+
+  if actions.last() is some(last) {
+    earlier = actions[..actions.size - 1]
+    wanted_earlier = earlier.filter(action => is_wanted(action, flags))
+    prove actions == earlier + [last]
+    if is_wanted(last, flags) {
+      prove wanted == wanted_earlier + [last]
+      drop_on_path(earlier, fewer[..fewer.size - 1], flags, start)
+      drop_inside(last, fewer[fewer.size - 1], flags, after_actions(earlier, start))
+    } else {
+      prove wanted == wanted_earlier
+      drop_on_path(earlier, fewer, flags, start)
+    }
+  }
+}
+
+proof fn drop_inside(action: Action, fewer: Action, flags: Map<Flag, Resource>, start: Progress) {
+  require is_wanted(action, flags), only_drops_inside(action, fewer, flags)
+  claim after_action(fewer, keeping(start, flags)) == keeping(after_action(action, start), flags)
+
+  if action is :branch(condition, then, otherwise)
+      and fewer is :branch(_, fewer_then, fewer_otherwise) {
+    drops_on(then, fewer_then, flags, start.after_asking(condition))
+    drops_on(otherwise, fewer_otherwise, flags, start.after_asking(condition))
+  }
+
+  if action is :leave_if(condition, ending) and fewer is :leave_if(_, fewer_ending) {
+    drops_on(ending.actions, fewer_ending.actions, flags, start.after_asking(condition))
+  }
+}
+
+proof fn drops_on(actions: [Action], fewer: [Action], flags: Map<Flag, Resource>, start: Progress) {
+  require only_drops(actions, fewer, flags)
+  claim after_actions(fewer, keeping(start, flags)) == keeping(after_actions(actions, start), flags)
+
+  unfold only_drops(actions, fewer, flags)
+}
+
+proof fn kept_truths_stay(truth: Truth, assigned: [Assignment], flags: Map<Flag, Resource>) {
+  require is_kept(truth, flags), are_closed(assigned, flags)
+  claim traced_back(truth, assigned.filter(change => flags.has(change.flag)))
+    == traced_back(truth, assigned)
+
+  if assigned.last() is some(last) {
+    earlier = assigned[..assigned.size - 1]
+    prove assigned == earlier + [last]
+    kept_truths_stay(if truth == :flag(last.flag) { last.value } else { truth }, earlier, flags)
+  }
+}
+
+proof fn cleanup_stays(
+  links: [Link],
+  chain: Chain,
+  assigned: [Assignment],
+  flags: Map<Flag, Resource>,
+) {
+  require are_closed(assigned, flags), every link in links { is_kept(link.hold.is_held, flags) }
+  claim live(chain_holds(links, chain), assigned.filter(change => flags.has(change.flag)))
+    == live(chain_holds(links, chain), assigned)
+
+  if chain is some(number) and 0 <= number < links.size {
+    cleanup_stays(links[..number], links[number].next, assigned, flags)
+    kept_truths_stay(links[number].hold.is_held, assigned, flags)
+  }
+}
+
+proof fn whole_plan(ops: [Op], actions: [Action], planned: Plan, to: Point, history: History) {
+  spec from = Point { held: [], flag_count: 0, links: [], assignments: [] }
+
+  require is_planned(ops, actions, planned.body.exit, from, to), to.links == planned.chains.links
+  require only_drops(actions, planned.body.actions, planned.flags)
+  require are_closed(to.assignments, planned.flags)
+  require every link in to.links { is_kept(link.hold.is_held, planned.flags) }
+
+  claim planned_outcome(planned, history) == after_ops(ops, Run { history }).outcome()
+
+  start = Progress { history }
+  on_path(ops, actions, planned.body.exit, from, to, start, Run { history })
+  drops_on(actions, planned.body.actions, planned.flags, start)
+  end = after_stretch(actions, planned.body.exit, start)
+  if end.exit is some(exit) {
+    cleanup_stays(to.links, exit.cleanup, end.assigned, planned.flags)
+  }
+}
