@@ -6,6 +6,7 @@
 pub module
 
 import ./src/labeled
+import ./src/lines
 import ./src/lower
 import ./src/nested
 import ./src/ownership
@@ -25,7 +26,7 @@ pub type Labels = syntax.Labels
 pub type SyntaxError = syntax.SyntaxError
 
 // Nested blocks have no jumps. Labeled exits jump to the cleanup, which is at the end.
-pub type Style = nested | labeled
+pub type Style = lines.Style
 
 pub const c: Syntax = syntax.c
 pub const rust: Syntax = syntax.rust
@@ -97,5 +98,5 @@ pub fn Procedure.emit(self, target: Syntax, style: Style) -> Text fails SyntaxEr
     :labeled => labeled.lay_out(@plan)
   }
 
-  render.render(@frame, @plan, body, target)
+  render.render(@frame, @plan, lines.tidied(body, @frame.result_type is none), target)
 }

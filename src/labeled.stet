@@ -1,10 +1,11 @@
 // Lays a plan out with its cleanup at the end, and a jump into that from each exit.
 
+import ./chains { Chains }
 import ./lines { Line, before_cleanup, in_sequence }
 import ./plan { Ending, Plan }
 
 pub fn lay_out(plan: Plan) -> List<Line> {
-  var all = ending(plan.body)
+  var all = ending(plan.body, plan.chains)
 
   // In this order, every jump goes forward.
   for number, link in reverse plan.chains.links {
@@ -20,8 +21,8 @@ pub fn lay_out(plan: Plan) -> List<Line> {
   all
 }
 
-fn ending(planned: Ending) -> List<Line> {
-  var all = in_sequence(planned.actions, ending) + before_cleanup(planned.exit)
+pub fn ending(planned: Ending, chains: Chains) -> List<Line> {
+  var all = in_sequence(planned.actions, :labeled, chains) + before_cleanup(planned.exit)
   if planned.exit.cleanup is some(number) { all.push(:jump(number)) }
   all
 }

@@ -1,8 +1,14 @@
 // A procedure's body once it's laid out, in no particular syntax. It's a flat list, since nested
 // blocks go a level deeper for each step that can fail.
 
+import ./chains { Chains }
 import ./holds { Assignment, Hold }
-import ./plan { Action, Condition, Ending, Exit }
+import ./labeled
+import ./nested
+import ./plan { Action, Condition, Exit }
+
+// Nested blocks have no jumps. Labeled exits jump to the cleanup, which is at the end.
+pub type Style = nested | labeled
 
 // A label is the number of the link that it comes before.
 pub type Line =
@@ -18,8 +24,8 @@ pub type Line =
   | jump(Int)
   | label(Int)
 
-// Lays out actions as they come. `leave` lays out each way of leaving early.
-pub fn in_sequence(actions: [Action], leave: fn(Ending) -> List<Line>) -> List<Line> {
+// Lays out actions as they come. The style says how each early exit leaves.
+pub fn in_sequence(actions: [Action], style: Style, chains: Chains) -> List<Line> {
   var lines = List<Line>()
   for action in actions {
     match action {
@@ -27,14 +33,18 @@ pub fn in_sequence(actions: [Action], leave: fn(Ending) -> List<Line>) -> List<L
       :assign(assignment) => lines.push(:assign(assignment))
       :branch(condition, then, otherwise) => {
         lines.push(:open_if(condition))
-        lines.append(in_sequence(then, leave))
+        lines.append(in_sequence(then, style, chains))
         lines.push(:otherwise)
-        lines.append(in_sequence(otherwise, leave))
+        lines.append(in_sequence(otherwise, style, chains))
         lines.push(:close)
       }
       :leave_if(condition, ending) => {
         lines.push(:open_if(condition))
-        lines.append(leave(ending))
+        lines.append(match style {
+          :nested => nested.finished(ending, chains)
+          :labeled => labeled.ending(ending, chains)
+        })
+
         lines.push(:close)
       }
     }
@@ -47,4 +57,20 @@ pub fn in_sequence(actions: [Action], leave: fn(Ending) -> List<Line>) -> List<L
 pub fn before_cleanup(exit: Exit) -> List<Line> {
   if exit.cleanup is none { return [:return_now(exit.value)] }
   if exit.value is some(value) { [:save_result(value)] } else { [] }
+}
+
+// Leaves out empty arms, and a last return that has no value.
+pub fn tidied(body: [Line], returns_nothing: Bool) -> List<Line> {
+  var tidy = List<Line>()
+  for index, line in body {
+    if line is :otherwise and body[index + 1] is :close { continue }
+    if line is :otherwise and tidy.last() is some(:open_if(condition)) {
+      tidy[tidy.size - 1] = :open_if(condition.negated())
+    } else {
+      tidy.push(line)
+    }
+  }
+
+  if returns_nothing and tidy.last() is some(:return_saved | :return_now(_)) { _ = tidy.pop() }
+  tidy
 }

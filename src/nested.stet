@@ -10,7 +10,7 @@ data Unfinished { lines: List<Line>, owed: Chain }
 
 pub fn lay_out(plan: Plan) -> List<Line> { finished(plan.body, plan.chains) }
 
-fn finished(ending: Ending, chains: Chains) -> List<Line> {
+pub fn finished(ending: Ending, chains: Chains) -> List<Line> {
   Unfinished { lines, owed } = nest(ending, chains)
   lines + pay(owed, none, chains)
 }
@@ -22,7 +22,7 @@ fn nest(ending: Ending, chains: Chains) -> Unfinished {
   for index, action in reverse ending.actions {
     :leave_if(condition, early) = action else {
       // Without a jump, an exit inside a branch that carries on can't reach any shared releases.
-      openings.push(in_sequence(ending.actions[index..=index], inner => finished(inner, chains)))
+      openings.push(in_sequence(ending.actions[index..=index], :nested, chains))
       continue
     }
 

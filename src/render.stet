@@ -44,25 +44,9 @@ pub fn render(frame: Frame, plan: Plan, body: [Line], syntax: Syntax) -> Text {
     }
   }
 
-  for line in tidied(body, frame.result_type is none) { writer.line(line, frame, identifiers) }
+  for line in body { writer.line(line, frame, identifiers) }
   writer.close()
   writer.text
-}
-
-// Leaves out empty arms, and a last return that has no value.
-fn tidied(body: [Line], returns_nothing: Bool) -> List<Line> {
-  var tidy = List<Line>()
-  for index, line in body {
-    if line is :otherwise and body[index + 1] is :close { continue }
-    if line is :otherwise and tidy.last() is some(:open_if(condition)) {
-      tidy[tidy.size - 1] = :open_if(condition.negated())
-    } else {
-      tidy.push(line)
-    }
-  }
-
-  if returns_nothing and tidy.last() is some(:return_saved | :return_now(_)) { _ = tidy.pop() }
-  tidy
 }
 
 // Picks names that appear nowhere in the author's text, so that neither can capture the other.
