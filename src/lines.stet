@@ -1,11 +1,15 @@
 // A procedure's body once it's laid out, in no particular syntax. It's a flat list, since nested
 // blocks go a level deeper for each step that can fail.
 
+part tidy_proofs
+
 import ./chains { Chains }
 import ./holds { Assignment, Hold }
 import ./labeled
+import ./line_runs { Machine, after_line, after_lines, body_outcome, then_line }
 import ./nested
 import ./plan { Action, Condition, Exit }
+import ./runs { History }
 
 // Nested blocks have no jumps. Labeled exits jump to the cleanup, which is at the end.
 pub type Style = nested | labeled
@@ -61,14 +65,37 @@ pub fn before_cleanup(exit: Exit) -> List<Line> {
 
 // Leaves out empty arms, and a last return that has no value.
 pub fn tidied(body: [Line], returns_nothing: Bool) -> List<Line> {
+  claim every history: History {
+    if body_outcome(body, false, history) is some(outcome)
+        and (outcome.value is none or not returns_nothing) {
+      body_outcome(result, returns_nothing, history) == outcome
+    }
+  }
+
   var tidy = List<Line>()
   for index, line in body {
-    if line is :otherwise and body[index + 1] is :close { continue }
+    invariant is_tidied(body, index, tidy)
+
+    spec before = tidy
+    if line is :otherwise and body[index + 1] is :close {
+      proof tidy_next(body, index, before, tidy)
+      continue
+    }
+
     if line is :otherwise and tidy.last() is some(:open_if(condition)) {
       tidy[tidy.size - 1] = :open_if(condition.negated())
     } else {
       tidy.push(line)
     }
+
+    proof tidy_next(body, index, before, tidy)
+  }
+
+  prove every history: History {
+    after_lines(tidy, Machine { history }) == after_lines(body, Machine { history })
+  } by {
+    unfold is_tidied(body, body.size, tidy)
+    prove is_tidied_from(body, body.size, tidy, Machine { history })
   }
 
   if returns_nothing and tidy.last() is some(:return_saved | :return_now(_)) { _ = tidy.pop() }

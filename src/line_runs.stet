@@ -1,0 +1,109 @@
+// What it means to run a laid-out body, for claims. It's read a line at a time, as the target
+// would.
+
+import ./holds { Assignment }
+import ./lines { Line }
+import ./plan_runs { is_met, is_true }
+import ./runs { History, Outcome }
+
+// An arm that isn't taken is skipped, and the number counts the blocks that are open inside it. A
+// jump only looks forward for its label.
+pub spec type Mode = running | skipping(Int) | jumping(Int) | returned
+
+// `result` is the value that was saved or returned.
+pub spec data Machine {
+  history: History,
+  assigned: List<Assignment> = [],
+  result: Text? = none,
+  mode: Mode = :running,
+}
+
+pub spec fn after_lines(lines: [Line], machine: Machine) -> Machine {
+  last = lines.last() else return machine
+  after_line(last, after_lines(lines[..lines.size - 1], machine))
+}
+
+pub spec fn after_line(line: Line, machine: Machine) -> Machine {
+  match machine.mode {
+    :running => after_running(line, machine)
+    :skipping(depth) => Machine { ..machine, mode: after_skipping(line, depth) }
+    :jumping(target) => if line is :label(number) and number == target {
+      Machine { ..machine, mode: :running }
+    } else {
+      machine
+    }
+    :returned => machine
+  }
+}
+
+pub spec fn after_running(line: Line, machine: Machine) -> Machine {
+  history = machine.history
+  match line {
+    :code(code) => Machine { ..machine, history: history.after(:ran(code)) }
+    :assign(change) => Machine { ..machine, assigned: machine.assigned + [change] }
+    :open_if(condition) => Machine {
+      ..machine,
+      history: history.after_asking(condition.text),
+      mode: if is_met(condition, history) { :running } else { :skipping(0) },
+    }
+    :otherwise => Machine { ..machine, mode: :skipping(0) }
+    :close | :label(_) => machine
+    :release(hold) => if is_true(hold.is_held, machine.assigned) {
+      Machine { ..machine, history: history.after(:released(hold.release)) }
+    } else {
+      machine
+    }
+    :save_result(value) => Machine {
+      ..machine,
+      history: history.after(:worked_out(value)),
+      result: value,
+    }
+    :return_saved => Machine { ..machine, mode: :returned }
+    :return_now(value) => Machine {
+      ..machine,
+      history: history.after_working_out(value),
+      result: value,
+      mode: :returned,
+    }
+    :jump(number) => Machine { ..machine, mode: :jumping(number) }
+  }
+}
+
+pub spec fn after_skipping(line: Line, depth: Int) -> Mode {
+  match line {
+    :open_if(_) => :skipping(depth + 1)
+    :otherwise => if depth == 0 { :running } else { :skipping(depth) }
+    :close => if depth == 0 { :running } else { :skipping(depth - 1) }
+    else => :skipping(depth)
+  }
+}
+
+// This is none if the body never returns. One that `may_run_off` its end returns nothing there.
+pub spec fn body_outcome(body: [Line], may_run_off: Bool, history: History) -> Outcome? {
+  end = after_lines(body, Machine { history })
+  if end.mode == :returned { return Outcome { history: end.history, value: end.result } }
+  if end.mode == :running and may_run_off {
+    Outcome { history: end.history, value: none }
+  } else {
+    none
+  }
+}
+
+pub proof fn lines_in_turn(first: [Line], second: [Line], machine: Machine) {
+  claim after_lines(first + second, machine) == after_lines(second, after_lines(first, machine))
+
+  if second.size > 0 {
+    lines_in_turn(first, second[..second.size - 1], machine)
+    prove (first + second)[..first.size + second.size - 1] == first + second[..second.size - 1]
+  }
+}
+
+pub proof fn then_line(lines: [Line], line: Line, machine: Machine) {
+  claim after_lines(lines + [line], machine) == after_line(line, after_lines(lines, machine))
+
+  prove (lines + [line])[..lines.size] == lines
+}
+
+pub proof fn one_line(line: Line, machine: Machine) {
+  claim after_lines([line], machine) == after_line(line, machine)
+}
