@@ -41,6 +41,15 @@ pub spec fn is_within(chain: Chain, links: [Link]) -> Bool {
   if chain is some(number) { 0 <= number < links.size } else { true }
 }
 
+// Whether following the chain comes to `end`. Every chain comes to none.
+pub spec fn Chains.reaches(self, chain: Chain, end: Chain) -> Bool {
+  decreases max((chain else -1) + 1, 0)
+
+  if chain == end or end is none { return true }
+  number = chain else return false
+  0 <= number < @links.size and @reaches(@links[number].next, end)
+}
+
 pub proof fn chain_stays(links: [Link], longer: [Link], chain: Chain) {
   require links.is_prefix_of(longer), is_within(chain, links)
   claim chain_holds(longer, chain) == chain_holds(links, chain)
@@ -105,8 +114,16 @@ fn Chains.link(edit self, link: Link) -> Int {
 
 // Returns a chain's holds in the order that they're released, up to where it meets `end`.
 pub fn Chains.holds(self, chain: Chain, end: Chain = none) -> List<Hold> {
+  claim if @reaches(chain, end) {
+    chain_holds(@links, chain) == chain_holds(@links, end) + result.reversed()
+  }
+
   var holds = List<Hold>(), rest = chain
   while rest != end and rest is some(number) {
+    invariant @reaches(rest, end) == @reaches(chain, end)
+    invariant chain_holds(@links, chain) == chain_holds(@links, rest) + holds.reversed()
+
+    proof if 0 <= number < @links.size { first_link(self, number) }
     holds.push(@links[number].hold)
     rest = @links[number].next
   }
@@ -116,8 +133,18 @@ pub fn Chains.holds(self, chain: Chain, end: Chain = none) -> List<Hold> {
 
 // Returns the longest ending that two chains share.
 pub fn Chains.shared_end(self, first: Chain, second: Chain) -> Chain {
+  claim @reaches(first, result) and @reaches(second, result)
+
   var a = try first, b = try second
   while a != b {
+    invariant every end: Chain {
+      if @reaches(a, end) { @reaches(first, end) }
+    }
+
+    invariant every end: Chain {
+      if @reaches(b, end) { @reaches(second, end) }
+    }
+
     if a > b { a = try @links[a].next } else { b = try @links[b].next }
   }
 

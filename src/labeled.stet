@@ -1,6 +1,7 @@
 // Lays a plan out with its cleanup at the end, and a jump into that from each exit.
 
 import ./chains { Chains }
+import ./layout_proofs { Layout, does, lay_in_turn, lay_labeled_exit, with_jump }
 import ./lines { Line, before_cleanup, in_sequence }
 import ./plan { Ending, Plan }
 
@@ -22,7 +23,14 @@ pub fn lay_out(plan: Plan) -> List<Line> {
 }
 
 pub fn ending(planned: Ending, chains: Chains) -> List<Line> {
-  var all = in_sequence(planned.actions, :labeled, chains) + before_cleanup(planned.exit)
-  if planned.exit.cleanup is some(number) { all.push(:jump(number)) }
-  all
+  spec layout = Layout { style: :labeled, links: chains.links }
+
+  claim does(result, none, planned.actions, planned.exit, layout)
+
+  body = in_sequence(planned.actions, :labeled, chains)
+  var leaving = before_cleanup(planned.exit)
+  proof lay_labeled_exit(leaving, planned.exit, layout)
+  if planned.exit.cleanup is some(number) { leaving.push(:jump(number)) }
+  proof lay_in_turn(body, planned.actions, leaving, none, [], planned.exit, layout)
+  body + leaving
 }

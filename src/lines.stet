@@ -6,6 +6,10 @@ part tidy_proofs
 import ./chains { Chains }
 import ./holds { Assignment, Hold }
 import ./labeled
+import ./layout_proofs {
+  Layout, does, if_else, if_then, is_before_cleanup, lay_branch, lay_early_exit, lay_in_turn,
+  lay_nothing, lay_plain,
+}
 import ./line_runs { Machine, after_line, after_lines, body_outcome, then_line }
 import ./nested
 import ./plan { Action, Condition, Exit }
@@ -30,27 +34,53 @@ pub type Line =
 
 // Lays out actions as they come. The style says how each early exit leaves.
 pub fn in_sequence(actions: [Action], style: Style, chains: Chains) -> List<Line> {
+  spec layout = Layout { style, links: chains.links }
+
+  claim does(result, none, actions, none, layout)
+
   var lines = List<Line>()
-  for action in actions {
+  proof lay_nothing(layout)
+  for at, action in actions {
+    invariant does(lines, none, actions[..at], none, layout)
+
+    spec before = lines
     match action {
       :run(code) => lines.push(:code(code))
       :assign(assignment) => lines.push(:assign(assignment))
       :branch(condition, then, otherwise) => {
+        (first, second) = (in_sequence(then, style, chains), in_sequence(otherwise, style, chains))
+        proof lay_branch(action, first, second, layout)
+        spec added = if_else(condition, first, second)
         lines.push(:open_if(condition))
-        lines.append(in_sequence(then, style, chains))
+        lines.append(first)
         lines.push(:otherwise)
-        lines.append(in_sequence(otherwise, style, chains))
+        lines.append(second)
         lines.push(:close)
+        prove lines[before.size..] == added
       }
       :leave_if(condition, ending) => {
-        lines.push(:open_if(condition))
-        lines.append(match style {
+        arm = match style {
           :nested => nested.finished(ending, chains)
           :labeled => labeled.ending(ending, chains)
-        })
+        }
 
+        proof lay_early_exit(condition, ending, arm, layout)
+        spec added = if_then(condition, arm)
+        lines.push(:open_if(condition))
+        lines.append(arm)
         lines.push(:close)
+        prove lines[before.size..] == added
       }
+    }
+
+    proof {
+      if action is :run(_) | :assign(_) {
+        prove lines[before.size..] == [lines[before.size]]
+        lay_plain(lines[before.size], action, layout)
+      }
+
+      lay_in_turn(before, actions[..at], lines[before.size..], none, [action], none, layout)
+      prove before + lines[before.size..] == lines and actions[..at] + [action] == actions[..at + 1]
     }
   }
 
@@ -59,6 +89,8 @@ pub fn in_sequence(actions: [Action], style: Style, chains: Chains) -> List<Line
 
 // The value is worked out before the cleanup, since it may read what's about to be released.
 pub fn before_cleanup(exit: Exit) -> List<Line> {
+  claim is_before_cleanup(result, exit)
+
   if exit.cleanup is none { return [:return_now(exit.value)] }
   if exit.value is some(value) { [:save_result(value)] } else { [] }
 }

@@ -1,47 +1,120 @@
 // Lays a plan out with no jumps. What follows an early exit goes in that exit's `else`, and the
 // releases that the two share come after both.
 
-import ./chains { Chain, Chains }
+part nested_proofs
+
+import ./chains { Chain, Chains, Link, chain_holds }
+import ./holds { Hold }
+import ./layout_proofs {
+  Layout, can_be_passed, does, does_from, if_else, if_then, lay_early_exit, lay_else, lay_in_turn,
+  lay_nested_exit, machine_at, on_path, pass_both, pass_plain, passes, settled,
+}
+import ./line_runs { Machine, after_lines, body_outcome, lines_in_turn, then_line }
 import ./lines { Line, before_cleanup, in_sequence }
-import ./plan { Ending, Plan }
+import ./plan { Action, Ending, Exit, Plan }
+import ./plan_runs { Progress, live, planned_outcome }
+import ./runs { History }
 
 // Lines that still owe a cleanup and a return. If `owed` is none, they have returned.
 data Unfinished { lines: List<Line>, owed: Chain }
 
-pub fn lay_out(plan: Plan) -> List<Line> { finished(plan.body, plan.chains) }
+pub fn lay_out(plan: Plan) -> List<Line> {
+  claim every history: History {
+    if planned_outcome(plan, history) is some(outcome) {
+      body_outcome(result, false, history) == outcome
+    }
+  }
+
+  body = finished(plan.body, plan.chains)
+  prove every history: History {
+    if planned_outcome(plan, history) is some(outcome) {
+      body_outcome(body, false, history) == outcome
+    }
+  } by {
+    on_path(
+      Progress { history },
+      body,
+      none,
+      plan.body.actions,
+      plan.body.exit,
+      layout_of(plan.chains),
+    )
+  }
+
+  body
+}
 
 pub fn finished(ending: Ending, chains: Chains) -> List<Line> {
+  claim does(result, none, ending.actions, ending.exit, Layout {
+    style: :nested,
+    links: chains.links,
+  })
+
   Unfinished { lines, owed } = nest(ending, chains)
-  lines + pay(owed, none, chains)
+  payment = pay(owed, none, chains)
+  proof lay_payment(lines, owed, payment, none, ending.actions, ending.exit, layout_of(chains))
+  lines + payment
 }
 
 // Works back from the last action, and wraps each one around what follows it.
 fn nest(ending: Ending, chains: Chains) -> Unfinished {
+  spec layout = layout_of(chains)
+
+  claim does(result.lines, result.owed, ending.actions, ending.exit, layout)
+
   var openings: List<List<Line>> = [before_cleanup(ending.exit)], closings = List<Line>()
   var owed = ending.exit.cleanup
+  proof lay_nested_exit(openings[0], ending.exit, layout)
+  prove wrapped(openings, closings) == openings[0]
   for index, action in reverse ending.actions {
+    invariant does(wrapped(openings, closings), owed, ending.actions[index..], ending.exit, layout)
+
+    spec (rest, later) = (wrapped(openings, closings), ending.actions[index + 1..])
+    prove ending.actions[index..] == [action] + later and ending.actions[index..=index] == [action]
     :leave_if(condition, early) = action else {
       // Without a jump, an exit inside a branch that carries on can't reach any shared releases.
-      openings.push(in_sequence(ending.actions[index..=index], :nested, chains))
+      opening = in_sequence(ending.actions[index..=index], :nested, chains)
+      proof lay_in_turn(opening, [action], rest, owed, later, ending.exit, layout)
+      proof wrap(openings, closings, opening, [])
+      openings.push(opening)
       continue
     }
 
     arm = nest(early, chains)
     if arm.owed is none {
-      openings.push([Line.open_if(condition)] + arm.lines + [:close])
+      proof lay_early_exit(condition, early, arm.lines, layout)
+      opening = [Line.open_if(condition)] + arm.lines + [:close]
+      proof lay_in_turn(opening, [action], rest, owed, later, ending.exit, layout)
+      proof wrap(openings, closings, opening, [])
+      openings.push(opening)
       continue
     }
 
     shared = chains.shared_end(arm.owed, owed)
-    rest_returns = is_better_apart(arm.owed, shared, chains)
-    closings.append(pay(owed, if rest_returns { none } else { shared }, chains) + [:close])
-    owed = if rest_returns { arm.owed } else { shared }
-    openings.push(
-      [Line.open_if(condition)] + arm.lines + pay(arm.owed, owed, chains) + [:otherwise]
-    )
+    (arm_owes, rest_owes): (Chain, Chain) = if is_better_apart(arm.owed, shared, chains) {
+      (arm.owed, none)
+    } else {
+      (shared, shared)
+    }
+
+    (arm_pays, rest_pays) = (pay(arm.owed, arm_owes, chains), pay(owed, rest_owes, chains))
+    spec (then, otherwise) = (arm.lines + arm_pays, rest + rest_pays)
+    proof {
+      lay_payment(arm.lines, arm.owed, arm_pays, arm_owes, early.actions, early.exit, layout)
+      lay_payment(rest, owed, rest_pays, rest_owes, later, ending.exit, layout)
+      lay_else(condition, early, then, arm_owes, otherwise, rest_owes, later, ending.exit, layout)
+    }
+
+    opening = [Line.open_if(condition)] + arm.lines + arm_pays + [:otherwise]
+    closing = rest_pays + [:close]
+    proof wrap(openings, closings, opening, closing)
+    prove opening + rest + closing == if_else(condition, then, otherwise)
+    openings.push(opening)
+    closings.append(closing)
+    owed = arm_owes
   }
 
-  Unfinished { lines: openings.reversed().join([]) + closings, owed }
+  Unfinished { lines: openings.reversed().flat_map(opening => opening) + closings, owed }
 }
 
 // Says whether the lines after an early exit should return by themselves, which repeats the shared
@@ -54,7 +127,12 @@ fn is_better_apart(early: Chain, shared: Chain, chains: Chains) -> Bool {
 
 // Runs a chain up to `left`, and returns if nothing is left.
 fn pay(owed: Chain, left: Chain, chains: Chains) -> List<Line> {
-  var lines = chains.holds(owed, left).map(hold => Line.release(hold))
+  proved require chains.reaches(owed, left)
+  claim pays(result, owed, left, chains.links)
+
+  holds = chains.holds(owed, left)
+  var lines = holds.map(hold => Line.release(hold))
   if owed is not none and left is none { lines.push(:return_saved) }
+  proof releases_pay(lines, holds, owed, left, chains.links)
   lines
 }

@@ -1,0 +1,343 @@
+// The terms and lemmas that the proofs of both layouts use.
+
+import ./chains { Chain, Link, chain_holds }
+import ./line_runs { Machine, after_line, after_lines, lines_in_turn, one_line, then_line }
+import ./lines { Line, Style }
+import ./plan { Action, Condition, Ending, Exit }
+import ./plan_runs {
+  Progress, actions_in_turn, after_action, after_actions, an_exit_is_final, is_met, live,
+  one_action,
+}
+
+pub spec data Layout { style: Style, links: List<Link> }
+
+// Runs the chain, and returns.
+pub spec fn cleaned_up(machine: Machine, chain: Chain, links: [Link]) -> Machine {
+  history = machine.history.after_releasing(live(chain_holds(links, chain), machine.assigned))
+  Machine { ..machine, history, mode: :returned }
+}
+
+pub spec fn settled(machine: Machine, owed: Chain, links: [Link]) -> Machine {
+  if machine.mode == :running and owed is not none {
+    cleaned_up(machine, owed, links)
+  } else {
+    machine
+  }
+}
+
+// Where the lines should be when the plan has got this far.
+pub spec fn machine_at(progress: Progress, layout: Layout) -> Machine {
+  machine = Machine { history: progress.history, assigned: progress.assigned }
+  exit = progress.exit else return machine
+  leaving = Machine {
+    ..machine,
+    history: machine.history.after_working_out(exit.value),
+    result: exit.value,
+  }
+
+  if layout.style == :labeled and exit.cleanup is some(number) {
+    Machine { ..leaving, mode: :jumping(number) }
+  } else {
+    cleaned_up(leaving, exit.cleanup, layout.links)
+  }
+}
+
+pub spec fn is_passing(machine: Machine) -> Bool {
+  if machine.mode is :skipping(depth) { depth >= 0 } else { machine.mode != :running }
+}
+
+// The lines close each block that they open, and have no labels.
+pub spec fn can_be_passed(lines: [Line]) -> Bool {
+  opaque
+  every machine: Machine {
+    if is_passing(machine) { after_lines(lines, machine) == machine }
+  }
+}
+
+pub spec fn does_from(
+  start: Progress,
+  lines: [Line],
+  owed: Chain,
+  actions: [Action],
+  exit: Exit?,
+  layout: Layout,
+) -> Bool {
+  start.exit is not none
+    or settled(after_lines(lines, machine_at(start, layout)), owed, layout.links)
+      == machine_at(after_actions(actions, start).leaving_by(exit), layout)
+}
+
+// On every path, the lines and then the cleanup that they owe do what the actions and the exit do.
+pub spec fn does(
+  lines: [Line],
+  owed: Chain,
+  actions: [Action],
+  exit: Exit?,
+  layout: Layout,
+) -> Bool {
+  opaque
+  can_be_passed(lines)
+    and every start: Progress { does_from(start, lines, owed, actions, exit, layout) }
+}
+
+pub proof fn on_path(
+  start: Progress,
+  lines: [Line],
+  owed: Chain,
+  actions: [Action],
+  exit: Exit?,
+  layout: Layout,
+) {
+  require does(lines, owed, actions, exit, layout)
+  claim does_from(start, lines, owed, actions, exit, layout)
+
+  unfold does(lines, owed, actions, exit, layout)
+}
+
+pub proof fn passes(lines: [Line], machine: Machine) {
+  require can_be_passed(lines)
+  claim if is_passing(machine) { after_lines(lines, machine) == machine }
+
+  unfold can_be_passed(lines)
+}
+
+pub proof fn pass_both(first: [Line], second: [Line]) {
+  require can_be_passed(first), can_be_passed(second)
+  claim can_be_passed(first + second)
+
+  prove every machine: Machine {
+    if is_passing(machine) { after_lines(first + second, machine) == machine }
+  } by {
+    lines_in_turn(first, second, machine)
+    passes(first, machine)
+    passes(second, machine)
+  }
+}
+
+pub proof fn pass_plain(lines: [Line]) {
+  require every line in lines { line is not (:open_if(_) | :otherwise | :close | :label(_)) }
+  claim can_be_passed(lines)
+
+  prove every machine: Machine {
+    if is_passing(machine) { after_lines(lines, machine) == machine }
+  } by {
+    pass_plain_from(lines, machine)
+  }
+}
+
+proof fn pass_plain_from(lines: [Line], machine: Machine) {
+  require is_passing(machine),
+    every line in lines { line is not (:open_if(_) | :otherwise | :close | :label(_)) }
+  claim after_lines(lines, machine) == machine
+}
+
+pub proof fn lay_nothing(layout: Layout) {
+  claim does([], none, [], none, layout)
+
+  pass_plain([])
+}
+
+pub proof fn lay_plain(line: Line, action: Action, layout: Layout) {
+  require (action is :run(code) and line == :code(code))
+    or (action is :assign(change) and line == :assign(change))
+  claim does([line], none, [action], none, layout)
+
+  pass_plain([line])
+  prove every start: Progress { does_from(start, [line], none, [action], none, layout) } by {
+    one_line(line, machine_at(start, layout))
+    one_action(action, start)
+  }
+}
+
+pub proof fn lay_in_turn(
+  first: [Line],
+  actions: [Action],
+  second: [Line],
+  owed: Chain,
+  more: [Action],
+  exit: Exit?,
+  layout: Layout,
+) {
+  require does(first, none, actions, none, layout), does(second, owed, more, exit, layout)
+  claim does(first + second, owed, actions + more, exit, layout)
+
+  pass_both(first, second)
+  prove every start: Progress {
+    does_from(start, first + second, owed, actions + more, exit, layout)
+  } by {
+    so_far = after_actions(actions, start)
+    on_path(start, first, none, actions, none, layout)
+    on_path(so_far, second, owed, more, exit, layout)
+    lines_in_turn(first, second, machine_at(start, layout))
+    actions_in_turn(actions, more, start)
+    passes(second, machine_at(so_far, layout))
+    if so_far.exit is not none { an_exit_is_final(more, so_far) }
+  }
+}
+
+pub spec fn if_then(condition: Condition, then: [Line]) -> [Line] {
+  [Line.open_if(condition)] + then + [:close]
+}
+
+pub spec fn if_else(condition: Condition, then: [Line], otherwise: [Line]) -> [Line] {
+  [Line.open_if(condition)] + then + [:otherwise] + otherwise + [:close]
+}
+
+proof fn run_if_then(condition: Condition, then: [Line], machine: Machine) {
+  spec opened = after_line(:open_if(condition), machine)
+
+  require can_be_passed(then)
+
+  claim after_lines(if_then(condition, then), machine)
+    == after_line(:close, after_lines(then, opened))
+  claim if is_passing(opened) { after_lines(then, opened) == opened }
+
+  then_line([Line.open_if(condition)] + then, :close, machine)
+  lines_in_turn([Line.open_if(condition)], then, machine)
+  one_line(:open_if(condition), machine)
+  passes(then, opened)
+}
+
+proof fn run_if_else(condition: Condition, then: [Line], otherwise: [Line], machine: Machine) {
+  spec opened = after_line(:open_if(condition), machine)
+  spec switched = after_line(:otherwise, after_lines(then, opened))
+
+  require can_be_passed(then), can_be_passed(otherwise)
+
+  claim after_lines(if_else(condition, then, otherwise), machine)
+    == after_line(:close, after_lines(otherwise, switched))
+  claim if is_passing(opened) { after_lines(then, opened) == opened }
+  claim if is_passing(switched) { after_lines(otherwise, switched) == switched }
+
+  head = [Line.open_if(condition)] + then
+  then_line(head + [:otherwise] + otherwise, :close, machine)
+  lines_in_turn(head + [:otherwise], otherwise, machine)
+  then_line(head, :otherwise, machine)
+  lines_in_turn([Line.open_if(condition)], then, machine)
+  one_line(:open_if(condition), machine)
+  passes(then, opened)
+  passes(otherwise, switched)
+}
+
+proof fn pass_if_else(condition: Condition, then: [Line], otherwise: [Line]) {
+  spec lines = if_else(condition, then, otherwise)
+
+  require can_be_passed(then), can_be_passed(otherwise)
+
+  claim can_be_passed(lines)
+
+  prove every machine: Machine {
+    if is_passing(machine) { after_lines(lines, machine) == machine }
+  } by {
+    run_if_else(condition, then, otherwise, machine)
+  }
+}
+
+pub proof fn lay_branch(action: Action, first: [Line], second: [Line], layout: Layout) {
+  require action is :branch(_, then, otherwise)
+    and does(first, none, then, none, layout)
+    and does(second, none, otherwise, none, layout)
+  claim action is :branch(condition, _, _)
+    and does(if_else(condition, first, second), none, [action], none, layout)
+
+  if action is :branch(condition, then, otherwise) {
+    pass_if_else(condition, first, second)
+    prove every start: Progress {
+      does_from(start, if_else(condition, first, second), none, [action], none, layout)
+    } by {
+      run_if_else(condition, first, second, machine_at(start, layout))
+      one_action(action, start)
+      on_path(start.after_asking(condition), first, none, then, none, layout)
+      on_path(start.after_asking(condition), second, none, otherwise, none, layout)
+    }
+  }
+}
+
+pub proof fn lay_early_exit(condition: Condition, ending: Ending, arm: [Line], layout: Layout) {
+  spec lines = if_then(condition, arm)
+  spec action = Action.leave_if(condition, ending)
+
+  require does(arm, none, ending.actions, ending.exit, layout)
+
+  claim does(lines, none, [action], none, layout)
+
+  prove every machine: Machine {
+    if is_passing(machine) { after_lines(lines, machine) == machine }
+  } by {
+    run_if_then(condition, arm, machine)
+  }
+
+  prove every start: Progress { does_from(start, lines, none, [action], none, layout) } by {
+    run_if_then(condition, arm, machine_at(start, layout))
+    one_action(action, start)
+    on_path(start.after_asking(condition), arm, none, ending.actions, ending.exit, layout)
+  }
+}
+
+// The actions after an early exit go in its `else`. They either owe what it does, or have returned.
+pub proof fn lay_else(
+  condition: Condition,
+  early: Ending,
+  arm: [Line],
+  owed: Chain,
+  rest: [Line],
+  rest_owes: Chain,
+  actions: [Action],
+  exit: Exit,
+  layout: Layout,
+) {
+  spec lines = if_else(condition, arm, rest)
+  spec action = Action.leave_if(condition, early)
+
+  require does(arm, owed, early.actions, early.exit, layout)
+  require does(rest, rest_owes, actions, exit, layout), rest_owes == owed or rest_owes is none
+
+  claim does(lines, owed, [action] + actions, exit, layout)
+
+  pass_if_else(condition, arm, rest)
+  prove every start: Progress {
+    does_from(start, lines, owed, [action] + actions, exit, layout)
+  } by {
+    run_if_else(condition, arm, rest, machine_at(start, layout))
+    actions_in_turn([action], actions, start)
+    one_action(action, start)
+    on_path(start.after_asking(condition), arm, owed, early.actions, early.exit, layout)
+    on_path(start.after_asking(condition), rest, rest_owes, actions, exit, layout)
+    if after_action(action, start).exit is not none {
+      an_exit_is_final(actions, after_action(action, start))
+    }
+  }
+}
+
+pub spec fn is_before_cleanup(lines: [Line], exit: Exit) -> Bool {
+  if exit.cleanup is none { return lines == [:return_now(exit.value)] }
+  if exit.value is some(value) { lines == [:save_result(value)] } else { lines.size == 0 }
+}
+
+pub proof fn lay_nested_exit(lines: [Line], exit: Exit, layout: Layout) {
+  require layout.style == :nested, is_before_cleanup(lines, exit)
+  claim does(lines, exit.cleanup, [], exit, layout)
+
+  pass_plain(lines)
+  prove every start: Progress { does_from(start, lines, exit.cleanup, [], exit, layout) } by {
+    if lines.size > 0 { one_line(lines[0], machine_at(start, layout)) }
+  }
+}
+
+pub spec fn with_jump(lines: [Line], cleanup: Chain) -> [Line] {
+  if cleanup is some(number) { lines + [:jump(number)] } else { lines }
+}
+
+pub proof fn lay_labeled_exit(lines: [Line], exit: Exit, layout: Layout) {
+  spec all = with_jump(lines, exit.cleanup)
+
+  require layout.style == :labeled, is_before_cleanup(lines, exit)
+
+  claim does(all, none, [], exit, layout)
+
+  pass_plain(all)
+  prove every start: Progress { does_from(start, all, none, [], exit, layout) } by {
+    if lines.size > 0 { one_line(lines[0], machine_at(start, layout)) }
+    if exit.cleanup is some(number) { then_line(lines, :jump(number), machine_at(start, layout)) }
+  }
+}

@@ -1,0 +1,89 @@
+// Why paying part of a cleanup early changes no path.
+
+part of nested
+
+spec fn layout_of(chains: Chains) -> Layout { Layout { style: :nested, links: chains.links } }
+
+// After the lines, a path that owed `owed` only owes `left`.
+spec fn pays(lines: [Line], owed: Chain, left: Chain, links: [Link]) -> Bool {
+  opaque
+  can_be_passed(lines) and every machine: Machine {
+    if machine.mode == :running {
+      settled(after_lines(lines, machine), left, links) == settled(machine, owed, links)
+    }
+  }
+}
+
+spec fn as_releases(holds: [Hold]) -> [Line] { holds.map(hold => Line.release(hold)) }
+
+proof fn run_releases(holds: [Hold], older: [Hold], machine: Machine) {
+  spec end = after_lines(as_releases(holds), machine)
+
+  require machine.mode == :running
+
+  claim end == Machine { ..machine, history: end.history }
+  claim end.history.after_releasing(live(older, machine.assigned))
+    == machine.history.after_releasing(live(older + holds.reversed(), machine.assigned))
+
+  if holds.last() is some(oldest) {
+    newer = holds[..holds.size - 1]
+    run_releases(newer, older + [oldest], machine)
+    prove as_releases(holds) == as_releases(newer) + [:release(oldest)]
+    prove older + holds.reversed() == older + [oldest] + newer.reversed()
+    prove (older + [oldest])[..older.size] == older
+    then_line(as_releases(newer), :release(oldest), machine)
+  }
+}
+
+proof fn releases_pay(lines: [Line], holds: [Hold], owed: Chain, left: Chain, links: [Link]) {
+  require owed is not none or left is none
+  require chain_holds(links, owed) == chain_holds(links, left) + holds.reversed()
+  require lines
+    == as_releases(holds) + if owed is not none and left is none { [:return_saved] } else { [] }
+  claim pays(lines, owed, left, links)
+
+  pass_plain(lines)
+  prove every machine: Machine {
+    if machine.mode == :running {
+      settled(after_lines(lines, machine), left, links) == settled(machine, owed, links)
+    }
+  } by {
+    run_releases(holds, chain_holds(links, left), machine)
+    then_line(as_releases(holds), :return_saved, machine)
+  }
+}
+
+proof fn lay_payment(
+  lines: [Line],
+  owed: Chain,
+  payment: [Line],
+  left: Chain,
+  actions: [Action],
+  exit: Exit,
+  layout: Layout,
+) {
+  require does(lines, owed, actions, exit, layout), pays(payment, owed, left, layout.links)
+  claim does(lines + payment, left, actions, exit, layout)
+
+  unfold pays(payment, owed, left, layout.links)
+  pass_both(lines, payment)
+  prove every start: Progress {
+    does_from(start, lines + payment, left, actions, exit, layout)
+  } by {
+    on_path(start, lines, owed, actions, exit, layout)
+    lines_in_turn(lines, payment, machine_at(start, layout))
+    passes(payment, after_lines(lines, machine_at(start, layout)))
+  }
+}
+
+// The lines of `nest` so far.
+spec fn wrapped(openings: [List<Line>], closings: [Line]) -> [Line] {
+  openings.reversed().flat_map(opening => opening) + closings
+}
+
+proof fn wrap(openings: [List<Line>], closings: [Line], opening: List<Line>, closing: [Line]) {
+  claim wrapped(openings + [opening], closings + closing)
+    == opening + wrapped(openings, closings) + closing
+
+  prove (openings + [opening]).reversed() == [opening] + openings.reversed()
+}
