@@ -1,24 +1,52 @@
 // Lays a plan out with its cleanup at the end, and a jump into that from each exit.
 
-import ./chains { Chains }
-import ./layout_proofs { Layout, does, lay_in_turn, lay_labeled_exit, with_jump }
+part labeled_proofs
+
+import ./chains { Chains, Link, chain_holds, first_link }
+import ./layout_proofs { Layout, cleaned_up, does, lay_in_turn, lay_labeled_exit, on_path }
+import ./line_runs { Machine, after_lines, body_outcome, then_line }
 import ./lines { Line, before_cleanup, in_sequence }
 import ./plan { Ending, Plan }
+import ./plan_runs { Progress, planned_outcome }
+import ./runs { History, Outcome }
 
 pub fn lay_out(plan: Plan) -> List<Line> {
+  claim every history: History {
+    if planned_outcome(plan, history) is some(outcome) {
+      body_outcome(result, false, history) == outcome
+    }
+  }
+
   var all = ending(plan.body, plan.chains)
+  proof write_body(all, plan)
 
   // In this order, every jump goes forward.
   for number, link in reverse plan.chains.links {
+    invariant is_written(all, number, plan)
+
+    spec before = all
     if all.last() == Line.jump(number) { _ = all.pop() }
+    spec kept = all
     all.push(:label(number))
     all.push(:release(link.hold))
     all.push(if link.next is some(next) { :jump(next) } else { :return_saved })
+    proof write_link(before, kept, all, number, plan)
   }
 
   // Compilers complain of a label that nothing jumps to.
   targets = Set.of(all.filter_map(line => if line is :jump(number) { some(number) } else { none }))
+  spec written = all
   all.retain(line => if line is :label(number) { targets.has(number) } else { true })
+  prove every history: History {
+    if planned_outcome(plan, history) is some(outcome) {
+      body_outcome(all, false, history) == outcome
+    }
+  } by {
+    unfold is_written(written, 0, plan)
+    prove is_written_from(history, written, 0, plan)
+    other_labels_are_idle(written, targets, history)
+  }
+
   all
 }
 

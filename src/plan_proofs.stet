@@ -37,8 +37,8 @@ spec fn leads_to(from: Point, to: Point) -> Bool {
 
 // Either the holds and the flags give the run's stack, or both have finished in the same way.
 spec fn is_in_step(progress: Progress, run: Run, point: Point) -> Bool {
-  if progress.exit is some(exit) {
-    is_within(exit.cleanup, point.links) and progress.outcome(point.links) == run.outcome()
+  if progress.exit is not none {
+    run.has_finished and progress.outcome(point.links) == run.outcome()
   } else {
     not run.has_finished
       and progress.history == run.history

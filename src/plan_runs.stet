@@ -1,6 +1,6 @@
 // What it means to run a plan, for claims. Where a run has its stack, a plan only has its flags.
 
-import ./chains { Link, chain_holds }
+import ./chains { Link, chain_holds, is_within }
 import ./holds { Assignment, Hold, Release, Truth, traced_back }
 import ./plan { Action, Condition, Ending, Exit, Plan }
 import ./runs { History, Outcome }
@@ -62,6 +62,7 @@ pub spec fn after_ending(ending: Ending, progress: Progress) -> Progress {
 // Works out the exit's value, and then runs its cleanup.
 pub spec fn Progress.outcome(self, links: [Link]) -> Outcome? {
   exit = @exit else return none
+  if not is_within(exit.cleanup, links) { return none }
   releases = live(chain_holds(links, exit.cleanup), @assigned)
   history = @history.after_working_out(exit.value).after_releasing(releases)
   Outcome { history, value: exit.value }
