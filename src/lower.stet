@@ -4,7 +4,7 @@
 // ownership changes, which is why a failed acquisition is never released.
 
 import ./holds { Release, Resource }
-import ./mentions { Names }
+import ./numbering { Numbering }
 import ./paths { can_end }
 import ./refusal { Refusal }
 import ./runs { always_finishes }
@@ -31,24 +31,22 @@ pub data Fork { condition: Text, then: List<Op>, otherwise: List<Op> }
 // Every path through `ops` ends at an exit, and every operation is on some path.
 pub data Lowered { ops: List<Op>, names: List<Text>, release_codes: List<Text> }
 
-type Lowerer { names: Names, returns_value: Bool, release_codes: Map<Text, Int> }
+type Lowerer { numbering: read Numbering, returns_value: Bool }
 
 // The step that's being lowered.
 data Site { place: Place, ignored: List<Resource> }
 
 pub fn lower(description: Description) -> Lowered {
-  var names = Names.new()
-  declare(description.steps, edit names)
-
+  numbering = Numbering.of(description.steps)
   returns_value = description.result_type is not none
-  var lowerer = Lowerer { names, returns_value, release_codes: Map() }
+  lowerer = Lowerer { numbering, returns_value }
   var ops = lowerer.block(description.steps, "")
   if not always_exits(ops) {
     if returns_value { fail Refusal { step: "end", reason: :missing_value } }
     ops.push(:exit(none, "end"))
   }
 
-  Lowered { ops, names: lowerer.names.spellings, release_codes: lowerer.release_codes.keys() }
+  Lowered { ops, names: numbering.names.spellings, release_codes: numbering.release_codes() }
 }
 
 pub fn always_exits(ops: [Op]) -> Bool {
@@ -70,28 +68,7 @@ pub fn always_exits(ops: [Op]) -> Bool {
   last is :exit(_, _)
 }
 
-// Names are gathered first, since a release can mention a resource that's acquired later.
-fn declare(block: [Step], edit names: Names) {
-  for step in block {
-    match step.action {
-      :acquire(acquire) => {
-        _ = names.add(acquire.resource)
-        if acquire.failure is some(failure) { declare(failure.steps, edit names) }
-      }
-      :call(call) => if call.failure is some(failure) { declare(failure.steps, edit names) }
-      :transfer(transfer) => if transfer.failure is some(failure) {
-        declare(failure.steps, edit names)
-      }
-      :branch(branch) => {
-        declare(branch.then, edit names)
-        declare(branch.otherwise, edit names)
-      }
-      :finish(_) => {}
-    }
-  }
-}
-
-fn Lowerer.block(edit self, block: [Step], prefix: Str) -> List<Op> {
+fn Lowerer.block(self, block: [Step], prefix: Str) -> List<Op> {
   var ops = List<Op>()
   for index, step in block {
     place = "{prefix}{index + 1}"
@@ -117,7 +94,7 @@ fn Lowerer.block(edit self, block: [Step], prefix: Str) -> List<Op> {
   ops
 }
 
-fn Lowerer.acquire(edit self, acquire: Acquire, step_site: Site) -> List<Op> {
+fn Lowerer.acquire(self, acquire: Acquire, step_site: Site) -> List<Op> {
   place = step_site.place
   if acquire.resource.is_blank() { fail Refusal { step: place, reason: :blank_name } }
   if acquire.release.is_blank() { fail Refusal { step: place, reason: :blank_release } }
@@ -130,13 +107,13 @@ fn Lowerer.acquire(edit self, acquire: Acquire, step_site: Site) -> List<Op> {
   reads_itself = @used_by(attempt, step_site).count(used => used == resource) > 1
   own_use: List<Op> = if reads_itself { [:use(resource, place)] } else { [] }
 
-  code = @release_codes.get_or_insert(acquire.release, @release_codes.size)
+  code = @numbering.code_of(acquire.release) else panic("every release has been numbered")
   release = Release { resource, code }
   success = Op.acquire(Acquisition { release, needs: @used_by(acquire.release, site), place })
   own_use + @code(acquire.code, site) + @outcomes(acquire.failure, [], [success], site)
 }
 
-fn Lowerer.transfer(edit self, transfer: Transfer, site: Site) -> List<Op> {
+fn Lowerer.transfer(self, transfer: Transfer, site: Site) -> List<Op> {
   handovers = @handovers(transfer.gives, false, site.place)
   var on_success = copy handovers
   on_failure = if transfer.even_on_failure { handovers } else { [] }
@@ -163,7 +140,7 @@ fn Lowerer.finish(self, finish: Finish, site: Site) -> List<Op> {
 
 // Returns what follows a step's code.
 fn Lowerer.outcomes(
-  edit self,
+  self,
   failure: Failure?,
   on_failure: List<Op>,
   on_success: List<Op>,
@@ -200,9 +177,9 @@ fn Lowerer.uses(self, code: Str, site: Site) -> List<Op> {
 }
 
 fn Lowerer.used_by(self, code: Str, site: Site) -> List<Resource> {
-  @names.mentioned_in(code).filter(resource => not site.ignored.has(resource))
+  @numbering.names.mentioned_in(code).filter(resource => not site.ignored.has(resource))
 }
 
 fn Lowerer.resource(self, name: Str, place: Place) -> Resource {
-  @names.find(name) else fail Refusal { step: place, reason: :unknown_resource(name) }
+  @numbering.names.find(name) else fail Refusal { step: place, reason: :unknown_resource(name) }
 }
