@@ -82,7 +82,7 @@ pub fn build(description: Description) -> Procedure fails Refusal {
     result_type: description.result_type,
     locals: description.locals,
     names: lowered.names,
-    release_codes: lowered.release_codes,
+    release_codes: lowered.numbering.release_codes(),
   }
 
   Procedure { frame, plan: plan.plan(lowered) }

@@ -3,12 +3,21 @@
 // A step that can fail becomes its code and then a branch. It's only in the branch's arms that
 // ownership changes, which is why a failed acquisition is never released.
 
+part lower_proofs
+
 import ./holds { Release, Resource }
 import ./numbering { Numbering }
 import ./paths { can_end }
 import ./refusal { Refusal }
-import ./runs { always_finishes }
-import ../steps { Acquire, Description, Failure, Finish, Gives, Step, Transfer }
+import ./runs {
+  History, Run, after_op, after_ops, always_finishes, finished_runs_stay, ops_in_turn,
+}
+import ./step_runs {
+  after_check, after_gives, after_names, after_step, after_steps, after_text, described_run,
+}
+import ../steps {
+  Acquire, Action, Branch, Call, Description, Failure, Finish, Gives, Step, Transfer,
+}
 
 // A step's path, for a refusal.
 pub type Place = Text
@@ -29,7 +38,7 @@ pub data Handover { resource: Resource, is_optional: Bool, is_to_caller: Bool, p
 pub data Fork { condition: Text, then: List<Op>, otherwise: List<Op> }
 
 // Every path through `ops` ends at an exit, and every operation is on some path.
-pub data Lowered { ops: List<Op>, names: List<Text>, release_codes: List<Text> }
+pub data Lowered { ops: List<Op>, names: List<Text>, numbering: Numbering }
 
 type Lowerer { numbering: read Numbering, returns_value: Bool }
 
@@ -37,16 +46,27 @@ type Lowerer { numbering: read Numbering, returns_value: Bool }
 data Site { place: Place, ignored: List<Resource> }
 
 pub fn lower(description: Description) -> Lowered {
+  // On every path, the operations do what the steps do, and return a value just if they have to.
+  claim if succeeds {
+    every answers: List<Bool> {
+      run = after_ops(result.ops, Run { history: History { answers } })
+      run == described_run(description, result.numbering, answers)
+        and run.has_finished
+        and (run.value is none) == (description.result_type is none)
+    }
+  }
+
   numbering = Numbering.of(description.steps)
   returns_value = description.result_type is not none
   lowerer = Lowerer { numbering, returns_value }
   var ops = lowerer.block(description.steps, "")
   if not always_exits(ops) {
     if returns_value { fail Refusal { step: "end", reason: :missing_value } }
+    proof then_op(ops, :exit(none, "end"))
     ops.push(:exit(none, "end"))
   }
 
-  Lowered { ops, names: numbering.names.spellings, release_codes: numbering.release_codes() }
+  Lowered { ops, names: numbering.names.spellings, numbering }
 }
 
 pub fn always_exits(ops: [Op]) -> Bool {
@@ -69,32 +89,36 @@ pub fn always_exits(ops: [Op]) -> Bool {
 }
 
 fn Lowerer.block(self, block: [Step], prefix: Str) -> List<Op> {
+  claim if succeeds { @means(result, block) }
+
   var ops = List<Op>()
   for index, step in block {
+    invariant @means(ops, block[..index])
+
     place = "{prefix}{index + 1}"
     if always_exits(ops) { fail Refusal { step: place, reason: :unreachable } }
 
     site = Site { place, ignored: step.ignores.map(name => @resource(name, place)) }
-    for name in step.also_uses { ops.push(:use(@resource(name, place), place)) }
-    ops.append(match step.action {
+    uses = step.also_uses.map(name => Op.use(@resource(name, place), place))
+    more = match step.action {
       :acquire(acquire) => @acquire(acquire, site)
-      :call(call) => @code(call.code, site) + @outcomes(call.failure, [], [], site)
+      :call(call) => @call(call, site)
       :transfer(transfer) => @transfer(transfer, site)
-      :branch(branch) => @condition(branch.condition, site) + [
-        :branch(Fork {
-          condition: branch.condition,
-          then: @block(branch.then, "{place}.then."),
-          otherwise: @block(branch.otherwise, "{place}.otherwise."),
-        }),
-      ]
+      :branch(branch) => @branch(branch, site)
       :finish(finish) => @finish(finish, site)
-    })
+    }
+
+    proof lower_next(self, ops, uses, more, block, index)
+    ops.append(uses)
+    ops.append(more)
   }
 
   ops
 }
 
 fn Lowerer.acquire(self, acquire: Acquire, step_site: Site) -> List<Op> {
+  claim if succeeds { @means_step(result, :acquire(acquire)) }
+
   place = step_site.place
   if acquire.resource.is_blank() { fail Refusal { step: place, reason: :blank_name } }
   if acquire.release.is_blank() { fail Refusal { step: place, reason: :blank_release } }
@@ -110,10 +134,25 @@ fn Lowerer.acquire(self, acquire: Acquire, step_site: Site) -> List<Op> {
   code = @numbering.code_of(acquire.release) else panic("every release has been numbered")
   release = Release { resource, code }
   success = Op.acquire(Acquisition { release, needs: @used_by(acquire.release, site), place })
-  own_use + @code(acquire.code, site) + @outcomes(acquire.failure, [], [success], site)
+  proof just(success)
+  ops = @attempt(acquire.code, acquire.failure, [], [success], site)
+  proof {
+    stays_idle(own_use)
+    in_turn(own_use, ops)
+  }
+
+  own_use + ops
+}
+
+fn Lowerer.call(self, call: Call, site: Site) -> List<Op> {
+  claim if succeeds { @means_step(result, :call(call)) }
+
+  @attempt(call.code, call.failure, [], [], site)
 }
 
 fn Lowerer.transfer(self, transfer: Transfer, site: Site) -> List<Op> {
+  claim if succeeds { @means_step(result, :transfer(transfer)) }
+
   handovers = @handovers(transfer.gives, false, site.place)
   var on_success = copy handovers
   on_failure = if transfer.even_on_failure { handovers } else { [] }
@@ -121,13 +160,39 @@ fn Lowerer.transfer(self, transfer: Transfer, site: Site) -> List<Op> {
   // If the code has handed the resources over, it's too late for the condition to use them. With no
   // code, it's the condition that hands them over.
   if transfer.failure is some(failure) and not transfer.code.is_blank() {
-    on_success.append(@uses(failure.condition, site))
+    uses = @uses(failure.condition, site)
+    proof {
+      stays_idle(uses)
+      in_turn(on_success, uses)
+    }
+
+    on_success.append(uses)
   }
 
-  @code(transfer.code, site) + @outcomes(transfer.failure, on_failure, on_success, site)
+  @attempt(transfer.code, transfer.failure, on_failure, on_success, site)
+}
+
+fn Lowerer.branch(self, branch: Branch, site: Site) -> List<Op> {
+  claim if succeeds { @means_step(result, :branch(branch)) }
+
+  uses = @condition(branch.condition, site)
+  fork = Op.branch(Fork {
+    condition: branch.condition,
+    then: @block(branch.then, "{site.place}.then."),
+    otherwise: @block(branch.otherwise, "{site.place}.otherwise."),
+  })
+
+  proof {
+    stays_idle(uses)
+    then_op(uses, fork)
+  }
+
+  uses + [fork]
 }
 
 fn Lowerer.finish(self, finish: Finish, site: Site) -> List<Op> {
+  claim if succeeds { @means_step(result, :finish(finish)) }
+
   place = site.place
   value = finish.value else ""
   if @returns_value and value.is_blank() { fail Refusal { step: place, reason: :missing_value } }
@@ -135,44 +200,126 @@ fn Lowerer.finish(self, finish: Finish, site: Site) -> List<Op> {
     fail Refusal { step: place, reason: :unexpected_value }
   }
 
-  @uses(value, site) + @handovers(finish.gives, true, place) + [:exit(finish.value, place)]
+  uses = @uses(value, site)
+  handovers = @handovers(finish.gives, true, place)
+  exit = Op.exit(finish.value, place)
+  proof {
+    stays_idle(uses)
+    in_turn(uses, handovers)
+    then_op(uses + handovers, exit)
+  }
+
+  uses + handovers + [exit]
 }
 
-// Returns what follows a step's code.
-fn Lowerer.outcomes(
+// Returns a step's code, and what follows it.
+fn Lowerer.attempt(
   self,
+  code: Str,
   failure: Failure?,
   on_failure: List<Op>,
   on_success: List<Op>,
   site: Site,
 ) -> List<Op> {
-  check = failure else return on_success
+  claim if succeeds {
+    every run: Run {
+      tried = after_text(code, run)
+      asked = after_check(failure, tried)
+      if not run.has_finished {
+        if failure is some(check) and tried.history.next_answer() {
+          failed = after_ops(on_failure, asked)
+          failed.has_finished
+            or (after_ops(result, run) == after_steps(check.steps, @numbering, failed)
+              and @fits(after_ops(result, run)))
+        } else {
+          after_ops(result, run) == after_ops(on_success, asked)
+        }
+      }
+    }
+  }
+
+  tried = @code(code, site)
+  proof in_turn(tried, on_success)
+  check = failure else return tried + on_success
   uses = @condition(check.condition, site)
-  then = on_failure + @block(check.steps, "{site.place}.failure.")
-  uses + [:branch(Fork { condition: check.condition, then, otherwise: on_success })]
+  recovery = @block(check.steps, "{site.place}.failure.")
+  proof in_turn(on_failure, recovery)
+  fork = Op.branch(Fork {
+    condition: check.condition,
+    then: on_failure + recovery,
+    otherwise: on_success,
+  })
+
+  proof {
+    stays_idle(uses)
+    in_turn(tried, uses)
+    then_op(tried + uses, fork)
+  }
+
+  tried + uses + [fork]
 }
 
 fn Lowerer.handovers(self, gives: Gives, is_to_caller: Bool, place: Place) -> List<Op> {
+  spec count = gives.always.size
+
+  claim if succeeds {
+    every run: Run {
+      if not run.has_finished {
+        after_ops(result, run) == after_gives(gives, @numbering, run)
+      }
+    }
+  }
+
   var ops = List<Op>()
   for index, name in gives.always + gives.if_held {
+    invariant ops.size == index and every at, op in ops {
+      op is :hand_over(handover)
+        and handover.is_optional == (at >= count)
+        and @numbering.names.find((gives.always + gives.if_held)[at]) == handover.resource
+    }
+
     is_optional = index >= gives.always.size
     resource = @resource(name, place)
     ops.push(:hand_over(Handover { resource, is_optional, is_to_caller, place }))
+  }
+
+  prove ops[..count] + ops[count..] == ops
+  prove every run: Run {
+    if not run.has_finished { after_ops(ops, run) == after_gives(gives, @numbering, run) }
+  } by {
+    ops_in_turn(ops[..count], ops[count..], run)
+    each_is_given(self, ops[..count], gives.always, false, run)
+    each_is_given(self, ops[count..], gives.if_held, true, after_ops(ops[..count], run))
   }
 
   ops
 }
 
 fn Lowerer.code(self, code: Str, site: Site) -> List<Op> {
-  if code.is_blank() { [] } else { @uses(code, site) + [:run(code)] }
+  claim every run: Run {
+    if not run.has_finished { after_ops(result, run) == after_text(code, run) }
+  }
+
+  if code.is_blank() { return [] }
+  uses = @uses(code, site)
+  proof {
+    stays_idle(uses)
+    then_op(uses, :run(code))
+  }
+
+  uses + [:run(code)]
 }
 
 fn Lowerer.condition(self, condition: Str, site: Site) -> List<Op> {
+  claim if succeeds { is_idle(result) }
+
   if condition.is_blank() { fail Refusal { step: site.place, reason: :blank_condition } }
   @uses(condition, site)
 }
 
 fn Lowerer.uses(self, code: Str, site: Site) -> List<Op> {
+  claim is_idle(result)
+
   @used_by(code, site).map(resource => Op.use(resource, site.place))
 }
 

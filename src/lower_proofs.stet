@@ -1,0 +1,102 @@
+// Why the operations do what the steps do, on every path.
+
+part of lower
+
+// The operations only note uses, which do nothing when they run.
+spec fn is_idle(ops: [Op]) -> Bool {
+  every op in ops { op is :use(_, _) }
+}
+
+proof fn stays_idle(ops: [Op]) {
+  require is_idle(ops)
+  claim every run: Run { after_ops(ops, run) == run }
+
+  prove every run: Run { after_ops(ops, run) == run } by { idle_from(ops, run) }
+}
+
+proof fn idle_from(ops: [Op], run: Run) {
+  require is_idle(ops)
+  claim after_ops(ops, run) == run
+}
+
+proof fn in_turn(first: [Op], second: [Op]) {
+  claim every run: Run {
+    after_ops(first + second, run) == after_ops(second, after_ops(first, run))
+  }
+
+  prove every run: Run {
+    after_ops(first + second, run) == after_ops(second, after_ops(first, run))
+  } by {
+    ops_in_turn(first, second, run)
+  }
+}
+
+proof fn then_op(ops: [Op], op: Op) {
+  claim every run: Run {
+    after_ops(ops + [op], run) == after_op(op, after_ops(ops, run))
+  }
+
+  prove (ops + [op])[..ops.size] == ops
+}
+
+proof fn just(op: Op) {
+  claim every run: Run { after_ops([op], run) == after_op(op, run) }
+}
+
+// If a run has finished, it has returned a value just if the procedure has a result type.
+spec fn Lowerer.fits(self, run: Run) -> Bool {
+  not run.has_finished or (run.value is not none) == @returns_value
+}
+
+spec fn Lowerer.means(self, ops: [Op], block: [Step]) -> Bool {
+  every run: Run {
+    if not run.has_finished {
+      after_ops(ops, run) == after_steps(block, @numbering, run) and @fits(after_ops(ops, run))
+    }
+  }
+}
+
+spec fn Lowerer.means_step(self, ops: [Op], action: Action) -> Bool {
+  every run: Run {
+    if not run.has_finished {
+      after_ops(ops, run) == after_step(action, @numbering, run) and @fits(after_ops(ops, run))
+    }
+  }
+}
+
+proof fn lower_next(lowerer: Lowerer, ops: [Op], uses: [Op], more: [Op], block: [Step], at: Int) {
+  require 0 <= at < block.size, lowerer.means(ops, block[..at])
+  require is_idle(uses), lowerer.means_step(more, block[at].action)
+  claim lowerer.means(ops + uses + more, block[..at + 1])
+
+  prove block[..at + 1][..at] == block[..at]
+  prove every run: Run {
+    if not run.has_finished {
+      after_ops(ops + uses + more, run) == after_steps(block[..at + 1], lowerer.numbering, run)
+        and lowerer.fits(after_ops(ops + uses + more, run))
+    }
+  } by {
+    so_far = after_ops(ops, run)
+    ops_in_turn(ops + uses, more, run)
+    ops_in_turn(ops, uses, run)
+    idle_from(uses, so_far)
+    if so_far.has_finished { finished_runs_stay(more, so_far) }
+  }
+}
+
+spec fn Lowerer.hands_over(self, ops: [Op], names: [Text], is_optional: Bool) -> Bool {
+  ops.size == names.size and every at, op in ops {
+    op is :hand_over(handover)
+      and handover.is_optional == is_optional
+      and @numbering.names.find(names[at]) == handover.resource
+  }
+}
+
+proof fn each_is_given(lowerer: Lowerer, ops: [Op], names: [Text], is_optional: Bool, run: Run) {
+  require not run.has_finished, lowerer.hands_over(ops, names, is_optional)
+  claim after_ops(ops, run) == after_names(names, is_optional, lowerer.numbering, run)
+
+  if ops.size > 0 {
+    each_is_given(lowerer, ops[..ops.size - 1], names[..names.size - 1], is_optional, run)
+  }
+}

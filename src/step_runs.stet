@@ -1,0 +1,90 @@
+// What a description means, for claims. This is what the emitted body is proved to do.
+//
+// The numbering only says which names are the same resource, and which release text is which.
+
+import ./holds { Release }
+import ./numbering { Numbering }
+import ./runs { History, Run }
+import ../steps { Acquire, Action, Description, Failure, Gives, Step }
+
+// The run in which the conditions have these outcomes, in the order that they're asked.
+pub spec fn described_run(description: Description, numbering: Numbering, answers: [Bool]) -> Run {
+  run = after_steps(description.steps, numbering, Run { history: History { answers } })
+  if run.has_finished { run } else { run.after_finishing(none) }
+}
+
+pub spec fn after_steps(block: [Step], numbering: Numbering, run: Run) -> Run {
+  last = block.last() else return run
+  after_step(last.action, numbering, after_steps(block[..block.size - 1], numbering, run))
+}
+
+pub spec fn after_step(action: Action, numbering: Numbering, run: Run) -> Run {
+  if run.has_finished { return run }
+  match action {
+    :acquire(acquire) => {
+      tried = after_text(acquire.code, run)
+      asked = after_check(acquire.failure, tried)
+      if acquire.failure is some(failure) and tried.history.next_answer() {
+        return after_steps(failure.steps, numbering, asked)
+      }
+
+      after_acquire(acquire, numbering, asked)
+    }
+    :call(call) => {
+      tried = after_text(call.code, run)
+      asked = after_check(call.failure, tried)
+      if call.failure is some(failure) and tried.history.next_answer() {
+        return after_steps(failure.steps, numbering, asked)
+      }
+
+      asked
+    }
+    :transfer(transfer) => {
+      tried = after_text(transfer.code, run)
+      asked = after_check(transfer.failure, tried)
+      given = after_gives(transfer.gives, numbering, asked)
+      if transfer.failure is some(failure) and tried.history.next_answer() {
+        return after_steps(
+          failure.steps,
+          numbering,
+          if transfer.even_on_failure { given } else { asked },
+        )
+      }
+
+      given
+    }
+    :branch(branch) => if run.history.next_answer() {
+      after_steps(branch.then, numbering, run.after_asking(branch.condition))
+    } else {
+      after_steps(branch.otherwise, numbering, run.after_asking(branch.condition))
+    }
+    :finish(finish) => after_gives(finish.gives, numbering, run).after_finishing(finish.value)
+  }
+}
+
+pub spec fn after_text(code: Text, run: Run) -> Run {
+  if code.is_blank() { run } else { run.after_code(code) }
+}
+
+pub spec fn after_check(failure: Failure?, run: Run) -> Run {
+  if failure is some(found) { run.after_asking(found.condition) } else { run }
+}
+
+pub spec fn after_acquire(acquire: Acquire, numbering: Numbering, run: Run) -> Run {
+  resource = numbering.names.find(acquire.resource) else return Run { ..run, is_faulty: true }
+  code = numbering.code_of(acquire.release) else return Run { ..run, is_faulty: true }
+  run.after_acquiring(Release { resource, code })
+}
+
+pub spec fn after_gives(gives: Gives, numbering: Numbering, run: Run) -> Run {
+  after_names(gives.if_held, true, numbering, after_names(gives.always, false, numbering, run))
+}
+
+pub spec fn after_names(names: [Text], is_optional: Bool, numbering: Numbering, run: Run) -> Run {
+  claim result.has_finished == run.has_finished
+
+  last = names.last() else return run
+  so_far = after_names(names[..names.size - 1], is_optional, numbering, run)
+  resource = numbering.names.find(last) else return Run { ..so_far, is_faulty: true }
+  so_far.after_giving(resource, is_optional)
+}
