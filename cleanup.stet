@@ -5,14 +5,20 @@
 
 pub module
 
+import ./src/holds { Resource }
 import ./src/labeled
+import ./src/line_runs { body_outcome }
 import ./src/lines
 import ./src/lower
 import ./src/nested
+import ./src/numbering { Numbering }
 import ./src/ownership
 import ./src/plan { Plan }
+import ./src/plan_runs { planned_outcome }
 import ./src/refusal
 import ./src/render { Frame }
+import ./src/runs { History, Run, ops_keep_accounts }
+import ./src/step_runs { described_run }
 import ./src/syntax
 import ./steps { Acquire, Branch, Call, Finish, Gives, Transfer }
 
@@ -72,11 +78,54 @@ pub fn fails_if(condition: Str, value: Text? = none) -> Failure {
 }
 
 // A procedure that has passed every check, and whose cleanup is planned.
-pub type Procedure { frame: Frame, plan: Plan }
+pub type Procedure {
+  frame: Frame,
+  plan: Plan,
+  description: ProofOnly<Description>,
+  numbering: ProofOnly<Numbering>,
+}
+  // The plan and the frame are those of the description.
+  claim every answers: List<Bool> {
+    run = described_run(@description, @numbering, answers)
+    run.has_finished
+      and (run.value is none) == (@frame.result_type is none)
+      and planned_outcome(@plan, History { answers }) == run.outcome()
+  }
+
+  claim every release: Text {
+    if @numbering.code_of(release) is some(code) { @frame.release_codes.get(code) == release }
+  }
+
+// The path on which the conditions have these outcomes, as it goes with a real stack.
+spec fn Procedure.path(self, answers: [Bool]) -> Run {
+  described_run(@description, @numbering, answers)
+}
 
 pub fn build(description: Description) -> Procedure fails Refusal {
+  claim if succeeds { result.description == description }
+
+  // Nothing leaks, and nothing is freed twice or without having been acquired. On every path, a
+  // resource is released or handed over once for each time that its acquisition succeeded.
+  claim if succeeds {
+    every answers: List<Bool> {
+      run = result.path(answers)
+      not run.is_faulty and every resource: Resource {
+        run.acquired.count_of(resource)
+          == run.history.release_count(resource) + run.given.count_of(resource)
+      }
+    }
+  }
+
   lowered = lower.lower(description)
   ownership.check(lowered)
+  prove every answers: List<Bool> {
+    every resource: Resource {
+      described_run(description, lowered.numbering, answers).accounts_for(resource)
+    }
+  } by {
+    ops_keep_accounts(lowered.ops, Run { history: History { answers } }, resource)
+  }
+
   frame = Frame {
     header: description.header,
     result_type: description.result_type,
@@ -85,11 +134,26 @@ pub fn build(description: Description) -> Procedure fails Refusal {
     release_codes: lowered.numbering.release_codes(),
   }
 
-  Procedure { frame, plan: plan.plan(lowered) }
+  Procedure {
+    frame,
+    plan: plan.plan(lowered),
+    description: proof_only(description),
+    numbering: proof_only(lowered.numbering),
+  }
 }
 
 // Returns the procedure's source code, which ends with a newline.
 pub fn Procedure.emit(self, target: Syntax, style: Style) -> Text fails SyntaxError {
+  // On every path, the lines that are written run the author's text in order, then release what's
+  // held, newest first, and return the author's value. Writing them as text is only tested.
+  claim before render.render(frame, _, body, _) {
+    frame == @frame and every answers: List<Bool> {
+      body_outcome(body, frame.result_type is none, History { answers }) == @path(answers).outcome()
+    }
+  }
+
+  claim if succeeds { last render.render returned code and result == code }
+
   syntax.check(target)
   if style == :labeled and target.labels is none { fail :no_labels }
 
