@@ -49,6 +49,22 @@ test "a name is the same however it's spaced" {
   expect names.find("dev") is none
 }
 
+type Piece = word | other_word | arrow | string | other_string
+
+fn spelled(pieces: [Piece], gap: Str) -> Text {
+  pieces.map(piece => ["a", "ab", "->", `["a"]`, `["b"]`][Int(piece)]).join(gap)
+}
+
+// The proofs take the numbering of names as given.
+test "two names are one resource just when they have the same pieces" (all: List<List<Piece>>) {
+  var names = Names.new()
+  resources = all.map(pieces => names.add(spelled(pieces, " ")))
+  for i, pieces in all {
+    expect names.find(spelled(pieces, "  ")) == resources[i]
+    for j in 0..i { expect (resources[j] == resources[i]) == (all[j] == pieces) }
+  }
+}
+
 test "a string in a name is part of it" {
   var names = Names.new()
   (log, out) = (names.add(`files["log"]`), names.add(`files["out"]`))

@@ -34,7 +34,9 @@ pub data Run {
 pub data Verdict {
   runs: List<Run> = [],
   is_faulty: Bool = false,
-  has_disagreement: Bool = false,
+
+  // The resources that two paths have disagreed about where they met.
+  disputed: Set<Int> = Set(),
   acquired: Set<Int> = Set(),
   listed: Set<Int> = Set(),
 }
@@ -55,13 +57,30 @@ fn Verdict.walk(edit self, moves: [Move], start: List<Run>) -> List<Run> {
     if runs.any(run => move.using.any(used => run.handed_over.has(used))) { @is_faulty = true }
     @listed.extend(move.using + move.ignoring)
     runs = @step(without_uses(move.action, move.ignoring), runs)
-    if runs.any(run => releases(run) != releases(runs[0])) { @has_disagreement = true }
+    @note_disputes(runs)
   }
 
   runs
 }
 
-fn releases(run: Run) -> List<Int> { run.stack.map(held => held.release.number) }
+// Paths agree about a resource if they all hold it with the same release, and in the same order.
+fn Verdict.note_disputes(edit self, runs: [Run]) {
+  var holders = Map<(Int, Int), Int>(), orders = Set<(Int, Int)>()
+  for run in runs {
+    for at, held in run.stack {
+      holders.increment((held.resource, held.release.number))
+      for older in run.stack[..at] { orders.add((older.resource, held.resource)) }
+    }
+  }
+
+  for (resource, _), count in holders {
+    if count < runs.size { @disputed.add(resource) }
+  }
+
+  for (older, newer) in orders {
+    if orders.has((newer, older)) { @disputed.add(older) }
+  }
+}
 
 // Leaves the moves inside the action as they are.
 fn without_uses(action: Action, ignored: [Int]) -> Action {

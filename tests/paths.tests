@@ -2,7 +2,7 @@
 
 import cleanup { Style }
 import ./generate { Sample }
-import ./model
+import ./model { Move }
 
 // Runs the C that's emitted for a sample, a line at a time.
 type Machine { answers: List<Bool>, trace: List<Int> = [], variables: Map<Text, Int> = Map() }
@@ -65,7 +65,11 @@ fn compare(sample: Sample) {
   expect not verdict.is_faulty
   for style in Style.all {
     code = procedure.emit(cleanup.c, style)
-    expect verdict.has_disagreement or not code.contains("has_")
+    expect not verdict.disputed.is_empty() or not code.contains("has_")
+    for resource, name in generate.resources {
+      expect verdict.disputed.has(resource) or not code.contains("has_{name}")
+    }
+
     expect style == :labeled or not code.contains("goto")
     lines = code.lines()
     for run in verdict.runs {
@@ -81,4 +85,52 @@ test "a procedure is refused just when a path is faulty, and otherwise each path
 ) {
   set_time_limit(120s)
   _ = generate.grow(seed, 24, compare)
+}
+
+// Names the rarer kinds of move that are among these.
+fn kinds(moves: [Move]) -> List<Text> {
+  var found = List<Text>()
+  for move in moves {
+    if not move.using.is_empty() { found.push("using") }
+    if not move.ignoring.is_empty() { found.push("ignoring") }
+    match move.action {
+      :get(none, _, some(_)) => found.push("blank acquisition")
+      :work(none, some(_)) => found.push("blank call")
+      :give(code, gifts, check, even_on_failure) => {
+        if code is none and check is not none { found.push("blank transfer") }
+        if gifts.if_held.size > 1 and not gifts.always.is_empty() { found.push("mixed transfer") }
+        if gifts.all().size > 1 and check is not none and even_on_failure {
+          found.push("several even on failure")
+        }
+      }
+      :leave(_, gifts) if gifts.all().size > 1 => found.push("several returned")
+      :choose(_, then, otherwise) => found.append(kinds(then) + kinds(otherwise))
+      else => {}
+    }
+  }
+
+  found
+}
+
+// Faulty attempts are thrown away, so a change to the generator could silently lose a kind.
+test "the random procedures that are accepted have each hard case" {
+  var seen = Set<Text>()
+  for seed in 0..100 {
+    sample = generate.grow(seed, 24, _ => {})
+    seen.extend(kinds(sample.moves))
+    code = cleanup.build(generate.describe(sample, "f()", "int")).emit(cleanup.c, :labeled)
+    if code.contains(" = has_") { seen.add("copied flag") }
+  }
+
+  expect seen.keys().sorted() == [
+    "blank acquisition",
+    "blank call",
+    "blank transfer",
+    "copied flag",
+    "ignoring",
+    "mixed transfer",
+    "several even on failure",
+    "several returned",
+    "using",
+  ]
 }
