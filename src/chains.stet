@@ -53,8 +53,6 @@ pub spec fn Chains.reaches(self, chain: Chain, end: Chain) -> Bool {
 pub proof fn chain_stays(links: [Link], longer: [Link], chain: Chain) {
   require links.is_prefix_of(longer), is_within(chain, links)
   claim chain_holds(longer, chain) == chain_holds(links, chain)
-
-  if chain is some(number) { prove longer[..number] == links[..number] }
 }
 
 pub proof fn first_link(chains: Chains, number: Int) {
@@ -62,8 +60,6 @@ pub proof fn first_link(chains: Chains, number: Int) {
   claim chain_holds(chains.links, number)
     == chain_holds(chains.links, chains.links[number].next) + [chains.links[number].hold]
   claim is_within(chains.links[number].next, chains.links[..number])
-
-  chain_stays(chains.links[..number], chains.links, chains.links[number].next)
 }
 
 pub proof fn later_links_change_nothing(
@@ -88,7 +84,6 @@ pub fn Chains.add(edit self, holds: [Hold]) -> Chain {
   for at, hold in holds {
     // Each link goes in front of the chain for the older holds.
     invariant releases(@links, chain, holds[..at])
-    invariant chain_holds(@links, chain) == holds[..at] and is_within(chain, @links)
 
     spec before = @links
     spec older = chain
@@ -120,10 +115,8 @@ pub fn Chains.holds(self, chain: Chain, end: Chain = none) -> List<Hold> {
 
   var holds = List<Hold>(), rest = chain
   while rest != end and rest is some(number) {
-    invariant @reaches(rest, end) == @reaches(chain, end)
     invariant chain_holds(@links, chain) == chain_holds(@links, rest) + holds.reversed()
 
-    proof if 0 <= number < @links.size { first_link(self, number) }
     holds.push(@links[number].hold)
     rest = @links[number].next
   }

@@ -72,14 +72,10 @@ proof fn drop_on_path(
 
   if actions.last() is some(last) {
     earlier = actions[..actions.size - 1]
-    wanted_earlier = earlier.filter(action => is_wanted(action, flags))
-    prove actions == earlier + [last]
     if is_wanted(last, flags) {
-      prove wanted == wanted_earlier + [last]
       drop_on_path(earlier, fewer[..fewer.size - 1], flags, start)
       drop_inside(last, fewer[fewer.size - 1], flags, after_actions(earlier, start))
     } else {
-      prove wanted == wanted_earlier
       drop_on_path(earlier, fewer, flags, start)
     }
   }
@@ -92,7 +88,6 @@ proof fn drop_inside(action: Action, fewer: Action, flags: Map<Flag, Resource>, 
   if action is :branch(condition, then, otherwise)
       and fewer is :branch(_, fewer_then, fewer_otherwise) {
     drops_on(then, fewer_then, flags, start.after_asking(condition))
-    drops_on(otherwise, fewer_otherwise, flags, start.after_asking(condition))
   }
 
   if action is :leave_if(condition, ending) and fewer is :leave_if(_, fewer_ending) {
@@ -103,8 +98,6 @@ proof fn drop_inside(action: Action, fewer: Action, flags: Map<Flag, Resource>, 
 proof fn drops_on(actions: [Action], fewer: [Action], flags: Map<Flag, Resource>, start: Progress) {
   require only_drops(actions, fewer, flags)
   claim after_actions(fewer, keeping(start, flags)) == keeping(after_actions(actions, start), flags)
-
-  unfold only_drops(actions, fewer, flags)
 }
 
 proof fn kept_truths_stay(truth: Truth, assigned: [Assignment], flags: Map<Flag, Resource>) {
@@ -114,7 +107,6 @@ proof fn kept_truths_stay(truth: Truth, assigned: [Assignment], flags: Map<Flag,
 
   if assigned.last() is some(last) {
     earlier = assigned[..assigned.size - 1]
-    prove assigned == earlier + [last]
     kept_truths_stay(if truth == :flag(last.flag) { last.value } else { truth }, earlier, flags)
   }
 }
@@ -147,7 +139,6 @@ proof fn whole_plan(ops: [Op], actions: [Action], planned: Plan, to: Point, hist
 
   start = Progress { history }
   on_path(ops, actions, planned.body.exit, from, to, start, Run { history })
-  drops_on(actions, planned.body.actions, planned.flags, start)
   end = after_stretch(actions, planned.body.exit, start)
   if end.exit is some(exit) {
     cleanup_stays(to.links, exit.cleanup, end.assigned, planned.flags)

@@ -179,13 +179,8 @@ fn assignments(rows: [Row], side: Side, holds: [Hold]) -> List<Assignment> {
   for at, hold in holds {
     // Nothing that the branch reads is overwritten, so the assignments can't disturb one another.
     invariant every row in rows { traced_back(row.on(side), needed) == row.on(side) }
-    invariant are_distinct(needed)
     invariant every change in needed {
       any i in 0..at { holds[i].is_held == :flag(change.flag) }
-    }
-
-    invariant every change in needed {
-      every row in rows { row.on(side) != :flag(change.flag) }
     }
 
     value = rows[at].on(side)

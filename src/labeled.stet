@@ -3,11 +3,11 @@
 part labeled_proofs
 
 import ./chains { Chains, Link, chain_holds, first_link }
-import ./layout_proofs { Layout, cleaned_up, does, lay_in_turn, lay_labeled_exit, on_path }
+import ./layout_proofs { Layout, cleaned_up, does, lay_in_turn, lay_labeled_exit }
 import ./line_runs { Machine, after_lines, body_outcome, then_line }
 import ./lines { Line, before_cleanup, in_sequence }
 import ./plan { Ending, Plan }
-import ./plan_runs { Progress, planned_outcome }
+import ./plan_runs { planned_outcome }
 import ./runs { History, Outcome }
 
 pub fn lay_out(plan: Plan) -> List<Line> {

@@ -28,12 +28,6 @@ proof fn write_body(lines: [Line], plan: Plan) {
   require does(lines, none, plan.body.actions, plan.body.exit, layout)
 
   claim is_written(lines, plan.chains.links.size, plan)
-
-  prove every history: History {
-    is_written_from(history, lines, plan.chains.links.size, plan)
-  } by {
-    on_path(Progress { history }, lines, none, plan.body.actions, plan.body.exit, layout)
-  }
 }
 
 // `kept` is the lines before, without a last jump that would only go to the next line.
@@ -78,7 +72,5 @@ proof fn other_labels_are_idle(lines: [Line], targets: Set<Int>, history: Histor
   if lines.last() is some(last) {
     earlier = lines[..lines.size - 1]
     other_labels_are_idle(earlier, targets, history)
-    prove lines == earlier + [last]
-    then_line(with_labels(earlier, targets), last, Machine { history })
   }
 }

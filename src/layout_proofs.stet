@@ -1,12 +1,11 @@
 // The terms and lemmas that the proofs of both layouts use.
 
 import ./chains { Chain, Link, chain_holds }
-import ./line_runs { Machine, after_line, after_lines, lines_in_turn, one_line, then_line }
+import ./line_runs { Machine, after_line, after_lines, lines_in_turn, then_line }
 import ./lines { Line, Style }
 import ./plan { Action, Condition, Ending, Exit }
 import ./plan_runs {
-  Progress, actions_in_turn, after_action, after_actions, an_exit_is_final, is_met, live,
-  one_action,
+  Progress, actions_in_turn, after_action, after_actions, an_exit_is_final, live, one_action,
 }
 
 pub spec data Layout { style: Style, links: List<Link> }
@@ -90,15 +89,6 @@ pub proof fn on_path(
 ) {
   require does(lines, owed, actions, exit, layout)
   claim does_from(start, lines, owed, actions, exit, layout)
-
-  unfold does(lines, owed, actions, exit, layout)
-}
-
-pub proof fn passes(lines: [Line], machine: Machine) {
-  require can_be_passed(lines)
-  claim if is_passing(machine) { after_lines(lines, machine) == machine }
-
-  unfold can_be_passed(lines)
 }
 
 pub proof fn pass_both(first: [Line], second: [Line]) {
@@ -107,47 +97,15 @@ pub proof fn pass_both(first: [Line], second: [Line]) {
 
   prove every machine: Machine {
     if is_passing(machine) { after_lines(first + second, machine) == machine }
-  } by {
-    lines_in_turn(first, second, machine)
-    passes(first, machine)
-    passes(second, machine)
   }
 }
 
 pub proof fn pass_plain(lines: [Line]) {
   require every line in lines { line is not (:open_if(_) | :otherwise | :close | :label(_)) }
   claim can_be_passed(lines)
-
-  prove every machine: Machine {
-    if is_passing(machine) { after_lines(lines, machine) == machine }
-  } by {
-    pass_plain_from(lines, machine)
-  }
 }
 
-proof fn pass_plain_from(lines: [Line], machine: Machine) {
-  require is_passing(machine),
-    every line in lines { line is not (:open_if(_) | :otherwise | :close | :label(_)) }
-  claim after_lines(lines, machine) == machine
-}
-
-pub proof fn lay_nothing(layout: Layout) {
-  claim does([], none, [], none, layout)
-
-  pass_plain([])
-}
-
-pub proof fn lay_plain(line: Line, action: Action, layout: Layout) {
-  require (action is :run(code) and line == :code(code))
-    or (action is :assign(change) and line == :assign(change))
-  claim does([line], none, [action], none, layout)
-
-  pass_plain([line])
-  prove every start: Progress { does_from(start, [line], none, [action], none, layout) } by {
-    one_line(line, machine_at(start, layout))
-    one_action(action, start)
-  }
-}
+pub proof fn lay_nothing(layout: Layout) { claim does([], none, [], none, layout) }
 
 pub proof fn lay_in_turn(
   first: [Line],
@@ -166,11 +124,8 @@ pub proof fn lay_in_turn(
     does_from(start, first + second, owed, actions + more, exit, layout)
   } by {
     so_far = after_actions(actions, start)
-    on_path(start, first, none, actions, none, layout)
-    on_path(so_far, second, owed, more, exit, layout)
     lines_in_turn(first, second, machine_at(start, layout))
     actions_in_turn(actions, more, start)
-    passes(second, machine_at(so_far, layout))
     if so_far.exit is not none { an_exit_is_final(more, so_far) }
   }
 }
@@ -192,10 +147,7 @@ proof fn run_if_then(condition: Condition, then: [Line], machine: Machine) {
     == after_line(:close, after_lines(then, opened))
   claim if is_passing(opened) { after_lines(then, opened) == opened }
 
-  then_line([Line.open_if(condition)] + then, :close, machine)
   lines_in_turn([Line.open_if(condition)], then, machine)
-  one_line(:open_if(condition), machine)
-  passes(then, opened)
 }
 
 proof fn run_if_else(condition: Condition, then: [Line], otherwise: [Line], machine: Machine) {
@@ -212,11 +164,7 @@ proof fn run_if_else(condition: Condition, then: [Line], otherwise: [Line], mach
   head = [Line.open_if(condition)] + then
   then_line(head + [:otherwise] + otherwise, :close, machine)
   lines_in_turn(head + [:otherwise], otherwise, machine)
-  then_line(head, :otherwise, machine)
   lines_in_turn([Line.open_if(condition)], then, machine)
-  one_line(:open_if(condition), machine)
-  passes(then, opened)
-  passes(otherwise, switched)
 }
 
 proof fn pass_if_else(condition: Condition, then: [Line], otherwise: [Line]) {
@@ -246,7 +194,6 @@ pub proof fn lay_branch(action: Action, first: [Line], second: [Line], layout: L
       does_from(start, if_else(condition, first, second), none, [action], none, layout)
     } by {
       run_if_else(condition, first, second, machine_at(start, layout))
-      one_action(action, start)
       on_path(start.after_asking(condition), first, none, then, none, layout)
       on_path(start.after_asking(condition), second, none, otherwise, none, layout)
     }
@@ -317,11 +264,6 @@ pub spec fn is_before_cleanup(lines: [Line], exit: Exit) -> Bool {
 pub proof fn lay_nested_exit(lines: [Line], exit: Exit, layout: Layout) {
   require layout.style == :nested, is_before_cleanup(lines, exit)
   claim does(lines, exit.cleanup, [], exit, layout)
-
-  pass_plain(lines)
-  prove every start: Progress { does_from(start, lines, exit.cleanup, [], exit, layout) } by {
-    if lines.size > 0 { one_line(lines[0], machine_at(start, layout)) }
-  }
 }
 
 pub spec fn with_jump(lines: [Line], cleanup: Chain) -> [Line] {
@@ -336,8 +278,4 @@ pub proof fn lay_labeled_exit(lines: [Line], exit: Exit, layout: Layout) {
   claim does(all, none, [], exit, layout)
 
   pass_plain(all)
-  prove every start: Progress { does_from(start, all, none, [], exit, layout) } by {
-    if lines.size > 0 { one_line(lines[0], machine_at(start, layout)) }
-    if exit.cleanup is some(number) { then_line(lines, :jump(number), machine_at(start, layout)) }
-  }
 }

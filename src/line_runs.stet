@@ -92,18 +92,9 @@ pub spec fn body_outcome(body: [Line], may_run_off: Bool, history: History) -> O
 pub proof fn lines_in_turn(first: [Line], second: [Line], machine: Machine) {
   claim after_lines(first + second, machine) == after_lines(second, after_lines(first, machine))
 
-  if second.size > 0 {
-    lines_in_turn(first, second[..second.size - 1], machine)
-    prove (first + second)[..first.size + second.size - 1] == first + second[..second.size - 1]
-  }
+  if second.size > 0 { lines_in_turn(first, second[..second.size - 1], machine) }
 }
 
 pub proof fn then_line(lines: [Line], line: Line, machine: Machine) {
   claim after_lines(lines + [line], machine) == after_line(line, after_lines(lines, machine))
-
-  prove (lines + [line])[..lines.size] == lines
-}
-
-pub proof fn one_line(line: Line, machine: Machine) {
-  claim after_lines([line], machine) == after_line(line, machine)
 }

@@ -7,8 +7,7 @@ import ./chains { Chains }
 import ./holds { Assignment, Hold }
 import ./labeled
 import ./layout_proofs {
-  Layout, does, if_else, if_then, is_before_cleanup, lay_branch, lay_early_exit, lay_in_turn,
-  lay_nothing, lay_plain,
+  Layout, does, is_before_cleanup, lay_branch, lay_early_exit, lay_in_turn, lay_nothing,
 }
 import ./line_runs { Machine, after_line, after_lines, body_outcome, then_line }
 import ./nested
@@ -50,13 +49,11 @@ pub fn in_sequence(actions: [Action], style: Style, chains: Chains) -> List<Line
       :branch(condition, then, otherwise) => {
         (first, second) = (in_sequence(then, style, chains), in_sequence(otherwise, style, chains))
         proof lay_branch(action, first, second, layout)
-        spec added = if_else(condition, first, second)
         lines.push(:open_if(condition))
         lines.append(first)
         lines.push(:otherwise)
         lines.append(second)
         lines.push(:close)
-        prove lines[before.size..] == added
       }
       :leave_if(condition, ending) => {
         arm = match style {
@@ -65,23 +62,13 @@ pub fn in_sequence(actions: [Action], style: Style, chains: Chains) -> List<Line
         }
 
         proof lay_early_exit(condition, ending, arm, layout)
-        spec added = if_then(condition, arm)
         lines.push(:open_if(condition))
         lines.append(arm)
         lines.push(:close)
-        prove lines[before.size..] == added
       }
     }
 
-    proof {
-      if action is :run(_) | :assign(_) {
-        prove lines[before.size..] == [lines[before.size]]
-        lay_plain(lines[before.size], action, layout)
-      }
-
-      lay_in_turn(before, actions[..at], lines[before.size..], none, [action], none, layout)
-      prove before + lines[before.size..] == lines and actions[..at] + [action] == actions[..at + 1]
-    }
+    proof lay_in_turn(before, actions[..at], lines[before.size..], none, [action], none, layout)
   }
 
   lines
@@ -109,10 +96,7 @@ pub fn tidied(body: [Line], returns_nothing: Bool) -> List<Line> {
     invariant is_tidied(body, index, tidy)
 
     spec before = tidy
-    if line is :otherwise and body[index + 1] is :close {
-      proof tidy_next(body, index, before, tidy)
-      continue
-    }
+    if line is :otherwise and body[index + 1] is :close { continue }
 
     if line is :otherwise and tidy.last() is some(:open_if(condition)) {
       tidy[tidy.size - 1] = :open_if(condition.negated())
@@ -125,9 +109,6 @@ pub fn tidied(body: [Line], returns_nothing: Bool) -> List<Line> {
 
   prove every history: History {
     after_lines(tidy, Machine { history }) == after_lines(body, Machine { history })
-  } by {
-    unfold is_tidied(body, body.size, tidy)
-    prove is_tidied_from(body, body.size, tidy, Machine { history })
   }
 
   if returns_nothing and tidy.last() is some(:return_saved | :return_now(_)) { _ = tidy.pop() }

@@ -62,7 +62,6 @@ pub fn lower(description: Description) -> Lowered {
   var ops = lowerer.block(description.steps, "")
   if not always_exits(ops) {
     if returns_value { fail Refusal { step: "end", reason: :missing_value } }
-    proof then_op(ops, :exit(none, "end"))
     ops.push(:exit(none, "end"))
   }
 
@@ -93,6 +92,7 @@ fn Lowerer.block(self, block: [Step], prefix: Str) -> List<Op> {
 
   var ops = List<Op>()
   for index, step in block {
+    // The operations so far do what the steps so far do.
     invariant @means(ops, block[..index])
 
     place = "{prefix}{index + 1}"
@@ -134,7 +134,6 @@ fn Lowerer.acquire(self, acquire: Acquire, step_site: Site) -> List<Op> {
   code = @numbering.code_of(acquire.release) else panic("every release has been numbered")
   release = Release { resource, code }
   success = Op.acquire(Acquisition { release, needs: @used_by(acquire.release, site), place })
-  proof just(success)
   ops = @attempt(acquire.code, acquire.failure, [], [success], site)
   proof {
     stays_idle(own_use)
@@ -182,10 +181,7 @@ fn Lowerer.branch(self, branch: Branch, site: Site) -> List<Op> {
     otherwise: @block(branch.otherwise, "{site.place}.otherwise."),
   })
 
-  proof {
-    stays_idle(uses)
-    then_op(uses, fork)
-  }
+  proof stays_idle(uses)
 
   uses + [fork]
 }
@@ -206,7 +202,6 @@ fn Lowerer.finish(self, finish: Finish, site: Site) -> List<Op> {
   proof {
     stays_idle(uses)
     in_turn(uses, handovers)
-    then_op(uses + handovers, exit)
   }
 
   uses + handovers + [exit]
@@ -283,7 +278,6 @@ fn Lowerer.handovers(self, gives: Gives, is_to_caller: Bool, place: Place) -> Li
     ops.push(:hand_over(Handover { resource, is_optional, is_to_caller, place }))
   }
 
-  prove ops[..count] + ops[count..] == ops
   prove every run: Run {
     if not run.has_finished { after_ops(ops, run) == after_gives(gives, @numbering, run) }
   } by {
@@ -302,10 +296,7 @@ fn Lowerer.code(self, code: Str, site: Site) -> List<Op> {
 
   if code.is_blank() { return [] }
   uses = @uses(code, site)
-  proof {
-    stays_idle(uses)
-    then_op(uses, :run(code))
-  }
+  proof stays_idle(uses)
 
   uses + [:run(code)]
 }

@@ -10,8 +10,6 @@ spec fn is_idle(ops: [Op]) -> Bool {
 proof fn stays_idle(ops: [Op]) {
   require is_idle(ops)
   claim every run: Run { after_ops(ops, run) == run }
-
-  prove every run: Run { after_ops(ops, run) == run } by { idle_from(ops, run) }
 }
 
 proof fn idle_from(ops: [Op], run: Run) {
@@ -23,24 +21,12 @@ proof fn in_turn(first: [Op], second: [Op]) {
   claim every run: Run {
     after_ops(first + second, run) == after_ops(second, after_ops(first, run))
   }
-
-  prove every run: Run {
-    after_ops(first + second, run) == after_ops(second, after_ops(first, run))
-  } by {
-    ops_in_turn(first, second, run)
-  }
 }
 
 proof fn then_op(ops: [Op], op: Op) {
   claim every run: Run {
     after_ops(ops + [op], run) == after_op(op, after_ops(ops, run))
   }
-
-  prove (ops + [op])[..ops.size] == ops
-}
-
-proof fn just(op: Op) {
-  claim every run: Run { after_ops([op], run) == after_op(op, run) }
 }
 
 // If a run has finished, it has returned a value just if the procedure has a result type.
@@ -69,7 +55,6 @@ proof fn lower_next(lowerer: Lowerer, ops: [Op], uses: [Op], more: [Op], block: 
   require is_idle(uses), lowerer.means_step(more, block[at].action)
   claim lowerer.means(ops + uses + more, block[..at + 1])
 
-  prove block[..at + 1][..at] == block[..at]
   prove every run: Run {
     if not run.has_finished {
       after_ops(ops + uses + more, run) == after_steps(block[..at + 1], lowerer.numbering, run)
@@ -78,7 +63,6 @@ proof fn lower_next(lowerer: Lowerer, ops: [Op], uses: [Op], more: [Op], block: 
   } by {
     so_far = after_ops(ops, run)
     ops_in_turn(ops + uses, more, run)
-    ops_in_turn(ops, uses, run)
     idle_from(uses, so_far)
     if so_far.has_finished { finished_runs_stay(more, so_far) }
   }

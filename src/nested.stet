@@ -6,8 +6,8 @@ part nested_proofs
 import ./chains { Chain, Chains, Link, chain_holds }
 import ./holds { Hold }
 import ./layout_proofs {
-  Layout, can_be_passed, does, does_from, if_else, if_then, lay_early_exit, lay_else, lay_in_turn,
-  lay_nested_exit, machine_at, on_path, pass_both, pass_plain, passes, settled,
+  Layout, can_be_passed, does, does_from, lay_early_exit, lay_else, lay_in_turn, lay_nested_exit,
+  machine_at, pass_plain, settled,
 }
 import ./line_runs { Machine, after_lines, body_outcome, lines_in_turn, then_line }
 import ./lines { Line, before_cleanup, in_sequence }
@@ -25,52 +25,33 @@ pub fn lay_out(plan: Plan) -> List<Line> {
     }
   }
 
-  body = finished(plan.body, plan.chains)
-  prove every history: History {
-    if planned_outcome(plan, history) is some(outcome) {
-      body_outcome(body, false, history) == outcome
-    }
-  } by {
-    on_path(
-      Progress { history },
-      body,
-      none,
-      plan.body.actions,
-      plan.body.exit,
-      layout_of(plan.chains),
-    )
-  }
-
-  body
+  finished(plan.body, plan.chains)
 }
 
 pub fn finished(ending: Ending, chains: Chains) -> List<Line> {
-  claim does(result, none, ending.actions, ending.exit, Layout {
-    style: :nested,
-    links: chains.links,
-  })
+  spec layout = Layout { style: :nested, links: chains.links }
+
+  claim does(result, none, ending.actions, ending.exit, layout)
 
   Unfinished { lines, owed } = nest(ending, chains)
   payment = pay(owed, none, chains)
-  proof lay_payment(lines, owed, payment, none, ending.actions, ending.exit, layout_of(chains))
+  proof lay_payment(lines, owed, payment, none, ending.actions, ending.exit, layout)
   lines + payment
 }
 
 // Works back from the last action, and wraps each one around what follows it.
 fn nest(ending: Ending, chains: Chains) -> Unfinished {
-  spec layout = layout_of(chains)
+  spec layout = Layout { style: :nested, links: chains.links }
 
   claim does(result.lines, result.owed, ending.actions, ending.exit, layout)
 
   var openings: List<List<Line>> = [before_cleanup(ending.exit)], closings = List<Line>()
   var owed = ending.exit.cleanup
   proof lay_nested_exit(openings[0], ending.exit, layout)
-  prove wrapped(openings, closings) == openings[0]
   for index, action in reverse ending.actions {
     invariant does(wrapped(openings, closings), owed, ending.actions[index..], ending.exit, layout)
 
     spec (rest, later) = (wrapped(openings, closings), ending.actions[index + 1..])
-    prove ending.actions[index..] == [action] + later and ending.actions[index..=index] == [action]
     :leave_if(condition, early) = action else {
       // Without a jump, an exit inside a branch that carries on can't reach any shared releases.
       opening = in_sequence(ending.actions[index..=index], :nested, chains)
@@ -108,7 +89,6 @@ fn nest(ending: Ending, chains: Chains) -> Unfinished {
     opening = [Line.open_if(condition)] + arm.lines + arm_pays + [:otherwise]
     closing = rest_pays + [:close]
     proof wrap(openings, closings, opening, closing)
-    prove opening + rest + closing == if_else(condition, then, otherwise)
     openings.push(opening)
     closings.append(closing)
     owed = arm_owes

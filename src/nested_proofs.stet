@@ -2,8 +2,6 @@
 
 part of nested
 
-spec fn layout_of(chains: Chains) -> Layout { Layout { style: :nested, links: chains.links } }
-
 // After the lines, a path that owed `owed` only owes `left`.
 spec fn pays(lines: [Line], owed: Chain, left: Chain, links: [Link]) -> Bool {
   opaque
@@ -49,7 +47,6 @@ proof fn releases_pay(lines: [Line], holds: [Hold], owed: Chain, left: Chain, li
     }
   } by {
     run_releases(holds, chain_holds(links, left), machine)
-    then_line(as_releases(holds), :return_saved, machine)
   }
 }
 
@@ -65,14 +62,10 @@ proof fn lay_payment(
   require does(lines, owed, actions, exit, layout), pays(payment, owed, left, layout.links)
   claim does(lines + payment, left, actions, exit, layout)
 
-  unfold pays(payment, owed, left, layout.links)
-  pass_both(lines, payment)
   prove every start: Progress {
     does_from(start, lines + payment, left, actions, exit, layout)
   } by {
-    on_path(start, lines, owed, actions, exit, layout)
     lines_in_turn(lines, payment, machine_at(start, layout))
-    passes(payment, after_lines(lines, machine_at(start, layout)))
   }
 }
 
@@ -84,6 +77,4 @@ spec fn wrapped(openings: [List<Line>], closings: [Line]) -> [Line] {
 proof fn wrap(openings: [List<Line>], closings: [Line], opening: List<Line>, closing: [Line]) {
   claim wrapped(openings + [opening], closings + closing)
     == opening + wrapped(openings, closings) + closing
-
-  prove (openings + [opening]).reversed() == [opening] + openings.reversed()
 }

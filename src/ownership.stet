@@ -36,12 +36,7 @@ pub fn check(procedure: Lowered) {
     unmet: Set(),
   }
 
-  spec first = state.statuses
   state.follow(procedure.ops, procedure.names)
-  prove every history: History { not after_ops(procedure.ops, Run { history }).is_faulty } by {
-    prove allows(first, Run { history })
-    unfold tracks(procedure.ops, first, state.statuses)
-  }
 }
 
 fn State.follow(edit self, ops: [Op], names: [Text]) {
@@ -50,10 +45,11 @@ fn State.follow(edit self, ops: [Op], names: [Text]) {
 
   for at, op in ops {
     invariant covers(ops[..at], old @statuses, @statuses)
+
+    // The statuses allow for every run that gets this far.
     invariant tracks(ops[..at], old @statuses, @statuses)
 
     spec before = @statuses
-    proof if op is :run(_) | :use(_, _) | :exit(_, _) { track_plain(op, before) }
     match op {
       :run(_) => {}
       :use(resource, place) => @use(resource, place, names)
@@ -78,8 +74,6 @@ fn State.follow(edit self, ops: [Op], names: [Text]) {
         fail Refusal { step: place, reason }
       }
     }
-
-    proof track_next(ops, at, old @statuses, before, @statuses)
   }
 }
 

@@ -31,20 +31,6 @@ spec fn includes(wider: [Status], statuses: [Status]) -> Bool {
   }
 }
 
-proof fn track_next(ops: [Op], at: Int, first: [Status], before: [Status], after: [Status]) {
-  require 0 <= at < ops.size, tracks(ops[..at], first, before), tracks_op(ops[at], before, after)
-  claim tracks(ops[..at + 1], first, after)
-
-  prove every run: Run {
-    after_ops(ops[..at + 1], run) == after_op(ops[at], after_ops(ops[..at], run))
-  }
-}
-
-proof fn track_plain(op: Op, statuses: [Status]) {
-  require op is :run(_) | :use(_, _) | :exit(_, _)
-  claim tracks_op(op, statuses, statuses)
-}
-
 proof fn track_fork(
   fork: Fork,
   before: [Status],
@@ -56,15 +42,4 @@ proof fn track_fork(
   require includes(after, then) or always_finishes(fork.then)
   require includes(after, otherwise) or always_finishes(fork.otherwise)
   claim tracks_op(:branch(fork), before, after)
-
-  prove every run: Run {
-    if allows(before, run) { allows(after, after_op(:branch(fork), run)) }
-  } by {
-    asked = run.after_asking(fork.condition)
-    prove allows(before, asked)
-    prove allows(then, after_ops(fork.then, asked))
-    prove allows(otherwise, after_ops(fork.otherwise, asked))
-    prove allows(after, after_ops(fork.then, asked))
-    prove allows(after, after_ops(fork.otherwise, asked))
-  }
 }

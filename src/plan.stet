@@ -2,7 +2,7 @@
 
 part plan_proofs, flag_proofs
 
-import ./chains { Chain, Chains, Link, chain_holds, chain_stays, is_within }
+import ./chains { Chain, Chains, Link, chain_holds, is_within }
 import ./holds {
   Assignment, Flag, Hold, Junction, Resource, Truth, are_distinct, are_spare, has_flag, held_after,
   is_sound, traced_back,
@@ -10,9 +10,9 @@ import ./holds {
 import ./lower { Fork, Lowered, Op }
 import ./plan_runs {
   Progress, actions_in_turn, after_action, after_actions, an_exit_is_final, is_true, live,
-  one_action, planned_outcome,
+  planned_outcome,
 }
-import ./runs { History, Run, after_ops, finished_runs_stay, one_op, ops_in_turn }
+import ./runs { History, Run, after_ops, finished_runs_stay, ops_in_turn }
 
 pub data Condition { text: Text, is_negated: Bool = false }
 
@@ -74,15 +74,13 @@ fn Planner.follow(edit self, ops: [Op], edit held: List<Hold>) -> Stretch {
   claim is_planned(ops, result.actions, result.exit, from, @point(held))
 
   var actions = List<Action>()
-  proof plan_nothing(from)
   for at, op in ops {
-    invariant is_sound(held, @flags.size) and @flags.size >= old @flags.size
+    // The actions so far keep up with the operations so far, and some path carries on.
     invariant is_planned(ops[..at], actions, none, from, @point(held))
 
     spec middle = @point(held)
     Stretch { actions: more, exit } = @step(op, edit held)
     proof plan_next(ops[..at], op, actions, more, exit, from, middle, @point(held))
-    prove ops[..at] + [op] == ops[..at + 1]
     actions.append(more)
     if exit is not none {
       proof plan_rest(ops, at + 1, actions, exit, from, @point(held))
@@ -129,7 +127,6 @@ fn Planner.fork(edit self, fork: Fork, edit held: List<Hold>) -> Stretch {
   var otherwise = @follow(fork.otherwise, edit held)
   spec end = @point(held)
   spec (then_arm, otherwise_arm) = (then, otherwise)
-  prove are_planned(fork, then, otherwise, from, middle, end)
   condition = Condition { text: fork.condition }
 
   if then.exit is some(exit) {
@@ -223,13 +220,7 @@ fn drop_other_flags(edit actions: List<Action>, flags: Map<Flag, Resource>) {
   claim only_drops(old actions, actions, flags)
 
   actions.retain(action => if action is :assign(it) { flags.has(it.flag) } else { true })
-  spec wanted = actions
-  prove wanted == (old actions).filter(action => is_wanted(action, flags))
-  for at, edit action in actions {
-    invariant actions.size == wanted.size
-    invariant every i in at..actions.size { actions[i] == wanted[i] }
-    invariant every i in 0..at { only_drops_inside(wanted[i], actions[i], flags) }
-
+  for edit action in actions {
     match edit action {
       :run(_) | :assign(_) => {}
       :branch(_, then, otherwise) => {

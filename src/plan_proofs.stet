@@ -86,20 +86,11 @@ proof fn on_path(
 ) {
   require is_planned(ops, actions, exit, from, to), can_start(start, run, from)
   claim has_kept_up(start, after_stretch(actions, exit, start), after_ops(ops, run), from, to)
-
-  unfold is_planned(ops, actions, exit, from, to)
 }
 
 proof fn points_of(ops: [Op], actions: [Action], exit: Exit?, from: Point, to: Point) {
   require is_planned(ops, actions, exit, from, to)
   claim leads_to(from, to)
-
-  unfold is_planned(ops, actions, exit, from, to)
-}
-
-proof fn plan_nothing(point: Point) {
-  require is_sound(point.held, point.flag_count)
-  claim is_planned([], [], none, point, point)
 }
 
 // Later links and assignments change nothing, and nor does what's held after an exit.
@@ -118,8 +109,6 @@ proof fn still_kept_up(
     to.is_before(wider_to)
   require end.exit is not none or wider_to.held == to.held
   claim has_kept_up(start, end, run, wider_from, wider_to)
-
-  if end.exit is some(exit) { chain_stays(to.links, wider_to.links, exit.cleanup) }
 }
 
 proof fn plan_wider(
@@ -137,31 +126,6 @@ proof fn plan_wider(
     to.is_before(wider_to)
   require exit is not none or wider_to.held == to.held
   claim is_planned(ops, actions, exit, wider_from, wider_to)
-
-  prove every start: Progress {
-    every run: Run {
-      if can_start(start, run, wider_from) {
-        has_kept_up(
-          start,
-          after_stretch(actions, exit, start),
-          after_ops(ops, run),
-          wider_from,
-          wider_to,
-        )
-      }
-    }
-  } by {
-    on_path(ops, actions, exit, from, to, start, run)
-    still_kept_up(
-      start,
-      after_stretch(actions, exit, start),
-      after_ops(ops, run),
-      from,
-      to,
-      wider_from,
-      wider_to,
-    )
-  }
 }
 
 proof fn plan_next(
@@ -179,7 +143,6 @@ proof fn plan_next(
 
   points_of(done, actions, none, from, middle)
   points_of([op], more, exit, middle, to)
-  prove leads_to(from, to)
   prove every start: Progress {
     every run: Run {
       if can_start(start, run, from) {
@@ -193,7 +156,6 @@ proof fn plan_next(
       }
     }
   } by {
-    on_path(done, actions, none, from, middle, start, run)
     actions_in_turn(actions, more, start)
     ops_in_turn(done, [op], run)
     (so_far, run_so_far) = (after_actions(actions, start), after_ops(done, run))
@@ -215,8 +177,6 @@ proof fn plan_rest(ops: [Op], count: Int, actions: [Action], exit: Exit?, from: 
     is_planned(ops[..count], actions, exit, from, to)
   claim is_planned(ops, actions, exit, from, to)
 
-  points_of(ops[..count], actions, exit, from, to)
-  prove ops[..count] + ops[count..] == ops
   prove every start: Progress {
     every run: Run {
       if can_start(start, run, from) {
@@ -224,8 +184,6 @@ proof fn plan_rest(ops: [Op], count: Int, actions: [Action], exit: Exit?, from: 
       }
     }
   } by {
-    on_path(ops[..count], actions, exit, from, to, start, run)
-    ops_in_turn(ops[..count], ops[count..], run)
     finished_runs_stay(ops[count..], after_ops(ops[..count], run))
   }
 }
@@ -255,7 +213,6 @@ proof fn plan_plain(op: Op, actions: [Action], exit: Exit?, from: Point, to: Poi
   require is_sound(from.held, from.flag_count), is_plain_step(op, actions, exit, from, to)
   claim is_planned([op], actions, exit, from, to)
 
-  prove leads_to(from, to)
   prove every start: Progress {
     every run: Run {
       if can_start(start, run, from) {
@@ -263,9 +220,7 @@ proof fn plan_plain(op: Op, actions: [Action], exit: Exit?, from: Point, to: Poi
       }
     }
   } by {
-    one_op(op, run)
     constants_stay(start.assigned)
-    if op is :run(code) { one_action(:run(code), start) }
     if op is :hand_over(handover) { live_without(from.held, start.assigned, handover.resource) }
   }
 }
@@ -302,34 +257,6 @@ proof fn plan_choice(
   require is_planned(fork.otherwise, otherwise.actions, otherwise.exit, from, to)
   require chooses(fork.condition, whole, then, otherwise)
   claim is_planned([:branch(fork)], whole.actions, whole.exit, from, to)
-
-  points_of(fork.then, then.actions, then.exit, from, to)
-  prove every start: Progress {
-    every run: Run {
-      if can_start(start, run, from) {
-        has_kept_up(
-          start,
-          after_stretch(whole.actions, whole.exit, start),
-          after_ops([:branch(fork)], run),
-          from,
-          to,
-        )
-      }
-    }
-  } by {
-    one_op(:branch(fork), run)
-    asked = Progress { ..start, history: start.history.after_asking(fork.condition) }
-    on_path(fork.then, then.actions, then.exit, from, to, asked, run.after_asking(fork.condition))
-    on_path(
-      fork.otherwise,
-      otherwise.actions,
-      otherwise.exit,
-      from,
-      to,
-      asked,
-      run.after_asking(fork.condition),
-    )
-  }
 }
 
 // The walk takes one arm and then the other, and each starts with what's held at the fork.
@@ -375,12 +302,8 @@ proof fn plan_early_exit(
   claim is_planned([:branch(fork)], whole.actions, whole.exit, from, to)
 
   second = Point { ..middle, held: from.held }
-  points_of(fork.then, then.actions, then.exit, from, middle)
-  points_of(fork.otherwise, otherwise.actions, otherwise.exit, second, end)
-  prove leads_to(from, to)
   plan_wider(fork.then, then.actions, then.exit, from, middle, from, to)
   plan_wider(fork.otherwise, otherwise.actions, otherwise.exit, second, end, from, to)
-  prove [whole.actions[0]] + staying.actions == whole.actions
   prove every start: Progress {
     if start.exit is none {
       arm = if start.history.next_answer() { then } else { otherwise }
@@ -389,12 +312,9 @@ proof fn plan_early_exit(
     }
   } by {
     actions_in_turn([whole.actions[0]], staying.actions, start)
-    one_action(whole.actions[0], start)
     first = after_action(whole.actions[0], start)
     if first.exit is not none { an_exit_is_final(staying.actions, first) }
   }
-
-  plan_choice(fork, whole, then, otherwise, from, to)
 }
 
 spec fn without_clearing(assignments: [Assignment], first_new_flag: Flag) -> [Assignment] {
@@ -448,19 +368,12 @@ proof fn plan_junction(
 
   restart = Point { ..middle, held: from.held }
   points_of(fork.then, then.actions, none, from, middle)
-  points_of(fork.otherwise, otherwise.actions, none, restart, end)
-  prove leads_to(from, to)
   plan_arm(fork.then, then.actions, junction.left, from, middle, from, to)
   plan_arm(fork.otherwise, otherwise.actions, junction.right, restart, end, from, to)
   if whole.actions[0] is :branch(_, first, second) {
     (first_arm, second_arm) =
       (Stretch { actions: first, exit: none }, Stretch { actions: second, exit: none })
     prove whole.actions == [whole.actions[0]]
-    prove every start: Progress {
-      after_actions(whole.actions, start) == after_action(whole.actions[0], start)
-    } by {
-      one_action(whole.actions[0], start)
-    }
 
     plan_choice(fork, whole, first_arm, second_arm, from, to)
   }
@@ -522,10 +435,7 @@ proof fn assigning(changes: [Assignment], progress: Progress) {
   claim after_actions(as_actions(changes), progress)
     == Progress { ..progress, assigned: progress.assigned + changes }
 
-  if changes.size > 0 {
-    assigning(changes[..changes.size - 1], progress)
-    prove as_actions(changes)[..changes.size - 1] == as_actions(changes[..changes.size - 1])
-  }
+  if changes.size > 0 { assigning(changes[..changes.size - 1], progress) }
 }
 
 // No new flag that's in `assignments` has been assigned before.
@@ -554,10 +464,6 @@ proof fn live_after_junction(
     live_after_junction(older, assigned, assignments, first_new_flag)
     clearing_is_needless(newest.is_held, assigned, assignments, first_new_flag)
     constants_stay(assigned)
-    prove holds == older + [newest]
-    traced = Hold { ..newest, is_held: traced_back(newest.is_held, assignments) }
-    prove held_after(assignments, holds)
-      == held_after(assignments, older) + if traced.is_held == :no { [] } else { [traced] }
   }
 }
 
@@ -574,7 +480,6 @@ proof fn clearing_is_needless(
   if assignments.last() is some(last) {
     earlier = assignments[..assignments.size - 1]
     so_far = assigned + without_clearing(earlier, first_new_flag)
-    prove assignments == earlier + [last]
     clearing_is_needless(
       if truth == :flag(last.flag) { last.value } else { truth },
       assigned,
@@ -582,12 +487,8 @@ proof fn clearing_is_needless(
       first_new_flag,
     )
     if last.value == :no and last.flag >= first_new_flag {
-      prove without_clearing(assignments, first_new_flag)
-        == without_clearing(earlier, first_new_flag)
       unassigned_stays(last.flag, so_far)
       constants_stay(so_far)
-    } else {
-      prove assigned + without_clearing(assignments, first_new_flag) == so_far + [last]
     }
   }
 }

@@ -76,10 +76,7 @@ pub proof fn actions_in_turn(first: [Action], second: [Action], progress: Progre
   claim after_actions(first + second, progress)
     == after_actions(second, after_actions(first, progress))
 
-  if second.size > 0 {
-    actions_in_turn(first, second[..second.size - 1], progress)
-    prove (first + second)[..first.size + second.size - 1] == first + second[..second.size - 1]
-  }
+  if second.size > 0 { actions_in_turn(first, second[..second.size - 1], progress) }
 }
 
 pub proof fn one_action(action: Action, progress: Progress) {

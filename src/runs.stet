@@ -168,10 +168,5 @@ pub spec fn always_finishes(ops: [Op]) -> Bool {
 pub proof fn ops_in_turn(first: [Op], second: [Op], run: Run) {
   claim after_ops(first + second, run) == after_ops(second, after_ops(first, run))
 
-  if second.size > 0 {
-    ops_in_turn(first, second[..second.size - 1], run)
-    prove (first + second)[..first.size + second.size - 1] == first + second[..second.size - 1]
-  }
+  if second.size > 0 { ops_in_turn(first, second[..second.size - 1], run) }
 }
-
-pub proof fn one_op(op: Op, run: Run) { claim after_ops([op], run) == after_op(op, run) }

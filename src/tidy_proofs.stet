@@ -46,7 +46,6 @@ proof fn tidy_next(body: [Line], at: Int, before: [Line], after: [Line]) {
   prove every start: Machine {
     if is_sane(start) { is_tidied_from(body, at + 1, after, start) }
   } by {
-    unfold is_tidied(body, at, before)
     prove is_tidied_from(body, at, before, start)
     prove body[..at + 1] == body[..at] + [body[at]]
     then_line(body[..at], body[at], start)
