@@ -3,6 +3,7 @@
 ## Open questions
 - **In nested blocks, should an exit from inside a branch share its cleanup?** Without a jump, it can only do so through a flag that says "we're leaving". SPEC.md allows flags only where branches disagree, which is taken to mean about what they hold. So such an exit gets its own copy of the releases. Labeled exits always share.
 - **What counts as using a resource?** SPEC.md gives each operation only a text. A step is taken to use each resource that its text names, so that the check can't be lost by forgetting to list one.
+- **Should `.using` on an acquisition cover its release too?** It doesn't, since many releases outlive what their acquisition read, and there'd be no way to say so. So a release that only reaches a resource through an alias isn't checked, unless its text names the resource, as in a comment. `.ignoring` does cover the release.
 
 ## Rules that must always hold
 1. Whichever way my procedure ends, everything that it acquired is released or handed over, exactly once.
@@ -10,7 +11,8 @@
 3. An acquisition that failed is never released.
 4. If any path uses a resource after handing it over, I get a refusal and no code.
 5. The generated code runs my operations in my order, and returns my value, in either style.
-6. There's no flag unless two branches meet that disagree about what's held.
+6. A resource has no flag unless two branches meet that disagree about it.
+7. A name that the package adds is never one of mine.
 
 ## Other rules
 - Conditions are only text, so every combination of their outcomes counts as a path, even if two are the same.

@@ -184,3 +184,9 @@ test "names that only differ in a string are different resources" {
   expect verdict([get(log), finish(gives: [out])]) == "step 2: no step acquires {out}"
   expect verdict([get(log), get(out), give(out), call("use({log});")]) == "built"
 }
+
+test "a release declares an alias by naming the resource in a comment" {
+  lock = acquire("lock", "take(alias);", "drop(alias); /* a */")
+  expect verdict([get("a"), lock, give("a")])
+    == "at the end: releasing lock uses a, which may have been handed over"
+}
