@@ -110,4 +110,6 @@ The first two rules are the claims on `emit` and `build`, in cleanup.stet. What 
 
 Every path of random procedures is compared with a plain model that keeps a real stack, both by interpreting the C and by running the output of all three syntaxes through gcc, rustc and Python. Those procedures have blank code, `.using`, `.ignoring` and steps that hand over several resources. Procedures with 2,000 resources, 200,000 steps or branches 1,000 deep each take a fraction of a second.
 
+slow/importer.sh, which `stet test` doesn't run, builds and proves the example above as a program of its own. Run it after changing a proof, since an importer proves some of the claims again under stricter rules.
+
 A `Syntax` is checked at run time, on each `emit`, for templates that lack a hole.

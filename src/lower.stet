@@ -14,6 +14,7 @@ import ./runs {
 }
 import ./step_runs {
   after_check, after_gives, after_names, after_step, after_steps, after_text, described_run,
+  resource_named,
 }
 import ../steps {
   Acquire, Action, Branch, Call, Description, Failure, Finish, Gives, Step, Transfer,

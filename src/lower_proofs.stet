@@ -72,7 +72,7 @@ spec fn Lowerer.hands_over(self, ops: [Op], names: [Text], is_optional: Bool) ->
   ops.size == names.size and every at, op in ops {
     op is :hand_over(handover)
       and handover.is_optional == is_optional
-      and @numbering.names.find(names[at]) == handover.resource
+      and resource_named(names[at], @numbering) == handover.resource
   }
 }
 

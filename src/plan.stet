@@ -78,6 +78,9 @@ fn Planner.follow(edit self, ops: [Op], edit held: List<Hold>) -> Stretch {
     // The actions so far keep up with the operations so far, and some path carries on.
     invariant is_planned(ops[..at], actions, none, from, @point(held))
 
+    // An importer's proof doesn't find this by itself.
+    invariant is_sound(held, @flags.size) and @flags.size >= old @flags.size
+
     spec middle = @point(held)
     Stretch { actions: more, exit } = @step(op, edit held)
     proof plan_next(ops[..at], op, actions, more, exit, from, middle, @point(held))

@@ -487,13 +487,13 @@ proof fn clearing_is_needless(
       first_new_flag,
     )
     if last.value == :no and last.flag >= first_new_flag {
-      unassigned_stays(last.flag, so_far)
+      unassigned_stays(:flag(last.flag), so_far)
       constants_stay(so_far)
     }
   }
 }
 
-proof fn unassigned_stays(flag: Flag, assigned: [Assignment]) {
-  require every change in assigned { change.flag != flag }
-  claim traced_back(:flag(flag), assigned) == :flag(flag)
+proof fn unassigned_stays(truth: Truth, assigned: [Assignment]) {
+  require every change in assigned { truth != :flag(change.flag) }
+  claim traced_back(truth, assigned) == truth
 }

@@ -2,7 +2,7 @@
 //
 // The numbering only says which names are the same resource, and which release text is which.
 
-import ./holds { Release }
+import ./holds { Release, Resource }
 import ./numbering { Numbering }
 import ./runs { History, Run }
 import ../steps { Acquire, Action, Description, Failure, Gives, Step }
@@ -80,11 +80,16 @@ pub spec fn after_gives(gives: Gives, numbering: Numbering, run: Run) -> Run {
   after_names(gives.if_held, true, numbering, after_names(gives.always, false, numbering, run))
 }
 
+// A proof's texts can be longer than any that code could look up.
+pub spec fn resource_named(name: Text, numbering: Numbering) -> Resource? {
+  if name.size > Size.max_items() { none } else { numbering.names.find(name) }
+}
+
 pub spec fn after_names(names: [Text], is_optional: Bool, numbering: Numbering, run: Run) -> Run {
   claim result.has_finished == run.has_finished
 
   last = names.last() else return run
   so_far = after_names(names[..names.size - 1], is_optional, numbering, run)
-  resource = numbering.names.find(last) else return Run { ..so_far, is_faulty: true }
+  resource = resource_named(last, numbering) else return Run { ..so_far, is_faulty: true }
   so_far.after_giving(resource, is_optional)
 }
