@@ -190,3 +190,19 @@ test "a release declares an alias by naming the resource in a comment" {
   expect verdict([get("a"), lock, give("a")])
     == "at the end: releasing lock uses a, which may have been handed over"
 }
+
+test "a use isn't hidden by the strings around it" {
+  code = each(
+    `join(r"\", a, r"\");`,
+    `join(r#"5" wide"#, a, r#"6" long"#);`,
+    `join("""5" wide""", a, """6" long""")`,
+    "put('\"');\njoin(\"two\nlines\", a, \"two\nmore\");",
+    `print("\(a)")`,
+  )
+
+  expect verdict([get("a"), give("a"), call(code)]) == "step 3: {stale_a}"
+}
+
+test "a use isn't hidden by a dot that joins two strings" {
+  expect verdict([get("$a"), give("$a"), call(`echo "x".$a;`)]) == "step 3: ${stale_a}"
+}
