@@ -38,6 +38,46 @@ test "a quote that doesn't open a string hides nothing" {
   expect found(code) == "buf"
 }
 
+// The ways that C, Rust, Python and Go have to write something that isn't code.
+type Quoting = plain | raw | hashed | tripled | single | single_tripled | backticks | block | line
+type Content = letter | quote | backslash | apostrophe | newline
+
+// Writes a whole string or comment, and leaves out any content that it can't hold.
+fn quoted(quoting: Quoting, contents: [Content]) -> Text {
+  (open, spellings, close) = match quoting {
+    :plain => (`"`, ["x", `\"`, `\\`, `'`, "\n"], `"`)
+    :raw => (`r"`, ["x", "", `\`, `'`, "\n"], `"`)
+    :hashed => (`r#"`, ["x", `"`, `\`, `'`, "\n"], `"#`)
+    :tripled => (`"""`, ["x", `" `, `\\`, `'`, "\n"], `"""`)
+    :single => (`'`, ["x", `"`, `\\`, `\'`, "\\\n"], `'`)
+    :single_tripled => (`'''`, ["x", `"`, `\\`, `' `, "\n"], `'''`)
+    :backticks => ("`", ["x", `"`, `\`, `'`, "\n"], "`")
+    :block => ("/* ", ["x", `"`, `\`, `'`, "\n"], " */")
+    :line => ("# ", ["x", `"`, `\`, `'`, ""], "\n")
+  }
+
+  "{open}{contents.map(content => spellings[Int(content)]).join("")}{close}"
+}
+
+test "a name in the code is found between any two strings or comments" {
+  short: List<List<Content>> = [[]] + Content.all.map(content => [content])
+  all = Quoting.all.flat_map(quoting => {
+    short.flat_map(first => short.map(second => quoted(quoting, first + second)))
+  })
+
+  for before in all {
+    for after in all { expect found("{before} buf {after}") == "buf" }
+  }
+}
+
+test "a name in the code is found among any strings and comments" (
+  before: List<(Quoting, List<Content>)>,
+  after: List<(Quoting, List<Content>)>,
+) {
+  pieces = before.map(it => quoted(it.0, it.1)) + ["buf"] + after.map(it => quoted(it.0, it.1))
+  expect found(pieces.join(", ")) == "buf"
+}
+
 test "a string is still skipped after a comment or a long string" {
   expect found(each(`/* done */ puts("buf");`, "puts(\"two\nlines\");\nputs(\"buf\");")) == ""
 }
