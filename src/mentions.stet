@@ -5,8 +5,8 @@
 
 import ./holds { Resource }
 
-// A word or a piece of punctuation. A mention can't start straight after `.` or `->`, or inside a
-// plain string. But a name can have those in it, as `dev->regs` and `files["log"]` do.
+// A word or a piece of punctuation. A mention can't start at a word straight after `.` or `->`, or
+// inside a plain string. But a name can have those in it, as `dev->regs` and `files["log"]` do.
 data Token { text: Str, can_start: Bool }
 
 const operators: List<Text> = ["...", "..", "->", "--"]
@@ -72,33 +72,22 @@ pub fn words(code: Str) -> List<Str> {
 
 // Leaves out spaces.
 fn tokenize(code: Str) -> List<Token> {
-  var tokens = List<Token>(), quotes = 0
-  for line in code.lines() {
-    // If a quote is open at either end of the line, what looks like a string may be the code
-    // between two.
-    starts_closed = quotes % 2 == 0
-    quotes += quote_count(line)
-    var trusts_quotes = starts_closed and quotes % 2 == 0
-
-    var at: Size = 0, string_end: Size = 0, is_member = false
-    while line.get(at) is some(first) {
-      is_quoted = at < string_end
-      if trusts_quotes and not is_quoted {
-        // After another kind of quote, as in '"', a double quote may not be the start of a string.
-        if first is '\'' | '`' { trusts_quotes = false }
-        if first == '"' {
-          size = plain_string_size(line[at..])
-          trusts_quotes = size is not none
-          string_end = at + (size else 0)
-        }
-      }
-
-      text = line[at..at + token_size(line[at..])]
-      can_start = not is_member and not is_quoted
-      if not first.is_space() { tokens.push(Token { text, can_start }) }
-      is_member = text == "." or text == "->"
-      at += text.size
+  skips_strings = are_quotes_plain(code)
+  var tokens = List<Token>(), at: Size = 0, string_end: Size = 0, follows_dot = false
+  while code.get(at) is some(first) {
+    is_quoted = at < string_end
+    if skips_strings and not is_quoted and first == '"' {
+      string_end = at + (plain_string_size(code[at..]) else panic("every string is plain"))
     }
+
+    text = code[at..at + token_size(code[at..])]
+    is_member = follows_dot and is_word_byte(first)
+    if not first.is_space() {
+      tokens.push(Token { text, can_start: not (is_member or is_quoted) })
+    }
+
+    follows_dot = text == "." or text == "->"
+    at += text.size
   }
 
   tokens
@@ -108,28 +97,36 @@ fn token_size(code: Str) -> Size {
   operators.first_where(operator => code.starts_with(operator))?.size else max(word_end(code, 0), 1)
 }
 
-// Counts the double quotes that aren't escaped.
-fn quote_count(line: Str) -> Size {
-  var count: Size = 0, is_escaped = false
-  for byte in line.bytes {
-    if byte == '"' and not is_escaped { count += 1 }
-    is_escaped = byte == '\\' and not is_escaped
+// Whether each double quote is part of a plain string. If even one isn't, what looks like a string
+// may be the code between two, however many lines away.
+fn are_quotes_plain(code: Str) -> Bool {
+  var rest = code
+  while rest.find('"') is some(at) {
+    // The quote may be inside another kind, as in '"', or may start a raw string.
+    before = rest[..at]
+    if before.has('\'') or before.has('`') { return false }
+    if before.bytes.last() is some('r' | 'R' | '#' | '@') { return false }
+
+    size = plain_string_size(rest[at..]) else return false
+    rest = rest[at + size..]
   }
 
-  count
+  true
 }
 
-// Returns the size of the string that `code` starts with. Returns none if it isn't closed, if it
+// Returns the size of the string that `code` starts with. Returns none if it has triple quotes or
 // could interpolate a variable, or if its quote may be in a comment that ends before the next one.
 fn plain_string_size(code: Str) -> Size? {
-  var at: Size = 1
-  while code.get(at) is some(byte) {
+  if code.starts_with(`"""`) { return none }
+
+  var is_escaped = false
+  for at, byte in code.bytes[1..] {
     match byte {
-      '"' => return at + 1
-      '{' | '$' => return none
-      '*' if code.get(at + 1) == '/' => return none
-      '\\' => at += 2
-      else => at += 1
+      '"' if not is_escaped => return at + 2
+      '{' | '$' | '\n' | '\r' => return none
+      '(' if is_escaped => return none
+      '/' if code[at] == '*' => return none
+      else => is_escaped = byte == '\\' and not is_escaped
     }
   }
 

@@ -78,8 +78,12 @@ test "a name in the code is found among any strings and comments" (
   expect found(pieces.join(", ")) == "buf"
 }
 
-test "a string is still skipped after a comment or a long string" {
-  expect found(each(`/* done */ puts("buf");`, "puts(\"two\nlines\");\nputs(\"buf\");")) == ""
+test "strings are skipped just when all of them are plain" {
+  expect found(`/* done */ puts("buf");`) == ""
+  expect found("puts(\"one\");\nputs(\"buf isn't ours\"); // Don't use it.") == ""
+
+  // This can't be told from two comments that each have a stray quote.
+  expect found("puts(\"two\nlines\");\nputs(\"buf\");") == "buf"
 }
 
 test "a name is the same however it's spaced" {
