@@ -206,3 +206,14 @@ test "a use isn't hidden by the strings around it" {
 test "a use isn't hidden by a dot that joins two strings" {
   expect verdict([get("$a"), give("$a"), call(`echo "x".$a;`)]) == "step 3: ${stale_a}"
 }
+
+test "acquiring a name again can't read the old value, even in its only mention" {
+  again = each(
+    acquire("a", "Py_INCREF(a);", "Py_DECREF(a);"),
+    acquire("a", "a->refs++;", "put(a);"),
+    acquire("a", "errno = 0;", "put(a);", fails_if("!(a = dup(a))")),
+  )
+
+  expect verdict([get("a"), give("a"), again]) == "step 3: {stale_a}"
+  expect verdict([get("a"), give("a"), again.ignoring(["a"])]) == "built"
+}
