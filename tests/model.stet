@@ -86,10 +86,9 @@ fn Verdict.note_disputes(edit self, runs: [Run]) {
 fn without_uses(action: Action, ignored: [Int]) -> Action {
   match action {
     :get(code, held, check) => {
-      // An acquisition may name the variable that it fills.
-      all = ignored + [held.resource]
-      kept = Held { ..held, release: held.release.without(all) }
-      :get(code?.without(all), kept, check?.without(all))
+      // A release may name its own resource. No code here assigns to one, so it's read elsewhere.
+      kept = Held { ..held, release: held.release.without(ignored + [held.resource]) }
+      :get(code?.without(ignored), kept, check?.without(ignored))
     }
     :work(code, check) => :work(code?.without(ignored), check?.without(ignored))
     :give(code, gifts, check, even_on_failure) =>

@@ -217,3 +217,41 @@ test "acquiring a name again can't read the old value, even in its only mention"
   expect verdict([get("a"), give("a"), again]) == "step 3: {stale_a}"
   expect verdict([get("a"), give("a"), again.ignoring(["a"])]) == "built"
 }
+
+type Effect = nothing | fills | reads
+
+const expressions: List<(Text, Effect)> = [
+  ("other()", :nothing),
+  ("x.a", :nothing),
+  ("a = get()", :fills),
+  ("!(a=get())", :fills),
+  ("x = a = get()", :fills),
+  ("(a := get())", :fills),
+  ("get(&a, 1)", :fills),
+  ("get((void **)&a)", :fills),
+  ("get(&mut a)", :fills),
+  ("keep(a)", :reads),
+  ("a == last", :reads),
+  ("a += 1", :reads),
+  ("a = dup(a)", :reads),
+  ("*a = get()", :reads),
+  ("*(int *)a = 1", :reads),
+  ("a->next = get()", :reads),
+  ("a[0] = get()", :reads),
+  ("get(&a->next)", :reads),
+  ("keep(ok &&a)", :reads),
+  ("keep(mask&a)", :reads),
+]
+
+test "a name that's acquired again is never read before it's filled" {
+  (first, second, condition) = (each(expressions), each(expressions), each(expressions))
+  code = "{first.0}{each("; ", "\n")}{second.0}"
+  result = verdict([get("a"), give("a"), acquire("a", code, "put(a);", fails_if(condition.0))])
+
+  effects = [first.1, second.1, condition.1].filter(effect => effect != :nothing)
+  if effects.first() == Effect.reads {
+    expect result == "step 3: {stale_a}"
+  } else if first.1 == :nothing or second.1 == :nothing {
+    expect result == "built"
+  }
+}
