@@ -124,12 +124,10 @@ fn Lowerer.acquire(self, acquire: Acquire, step_site: Site) -> List<Op> {
   if acquire.resource.is_blank() { fail Refusal { step: place, reason: :blank_name } }
   if acquire.release.is_blank() { fail Refusal { step: place, reason: :blank_release } }
 
-  // The step may name the variable that it fills, even if that was handed over earlier. A second
-  // mention, as in "buf = dup(buf);", may read the old value.
+  // The step may fill a variable that was handed over earlier, but may not read its old value.
   resource = @resource(acquire.resource, place)
   site = Site { place, ignored: step_site.ignored + [resource] }
-  attempt = if acquire.code.is_blank() { acquire.failure?.condition else "" } else { acquire.code }
-  reads_itself = @used_by(attempt, step_site).count(used => used == resource) > 1
+  reads_itself = @reads_before_filling(acquire, resource, step_site)
   own_use: List<Op> = if reads_itself { [:use(resource, place)] } else { [] }
 
   code = @numbering.code_of(acquire.release) else panic("every release has been numbered")
@@ -142,6 +140,17 @@ fn Lowerer.acquire(self, acquire: Acquire, step_site: Site) -> List<Op> {
   }
 
   own_use + ops
+}
+
+// Once the code has filled the variable, the condition only sees the new value.
+fn Lowerer.reads_before_filling(self, acquire: Acquire, resource: Resource, site: Site) -> Bool {
+  for text in [acquire.code, acquire.failure?.condition else ""] {
+    if @used_by(text, site).has(resource) {
+      return not @numbering.names.is_only_filled(resource, text)
+    }
+  }
+
+  false
 }
 
 fn Lowerer.call(self, call: Call, site: Site) -> List<Op> {

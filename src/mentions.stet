@@ -7,9 +7,13 @@ import ./holds { Resource }
 
 // A word or a piece of punctuation. A mention can't start at a word straight after `.` or `->`, or
 // inside a plain string. But a name can have those in it, as `dev->regs` and `files["log"]` do.
-data Token { text: Str, can_start: Bool }
+data Token { text: Str, start: Size, can_start: Bool }
+
+// A resource's name, and the code on each side of it.
+data Mention { before: Str, resource: Resource, after: Str }
 
 const operators: List<Text> = ["...", "..", "->", "--"]
+const spaces = ascii_set(" \t")
 
 // The names of a procedure's resources. A name can be any expression, such as `dev->regs`.
 pub type Names {
@@ -42,8 +46,33 @@ pub fn Names.find(self, name: Str) -> Resource? {
 
 // Lists a resource once for each time that it's named.
 pub fn Names.mentioned_in(self, code: Str) -> List<Resource> {
+  @mentions(code).map(mention => mention.resource)
+}
+
+// Whether the code names the resource just once, to give it a new value. A second mention, as in
+// "buf = dup(buf);", may read the old one.
+pub fn Names.is_only_filled(self, resource: Resource, code: Str) -> Bool {
+  @mentions(code).filter(mention => mention.resource == resource) is [only]
+    and (only.is_assigned() or only.is_passed_by_address())
+}
+
+// Anything else before the name may write through it, as in "*(int *)buf = 1;".
+fn Mention.is_assigned(self) -> Bool {
+  after = @after.trim_start().trim_prefix(":")
+  @before.trim_end_chars(spaces).bytes.last() is none | some('\n' | ';' | '(' | '{' | '=')
+    and after.starts_with("=")
+    and not after.starts_with("==")
+}
+
+fn Mention.is_passed_by_address(self) -> Bool {
+  before = @before.strip_suffix("&") else @before.strip_suffix("&mut ") else return false
+  before.trim_end().bytes.last() is some('(' | ',' | ')')
+    and @after.trim_start().bytes.first() is some(',' | ')')
+}
+
+fn Names.mentions(self, code: Str) -> List<Mention> {
   tokens = tokenize(code)
-  var found = List<Resource>()
+  var found = List<Mention>()
   for start, first in tokens {
     if not first.can_start { continue }
 
@@ -51,7 +80,9 @@ pub fn Names.mentioned_in(self, code: Str) -> List<Resource> {
     for token in tokens[start..] {
       key.add("{token.text} ")
       named = @prefixes.get(key) else break
-      if named is some(resource) { found.push(resource) }
+      resource = named else continue
+      end = token.start + token.text.size
+      found.push(Mention { before: code[..first.start], resource, after: code[end..] })
     }
   }
 
@@ -83,7 +114,7 @@ fn tokenize(code: Str) -> List<Token> {
     text = code[at..at + token_size(code[at..])]
     is_member = follows_dot and is_word_byte(first)
     if not first.is_space() {
-      tokens.push(Token { text, can_start: not (is_member or is_quoted) })
+      tokens.push(Token { text, start: at, can_start: not (is_member or is_quoted) })
     }
 
     follows_dot = text == "." or text == "->"
