@@ -1,4 +1,5 @@
-import cleanup { Description, acquire, branch, call, fails_if }
+import cleanup { Description, Style, acquire, branch, call, fails_if, finish }
+import ./samples
 
 fn sample() -> cleanup.Procedure {
   steps = [
@@ -61,4 +62,10 @@ test "Python's blocks aren't closed, and are never empty" {
 
 test "Python has no labeled exits" {
   expect sample().emit(cleanup.python, :labeled) fails :no_labels
+}
+
+test "the whole of a value is returned" {
+  comma = samples.returning_int([samples.get("a"), finish("errno = EIO, -1")])
+  expect comma.emit(cleanup.c, each(Style.all)).contains("result = (errno = EIO, -1);")
+  expect samples.returning_int([finish("\n1")]).emit(cleanup.python, :nested).contains("return 1")
 }
