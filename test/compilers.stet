@@ -1,7 +1,7 @@
 // Builds random procedures with each target's real compiler, runs every path through them, and
 // compares what ran with the model. A target whose compiler isn't installed is skipped.
 
-import cleanup { Style, Syntax }
+import cleanup { Description, Step, Style, Syntax, acquire, finish }
 import exec
 import io
 import settings
@@ -10,13 +10,13 @@ import ../tests/model
 
 const sample_count = 120
 
-table Target | syntax: Syntax | tool: Str | file: Str {
-  c          | cleanup.c      | "gcc"     | "main.c"
-  rust       | cleanup.rust   | "rustc"   | "main.rs"
-  python     | cleanup.python | "python3" | "main.py"
+table Target | syntax: Syntax | tool: Str | file: Str | integer: Str {
+  c          | cleanup.c      | "gcc"     | "main.c"  | "int"
+  rust       | cleanup.rust   | "rustc"   | "main.rs" | "i32"
+  python     | cleanup.python | "python3" | "main.py" | "int"
 }
 
-data Mismatch { target: Target, style: Style }
+data Mismatch { target: Target, style: Style, subject: Text }
 
 // `ask` takes its answers from one string, which has those of every run, in order.
 fn support(target: Target, answers: Str) -> Text {
@@ -94,8 +94,8 @@ fn compare(samples: [Sample], target: Target, style: Style) {
   var procedures = "", calls = "", answers = "", expected = ""
   for index, sample in samples {
     name = "f{index}"
-    result_type = if target == :rust { "i32" } else { "int" }
-    description = generate.describe(sample, header(target, name, sample.returns_value), result_type)
+    signature = header(target, name, sample.returns_value)
+    description = generate.describe(sample, signature, target.integer)
     procedures.add(cleanup.build(description).emit(target.syntax, style))
 
     runs = model.judge(sample.moves).runs
@@ -112,8 +112,41 @@ fn compare(samples: [Sample], target: Target, style: Style) {
   }
 
   source = "{support(target, answers)}\n{procedures}{entry_point(target, calls)}"
-  if output_of(target, source) != expected { fail Mismatch { target, style } }
+  if output_of(target, source) != expected { fail Mismatch { target, style, subject: "paths" } }
   Console.print("{target}, {style}: {expected.lines().size} paths ran as the model says")
+}
+
+// Expressions that come to 2, with the operators that each target binds most loosely.
+fn values(target: Target) -> List<Text> {
+  match target {
+    :c => ["op(1, 0), 2", "op(1, 0) ? op(3, 0), 2 : 4", "*(int[])\{ op(1, 0) } = 2"]
+    :rust => ["if op(1, 0) > 0 \{ 2 } else \{ 3 }", "\{ op(1, 0); 2 }", "i32::max(1, 2)"]
+    :python => ["2 if op(1, 0) else 3", "op(0, 0) or 2", "max(1, 2)"]
+  }
+}
+
+// A value has to come out the same whether it's returned at once or saved over a cleanup.
+fn compare_values(target: Target, style: Style) {
+  var procedures = "", calls = "", count = 0
+  cleanups: List<List<Step>> = [[], [acquire("a", "", "ask(0, a);")]]
+  for value in values(target).flat_map(value => [value, " \n{value}"]) {
+    for held in cleanups {
+      count += 1
+      description = Description {
+        header: header(target, "f{count}", true),
+        result_type: target.integer,
+        steps: held + [finish(value)],
+      }
+
+      procedures.add(cleanup.build(description).emit(target.syntax, style))
+      calls.add(repeated(target, 1, "show(f{count}());"))
+    }
+  }
+
+  source = "{support(target, "0".repeat(count))}\n{procedures}{entry_point(target, calls)}"
+  if output_of(target, source).count("= 2\n") != count {
+    fail Mismatch { target, style, subject: "values" }
+  }
 }
 
 fn main() {
@@ -124,8 +157,11 @@ fn main() {
       continue
     }
 
-    compare(samples, target, :nested)
-    if target.syntax.labels is not none { compare(samples, target, :labeled) }
+    for style in Style.all {
+      if style == :labeled and target.syntax.labels is none { continue }
+      compare(samples, target, style)
+      compare_values(target, style)
+    }
   }
 }
 
