@@ -147,12 +147,15 @@ fn Writer.release(edit self, hold: Hold, frame: Frame, identifiers: Identifiers)
 }
 
 fn Writer.assign(edit self, name: Str, value: Str) {
-  @statement(fill(@syntax.assign, [("name", name), ("value", value)]))
+  template = if value.has(',') { @syntax.comma_value } else { `$value` }
+  whole = fill(template, [("value", value.trim_start())])
+  @statement(fill(@syntax.assign, [("name", name), ("value", whole)]))
 }
 
+// In Python, a newline before the value would end the statement.
 fn Writer.return_with(edit self, value: Text?) {
   text = value else return @statement(@syntax.return_nothing)
-  @statement(fill(@syntax.return_value, [("value", text)]))
+  @statement(fill(@syntax.return_value, [("value", text.trim_start())]))
 }
 
 fn Writer.open_if(edit self, condition: Condition) {

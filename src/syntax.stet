@@ -17,6 +17,9 @@ pub data Syntax {
   return_value: Text,  // $value
   return_nothing: Text,
   labels: Labels? = none,  // Without these, only nested blocks can be emitted.
+
+  // How a $value that has a comma is written in `assign`, which in C binds tighter than the comma.
+  comma_value: Text = `$value`,
 }
 
 pub data Labels {
@@ -53,6 +56,7 @@ pub const c = Syntax {
   return_value: `return $value;`,
   return_nothing: `return;`,
   labels: Labels { jump: `goto $label;`, label: `$label:` },
+  comma_value: `($value)`,
 }
 
 pub const rust = Syntax {
@@ -98,6 +102,7 @@ pub fn check(syntax: Syntax) {
   require_hole("assign", syntax.assign, "name")
   require_hole("assign", syntax.assign, "value")
   require_hole("return_value", syntax.return_value, "value")
+  require_hole("comma_value", syntax.comma_value, "value")
   if not syntax.declare_result.is_blank() {
     require_hole("declare_result", syntax.declare_result, "name")
   }

@@ -128,7 +128,7 @@ fn values(target: Target) -> List<Text> {
 // A value has to come out the same whether it's returned at once or saved over a cleanup.
 fn compare_values(target: Target, style: Style) {
   var procedures = "", calls = "", count = 0
-  cleanups: List<List<Step>> = [[], [acquire("a", "", "ask(0, a);")]]
+  cleanups: List<List<Step>> = [[], [acquire("a", "", "ask(0, a + b + c + d);")]]
   for value in values(target).flat_map(value => [value, " \n{value}"]) {
     for held in cleanups {
       count += 1
