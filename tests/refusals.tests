@@ -255,3 +255,9 @@ test "a name that's acquired again is never read before it's filled" {
     expect result == "built"
   }
 }
+
+test "names that only differ in a string's spaces are different resources" {
+  (tight, loose) = (`files["a-b"]`, `files["a - b"]`)
+  expect verdict([get(tight), finish(gives: [loose])]) == "step 2: no step acquires {loose}"
+  expect verdict([get(tight), get(loose)]) == "built"
+}
