@@ -109,6 +109,23 @@ test "two names are one resource just when they have the same pieces" (all: List
   }
 }
 
+type Character = letter | dash | space | tab
+
+test "two keys are one resource just when they're the same string" (keys: List<List<Character>>) {
+  quote = each(`"`, `'`, "`")
+  var names = Names.new()
+  contents = keys.map(key => key.map(it => ["a", "-", " ", "\t"][Int(it)]).join(""))
+  resources = contents.map(content => names.add("m[{quote}{content}{quote}]"))
+  for i, content in contents {
+    respaced = "m [ {quote}{content}{quote} ]"
+    expect names.find(respaced) == resources[i]
+    expect names.mentioned_in("use({respaced});").has(resources[i])
+    for j in 0..i {
+      expect (resources[j] == resources[i]) == (contents[j] == content)
+    }
+  }
+}
+
 test "a string in a name is part of it" {
   var names = Names.new()
   (log, out) = (names.add(`files["log"]`), names.add(`files["out"]`))
