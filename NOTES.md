@@ -17,7 +17,7 @@
 
 ## Other rules
 - Conditions are only text, so every combination of their outcomes counts as a path, even if two are the same.
-- A mention is the whole name, anywhere but as a member, straight after `.` or `->`, or inside a plain double-quoted string. Comments count. So does every string in a text if any of its double quotes is in doubt: one that comes after `'` or a backtick, starts a raw or triple-quoted string, or isn't closed on its line, or a string with `*/`, or with `{`, `$` or `\(`, which may interpolate. Spacing inside a name doesn't matter, but a string does, as in `files["log"]`.
+- A mention is the whole name, anywhere but as a member, straight after `.` or `->`, or inside a plain double-quoted string. Comments count. So does every string in a text if any of its double quotes is in doubt: one that comes after `'` or a backtick, starts a raw or triple-quoted string, or isn't closed on its line, or a string with `*/`, or with `{`, `$` or `\(`, which may interpolate. Spacing inside a name doesn't matter, but a string does, with its spaces and its kind of quote, as in `files["log"]`.
 - A mention of a resource that isn't acquired yet, or whose acquisition failed, is allowed, as in `PTR_ERR(clock)`, unless that name was handed over earlier.
 - A name can be acquired again after its handover. That step's code may name it once, to fill it, as `buf = …`, `&buf` or `&mut buf` does, and then its condition may use it. If the code doesn't name it, the condition may fill it in the same way. Any other mention is a use of the old value, and so is one after that step has failed.
 - If a transfer has code, its failure condition can't use what was handed over. With blank code, the condition is the transfer.

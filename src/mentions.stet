@@ -19,11 +19,20 @@ const spaces = ascii_set(" \t")
 pub type Names {
   pub readonly spellings: List<Text>,
 
-  // Has every run of tokens that a name starts with, and the resource for those that are complete.
-  prefixes: Map<Text, Resource?>,
+  resources: Map<Identity, Resource>,
+
+  // Has every run of tokens that a name starts with.
+  prefixes: Set<Text>,
 }
 
-pub fn Names.new() -> Names { Names { spellings: [], prefixes: Map() } }
+// Spacing only matters inside a string.
+data Identity { tokens: List<Text>, strings: List<Text> }
+
+fn Identity.of(name: Str) -> Identity {
+  Identity { tokens: tokenize(name).map(token => copy token.text), strings: strings_in(name) }
+}
+
+pub fn Names.new() -> Names { Names { spellings: [], resources: Map(), prefixes: Set() } }
 
 // Returns the name's resource, which is a new one unless the name only differs in its spacing.
 pub fn Names.add(edit self, name: Str) -> Resource {
@@ -32,17 +41,15 @@ pub fn Names.add(edit self, name: Str) -> Resource {
   var key = ""
   for token in tokenize(name) {
     key.add("{token.text} ")
-    _ = @prefixes.get_or_insert(key, none)
+    @prefixes.add(key)
   }
 
-  @prefixes[key] = some(@spellings.size)
+  @resources[Identity.of(name)] = @spellings.size
   @spellings.push(name)
   @spellings.size - 1
 }
 
-pub fn Names.find(self, name: Str) -> Resource? {
-  try @prefixes.get(tokenize(name).map(token => "{token.text} ").join(""))
-}
+pub fn Names.find(self, name: Str) -> Resource? { @resources.get(Identity.of(name)) }
 
 // Lists a resource once for each time that it's named.
 pub fn Names.mentioned_in(self, code: Str) -> List<Resource> {
@@ -79,9 +86,10 @@ fn Names.mentions(self, code: Str) -> List<Mention> {
     var key = ""
     for token in tokens[start..] {
       key.add("{token.text} ")
-      named = @prefixes.get(key) else break
-      resource = named else continue
+      if not @prefixes.has(key) { break }
+
       end = token.start + token.text.size
+      resource = @find(code[first.start..end]) else continue
       found.push(Mention { before: code[..first.start], resource, after: code[end..] })
     }
   }
@@ -96,6 +104,25 @@ pub fn words(code: Str) -> List<Str> {
     end = word_end(code, at)
     if end > at { found.push(code[at..end]) }
     at = end + 1
+  }
+
+  found
+}
+
+// Returns what's between each pair of quotes, of any kind.
+fn strings_in(name: Str) -> List<Text> {
+  var found = List<Text>(), opening: Size? = none, is_escaped = false
+  for at, byte in name.bytes {
+    if opening is some(start) {
+      if byte == name[start] and not is_escaped {
+        found.push(name[start + 1..at])
+        opening = none
+      }
+    } else if byte is '"' | '\'' | '`' {
+      opening = at
+    }
+
+    is_escaped = byte == '\\' and not is_escaped
   }
 
   found
