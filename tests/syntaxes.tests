@@ -1,6 +1,6 @@
 // What can go wrong with a Syntax of the caller's own.
 
-import cleanup { Description, Style, Syntax, acquire, fails_if, finish }
+import cleanup { Description, Labels, Style, Syntax, acquire, branch, call, fails_if, finish }
 import ./samples { get, returning_int }
 
 test "a variable in a template isn't captured by an added one" {
@@ -23,4 +23,52 @@ test "a syntax with no way to return is refused" {
   }
 
   expect false
+}
+
+// Returns C's syntax once for each of its templates, with that one replaced.
+fn with_each_template(change: fn(Str) -> Text) -> List<(Text, Syntax)> {
+  c = cleanup.c
+  labels = c.labels else panic("C has labels")
+  [
+    ("open_procedure", Syntax { ..c, open_procedure: change(c.open_procedure) }),
+    ("open_if", Syntax { ..c, open_if: change(c.open_if) }),
+    ("open_if_not", Syntax { ..c, open_if_not: change(c.open_if_not) }),
+    ("otherwise", Syntax { ..c, otherwise: change(c.otherwise) }),
+    ("close", Syntax { ..c, close: change(c.close) }),
+    ("empty_block", Syntax { ..c, empty_block: change(c.empty_block) }),
+    ("declare_result", Syntax { ..c, declare_result: change(c.declare_result) }),
+    ("declare_flag", Syntax { ..c, declare_flag: change(c.declare_flag) }),
+    ("assign", Syntax { ..c, assign: change(c.assign) }),
+    ("true_value", Syntax { ..c, true_value: change(c.true_value) }),
+    ("false_value", Syntax { ..c, false_value: change(c.false_value) }),
+    ("return_value", Syntax { ..c, return_value: change(c.return_value) }),
+    ("return_nothing", Syntax { ..c, return_nothing: change(c.return_nothing) }),
+    ("comma_value", Syntax { ..c, comma_value: change(c.comma_value) }),
+    ("jump", Syntax { ..c, labels: Labels { ..labels, jump: change(labels.jump) } }),
+    ("label", Syntax { ..c, labels: Labels { ..labels, label: change(labels.label) } }),
+  ]
+}
+
+test "an added name gets a number if any template has it" {
+  (_, target) = each(with_each_template(template => "{template} /* result has_a release_a */"))
+  code = samples.disagreeing().emit(target, :labeled)
+  expect ["int result_2;", "int has_a_2 = 0;", "goto release_a_2;"].all(it => code.contains(it))
+}
+
+test "a template can only be blank if some language has nothing to write there" {
+  (field, target) = each(with_each_template(_ => " "))
+  steps = [
+    acquire("a", "a = get();", "put(a);", fails_if("!a")),
+    branch("c", [call("x();")], [call("y();")]),
+  ]
+  procedure = cleanup.build(Description { header: "void f(void)", steps })
+  is_accepted = { procedure.emit(target, each(Style.all)).size > 0 } catch _ { false }
+  expect is_accepted
+    == (field is "close" | "empty_block" | "declare_result" | "true_value" | "false_value")
+}
+
+test "a procedure with a result doesn't need a way to return nothing" {
+  target = Syntax { ..cleanup.c, return_nothing: "" }
+  style = each(Style.all)
+  expect samples.straight().emit(target, style) == samples.straight().emit(cleanup.c, style)
 }
