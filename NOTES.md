@@ -25,7 +25,7 @@
 - A resource that `finish` gives to the caller can still be used by the releases that run on the way out.
 - Branches agree about a resource if its name, its release text and its place in the order are the same.
 - A procedure with no result type may run off its end, which releases what's held.
-- The names that are added are `result`, `has_NAME` and `release_NAME`, with a number if the author's text or a resource's name has that word.
+- The names that are added are `result`, `has_NAME` and `release_NAME`, with a number if the author's text, a resource's name or a template has that word.
 - In C, a value with a comma is put in parentheses where it's saved in `result`.
 - Each line of a text is indented, even inside a string literal that spans lines.
 - Handing over an older resource gives the later exits their own sequence, and not a flag.

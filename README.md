@@ -112,4 +112,4 @@ Every path of random procedures is compared with a plain model that keeps a real
 
 slow/importer.sh, which `stet test` doesn't run, builds and proves the example above as a program of its own. Run it after changing a proof, since an importer proves some of the claims again under stricter rules.
 
-A `Syntax` is checked at run time, on each `emit`, for templates that lack a hole.
+A `Syntax` is checked at run time, on each `emit`, for templates that lack a hole, and for a blank `otherwise` or `return_nothing`.

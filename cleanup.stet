@@ -154,7 +154,8 @@ pub fn Procedure.emit(self, target: Syntax, style: Style) -> Text fails SyntaxEr
 
   claim if succeeds { last render.render returned code and result == code }
 
-  syntax.check(target)
+  returns_nothing = @frame.result_type is none
+  syntax.check(target, returns_nothing)
   if style == :labeled and target.labels is none { fail :no_labels }
 
   body = match style {
@@ -162,5 +163,5 @@ pub fn Procedure.emit(self, target: Syntax, style: Style) -> Text fails SyntaxEr
     :labeled => labeled.lay_out(@plan)
   }
 
-  render.render(@frame, @plan, lines.tidied(body, @frame.result_type is none), target)
+  render.render(@frame, @plan, lines.tidied(body, returns_nothing), target)
 }

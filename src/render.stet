@@ -21,7 +21,7 @@ data Identifiers { result: Text, flags: Map<Flag, Text>, labels: Map<Int, Text> 
 type Writer { syntax: read Syntax, text: Text = "", depth: Size = 0, is_block_empty: Bool = false }
 
 pub fn render(frame: Frame, plan: Plan, body: [Line], syntax: Syntax) -> Text {
-  identifiers = choose_identifiers(frame, plan, body)
+  identifiers = choose_identifiers(frame, plan, body, syntax)
   var writer = Writer { syntax }
   writer.open(fill(syntax.open_procedure, [("header", frame.header)]))
   for local in frame.locals { writer.statement(local) }
@@ -50,8 +50,9 @@ pub fn render(frame: Frame, plan: Plan, body: [Line], syntax: Syntax) -> Text {
 }
 
 // Picks names that appear nowhere in the author's text, so that neither can capture the other.
-fn choose_identifiers(frame: Frame, plan: Plan, body: [Line]) -> Identifiers {
+fn choose_identifiers(frame: Frame, plan: Plan, body: [Line], syntax: Syntax) -> Identifiers {
   var texts = [frame.header, frame.result_type else ""] + frame.locals + frame.release_codes
+  texts.append(syntax.templates())
 
   // A macro may refer to a resource whose name is in no other text.
   texts.extend(frame.names)

@@ -30,13 +30,35 @@ pub data Labels {
   is_block: Bool = false,
 }
 
-pub type SyntaxError = no_labels | missing_hole(Text, Text)
+// Lists every template, so that the names in them can be avoided.
+internal fn Syntax.templates(self) -> List<Text> {
+  labels: List<Text> = if @labels is some(found) { [found.jump, found.label] } else { [] }
+  labels + [
+    @open_procedure,
+    @open_if,
+    @open_if_not,
+    @otherwise,
+    @close,
+    @empty_block,
+    @declare_result,
+    @declare_flag,
+    @assign,
+    @true_value,
+    @false_value,
+    @return_value,
+    @return_nothing,
+    @comma_value,
+  ]
+}
+
+pub type SyntaxError = no_labels | missing_hole(Text, Text) | blank(Text)
 
 SyntaxError is Shown {
   fn text(self) -> Text {
     match self {
       :no_labels => "this syntax has no labels, so it can only be emitted as nested blocks"
       :missing_hole(field, hole) => "the syntax's {field} has to contain ${hole}"
+      :blank(field) => "the syntax's {field} can't be blank"
     }
   }
 }
@@ -94,7 +116,7 @@ pub const python = Syntax {
 }
 
 // A template without its hole would silently drop the author's code.
-pub fn check(syntax: Syntax) {
+pub fn check(syntax: Syntax, returns_nothing: Bool) {
   require_hole("open_procedure", syntax.open_procedure, "header")
   require_hole("open_if", syntax.open_if, "condition")
   require_hole("open_if_not", syntax.open_if_not, "condition")
@@ -110,6 +132,12 @@ pub fn check(syntax: Syntax) {
   if syntax.labels is some(labels) {
     require_hole("labels.jump", labels.jump, "label")
     require_hole("labels.label", labels.label, "label")
+  }
+
+  // Without these, both arms of a branch would run, or an early exit would carry on.
+  if syntax.otherwise.is_blank() { fail SyntaxError.blank("otherwise") }
+  if returns_nothing and syntax.return_nothing.is_blank() {
+    fail SyntaxError.blank("return_nothing")
   }
 }
 
