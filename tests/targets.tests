@@ -69,3 +69,9 @@ test "the whole of a value is returned" {
   expect comma.emit(cleanup.c, each(Style.all)).contains("result = (errno = EIO, -1);")
   expect samples.returning_int([finish("\n1")]).emit(cleanup.python, :nested).contains("return 1")
 }
+
+test "a long procedure stays within Python's 100 levels of indentation" {
+  steps = [samples.get("a")] + List.filled(99, call("", fails_if("bad()", "1"))) + [finish("0")]
+  code = samples.returning_int(steps).emit(cleanup.python, :nested)
+  expect code.lines().count(line => line.starts_with("    ".repeat(100))) == 0
+}
