@@ -6,7 +6,7 @@ import exec
 import io
 import settings
 import ../tests/generate { Sample }
-import ../tests/model
+import ../tests/model { Check, Code, Gifts, Held, Move }
 
 const sample_count = 120
 
@@ -149,8 +149,28 @@ fn compare_values(target: Target, style: Style) {
   }
 }
 
+// A run of calls that can fail, with a resource held, or with one that has a flag. In nested blocks
+// each call could go a level deeper, and Python only allows 100.
+fn long_samples(length: Size) -> List<Sample> {
+  get = Move { action: :get(none, Held { resource: 0, release: code(1) }, none) }
+  maybe_get = Move { action: :choose(code(2), [get], []) }
+  leave = Move { action: :leave(none, Gifts {}) }
+  calls = List.filled_by(length, n => may_fail(code(10 + n), [leave]))
+  in_a_failure = may_fail(code(3), calls + [leave])
+  in_a_branch = Move { action: :choose(code(4), [in_a_failure], []) }
+  shapes = [[get] + calls, [maybe_get] + calls, [get, in_a_failure], [get, in_a_branch]]
+  shapes.map(moves => Sample { moves, returns_value: false })
+}
+
+fn may_fail(condition: Code, moves: List<Move>) -> Move {
+  Move { action: :work(none, Check { condition, moves }) }
+}
+
+fn code(number: Int) -> Code { Code { number, used: none } }
+
 fn main() {
   samples = List.filled_by(sample_count, seed => generate.grow(seed, 30, _ => {}))
+    + [89, 90, 98, 99, 120].flat_map(length => long_samples(length))
   for target in Target.all {
     if not is_installed(target) {
       if settings.path("SKIP_FILE") is some(file) { io.save(file, "{target.tool} isn't installed") }
