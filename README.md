@@ -79,7 +79,7 @@ It also refuses an unknown name, a blank name, release or condition, a missing o
 `procedure.emit(syntax, style)` returns the source code. The syntax is `cleanup.c`, `cleanup.rust`, `cleanup.python` or your own `Syntax`, which is a record of templates, as in `Syntax { ..cleanup.c, indent: "\t" }`. src/syntax.stet lists them.
 
 - `:labeled` puts the cleanup at the end, where exits share it. C jumps there with `goto`, and Rust breaks out of labeled blocks. Python has no labels, so that fails.
-- `:nested` has no jumps. What follows a failure goes in its `else`, and the shared releases come after both. An exit inside a branch that otherwise carries on gets its own copy of them.
+- `:nested` has no jumps. What follows a failure goes in its `else`, and the shared releases come after both. An exit inside a branch that otherwise carries on gets its own copy of them. So does every exit if sharing would go deeper than the syntax's `max_depth`, which is 90 for Python, since that allows 100 levels.
 
 Both styles use the same flags, and only where branches disagree about what's held or about its order.
 

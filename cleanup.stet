@@ -159,7 +159,7 @@ pub fn Procedure.emit(self, target: Syntax, style: Style) -> Text fails SyntaxEr
   if style == :labeled and target.labels is none { fail :no_labels }
 
   body = match style {
-    :nested => nested.lay_out(@plan)
+    :nested => nested.lay_out(@plan, target.max_depth)
     :labeled => labeled.lay_out(@plan)
   }
 

@@ -55,7 +55,7 @@ pub fn ending(planned: Ending, chains: Chains) -> List<Line> {
 
   claim does(result, none, planned.actions, planned.exit, layout)
 
-  body = in_sequence(planned.actions, :labeled, chains)
+  body = in_sequence(planned.actions, :labeled, chains, true)
   var leaving = before_cleanup(planned.exit)
   proof lay_labeled_exit(leaving, planned.exit, layout)
   if planned.exit.cleanup is some(number) { leaving.push(:jump(number)) }

@@ -32,7 +32,7 @@ pub type Line =
   | label(Int)
 
 // Lays out actions as they come. The style says how each early exit leaves.
-pub fn in_sequence(actions: [Action], style: Style, chains: Chains) -> List<Line> {
+pub fn in_sequence(actions: [Action], style: Style, chains: Chains, may_share: Bool) -> List<Line> {
   spec layout = Layout { style, links: chains.links }
 
   claim does(result, none, actions, none, layout)
@@ -47,7 +47,8 @@ pub fn in_sequence(actions: [Action], style: Style, chains: Chains) -> List<Line
       :run(code) => lines.push(:code(code))
       :assign(assignment) => lines.push(:assign(assignment))
       :branch(condition, then, otherwise) => {
-        (first, second) = (in_sequence(then, style, chains), in_sequence(otherwise, style, chains))
+        first = in_sequence(then, style, chains, may_share)
+        second = in_sequence(otherwise, style, chains, may_share)
         proof lay_branch(action, first, second, layout)
         lines.push(:open_if(condition))
         lines.append(first)
@@ -57,7 +58,7 @@ pub fn in_sequence(actions: [Action], style: Style, chains: Chains) -> List<Line
       }
       :leave_if(condition, ending) => {
         arm = match style {
-          :nested => nested.finished(ending, chains)
+          :nested => nested.finished(ending, chains, may_share)
           :labeled => labeled.ending(ending, chains)
         }
 

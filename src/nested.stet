@@ -18,29 +18,43 @@ import ./runs { History }
 // Lines that still owe a cleanup and a return. If `owed` is none, they have returned.
 data Unfinished { lines: List<Line>, owed: Chain }
 
-pub fn lay_out(plan: Plan) -> List<Line> {
+pub fn lay_out(plan: Plan, max_depth: Size?) -> List<Line> {
   claim every history: History {
     if planned_outcome(plan, history) is some(outcome) {
       body_outcome(result, false, history) == outcome
     }
   }
 
-  finished(plan.body, plan.chains)
+  shared = finished(plan.body, plan.chains, true)
+  is_too_deep = max_depth is some(limit) and depth_of(shared) > limit
+  if is_too_deep { finished(plan.body, plan.chains, false) } else { shared }
 }
 
-pub fn finished(ending: Ending, chains: Chains) -> List<Line> {
+fn depth_of(lines: [Line]) -> Int {
+  var depth = 0, deepest = 0
+  for line in lines {
+    if line is :open_if(_) { depth += 1 }
+    if line is :close { depth -= 1 }
+    deepest = max(deepest, depth)
+  }
+
+  deepest
+}
+
+// Unless it `may_share`, each exit has its own releases, and what follows it goes no deeper.
+pub fn finished(ending: Ending, chains: Chains, may_share: Bool) -> List<Line> {
   spec layout = Layout { style: :nested, links: chains.links }
 
   claim does(result, none, ending.actions, ending.exit, layout)
 
-  Unfinished { lines, owed } = nest(ending, chains)
+  Unfinished { lines, owed } = nest(ending, chains, may_share)
   payment = pay(owed, none, chains)
   proof lay_payment(lines, owed, payment, none, ending.actions, ending.exit, layout)
   lines + payment
 }
 
 // Works back from the last action, and wraps each one around what follows it.
-fn nest(ending: Ending, chains: Chains) -> Unfinished {
+fn nest(ending: Ending, chains: Chains, may_share: Bool) -> Unfinished {
   spec layout = Layout { style: :nested, links: chains.links }
 
   claim does(result.lines, result.owed, ending.actions, ending.exit, layout)
@@ -54,17 +68,19 @@ fn nest(ending: Ending, chains: Chains) -> Unfinished {
     spec (rest, later) = (wrapped(openings, closings), ending.actions[index + 1..])
     :leave_if(condition, early) = action else {
       // Without a jump, an exit inside a branch that carries on can't reach any shared releases.
-      opening = in_sequence(ending.actions[index..=index], :nested, chains)
+      opening = in_sequence(ending.actions[index..=index], :nested, chains, may_share)
       proof lay_in_turn(opening, [action], rest, owed, later, ending.exit, layout)
       proof wrap(openings, closings, opening, [])
       openings.push(opening)
       continue
     }
 
-    arm = nest(early, chains)
-    if arm.owed is none {
-      proof lay_early_exit(condition, early, arm.lines, layout)
-      opening = [Line.open_if(condition)] + arm.lines + [:close]
+    arm = nest(early, chains, may_share)
+    if arm.owed is none or not may_share {
+      payment = pay(arm.owed, none, chains)
+      proof lay_payment(arm.lines, arm.owed, payment, none, early.actions, early.exit, layout)
+      proof lay_early_exit(condition, early, arm.lines + payment, layout)
+      opening = [Line.open_if(condition)] + arm.lines + payment + [:close]
       proof lay_in_turn(opening, [action], rest, owed, later, ending.exit, layout)
       proof wrap(openings, closings, opening, [])
       openings.push(opening)

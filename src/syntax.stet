@@ -20,6 +20,9 @@ pub data Syntax {
 
   // How a $value that has a comma is written in `assign`, which in C binds tighter than the comma.
   comma_value: Text = `$value`,
+
+  // If sharing the releases would nest blocks deeper than this, each exit gets its own copy.
+  max_depth: Size? = none,
 }
 
 pub data Labels {
@@ -113,6 +116,7 @@ pub const python = Syntax {
   false_value: `False`,
   return_value: `return $value`,
   return_nothing: `return`,
+  max_depth: 90,  // Python allows 100 levels. The rest are for the `def` and the author's own.
 }
 
 // A template without its hole would silently drop the author's code.

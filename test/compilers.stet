@@ -155,7 +155,7 @@ fn long_samples(length: Size) -> List<Sample> {
   get = Move { action: :get(none, Held { resource: 0, release: code(1) }, none) }
   maybe_get = Move { action: :choose(code(2), [get], []) }
   leave = Move { action: :leave(none, Gifts {}) }
-  calls = List.filled_by(length, n => may_fail(code(10 + n), [leave]))
+  calls = List.filled_by(length, n => may_fail(code(10 + n), [copy leave]))
   in_a_failure = may_fail(code(3), calls + [leave])
   in_a_branch = Move { action: :choose(code(4), [in_a_failure], []) }
   shapes = [[get] + calls, [maybe_get] + calls, [get, in_a_failure], [get, in_a_branch]]

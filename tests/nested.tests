@@ -1,4 +1,4 @@
-import cleanup { branch, call, fails_if, finish, transfer }
+import cleanup { Syntax, branch, call, fails_if, finish, transfer }
 import ./samples { get, returning_int }
 
 test "each release closes the block that its acquisition opened" {
@@ -81,4 +81,10 @@ test "a run of items that are each handed to a list shares the list's release" {
   item = [get("item"), transfer(["item"], "", fails_if("add(list, item)", "-2"))]
   code = returning_int([get("list")] + item + item + item + [finish("0")]).emit(cleanup.c, :nested)
   expect code.count("put(list);") == 1
+}
+
+test "releases are shared unless that would go deeper than the syntax allows" {
+  procedure = samples.straight()
+  expect procedure.emit(Syntax { ..cleanup.c, max_depth: 2 }, :nested).count("put(a);") == 1
+  expect procedure.emit(Syntax { ..cleanup.c, max_depth: 1 }, :nested).count("put(a);") == 3
 }

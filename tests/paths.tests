@@ -1,6 +1,6 @@
 // Compares the package with the model, on every path of random procedures.
 
-import cleanup { Style }
+import cleanup { Style, Syntax }
 import ./generate { Sample }
 import ./model { Move }
 
@@ -63,8 +63,13 @@ fn compare(sample: Sample) {
   }
 
   expect not verdict.is_faulty
-  for style in Style.all {
-    code = procedure.emit(cleanup.c, style)
+  shallow = Syntax { ..cleanup.c, max_depth: 0 }
+  for (target, style) in [
+    (cleanup.c, Style.nested),
+    (cleanup.c, Style.labeled),
+    (shallow, Style.nested),
+  ] {
+    code = procedure.emit(target, style)
     expect not verdict.disputed.is_empty() or not code.contains("has_")
     for resource, name in generate.resources {
       expect verdict.disputed.has(resource) or not code.contains("has_{name}")
