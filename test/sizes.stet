@@ -4,6 +4,7 @@
 import cleanup { Description, Step, Style, acquire, branch, call, fails_if, finish, transfer }
 
 data WrongCount { shape: Text, style: Style, releases: Int }
+data SlowJoin { making_flags: Duration, keeping_flags: Duration }
 
 fn get(name: Str) -> Step {
   acquire(name, "{name} = get(base);", "put(base, {name});", fails_if("!{name}", "-1"))
@@ -25,7 +26,23 @@ fn run(shape: Str, body: List<Step>, labeled_releases: Int, nested_releases: Int
   Console.print("{shape}: {Clock.monotonic() - started}")
 }
 
+fn time_to_build(steps: List<Step>) -> Duration {
+  started = Clock.monotonic()
+  _ = cleanup.build(Description { header: "void f(void)", steps })
+  Clock.monotonic() - started
+}
+
+// A join that keeps many flags should cost about as much as the one that made them. Each level of a
+// deep branch is such a join.
+fn check_join() {
+  optional = branch("inner", names(100_000).map(name => acquire(name, "", "put({name});")))
+  making_flags = time_to_build([optional])
+  keeping_flags = time_to_build([branch("outer", [branch("middle", [], [optional])])])
+  if keeping_flags > making_flags * 10 { fail SlowJoin { making_flags, keeping_flags } }
+}
+
 fn main() {
+  check_join()
   run("2,000 held at once", names(2000).map(get), 2000, 2000)
   run("200,000 calls", [get("a")] + List.filled(200_000, call("use(a);")), 1, 1)
   run("1,000 items, each handed over", names(1000).flat_map(_ => [get("a"), give("a")]), 1, 1000)
