@@ -145,13 +145,14 @@ fn merge(rows: [Row], edit flags: List<Resource>) -> List<Hold> {
     flags == old flags and every i, row in rows { result[i].is_held == row.left }
   }
 
+  (read_by_left, read_by_right) = (truths(rows, :left), truths(rows, :right))
   var holds = List<Hold>()
   for row in rows {
     invariant can_assign(rows, :left, holds) and can_assign(rows, :right, holds)
 
     var is_held = row.left
-    if row.left != row.right and not is_spare(row.left, rows, :right) {
-      is_held = if is_spare(row.right, rows, :left) { row.right } else { :flag(flags.size) }
+    if row.left != row.right and not is_spare(row.left, read_by_right) {
+      is_held = if is_spare(row.right, read_by_left) { row.right } else { :flag(flags.size) }
       if is_held != row.right { flags.push(row.release.resource) }
     }
 
@@ -161,9 +162,17 @@ fn merge(rows: [Row], edit flags: List<Resource>) -> List<Hold> {
   holds
 }
 
+fn truths(rows: [Row], side: Side) -> Set<Truth> {
+  claim every truth: Truth {
+    result.has(truth) == any row in rows { row.on(side) == truth }
+  }
+
+  Set.of(rows.map(row => row.on(side)))
+}
+
 // Whether this is a flag that one branch doesn't read, and so may overwrite.
-fn is_spare(truth: Truth, rows: [Row], side: Side) -> Bool {
-  truth is :flag(_) and rows.all(row => row.on(side) != truth)
+fn is_spare(truth: Truth, read_by_branch: Set<Truth>) -> Bool {
+  truth is :flag(_) and not read_by_branch.has(truth)
 }
 
 fn assignments(rows: [Row], side: Side, holds: [Hold]) -> List<Assignment> {
