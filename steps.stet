@@ -1,4 +1,4 @@
-// What an author describes. All text is code in the target language, and is emitted as it is.
+// What an author describes. All text is code in the target language, and is only indented.
 
 pub data Description {
   // Everything before the body, such as "int probe(struct bus *bus)".
