@@ -38,7 +38,6 @@ pub fn in_sequence(actions: [Action], style: Style, chains: Chains, may_share: B
   claim does(result, none, actions, none, layout)
 
   var lines = List<Line>()
-  proof lay_nothing(layout)
   for at, action in actions {
     invariant does(lines, none, actions[..at], none, layout)
 
@@ -94,6 +93,7 @@ pub fn tidied(body: [Line], returns_nothing: Bool) -> List<Line> {
 
   var tidy = List<Line>()
   for index, line in body {
+    // The lines that are kept so far do what the body's lines so far do.
     invariant is_tidied(body, index, tidy)
 
     spec before = tidy

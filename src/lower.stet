@@ -258,7 +258,6 @@ fn Lowerer.attempt(
   proof {
     stays_idle(uses)
     in_turn(tried, uses)
-    then_op(tried + uses, fork)
   }
 
   tried + uses + [fork]

@@ -23,12 +23,6 @@ proof fn in_turn(first: [Op], second: [Op]) {
   }
 }
 
-proof fn then_op(ops: [Op], op: Op) {
-  claim every run: Run {
-    after_ops(ops + [op], run) == after_op(op, after_ops(ops, run))
-  }
-}
-
 // If a run has finished, it has returned a value just if the procedure has a result type.
 spec fn Lowerer.fits(self, run: Run) -> Bool {
   not run.has_finished or (run.value is not none) == @returns_value

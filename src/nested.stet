@@ -78,7 +78,6 @@ fn nest(ending: Ending, chains: Chains, may_share: Bool) -> Unfinished {
     arm = nest(early, chains, may_share)
     if arm.owed is none or not may_share {
       payment = pay(arm.owed, none, chains)
-      proof lay_payment(arm.lines, arm.owed, payment, none, early.actions, early.exit, layout)
       proof lay_early_exit(condition, early, arm.lines + payment, layout)
       opening = [Line.open_if(condition)] + arm.lines + payment + [:close]
       proof lay_in_turn(opening, [action], rest, owed, later, ending.exit, layout)

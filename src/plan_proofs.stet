@@ -176,16 +176,6 @@ proof fn plan_rest(ops: [Op], count: Int, actions: [Action], exit: Exit?, from: 
     exit is not none,
     is_planned(ops[..count], actions, exit, from, to)
   claim is_planned(ops, actions, exit, from, to)
-
-  prove every start: Progress {
-    every run: Run {
-      if can_start(start, run, from) {
-        has_kept_up(start, after_stretch(actions, exit, start), after_ops(ops, run), from, to)
-      }
-    }
-  } by {
-    finished_runs_stay(ops[count..], after_ops(ops[..count], run))
-  }
 }
 
 // What an operation that isn't a branch does to the walk.
@@ -488,7 +478,6 @@ proof fn clearing_is_needless(
     )
     if last.value == :no and last.flag >= first_new_flag {
       unassigned_stays(:flag(last.flag), so_far)
-      constants_stay(so_far)
     }
   }
 }
