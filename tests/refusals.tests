@@ -261,3 +261,67 @@ test "names that only differ in a string's spaces are different resources" {
   expect verdict([get(tight), finish(gives: [loose])]) == "step 2: no step acquires {loose}"
   expect verdict([get(tight), get(loose)]) == "built"
 }
+
+fn page() -> Step {
+  acquire("page", "page = malloc(4096);", "free(page);", fails_if("!page", "NULL"))
+}
+
+const dangling_page = "page is returned but may be released, so list it in `gives` or `if_held`"
+
+// The C for a procedure that has to be built.
+fn code_of(steps: List<Step>) -> Text {
+  description = Description { header: "f()", result_type: "T", steps }
+  cleanup.build(description).emit(cleanup.c, each(cleanup.Style.all))
+}
+
+test "a procedure can't release the resource that it returns" {
+  value = each("page", " page ", "\n\tpage\n")
+  expect verdict([page(), finish(value)], "T") == "step 2: {dangling_page}"
+  expect not code_of([page(), finish(value, gives: ["page"])]).contains("free(page);")
+}
+
+test "an early return can't release the resource that it returns" {
+  early = each(
+    call("", fails_if("cached(page)", "page")),
+    acquire("b", "b = get();", "put(b);", fails_if("!b", "page")),
+    transfer(["page"], "", fails_if("take(page)", "page")),
+    // The failure's `finish` is a step of its own.
+    call("", fails_if("cached(page)", "page")).ignoring(["page"]),
+  )
+
+  expect verdict([page(), early, finish("page", gives: ["page"])], "T")
+    == "step 2.failure.1: {dangling_page}"
+}
+
+test "a returned resource can't be released on even one path" {
+  optional = each(branch("big", [page()]), branch("small", [], [page()]))
+  expect verdict([optional, finish("page")], "T") == "step 2: {dangling_page}"
+  expect not code_of([optional, finish("page", if_held: ["page"])]).contains("free(page);")
+}
+
+test "giving or ignoring another resource doesn't let the returned one be released" {
+  last = each(finish("page", gives: ["a"]), finish("page").ignoring(["a"]))
+  expect verdict([page(), get("a"), last], "T") == "step 3: {dangling_page}"
+}
+
+test "a returned name may be any expression, however it's spaced" {
+  expect verdict([get("dev->regs"), finish("dev -> regs")], "T")
+    == "step 2: dev->regs is returned but may be released, so list it in `gives` or `if_held`"
+}
+
+test "a name that no path holds can be returned" {
+  fd = acquire("fd", "fd = open(p, 0);", "close(fd);", fails_if("fd < 0", "fd"))
+  expect not code_of([fd, finish("fd", gives: ["fd"])]).contains("close(fd);")
+  expect verdict([branch("big", [page(), finish("0")]), finish("page")], "T") == "built"
+}
+
+test "a `finish` that ignores the name releases it and returns it" {
+  last = each(finish("page"), finish("page").using(["page"])).ignoring(["page"])
+  code = code_of([page(), last])
+  expect code.contains("result = page;") and code.ends_with("free(page);\n    return result;\n}\n")
+}
+
+test "a value that's more than a name is returned as it is" {
+  value = each("page->size", "(void *)page", "(page)", "pages")
+  expect code_of([page(), finish(value)]).contains("free(page);")
+}
