@@ -32,7 +32,7 @@ fn support(target: Target, answers: Str) -> Text {
     :rust => """
       #![allow(non_upper_case_globals, unused_assignments)]
       use std::sync::atomic::\{AtomicUsize, Ordering};
-      const a: i32 = 0; const b: i32 = 0; const c: i32 = 0; const d: i32 = 0;
+      const a: i32 = 0; const b: i32 = 1; const c: i32 = 2; const d: i32 = 3;
       static AT: AtomicUsize = AtomicUsize::new(0);
       fn op(n: i32, _: i32) -> i32 \{ print!("\{n} "); n }
       fn ask(n: i32, _: i32) -> bool \{
@@ -42,7 +42,7 @@ fn support(target: Target, answers: Str) -> Text {
       fn show(value: i32) \{ println!("= \{value}"); }
       """
     :python => """
-      a = b = c = d = 0
+      a, b, c, d = range(4)
       answers = iter("{answers}")
       def op(n, _): print(n, end=" "); return n
       def ask(n, _): op(n, 0); return next(answers) == "1"
@@ -169,7 +169,7 @@ fn may_fail(condition: Code, moves: List<Move>) -> Move {
 fn code(number: Int) -> Code { Code { number, used: none } }
 
 fn main() {
-  samples = List.filled_by(sample_count, seed => generate.grow(seed, 30, _ => {}))
+  samples = List.filled_by(sample_count, seed => generate.grow(seed, 35, _ => {}))
     + [89, 90, 98, 99, 120].flat_map(length => long_samples(length))
   for target in Target.all {
     if not is_installed(target) {

@@ -18,7 +18,7 @@ pub fn grow<E>(seed: Int, attempts: Int, visit: fn(Sample) fails E) -> Sample fa
   returns_value = rng.chance(0.7)
   var generator = Generator { rng, returns_value }
   var moves: List<Move> = if returns_value {
-    [Move { action: generator.exit(Gifts {}) }]
+    [Move { action: :leave(generator.code(), Gifts {}) }]
   } else {
     []
   }
@@ -50,12 +50,12 @@ fn Generator.insert(edit self, edit moves: List<Move>) {
   moves.insert(at, @move())
 }
 
-// allow(may-not-terminate): each move makes a sixth of another on average, so this soon stops.
+// allow(may-not-terminate): each move makes a seventh of another on average, so this soon stops.
 fn Generator.move(edit self) -> Move {
-  action: Action = match @rng.below(12) {
+  action: Action = match @rng.below(14) {
     0..=2 => return @get(@resource())
     3 => :work(@code_or_blank(), @check())
-    4..=6 => :give(@code_or_blank(), @gifts(), @check(), @rng.chance(0.5))
+    4..=6 => return @give(@gifts())
     7 => :choose(@code(), [], [])
     8 => :choose(@code(), [@move()], [@move()])
     9 => {
@@ -67,6 +67,12 @@ fn Generator.move(edit self) -> Move {
       gifts = @gifts()
       given = Move { action: :give(@code_or_blank(), gifts, none, false) }
       :choose(@code(), [given] + gifts.all().map(resource => @get(resource)), [])
+    }
+    11 | 12 => {
+      // A step that lists several resources is seldom sound unless they've just been acquired.
+      gifts = @gifts()
+      last = if @rng.chance(0.5) { @give(gifts) } else { @leave(gifts) }
+      :choose(@code(), gifts.always.map(resource => @get(resource)) + [last], [])
     }
     else => return @leave(if @rng.chance(0.5) { @gifts() } else { Gifts {} })
   }
@@ -90,10 +96,18 @@ fn Generator.get(edit self, resource: Int) -> Move {
   @marked(:get(@code_or_blank(), Held { resource, release }, @check()))
 }
 
-fn Generator.leave(edit self, gifts: Gifts) -> Move { @marked(@exit(gifts)) }
+fn Generator.give(edit self, gifts: Gifts) -> Move {
+  @marked(:give(@code_or_blank(), gifts, @check(), @rng.chance(0.5)))
+}
 
-fn Generator.exit(edit self, gifts: Gifts) -> Action {
-  :leave(if @returns_value { @code() } else { none }, gifts)
+fn Generator.leave(edit self, gifts: Gifts) -> Move {
+  @marked(:leave(if @returns_value { @value() } else { none }, gifts))
+}
+
+fn Generator.value(edit self) -> Code {
+  if @rng.chance(0.75) { return @code() }
+  resource = @resource()
+  Code { number: resource, used: resource, is_name: true }
 }
 
 fn Generator.check(edit self) -> Check? {
@@ -126,6 +140,7 @@ fn Generator.gifts(edit self) -> Gifts {
 fn Generator.resource(edit self) -> Int { @rng.below(resources.size) }
 
 // The code calls `op` and `ask`, which record the number that they're given. `op` returns it too.
+// A resource's name stands for its number.
 pub fn describe(sample: Sample, header: Str, result_type: Str) -> Description {
   Description {
     header,
@@ -168,5 +183,6 @@ fn run(code: Code?) -> Text {
 }
 
 fn call(function: Str, code: Code) -> Text {
+  if code.is_name { return resources[code.number] }
   "{function}({code.number}, {if code.used is some(resource) { resources[resource] } else { "0" }})"
 }

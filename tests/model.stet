@@ -1,8 +1,9 @@
 // A slow, plain account of what a procedure should do. It walks every path with a real stack, and
 // knows nothing of flags or shared cleanup.
 
-// A piece of code, which records its number when it runs, and may use a resource.
-pub data Code { number: Int, used: Int? }
+// A piece of code, which records its number when it runs, and may use a resource. A value may
+// instead be just the name of the resource with that number, which records nothing.
+pub data Code { number: Int, used: Int?, is_name: Bool = false }
 pub data Held { resource: Int, release: Code }
 pub data Check { condition: Code, moves: List<Move> }
 pub data Gifts { always: List<Int> = [], if_held: List<Int> = [] }
@@ -140,7 +141,7 @@ fn Verdict.step(edit self, action: Action, take runs: List<Run>) -> List<Run> {
 
 fn Verdict.run(edit self, take run: Run, code: Code) -> Run {
   if code.used is some(resource) and run.handed_over.has(resource) { @is_faulty = true }
-  run.trace.push(code.number)
+  if not code.is_name { run.trace.push(code.number) }
   run
 }
 
@@ -197,6 +198,10 @@ fn Verdict.leave(edit self, take run: Run, value: Code?, gifts: Gifts) {
   if value is some(code) { run = @run(run, code) }
   run.value = value?.number
   run = @part_with(run, gifts)
-  while run.stack.pop() is some(held) { run = @run(run, held.release) }
+  while run.stack.pop() is some(held) {
+    if value is some(code) and code.is_name and code.used == held.resource { @is_faulty = true }
+    run = @run(run, held.release)
+  }
+
   @runs.push(run)
 }

@@ -38,6 +38,7 @@ fn Machine.evaluate(edit self, text: Str) -> Int {
     return if @evaluate(inner) == 0 { 1 } else { 0 }
   }
 
+  if generate.resources.find_where(name => name == text) is some(resource) { return resource }
   if text.starts_with("(") { return @evaluate(text[1..text.size - 1]) }
   (function, some(arguments)) = text.cut('(') else {
     return text.to_int() else @variables.get(text) else panic("{text} has no value")
@@ -89,7 +90,7 @@ test "a procedure is refused just when a path is faulty, and otherwise each path
   seed: Int,
 ) {
   set_time_limit(120s)
-  _ = generate.grow(seed, 24, compare)
+  _ = generate.grow(seed, 28, compare)
 }
 
 // Names the rarer kinds of move that are among these.
@@ -108,7 +109,12 @@ fn kinds(moves: [Move]) -> List<Text> {
           found.push("several even on failure")
         }
       }
-      :leave(_, gifts) if gifts.all().size > 1 => found.push("several returned")
+      :leave(value, gifts) => {
+        if gifts.all().size > 1 { found.push("several returned") }
+        if value is some(code) and code.is_name {
+          found.push(if gifts.all().has(code.number) { "name given" } else { "name not given" })
+        }
+      }
       :choose(_, then, otherwise) => found.append(kinds(then) + kinds(otherwise))
       else => {}
     }
@@ -120,8 +126,8 @@ fn kinds(moves: [Move]) -> List<Text> {
 // Faulty attempts are thrown away, so a change to the generator could silently lose a kind.
 test "the random procedures that are accepted have each hard case" {
   var seen = Set<Text>()
-  for seed in 0..100 {
-    sample = generate.grow(seed, 24, _ => {})
+  for seed in 0..500 {
+    sample = generate.grow(seed, 28, _ => {})
     seen.extend(kinds(sample.moves))
     code = cleanup.build(generate.describe(sample, "f()", "int")).emit(cleanup.c, :labeled)
     if code.contains(" = has_") { seen.add("copied flag") }
@@ -134,6 +140,8 @@ test "the random procedures that are accepted have each hard case" {
     "copied flag",
     "ignoring",
     "mixed transfer",
+    "name given",
+    "name not given",
     "several even on failure",
     "several returned",
     "using",
