@@ -116,6 +116,11 @@ pub fn build(description: Description) -> Procedure fails Refusal {
     }
   }
 
+  // No caller gets a resource that has been released, unless the author said `.ignoring`.
+  claim if succeeds {
+    every answers: List<Bool> { not result.path(answers).returns_released }
+  }
+
   lowered = lower.lower(description)
   ownership.check(lowered)
   prove every answers: List<Bool> {

@@ -14,7 +14,7 @@ import ./runs {
 }
 import ./step_runs {
   after_check, after_gives, after_names, after_step, after_steps, after_text, described_run,
-  resource_named,
+  resource_named, resources_named,
 }
 import ../steps {
   Acquire, Action, Branch, Call, Description, Failure, Finish, Gives, Step, Transfer,
@@ -109,7 +109,7 @@ fn Lowerer.block(self, block: [Step], prefix: Str) -> List<Op> {
       :finish(finish) => @finish(finish, site)
     }
 
-    proof lower_next(self, ops, uses, more, block, index)
+    proof lower_next(self, ops, uses, more, block, index, site)
     ops.append(uses)
     ops.append(more)
   }
@@ -118,7 +118,7 @@ fn Lowerer.block(self, block: [Step], prefix: Str) -> List<Op> {
 }
 
 fn Lowerer.acquire(self, acquire: Acquire, step_site: Site) -> List<Op> {
-  claim if succeeds { @means_step(result, :acquire(acquire)) }
+  claim if succeeds { @means_step(result, :acquire(acquire), step_site) }
 
   place = step_site.place
   if acquire.resource.is_blank() { fail Refusal { step: place, reason: :blank_name } }
@@ -154,13 +154,13 @@ fn Lowerer.reads_before_filling(self, acquire: Acquire, resource: Resource, site
 }
 
 fn Lowerer.call(self, call: Call, site: Site) -> List<Op> {
-  claim if succeeds { @means_step(result, :call(call)) }
+  claim if succeeds { @means_step(result, :call(call), site) }
 
   @attempt(call.code, call.failure, [], [], site)
 }
 
 fn Lowerer.transfer(self, transfer: Transfer, site: Site) -> List<Op> {
-  claim if succeeds { @means_step(result, :transfer(transfer)) }
+  claim if succeeds { @means_step(result, :transfer(transfer), site) }
 
   handovers = @handovers(transfer.gives, false, site.place)
   var on_success = copy handovers
@@ -182,7 +182,7 @@ fn Lowerer.transfer(self, transfer: Transfer, site: Site) -> List<Op> {
 }
 
 fn Lowerer.branch(self, branch: Branch, site: Site) -> List<Op> {
-  claim if succeeds { @means_step(result, :branch(branch)) }
+  claim if succeeds { @means_step(result, :branch(branch), site) }
 
   uses = @condition(branch.condition, site)
   fork = Op.branch(Fork {
@@ -197,7 +197,7 @@ fn Lowerer.branch(self, branch: Branch, site: Site) -> List<Op> {
 }
 
 fn Lowerer.finish(self, finish: Finish, site: Site) -> List<Op> {
-  claim if succeeds { @means_step(result, :finish(finish)) }
+  claim if succeeds { @means_step(result, :finish(finish), site) }
 
   place = site.place
   value = finish.value else ""

@@ -36,17 +36,27 @@ spec fn Lowerer.means(self, ops: [Op], block: [Step]) -> Bool {
   }
 }
 
-spec fn Lowerer.means_step(self, ops: [Op], action: Action) -> Bool {
+spec fn Lowerer.means_step(self, ops: [Op], action: Action, site: Site) -> Bool {
   every run: Run {
     if not run.has_finished {
-      after_ops(ops, run) == after_step(action, @numbering, run) and @fits(after_ops(ops, run))
+      after_ops(ops, run) == after_step(action, site.ignored, @numbering, run)
+        and @fits(after_ops(ops, run))
     }
   }
 }
 
-proof fn lower_next(lowerer: Lowerer, ops: [Op], uses: [Op], more: [Op], block: [Step], at: Int) {
+proof fn lower_next(
+  lowerer: Lowerer,
+  ops: [Op],
+  uses: [Op],
+  more: [Op],
+  block: [Step],
+  at: Int,
+  site: Site,
+) {
   require 0 <= at < block.size, lowerer.means(ops, block[..at])
-  require is_idle(uses), lowerer.means_step(more, block[at].action)
+  require site.ignored == resources_named(block[at].ignores, lowerer.numbering)
+  require is_idle(uses), lowerer.means_step(more, block[at].action, site)
   claim lowerer.means(ops + uses + more, block[..at + 1])
 
   prove every run: Run {

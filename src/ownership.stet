@@ -29,6 +29,12 @@ pub fn check(procedure: Lowered) {
     every history: History { not after_ops(procedure.ops, Run { history }).is_faulty }
   }
 
+  claim if succeeds {
+    every history: History {
+      not after_ops(procedure.ops, Run { history }).returns_released
+    }
+  }
+
   untouched = Status { is_held: false, is_missing: true, is_handed_over: false }
   var state = State {
     statuses: List.filled(procedure.names.size, untouched),

@@ -5,6 +5,7 @@ part of ownership
 // The run is sound so far, and the statuses allow for what it holds and what it doesn't.
 spec fn allows(statuses: [Status], run: Run) -> Bool {
   not run.is_faulty
+    and not run.returns_released
     and (run.has_finished or every resource, status in statuses {
       if run.holds(resource) { status.is_held } else { status.is_missing }
     })

@@ -45,6 +45,9 @@ pub spec data Run {
 
   // It acquired what it still held, or had to hand over what it didn't hold.
   is_faulty: Bool = false,
+
+  // It released the resource that it returned.
+  returns_released: Bool = false,
 }
 
 // All that a finished run did, and what it returned.
@@ -84,9 +87,11 @@ pub spec fn Run.after_giving(self, resource: Resource, is_optional: Bool) -> Run
   }
 }
 
-pub spec fn Run.after_finishing(self, value: Text?) -> Run {
+// `returned` is the resource that the value stands for, if any.
+pub spec fn Run.after_finishing(self, value: Text?, returned: Resource?) -> Run {
   history = @history.after_working_out(value).after_releasing(@held)
-  Run { ..self, history, held: [], has_finished: true, value }
+  returns_released = returned is some(resource) and @holds(resource)
+  Run { ..self, history, held: [], has_finished: true, value, returns_released }
 }
 
 pub spec fn after_ops(ops: [Op], run: Run) -> Run {
@@ -106,7 +111,7 @@ pub spec fn after_op(op: Op, run: Run) -> Run {
     } else {
       after_ops(fork.otherwise, run.after_asking(fork.condition))
     }
-    :exit(value, _) => run.after_finishing(value)
+    :exit(value, _) => run.after_finishing(value, none)
   }
 }
 

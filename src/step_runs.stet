@@ -5,20 +5,21 @@
 import ./holds { Release, Resource }
 import ./numbering { Numbering }
 import ./runs { History, Run }
-import ../steps { Acquire, Action, Description, Failure, Gives, Step }
+import ../steps { Acquire, Action, Description, Failure, Finish, Gives, Step }
 
 // The run in which the conditions have these outcomes, in the order that they're asked.
 pub spec fn described_run(description: Description, numbering: Numbering, answers: [Bool]) -> Run {
   run = after_steps(description.steps, numbering, Run { history: History { answers } })
-  if run.has_finished { run } else { run.after_finishing(none) }
+  if run.has_finished { run } else { run.after_finishing(none, none) }
 }
 
 pub spec fn after_steps(block: [Step], numbering: Numbering, run: Run) -> Run {
   last = block.last() else return run
-  after_step(last.action, numbering, after_steps(block[..block.size - 1], numbering, run))
+  so_far = after_steps(block[..block.size - 1], numbering, run)
+  after_step(last.action, resources_named(last.ignores, numbering), numbering, so_far)
 }
 
-pub spec fn after_step(action: Action, numbering: Numbering, run: Run) -> Run {
+pub spec fn after_step(action: Action, ignored: [Resource], numbering: Numbering, run: Run) -> Run {
   if run.has_finished { return run }
   match action {
     :acquire(acquire) => {
@@ -58,8 +59,15 @@ pub spec fn after_step(action: Action, numbering: Numbering, run: Run) -> Run {
     } else {
       after_steps(branch.otherwise, numbering, run.after_asking(branch.condition))
     }
-    :finish(finish) => after_gives(finish.gives, numbering, run).after_finishing(finish.value)
+    :finish(finish) => after_gives(finish.gives, numbering, run)
+      .after_finishing(finish.value, returned_by(finish, ignored, numbering))
   }
+}
+
+// A value stands for a resource if it's just that name, unless the step is ignoring it.
+pub spec fn returned_by(finish: Finish, ignored: [Resource], numbering: Numbering) -> Resource? {
+  resource = try resource_named(try finish.value, numbering)
+  if ignored.has(resource) { none } else { resource }
 }
 
 pub spec fn after_text(code: Text, run: Run) -> Run {
@@ -83,6 +91,10 @@ pub spec fn after_gives(gives: Gives, numbering: Numbering, run: Run) -> Run {
 // A proof's texts can be longer than any that code could look up.
 pub spec fn resource_named(name: Text, numbering: Numbering) -> Resource? {
   if name.size > Size.max_items() { none } else { numbering.names.find(name) }
+}
+
+pub spec fn resources_named(names: [Text], numbering: Numbering) -> [Resource] {
+  names.filter_map(name => resource_named(name, numbering))
 }
 
 pub spec fn after_names(names: [Text], is_optional: Bool, numbering: Numbering, run: Run) -> Run {
