@@ -67,7 +67,8 @@ pub fn branch(condition: Str, take then: List<Step>, take otherwise: List<Step> 
 }
 
 // Works out the value, releases what's held, and returns. The caller takes over the resources in
-// `gives`, which every path has to hold, and any in `if_held` that are held.
+// `gives`, which every path has to hold, and any in `if_held` that are held. A value that's just
+// the name of a resource that would be released is refused, unless the step is `.ignoring` it.
 pub fn finish(value: Text? = none, gives: List<Text> = [], if_held: List<Text> = []) -> Step {
   Step { action: :finish(Finish { value, gives: Gives { always: gives, if_held } }) }
 }

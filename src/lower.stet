@@ -29,7 +29,7 @@ pub type Op =
   | acquire(Acquisition)
   | hand_over(Handover)
   | branch(Fork)
-  | exit(Text?, Place)
+  | exit(Return)
 
 // `needs` has the other resources that the release uses.
 pub data Acquisition { release: Release, needs: List<Resource>, place: Place }
@@ -37,6 +37,9 @@ pub data Acquisition { release: Release, needs: List<Resource>, place: Place }
 // The caller only gets a resource after the cleanup, so the releases can still use it.
 pub data Handover { resource: Resource, is_optional: Bool, is_to_caller: Bool, place: Place }
 pub data Fork { condition: Text, then: List<Op>, otherwise: List<Op> }
+
+// `returned` is the resource that the value stands for, which mustn't be released on the way out.
+pub data Return { value: Text?, returned: Resource?, place: Place }
 
 // Every path through `ops` ends at an exit, and every operation is on some path.
 pub data Lowered { ops: List<Op>, names: List<Text>, numbering: Numbering }
@@ -63,7 +66,7 @@ pub fn lower(description: Description) -> Lowered {
   var ops = lowerer.block(description.steps, "")
   if not always_exits(ops) {
     if returns_value { fail Refusal { step: "end", reason: :missing_value } }
-    ops.push(:exit(none, "end"))
+    ops.push(:exit(Return { value: none, returned: none, place: "end" }))
   }
 
   Lowered { ops, names: numbering.names.spellings, numbering }
@@ -85,7 +88,7 @@ pub fn always_exits(ops: [Op]) -> Bool {
     return always_exits(fork.then) and always_exits(fork.otherwise)
   }
 
-  last is :exit(_, _)
+  last is :exit(_)
 }
 
 fn Lowerer.block(self, block: [Step], prefix: Str) -> List<Op> {
@@ -208,13 +211,19 @@ fn Lowerer.finish(self, finish: Finish, site: Site) -> List<Op> {
 
   uses = @uses(value, site)
   handovers = @handovers(finish.gives, true, place)
-  exit = Op.exit(finish.value, place)
+  exit = Op.exit(Return { value: finish.value, returned: @returned_by(finish, site), place })
   proof {
     stays_idle(uses)
     in_turn(uses, handovers)
   }
 
   uses + handovers + [exit]
+}
+
+// Only a value that's just a name is known to be the resource. Any other may be worked out from it.
+fn Lowerer.returned_by(self, finish: Finish, site: Site) -> Resource? {
+  resource = try @numbering.names.find(try finish.value)
+  if site.ignored.has(resource) { none } else { resource }
 }
 
 // Returns a step's code, and what follows it.

@@ -4,7 +4,7 @@
 part ownership_proofs
 
 import ./holds { Resource }
-import ./lower { Acquisition, Fork, Handover, Lowered, Op, Place, always_exits }
+import ./lower { Acquisition, Fork, Handover, Lowered, Op, Place, Return, always_exits }
 import ./paths { can_end, can_misuse }
 import ./refusal { Reason, Refusal }
 import ./runs { History, Run, after_op, after_ops, always_finishes }
@@ -75,10 +75,7 @@ fn State.follow(edit self, ops: [Op], names: [Text]) {
 
         proof track_fork(fork, before, then, otherwise, @statuses)
       }
-      :exit(_, place) => if @unmet.keys().first() is some(need) {
-        reason = Reason.release_uses_handed_over(names[need.holder], names[need.needed])
-        fail Refusal { step: place, reason }
-      }
+      :exit(exit) => @exit(exit, names)
     }
   }
 }
@@ -133,6 +130,20 @@ fn State.hand_over(edit self, handover: Handover, names: [Text]) {
     for need in @needs {
       if need.needed == resource { @unmet.add(need) }
     }
+  }
+}
+
+// All that's still held is released here.
+fn State.exit(self, exit: Return, names: [Text]) {
+  claim if succeeds { tracks_op(:exit(exit), @statuses, @statuses) }
+
+  if @unmet.keys().first() is some(need) {
+    reason = Reason.release_uses_handed_over(names[need.holder], names[need.needed])
+    fail Refusal { step: exit.place, reason }
+  }
+
+  if exit.returned is some(resource) and @statuses[resource].is_held {
+    fail Refusal { step: exit.place, reason: :returns_released(names[resource]) }
   }
 }
 

@@ -108,7 +108,7 @@ fn Planner.step(edit self, op: Op, edit held: List<Hold>) -> Stretch {
     :acquire(acquisition) => holds.acquire(edit held, acquisition.release)
     :hand_over(handover) => holds.hand_over(edit held, handover.resource)
     :branch(fork) => return @fork(fork, edit held)
-    :exit(value, _) => stretch.exit = Exit { value, cleanup: @chains.add(held) }
+    :exit(exit) => stretch.exit = Exit { value: exit.value, cleanup: @chains.add(held) }
   }
 
   proof plan_plain(op, stretch.actions, stretch.exit, from, @point(held))

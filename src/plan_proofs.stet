@@ -189,10 +189,10 @@ spec fn is_plain_step(op: Op, actions: [Action], exit: Exit?, from: Point, to: P
     :hand_over(handover) => actions.size == 0
       and exit is none
       and to.held == from.held.filter(hold => hold.release.resource != handover.resource)
-    :exit(value, _) => actions.size == 0
+    :exit(described) => actions.size == 0
       and to.held == from.held
       and exit is some(found)
-      and found.value == value
+      and found.value == described.value
       and is_within(found.cleanup, to.links)
       and chain_holds(to.links, found.cleanup) == from.held
     :branch(_) => false

@@ -15,6 +15,7 @@ pub type Reason =
   | used_after_handover(Text)
   | not_held(Text)
   | already_held(Text)
+  | returns_released(Text)
   // These two name the resource that's released, and then the one that its release uses.
   | release_uses_handed_over(Text, Text)
   | release_uses_newer(Text, Text)
@@ -38,6 +39,8 @@ fn explain(reason: Reason) -> Text {
     :used_after_handover(name) => "{name} is used after it may have been handed over"
     :not_held(name) => "{name} is handed over, but may not be held"
     :already_held(name) => "{name} is acquired while it may still be held"
+    :returns_released(name) =>
+      "{name} is returned but may be released, so list it in `gives` or `if_held`"
     :release_uses_handed_over(name, used) =>
       "releasing {name} uses {used}, which may have been handed over"
     :release_uses_newer(name, used) => "releasing {name} uses {used}, which would be released first"

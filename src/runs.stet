@@ -111,7 +111,7 @@ pub spec fn after_op(op: Op, run: Run) -> Run {
     } else {
       after_ops(fork.otherwise, run.after_asking(fork.condition))
     }
-    :exit(value, _) => run.after_finishing(value, none)
+    :exit(exit) => run.after_finishing(exit.value, exit.returned)
   }
 }
 
@@ -147,8 +147,8 @@ proof fn op_keeps_accounts(op: Op, run: Run, resource: Resource) {
     ops_keep_accounts(fork.otherwise, run.after_asking(fork.condition), resource)
   }
 
-  if op is :exit(value, _) {
-    each_is_released_once(run.history.after_working_out(value), run.held, resource)
+  if op is :exit(exit) {
+    each_is_released_once(run.history.after_working_out(exit.value), run.held, resource)
   }
 }
 

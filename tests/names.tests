@@ -18,6 +18,7 @@ type Place =
 // This needs a result, a flag for b and a label for a. It has `word` in just one place.
 fn emitted(word: Str, place: Place?, style: Style) -> Text {
   var texts = List.filled(Place.all.size, "x")
+  texts[Int(Place.resource)] = "r"  // The value is x, and so mustn't be released.
   if place is some(found) { texts[Int(found)] = word }
   steps = [
     call(texts[Int(Place.call)], fails_if("early", texts[Int(Place.value_without_cleanup)])),
