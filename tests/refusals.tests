@@ -325,3 +325,41 @@ test "a value that's more than a name is returned as it is" {
   value = each("page->size", "(void *)page", "(page)", "pages")
   expect code_of([page(), finish(value)]).contains("free(page);")
 }
+
+// Each way to run the steps on just some paths, which then meet the others.
+fn on_some_paths(steps: List<Step>) -> Step {
+  each(
+    branch("x", steps),
+    branch("x", [], steps),
+    branch("x", [branch("y", [], steps)]),
+    branch("x", [], [branch("y", steps)]),
+    call("", Failure { condition: "x", steps }),
+  )
+}
+
+test "a release can't use what either arm of a branch handed over" {
+  a = acquire("a", "a = malloc(8);", "free(a);", fails_if("!a", "-1"))
+  b = acquire("b", "b = sub(a);", "put(a, b);")
+  take_a = transfer(["a"], "take(a);")
+  stale = "releasing b uses a, which may have been handed over"
+  expect verdict([a, b, on_some_paths([take_a]), finish("0")], "int") == "step 4: {stale}"
+}
+
+test "a release can't use what was handed over, whichever arm acquired its resource" {
+  b = acquire("b", "", "put(a, b);")
+  (first, second) = each(
+    ([on_some_paths([b])], [give("a")]),
+    ([give("a")], [on_some_paths([b])]),
+    ([on_some_paths([give("a")])], [b]),
+  )
+
+  expect verdict([get("a")] + first + second)
+    == "at the end: releasing b uses a, which may have been handed over"
+}
+
+test "a release can't use what a transfer took unless it failed" {
+  b = acquire("b", "", "put(a, b);")
+  take_a = transfer(["a"], "", Failure { condition: "take(a)", steps: [] })
+  expect verdict([get("a"), b, take_a])
+    == "at the end: releasing b uses a, which may have been handed over"
+}
