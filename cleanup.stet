@@ -122,6 +122,11 @@ pub fn build(description: Description) -> Procedure fails Refusal {
     every answers: List<Bool> { not result.path(answers).returns_released }
   }
 
+  // No release uses what a transfer has taken.
+  claim if succeeds {
+    every answers: List<Bool> { not result.path(answers).release_uses_taken }
+  }
+
   lowered = lower.lower(description)
   ownership.check(lowered)
   prove every answers: List<Bool> {

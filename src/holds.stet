@@ -12,6 +12,9 @@ pub type Flag = Int
 // One resource may be acquired in two ways, and then has two releases, such as fclose and pclose.
 pub data Release { resource: Resource, code: Int }
 
+// The release of `holder` uses `needed`.
+pub data Need { holder: Resource, needed: Resource }
+
 pub type Truth = yes | no | flag(Flag)
 pub data Hold { release: Release, is_held: Truth }
 pub data Assignment { flag: Flag, value: Truth }

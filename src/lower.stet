@@ -278,7 +278,7 @@ fn Lowerer.handovers(self, gives: Gives, is_to_caller: Bool, place: Place) -> Li
   claim if succeeds {
     every run: Run {
       if not run.has_finished {
-        after_ops(result, run) == after_gives(gives, @numbering, run)
+        after_ops(result, run) == after_gives(gives, is_to_caller, @numbering, run)
       }
     }
   }
@@ -288,6 +288,7 @@ fn Lowerer.handovers(self, gives: Gives, is_to_caller: Bool, place: Place) -> Li
     invariant ops.size == index and every at, op in ops {
       op is :hand_over(handover)
         and handover.is_optional == (at >= count)
+        and handover.is_to_caller == is_to_caller
         and @numbering.names.find((gives.always + gives.if_held)[at]) == handover.resource
     }
 
@@ -297,11 +298,20 @@ fn Lowerer.handovers(self, gives: Gives, is_to_caller: Bool, place: Place) -> Li
   }
 
   prove every run: Run {
-    if not run.has_finished { after_ops(ops, run) == after_gives(gives, @numbering, run) }
+    if not run.has_finished {
+      after_ops(ops, run) == after_gives(gives, is_to_caller, @numbering, run)
+    }
   } by {
     ops_in_turn(ops[..count], ops[count..], run)
-    each_is_given(self, ops[..count], gives.always, false, run)
-    each_is_given(self, ops[count..], gives.if_held, true, after_ops(ops[..count], run))
+    each_is_given(self, ops[..count], gives.always, false, is_to_caller, run)
+    each_is_given(
+      self,
+      ops[count..],
+      gives.if_held,
+      true,
+      is_to_caller,
+      after_ops(ops[..count], run),
+    )
   }
 
   ops

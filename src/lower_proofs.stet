@@ -72,19 +72,40 @@ proof fn lower_next(
   }
 }
 
-spec fn Lowerer.hands_over(self, ops: [Op], names: [Text], is_optional: Bool) -> Bool {
+spec fn Lowerer.hands_over(
+  self,
+  ops: [Op],
+  names: [Text],
+  is_optional: Bool,
+  is_to_caller: Bool,
+) -> Bool {
   ops.size == names.size and every at, op in ops {
     op is :hand_over(handover)
       and handover.is_optional == is_optional
+      and handover.is_to_caller == is_to_caller
       and resource_named(names[at], @numbering) == handover.resource
   }
 }
 
-proof fn each_is_given(lowerer: Lowerer, ops: [Op], names: [Text], is_optional: Bool, run: Run) {
-  require not run.has_finished, lowerer.hands_over(ops, names, is_optional)
-  claim after_ops(ops, run) == after_names(names, is_optional, lowerer.numbering, run)
+proof fn each_is_given(
+  lowerer: Lowerer,
+  ops: [Op],
+  names: [Text],
+  is_optional: Bool,
+  is_to_caller: Bool,
+  run: Run,
+) {
+  require not run.has_finished, lowerer.hands_over(ops, names, is_optional, is_to_caller)
+  claim after_ops(ops, run) == after_names(names, is_optional, is_to_caller, lowerer.numbering, run)
 
   if ops.size > 0 {
-    each_is_given(lowerer, ops[..ops.size - 1], names[..names.size - 1], is_optional, run)
+    each_is_given(
+      lowerer,
+      ops[..ops.size - 1],
+      names[..names.size - 1],
+      is_optional,
+      is_to_caller,
+      run,
+    )
   }
 }

@@ -3,7 +3,7 @@
 
 part ownership_proofs
 
-import ./holds { Resource }
+import ./holds { Need, Resource }
 import ./lower { Acquisition, Fork, Handover, Lowered, Op, Place, Return, always_exits }
 import ./paths { can_end, can_misuse }
 import ./refusal { Reason, Refusal }
@@ -12,11 +12,9 @@ import ./runs { History, Run, after_op, after_ops, always_finishes }
 // Each field is true if it's so on some path to this point.
 data Status { is_held: Bool, is_missing: Bool, is_handed_over: Bool }
 
-// On some path, `holder` is held and its release uses `needed`.
-data Need { holder: Resource, needed: Resource }
-
-// `unmet` has the needs whose resource was handed over while the holder was held. That's only a
-// fault if the holder is then released, since it may be handed over too.
+// `needs` has those of each release that's held on some path. `unmet` has the needs whose resource
+// was handed over while the holder was held. That's only a fault if the holder is then released,
+// since it may be handed over too.
 type State { statuses: List<Status>, needs: Set<Need>, unmet: Set<Need> }
 
 pub fn check(procedure: Lowered) {
@@ -24,15 +22,8 @@ pub fn check(procedure: Lowered) {
     every resource in 0..procedure.names.size { not can_misuse(procedure.ops, resource, false) }
   }
 
-  // No path acquires what it still holds, or has to hand over what it doesn't.
   claim if succeeds {
-    every history: History { not after_ops(procedure.ops, Run { history }).is_faulty }
-  }
-
-  claim if succeeds {
-    every history: History {
-      not after_ops(procedure.ops, Run { history }).returns_released
-    }
+    every history: History { is_sound(after_ops(procedure.ops, Run { history })) }
   }
 
   untouched = Status { is_held: false, is_missing: true, is_handed_over: false }
@@ -47,15 +38,15 @@ pub fn check(procedure: Lowered) {
 
 fn State.follow(edit self, ops: [Op], names: [Text]) {
   claim if succeeds { covers(ops, old @statuses, @statuses) }
-  claim if succeeds { tracks(ops, old @statuses, @statuses) }
+  claim if succeeds { tracks(ops, old self, self) }
 
   for at, op in ops {
     invariant covers(ops[..at], old @statuses, @statuses)
 
-    // The statuses allow for every run that gets this far.
-    invariant tracks(ops[..at], old @statuses, @statuses)
+    // The state allows for every run that gets this far.
+    invariant tracks(ops[..at], old self, self)
 
-    spec before = @statuses
+    spec before = self
     match op {
       :run(_) => {}
       :use(resource, place) => @use(resource, place, names)
@@ -65,15 +56,15 @@ fn State.follow(edit self, ops: [Op], names: [Text]) {
         var other = copy self
         @follow(fork.then, names)
         other.follow(fork.otherwise, names)
-        spec then = @statuses
-        spec otherwise = other.statuses
+        spec then = self
+        spec otherwise = other
         if always_exits(fork.then) {
           self = other
         } else if not always_exits(fork.otherwise) {
           @join(other)
         }
 
-        proof track_fork(fork, before, then, otherwise, @statuses)
+        proof track_fork(fork, before, then, otherwise, self)
       }
       :exit(exit) => @exit(exit, names)
     }
@@ -87,7 +78,7 @@ fn State.use(self, resource: Resource, place: Place, names: [Text]) {
 }
 
 fn State.acquire(edit self, acquisition: Acquisition, names: [Text]) {
-  claim if succeeds { tracks_op(:acquire(acquisition), old @statuses, @statuses) }
+  claim if succeeds { tracks_op(:acquire(acquisition), old self, self) }
 
   resource = acquisition.release.resource
   name = names[resource]
@@ -103,7 +94,12 @@ fn State.acquire(edit self, acquisition: Acquisition, names: [Text]) {
     }
   }
 
-  for needed in acquisition.needs {
+  for at, needed in acquisition.needs {
+    invariant @needs.has_all(old @needs) and @unmet.has_all(old @unmet)
+    invariant every done in acquisition.needs[..at] {
+      has_noted(self, Need { holder: resource, needed: done })
+    }
+
     need = Need { holder: resource, needed }
     @needs.add(need)
     if @statuses[needed].is_handed_over { @unmet.add(need) }
@@ -113,7 +109,7 @@ fn State.acquire(edit self, acquisition: Acquisition, names: [Text]) {
 }
 
 fn State.hand_over(edit self, handover: Handover, names: [Text]) {
-  claim if succeeds { tracks_op(:hand_over(handover), old @statuses, @statuses) }
+  claim if succeeds { tracks_op(:hand_over(handover), old self, self) }
 
   resource = handover.resource
 
@@ -127,15 +123,23 @@ fn State.hand_over(edit self, handover: Handover, names: [Text]) {
   @needs.retain(need => need.holder != resource)
   @unmet.retain(need => need.holder != resource)
   if not handover.is_to_caller {
+    spec kept = @unmet
     for need in @needs {
+      invariant @unmet.has_all(kept)
+      invariant every done in @needs {
+        if done.needed == resource { _rest.has(done) or @unmet.has(done) }
+      }
+
       if need.needed == resource { @unmet.add(need) }
     }
   }
+
+  proof track_handover(handover, old self, self)
 }
 
 // All that's still held is released here.
 fn State.exit(self, exit: Return, names: [Text]) {
-  claim if succeeds { tracks_op(:exit(exit), @statuses, @statuses) }
+  claim if succeeds { tracks_op(:exit(exit), self, self) }
 
   if @unmet.keys().first() is some(need) {
     reason = Reason.release_uses_handed_over(names[need.holder], names[need.needed])
@@ -149,7 +153,7 @@ fn State.exit(self, exit: Return, names: [Text]) {
 
 fn State.join(edit self, other: State) {
   proved require other.statuses.size == @statuses.size
-  claim includes(@statuses, old @statuses) and includes(@statuses, other.statuses)
+  claim includes(self, old self) and includes(self, other)
   claim @statuses.size == old @statuses.size
   claim every resource, status in @statuses {
     status.is_handed_over

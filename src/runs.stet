@@ -1,7 +1,7 @@
 // What it means to run a procedure, for claims. A run keeps a real stack of what it holds, and
 // knows nothing of flags or shared cleanup.
 
-import ./holds { Release, Resource }
+import ./holds { Need, Release, Resource }
 import ./lower { Op }
 
 // What can be seen from outside. Each of these runs one piece of the author's text.
@@ -43,11 +43,20 @@ pub spec data Run {
   acquired: List<Resource> = [],
   given: List<Resource> = [],
 
-  // It acquired what it still held, or had to hand over what it didn't hold.
+  // These have what the releases in `held` use, and what a transfer has taken since it was last
+  // acquired.
+  needs: List<Need> = [],
+  taken: List<Resource> = [],
+
+  // It acquired what it still held or what an older release uses, or had to hand over what it
+  // didn't hold.
   is_faulty: Bool = false,
 
   // It released the resource that it returned.
   returns_released: Bool = false,
+
+  // It ran a release that uses what a transfer had taken.
+  release_uses_taken: Bool = false,
 }
 
 // All that a finished run did, and what it returned.
@@ -69,29 +78,46 @@ pub spec fn Run.after_asking(self, condition: Text) -> Run {
   Run { ..self, history: @history.after_asking(condition) }
 }
 
-pub spec fn Run.after_acquiring(self, release: Release) -> Run {
+pub spec fn Run.after_acquiring(self, release: Release, needs: [Resource]) -> Run {
   Run {
     ..self,
     held: @held + [release],
     acquired: @acquired + [release.resource],
-    is_faulty: @is_faulty or @holds(release.resource),
+    needs: @needs + needs.map(needed => Need { holder: release.resource, needed }),
+    taken: @taken.filter(resource => resource != release.resource),
+    is_faulty: @is_faulty
+      or @holds(release.resource)
+      or any need in @needs { need.needed == release.resource },
   }
 }
 
-pub spec fn Run.after_giving(self, resource: Resource, is_optional: Bool) -> Run {
+pub spec fn Run.after_giving(
+  self,
+  resource: Resource,
+  is_optional: Bool,
+  is_to_caller: Bool,
+) -> Run {
   Run {
     ..self,
     held: @held.filter(release => release.resource != resource),
     given: if @holds(resource) { @given + [resource] } else { @given },
+    needs: @needs.filter(need => need.holder != resource),
+    taken: if is_to_caller { @taken } else { @taken + [resource] },
     is_faulty: @is_faulty or not (is_optional or @holds(resource)),
   }
 }
 
 // `returned` is the resource that the value stands for, if any.
 pub spec fn Run.after_finishing(self, value: Text?, returned: Resource?) -> Run {
-  history = @history.after_working_out(value).after_releasing(@held)
-  returns_released = returned is some(resource) and @holds(resource)
-  Run { ..self, history, held: [], has_finished: true, value, returns_released }
+  Run {
+    ..self,
+    history: @history.after_working_out(value).after_releasing(@held),
+    held: [],
+    has_finished: true,
+    value,
+    returns_released: returned is some(resource) and @holds(resource),
+    release_uses_taken: any need in @needs { @taken.has(need.needed) },
+  }
 }
 
 pub spec fn after_ops(ops: [Op], run: Run) -> Run {
@@ -104,8 +130,9 @@ pub spec fn after_op(op: Op, run: Run) -> Run {
   match op {
     :run(code) => run.after_code(code)
     :use(_, _) => run
-    :acquire(acquisition) => run.after_acquiring(acquisition.release)
-    :hand_over(handover) => run.after_giving(handover.resource, handover.is_optional)
+    :acquire(acquisition) => run.after_acquiring(acquisition.release, acquisition.needs)
+    :hand_over(handover) =>
+      run.after_giving(handover.resource, handover.is_optional, handover.is_to_caller)
     :branch(fork) => if run.history.next_answer() {
       after_ops(fork.then, run.after_asking(fork.condition))
     } else {

@@ -29,7 +29,7 @@ pub spec fn after_step(action: Action, ignored: [Resource], numbering: Numbering
         return after_steps(failure.steps, numbering, asked)
       }
 
-      after_acquire(acquire, numbering, asked)
+      after_acquire(acquire, ignored, numbering, asked)
     }
     :call(call) => {
       tried = after_text(call.code, run)
@@ -43,7 +43,7 @@ pub spec fn after_step(action: Action, ignored: [Resource], numbering: Numbering
     :transfer(transfer) => {
       tried = after_text(transfer.code, run)
       asked = after_check(transfer.failure, tried)
-      given = after_gives(transfer.gives, numbering, asked)
+      given = after_gives(transfer.gives, false, numbering, asked)
       if transfer.failure is some(failure) and tried.history.next_answer() {
         return after_steps(
           failure.steps,
@@ -59,7 +59,7 @@ pub spec fn after_step(action: Action, ignored: [Resource], numbering: Numbering
     } else {
       after_steps(branch.otherwise, numbering, run.after_asking(branch.condition))
     }
-    :finish(finish) => after_gives(finish.gives, numbering, run)
+    :finish(finish) => after_gives(finish.gives, true, numbering, run)
       .after_finishing(finish.value, returned_by(finish, ignored, numbering))
   }
 }
@@ -78,14 +78,22 @@ pub spec fn after_check(failure: Failure?, run: Run) -> Run {
   if failure is some(found) { run.after_asking(found.condition) } else { run }
 }
 
-pub spec fn after_acquire(acquire: Acquire, numbering: Numbering, run: Run) -> Run {
+pub spec fn after_acquire(
+  acquire: Acquire,
+  ignored: [Resource],
+  numbering: Numbering,
+  run: Run,
+) -> Run {
   resource = numbering.names.find(acquire.resource) else return Run { ..run, is_faulty: true }
   code = numbering.code_of(acquire.release) else return Run { ..run, is_faulty: true }
-  run.after_acquiring(Release { resource, code })
+  named = numbering.names.mentioned_in(acquire.release)
+  needs = named.filter(other => not (ignored + [resource]).has(other))
+  run.after_acquiring(Release { resource, code }, needs)
 }
 
-pub spec fn after_gives(gives: Gives, numbering: Numbering, run: Run) -> Run {
-  after_names(gives.if_held, true, numbering, after_names(gives.always, false, numbering, run))
+pub spec fn after_gives(gives: Gives, is_to_caller: Bool, numbering: Numbering, run: Run) -> Run {
+  so_far = after_names(gives.always, false, is_to_caller, numbering, run)
+  after_names(gives.if_held, true, is_to_caller, numbering, so_far)
 }
 
 // A proof's texts can be longer than any that code could look up.
@@ -97,11 +105,17 @@ pub spec fn resources_named(names: [Text], numbering: Numbering) -> [Resource] {
   names.filter_map(name => resource_named(name, numbering))
 }
 
-pub spec fn after_names(names: [Text], is_optional: Bool, numbering: Numbering, run: Run) -> Run {
+pub spec fn after_names(
+  names: [Text],
+  is_optional: Bool,
+  is_to_caller: Bool,
+  numbering: Numbering,
+  run: Run,
+) -> Run {
   claim result.has_finished == run.has_finished
 
   last = names.last() else return run
-  so_far = after_names(names[..names.size - 1], is_optional, numbering, run)
+  so_far = after_names(names[..names.size - 1], is_optional, is_to_caller, numbering, run)
   resource = resource_named(last, numbering) else return Run { ..so_far, is_faulty: true }
-  so_far.after_giving(resource, is_optional)
+  so_far.after_giving(resource, is_optional, is_to_caller)
 }
