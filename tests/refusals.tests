@@ -363,3 +363,45 @@ test "a release can't use what a transfer took unless it failed" {
   expect verdict([get("a"), b, take_a])
     == "at the end: releasing b uses a, which may have been handed over"
 }
+
+fn dev_and_bus() -> List<Step> {
+  [acquire("dev", "dev = get();", "put(dev);"), call("bus = dev->bus;")]
+}
+
+// This only reaches dev through an alias.
+fn map() -> Step {
+  acquire("map", "map = bus_map(bus);", "bus_unmap(bus, map);")
+}
+
+const stale_dev = "releasing map uses dev, which may have been handed over"
+
+test "`using` on an acquisition covers its release, even if the step is ignoring the name too" {
+  marked = each(map(), map().ignoring(["dev"])).using(["dev"])
+  rest = [marked, transfer(["dev"], "take(dev);"), finish("0")]
+  expect verdict(dev_and_bus() + rest, "int") == "step 5: {stale_dev}"
+}
+
+test "an acquisition can't be `using` what would be released before it" {
+  expect verdict([map().using(["dev"]), get("dev")])
+    == "step 2: releasing map uses dev, which would be released first"
+}
+
+test "what an acquisition is `using` can be handed over with it, or to the caller" {
+  start = dev_and_bus() + [map().using(["dev"])]
+  expect verdict(start + [transfer(["dev", "map"], "take(dev, map);"), finish("0")], "int")
+    == "built"
+  expect verdict(start + [finish("dev", gives: ["dev"])], "T") == "built"
+}
+
+test "a blank call declares a use by an acquisition's code alone" {
+  take_dev = transfer(["dev"], "take(dev);")
+  declared = [call("").using(["dev"]), map()]
+  code = code_of(dev_and_bus() + declared + [take_dev, finish("0")])
+  expect code.contains("bus = dev->bus;\n    map = bus_map(bus);\n    take(dev);")
+  expect verdict(dev_and_bus() + [take_dev] + declared)
+    == "step 4: dev is used after it may have been handed over"
+}
+
+test "an acquisition that's `using` its own name doesn't stand in its own way" {
+  expect verdict([get("a").using(["a"]), on_some_paths([give("a"), get("a")])]) == "built"
+}
