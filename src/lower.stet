@@ -13,8 +13,8 @@ import ./runs {
   History, Run, after_op, after_ops, always_finishes, finished_runs_stay, ops_in_turn,
 }
 import ./step_runs {
-  after_check, after_gives, after_names, after_step, after_steps, after_text, described_run,
-  resource_named, resources_named,
+  Marks, after_check, after_gives, after_names, after_step, after_steps, after_text, described_run,
+  marks_of, resource_named,
 }
 import ../steps {
   Acquire, Action, Branch, Call, Description, Failure, Finish, Gives, Step, Transfer,
@@ -47,7 +47,7 @@ pub data Lowered { ops: List<Op>, names: List<Text>, numbering: Numbering }
 type Lowerer { numbering: read Numbering, returns_value: Bool }
 
 // The step that's being lowered.
-data Site { place: Place, ignored: List<Resource> }
+data Site { place: Place, ignored: List<Resource>, used: List<Resource> }
 
 pub fn lower(description: Description) -> Lowered {
   // On every path, the operations do what the steps do, and return a value just if they have to.
@@ -102,8 +102,13 @@ fn Lowerer.block(self, block: [Step], prefix: Str) -> List<Op> {
     place = "{prefix}{index + 1}"
     if always_exits(ops) { fail Refusal { step: place, reason: :unreachable } }
 
-    site = Site { place, ignored: step.ignores.map(name => @resource(name, place)) }
-    uses = step.also_uses.map(name => Op.use(@resource(name, place), place))
+    site = Site {
+      place,
+      ignored: step.ignores.map(name => @resource(name, place)),
+      used: step.also_uses.map(name => @resource(name, place)),
+    }
+
+    uses = site.used.map(resource => Op.use(resource, place))
     more = match step.action {
       :acquire(acquire) => @acquire(acquire, site)
       :call(call) => @call(call, site)
@@ -129,7 +134,7 @@ fn Lowerer.acquire(self, acquire: Acquire, step_site: Site) -> List<Op> {
 
   // The step may fill a variable that was handed over earlier, but may not read its old value.
   resource = @resource(acquire.resource, place)
-  site = Site { place, ignored: step_site.ignored + [resource] }
+  site = Site { ..step_site, ignored: step_site.ignored + [resource] }
   reads_itself = @reads_before_filling(acquire, resource, step_site)
   own_use: List<Op> = if reads_itself { [:use(resource, place)] } else { [] }
 

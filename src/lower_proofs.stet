@@ -36,10 +36,12 @@ spec fn Lowerer.means(self, ops: [Op], block: [Step]) -> Bool {
   }
 }
 
+spec fn Site.marks(self) -> Marks { Marks { used: @used, ignored: @ignored } }
+
 spec fn Lowerer.means_step(self, ops: [Op], action: Action, site: Site) -> Bool {
   every run: Run {
     if not run.has_finished {
-      after_ops(ops, run) == after_step(action, site.ignored, @numbering, run)
+      after_ops(ops, run) == after_step(action, site.marks(), @numbering, run)
         and @fits(after_ops(ops, run))
     }
   }
@@ -55,7 +57,7 @@ proof fn lower_next(
   site: Site,
 ) {
   require 0 <= at < block.size, lowerer.means(ops, block[..at])
-  require site.ignored == resources_named(block[at].ignores, lowerer.numbering)
+  require site.marks() == marks_of(block[at], lowerer.numbering)
   require is_idle(uses), lowerer.means_step(more, block[at].action, site)
   claim lowerer.means(ops + uses + more, block[..at + 1])
 

@@ -16,10 +16,20 @@ pub spec fn described_run(description: Description, numbering: Numbering, answer
 pub spec fn after_steps(block: [Step], numbering: Numbering, run: Run) -> Run {
   last = block.last() else return run
   so_far = after_steps(block[..block.size - 1], numbering, run)
-  after_step(last.action, resources_named(last.ignores, numbering), numbering, so_far)
+  after_step(last.action, marks_of(last, numbering), numbering, so_far)
 }
 
-pub spec fn after_step(action: Action, ignored: [Resource], numbering: Numbering, run: Run) -> Run {
+// What a step is `.using` and `.ignoring`.
+pub data Marks { used: List<Resource>, ignored: List<Resource> }
+
+pub spec fn marks_of(step: Step, numbering: Numbering) -> Marks {
+  Marks {
+    used: resources_named(step.also_uses, numbering),
+    ignored: resources_named(step.ignores, numbering),
+  }
+}
+
+pub spec fn after_step(action: Action, marks: Marks, numbering: Numbering, run: Run) -> Run {
   if run.has_finished { return run }
   match action {
     :acquire(acquire) => {
@@ -29,7 +39,7 @@ pub spec fn after_step(action: Action, ignored: [Resource], numbering: Numbering
         return after_steps(failure.steps, numbering, asked)
       }
 
-      after_acquire(acquire, ignored, numbering, asked)
+      after_acquire(acquire, marks, numbering, asked)
     }
     :call(call) => {
       tried = after_text(call.code, run)
@@ -60,14 +70,14 @@ pub spec fn after_step(action: Action, ignored: [Resource], numbering: Numbering
       after_steps(branch.otherwise, numbering, run.after_asking(branch.condition))
     }
     :finish(finish) => after_gives(finish.gives, true, numbering, run)
-      .after_finishing(finish.value, returned_by(finish, ignored, numbering))
+      .after_finishing(finish.value, returned_by(finish, marks, numbering))
   }
 }
 
 // A value stands for a resource if it's just that name, unless the step is ignoring it.
-pub spec fn returned_by(finish: Finish, ignored: [Resource], numbering: Numbering) -> Resource? {
+pub spec fn returned_by(finish: Finish, marks: Marks, numbering: Numbering) -> Resource? {
   resource = try resource_named(try finish.value, numbering)
-  if ignored.has(resource) { none } else { resource }
+  if marks.ignored.has(resource) { none } else { resource }
 }
 
 pub spec fn after_text(code: Text, run: Run) -> Run {
@@ -78,16 +88,13 @@ pub spec fn after_check(failure: Failure?, run: Run) -> Run {
   if failure is some(found) { run.after_asking(found.condition) } else { run }
 }
 
-pub spec fn after_acquire(
-  acquire: Acquire,
-  ignored: [Resource],
-  numbering: Numbering,
-  run: Run,
-) -> Run {
+pub spec fn after_acquire(acquire: Acquire, marks: Marks, numbering: Numbering, run: Run) -> Run {
   resource = numbering.names.find(acquire.resource) else return Run { ..run, is_faulty: true }
   code = numbering.code_of(acquire.release) else return Run { ..run, is_faulty: true }
+
+  // The release uses the other resources that it names, and all that the step is `.using`.
   named = numbering.names.mentioned_in(acquire.release)
-  needs = named.filter(other => not (ignored + [resource]).has(other))
+  needs = named.filter(other => not (marks.ignored + [resource]).has(other)) + marks.used
   run.after_acquiring(Release { resource, code }, needs)
 }
 
@@ -101,7 +108,7 @@ pub spec fn resource_named(name: Text, numbering: Numbering) -> Resource? {
   if name.size > Size.max_items() { none } else { numbering.names.find(name) }
 }
 
-pub spec fn resources_named(names: [Text], numbering: Numbering) -> [Resource] {
+spec fn resources_named(names: [Text], numbering: Numbering) -> [Resource] {
   names.filter_map(name => resource_named(name, numbering))
 }
 

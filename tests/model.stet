@@ -4,11 +4,15 @@
 // A piece of code, which records its number when it runs, and may use a resource. A value may
 // instead be just the name of the resource with that number, which records nothing.
 pub data Code { number: Int, used: Int?, is_name: Bool = false }
-pub data Held { resource: Int, release: Code }
 pub data Check { condition: Code, moves: List<Move> }
 pub data Gifts { always: List<Int> = [], if_held: List<Int> = [] }
 
 pub fn Gifts.all(self) -> List<Int> { @always + @if_held }
+
+// The release also uses what's in `using`, which the walk fills in from the move.
+pub data Held { resource: Int, release: Code, using: List<Int> = [] }
+
+fn Held.uses(self, resource: Int) -> Bool { @release.used == resource or @using.has(resource) }
 
 // The author says that the move also uses what's in `using`, and that its own pieces of code don't
 // use what's in `ignoring`, though they may name it.
@@ -50,14 +54,14 @@ pub fn judge(moves: [Move]) -> Verdict {
 }
 
 // Returns the runs that carry on after these moves.
-// allow(may-not-terminate): each call is for the moves inside a move, which `without_uses` keeps.
+// allow(may-not-terminate): each call is for the moves inside a move, which `as_marked` keeps.
 fn Verdict.walk(edit self, moves: [Move], start: List<Run>) -> List<Run> {
   var runs = copy start
   for move in moves {
     if runs.is_empty() { @is_faulty = true }
     if runs.any(run => move.using.any(used => run.handed_over.has(used))) { @is_faulty = true }
     @listed.extend(move.using + move.ignoring)
-    runs = @step(without_uses(move.action, move.ignoring), runs)
+    runs = @step(as_marked(move), runs)
     @note_disputes(runs)
   }
 
@@ -84,11 +88,13 @@ fn Verdict.note_disputes(edit self, runs: [Run]) {
 }
 
 // Leaves the moves inside the action as they are.
-fn without_uses(action: Action, ignored: [Int]) -> Action {
-  match action {
+fn as_marked(move: Move) -> Action {
+  ignored = move.ignoring
+  match move.action {
     :get(code, held, check) => {
       // A release may name its own resource. No code here assigns to one, so it's read elsewhere.
-      kept = Held { ..held, release: held.release.without(ignored + [held.resource]) }
+      release = held.release.without(ignored + [held.resource])
+      kept = Held { ..held, release, using: move.using }
       :get(code?.without(ignored), kept, check?.without(ignored))
     }
     :work(code, check) => :work(code?.without(ignored), check?.without(ignored))
@@ -162,9 +168,7 @@ fn Verdict.recover(edit self, check: Check?, failed: List<Run>) -> List<Run> {
 }
 
 fn Verdict.get(edit self, take run: Run, held: Held) -> Run {
-  if run.stack.any(
-    older => older.resource == held.resource or older.release.used == held.resource
-  ) {
+  if run.stack.any(older => older.resource == held.resource or older.uses(held.resource)) {
     @is_faulty = true
   }
 
@@ -200,6 +204,7 @@ fn Verdict.leave(edit self, take run: Run, value: Code?, gifts: Gifts) {
   run = @part_with(run, gifts)
   while run.stack.pop() is some(held) {
     if value is some(code) and code.is_name and code.used == held.resource { @is_faulty = true }
+    if run.handed_over.any(taken => held.uses(taken)) { @is_faulty = true }
     run = @run(run, held.release)
   }
 

@@ -98,6 +98,10 @@ fn kinds(moves: [Move]) -> List<Text> {
   var found = List<Text>()
   for move in moves {
     if not move.using.is_empty() { found.push("using") }
+    if not move.using.is_empty() and move.action is :get(_, _, _) {
+      found.push("using acquisition")
+    }
+
     if not move.ignoring.is_empty() { found.push("ignoring") }
     match move.action {
       :get(none, _, some(_)) => found.push("blank acquisition")
@@ -145,5 +149,6 @@ test "the random procedures that are accepted have each hard case" {
     "several even on failure",
     "several returned",
     "using",
+    "using acquisition",
   ]
 }
