@@ -38,7 +38,8 @@ internal data Gives { always: List<Text>, if_held: List<Text> }
 // Unless they finish the procedure, it then carries on.
 pub data Failure { condition: Text, steps: List<Step> }
 
-// Says that the step uses resources that its text doesn't name, as it may through an alias.
+// Says that the step uses resources that its text doesn't name, as it may through an alias. On
+// an acquisition, that covers its release too.
 pub fn Step.using(take self, resources: List<Text>) -> Step {
   @also_uses.extend(resources)
   self

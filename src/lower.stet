@@ -31,7 +31,7 @@ pub type Op =
   | branch(Fork)
   | exit(Return)
 
-// `needs` has the other resources that the release uses.
+// `needs` has the other resources that the release names, and all that the step is `.using`.
 pub data Acquisition { release: Release, needs: List<Resource>, place: Place }
 
 // The caller only gets a resource after the cleanup, so the releases can still use it.
@@ -140,7 +140,8 @@ fn Lowerer.acquire(self, acquire: Acquire, step_site: Site) -> List<Op> {
 
   code = @numbering.code_of(acquire.release) else panic("every release has been numbered")
   release = Release { resource, code }
-  success = Op.acquire(Acquisition { release, needs: @used_by(acquire.release, site), place })
+  needs = @used_by(acquire.release, site) + site.used
+  success = Op.acquire(Acquisition { release, needs, place })
   ops = @attempt(acquire.code, acquire.failure, [], [success], site)
   proof {
     stays_idle(own_use)
