@@ -38,8 +38,20 @@ test "a quote that doesn't open a string hides nothing" {
   expect found(code) == "buf"
 }
 
-// The ways that C, Rust, Python and Go have to write something that isn't code.
-type Quoting = plain | raw | hashed | tripled | single | single_tripled | backticks | block | line
+// The ways that C, C++, C#, Rust, Python and Go have to write something that isn't code.
+type Quoting =
+  | plain
+  | raw
+  | hashed
+  | parenthesized
+  | verbatim
+  | tripled
+  | single
+  | single_tripled
+  | backticks
+  | block
+  | line
+
 type Content = letter | quote | backslash | apostrophe | newline
 
 // Writes a whole string or comment, and leaves out any content that it can't hold.
@@ -48,6 +60,8 @@ fn quoted(quoting: Quoting, contents: [Content]) -> Text {
     :plain => (`"`, ["x", `\"`, `\\`, `'`, "\n"], `"`)
     :raw => (`r"`, ["x", "", `\`, `'`, "\n"], `"`)
     :hashed => (`r#"`, ["x", `"`, `\`, `'`, "\n"], `"#`)
+    :parenthesized => (`R"(`, ["x", `"`, `\`, `'`, "\n"], `)"`)
+    :verbatim => (`@"`, ["x", `""`, `\`, `'`, "\n"], `"`)
     :tripled => (`"""`, ["x", `" `, `\\`, `'`, "\n"], `"""`)
     :single => (`'`, ["x", `"`, `\\`, `\'`, "\\\n"], `'`)
     :single_tripled => (`'''`, ["x", `"`, `\\`, `' `, "\n"], `'''`)

@@ -51,6 +51,10 @@ test "a name, a release or a condition can't be blank" {
   expect verdict([get("a", fails_if("\n"))]) == "step 1: the condition is blank"
 }
 
+fn malloc_a() -> Step {
+  acquire("a", "a = malloc(8);", "free(a);", fails_if("!a", "-1"))
+}
+
 fn give(name: Str) -> Step { transfer([name], "give({name});") }
 
 const stale_a = "a is used after it may have been handed over"
@@ -203,6 +207,12 @@ test "a use isn't hidden by the strings around it" {
   expect verdict([get("a"), give("a"), call(code)]) == "step 3: {stale_a}"
 }
 
+test "a use isn't hidden by the raw strings of C++ or C#" {
+  code = each(`join(R"(")", a, R"(")");`, `Join(@"\", a, @"\"); // "`)
+  steps = [malloc_a(), transfer(["a"], "take(a);"), call(code), finish("0")]
+  expect verdict(steps, "int") == "step 3: {stale_a}"
+}
+
 test "a use isn't hidden by a dot that joins two strings" {
   expect verdict([get("$a"), give("$a"), call(`echo "x".$a;`)]) == "step 3: ${stale_a}"
 }
@@ -338,11 +348,10 @@ fn on_some_paths(steps: List<Step>) -> Step {
 }
 
 test "a release can't use what either arm of a branch handed over" {
-  a = acquire("a", "a = malloc(8);", "free(a);", fails_if("!a", "-1"))
   b = acquire("b", "b = sub(a);", "put(a, b);")
   take_a = transfer(["a"], "take(a);")
   stale = "releasing b uses a, which may have been handed over"
-  expect verdict([a, b, on_some_paths([take_a]), finish("0")], "int") == "step 4: {stale}"
+  expect verdict([malloc_a(), b, on_some_paths([take_a]), finish("0")], "int") == "step 4: {stale}"
 }
 
 test "a release can't use what was handed over, whichever arm acquired its resource" {
