@@ -208,7 +208,7 @@ test "a use isn't hidden by the strings around it" {
 }
 
 test "a use isn't hidden by the raw strings of C++ or C#" {
-  code = each(`join(R"(")", a, R"(")");`, `Join(@"\", a, @"\"); // "`)
+  code = each(`join(R"(")", a, R"(")");`, `Join(@"\", a, @"\"); // "`, `Join(@$"\", a); // "`)
   steps = [malloc_a(), transfer(["a"], "take(a);"), call(code), finish("0")]
   expect verdict(steps, "int") == "step 3: {stale_a}"
 }
