@@ -92,6 +92,13 @@ test "a name in the code is found among any strings and comments" (
   expect found(pieces.join(", ")) == "buf"
 }
 
+test "a name in the code is found after a raw string, whatever its prefix" {
+  rust = ["r", "br", "cr"].map(prefix => prefix + `"\"`)
+  cpp = ["R", "LR", "uR", "UR", "u8R"].map(prefix => prefix + `"(")"`)
+  c_sharp = ["@", "$@", "@$"].map(prefix => prefix + `"\"`)
+  expect found("f({each(rust + cpp + c_sharp)}, buf); // \"") == "buf"
+}
+
 test "strings are skipped just when all of them are plain" {
   expect found(`/* done */ puts("buf");`) == ""
   expect found("puts(\"one\");\nputs(\"buf isn't ours\"); // Don't use it.") == ""
