@@ -163,7 +163,7 @@ fn are_quotes_plain(code: Str) -> Bool {
     // The quote may be inside another kind, as in '"', or may start a raw string.
     before = rest[..at]
     if before.has('\'') or before.has('`') { return false }
-    if before.bytes.last() is some('r' | 'R' | '#' | '@') { return false }
+    if before.bytes.last() is some('r' | 'R' | '#' | '@') or before.ends_with("@$") { return false }
 
     size = plain_string_size(rest[at..]) else return false
     rest = rest[at + size..]
