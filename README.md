@@ -65,14 +65,18 @@ demo/main.stet generates a driver's probe function, with a branch, a flag and a 
 
 - **Failures** are optional. `fails_if(condition, value)` returns the value. `Failure { condition, steps }` runs any steps, which can log and finish, try something else, or carry on without the resource.
 - **Optional resources,** which only some paths hold, are handed over by listing them in `if_held` on a `transfer` or a `finish`.
-- **A step uses each resource that its text names.** Add `.using(["buf"])` if it reaches one through an alias, or `.ignoring(["buf"])` if a mention is no use, as in `buf = NULL;`. A release has to name what it uses, if only in a comment, since `.using` doesn't cover it.
+- **A step uses each resource that its text names.** Add `.using(["buf"])` if it reaches one through an alias, or `.ignoring(["buf"])` if a mention is no use, as in `buf = NULL;`. On an acquisition, both cover the release too. To declare a use by its code alone, put a blank `call("").using(["buf"])` just before it.
+- **A resource that you return goes in `gives`,** or in `if_held`. `finish("page")` is refused if any path would release page, unless that step is `.ignoring(["page"])`. The same goes for `fails_if(condition, "page")`, so write that as `Failure { condition, steps: [finish("page", gives: ["page"])] }`. Only a value that's just the name is checked, so `page->size` is built, and so is `(void *)page`, which dangles.
+- **Some uses aren't found.** When a name is acquired again, passing `&buf` counts as filling it, so `retain(&buf)` there isn't caught after a handover. A string in a form that C, C++, C#, Go, Python and Rust don't have, such as Lua's `[["]]`, can hide the names after it. Declare such a use with `.using`.
 - **Your text isn't parsed.** Declare variables in `locals`, since steps are moved between blocks. Don't return or jump in the text, since that would skip the cleanup. In Python, a text that's only a comment needs a `pass` too.
+- **Every line of a text is indented,** even inside a string literal. So write such a string on one line, with `\n` for its line breaks.
 - **The result is saved in a variable** of `result_type` while the cleanup runs. So in C, leave off an outer `const`, and give a function pointer a typedef.
 
 `build` fails with a `Refusal`, which names the step, as in `step 3.then.1: buf is used after it may have been handed over`. It refuses a procedure if any path:
 - uses a resource after handing it over, or hands it over again
 - hands over what it doesn't hold, or acquires a name that it still holds
 - has a release that uses something handed over, or something acquired after it
+- releases the resource whose name it returns
 
 It also refuses an unknown name, a blank name, release or condition, a missing or unexpected return value, and a step that can't be reached.
 
@@ -89,28 +93,30 @@ These hold for every procedure that `build` accepts, on every path, in both styl
 
 - **The lines do what you described.** They run your code and conditions in your order, work out your value, release just what's still held, newest first, each with its own release text, and return that value. A failed acquisition isn't held, so it's never released. A transfer hands over all that it lists, unless it fails without `even_on_failure`.
 - **Nothing leaks or is freed twice.** A resource is released or handed over once for each time that its acquisition succeeded. No path acquires a name that it still holds, or lacks a resource that it has to hand over.
-- **No path uses a resource after handing it over,** or hands it over twice. That covers the uses that were noted for the check. Finding them, noting each at the right point in its step, and the uses in a release's text, are only tested.
+- **No path uses a resource after handing it over,** or hands it over twice. That covers the uses that were noted for the check. Finding them, and noting each at the right point in its step, are only tested.
+- **No release uses what a transfer has taken,** or what was acquired after it. That covers all that its acquisition is `.using`, and the names that were found in its text and aren't ignored. Finding those is only tested.
+- **A value that's just a resource's name is never released on the way out,** unless that `finish` is `.ignoring` it.
 
 Two smaller rules are proved of the parts:
 - Where two branches meet with the same list of resources and flags, no flag is added or assigned.
 - In the plan, cleanup sequences that end in the same way share that ending. That labeled exits write it out once is only tested, and nested blocks may repeat it.
 
-The first two rules are the claims on `emit` and `build`, in cleanup.stet. What a description means is defined in src/step_runs.stet and src/runs.stet, and what lines do in src/line_runs.stet.
+The rules on lines, leaks, releases and values are the claims on `emit` and `build`, in cleanup.stet. What a description means is defined in src/step_runs.stet and src/runs.stet, and what lines do in src/line_runs.stet.
 
 ### Where the proofs stop
 - Your text isn't parsed. The proofs take it that it doesn't return, jump or touch the added variables, and that a release text does release its resource.
-- They take as given which names are the same resource, and that looking a name up doesn't panic.
+- They take as given which names are the same resource, and that looking for a name doesn't panic.
 - They don't say that every block in the lines is closed, or that the flags and `result` are declared.
-- They start from a `Step`. The one-line functions that make steps, such as `transfer`, are only tested.
+- They start from a `Step`. The short functions that make and mark steps, such as `transfer` and `.using`, are only tested.
 - They don't say that `build` accepts a sound procedure, or that it and `emit` never panic.
 
 ## What's only tested
 - Turning lines into text: the templates, the indentation, declaring each flag as false, and choosing added names that aren't yours.
-- Finding uses in text, `.using` and `.ignoring`, telling names apart, and telling a step that fills a name from one that reads it.
+- Finding uses in text, what `.using` and `.ignoring` do for a step's own code, telling names apart, and telling a step that fills a name from one that reads it.
 - That sound procedures are accepted, the refusals that the rules above don't imply, and the step that a refusal names.
 - That across a whole procedure, a resource only has a flag if branches disagree about it, and that nested blocks have no jumps and stop sharing at `max_depth`.
 
-Every path of random procedures is compared with a plain model that keeps a real stack, both by interpreting the C and by running the output of all three syntaxes through gcc, rustc and Python. Those procedures have blank code, `.using`, `.ignoring` and steps that hand over several resources. Procedures with 2,000 resources, 200,000 calls that can't fail or branches 1,000 deep each take a fraction of a second. In nested blocks, each step that can fail goes a level deeper, so 4,000 of them make 64 MB of C, where labeled exits make 0.2 MB.
+Every path of random procedures is compared with a plain model that keeps a real stack, both by interpreting the C and by running the output of all three syntaxes through gcc, rustc and Python. Those procedures have blank code, `.using`, `.ignoring`, values that are just a name and steps that hand over several resources. Procedures with 2,000 resources, 200,000 calls that can't fail or branches 1,000 deep each take a fraction of a second. In nested blocks, each step that can fail goes a level deeper, so 4,000 of them make 64 MB of C, where labeled exits make 0.2 MB.
 
 slow/importer.sh, which `stet test` doesn't run, builds and proves the example above as a program of its own. Run it after changing a proof, since an importer proves some of the claims again under stricter rules.
 

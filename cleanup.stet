@@ -122,7 +122,7 @@ pub fn build(description: Description) -> Procedure fails Refusal {
     every answers: List<Bool> { not result.path(answers).returns_released }
   }
 
-  // No release uses what a transfer has taken.
+  // No release uses what a transfer has taken, whether it names it or its step is `.using` it.
   claim if succeeds {
     every answers: List<Bool> { not result.path(answers).release_uses_taken }
   }
