@@ -78,12 +78,12 @@ pub spec fn Run.after_asking(self, condition: Text) -> Run {
   Run { ..self, history: @history.after_asking(condition) }
 }
 
-pub spec fn Run.after_acquiring(self, release: Release, needs: [Resource]) -> Run {
+pub spec fn Run.after_acquiring(self, release: Release, needs: [Need]) -> Run {
   Run {
     ..self,
     held: @held + [release],
     acquired: @acquired + [release.resource],
-    needs: @needs + needs.map(needed => Need { holder: release.resource, needed }),
+    needs: @needs + needs,
     taken: @taken.filter(resource => resource != release.resource),
     is_faulty: @is_faulty
       or @holds(release.resource)
@@ -130,7 +130,11 @@ pub spec fn after_op(op: Op, run: Run) -> Run {
   match op {
     :run(code) => run.after_code(code)
     :use(_, _) => run
-    :acquire(acquisition) => run.after_acquiring(acquisition.release, acquisition.needs)
+    :acquire(acquisition) => {
+      release = acquisition.release
+      needs = acquisition.needs.map(needed => Need { holder: release.resource, needed })
+      run.after_acquiring(release, needs)
+    }
     :hand_over(handover) =>
       run.after_giving(handover.resource, handover.is_optional, handover.is_to_caller)
     :branch(fork) => if run.history.next_answer() {

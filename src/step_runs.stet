@@ -2,7 +2,7 @@
 //
 // The numbering only says which names are the same resource, and which release text is which.
 
-import ./holds { Release, Resource }
+import ./holds { Need, Release, Resource }
 import ./numbering { Numbering }
 import ./runs { History, Run }
 import ../steps { Acquire, Action, Description, Failure, Finish, Gives, Step }
@@ -94,7 +94,8 @@ pub spec fn after_acquire(acquire: Acquire, marks: Marks, numbering: Numbering, 
 
   // The release uses the other resources that it names, and all that the step is `.using`.
   named = numbering.names.mentioned_in(acquire.release)
-  needs = named.filter(other => not (marks.ignored + [resource]).has(other)) + marks.used
+  used = named.filter(other => not (marks.ignored + [resource]).has(other)) + marks.used
+  needs = used.map(needed => Need { holder: resource, needed })
   run.after_acquiring(Release { resource, code }, needs)
 }
 
