@@ -89,7 +89,6 @@ pub fn Chains.add(edit self, holds: [Hold]) -> Chain {
     spec older = chain
     chain = @link(Link { hold, next: chain })
     proof later_links_change_nothing(before, @links, older, holds[..at])
-    proof if chain is some(number) { first_link(self, number) }
   }
 
   chain

@@ -39,6 +39,7 @@ pub fn in_sequence(actions: [Action], style: Style, chains: Chains, may_share: B
 
   var lines = List<Line>()
   for at, action in actions {
+    // The lines so far do what the actions so far do.
     invariant does(lines, none, actions[..at], none, layout)
 
     spec before = lines
