@@ -95,7 +95,7 @@ These hold for every procedure that `build` accepts, on every path, in both styl
 - **Nothing leaks or is freed twice.** A resource is released or handed over once for each time that its acquisition succeeded. No path acquires a name that it still holds, or lacks a resource that it has to hand over.
 - **No path uses a resource after handing it over,** or hands it over twice. That covers the uses that were noted for the check. Finding them, and noting each at the right point in its step, are only tested.
 - **No release uses what a transfer has taken,** or what was acquired after it. That covers all that its acquisition is `.using`, and the names that were found in its text and aren't ignored. Finding those is only tested.
-- **A value that's just a resource's name is never released on the way out,** unless that `finish` is `.ignoring` it.
+- **A value that's just a resource's name is never released on the way out,** unless that `finish` is `.ignoring` it. Telling that it's just the name is only tested.
 
 Two smaller rules are proved of the parts:
 - Where two branches meet with the same list of resources and flags, no flag is added or assigned.
