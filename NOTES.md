@@ -1,13 +1,13 @@
 # Notes
 
 ## Open questions
-There are none.
+- Should a loop be refused if it keeps a name that's one variable, as in `p = get();`? Each round overwrites it, so the last value is released once for each round. It's built, since the ticket doesn't refuse it, and a kept `lock` or `ref` needs no index.
 
 ## Rules that must always hold
-1. Whichever way my procedure ends, everything that it acquired is released or handed over, exactly once.
-2. Releases run in the reverse of the order in which that run acquired them.
+1. However many rounds run, and wherever my procedure ends, everything that it acquired is released or handed over, exactly once.
+2. Releases run in the reverse of the order in which that run acquired them, each with its own round's index.
 3. An acquisition that failed is never released.
-4. If any path uses a resource after handing it over, I get a refusal and no code.
+4. If any path uses a resource after it's handed over, or released at a round's end, I get a refusal and no code.
 5. The generated code runs my operations in my order, and returns my value, in either style.
 6. A resource has no flag unless two branches meet that disagree about it.
 7. A name that the package adds is never one of mine.
@@ -20,7 +20,7 @@ There are none.
 - On an acquisition, `.using` and `.ignoring` both cover the release too. On any step, a name that's in both is used.
 - A mention is the whole name, anywhere but as a member, straight after `.` or `->`, or inside a plain double-quoted string. Comments count. So does every string in a text if any of its double quotes is in doubt: one that comes after `'` or a backtick, starts a raw or triple-quoted string, or isn't closed on its line, or a string with `*/`, or with `{`, `$` or `\(`, which may interpolate. Spacing inside a name doesn't matter, but a string does, with its spaces and its kind of quote, as in `files["log"]`.
 - A mention of a resource that isn't acquired yet, or whose acquisition failed, is allowed, as in `PTR_ERR(clock)`, unless that name was handed over earlier.
-- A name can be acquired again after its handover. That step's code may name it once, to fill it, as `buf = …`, `&buf` or `&mut buf` does, and then its condition may use it. If the code doesn't name it, the condition may fill it in the same way. Passing `&buf` counts as filling it, whatever the call does. Any other mention is a use of the old value, and so is one after that step has failed.
+- A name can be acquired again after its handover. That step's code may name it once, to fill it, as `buf = …`, `&buf` or `&mut buf` does, and then its condition may use it. If the code doesn't name it, the condition may fill it in the same way. Passing `&buf` counts as filling it, whatever the call does. Any other mention is a use of the old value. If the step fails, the name is still new if it was filled by assignment, but not if it was passed by address. The same goes for a round's own names, from the second round on.
 - A transfer hands over at the end of its code, so a later statement in that same text may still use the resource.
 - If a transfer has code, its failure condition can't use what was handed over. With blank code, the condition is the transfer.
 - A transfer's code runs on every path, even for resources in `if_held`, and they count as handed over on all of them.
@@ -33,3 +33,12 @@ There are none.
 - The names that are added are `result`, `has_NAME` and `release_NAME`, with a number if the author's text, a resource's name or a template has that word.
 - In C, a value with a comma is put in parentheses where it's saved in `result`.
 - Handing over an older resource gives the later exits their own sequence, and not a flag.
+- A loop's `.using` and `.ignoring` cover its condition each time that it's asked, and not its steps.
+- Inside its loop, a kept name means that round's resource alone. So `fails_if("fds[i] < 0", "fds[i]")` is built, and one kept resource's release may use an older one of the same round.
+- Listing a kept name in a `finish` inside its loop counts as handing it over there.
+- A path that finishes inside a round may acquire the kept resources in any order, with any release text, or not at all.
+- If every path through a round finishes, the loop is written as an `if`, and holds nothing afterward, though its kept names can still be handed over.
+- A refusal about how a round ends names the loop. One about a single handover or acquisition names that step.
+- Two indexes are the same if they only differ in spacing.
+- Exits share the release of a round's resource only if they're inside loops with the same indexes.
+- Inside a loop, a flag is assigned on both sides of a branch, since it may be left over from the last round.
