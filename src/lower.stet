@@ -27,6 +27,8 @@ pub type Op =
   | run(Text)
   | use(Resource, Place)
   | acquire(Acquisition)
+  // An acquisition failed, but the name no longer has the value that was handed over.
+  | overwrite(Resource)
   | hand_over(Handover)
   | branch(Fork)
   | exit(Return)
@@ -142,7 +144,10 @@ fn Lowerer.acquire(self, acquire: Acquire, step_site: Site) -> List<Op> {
   release = Release { resource, code }
   needs = @used_by(acquire.release, site) + site.used
   success = Op.acquire(Acquisition { release, needs, place })
-  ops = @attempt(acquire.code, acquire.failure, [], [success], site)
+  is_overwritten = acquire.failure is some(failure)
+    and @numbering.names.is_assigned_in(resource, acquire.code, failure.condition)
+  on_failure: List<Op> = if is_overwritten { [:overwrite(resource)] } else { [] }
+  ops = @attempt(acquire.code, acquire.failure, on_failure, [success], site)
   proof {
     stays_idle(own_use)
     in_turn(own_use, ops)

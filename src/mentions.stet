@@ -63,6 +63,16 @@ pub fn Names.is_only_filled(self, resource: Resource, code: Str) -> Bool {
     and (only.is_assigned() or only.is_passed_by_address())
 }
 
+// Whether the first of the texts that names the resource names it just once, to assign to it.
+pub fn Names.is_assigned_in(self, resource: Resource, code: Str, condition: Str) -> Bool {
+  for text in [code, condition] {
+    found = @mentions(text).filter(mention => mention.resource == resource)
+    if not found.is_empty() { return found is [only] and only.is_assigned() }
+  }
+
+  false
+}
+
 // Anything else before the name may write through it, as in "*(int *)buf = 1;".
 fn Mention.is_assigned(self) -> Bool {
   after = @after.trim_start().trim_prefix(":")

@@ -51,6 +51,7 @@ fn State.follow(edit self, ops: [Op], names: [Text]) {
       :run(_) => {}
       :use(resource, place) => @use(resource, place, names)
       :acquire(acquisition) => @acquire(acquisition, names)
+      :overwrite(resource) => @statuses[resource].is_handed_over = false
       :hand_over(handover) => @hand_over(handover, names)
       :branch(fork) => {
         var other = copy self

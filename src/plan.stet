@@ -104,7 +104,7 @@ fn Planner.step(edit self, op: Op, edit held: List<Hold>) -> Stretch {
   var stretch = Stretch { actions: [], exit: none }
   match op {
     :run(code) => stretch.actions.push(:run(code))
-    :use(_, _) => {}
+    :use(_, _) | :overwrite(_) => {}
     :acquire(acquisition) => holds.acquire(edit held, acquisition.release)
     :hand_over(handover) => holds.hand_over(edit held, handover.resource)
     :branch(fork) => return @fork(fork, edit held)

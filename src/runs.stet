@@ -44,7 +44,7 @@ pub spec data Run {
   given: List<Resource> = [],
 
   // These have what the releases in `held` use, and what a transfer has taken since it was last
-  // acquired.
+  // acquired or assigned to.
   needs: List<Need> = [],
   taken: List<Resource> = [],
 
@@ -91,6 +91,10 @@ pub spec fn Run.after_acquiring(self, release: Release, needs: [Need]) -> Run {
   }
 }
 
+pub spec fn Run.after_overwriting(self, resource: Resource) -> Run {
+  Run { ..self, taken: @taken.filter(other => other != resource) }
+}
+
 pub spec fn Run.after_giving(
   self,
   resource: Resource,
@@ -135,6 +139,7 @@ pub spec fn after_op(op: Op, run: Run) -> Run {
       needs = acquisition.needs.map(needed => Need { holder: release.resource, needed })
       run.after_acquiring(release, needs)
     }
+    :overwrite(resource) => run.after_overwriting(resource)
     :hand_over(handover) =>
       run.after_giving(handover.resource, handover.is_optional, handover.is_to_caller)
     :branch(fork) => if run.history.next_answer() {

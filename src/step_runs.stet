@@ -36,7 +36,8 @@ pub spec fn after_step(action: Action, marks: Marks, numbering: Numbering, run: 
       tried = after_text(acquire.code, run)
       asked = after_check(acquire.failure, tried)
       if acquire.failure is some(failure) and tried.history.next_answer() {
-        return after_steps(failure.steps, numbering, asked)
+        failed = after_failing(acquire, failure, numbering, asked)
+        return after_steps(failure.steps, numbering, failed)
       }
 
       after_acquire(acquire, marks, numbering, asked)
@@ -97,6 +98,18 @@ pub spec fn after_acquire(acquire: Acquire, marks: Marks, numbering: Numbering, 
   used = named.filter(other => not (marks.ignored + [resource]).has(other)) + marks.used
   needs = used.map(needed => Need { holder: resource, needed })
   run.after_acquiring(Release { resource, code }, needs)
+}
+
+// A name that the step fills by assignment is new, even though the step failed.
+pub spec fn after_failing(
+  acquire: Acquire,
+  failure: Failure,
+  numbering: Numbering,
+  run: Run,
+) -> Run {
+  resource = numbering.names.find(acquire.resource) else return Run { ..run, is_faulty: true }
+  is_assigned = numbering.names.is_assigned_in(resource, acquire.code, failure.condition)
+  if is_assigned { run.after_overwriting(resource) } else { run }
 }
 
 pub spec fn after_gives(gives: Gives, is_to_caller: Bool, numbering: Numbering, run: Run) -> Run {

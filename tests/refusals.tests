@@ -266,6 +266,42 @@ test "a name that's acquired again is never read before it's filled" {
   }
 }
 
+fn open(code: Str, condition: Str = "fd < 0") -> Step {
+  acquire("fd", code, "close(fd);", fails_if(condition, "fd"))
+}
+
+const stale_fd = "fd is used after it may have been handed over"
+
+test "a name that's filled by assignment is new, even if the step then fails" {
+  again = each(
+    open("fd = open(p);"),
+    open("fd = open(p);").ignoring(["fd"]),
+    open("", "(fd = open(p)) < 0"),
+  )
+
+  expect verdict([again, give("fd"), again, finish("0")], "int") == "built"
+}
+
+test "a name that isn't assigned still has its old value if the step fails" {
+  again = each(
+    open("open_into(&fd);"),
+    open("", "open_into(&fd)"),
+    open("open_into(&fd);", "(fd = check()) < 0"),
+    open("OPEN();", "failed"),
+    open("fd = dup(fd);").ignoring(["fd"]),
+  )
+
+  expect verdict([again, give("fd"), again, finish("0")], "int") == "step 3.failure.1: {stale_fd}"
+}
+
+test "a failed step only makes its own name new, and doesn't hold it" {
+  again = get("a", Failure { condition: "!a", steps: [] })
+  start = [get("a"), get("fd"), give("a"), give("fd"), again]
+  expect verdict(start + [call("use(a);")]) == "built"
+  expect verdict(start + [call("use(fd);")]) == "step 6: {stale_fd}"
+  expect verdict(start + [give("a")]) == "step 6: a is handed over, but may not be held"
+}
+
 test "names that only differ in a string's spaces are different resources" {
   (tight, loose) = (`files["a-b"]`, `files["a - b"]`)
   expect verdict([get(tight), finish(gives: [loose])]) == "step 2: no step acquires {loose}"
