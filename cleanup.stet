@@ -20,7 +20,7 @@ import ./src/render { Frame }
 import ./src/runs { History, Run, ops_keep_accounts }
 import ./src/step_runs { described_run }
 import ./src/syntax
-import ./steps { Acquire, Branch, Call, Finish, Gives, Transfer }
+import ./steps { Acquire, Branch, Call, Finish, Gives, Repeat, Transfer }
 
 pub type Description = steps.Description
 pub type Step = steps.Step
@@ -29,6 +29,7 @@ pub type Refusal = refusal.Refusal
 pub type Reason = refusal.Reason
 pub type Syntax = syntax.Syntax
 pub type Labels = syntax.Labels
+pub type Loops = syntax.Loops
 pub type SyntaxError = syntax.SyntaxError
 
 // Nested blocks have no jumps. Labeled exits jump to the cleanup, which is at the end.
@@ -64,6 +65,12 @@ pub fn transfer(
 // Runs one of two lists of steps. What either one acquires is still held afterward.
 pub fn branch(condition: Str, take then: List<Step>, take otherwise: List<Step> = []) -> Step {
   Step { action: :branch(Branch { condition, then, otherwise }) }
+}
+
+// Runs rounds of `steps` while the condition is true. `index` is an integer variable, which starts
+// at 0 and goes up by one after each round. What a round still holds is released at its end.
+pub fn repeat(index: Str, condition: Str, take steps: List<Step>) -> Step {
+  Step { action: :repeat(Repeat { index, condition, steps }) }
 }
 
 // Works out the value, releases what's held, and returns. The caller takes over the resources in
@@ -142,6 +149,7 @@ pub fn build(description: Description) -> Procedure fails Refusal {
     result_type: description.result_type,
     locals: description.locals,
     names: lowered.names,
+    indexes: lowered.numbering.indexes.spellings,
     release_codes: lowered.numbering.release_codes(),
   }
 
@@ -174,5 +182,6 @@ pub fn Procedure.emit(self, target: Syntax, style: Style) -> Text fails SyntaxEr
     :labeled => labeled.lay_out(@plan)
   }
 
+  if target.loops is none and body.any(line => line is :start(_)) { fail :no_loops }
   render.render(@frame, @plan, lines.tidied(body, returns_nothing), target)
 }

@@ -23,12 +23,14 @@ internal type Action =
   | call(Call)
   | transfer(Transfer)
   | branch(Branch)
+  | repeat(Repeat)
   | finish(Finish)
 
 internal data Acquire { resource: Text, code: Text, release: Text, failure: Failure? }
 internal data Call { code: Text, failure: Failure? }
 internal data Transfer { gives: Gives, code: Text, failure: Failure?, even_on_failure: Bool }
 internal data Branch { condition: Text, then: List<Step>, otherwise: List<Step> }
+internal data Repeat { index: Text, condition: Text, steps: List<Step> }
 internal data Finish { value: Text?, gives: Gives }
 
 // Every path has to hold the resources in `always`. Those in `if_held` are optional.

@@ -2,35 +2,36 @@
 
 part of plan
 
-spec fn is_kept(truth: Truth, flags: Map<Flag, Resource>) -> Bool {
+spec fn is_kept(truth: Truth, flags: Set<Flag>) -> Bool {
   if truth is :flag(flag) { flags.has(flag) } else { true }
 }
 
 // No flag that's kept gets its value from one that isn't.
-spec fn are_closed(assigned: [Assignment], flags: Map<Flag, Resource>) -> Bool {
+spec fn are_closed(assigned: [Assignment], flags: Set<Flag>) -> Bool {
   every change in assigned { is_kept(change.value, flags) or not flags.has(change.flag) }
 }
 
-spec fn keeping(progress: Progress, flags: Map<Flag, Resource>) -> Progress {
+spec fn keeping(progress: Progress, flags: Set<Flag>) -> Progress {
   Progress { ..progress, assigned: progress.assigned.filter(change => flags.has(change.flag)) }
 }
 
 // `fewer` does all that `actions` do, apart from assigning the other flags.
-spec fn only_drops(actions: [Action], fewer: [Action], flags: Map<Flag, Resource>) -> Bool {
+spec fn only_drops(actions: [Action], fewer: [Action], flags: Set<Flag>) -> Bool {
   opaque
   every start: Progress {
     after_actions(fewer, keeping(start, flags)) == keeping(after_actions(actions, start), flags)
   }
 }
 
-spec fn is_wanted(action: Action, flags: Map<Flag, Resource>) -> Bool {
+spec fn is_wanted(action: Action, flags: Set<Flag>) -> Bool {
   if action is :assign(change) { flags.has(change.flag) } else { true }
 }
 
 // The two are the same action, but for what's dropped inside it.
-spec fn only_drops_inside(action: Action, fewer: Action, flags: Map<Flag, Resource>) -> Bool {
+spec fn only_drops_inside(action: Action, fewer: Action, flags: Set<Flag>) -> Bool {
   match action {
-    :run(_) | :assign(_) => fewer == action
+    :repeat(_) => false
+    :run(_) | :assign(_) | :start(_) => fewer == action
     :branch(condition, then, otherwise) => fewer is :branch(same, fewer_then, fewer_otherwise)
       and same == condition
       and only_drops(then, fewer_then, flags)
@@ -42,7 +43,7 @@ spec fn only_drops_inside(action: Action, fewer: Action, flags: Map<Flag, Resour
   }
 }
 
-proof fn drop_each(actions: [Action], fewer: [Action], flags: Map<Flag, Resource>) {
+proof fn drop_each(actions: [Action], fewer: [Action], flags: Set<Flag>) {
   spec wanted = actions.filter(action => is_wanted(action, flags))
 
   require fewer.size == wanted.size
@@ -57,12 +58,7 @@ proof fn drop_each(actions: [Action], fewer: [Action], flags: Map<Flag, Resource
   }
 }
 
-proof fn drop_on_path(
-  actions: [Action],
-  fewer: [Action],
-  flags: Map<Flag, Resource>,
-  start: Progress,
-) {
+proof fn drop_on_path(actions: [Action], fewer: [Action], flags: Set<Flag>, start: Progress) {
   spec wanted = actions.filter(action => is_wanted(action, flags))
 
   require fewer.size == wanted.size
@@ -81,7 +77,7 @@ proof fn drop_on_path(
   }
 }
 
-proof fn drop_inside(action: Action, fewer: Action, flags: Map<Flag, Resource>, start: Progress) {
+proof fn drop_inside(action: Action, fewer: Action, flags: Set<Flag>, start: Progress) {
   require is_wanted(action, flags), only_drops_inside(action, fewer, flags)
   claim after_action(fewer, keeping(start, flags)) == keeping(after_action(action, start), flags)
 
@@ -95,12 +91,12 @@ proof fn drop_inside(action: Action, fewer: Action, flags: Map<Flag, Resource>, 
   }
 }
 
-proof fn drops_on(actions: [Action], fewer: [Action], flags: Map<Flag, Resource>, start: Progress) {
+proof fn drops_on(actions: [Action], fewer: [Action], flags: Set<Flag>, start: Progress) {
   require only_drops(actions, fewer, flags)
   claim after_actions(fewer, keeping(start, flags)) == keeping(after_actions(actions, start), flags)
 }
 
-proof fn kept_truths_stay(truth: Truth, assigned: [Assignment], flags: Map<Flag, Resource>) {
+proof fn kept_truths_stay(truth: Truth, assigned: [Assignment], flags: Set<Flag>) {
   require is_kept(truth, flags), are_closed(assigned, flags)
   claim traced_back(truth, assigned.filter(change => flags.has(change.flag)))
     == traced_back(truth, assigned)
@@ -111,12 +107,7 @@ proof fn kept_truths_stay(truth: Truth, assigned: [Assignment], flags: Map<Flag,
   }
 }
 
-proof fn cleanup_stays(
-  links: [Link],
-  chain: Chain,
-  assigned: [Assignment],
-  flags: Map<Flag, Resource>,
-) {
+proof fn cleanup_stays(links: [Link], chain: Chain, assigned: [Assignment], flags: Set<Flag>) {
   require are_closed(assigned, flags), every link in links { is_kept(link.hold.is_held, flags) }
   claim live(chain_holds(links, chain), assigned.filter(change => flags.has(change.flag)))
     == live(chain_holds(links, chain), assigned)
@@ -127,20 +118,24 @@ proof fn cleanup_stays(
   }
 }
 
-proof fn whole_plan(ops: [Op], actions: [Action], planned: Plan, to: Point, history: History) {
-  spec from = Point { held: [], flag_count: 0, links: [], assignments: [] }
+proof fn whole_plan(
+  ops: [Op],
+  actions: [Action],
+  planned: Plan,
+  flags: Set<Flag>,
+  to: Point,
+  history: History,
+) {
+  spec from = Point { held: [], flag_count: 0, links: [] }
 
   require is_planned(ops, actions, planned.body.exit, from, to), to.links == planned.chains.links
-  require only_drops(actions, planned.body.actions, planned.flags)
-  require are_closed(to.assignments, planned.flags)
-  require every link in to.links { is_kept(link.hold.is_held, planned.flags) }
+  require only_drops(actions, planned.body.actions, flags)
+  require every link in to.links { is_kept(link.hold.is_held, flags) }
 
   claim planned_outcome(planned, history) == after_ops(ops, Run { history }).outcome()
 
   start = Progress { history }
   on_path(ops, actions, planned.body.exit, from, to, start, Run { history })
   end = after_stretch(actions, planned.body.exit, start)
-  if end.exit is some(exit) {
-    cleanup_stays(to.links, exit.cleanup, end.assigned, planned.flags)
-  }
+  if end.exit is some(exit) { cleanup_stays(to.links, exit.cleanup, end.assigned, flags) }
 }

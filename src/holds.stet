@@ -5,9 +5,10 @@
 
 part holds_proofs
 
-// Resources, release texts and flags are numbered from 0, in the order that they appear.
+// Resources, release texts, flags and indexes are numbered from 0, in the order that they appear.
 pub type Resource = Int
 pub type Flag = Int
+pub type Index = Int
 
 // One resource may be acquired in two ways, and then has two releases, such as fclose and pclose.
 pub data Release { resource: Resource, code: Int }

@@ -5,7 +5,7 @@ part labeled_proofs
 import ./chains { Chains, Link, chain_holds, first_link }
 import ./layout_proofs { Layout, cleaned_up, does, lay_in_turn, lay_labeled_exit }
 import ./line_runs { Machine, after_lines, body_outcome, then_line }
-import ./lines { Line, before_cleanup, in_sequence }
+import ./lines { Line, before_cleanup, each_line, in_sequence }
 import ./plan { Ending, Plan }
 import ./plan_runs { planned_outcome }
 import ./runs { History, Outcome }
@@ -34,7 +34,8 @@ pub fn lay_out(plan: Plan) -> List<Line> {
   }
 
   // Compilers complain of a label that nothing jumps to.
-  targets = Set.of(all.filter_map(line => if line is :jump(number) { some(number) } else { none }))
+  var targets = Set<Int>()
+  each_line(all, line => if line is :jump(number) { targets.add(number) })
   spec written = all
   all.retain(line => if line is :label(number) { targets.has(number) } else { true })
   prove every history: History {

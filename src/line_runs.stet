@@ -47,7 +47,7 @@ pub spec fn after_running(line: Line, machine: Machine) -> Machine {
       mode: if is_met(condition, history) { :running } else { :skipping(0) },
     }
     :otherwise => Machine { ..machine, mode: :skipping(0) }
-    :close | :label(_) => machine
+    :close | :label(_) | :start(_) | :repeat(_, _, _) => machine
     :release(hold) => if is_true(hold.is_held, machine.assigned) {
       Machine { ..machine, history: history.after(:released(hold.release)) }
     } else {

@@ -1,10 +1,10 @@
 // A procedure's body once it's laid out, in no particular syntax. It's a flat list, since nested
-// blocks go a level deeper for each step that can fail.
+// blocks go a level deeper for each step that can fail. Only a loop has lines inside it.
 
 part tidy_proofs
 
 import ./chains { Chains }
-import ./holds { Assignment, Hold }
+import ./holds { Assignment, Hold, Index }
 import ./labeled
 import ./layout_proofs {
   Layout, does, is_before_cleanup, lay_branch, lay_early_exit, lay_in_turn, lay_nothing,
@@ -30,6 +30,17 @@ pub type Line =
   | return_now(Text?)
   | jump(Int)
   | label(Int)
+  | start(Index)
+  // While the condition is true, this runs the lines and adds one to the index.
+  | repeat(Index, Text, List<Line>)
+
+// Visits each line, and those inside each loop.
+pub fn each_line(lines: [Line], visit: fn(Line)) {
+  for line in lines {
+    visit(line)
+    if line is :repeat(_, _, body) { each_line(body, visit) }
+  }
+}
 
 // Lays out actions as they come. The style says how each early exit leaves.
 pub fn in_sequence(actions: [Action], style: Style, chains: Chains, may_share: Bool) -> List<Line> {
@@ -67,6 +78,12 @@ pub fn in_sequence(actions: [Action], style: Style, chains: Chains, may_share: B
         lines.append(arm)
         lines.push(:close)
       }
+      :start(index) => lines.push(:start(index))
+      :repeat(rounds) => {
+        body = in_sequence(rounds.actions, style, chains, may_share)
+        releases = rounds.own.reversed().map(hold => Line.release(hold))
+        lines.push(:repeat(rounds.index, rounds.condition, without_empty_arms(body + releases)))
+      }
     }
 
     proof lay_in_turn(before, actions[..at], lines[before.size..], none, [action], none, layout)
@@ -92,6 +109,16 @@ pub fn tidied(body: [Line], returns_nothing: Bool) -> List<Line> {
     }
   }
 
+  var tidy = without_empty_arms(body)
+  if returns_nothing and tidy.last() is some(:return_saved | :return_now(_)) { _ = tidy.pop() }
+  tidy
+}
+
+fn without_empty_arms(body: [Line]) -> List<Line> {
+  claim every start: Machine {
+    if is_sane(start) { after_lines(result, start) == after_lines(body, start) }
+  }
+
   var tidy = List<Line>()
   for index, line in body {
     // The lines that are kept so far do what the body's lines so far do.
@@ -109,10 +136,5 @@ pub fn tidied(body: [Line], returns_nothing: Bool) -> List<Line> {
     proof tidy_next(body, index, before, tidy)
   }
 
-  prove every history: History {
-    after_lines(tidy, Machine { history }) == after_lines(body, Machine { history })
-  }
-
-  if returns_nothing and tidy.last() is some(:return_saved | :return_now(_)) { _ = tidy.pop() }
   tidy
 }

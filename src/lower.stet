@@ -5,7 +5,7 @@
 
 part lower_proofs
 
-import ./holds { Release, Resource }
+import ./holds { Index, Release, Resource }
 import ./numbering { Numbering }
 import ./paths { can_end }
 import ./refusal { Refusal }
@@ -17,7 +17,7 @@ import ./step_runs {
   marks_of, resource_named,
 }
 import ../steps {
-  Acquire, Action, Branch, Call, Description, Failure, Finish, Gives, Step, Transfer,
+  Acquire, Action, Branch, Call, Description, Failure, Finish, Gives, Repeat, Step, Transfer,
 }
 
 // A step's path, for a refusal.
@@ -31,6 +31,7 @@ pub type Op =
   | overwrite(Resource)
   | hand_over(Handover)
   | branch(Fork)
+  | repeat(Loop)
   | exit(Return)
 
 // `needs` has the other resources that the release names, and all that the step is `.using`.
@@ -39,6 +40,9 @@ pub data Acquisition { release: Release, needs: List<Resource>, place: Place }
 // The caller only gets a resource after the cleanup, so the releases can still use it.
 pub data Handover { resource: Resource, is_optional: Bool, is_to_caller: Bool, place: Place }
 pub data Fork { condition: Text, then: List<Op>, otherwise: List<Op> }
+
+// `uses` has the resources that are used each time that the condition is asked.
+pub data Loop { index: Index, condition: Text, uses: List<Resource>, body: List<Op>, place: Place }
 
 // `returned` is the resource that the value stands for, which mustn't be released on the way out.
 pub data Return { value: Text?, returned: Resource?, place: Place }
@@ -116,6 +120,7 @@ fn Lowerer.block(self, block: [Step], prefix: Str) -> List<Op> {
       :call(call) => @call(call, site)
       :transfer(transfer) => @transfer(transfer, site)
       :branch(branch) => @branch(branch, site)
+      :repeat(repeat) => @repeat(repeat, site)
       :finish(finish) => @finish(finish, site)
     }
 
@@ -208,6 +213,17 @@ fn Lowerer.branch(self, branch: Branch, site: Site) -> List<Op> {
   proof stays_idle(uses)
 
   uses + [fork]
+}
+
+fn Lowerer.repeat(self, repeat: Repeat, site: Site) -> List<Op> {
+  place = site.place
+  if repeat.index.is_blank() { fail Refusal { step: place, reason: :blank_index } }
+  if repeat.condition.is_blank() { fail Refusal { step: place, reason: :blank_condition } }
+
+  index = @numbering.indexes.find(repeat.index) else panic("every index has been numbered")
+  uses = site.used + @used_by(repeat.index, site) + @used_by(repeat.condition, site)
+  body = @block(repeat.steps, "{place}.loop.")
+  [:repeat(Loop { index, condition: repeat.condition, uses, body, place })]
 }
 
 fn Lowerer.finish(self, finish: Finish, site: Site) -> List<Op> {

@@ -35,7 +35,8 @@ fn depth_of(lines: [Line]) -> Int {
   for line in lines {
     if line is :open_if(_) { depth += 1 }
     if line is :close { depth -= 1 }
-    deepest = max(deepest, depth)
+    inside = if line is :repeat(_, _, body) { 1 + depth_of(body) } else { 0 }
+    deepest = max(deepest, depth + inside)
   }
 
   deepest

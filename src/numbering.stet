@@ -1,14 +1,14 @@
-// Numbers a description's resources and release texts. That's done before it's lowered, since a
-// release can mention a resource that's acquired later.
+// Numbers a description's resources, indexes and release texts. That's done before it's lowered,
+// since a release can mention a resource that's acquired later.
 
 import ./mentions { Names }
 import ../steps { Step }
 
-pub type Numbering { pub readonly names: Names, codes: Map<Text, Int> }
+pub type Numbering { pub readonly names: Names, pub readonly indexes: Names, codes: Map<Text, Int> }
   claim every code, entry in @codes.entry_list() { entry.value == code }
 
 pub fn Numbering.of(block: [Step]) -> Numbering {
-  var numbering = Numbering { names: Names.new(), codes: Map() }
+  var numbering = Numbering { names: Names.new(), indexes: Names.new(), codes: Map() }
   numbering.declare(block)
   numbering
 }
@@ -37,6 +37,10 @@ fn Numbering.declare(edit self, block: [Step]) {
       :branch(branch) => {
         @declare(branch.then)
         @declare(branch.otherwise)
+      }
+      :repeat(repeat) => {
+        _ = @indexes.add(repeat.index)
+        @declare(repeat.steps)
       }
       :finish(_) => {}
     }

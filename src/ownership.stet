@@ -4,18 +4,39 @@
 part ownership_proofs
 
 import ./holds { Need, Resource }
-import ./lower { Acquisition, Fork, Handover, Lowered, Op, Place, Return, always_exits }
+import ./lower { Acquisition, Fork, Handover, Loop, Lowered, Op, Place, Return, always_exits }
 import ./paths { can_end, can_misuse }
 import ./refusal { Reason, Refusal }
+import ./rounds { lasting_changes }
 import ./runs { History, Run, after_op, after_ops, always_finishes }
 
-// Each field is true if it's so on some path to this point.
-data Status { is_held: Bool, is_missing: Bool, is_handed_over: Bool }
+// Each Bool is true if it's so on some path to this point. A release at a round's end counts as a
+// handover. The depths count the loops that the resource was acquired in, on the paths that hold
+// it.
+data Status { depths: Depths?, is_missing: Bool, is_handed_over: Bool }
+data Depths { least: Int, most: Int }
+
+const gone = Status { depths: none, is_missing: true, is_handed_over: true }
+
+fn Status.is_held(self) -> Bool { @depths is not none }
+
+fn Status.joined(self, other: Status) -> Status {
+  var depths = @depths else other.depths
+  if @depths is some(ours) and other.depths is some(theirs) {
+    depths = Depths { least: min(ours.least, theirs.least), most: max(ours.most, theirs.most) }
+  }
+
+  Status {
+    depths,
+    is_missing: @is_missing or other.is_missing,
+    is_handed_over: @is_handed_over or other.is_handed_over,
+  }
+}
 
 // `needs` has those of each release that's held on some path. `unmet` has the needs whose resource
 // was handed over while the holder was held. That's only a fault if the holder is then released,
-// since it may be handed over too.
-type State { statuses: List<Status>, needs: Set<Need>, unmet: Set<Need> }
+// since it may be handed over too. `depth` counts the loops around this point.
+type State { statuses: List<Status>, needs: Set<Need>, unmet: Set<Need>, depth: Int = 0 }
 
 pub fn check(procedure: Lowered) {
   claim if succeeds {
@@ -26,7 +47,7 @@ pub fn check(procedure: Lowered) {
     every history: History { is_sound(after_ops(procedure.ops, Run { history })) }
   }
 
-  untouched = Status { is_held: false, is_missing: true, is_handed_over: false }
+  untouched = Status { depths: none, is_missing: true, is_handed_over: false }
   var state = State {
     statuses: List.filled(procedure.names.size, untouched),
     needs: Set(),
@@ -67,6 +88,7 @@ fn State.follow(edit self, ops: [Op], names: [Text]) {
 
         proof track_fork(fork, before, then, otherwise, self)
       }
+      :repeat(repeat) => @repeat(repeat, names)
       :exit(exit) => @exit(exit, names)
     }
   }
@@ -86,7 +108,7 @@ fn State.acquire(edit self, acquisition: Acquisition, names: [Text]) {
   step = acquisition.place
 
   // The variable would be overwritten, and what it held would leak.
-  if @statuses[resource].is_held { fail Refusal { step, reason: :already_held(name) } }
+  if @statuses[resource].is_held() { fail Refusal { step, reason: :already_held(name) } }
 
   // The newer resource would be released first, and the older one's release would then use it.
   for need in @needs {
@@ -106,7 +128,8 @@ fn State.acquire(edit self, acquisition: Acquisition, names: [Text]) {
     if @statuses[needed].is_handed_over { @unmet.add(need) }
   }
 
-  @statuses[resource] = Status { is_held: true, is_missing: false, is_handed_over: false }
+  depths = Depths { least: @depth, most: @depth }
+  @statuses[resource] = Status { depths, is_missing: false, is_handed_over: false }
 }
 
 fn State.hand_over(edit self, handover: Handover, names: [Text]) {
@@ -120,7 +143,7 @@ fn State.hand_over(edit self, handover: Handover, names: [Text]) {
     fail Refusal { step: handover.place, reason: :not_held(names[resource]) }
   }
 
-  @statuses[resource] = Status { is_held: false, is_missing: true, is_handed_over: true }
+  @statuses[resource] = gone
   @needs.retain(need => need.holder != resource)
   @unmet.retain(need => need.holder != resource)
   if not handover.is_to_caller {
@@ -142,14 +165,67 @@ fn State.hand_over(edit self, handover: Handover, names: [Text]) {
 fn State.exit(self, exit: Return, names: [Text]) {
   claim if succeeds { tracks_op(:exit(exit), self, self) }
 
-  if @unmet.keys().first() is some(need) {
-    reason = Reason.release_uses_handed_over(names[need.holder], names[need.needed])
-    fail Refusal { step: exit.place, reason }
-  }
-
-  if exit.returned is some(resource) and @statuses[resource].is_held {
+  if @unmet.keys().first() is some(need) { fail unmet_need(need, exit.place, names) }
+  if exit.returned is some(resource) and @statuses[resource].is_held() {
     fail Refusal { step: exit.place, reason: :returns_released(names[resource]) }
   }
+}
+
+fn unmet_need(need: Need, step: Place, names: [Text]) -> Refusal {
+  Refusal { step, reason: :release_uses_handed_over(names[need.holder], names[need.needed]) }
+}
+
+// Follows rounds until the state at the condition allows for any number of them.
+fn State.repeat(edit self, repeat: Loop, names: [Text]) {
+  for change in lasting_changes(repeat.body) {
+    if change is :hand_over(handover) and @statuses[handover.resource].is_held() {
+      reason = Reason.handed_over_each_round(names[handover.resource])
+      fail Refusal { step: handover.place, reason }
+    }
+  }
+
+  @depth += 1
+  loop {
+    for resource in repeat.uses { @use(resource, repeat.place, names) }
+    var round = copy self
+    round.follow(repeat.body, names)
+    if always_exits(repeat.body) { break }
+
+    round.end_round(repeat.place, names)
+    if @includes(round) { break }
+    @join(round)
+  }
+
+  @depth -= 1
+}
+
+// Releases the round's own resources.
+fn State.end_round(edit self, place: Place, names: [Text]) {
+  for need in @unmet {
+    if @is_own(need.holder) { fail unmet_need(need, place, names) }
+  }
+
+  own = List.filled_by(@statuses.size, resource => @is_own(resource))
+  @needs.retain(need => not own[need.holder])
+  for need in @needs {
+    if own[need.needed] { @unmet.add(need) }
+  }
+
+  for resource, is_own in own {
+    if is_own { @statuses[resource] = gone }
+  }
+}
+
+fn State.is_own(self, resource: Resource) -> Bool {
+  depths = @statuses[resource].depths else return false
+  if depths.least < @depth <= depths.most { panic("a round has replaced an older resource") }
+  depths.most >= @depth
+}
+
+fn State.includes(self, other: State) -> Bool {
+  @needs.has_all(other.needs)
+    and @unmet.has_all(other.unmet)
+    and List.filled_by(@statuses.size, at => @statuses[at].joined(other.statuses[at])) == @statuses
 }
 
 fn State.join(edit self, other: State) {
@@ -162,12 +238,7 @@ fn State.join(edit self, other: State) {
   }
 
   for resource, theirs in other.statuses {
-    ours = @statuses[resource]
-    @statuses[resource] = Status {
-      is_held: ours.is_held or theirs.is_held,
-      is_missing: ours.is_missing or theirs.is_missing,
-      is_handed_over: ours.is_handed_over or theirs.is_handed_over,
-    }
+    @statuses[resource] = @statuses[resource].joined(theirs)
   }
 
   @needs.add_all(other.needs)

@@ -13,7 +13,7 @@ spec fn allows(state: State, run: Run) -> Bool {
 
 spec fn allows_holds(state: State, run: Run) -> Bool {
   every resource, status in state.statuses {
-    (if run.holds(resource) { status.is_held } else { status.is_missing })
+    (if run.holds(resource) { status.is_held() } else { status.is_missing })
       and (status.is_handed_over or not run.taken.has(resource))
   }
 }
@@ -49,7 +49,7 @@ spec fn includes(wider: State, state: State) -> Bool {
     and wider.unmet.has_all(state.unmet)
     and wider.statuses.size == state.statuses.size
     and every resource, status in state.statuses {
-      (wider.statuses[resource].is_held or not status.is_held)
+      (wider.statuses[resource].is_held() or not status.is_held())
         and (wider.statuses[resource].is_missing or not status.is_missing)
         and (wider.statuses[resource].is_handed_over or not status.is_handed_over)
     }

@@ -14,7 +14,7 @@ pub spec fn can_end(ops: [Op], resource: Resource, from: Bool, to: Bool) -> Bool
 
 pub spec fn can_pass(op: Op, resource: Resource, from: Bool, to: Bool) -> Bool {
   match op {
-    :run(_) | :use(_, _) => to == from
+    :run(_) | :use(_, _) | :repeat(_) => to == from
     :acquire(acquisition) => to == (from and acquisition.release.resource != resource)
     :overwrite(overwritten) => to == (from and overwritten != resource)
     :hand_over(handover) => to == (from or handover.resource == resource)
@@ -35,7 +35,7 @@ pub spec fn can_misuse(ops: [Op], resource: Resource, from: Bool) -> Bool {
 
 pub spec fn misuses(op: Op, resource: Resource, from: Bool) -> Bool {
   match op {
-    :run(_) | :acquire(_) | :overwrite(_) | :exit(_) => false
+    :run(_) | :acquire(_) | :overwrite(_) | :repeat(_) | :exit(_) => false
     :use(used, _) => from and used == resource
 
     // To return a resource "if it's held" does nothing on a path where it isn't.

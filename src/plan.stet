@@ -4,14 +4,15 @@ part plan_proofs, flag_proofs
 
 import ./chains { Chain, Chains, Link, chain_holds, is_within }
 import ./holds {
-  Assignment, Flag, Hold, Junction, Resource, Truth, are_distinct, are_spare, has_flag, held_after,
-  is_sound, traced_back,
+  Assignment, Flag, Hold, Index, Junction, Resource, Truth, are_distinct, are_spare, has_flag,
+  held_after, is_sound, traced_back,
 }
-import ./lower { Fork, Lowered, Op }
+import ./lower { Fork, Loop, Lowered, Op }
 import ./plan_runs {
   Progress, actions_in_turn, after_action, after_actions, an_exit_is_final, is_true, live,
   planned_outcome,
 }
+import ./refusal { Refusal }
 import ./runs { History, Run, after_ops, finished_runs_stay, ops_in_turn }
 
 pub data Condition { text: Text, is_negated: Bool = false }
@@ -26,6 +27,12 @@ pub type Action =
   // Some path through each arm carries on.
   | branch(Condition, List<Action>, List<Action>)
   | leave_if(Condition, Ending)
+  // Sets a loop's index to 0.
+  | start(Index)
+  | repeat(Rounds)
+
+// Each round runs the actions, releases its own holds, newest first, and adds one to the index.
+pub data Rounds { index: Index, condition: Text, actions: List<Action>, own: List<Hold> }
 
 pub data Exit { value: Text?, cleanup: Chain }
 pub data Ending { actions: List<Action>, exit: Exit }
@@ -38,29 +45,38 @@ pub data Plan {
   flags: Map<Flag, Resource>,
 }
 
-type Planner { chains: Chains, flags: List<Resource>, assignments: List<Assignment> }
+// `indexes` has those of the loops around the operation that's being planned, outermost first.
+type Planner {
+  procedure: read Lowered,
+  chains: Chains,
+  flags: List<Resource> = [],
+  indexes: List<Index> = [],
+}
 
 // Planned operations. `exit` is none if some path through them carries on.
 data Stretch { actions: List<Action>, exit: Exit? }
 
 pub fn plan(procedure: Lowered) -> Plan {
   // On every path, the plan does just what the operations do with a real stack.
-  claim every history: History {
-    planned_outcome(result, history) == after_ops(procedure.ops, Run { history }).outcome()
+  claim if succeeds {
+    every history: History {
+      planned_outcome(result, history) == after_ops(procedure.ops, Run { history }).outcome()
+    }
   }
 
-  var planner = Planner { chains: Chains.new(), flags: [], assignments: [] }, held = List<Hold>()
+  var planner = Planner { procedure, chains: Chains.new() }, held = List<Hold>()
   var stretch = planner.follow(procedure.ops, edit held)
   exit = stretch.exit else panic("a lowered procedure always exits")
 
   spec (actions, end) = (stretch.actions, planner.point(held))
-  flags = planner.needed_flags()
-  drop_other_flags(edit stretch.actions, flags)
+  needed = needed_flags(stretch.actions, planner.chains)
+  drop_other_flags(edit stretch.actions, needed)
+  flags = Map.of(needed.keys().sorted(), flag => (flag, planner.flags[flag]))
   planned = Plan { body: Ending { actions: stretch.actions, exit }, chains: planner.chains, flags }
   prove every history: History {
     planned_outcome(planned, history) == after_ops(procedure.ops, Run { history }).outcome()
   } by {
-    whole_plan(procedure.ops, actions, planned, end, history)
+    whole_plan(procedure.ops, actions, planned, needed, end, history)
   }
 
   planned
@@ -70,8 +86,13 @@ fn Planner.follow(edit self, ops: [Op], edit held: List<Hold>) -> Stretch {
   spec from = (old self).point(old held)
 
   proved require is_sound(held, @flags.size)
-  claim is_sound(held, @flags.size) and @flags.size >= old @flags.size
-  claim is_planned(ops, result.actions, result.exit, from, @point(held))
+  claim if succeeds {
+    is_sound(held, @flags.size) and @flags.size >= old @flags.size
+  }
+
+  claim if succeeds {
+    is_planned(ops, result.actions, result.exit, from, @point(held))
+  }
 
   var actions = List<Action>()
   for at, op in ops {
@@ -98,8 +119,13 @@ fn Planner.step(edit self, op: Op, edit held: List<Hold>) -> Stretch {
   spec from = (old self).point(old held)
 
   proved require is_sound(held, @flags.size)
-  claim is_sound(held, @flags.size) and @flags.size >= old @flags.size
-  claim is_planned([op], result.actions, result.exit, from, @point(held))
+  claim if succeeds {
+    is_sound(held, @flags.size) and @flags.size >= old @flags.size
+  }
+
+  claim if succeeds {
+    is_planned([op], result.actions, result.exit, from, @point(held))
+  }
 
   var stretch = Stretch { actions: [], exit: none }
   match op {
@@ -108,6 +134,7 @@ fn Planner.step(edit self, op: Op, edit held: List<Hold>) -> Stretch {
     :acquire(acquisition) => holds.acquire(edit held, acquisition.release)
     :hand_over(handover) => holds.hand_over(edit held, handover.resource)
     :branch(fork) => return @fork(fork, edit held)
+    :repeat(repeat) => return @repeat(repeat, edit held)
     :exit(exit) => stretch.exit = Exit { value: exit.value, cleanup: @chains.add(held) }
   }
 
@@ -120,8 +147,13 @@ fn Planner.fork(edit self, fork: Fork, edit held: List<Hold>) -> Stretch {
   spec from = (old self).point(old held)
 
   proved require is_sound(held, @flags.size)
-  claim is_sound(held, @flags.size) and @flags.size >= old @flags.size
-  claim is_planned([:branch(fork)], result.actions, result.exit, from, @point(held))
+  claim if succeeds {
+    is_sound(held, @flags.size) and @flags.size >= old @flags.size
+  }
+
+  claim if succeeds {
+    is_planned([:branch(fork)], result.actions, result.exit, from, @point(held))
+  }
 
   first_new_flag = @flags.size
   var held_by_then = copy held
@@ -147,8 +179,11 @@ fn Planner.fork(edit self, fork: Fork, edit held: List<Hold>) -> Stretch {
   }
 
   junction = holds.join(held_by_then, held, edit @flags)
-  then.actions.append(@assign(junction.left, first_new_flag))
-  otherwise.actions.append(@assign(junction.right, first_new_flag))
+
+  // In a loop, any flag may have been set by an earlier round.
+  first_unset = if @indexes.is_empty() { first_new_flag } else { @flags.size }
+  then.actions.append(assign(junction.left, first_unset))
+  otherwise.actions.append(assign(junction.right, first_unset))
   spec joined = junction
   held = junction.holds
   whole = Stretch { actions: [:branch(condition, then.actions, otherwise.actions)], exit: none }
@@ -156,81 +191,99 @@ fn Planner.fork(edit self, fork: Fork, edit held: List<Hold>) -> Stretch {
   whole
 }
 
-fn Planner.assign(edit self, assignments: [Assignment], first_new_flag: Flag) -> List<Action> {
-  spec needed = without_clearing(assignments, first_new_flag)
-
-  claim result == as_actions(needed) and @assignments == old @assignments + needed
-  claim @flags == old @flags and identical(@chains, old @chains)
+fn assign(assignments: [Assignment], first_new_flag: Flag) -> List<Action> {
+  claim result == as_actions(without_clearing(assignments, first_new_flag))
 
   // An arm is only asked to assign a flag that isn't its own. So one that's newer than the branch
   // hasn't been touched on this path, and is still false.
   changes = assignments.filter(each => each.value != :no or each.flag < first_new_flag)
-  @assignments.extend(changes)
   changes.map(change => Action.assign(change))
 }
 
+// Every round starts with the same holds, so one round's plan does for all of them.
+fn Planner.repeat(edit self, repeat: Loop, edit held: List<Hold>) -> Stretch {
+  index = repeat.index
+  if @indexes.has(index) {
+    name = @procedure.numbering.indexes.spellings[index]
+    fail Refusal { step: repeat.place, reason: :index_in_use(name) }
+  }
+
+  var held_by_round = copy held
+  @indexes.push(index)
+  Stretch { actions, exit } = @follow(repeat.body, edit held_by_round)
+  _ = @indexes.pop()
+
+  // If no round gets to its end, there's at most one.
+  action: Action = if exit is some(found) {
+    :leave_if(Condition { text: repeat.condition }, Ending { actions, exit: found })
+  } else {
+    if held_by_round.first_items(held.size) != held { panic("a round has changed an older hold") }
+    own = held_by_round.split_off(held.size)
+    :repeat(Rounds { index, condition: repeat.condition, actions, own })
+  }
+
+  Stretch { actions: [:start(index), action], exit: none }
+}
+
 // A disagreement may be settled before any exit, as when an optional resource is handed over.
-fn Planner.needed_flags(self) -> Map<Flag, Resource> {
-  claim every link in @chains.links { is_kept(link.hold.is_held, result) }
-  claim are_closed(@assignments, result)
-
+fn needed_flags(actions: [Action], chains: Chains) -> Set<Flag> {
   var needed = Set<Flag>()
-  for at, link in @chains.links {
-    invariant every done in @chains.links[..at] {
-      if done.hold.is_held is :flag(flag) { needed.has(flag) }
-    }
+  for link in chains.links { _ = need(link.hold.is_held, edit needed) }
+  while add_needed(actions, edit needed) {}
+  needed
+}
 
-    if link.hold.is_held is :flag(flag) { needed.add(flag) }
-  }
-
-  // A flag is also needed if it's copied to one that is.
-  var known = 0
-  while needed.size > known {
-    invariant known <= needed.size
-    invariant every link in @chains.links {
-      if link.hold.is_held is :flag(flag) { needed.has(flag) }
-    }
-
-    invariant needed.size > known or every change in @assignments {
-      if change.value is :flag(source) and needed.has(change.flag) { needed.has(source) }
-    }
-
-    known = needed.size
-    for at, assignment in reverse @assignments {
-      invariant known <= needed.size
-      invariant every link in @chains.links {
-        if link.hold.is_held is :flag(flag) { needed.has(flag) }
+// Adds the flags that a round's end tests, and those that are copied to one that's needed. Returns
+// true if any was new.
+fn add_needed(actions: [Action], edit needed: Set<Flag>) -> Bool {
+  var has_grown = false
+  for action in reverse actions {
+    match action {
+      :run(_) | :start(_) => {}
+      :assign(change) => if needed.has(change.flag) and need(change.value, edit needed) {
+        has_grown = true
       }
-
-      invariant needed.size > known or every change in @assignments[at..] {
-        if change.value is :flag(source) and needed.has(change.flag) { needed.has(source) }
+      :branch(_, then, otherwise) => {
+        if add_needed(then, edit needed) { has_grown = true }
+        if add_needed(otherwise, edit needed) { has_grown = true }
       }
+      :leave_if(_, ending) => if add_needed(ending.actions, edit needed) { has_grown = true }
+      :repeat(rounds) => {
+        for hold in rounds.own {
+          if need(hold.is_held, edit needed) { has_grown = true }
+        }
 
-      if assignment.value is :flag(source) and needed.has(assignment.flag) { needed.add(source) }
+        if add_needed(rounds.actions, edit needed) { has_grown = true }
+      }
     }
   }
 
-  in_order = needed.keys().sorted()
-  flags = Map.of(in_order, flag => (flag, @flags[flag]))
-  prove every flag: Flag { in_order.has(flag) == needed.has(flag) }
-  prove every flag: Flag { flags.has(flag) == in_order.has(flag) }
-  flags
+  has_grown
+}
+
+// Returns true if this is a flag that wasn't needed yet.
+fn need(truth: Truth, edit needed: Set<Flag>) -> Bool {
+  :flag(flag) = truth else return false
+  if needed.has(flag) { return false }
+  needed.add(flag)
+  true
 }
 
 // allow(deep-input): this goes as deep as the branches that the author has built.
-fn drop_other_flags(edit actions: List<Action>, flags: Map<Flag, Resource>) {
+fn drop_other_flags(edit actions: List<Action>, flags: Set<Flag>) {
   claim terminates
   claim only_drops(old actions, actions, flags)
 
   actions.retain(action => if action is :assign(it) { flags.has(it.flag) } else { true })
   for edit action in actions {
     match edit action {
-      :run(_) | :assign(_) => {}
+      :run(_) | :assign(_) | :start(_) => {}
       :branch(_, then, otherwise) => {
         drop_other_flags(edit then, flags)
         drop_other_flags(edit otherwise, flags)
       }
       :leave_if(_, ending) => drop_other_flags(edit ending.actions, flags)
+      :repeat(rounds) => drop_other_flags(edit rounds.actions, flags)
     }
   }
 

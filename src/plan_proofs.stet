@@ -3,21 +3,14 @@
 part of plan
 
 // What the walk knows at one point.
-spec data Point {
-  held: List<Hold>,
-  flag_count: Int,
-  links: List<Link>,
-  assignments: List<Assignment>,
-}
+spec data Point { held: List<Hold>, flag_count: Int, links: List<Link> }
 
 spec fn Planner.point(self, held: [Hold]) -> Point {
-  Point { held, flag_count: @flags.size, links: @chains.links, assignments: @assignments }
+  Point { held, flag_count: @flags.size, links: @chains.links }
 }
 
 spec fn Point.is_before(self, later: Point) -> Bool {
-  @flag_count <= later.flag_count
-    and @links.is_prefix_of(later.links)
-    and @assignments.is_prefix_of(later.assignments)
+  @flag_count <= later.flag_count and @links.is_prefix_of(later.links)
 }
 
 // Between two points, the walk only deals in the flags that it started with and those that it made.
@@ -54,8 +47,7 @@ spec fn can_start(progress: Progress, run: Run, point: Point) -> Bool {
 
 spec fn has_kept_up(start: Progress, end: Progress, run: Run, from: Point, to: Point) -> Bool {
   is_in_step(end, run, to) and every change in end.assigned {
-    start.assigned.has(change)
-      or (to.assignments.has(change) and is_own_flag(change.flag, from, to))
+    start.assigned.has(change) or is_own_flag(change.flag, from, to)
   }
 }
 
@@ -195,7 +187,7 @@ spec fn is_plain_step(op: Op, actions: [Action], exit: Exit?, from: Point, to: P
       and found.value == described.value
       and is_within(found.cleanup, to.links)
       and chain_holds(to.links, found.cleanup) == from.held
-    :branch(_) => false
+    :branch(_) | :repeat(_) => false
   }
 }
 
@@ -345,9 +337,7 @@ proof fn plan_junction(
     }
   }
 
-  require to.held == junction.holds,
-    end.is_before(to),
-    to.assignments == end.assignments + left + right
+  require to.held == junction.holds, end.is_before(to)
   require whole.exit is none, whole.actions.size == 1
   require whole.actions[0] is :branch(condition, first, second)
     and condition == Condition { text: fork.condition }
@@ -389,7 +379,6 @@ proof fn plan_arm(
   require held_after(assignments, joined.held) == to.held, are_distinct(assignments)
   require every change in assignments { has_flag(joined.held, change.flag) }
   require every change in assignments { not (from.flag_count <= change.flag < to.flag_count) }
-  require every change in changes { joined.assignments.has(change) }
 
   claim is_planned(ops, actions + as_actions(changes), none, fork_start, joined)
 

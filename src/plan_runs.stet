@@ -47,6 +47,7 @@ pub spec fn after_action(action: Action, progress: Progress) -> Progress {
     } else {
       after_actions(otherwise, progress.after_asking(condition))
     }
+    :start(_) | :repeat(_) => progress
     :leave_if(condition, ending) => if is_met(condition, progress.history) {
       after_actions(ending.actions, progress.after_asking(condition)).leaving_by(ending.exit)
     } else {

@@ -1,7 +1,8 @@
 // Why a procedure can't be built.
 
 // `step` is a path of numbers that count from 1. "3.then.2" is the second step in the first arm of
-// step 3. The other arms are "otherwise" and "failure". The end of the procedure is "end".
+// step 3. The other arms are "otherwise" and "failure", and a loop's steps are under "loop". The
+// end of the procedure is "end".
 pub data Refusal { step: Text, reason: Reason }
 
 pub type Reason =
@@ -9,6 +10,7 @@ pub type Reason =
   | blank_name
   | blank_release
   | blank_condition
+  | blank_index
   | missing_value
   | unexpected_value
   | unreachable
@@ -16,6 +18,8 @@ pub type Reason =
   | not_held(Text)
   | already_held(Text)
   | returns_released(Text)
+  | index_in_use(Text)
+  | handed_over_each_round(Text)
   // These two name the resource that's released, and then the one that its release uses.
   | release_uses_handed_over(Text, Text)
   | release_uses_newer(Text, Text)
@@ -33,6 +37,7 @@ fn explain(reason: Reason) -> Text {
     :blank_name => "the resource has no name"
     :blank_release => "the resource has no release"
     :blank_condition => "the condition is blank"
+    :blank_index => "the index is blank"
     :missing_value => "the procedure has to return a value"
     :unexpected_value => "the procedure has no result type, so it can't return a value"
     :unreachable => "every path has finished before this step"
@@ -41,6 +46,9 @@ fn explain(reason: Reason) -> Text {
     :already_held(name) => "{name} is acquired while it may still be held"
     :returns_released(name) =>
       "{name} is returned but may be released, so list it in `gives` or `if_held`"
+    :index_in_use(index) => "another loop may still need the index {index}"
+    :handed_over_each_round(name) =>
+      "{name} is from before the loop, so a round that hands it over has to finish"
     :release_uses_handed_over(name, used) =>
       "releasing {name} uses {used}, which may have been handed over"
     :release_uses_newer(name, used) => "releasing {name} uses {used}, which would be released first"

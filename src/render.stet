@@ -1,7 +1,7 @@
 // Writes a laid-out procedure in a target's syntax.
 
-import ./holds { Flag, Hold, Resource, Truth }
-import ./lines { Line }
+import ./holds { Flag, Hold, Index, Resource, Truth }
+import ./lines { Line, each_line }
 import ./mentions { words }
 import ./plan { Condition, Plan }
 import ./syntax { Syntax, fill }
@@ -12,6 +12,7 @@ pub data Frame {
   result_type: Text?,
   locals: List<Text>,
   names: List<Text>,
+  indexes: List<Text>,
   release_codes: List<Text>,
 }
 
@@ -56,10 +57,12 @@ fn choose_identifiers(frame: Frame, plan: Plan, body: [Line], syntax: Syntax) ->
 
   // A macro may refer to a resource whose name is in no other text.
   texts.extend(frame.names)
-  for line in body {
+  texts.extend(frame.indexes)
+  each_line(body, line => {
     if line is :code(text) | :save_result(text) | :return_now(some(text)) { texts.push(text) }
     if line is :open_if(condition) { texts.push(condition.text) }
-  }
+    if line is :repeat(_, condition, _) { texts.push(condition) }
+  })
 
   var taken = Map<Text, Int>()
   for text in texts {
@@ -115,6 +118,13 @@ fn Writer.line(edit self, line: Line, frame: Frame, identifiers: Identifiers) {
     :return_now(value) => @return_with(value)
     :jump(number) => @statement(fill(@labels().jump, [("label", identifiers.labels[number])]))
     :label(number) => @label(identifiers.labels[number])
+    :start(index) => @statement(with_index(@loops().start, index, frame))
+    :repeat(index, condition, body) => {
+      @open(fill(@loops().open, [("condition", condition)]))
+      for inner in body { @line(inner, frame, identifiers) }
+      @statement(with_index(@loops().count_up, index, frame))
+      @close()
+    }
   }
 }
 
@@ -127,6 +137,15 @@ fn Writer.label(edit self, name: Str) {
 
 fn Writer.labels(self) -> syntax.Labels {
   @syntax.labels else panic("labeled exits are only laid out for a syntax that has labels")
+}
+
+fn Writer.loops(self) -> syntax.Loops {
+  @syntax.loops else panic("a loop is only written in a syntax that has loops")
+}
+
+// In Python, a space before the index would be an indent.
+fn with_index(template: Str, index: Index, frame: Frame) -> Text {
+  fill(template, [("index", frame.indexes[index].trim())])
 }
 
 fn Writer.truth(self, truth: Truth, identifiers: Identifiers) -> Text {

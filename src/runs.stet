@@ -147,6 +147,7 @@ pub spec fn after_op(op: Op, run: Run) -> Run {
     } else {
       after_ops(fork.otherwise, run.after_asking(fork.condition))
     }
+    :repeat(_) => run
     :exit(exit) => run.after_finishing(exit.value, exit.returned)
   }
 }

@@ -70,6 +70,7 @@ pub spec fn after_step(action: Action, marks: Marks, numbering: Numbering, run: 
     } else {
       after_steps(branch.otherwise, numbering, run.after_asking(branch.condition))
     }
+    :repeat(_) => run
     :finish(finish) => after_gives(finish.gives, true, numbering, run)
       .after_finishing(finish.value, returned_by(finish, marks, numbering))
   }

@@ -23,6 +23,7 @@ pub data Syntax {
 
   // If sharing the releases would nest blocks deeper than this, each exit gets its own copy.
   max_depth: Size? = none,
+  loops: Loops? = none,  // Without these, a procedure that has a loop can't be emitted.
 }
 
 pub data Labels {
@@ -33,10 +34,23 @@ pub data Labels {
   is_block: Bool = false,
 }
 
+// The syntax's `close` ends a loop's block.
+pub data Loops {
+  start: Text,     // Sets $index to 0.
+  open: Text,      // Opens a block that's repeated while $condition is true.
+  count_up: Text,  // Adds one to $index.
+}
+
 // Lists every template, so that the names in them can be avoided.
 internal fn Syntax.templates(self) -> List<Text> {
   labels: List<Text> = if @labels is some(found) { [found.jump, found.label] } else { [] }
-  labels + [
+  loops: List<Text> = if @loops is some(found) {
+    [found.start, found.open, found.count_up]
+  } else {
+    []
+  }
+
+  labels + loops + [
     @open_procedure,
     @open_if,
     @open_if_not,
@@ -54,12 +68,13 @@ internal fn Syntax.templates(self) -> List<Text> {
   ]
 }
 
-pub type SyntaxError = no_labels | missing_hole(Text, Text) | blank(Text)
+pub type SyntaxError = no_labels | no_loops | missing_hole(Text, Text) | blank(Text)
 
 SyntaxError is Shown {
   fn text(self) -> Text {
     match self {
       :no_labels => "this syntax has no labels, so it can only be emitted as nested blocks"
+      :no_loops => "this syntax has no loops, and the procedure has one"
       :missing_hole(field, hole) => "the syntax's {field} has to contain ${hole}"
       :blank(field) => "the syntax's {field} can't be blank"
     }
@@ -82,6 +97,7 @@ pub const c = Syntax {
   return_nothing: `return;`,
   labels: Labels { jump: `goto $label;`, label: `$label:` },
   comma_value: `($value)`,
+  loops: Loops { start: `$index = 0;`, open: `while ($condition) {`, count_up: `$index += 1;` },
 }
 
 pub const rust = Syntax {
@@ -99,6 +115,7 @@ pub const rust = Syntax {
   return_value: `return $value;`,
   return_nothing: `return;`,
   labels: Labels { jump: `break '$label;`, label: `'$label: {`, is_block: true },
+  loops: Loops { start: `$index = 0;`, open: `while $condition {`, count_up: `$index += 1;` },
 }
 
 pub const python = Syntax {
@@ -117,6 +134,7 @@ pub const python = Syntax {
   return_value: `return $value`,
   return_nothing: `return`,
   max_depth: 90,  // Python allows 100 levels. The rest are for the `def` and the author's own.
+  loops: Loops { start: `$index = 0`, open: `while $condition:`, count_up: `$index += 1` },
 }
 
 // A template without its hole would silently drop the author's code.
@@ -136,6 +154,12 @@ pub fn check(syntax: Syntax, returns_nothing: Bool) {
   if syntax.labels is some(labels) {
     require_hole("labels.jump", labels.jump, "label")
     require_hole("labels.label", labels.label, "label")
+  }
+
+  if syntax.loops is some(loops) {
+    require_hole("loops.start", loops.start, "index")
+    require_hole("loops.open", loops.open, "condition")
+    require_hole("loops.count_up", loops.count_up, "index")
   }
 
   // Without these, both arms of a branch would run, or an early exit would carry on.
