@@ -68,9 +68,10 @@ pub fn branch(condition: Str, take then: List<Step>, take otherwise: List<Step> 
 }
 
 // Runs rounds of `steps` while the condition is true. `index` is an integer variable, which starts
-// at 0 and goes up by one after each round. What a round still holds is released at its end.
-pub fn repeat(index: Str, condition: Str, take steps: List<Step>) -> Step {
-  Step { action: :repeat(Repeat { index, condition, steps }) }
+// at 0 and goes up by one after each round. What a round still holds is released at its end, apart
+// from the resources in `keeps`. After the loop, each of those names stands for all of its rounds.
+pub fn repeat(index: Str, condition: Str, take steps: List<Step>, keeps: List<Text> = []) -> Step {
+  Step { action: :repeat(Repeat { index, condition, steps, keeps }) }
 }
 
 // Works out the value, releases what's held, and returns. The caller takes over the resources in

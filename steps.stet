@@ -30,7 +30,7 @@ internal data Acquire { resource: Text, code: Text, release: Text, failure: Fail
 internal data Call { code: Text, failure: Failure? }
 internal data Transfer { gives: Gives, code: Text, failure: Failure?, even_on_failure: Bool }
 internal data Branch { condition: Text, then: List<Step>, otherwise: List<Step> }
-internal data Repeat { index: Text, condition: Text, steps: List<Step> }
+internal data Repeat { index: Text, condition: Text, steps: List<Step>, keeps: List<Text> }
 internal data Finish { value: Text?, gives: Gives }
 
 // Every path has to hold the resources in `always`. Those in `if_held` are optional.

@@ -1,13 +1,13 @@
 // The cleanup sequences of one procedure. Each is a chain of links, from the newest hold to the
 // oldest, and sequences that end in the same way share those links.
 
-import ./holds { Hold }
+import ./cleanups { Cleanup }
 
 // The number of a chain's first link, or none if there's nothing to release.
 pub type Chain = Int?
 
 // A link is always added after its `next`, so numbers fall along a chain.
-pub data Link { hold: Hold, next: Chain }
+pub data Link { cleanup: Cleanup, next: Chain }
 
 pub type Chains { pub readonly links: List<Link>, numbers: Map<Link, Int> }
   claim every link, number in @numbers { 0 <= number < @links.size and @links[number] == link }
@@ -21,20 +21,20 @@ pub type Chains { pub readonly links: List<Link>, numbers: Map<Link, Int> }
     every j in 0..i { @links[i] != @links[j] }
   }
 
-// Whether following the chain releases just these holds, from the last to the first.
-pub spec fn releases(links: [Link], chain: Chain, holds: [Hold]) -> Bool {
-  newest = holds.last() else return chain is none
+// Whether following the chain runs just these cleanups, from the last to the first.
+pub spec fn releases(links: [Link], chain: Chain, cleanups: [Cleanup]) -> Bool {
+  newest = cleanups.last() else return chain is none
   number = chain else return false
   0 <= number < links.size
-    and links[number].hold == newest
-    and releases(links, links[number].next, holds[..holds.size - 1])
+    and links[number].cleanup == newest
+    and releases(links, links[number].next, cleanups[..cleanups.size - 1])
 }
 
-// A chain's holds, oldest first.
-pub spec fn chain_holds(links: [Link], chain: Chain) -> [Hold] {
+// A chain's cleanups, oldest first.
+pub spec fn chain_cleanups(links: [Link], chain: Chain) -> [Cleanup] {
   number = chain else return []
   if not (0 <= number < links.size) { return [] }
-  chain_holds(links[..number], links[number].next) + [links[number].hold]
+  chain_cleanups(links[..number], links[number].next) + [links[number].cleanup]
 }
 
 pub spec fn is_within(chain: Chain, links: [Link]) -> Bool {
@@ -52,13 +52,13 @@ pub spec fn Chains.reaches(self, chain: Chain, end: Chain) -> Bool {
 
 pub proof fn chain_stays(links: [Link], longer: [Link], chain: Chain) {
   require links.is_prefix_of(longer), is_within(chain, links)
-  claim chain_holds(longer, chain) == chain_holds(links, chain)
+  claim chain_cleanups(longer, chain) == chain_cleanups(links, chain)
 }
 
 pub proof fn first_link(chains: Chains, number: Int) {
   require 0 <= number < chains.links.size
-  claim chain_holds(chains.links, number)
-    == chain_holds(chains.links, chains.links[number].next) + [chains.links[number].hold]
+  claim chain_cleanups(chains.links, number)
+    == chain_cleanups(chains.links, chains.links[number].next) + [chains.links[number].cleanup]
   claim is_within(chains.links[number].next, chains.links[..number])
 }
 
@@ -66,29 +66,29 @@ pub proof fn later_links_change_nothing(
   links: [Link],
   longer: [Link],
   chain: Chain,
-  holds: [Hold],
+  cleanups: [Cleanup],
 ) {
-  require links.is_prefix_of(longer), releases(links, chain, holds)
-  claim releases(longer, chain, holds)
+  require links.is_prefix_of(longer), releases(links, chain, cleanups)
+  claim releases(longer, chain, cleanups)
 }
 
 pub fn Chains.new() -> Chains { Chains { links: [], numbers: Map() } }
 
-// Returns the chain that releases these holds, which are listed oldest first.
-pub fn Chains.add(edit self, holds: [Hold]) -> Chain {
-  claim releases(@links, result, holds)
-  claim chain_holds(@links, result) == holds and is_within(result, @links)
+// Returns the chain that runs these cleanups, which are listed oldest first.
+pub fn Chains.add(edit self, cleanups: [Cleanup]) -> Chain {
+  claim releases(@links, result, cleanups)
+  claim chain_cleanups(@links, result) == cleanups and is_within(result, @links)
   claim (old @links).is_prefix_of(@links)
 
   var chain: Chain = none
-  for at, hold in holds {
-    // Each link goes in front of the chain for the older holds.
-    invariant releases(@links, chain, holds[..at])
+  for at, cleanup in cleanups {
+    // Each link goes in front of the chain for the older cleanups.
+    invariant releases(@links, chain, cleanups[..at])
 
     spec before = @links
     spec older = chain
-    chain = @link(Link { hold, next: chain })
-    proof later_links_change_nothing(before, @links, older, holds[..at])
+    chain = @link(Link { cleanup, next: chain })
+    proof later_links_change_nothing(before, @links, older, cleanups[..at])
   }
 
   chain
@@ -105,21 +105,21 @@ fn Chains.link(edit self, link: Link) -> Int {
   @links.size - 1
 }
 
-// Returns a chain's holds in the order that they're released, up to where it meets `end`.
-pub fn Chains.holds(self, chain: Chain, end: Chain = none) -> List<Hold> {
+// Returns a chain's cleanups in the order that they run, up to where it meets `end`.
+pub fn Chains.cleanups(self, chain: Chain, end: Chain = none) -> List<Cleanup> {
   claim if @reaches(chain, end) {
-    chain_holds(@links, chain) == chain_holds(@links, end) + result.reversed()
+    chain_cleanups(@links, chain) == chain_cleanups(@links, end) + result.reversed()
   }
 
-  var holds = List<Hold>(), rest = chain
+  var cleanups = List<Cleanup>(), rest = chain
   while rest != end and rest is some(number) {
-    invariant chain_holds(@links, chain) == chain_holds(@links, rest) + holds.reversed()
+    invariant chain_cleanups(@links, chain) == chain_cleanups(@links, rest) + cleanups.reversed()
 
-    holds.push(@links[number].hold)
+    cleanups.push(@links[number].cleanup)
     rest = @links[number].next
   }
 
-  holds
+  cleanups
 }
 
 // Returns the longest ending that two chains share.

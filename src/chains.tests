@@ -1,13 +1,16 @@
-import ./holds { Release }
+import ./holds { Hold, Release }
 
-fn holds_of(resources: [Int]) -> List<Hold> {
-  resources.map(resource => Hold { release: Release { resource, code: 0 }, is_held: :yes })
+fn holds_of(resources: [Int]) -> List<Cleanup> {
+  resources.map(resource => Cleanup.release(Hold {
+    release: Release { resource, code: 0 },
+    is_held: :yes,
+  }))
 }
 
 test "a chain runs from the newest hold to the oldest" {
   var chains = Chains.new()
   chain = chains.add(holds_of([0, 1, 2]))
-  expect chains.holds(chain) == holds_of([2, 1, 0])
+  expect chains.cleanups(chain) == holds_of([2, 1, 0])
   expect chains.add([]) is none
 }
 
@@ -20,8 +23,8 @@ test "chains share the links that they end with, and no others" {
   expect chains.links.size == 6
 
   end = chains.shared_end(first, second)
-  expect chains.holds(end) == holds_of([1, 0])
-  expect chains.holds(second, end) == holds_of([3])
+  expect chains.cleanups(end) == holds_of([1, 0])
+  expect chains.cleanups(second, end) == holds_of([3])
   expect chains.shared_end(first, without_oldest) is none
   expect chains.shared_end(first, none) is none
 }

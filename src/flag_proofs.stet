@@ -108,13 +108,16 @@ proof fn kept_truths_stay(truth: Truth, assigned: [Assignment], flags: Set<Flag>
 }
 
 proof fn cleanup_stays(links: [Link], chain: Chain, assigned: [Assignment], flags: Set<Flag>) {
-  require are_closed(assigned, flags), every link in links { is_kept(link.hold.is_held, flags) }
-  claim live(chain_holds(links, chain), assigned.filter(change => flags.has(change.flag)))
-    == live(chain_holds(links, chain), assigned)
+  require are_closed(assigned, flags),
+    every link in links {
+      link.cleanup.holds().all(hold => is_kept(hold.is_held, flags))
+    }
+
+  claim released_by(chain_cleanups(links, chain), assigned.filter(change => flags.has(change.flag)))
+    == released_by(chain_cleanups(links, chain), assigned)
 
   if chain is some(number) and 0 <= number < links.size {
     cleanup_stays(links[..number], links[number].next, assigned, flags)
-    kept_truths_stay(links[number].hold.is_held, assigned, flags)
   }
 }
 
@@ -130,7 +133,9 @@ proof fn whole_plan(
 
   require is_planned(ops, actions, planned.body.exit, from, to), to.links == planned.chains.links
   require only_drops(actions, planned.body.actions, flags)
-  require every link in to.links { is_kept(link.hold.is_held, flags) }
+  require every link in to.links {
+    link.cleanup.holds().all(hold => is_kept(hold.is_held, flags))
+  }
 
   claim planned_outcome(planned, history) == after_ops(ops, Run { history }).outcome()
 

@@ -11,7 +11,17 @@ pub type Flag = Int
 pub type Index = Int
 
 // One resource may be acquired in two ways, and then has two releases, such as fclose and pclose.
-pub data Release { resource: Resource, code: Int }
+// `indexes` has those of the loops that it was acquired in, outermost first.
+pub data Release { resource: Resource, code: Int, indexes: List<Index> = [], span: Span = :single }
+
+// A resource that its loop keeps has one hold for `this_round`, while that round is running, and
+// one for all the `past_rounds`.
+pub type Span = single | this_round | past_rounds
+
+// Returns the index that counts the rounds that this stands for, if it stands for several.
+pub fn Release.counter(self) -> Index? {
+  if @span == :past_rounds { @indexes.last() } else { none }
+}
 
 // The release of `holder` uses `needed`.
 pub data Need { holder: Resource, needed: Resource }
@@ -247,5 +257,9 @@ fn goes_alone(left: [Hold], right: [Hold]) -> Bool {
   require not left.is_empty() and not right.is_empty()
 
   distance = right.find_where(hold => hold.release == left[0].release) else return true
-  left.first_items(distance + 1).any(hold => hold.release == right[0].release)
+
+  // What a loop keeps can't have a flag at the round's end, so it's the other hold that gives way.
+  if left[0].release.span == :this_round { return false }
+  reach = if right[0].release.span == :this_round { left.size } else { distance + 1 }
+  left.first_items(reach).any(hold => hold.release == right[0].release)
 }

@@ -2,7 +2,7 @@
 
 part labeled_proofs
 
-import ./chains { Chains, Link, chain_holds, first_link }
+import ./chains { Chains, Link, chain_cleanups, first_link }
 import ./layout_proofs { Layout, cleaned_up, does, lay_in_turn, lay_labeled_exit }
 import ./line_runs { Machine, after_lines, body_outcome, then_line }
 import ./lines { Line, before_cleanup, each_line, in_sequence }
@@ -28,7 +28,7 @@ pub fn lay_out(plan: Plan) -> List<Line> {
     if all.last() == Line.jump(number) { _ = all.pop() }
     spec kept = all
     all.push(:label(number))
-    all.push(:release(link.hold))
+    all.push(:release(link.cleanup))
     all.push(if link.next is some(next) { :jump(next) } else { :return_saved })
     proof write_link(before, kept, all, number, plan)
   }

@@ -37,21 +37,21 @@ proof fn write_link(before: [Line], kept: [Line], after: [Line], number: Int, pl
 
   require 0 <= number < plan.chains.links.size, is_written(before, number + 1, plan)
   require before == kept or before == kept + [:jump(number)]
-  require after == kept + [:label(number)] + [:release(link.hold)] + [onward]
+  require after == kept + [:label(number)] + [:release(link.cleanup)] + [onward]
 
   claim is_written(after, number, plan)
 
   first_link(plan.chains, number)
-  older = chain_holds(plan.chains.links, link.next)
-  prove (older + [link.hold])[..older.size] == older
+  older = chain_cleanups(plan.chains.links, link.next)
+  prove (older + [link.cleanup])[..older.size] == older
   prove every history: History { is_written_from(history, after, number, plan) } by {
     unfold is_written(before, number + 1, plan)
     prove is_written_from(history, before, number + 1, plan)
     start = Machine { history }
     then_line(kept, :jump(number), start)
     then_line(kept, :label(number), start)
-    then_line(kept + [:label(number)], :release(link.hold), start)
-    then_line(kept + [:label(number)] + [:release(link.hold)], onward, start)
+    then_line(kept + [:label(number)], :release(link.cleanup), start)
+    then_line(kept + [:label(number)] + [:release(link.cleanup)], onward, start)
   }
 }
 

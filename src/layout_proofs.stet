@@ -1,18 +1,19 @@
 // The terms and lemmas that the proofs of both layouts use.
 
-import ./chains { Chain, Link, chain_holds }
+import ./chains { Chain, Link, chain_cleanups }
 import ./line_runs { Machine, after_line, after_lines, lines_in_turn, then_line }
 import ./lines { Line, Style }
 import ./plan { Action, Condition, Ending, Exit }
 import ./plan_runs {
-  Progress, actions_in_turn, after_action, after_actions, an_exit_is_final, live, one_action,
+  Progress, actions_in_turn, after_action, after_actions, an_exit_is_final, released_by, one_action,
 }
 
 pub spec data Layout { style: Style, links: List<Link> }
 
 // Runs the chain, and returns.
 pub spec fn cleaned_up(machine: Machine, chain: Chain, links: [Link]) -> Machine {
-  history = machine.history.after_releasing(live(chain_holds(links, chain), machine.assigned))
+  history =
+    machine.history.after_releasing(released_by(chain_cleanups(links, chain), machine.assigned))
   Machine { ..machine, history, mode: :returned }
 }
 

@@ -48,7 +48,8 @@ pub spec fn after_running(line: Line, machine: Machine) -> Machine {
     }
     :otherwise => Machine { ..machine, mode: :skipping(0) }
     :close | :label(_) | :start(_) | :repeat(_, _, _) => machine
-    :release(hold) => if is_true(hold.is_held, machine.assigned) {
+    :release(:unwind(_)) => machine
+    :release(:release(hold)) => if is_true(hold.is_held, machine.assigned) {
       Machine { ..machine, history: history.after(:released(hold.release)) }
     } else {
       machine

@@ -4,7 +4,8 @@
 part tidy_proofs
 
 import ./chains { Chains }
-import ./holds { Assignment, Hold, Index }
+import ./cleanups { Cleanup }
+import ./holds { Assignment, Index }
 import ./labeled
 import ./layout_proofs {
   Layout, does, is_before_cleanup, lay_branch, lay_early_exit, lay_in_turn, lay_nothing,
@@ -24,7 +25,7 @@ pub type Line =
   | open_if(Condition)
   | otherwise
   | close
-  | release(Hold)
+  | release(Cleanup)
   | save_result(Text)
   | return_saved
   | return_now(Text?)
@@ -81,7 +82,7 @@ pub fn in_sequence(actions: [Action], style: Style, chains: Chains, may_share: B
       :start(index) => lines.push(:start(index))
       :repeat(rounds) => {
         body = in_sequence(rounds.actions, style, chains, may_share)
-        releases = rounds.own.reversed().map(hold => Line.release(hold))
+        releases = rounds.own.reversed().map(cleanup => Line.release(cleanup))
         lines.push(:repeat(rounds.index, rounds.condition, without_empty_arms(body + releases)))
       }
     }

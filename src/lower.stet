@@ -42,7 +42,14 @@ pub data Handover { resource: Resource, is_optional: Bool, is_to_caller: Bool, p
 pub data Fork { condition: Text, then: List<Op>, otherwise: List<Op> }
 
 // `uses` has the resources that are used each time that the condition is asked.
-pub data Loop { index: Index, condition: Text, uses: List<Resource>, body: List<Op>, place: Place }
+pub data Loop {
+  index: Index,
+  condition: Text,
+  uses: List<Resource>,
+  body: List<Op>,
+  keeps: List<Resource>,
+  place: Place,
+}
 
 // `returned` is the resource that the value stands for, which mustn't be released on the way out.
 pub data Return { value: Text?, returned: Resource?, place: Place }
@@ -222,8 +229,9 @@ fn Lowerer.repeat(self, repeat: Repeat, site: Site) -> List<Op> {
 
   index = @numbering.indexes.find(repeat.index) else panic("every index has been numbered")
   uses = site.used + @used_by(repeat.index, site) + @used_by(repeat.condition, site)
+  keeps = repeat.keeps.map(name => @resource(name, place))
   body = @block(repeat.steps, "{place}.loop.")
-  [:repeat(Loop { index, condition: repeat.condition, uses, body, place })]
+  [:repeat(Loop { index, condition: repeat.condition, uses, body, keeps, place })]
 }
 
 fn Lowerer.finish(self, finish: Finish, site: Site) -> List<Op> {

@@ -3,8 +3,8 @@
 
 part nested_proofs
 
-import ./chains { Chain, Chains, Link, chain_holds }
-import ./holds { Hold }
+import ./chains { Chain, Chains, Link, chain_cleanups }
+import ./cleanups { Cleanup }
 import ./layout_proofs {
   Layout, can_be_passed, does, does_from, lay_early_exit, lay_else, lay_in_turn, lay_nested_exit,
   machine_at, pass_plain, settled,
@@ -12,7 +12,7 @@ import ./layout_proofs {
 import ./line_runs { Machine, after_lines, body_outcome, lines_in_turn, then_line }
 import ./lines { Line, before_cleanup, in_sequence }
 import ./plan { Action, Ending, Exit, Plan }
-import ./plan_runs { Progress, live, planned_outcome }
+import ./plan_runs { Progress, planned_outcome, released_by }
 import ./runs { History }
 
 // Lines that still owe a cleanup and a return. If `owed` is none, they have returned.
@@ -117,8 +117,8 @@ fn nest(ending: Ending, chains: Chains, may_share: Bool) -> Unfinished {
 // releases once. If they don't, the exit's other releases stay inside its arm, where the earlier
 // exits can't reach them and each has to repeat its part. That grows as the square of their number.
 fn is_better_apart(early: Chain, shared: Chain, chains: Chains) -> Bool {
-  unshared = chains.holds(early, shared).size
-  unshared * unshared > chains.holds(shared).size
+  unshared = chains.cleanups(early, shared).size
+  unshared * unshared > chains.cleanups(shared).size
 }
 
 // Runs a chain up to `left`, and returns if nothing is left.
@@ -126,9 +126,9 @@ fn pay(owed: Chain, left: Chain, chains: Chains) -> List<Line> {
   proved require chains.reaches(owed, left)
   claim pays(result, owed, left, chains.links)
 
-  holds = chains.holds(owed, left)
-  var lines = holds.map(hold => Line.release(hold))
+  cleanups = chains.cleanups(owed, left)
+  var lines = cleanups.map(cleanup => Line.release(cleanup))
   if owed is not none and left is none { lines.push(:return_saved) }
-  proof releases_pay(lines, holds, owed, left, chains.links)
+  proof releases_pay(lines, cleanups, owed, left, chains.links)
   lines
 }

@@ -12,32 +12,34 @@ spec fn pays(lines: [Line], owed: Chain, left: Chain, links: [Link]) -> Bool {
   }
 }
 
-spec fn as_releases(holds: [Hold]) -> [Line] { holds.map(hold => Line.release(hold)) }
+spec fn as_releases(cleanups: [Cleanup]) -> [Line] {
+  cleanups.map(cleanup => Line.release(cleanup))
+}
 
-proof fn run_releases(holds: [Hold], older: [Hold], machine: Machine) {
-  spec end = after_lines(as_releases(holds), machine)
+proof fn run_releases(cleanups: [Cleanup], older: [Cleanup], machine: Machine) {
+  spec end = after_lines(as_releases(cleanups), machine)
 
   require machine.mode == :running
 
   claim end == Machine { ..machine, history: end.history }
-  claim end.history.after_releasing(live(older, machine.assigned))
-    == machine.history.after_releasing(live(older + holds.reversed(), machine.assigned))
+  claim end.history.after_releasing(released_by(older, machine.assigned))
+    == machine.history.after_releasing(released_by(older + cleanups.reversed(), machine.assigned))
 
-  if holds.last() is some(oldest) {
-    newer = holds[..holds.size - 1]
+  if cleanups.last() is some(oldest) {
+    newer = cleanups[..cleanups.size - 1]
     run_releases(newer, older + [oldest], machine)
-    prove as_releases(holds) == as_releases(newer) + [:release(oldest)]
-    prove older + holds.reversed() == older + [oldest] + newer.reversed()
+    prove as_releases(cleanups) == as_releases(newer) + [:release(oldest)]
+    prove older + cleanups.reversed() == older + [oldest] + newer.reversed()
     prove (older + [oldest])[..older.size] == older
     then_line(as_releases(newer), :release(oldest), machine)
   }
 }
 
-proof fn releases_pay(lines: [Line], holds: [Hold], owed: Chain, left: Chain, links: [Link]) {
+proof fn releases_pay(lines: [Line], cleanups: [Cleanup], owed: Chain, left: Chain, links: [Link]) {
   require owed is not none or left is none
-  require chain_holds(links, owed) == chain_holds(links, left) + holds.reversed()
+  require chain_cleanups(links, owed) == chain_cleanups(links, left) + cleanups.reversed()
   require lines
-    == as_releases(holds) + if owed is not none and left is none { [:return_saved] } else { [] }
+    == as_releases(cleanups) + if owed is not none and left is none { [:return_saved] } else { [] }
   claim pays(lines, owed, left, links)
 
   pass_plain(lines)
@@ -46,7 +48,7 @@ proof fn releases_pay(lines: [Line], holds: [Hold], owed: Chain, left: Chain, li
       settled(after_lines(lines, machine), left, links) == settled(machine, owed, links)
     }
   } by {
-    run_releases(holds, chain_holds(links, left), machine)
+    run_releases(cleanups, chain_cleanups(links, left), machine)
   }
 }
 

@@ -7,7 +7,7 @@ import ./holds { Need, Resource }
 import ./lower { Acquisition, Fork, Handover, Loop, Lowered, Op, Place, Return, always_exits }
 import ./paths { can_end, can_misuse }
 import ./refusal { Reason, Refusal }
-import ./rounds { lasting_changes }
+import ./rounds { kept_acquisitions, lasting_changes }
 import ./runs { History, Run, after_op, after_ops, always_finishes }
 
 // Each Bool is true if it's so on some path to this point. A release at a round's end counts as a
@@ -16,7 +16,12 @@ import ./runs { History, Run, after_op, after_ops, always_finishes }
 data Status { depths: Depths?, is_missing: Bool, is_handed_over: Bool }
 data Depths { least: Int, most: Int }
 
+const untouched = Status { depths: none, is_missing: true, is_handed_over: false }
 const gone = Status { depths: none, is_missing: true, is_handed_over: true }
+
+fn held_at(depth: Int) -> Status {
+  Status { depths: Depths { least: depth, most: depth }, is_missing: false, is_handed_over: false }
+}
 
 fn Status.is_held(self) -> Bool { @depths is not none }
 
@@ -35,8 +40,15 @@ fn Status.joined(self, other: Status) -> Status {
 
 // `needs` has those of each release that's held on some path. `unmet` has the needs whose resource
 // was handed over while the holder was held. That's only a fault if the holder is then released,
-// since it may be handed over too. `depth` counts the loops around this point.
-type State { statuses: List<Status>, needs: Set<Need>, unmet: Set<Need>, depth: Int = 0 }
+// since it may be handed over too. `depth` counts the loops around this point, and `keeps` has what
+// the innermost one keeps. Inside that loop, their statuses are for the current round.
+type State {
+  statuses: List<Status>,
+  needs: Set<Need>,
+  unmet: Set<Need>,
+  depth: Int = 0,
+  keeps: List<Resource> = [],
+}
 
 pub fn check(procedure: Lowered) {
   claim if succeeds {
@@ -47,7 +59,6 @@ pub fn check(procedure: Lowered) {
     every history: History { is_sound(after_ops(procedure.ops, Run { history })) }
   }
 
-  untouched = Status { depths: none, is_missing: true, is_handed_over: false }
   var state = State {
     statuses: List.filled(procedure.names.size, untouched),
     needs: Set(),
@@ -112,7 +123,7 @@ fn State.acquire(edit self, acquisition: Acquisition, names: [Text]) {
 
   // The newer resource would be released first, and the older one's release would then use it.
   for need in @needs {
-    if need.needed == resource {
+    if need.needed == resource and not @is_from_past_round(need) {
       fail Refusal { step, reason: :release_uses_newer(names[need.holder], name) }
     }
   }
@@ -128,8 +139,12 @@ fn State.acquire(edit self, acquisition: Acquisition, names: [Text]) {
     if @statuses[needed].is_handed_over { @unmet.add(need) }
   }
 
-  depths = Depths { least: @depth, most: @depth }
-  @statuses[resource] = Status { depths, is_missing: false, is_handed_over: false }
+  @statuses[resource] = held_at(@depth)
+}
+
+// What an earlier round has kept only needs that round's resources, and not this one's.
+fn State.is_from_past_round(self, need: Need) -> Bool {
+  @keeps.has(need.holder) and @keeps.has(need.needed) and not @statuses[need.holder].is_held()
 }
 
 fn State.hand_over(edit self, handover: Handover, names: [Text]) {
@@ -184,6 +199,12 @@ fn State.repeat(edit self, repeat: Loop, names: [Text]) {
     }
   }
 
+  // The first round would find these. Then loops inside loops would take twice as long each.
+  for kept in kept_acquisitions(repeat) {
+    for needed in kept.needs { @needs.add(Need { holder: kept.release.resource, needed }) }
+  }
+
+  outer_keeps = replace(edit @keeps, repeat.keeps)
   @depth += 1
   loop {
     for resource in repeat.uses { @use(resource, repeat.place, names) }
@@ -197,10 +218,17 @@ fn State.repeat(edit self, repeat: Loop, names: [Text]) {
   }
 
   @depth -= 1
+  @keeps = outer_keeps
+  for resource in repeat.keeps { @statuses[resource] = held_at(@depth) }
 }
 
-// Releases the round's own resources.
+// Sets aside what the loop keeps, and releases the round's own resources.
 fn State.end_round(edit self, place: Place, names: [Text]) {
+  if @keeps.first_where(resource => @statuses[resource].is_missing) is some(resource) {
+    fail Refusal { step: place, reason: :kept_missing(names[resource]) }
+  }
+
+  for resource in @keeps { @statuses[resource] = untouched }
   for need in @unmet {
     if @is_own(need.holder) { fail unmet_need(need, place, names) }
   }

@@ -2,17 +2,19 @@
 
 part plan_proofs, flag_proofs
 
-import ./chains { Chain, Chains, Link, chain_holds, is_within }
+import ./chains { Chain, Chains, Link, chain_cleanups, is_within }
+import ./cleanups { Cleanup, cleanups_of }
 import ./holds {
-  Assignment, Flag, Hold, Index, Junction, Resource, Truth, are_distinct, are_spare, has_flag,
-  held_after, is_sound, traced_back,
+  Assignment, Flag, Hold, Index, Junction, Release, Resource, Span, Truth, are_distinct, are_spare,
+  has_flag, held_after, is_sound, traced_back,
 }
 import ./lower { Fork, Loop, Lowered, Op }
 import ./plan_runs {
   Progress, actions_in_turn, after_action, after_actions, an_exit_is_final, is_true, live,
-  planned_outcome,
+  planned_outcome, released_by,
 }
-import ./refusal { Refusal }
+import ./refusal { Reason, Refusal }
+import ./rounds { kept_acquisitions }
 import ./runs { History, Run, after_ops, finished_runs_stay, ops_in_turn }
 
 pub data Condition { text: Text, is_negated: Bool = false }
@@ -31,8 +33,8 @@ pub type Action =
   | start(Index)
   | repeat(Rounds)
 
-// Each round runs the actions, releases its own holds, newest first, and adds one to the index.
-pub data Rounds { index: Index, condition: Text, actions: List<Action>, own: List<Hold> }
+// Each round runs the actions, releases its own resources, newest first, and adds one to the index.
+pub data Rounds { index: Index, condition: Text, actions: List<Action>, own: List<Cleanup> }
 
 pub data Exit { value: Text?, cleanup: Chain }
 pub data Ending { actions: List<Action>, exit: Exit }
@@ -46,11 +48,13 @@ pub data Plan {
 }
 
 // `indexes` has those of the loops around the operation that's being planned, outermost first.
+// `keeps` has what the innermost one keeps.
 type Planner {
   procedure: read Lowered,
   chains: Chains,
   flags: List<Resource> = [],
   indexes: List<Index> = [],
+  keeps: List<Resource> = [],
 }
 
 // Planned operations. `exit` is none if some path through them carries on.
@@ -131,15 +135,23 @@ fn Planner.step(edit self, op: Op, edit held: List<Hold>) -> Stretch {
   match op {
     :run(code) => stretch.actions.push(:run(code))
     :use(_, _) | :overwrite(_) => {}
-    :acquire(acquisition) => holds.acquire(edit held, acquisition.release)
+    :acquire(acquisition) => holds.acquire(edit held, @in_round(acquisition.release))
     :hand_over(handover) => holds.hand_over(edit held, handover.resource)
     :branch(fork) => return @fork(fork, edit held)
     :repeat(repeat) => return @repeat(repeat, edit held)
-    :exit(exit) => stretch.exit = Exit { value: exit.value, cleanup: @chains.add(held) }
+    :exit(exit) => stretch.exit = Exit {
+      value: exit.value,
+      cleanup: @chains.add(cleanups_of(held)),
+    }
   }
 
   proof plan_plain(op, stretch.actions, stretch.exit, from, @point(held))
   stretch
+}
+
+fn Planner.in_round(self, release: Release) -> Release {
+  span: Span = if @keeps.has(release.resource) { :this_round } else { :single }
+  Release { ..release, indexes: @indexes, span }
 }
 
 // An arm that always exits never meets the other, so the other simply carries on after it.
@@ -200,35 +212,80 @@ fn assign(assignments: [Assignment], first_new_flag: Flag) -> List<Action> {
   changes.map(change => Action.assign(change))
 }
 
-// Every round starts with the same holds, so one round's plan does for all of them.
+// Every round starts with the same holds, so one round's plan does for all of them. Those holds
+// include the past rounds of what's kept, even in the first round, when there are none.
 fn Planner.repeat(edit self, repeat: Loop, edit held: List<Hold>) -> Stretch {
   index = repeat.index
-  if @indexes.has(index) {
+  if @indexes.has(index) or held.any(hold => hold.release.indexes.has(index)) {
     name = @procedure.numbering.indexes.spellings[index]
     fail Refusal { step: repeat.place, reason: :index_in_use(name) }
   }
 
-  var held_by_round = copy held
   @indexes.push(index)
-  Stretch { actions, exit } = @follow(repeat.body, edit held_by_round)
+  outer_keeps = replace(edit @keeps, repeat.keeps)
+  kept = @kept_by(repeat)
+  for hold in kept {
+    holds.acquire(edit held, Release { ..hold.release, span: :past_rounds })
+  }
+
+  var at_end = copy held
+  Stretch { actions, exit } = @follow(repeat.body, edit at_end)
   _ = @indexes.pop()
+  @keeps = outer_keeps
 
   // If no round gets to its end, there's at most one.
   action: Action = if exit is some(found) {
     :leave_if(Condition { text: repeat.condition }, Ending { actions, exit: found })
   } else {
-    if held_by_round.first_items(held.size) != held { panic("a round has changed an older hold") }
-    own = held_by_round.split_off(held.size)
+    own = cleanups_of(@own_holds(repeat, held, kept, at_end))
     :repeat(Rounds { index, condition: repeat.condition, actions, own })
   }
 
   Stretch { actions: [:start(index), action], exit: none }
 }
 
+// Returns what one path through a round keeps, which every other path has to agree with.
+fn Planner.kept_by(self, repeat: Loop) -> List<Hold> {
+  var kept = List<Hold>(), seen = Set<Resource>()
+  for acquisition in kept_acquisitions(repeat) {
+    if seen.has(acquisition.release.resource) { continue }
+    seen.add(acquisition.release.resource)
+    kept.push(Hold { release: @in_round(acquisition.release), is_held: :yes })
+  }
+
+  kept
+}
+
+// A round has to end with what it started with, then what it keeps, and then its own holds.
+fn Planner.own_holds(
+  self,
+  repeat: Loop,
+  at_start: [Hold],
+  kept: [Hold],
+  at_end: [Hold],
+) -> List<Hold> {
+  if at_end.first_items(at_start.size) != at_start { panic("a round has changed an older hold") }
+
+  added = at_end[at_start.size..]
+  for at, hold in kept {
+    if added[at] == hold { continue }
+    (found, name) = (added[at].release.resource, @procedure.names[hold.release.resource])
+    reason: Reason = if repeat.keeps.has(found) {
+      :kept_differently(name)
+    } else {
+      :older_than_kept(@procedure.names[found], name)
+    }
+
+    fail Refusal { step: repeat.place, reason }
+  }
+
+  copy added[kept.size..]
+}
+
 // A disagreement may be settled before any exit, as when an optional resource is handed over.
 fn needed_flags(actions: [Action], chains: Chains) -> Set<Flag> {
   var needed = Set<Flag>()
-  for link in chains.links { _ = need(link.hold.is_held, edit needed) }
+  for link in chains.links { _ = add_tested(link.cleanup, edit needed) }
   while add_needed(actions, edit needed) {}
   needed
 }
@@ -249,13 +306,22 @@ fn add_needed(actions: [Action], edit needed: Set<Flag>) -> Bool {
       }
       :leave_if(_, ending) => if add_needed(ending.actions, edit needed) { has_grown = true }
       :repeat(rounds) => {
-        for hold in rounds.own {
-          if need(hold.is_held, edit needed) { has_grown = true }
+        for cleanup in rounds.own {
+          if add_tested(cleanup, edit needed) { has_grown = true }
         }
 
         if add_needed(rounds.actions, edit needed) { has_grown = true }
       }
     }
+  }
+
+  has_grown
+}
+
+fn add_tested(cleanup: Cleanup, edit needed: Set<Flag>) -> Bool {
+  var has_grown = false
+  for hold in cleanup.holds() {
+    if need(hold.is_held, edit needed) { has_grown = true }
   }
 
   has_grown

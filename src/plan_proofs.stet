@@ -186,7 +186,7 @@ spec fn is_plain_step(op: Op, actions: [Action], exit: Exit?, from: Point, to: P
       and exit is some(found)
       and found.value == described.value
       and is_within(found.cleanup, to.links)
-      and chain_holds(to.links, found.cleanup) == from.held
+      and chain_cleanups(to.links, found.cleanup) == cleanups_of(from.held)
     :branch(_) | :repeat(_) => false
   }
 }

@@ -1,6 +1,7 @@
 // What it means to run a plan, for claims. Where a run has its stack, a plan only has its flags.
 
-import ./chains { Link, chain_holds, is_within }
+import ./chains { Link, chain_cleanups, is_within }
+import ./cleanups { Cleanup }
 import ./holds { Assignment, Hold, Release, Truth, traced_back }
 import ./plan { Action, Condition, Ending, Exit, Plan }
 import ./runs { History, Outcome }
@@ -18,6 +19,10 @@ pub spec fn live(holds: [Hold], assigned: [Assignment]) -> [Release] {
   newest = holds.last() else return []
   older = live(holds[..holds.size - 1], assigned)
   if is_true(newest.is_held, assigned) { older + [newest.release] } else { older }
+}
+
+pub spec fn released_by(cleanups: [Cleanup], assigned: [Assignment]) -> [Release] {
+  live(cleanups.flat_map(cleanup => cleanup.holds()), assigned)
 }
 
 pub spec fn is_met(condition: Condition, history: History) -> Bool {
@@ -64,7 +69,7 @@ pub spec fn after_ending(ending: Ending, progress: Progress) -> Progress {
 pub spec fn Progress.outcome(self, links: [Link]) -> Outcome? {
   exit = @exit else return none
   if not is_within(exit.cleanup, links) { return none }
-  releases = live(chain_holds(links, exit.cleanup), @assigned)
+  releases = released_by(chain_cleanups(links, exit.cleanup), @assigned)
   history = @history.after_working_out(exit.value).after_releasing(releases)
   Outcome { history, value: exit.value }
 }

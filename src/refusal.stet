@@ -20,6 +20,10 @@ pub type Reason =
   | returns_released(Text)
   | index_in_use(Text)
   | handed_over_each_round(Text)
+  | kept_missing(Text)
+  | kept_differently(Text)
+  // This names the round's own resource, and then the kept one.
+  | older_than_kept(Text, Text)
   // These two name the resource that's released, and then the one that its release uses.
   | release_uses_handed_over(Text, Text)
   | release_uses_newer(Text, Text)
@@ -49,6 +53,10 @@ fn explain(reason: Reason) -> Text {
     :index_in_use(index) => "another loop may still need the index {index}"
     :handed_over_each_round(name) =>
       "{name} is from before the loop, so a round that hands it over has to finish"
+    :kept_missing(name) => "{name} is kept, but a round may end without it"
+    :kept_differently(name) => "{name} is kept, but paths disagree about its order or its release"
+    :older_than_kept(name, kept) =>
+      "{name} may still be held at a round's end, and is older than {kept}, which is kept"
     :release_uses_handed_over(name, used) =>
       "releasing {name} uses {used}, which may have been handed over"
     :release_uses_newer(name, used) => "releasing {name} uses {used}, which would be released first"

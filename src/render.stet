@@ -1,5 +1,6 @@
 // Writes a laid-out procedure in a target's syntax.
 
+import ./cleanups { Unwinding }
 import ./holds { Flag, Hold, Index, Resource, Truth }
 import ./lines { Line, each_line }
 import ./mentions { words }
@@ -81,7 +82,8 @@ fn choose_identifiers(frame: Frame, plan: Plan, body: [Line], syntax: Syntax) ->
 
   for line in body {
     :label(number) = line else continue
-    resource = plan.chains.links[number].hold.release.resource
+    holds = plan.chains.links[number].cleanup.holds()
+    resource = holds[holds.size - 1].release.resource
     identifiers.labels[number] = unused("release_{stem(frame, resource)}", edit taken)
   }
 
@@ -112,7 +114,8 @@ fn Writer.line(edit self, line: Line, frame: Frame, identifiers: Identifiers) {
       @open(@syntax.otherwise)
     }
     :close => @close()
-    :release(hold) => @release(hold, frame, identifiers)
+    :release(:release(hold)) => @release(hold, frame, identifiers)
+    :release(:unwind(unwinding)) => @unwind(unwinding, frame, identifiers)
     :save_result(value) => @assign(identifiers.result, value)
     :return_saved => @return_with(frame.result_type.map(_ => identifiers.result))
     :return_now(value) => @return_with(value)
@@ -163,6 +166,28 @@ fn Writer.release(edit self, hold: Hold, frame: Frame, identifiers: Identifiers)
   }
 
   @statement(frame.release_codes[hold.release.code])
+  if is_guarded { @close() }
+}
+
+// Unless a path holds something that the loop has kept, the index may be unset, or another loop's.
+fn Writer.unwind(edit self, unwinding: Unwinding, frame: Frame, identifiers: Identifiers) {
+  var holds = unwinding.holds.reversed()
+  is_guarded = holds.all(hold => hold.is_held != :yes)
+  if is_guarded {
+    var any_is_held = @truth(holds[0].is_held, identifiers)
+    for hold in holds[1..] {
+      flag = @truth(hold.is_held, identifiers)
+      any_is_held = fill(@loops().either, [("left", any_is_held), ("right", flag)])
+    }
+
+    @open_if(Condition { text: any_is_held })
+    if holds.size == 1 { holds[0].is_held = :yes }
+  }
+
+  @open(with_index(@loops().open_unwinding, unwinding.index, frame))
+  @statement(with_index(@loops().count_down, unwinding.index, frame))
+  for hold in holds + unwinding.older.reversed() { @release(hold, frame, identifiers) }
+  @close()
   if is_guarded { @close() }
 }
 

@@ -36,16 +36,19 @@ pub data Labels {
 
 // The syntax's `close` ends a loop's block.
 pub data Loops {
-  start: Text,     // Sets $index to 0.
-  open: Text,      // Opens a block that's repeated while $condition is true.
-  count_up: Text,  // Adds one to $index.
+  start: Text,           // Sets $index to 0.
+  open: Text,            // Opens a block that's repeated while $condition is true.
+  count_up: Text,        // Adds one to $index.
+  open_unwinding: Text,  // Opens a block that's repeated while $index is above 0.
+  count_down: Text,      // Takes one from $index.
+  either: Text,          // A condition that's true if $left or $right is.
 }
 
 // Lists every template, so that the names in them can be avoided.
 internal fn Syntax.templates(self) -> List<Text> {
   labels: List<Text> = if @labels is some(found) { [found.jump, found.label] } else { [] }
   loops: List<Text> = if @loops is some(found) {
-    [found.start, found.open, found.count_up]
+    [found.start, found.open, found.count_up, found.open_unwinding, found.count_down, found.either]
   } else {
     []
   }
@@ -97,7 +100,14 @@ pub const c = Syntax {
   return_nothing: `return;`,
   labels: Labels { jump: `goto $label;`, label: `$label:` },
   comma_value: `($value)`,
-  loops: Loops { start: `$index = 0;`, open: `while ($condition) {`, count_up: `$index += 1;` },
+  loops: Loops {
+    start: `$index = 0;`,
+    open: `while ($condition) {`,
+    count_up: `$index += 1;`,
+    open_unwinding: `while ($index > 0) {`,
+    count_down: `$index -= 1;`,
+    either: `$left || $right`,
+  },
 }
 
 pub const rust = Syntax {
@@ -115,7 +125,14 @@ pub const rust = Syntax {
   return_value: `return $value;`,
   return_nothing: `return;`,
   labels: Labels { jump: `break '$label;`, label: `'$label: {`, is_block: true },
-  loops: Loops { start: `$index = 0;`, open: `while $condition {`, count_up: `$index += 1;` },
+  loops: Loops {
+    start: `$index = 0;`,
+    open: `while $condition {`,
+    count_up: `$index += 1;`,
+    open_unwinding: `while $index > 0 {`,
+    count_down: `$index -= 1;`,
+    either: `$left || $right`,
+  },
 }
 
 pub const python = Syntax {
@@ -134,7 +151,14 @@ pub const python = Syntax {
   return_value: `return $value`,
   return_nothing: `return`,
   max_depth: 90,  // Python allows 100 levels. The rest are for the `def` and the author's own.
-  loops: Loops { start: `$index = 0`, open: `while $condition:`, count_up: `$index += 1` },
+  loops: Loops {
+    start: `$index = 0`,
+    open: `while $condition:`,
+    count_up: `$index += 1`,
+    open_unwinding: `while $index > 0:`,
+    count_down: `$index -= 1`,
+    either: `$left or $right`,
+  },
 }
 
 // A template without its hole would silently drop the author's code.
@@ -160,6 +184,10 @@ pub fn check(syntax: Syntax, returns_nothing: Bool) {
     require_hole("loops.start", loops.start, "index")
     require_hole("loops.open", loops.open, "condition")
     require_hole("loops.count_up", loops.count_up, "index")
+    require_hole("loops.open_unwinding", loops.open_unwinding, "index")
+    require_hole("loops.count_down", loops.count_down, "index")
+    require_hole("loops.either", loops.either, "left")
+    require_hole("loops.either", loops.either, "right")
   }
 
   // Without these, both arms of a branch would run, or an early exit would carry on.

@@ -4,16 +4,7 @@ import cleanup {
   Description, Failure, Step, Style, Syntax, acquire, branch, call, fails_if, finish, repeat,
   transfer,
 }
-import ./samples { get, returning_int }
-
-fn verdict(steps: List<Step>) -> Text {
-  _ = returning_int(steps + [finish("0")]) catch e { return "{e}" }
-  "built"
-}
-
-fn give(name: Str) -> Step { transfer([name], "take({name});") }
-fn use(name: Str) -> Step { call("use({name});") }
-fn stale(name: Str) -> Text { "{name} is used after it may have been handed over" }
+import ./samples { get, give, returning_int, stale, use, verdict }
 
 test "a round releases its own resources before the index goes up" {
   steps = [get("list"), repeat("i", "i < n", [get("item"), use("item")]), finish("0")]

@@ -10,6 +10,15 @@ pub fn returning_int(steps: List<Step>) -> cleanup.Procedure {
   cleanup.build(Description { header: "int f(void)", result_type: "int", steps })
 }
 
+pub fn verdict(steps: List<Step>) -> Text {
+  _ = returning_int(steps + [finish("0")]) catch e { return "{e}" }
+  "built"
+}
+
+pub fn give(name: Str) -> Step { transfer([name], "take({name});") }
+pub fn use(name: Str) -> Step { call("use({name});") }
+pub fn stale(name: Str) -> Text { "{name} is used after it may have been handed over" }
+
 pub fn straight() -> cleanup.Procedure {
   returning_int([
     get("a"),

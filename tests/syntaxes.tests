@@ -1,6 +1,8 @@
 // What can go wrong with a Syntax of the caller's own.
 
-import cleanup { Description, Labels, Style, Syntax, acquire, branch, call, fails_if, finish }
+import cleanup {
+  Description, Labels, Loops, Style, Syntax, acquire, branch, call, fails_if, finish,
+}
 import ./samples { get, returning_int }
 
 test "a variable in a template isn't captured by an added one" {
@@ -29,6 +31,7 @@ test "a syntax with no way to return is refused" {
 fn with_each_template(change: fn(Str) -> Text) -> List<(Text, Syntax)> {
   c = cleanup.c
   labels = c.labels else panic("C has labels")
+  loops = c.loops else panic("C has loops")
   [
     ("open_procedure", Syntax { ..c, open_procedure: change(c.open_procedure) }),
     ("open_if", Syntax { ..c, open_if: change(c.open_if) }),
@@ -46,6 +49,15 @@ fn with_each_template(change: fn(Str) -> Text) -> List<(Text, Syntax)> {
     ("comma_value", Syntax { ..c, comma_value: change(c.comma_value) }),
     ("jump", Syntax { ..c, labels: Labels { ..labels, jump: change(labels.jump) } }),
     ("label", Syntax { ..c, labels: Labels { ..labels, label: change(labels.label) } }),
+    ("start", Syntax { ..c, loops: Loops { ..loops, start: change(loops.start) } }),
+    ("open", Syntax { ..c, loops: Loops { ..loops, open: change(loops.open) } }),
+    ("count_up", Syntax { ..c, loops: Loops { ..loops, count_up: change(loops.count_up) } }),
+    (
+      "open_unwinding",
+      Syntax { ..c, loops: Loops { ..loops, open_unwinding: change(loops.open_unwinding) } },
+    ),
+    ("count_down", Syntax { ..c, loops: Loops { ..loops, count_down: change(loops.count_down) } }),
+    ("either", Syntax { ..c, loops: Loops { ..loops, either: change(loops.either) } }),
   ]
 }
 

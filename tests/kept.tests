@@ -1,0 +1,143 @@
+// The code that's emitted for what a loop keeps, and the ways of keeping that are refused.
+
+import cleanup { Step, Style, acquire, branch, call, fails_if, finish, repeat, transfer }
+import ./samples { get, give, returning_int, stale, use, verdict }
+
+fn keeping(names: List<Text>) -> Step { repeat("i", "i < n", names.map(get), names) }
+
+test "the exits in a loop and after it share one unwinding" {
+  steps = [keeping(["a[i]", "b[i]"]), finish("i")]
+  expect returning_int(steps).emit(cleanup.c, :labeled) == """
+    int f(void)
+    \{
+        int result;
+
+        i = 0;
+        while (i < n) \{
+            a[i] = get();
+            if (!a[i]) \{
+                result = -1;
+                goto release_b_i;
+            }
+            b[i] = get();
+            if (!b[i]) \{
+                result = -1;
+                goto release_a_i;
+            }
+            i += 1;
+        }
+        result = i;
+        goto release_b_i;
+    release_a_i:
+        put(a[i]);
+    release_b_i:
+        while (i > 0) \{
+            i -= 1;
+            put(b[i]);
+            put(a[i]);
+        }
+        return result;
+    }
+
+    """
+}
+
+// Returns the end of the Python for these steps, from the last exit's value on.
+fn last_cleanup(steps: List<Step>) -> Text {
+  code = returning_int(steps + [finish("0")]).emit(cleanup.python, :nested)
+  code.cut_text("result = 0\n").1 else ""
+}
+
+test "a loop that may not have run is only unwound if something that it kept is held" {
+  expect last_cleanup([branch("c", [keeping(["a[i]"])])]).starts_with("""
+        if has_a_i:
+            while i > 0:
+                i -= 1
+                put(a[i]);
+    """)
+
+  expect last_cleanup([branch("c", [keeping(["a[i]", "b[i]"])])]).starts_with("""
+        if has_b_i or has_a_i:
+            while i > 0:
+                i -= 1
+                if has_b_i:
+                    put(b[i]);
+                if has_a_i:
+                    put(a[i]);
+    """)
+}
+
+test "only the kept name that branches disagree about gets a flag" {
+  both = keeping(["a[i]", "b[i]"])
+  steps: List<Step> =
+    each([both, branch("c", [give("a[i]")])], [branch("c", [both], [keeping(["b[i]"])])])
+  expect last_cleanup(steps).starts_with("""
+        while i > 0:
+            i -= 1
+            put(b[i]);
+            if has_a_i:
+                put(a[i]);
+    """)
+}
+
+test "a kept resource needs no flag if paths only disagree about the round's own" {
+  (first, second) = ([get("t"), get("u"), get("a[i]")], [get("a[i]"), get("t"), get("u")])
+  either = each(branch("c", first, second), branch("c", second, first))
+  steps = [repeat("i", "c", [either, give("t"), give("u")], ["a[i]"]), finish("0")]
+  expect not returning_int(steps).emit(cleanup.c, each(Style.all)).contains("has_")
+}
+
+test "after the loop, a kept name is held like any other" {
+  both = keeping(["a[i]", "b[i]"])
+  expect verdict([both, give("a[i]"), use("b[i]"), get("a[i]")]) == "built"
+  expect verdict([both, give("a[i]"), use("a[i]")]) == "step 3: {stale("a[i]")}"
+  expect verdict([both, get("a[i]")]) == "step 2: a[i] is acquired while it may still be held"
+  expect verdict([get("a"), keeping(["a"])])
+    == "step 2.loop.1: a is acquired while it may still be held"
+  expect verdict([repeat("i", "c", [get("a[i]"), finish("1")], ["a[i]"]), give("a[i]")]) == "built"
+}
+
+test "inside the loop, a kept name is only that round's resource" {
+  open = acquire("fds[i]", "fds[i] = open(i);", "close(fds[i]);", fails_if("fds[i] < 0", "fds[i]"))
+  map = acquire("maps[i]", "maps[i] = map(fds[i]);", "unmap(fds[i], maps[i]);")
+  both = repeat("i", "c", [open, map], ["fds[i]", "maps[i]"])
+  expect verdict([both]) == "built"
+  expect verdict([both, give("fds[i]")])
+    == "step 3: releasing maps[i] uses fds[i], which may have been handed over"
+  expect verdict([repeat("i", "c", [map, open], ["fds[i]", "maps[i]"])])
+    == "step 1.loop.2: releasing maps[i] uses fds[i], which would be released first"
+}
+
+test "an exit can't hand over what the releases of earlier rounds use" {
+  leaving = branch("c", [give("dev"), finish("1")])
+  clock = acquire("clk[i]", "clk[i] = get();", "put(dev, clk[i]);")
+  expect verdict([get("dev"), repeat("i", "c", [leaving, clock], ["clk[i]"])])
+    == "step 2.loop.1.then.2: releasing clk[i] uses dev, which may have been handed over"
+}
+
+test "every round has to end with the same kept resources, and with none of its own under them" {
+  (a, b) = (get("a"), get("b"))
+  differently = "a is kept, but paths disagree about its order or its release"
+  under = "t may still be held at a round's end, and is older than b, which is kept"
+  (round, reason): (List<Step>, Text) = each(
+    ([a, branch("c", [b])], "b is kept, but a round may end without it"),
+    ([branch("c", [a, b], [b, a])], differently),
+    ([branch("c", [a], [acquire("a", "", "drop(a);")]), b], differently),
+    ([a, get("t"), b], under),
+    ([a, branch("c", [b, get("t")], [get("t"), b])], under),
+    ([a, repeat("j", "c", [get("t")], ["t"]), b], under),
+  )
+
+  expect verdict([repeat("i", "c", round, ["b", "a"])]) == "step 1: {reason}"
+  expect verdict([repeat("i", "c", round + [finish("1")], ["b", "a"])]) == "built"
+}
+
+test "an index can't be used again while what its loop kept may be held" {
+  (first, second) = (keeping(["a[i]"]), keeping(["b[i]"]))
+  in_use = "another loop may still need the index i"
+  expect verdict([each(first, branch("c", [first])), second]) == "step 2: {in_use}"
+  expect verdict([first, branch("c", [give("a[i]")]), repeat("i", "c", [])]) == "step 3: {in_use}"
+  expect verdict([first, give("a[i]"), second]) == "built"
+  expect verdict([branch("c", [first], [second])]) == "built"
+  expect verdict([repeat("j", "c", [first]), second]) == "built"
+}
