@@ -9,6 +9,7 @@ import ./holds { Index, Release, Resource }
 import ./numbering { Numbering }
 import ./paths { can_end }
 import ./refusal { Refusal }
+import ./rounds
 import ./runs {
   History, Run, after_op, after_ops, always_finishes, finished_runs_stay, ops_in_turn,
 }
@@ -231,7 +232,9 @@ fn Lowerer.repeat(self, repeat: Repeat, site: Site) -> List<Op> {
   uses = site.used + @used_by(repeat.index, site) + @used_by(repeat.condition, site)
   keeps = repeat.keeps.map(name => @resource(name, place))
   body = @block(repeat.steps, "{place}.loop.")
-  [:repeat(Loop { index, condition: repeat.condition, uses, body, keeps, place })]
+  lowered = Loop { index, condition: repeat.condition, uses, body, keeps, place }
+  rounds.check_keeps(lowered, @numbering.names.spellings)
+  [:repeat(lowered)]
 }
 
 fn Lowerer.finish(self, finish: Finish, site: Site) -> List<Op> {

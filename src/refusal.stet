@@ -20,13 +20,17 @@ pub type Reason =
   | returns_released(Text)
   | index_in_use(Text)
   | handed_over_each_round(Text)
+  | kept_not_acquired(Text)
+  | kept_in_inner_loop(Text)
+  | kept_handed_over(Text)
   | kept_missing(Text)
   | kept_differently(Text)
   // This names the round's own resource, and then the kept one.
   | older_than_kept(Text, Text)
-  // These two name the resource that's released, and then the one that its release uses.
+  // These three name the resource that's released, and then the one that its release uses.
   | release_uses_handed_over(Text, Text)
   | release_uses_newer(Text, Text)
+  | kept_release_uses_own(Text, Text)
 
 Refusal is Shown {
   fn text(self) -> Text {
@@ -53,6 +57,9 @@ fn explain(reason: Reason) -> Text {
     :index_in_use(index) => "another loop may still need the index {index}"
     :handed_over_each_round(name) =>
       "{name} is from before the loop, so a round that hands it over has to finish"
+    :kept_not_acquired(name) => "{name} is kept, but the loop doesn't acquire it"
+    :kept_in_inner_loop(name) => "{name} is kept by an outer loop, so this one can't acquire it"
+    :kept_handed_over(name) => "{name} is kept, so it can only be handed over after its loop"
     :kept_missing(name) => "{name} is kept, but a round may end without it"
     :kept_differently(name) => "{name} is kept, but paths disagree about its order or its release"
     :older_than_kept(name, kept) =>
@@ -60,5 +67,7 @@ fn explain(reason: Reason) -> Text {
     :release_uses_handed_over(name, used) =>
       "releasing {name} uses {used}, which may have been handed over"
     :release_uses_newer(name, used) => "releasing {name} uses {used}, which would be released first"
+    :kept_release_uses_own(name, used) =>
+      "{name} is kept, but releasing it uses {used}, which only lasts for a round"
   }
 }

@@ -141,3 +141,44 @@ test "an index can't be used again while what its loop kept may be held" {
   expect verdict([branch("c", [first], [second])]) == "built"
   expect verdict([repeat("j", "c", [first]), second]) == "built"
 }
+
+test "a kept name has to be acquired by the loop itself" {
+  expect verdict([repeat("i", "c", [], ["a"])]) == "step 1: no step acquires a"
+  expect verdict([get("a"), repeat("i", "c", [], ["a"])])
+    == "step 2: a is kept, but the loop doesn't acquire it"
+
+  inner = repeat("j", "c", [branch("c", [], [get("a")]), finish("1")], each([], ["a"]))
+  expect verdict([repeat("i", "c", [inner, get("a")], ["a"])])
+    == "step 1.loop.1.loop.1.otherwise.1: a is kept by an outer loop, so this one can't acquire it"
+}
+
+test "a kept name can't be handed over inside its loop, even on the way out" {
+  (step, place): (Step, Text) = each(
+    (give("a"), "2"),
+    (branch("c", [finish("0", ["a"])]), "2.then.1"),
+    (branch("c", [finish("0", if_held: ["a"])]), "2.then.1"),
+    (repeat("j", "c", [give("a"), finish("1")]), "2.loop.1"),
+  )
+
+  expect verdict([repeat("i", "c", [get("a"), step], ["a"])])
+    == "step 1.loop.{place}: a is kept, so it can only be handed over after its loop"
+}
+
+test "what an inner loop keeps is the outer round's own" {
+  inner = repeat("j", "c", [get("cell[j]")], ["cell[j]"])
+  expect verdict([repeat("i", "c", [inner, give("cell[j]")])]) == "built"
+  expect verdict([repeat("i", "c", [inner]), use("cell[j]")]) == "step 2: {stale("cell[j]")}"
+}
+
+test "a kept resource's release can't use one of the round's own" {
+  kept = each(acquire("a", "", "put(t, a);"), acquire("a", "", "put(a);").using(["t"]))
+  own = each(get("t"), repeat("j", "c", [get("t")], ["t"]))
+  (round, place): (List<Step>, Int) = each(([own, kept, give("t")], 2), ([kept, own], 1))
+  expect verdict([repeat("i", "c", round, ["a"])])
+    == "step 1.loop.{place}: a is kept, but releasing it uses t, which only lasts for a round"
+}
+
+test "a name that's listed twice is kept once" {
+  twice = repeat("i", "i < n", [get("a[i]")], ["a[i]", "a [ i ]"])
+  expect last_cleanup([twice]) == last_cleanup([keeping(["a[i]"])])
+}
