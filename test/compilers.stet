@@ -59,6 +59,15 @@ fn header(target: Target, name: Str, returns_value: Bool) -> Text {
   }
 }
 
+// An index starts out as it might be left by other code, which no cleanup should take for rounds.
+fn declaration(target: Target, index: Str) -> Text {
+  match target {
+    :c => "int {index} = 7; (void){index};"
+    :rust => "let mut {index} = 7;"
+    :python => "{index} = 7"
+  }
+}
+
 fn repeated(target: Target, count: Int, body: Str) -> Text {
   match target {
     :c => "for (int i = 0; i < {count}; i++) \{ {body} }\n"
@@ -95,7 +104,8 @@ fn compare(samples: [Sample], target: Target, style: Style) {
   for index, sample in samples {
     name = "f{index}"
     signature = header(target, name, sample.returns_value)
-    description = generate.describe(sample, signature, target.integer)
+    var description = generate.describe(sample, signature, target.integer)
+    description.locals = generate.indexes.map(it => declaration(target, it))
     procedures.add(cleanup.build(description).emit(target.syntax, style))
 
     runs = model.judge(sample.moves).runs
@@ -169,7 +179,8 @@ fn may_fail(condition: Code, moves: List<Move>) -> Move {
 fn code(number: Int) -> Code { Code { number, used: none } }
 
 fn main() {
-  samples = List.filled_by(sample_count, seed => generate.grow(seed, 35, _ => {}))
+  samples = List.filled_by(sample_count, seed => generate.grow(seed, 35, false, _ => {}))
+    + List.filled_by(sample_count, seed => generate.grow(seed, 35, true, _ => {}))
     + [89, 90, 98, 99, 120].flat_map(length => long_samples(length))
   for target in Target.all {
     if not is_installed(target) {

@@ -2,21 +2,28 @@
 
 import cleanup { Description, Failure, Step }
 import random { Rng }
-import ./model { Action, Check, Code, Gifts, Held, Move }
+import ./model { Action, Check, Code, Gifts, Held, Loop, Move }
 
 // There are few, so that moves often name the same one.
 pub const resources: List<Text> = ["a", "b", "c", "d"]
 
+// Rust doesn't warn if one of these is unused.
+pub const indexes: List<Text> = ["_i", "_j", "_k"]
+
+// A loop squares its number of paths, and the model follows each one.
+const max_paths = 400.0
+
 pub data Sample { moves: List<Move>, returns_value: Bool }
 
-type Generator { rng: Rng, returns_value: Bool, count: Int = 0 }
+type Generator { rng: Rng, returns_value: Bool, has_loops: Bool, count: Int = 0 }
 
 // Grows a procedure by putting moves in at random places, and keeping those that the model allows.
 // `visit` sees every attempt, including the faulty ones.
-pub fn grow<E>(seed: Int, attempts: Int, visit: fn(Sample) fails E) -> Sample fails E {
+pub fn grow<E>(seed: Int, attempts: Int, has_loops: Bool, visit: fn(Sample) fails E) -> Sample
+    fails E {
   var rng = random.new(seed)
   returns_value = rng.chance(0.7)
-  var generator = Generator { rng, returns_value }
+  var generator = Generator { rng, returns_value, has_loops }
   var moves: List<Move> = if returns_value {
     [Move { action: :leave(generator.code(), Gifts {}) }]
   } else {
@@ -26,11 +33,46 @@ pub fn grow<E>(seed: Int, attempts: Int, visit: fn(Sample) fails E) -> Sample fa
   for _ in 0..attempts {
     var attempt = copy moves
     generator.insert(edit attempt)
+    if has_loops and paths_through(attempt).total() > max_paths { continue }
     visit(Sample { moves: attempt, returns_value })
     if not model.judge(attempt).is_faulty { moves = attempt }
   }
 
   Sample { moves, returns_value }
+}
+
+// Counts the paths that get to the end, and those that finish on the way.
+data Paths { ending: F64 = 1.0, finishing: F64 = 0.0 }
+
+fn Paths.total(self) -> F64 { @ending + @finishing }
+
+fn Paths.then(self, next: Paths) -> Paths {
+  Paths { ending: @ending * next.ending, finishing: @finishing + @ending * next.finishing }
+}
+
+fn Paths.or_else(self, other: Paths) -> Paths {
+  Paths { ending: @ending + other.ending, finishing: @finishing + other.finishing }
+}
+
+fn paths_through(moves: [Move]) -> Paths {
+  var paths = Paths {}
+  for move in moves {
+    paths = paths.then(match move.action {
+      :get(_, _, some(check)) | :work(_, some(check)) | :give(_, _, some(check), _) =>
+        paths_through(check.moves).or_else(Paths {})
+      :choose(_, then, otherwise) => paths_through(then).or_else(paths_through(otherwise))
+      :repeat(repeat) => {
+        round = paths_through(repeat.moves)
+        var rounds = Paths {}
+        for _ in 0..model.max_rounds { rounds = round.then(rounds).or_else(Paths {}) }
+        rounds
+      }
+      :leave(_, _) => Paths { ending: 0.0, finishing: 1.0 }
+      else => Paths {}
+    })
+  }
+
+  paths
 }
 
 fn Generator.insert(edit self, edit moves: List<Move>) {
@@ -40,6 +82,7 @@ fn Generator.insert(edit self, edit moves: List<Move>) {
       :choose(_, then, otherwise) => {
         return if @rng.chance(0.5) { @insert(edit then) } else { @insert(edit otherwise) }
       }
+      :repeat(repeat) => return @insert(edit repeat.moves)
       :get(_, _, some(check)) | :work(_, some(check)) | :give(_, _, some(check), _) => {
         if @rng.chance(0.3) { return @insert(edit check.moves) }
       }
@@ -52,6 +95,8 @@ fn Generator.insert(edit self, edit moves: List<Move>) {
 
 // allow(may-not-terminate): each move makes a seventh of another on average, so this soon stops.
 fn Generator.move(edit self) -> Move {
+  if @has_loops and @rng.chance(0.25) { return @loops() }
+
   action: Action = match @rng.below(14) {
     0..=2 => return @get(@resource())
     3 => :work(@code_or_blank(), @check())
@@ -78,6 +123,32 @@ fn Generator.move(edit self) -> Move {
   }
 
   @marked(action)
+}
+
+// Branches that each have a loop are the hardest to join, most of all if the index is the same.
+fn Generator.loops(edit self) -> Move {
+  if @rng.chance(0.7) { return @repeat(@rng.below(indexes.size)) }
+  index = @rng.below(indexes.size)
+  @marked(:choose(@code(), [@repeat(index)], if @rng.chance(0.7) { [@repeat(index)] } else { [] }))
+}
+
+fn Generator.repeat(edit self, index: Int) -> Move {
+  var keeps = List.filled_by(resources.size, resource => resource)
+  @rng.shuffle(edit keeps)
+  keeps.truncate(@rng.below(3))
+  var moves = keeps.map(resource => @get(resource))
+  if keeps.size > 0 and @rng.chance(0.2) {
+    // The paths have to agree about what's kept, though they needn't about the round's own.
+    var other = keeps.map(resource => @get(resource))
+    own = @resource()
+    moves.insert(@rng.below(moves.size + 1), @get(own))
+    other.insert(@rng.below(other.size + 1), @get(own))
+    moves = [Move { action: :choose(@code(), moves, other) }]
+    if @rng.chance(0.7) { moves.push(@give(Gifts { always: [own] })) }
+  }
+
+  if @rng.chance(0.05) { keeps.push(@resource()) }
+  @marked(:repeat(Loop { index, condition: @code(), moves, keeps }))
 }
 
 fn Generator.marked(edit self, action: Action) -> Move {
@@ -145,44 +216,61 @@ pub fn describe(sample: Sample, header: Str, result_type: Str) -> Description {
   Description {
     header,
     result_type: if sample.returns_value { result_type } else { none },
-    steps: steps(sample.moves),
+    steps: Scope { offset: "" }.steps(sample.moves),
   }
 }
 
-fn steps(moves: [Move]) -> List<Step> {
-  moves.map(move => step(move.action).using(named(move.using)).ignoring(named(move.ignoring)))
+// `offset` is the code that adds the indexes of the loops around a move to each of its numbers.
+data Scope { offset: Text }
+
+fn Scope.steps(self, moves: [Move]) -> List<Step> {
+  moves.map(move => @step(move.action).using(named(move.using)).ignoring(named(move.ignoring)))
 }
 
-fn step(action: Action) -> Step {
+fn Scope.step(self, action: Action) -> Step {
   match action {
     :get(code, held, check) =>
-      cleanup.acquire(resources[held.resource], run(code), run(held.release), failure(check))
-    :work(code, check) => cleanup.call(run(code), failure(check))
+      cleanup.acquire(resources[held.resource], @run(code), @run(held.release), @failure(check))
+    :work(code, check) => cleanup.call(@run(code), @failure(check))
     :give(code, gifts, check, even_on_failure) => cleanup.transfer(
       named(gifts.always),
-      run(code),
-      failure(check),
+      @run(code),
+      @failure(check),
       even_on_failure,
       named(gifts.if_held),
     )
     :choose(condition, then, otherwise) =>
-      cleanup.branch(call("ask", condition), steps(then), steps(otherwise))
-    :leave(value, gifts) =>
-      cleanup.finish(value.map(code => call("op", code)), named(gifts.always), named(gifts.if_held))
+      cleanup.branch(@call("ask", condition), @steps(then), @steps(otherwise))
+    :repeat(repeat) => {
+      index = indexes[repeat.index]
+      inner = Scope { offset: "{@offset} + {model.weight(repeat.index)} * {index}" }
+      cleanup.repeat(
+        index,
+        @call("ask", repeat.condition),
+        inner.steps(repeat.moves),
+        named(repeat.keeps),
+      )
+    }
+    :leave(value, gifts) => cleanup.finish(
+      value.map(code => @call("op", code)),
+      named(gifts.always),
+      named(gifts.if_held),
+    )
   }
 }
 
-fn failure(check: Check?) -> Failure? {
-  check.map(it => Failure { condition: call("ask", it.condition), steps: steps(it.moves) })
+fn Scope.failure(self, check: Check?) -> Failure? {
+  check.map(it => Failure { condition: @call("ask", it.condition), steps: @steps(it.moves) })
 }
 
 fn named(listed: [Int]) -> List<Text> { listed.map(resource => resources[resource]) }
 
-fn run(code: Code?) -> Text {
-  if code is some(found) { "{call("op", found)};" } else { "" }
+fn Scope.run(self, code: Code?) -> Text {
+  if code is some(found) { "{@call("op", found)};" } else { "" }
 }
 
-fn call(function: Str, code: Code) -> Text {
+fn Scope.call(self, function: Str, code: Code) -> Text {
   if code.is_name { return resources[code.number] }
-  "{function}({code.number}, {if code.used is some(resource) { resources[resource] } else { "0" }})"
+  used: Str = if code.used is some(resource) { resources[resource] } else { "0" }
+  "{function}({code.number}{@offset}, {used})"
 }

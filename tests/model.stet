@@ -10,7 +10,21 @@ pub data Gifts { always: List<Int> = [], if_held: List<Int> = [] }
 pub fn Gifts.all(self) -> List<Int> { @always + @if_held }
 
 // The release also uses what's in `using`, which the walk fills in from the move.
-pub data Held { resource: Int, release: Code, using: List<Int> = [] }
+pub data Held { resource: Int, release: Code, using: List<Int> = [], origin: Origin = Origin {} }
+
+// The rounds that it was acquired in. If it `is_past`, its round has ended and kept it. One that
+// `is_name_only` is never released, and just holds a kept name for all of that name's rounds.
+pub data Origin { rounds: List<Round> = [], is_past: Bool = false, is_name_only: Bool = false }
+pub data Round { index: Int, number: Int }
+pub data Loop { index: Int, condition: Code, moves: List<Move>, keeps: List<Int> }
+
+// Every fault shows by the end of the second round.
+pub const max_rounds = 2
+
+// Code in a loop adds each index to its number, in a decimal place of its own.
+pub fn weight(index: Int) -> Int { 100_000 * 10.pow(index) }
+
+fn Held.is_named(self, resource: Int) -> Bool { @resource == resource and not @origin.is_past }
 
 fn Held.uses(self, resource: Int) -> Bool { @release.used == resource or @using.has(resource) }
 
@@ -25,6 +39,7 @@ pub type Action =
   // The Bool says that the gifts are taken even if the check fails.
   | give(Code?, Gifts, Check?, Bool)
   | choose(Code, List<Move>, List<Move>)
+  | repeat(Loop)
   | leave(Code?, Gifts)
 
 // One path so far. `answers` has the outcome of each condition, and `trace` the code that ran.
@@ -34,6 +49,10 @@ pub data Run {
   value: Int? = none,
   stack: List<Held> = [],
   handed_over: List<Int> = [],
+
+  // For each loop that it's in, this has the round, and the stack at that round's start.
+  rounds: List<Round> = [],
+  bases: List<List<Held>> = [],
 }
 
 pub data Verdict {
@@ -44,6 +63,9 @@ pub data Verdict {
   disputed: Set<Int> = Set(),
   acquired: Set<Int> = Set(),
   listed: Set<Int> = Set(),
+
+  // What the innermost loop keeps.
+  keeps: List<Int> = [],
 }
 
 pub fn judge(moves: [Move]) -> Verdict {
@@ -61,7 +83,7 @@ fn Verdict.walk(edit self, moves: [Move], start: List<Run>) -> List<Run> {
     if runs.is_empty() { @is_faulty = true }
     if runs.any(run => move.using.any(used => run.handed_over.has(used))) { @is_faulty = true }
     @listed.extend(move.using + move.ignoring)
-    runs = @step(as_marked(move), runs)
+    runs = @step(as_marked(move), move.using, runs)
     @note_disputes(runs)
   }
 
@@ -72,9 +94,10 @@ fn Verdict.walk(edit self, moves: [Move], start: List<Run>) -> List<Run> {
 fn Verdict.note_disputes(edit self, runs: [Run]) {
   var holders = Map<(Int, Int), Int>(), orders = Set<(Int, Int)>()
   for run in runs {
-    for at, held in run.stack {
-      holders.increment((held.resource, held.release.number))
-      for older in run.stack[..at] { orders.add((older.resource, held.resource)) }
+    stack = run.stack.filter(held => not held.origin.is_past)
+    for at, held in stack {
+      holders.increment((held.resource, held.number(held.origin.rounds.map(it => it.index))))
+      for older in stack[..at] { orders.add((older.resource, held.resource)) }
     }
   }
 
@@ -85,6 +108,11 @@ fn Verdict.note_disputes(edit self, runs: [Run]) {
   for (older, newer) in orders {
     if orders.has((newer, older)) { @disputed.add(older) }
   }
+}
+
+// This differs just if the release's text does.
+fn Held.number(self, indexes: [Int]) -> Int {
+  @release.number + indexes.sum(index => weight(index))
 }
 
 // Leaves the moves inside the action as they are.
@@ -101,6 +129,7 @@ fn as_marked(move: Move) -> Action {
     :give(code, gifts, check, even_on_failure) =>
       :give(code?.without(ignored), gifts, check?.without(ignored), even_on_failure)
     :choose(condition, then, otherwise) => :choose(condition.without(ignored), then, otherwise)
+    :repeat(it) => :repeat(Loop { ..it, condition: it.condition.without(ignored) })
     :leave(value, gifts) => :leave(value?.without(ignored), gifts)
   }
 }
@@ -113,7 +142,7 @@ fn Check.without(self, ignored: [Int]) -> Check {
   Check { ..self, condition: @condition.without(ignored) }
 }
 
-fn Verdict.step(edit self, action: Action, take runs: List<Run>) -> List<Run> {
+fn Verdict.step(edit self, action: Action, using: [Int], take runs: List<Run>) -> List<Run> {
   match action {
     :get(code, held, check) => {
       (failed, passed) = @split(@run_all(runs, code), check?.condition)
@@ -138,6 +167,7 @@ fn Verdict.step(edit self, action: Action, take runs: List<Run>) -> List<Run> {
       (yes, no) = @split(runs, condition)
       @walk(then, yes) + @walk(otherwise, no)
     }
+    :repeat(repeat) => @repeat(repeat, using, runs)
     :leave(value, gifts) => {
       for run in runs { @leave(run, value, gifts) }
       []
@@ -145,14 +175,22 @@ fn Verdict.step(edit self, action: Action, take runs: List<Run>) -> List<Run> {
   }
 }
 
-fn Verdict.run(edit self, take run: Run, code: Code) -> Run {
+fn Verdict.run(edit self, take run: Run, code: Code, rounds: [Round]) -> Run {
   if code.used is some(resource) and run.handed_over.has(resource) { @is_faulty = true }
-  if not code.is_name { run.trace.push(code.number) }
+  if not code.is_name { run.trace.push(number_in(code, rounds)) }
   run
 }
 
+fn number_in(code: Code, rounds: [Round]) -> Int {
+  if code.is_name {
+    code.number
+  } else {
+    code.number + rounds.sum(it => it.number * weight(it.index))
+  }
+}
+
 fn Verdict.run_all(edit self, runs: [Run], code: Code?) -> List<Run> {
-  runs.map(run => if code is some(found) { @run(run, found) } else { run })
+  runs.map(run => if code is some(found) { @run(run, found, run.rounds) } else { run })
 }
 
 // Returns the runs in which the condition is true, and those in which it's false or is missing.
@@ -168,12 +206,16 @@ fn Verdict.recover(edit self, check: Check?, failed: List<Run>) -> List<Run> {
 }
 
 fn Verdict.get(edit self, take run: Run, held: Held) -> Run {
-  if run.stack.any(older => older.resource == held.resource or older.uses(held.resource)) {
-    @is_faulty = true
+  for older in run.stack {
+    // What an earlier round has kept uses that round's resource, and not this one.
+    has_its_own = older.origin.is_past and @keeps.has(older.resource) and @keeps.has(held.resource)
+    if older.is_named(held.resource) or (older.uses(held.resource) and not has_its_own) {
+      @is_faulty = true
+    }
   }
 
   @acquired.add(held.resource)
-  run.stack.push(held)
+  run.stack.push(Held { ..held, origin: Origin { rounds: run.rounds } })
   run.handed_over.retain(resource => resource != held.resource)
   run
 }
@@ -190,7 +232,7 @@ fn Verdict.give(edit self, take run: Run, gifts: Gifts) -> Run {
 fn Verdict.part_with(edit self, take run: Run, gifts: Gifts) -> Run {
   @listed.extend(gifts.all())
   for gift in gifts.always {
-    if not run.stack.any(held => held.resource == gift) { @is_faulty = true }
+    if not run.stack.any(held => held.is_named(gift)) { @is_faulty = true }
     run.stack.retain(held => held.resource != gift)
   }
 
@@ -199,14 +241,123 @@ fn Verdict.part_with(edit self, take run: Run, gifts: Gifts) -> Run {
 }
 
 fn Verdict.leave(edit self, take run: Run, value: Code?, gifts: Gifts) {
-  if value is some(code) { run = @run(run, code) }
-  run.value = value?.number
-  run = @part_with(run, gifts)
-  while run.stack.pop() is some(held) {
-    if value is some(code) and code.is_name and code.used == held.resource { @is_faulty = true }
-    if run.handed_over.any(taken => held.uses(taken)) { @is_faulty = true }
-    run = @run(run, held.release)
+  if value is some(code) {
+    run = @run(run, code, run.rounds)
+    run.value = number_in(code, run.rounds)
   }
 
-  @runs.push(run)
+  run = @part_with(run, gifts)
+  if value is some(code) and code.is_name and code.used is some(returned) {
+    if run.stack.any(held => held.is_named(returned)) { @is_faulty = true }
+  }
+
+  @runs.push(@release_above(run, 0))
+}
+
+fn Verdict.release_above(edit self, take run: Run, size: Int) -> Run {
+  while run.stack.size > size and run.stack.pop() is some(held) {
+    if held.origin.is_name_only { continue }
+    if run.handed_over.any(taken => held.uses(taken)) { @is_faulty = true }
+    run = @run(run, held.release, held.origin.rounds)
+  }
+
+  run
+}
+
+fn Verdict.repeat(edit self, repeat: Loop, using: [Int], start: [Run]) -> List<Run> {
+  if not can_keep(repeat) or start.any(run => run.needs_index(repeat.index)) { @is_faulty = true }
+
+  outer_keeps = replace(edit @keeps, repeat.keeps)
+  var runs = copy start, ended = List<Run>(), kept_lists = Set<List<(Int, Int)>>()
+  for number in 0..=max_rounds {
+    if runs.any(run => using.any(used => run.handed_over.has(used))) { @is_faulty = true }
+    (going_on, done) = @split(runs, repeat.condition)
+    ended.append(done)
+    if number == max_rounds or going_on.is_empty() { break }
+
+    round = Round { index: repeat.index, number }
+    started = going_on.map(run => Run {
+      ..run,
+      rounds: run.rounds + [round],
+      bases: run.bases + [run.stack],
+    })
+
+    runs = @walk(repeat.moves, started).map(run => @end_round(run, edit kept_lists))
+  }
+
+  if kept_lists.size > 1 { @is_faulty = true }
+  @keeps = outer_keeps
+  for edit run in ended {
+    origin = Origin {
+      rounds: run.rounds + [Round { index: repeat.index, number: 0 }],
+      is_name_only: true,
+    }
+
+    for resource in repeat.keeps {
+      number = kept_lists.keys().first()?.first_where(it => it.0 == resource)?.1 else 0
+      run.stack.push(Held { resource, release: Code { number, used: none }, origin })
+      run.handed_over.retain(other => other != resource)
+    }
+  }
+
+  ended
+}
+
+fn Run.needs_index(self, index: Int) -> Bool {
+  real = @stack.filter(held => not held.origin.is_name_only)
+  (@rounds + real.flat_map(held => held.origin.rounds)).any(round => round.index == index)
+}
+
+// Adds the round's kept resources and their releases, in order, to `kept_lists`.
+fn Verdict.end_round(edit self, take run: Run, edit kept_lists: Set<List<(Int, Int)>>) -> Run {
+  base = run.bases.pop() else panic("a round has started")
+  _ = run.rounds.pop()
+  if run.stack.first_items(base.size) != base {
+    @is_faulty = true
+    return run
+  }
+
+  added = copy run.stack[base.size..]
+  (kept, own) =
+    (added.filter(it => @keeps.has(it.resource)), added.filter(it => not @keeps.has(it.resource)))
+  real = added.filter(held => not held.origin.is_name_only)
+  if real.first_items(kept.size) != kept { @is_faulty = true }
+  if not @keeps.all(resource => kept.any(held => held.resource == resource)) { @is_faulty = true }
+  kept_lists.add(kept.map(held => (held.resource, held.release.number)))
+
+  run.stack =
+    base + kept.map(held => Held { ..held, origin: Origin { ..held.origin, is_past: true } }) + own
+  run = @release_above(run, base.size + kept.size)
+  run.handed_over.extend(own.map(held => held.resource))
+  run
+}
+
+// These rules are about all of a loop's moves, whether or not their round gets to its end.
+fn can_keep(repeat: Loop) -> Bool {
+  inside = actions_in(repeat.moves)
+  acquired = acquired_by(inside)
+  repeat.keeps.all(resource => acquired.has(resource)) and inside.all(action => match action {
+    :get(_, held, _) => not repeat.keeps.has(held.resource)
+      or acquired.all(it => repeat.keeps.has(it) or not held.uses(it))
+    :give(_, gifts, _, _) | :leave(_, gifts) => not gifts.all().any(gift => repeat.keeps.has(gift))
+    :repeat(inner) => not acquired_by(actions_in(inner.moves)).any(it => repeat.keeps.has(it))
+    :work(_, _) | :choose(_, _, _) => true
+  })
+}
+
+fn acquired_by(actions: [Action]) -> List<Int> {
+  actions.filter_map(action => if action is :get(_, held, _) { some(held.resource) } else { none })
+}
+
+// Lists the moves' actions as they're marked, and all those inside them.
+pub fn actions_in(moves: [Move]) -> List<Action> {
+  moves.flat_map(
+    move => [as_marked(move)] + match move.action {
+      :get(_, _, some(check)) | :work(_, some(check)) | :give(_, _, some(check), _) =>
+        actions_in(check.moves)
+      :choose(_, then, otherwise) => actions_in(then) + actions_in(otherwise)
+      :repeat(repeat) => actions_in(repeat.moves)
+      else => []
+    }
+  )
 }

@@ -13,6 +13,14 @@ fn Machine.run(edit self, lines: [Str]) -> Int? {
     line = lines[at].trim().trim_suffix(";")
     if line.strip_prefix("if ") is some(condition) {
       if @evaluate(condition.trim_suffix(" \{")) == 0 { at = block_end(lines, at) }
+    } else if line.strip_prefix("while ") is some(condition) {
+      if @evaluate(condition.trim_suffix(" \{")) == 0 { at = block_end(lines, at) }
+    } else if line == "}" and lines[block_start(lines, at)].trim().starts_with("while ") {
+      at = block_start(lines, at) - 1
+    } else if line.cut_text(" += ") is (name, some("1")) {
+      @variables.increment(name)
+    } else if line.cut_text(" -= ") is (name, some("1")) {
+      @variables[name] = @evaluate(name) - 1
     } else if line == "} else \{" {
       at = block_end(lines, at)
     } else if line.strip_prefix("goto ") is some(label) {
@@ -41,10 +49,20 @@ fn Machine.evaluate(edit self, text: Str) -> Int {
   if generate.resources.find_where(name => name == text) is some(resource) { return resource }
   if text.starts_with("(") { return @evaluate(text[1..text.size - 1]) }
   (function, some(arguments)) = text.cut('(') else {
+    if text.cut_text(" || ") is (left, some(right)) {
+      return max(@evaluate(left), @evaluate(right))
+    }
+
+    if text.strip_suffix(" > 0") is some(left) {
+      return if @evaluate(left) > 0 { 1 } else { 0 }
+    }
+
+    if text.cut_text(" + ") is (left, some(right)) { return @evaluate(left) + @evaluate(right) }
+    if text.cut_text(" * ") is (left, some(right)) { return @evaluate(left) * @evaluate(right) }
     return text.to_int() else @variables.get(text) else panic("{text} has no value")
   }
 
-  number = arguments.cut(',').0.to_int() else panic("a call starts with its number")
+  number = @evaluate(arguments.cut(',').0)
   @trace.push(number)
   if function == "op" { number } else if @answers.remove(0) { 1 } else { 0 }
 }
@@ -54,6 +72,12 @@ fn block_end(lines: [Str], start: Int) -> Int {
   start
     + 1
     + (lines[start + 1..].find_where(line => line.starts_with(closing)) else panic("unclosed"))
+}
+
+fn block_start(lines: [Str], end: Int) -> Int {
+  indent = lines[end].bytes.skip(0, " ")
+  lines[..end].find_last_where(line => line.ends_with("\{") and line.bytes.skip(0, " ") == indent)
+    else panic("unopened")
 }
 
 fn compare(sample: Sample) {
@@ -90,7 +114,12 @@ test "a procedure is refused just when a path is faulty, and otherwise each path
   seed: Int,
 ) {
   set_time_limit(120s)
-  _ = generate.grow(seed, 28, compare)
+  _ = generate.grow(seed, 28, false, compare)
+}
+
+test "so is a procedure with loops, on each path of up to two rounds" (seed: Int) {
+  set_time_limit(120s)
+  _ = generate.grow(seed, 28, true, compare)
 }
 
 // Names the rarer kinds of move that are among these.
@@ -131,7 +160,7 @@ fn kinds(moves: [Move]) -> List<Text> {
 test "the random procedures that are accepted have each hard case" {
   var seen = Set<Text>()
   for seed in 0..500 {
-    sample = generate.grow(seed, 28, _ => {})
+    sample = generate.grow(seed, 28, false, _ => {})
     seen.extend(kinds(sample.moves))
     code = cleanup.build(generate.describe(sample, "f()", "int")).emit(cleanup.c, :labeled)
     if code.contains(" = has_") { seen.add("copied flag") }
@@ -151,4 +180,40 @@ test "the random procedures that are accepted have each hard case" {
     "using",
     "using acquisition",
   ]
+}
+
+test "the random procedures with loops have each hard case, and each refusal" {
+  set_time_limit(120s)
+  var seen = Set<Text>()
+  for seed in 0..200 {
+    _ = generate.grow(seed, 28, true, sample => {
+      procedure = cleanup.build(generate.describe(sample, "f()", "int")) catch e {
+        seen.add("{e.reason}".cut('(').0)
+        return
+      }
+
+      code = procedure.emit(cleanup.c, :labeled)
+      if code.contains(" || ") { seen.add("several flags for an unwinding") }
+      if code.contains("        while (_j > 0)") and code.contains("_i + ") {
+        seen.add("inner unwinding")
+      }
+
+      if code.contains("_i + 1000000 * _j") { seen.add("nested loops") }
+    })
+  }
+
+  expect [
+    "several flags for an unwinding",
+    "inner unwinding",
+    "nested loops",
+    "index_in_use",
+    "handed_over_each_round",
+    "kept_not_acquired",
+    "kept_in_inner_loop",
+    "kept_handed_over",
+    "kept_missing",
+    "kept_differently",
+    "older_than_kept",
+    "kept_release_uses_own",
+  ].filter(kind => not seen.has(kind)) == []
 }
