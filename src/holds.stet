@@ -26,6 +26,10 @@ pub fn Release.counter(self) -> Index? {
 // The release of `holder` uses `needed`.
 pub data Need { holder: Resource, needed: Resource }
 
+pub fn Need.is_among(self, resources: [Resource]) -> Bool {
+  resources.has(@holder) and resources.has(@needed)
+}
+
 pub type Truth = yes | no | flag(Flag)
 pub data Hold { release: Release, is_held: Truth }
 pub data Assignment { flag: Flag, value: Truth }

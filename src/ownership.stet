@@ -40,14 +40,16 @@ fn Status.joined(self, other: Status) -> Status {
 
 // `needs` has those of each release that's held on some path. `unmet` has the needs whose resource
 // was handed over while the holder was held. That's only a fault if the holder is then released,
-// since it may be handed over too. `depth` counts the loops around this point, and `keeps` has what
-// the innermost one keeps. Inside that loop, their statuses are for the current round.
+// since it may be handed over too. `depth` counts the loops around this point.
+//
+// Inside a loop, a kept name's status is for the current round. What a past round has kept needs
+// its own round's resources and not this one's, so those needs are `set_aside` until the loop ends.
 type State {
   statuses: List<Status>,
   needs: Set<Need>,
   unmet: Set<Need>,
+  set_aside: Set<Need> = Set(),
   depth: Int = 0,
-  keeps: List<Resource> = [],
 }
 
 pub fn check(procedure: Lowered) {
@@ -123,7 +125,7 @@ fn State.acquire(edit self, acquisition: Acquisition, names: [Text]) {
 
   // The newer resource would be released first, and the older one's release would then use it.
   for need in @needs {
-    if need.needed == resource and not @is_from_past_round(need) {
+    if need.needed == resource {
       fail Refusal { step, reason: :release_uses_newer(names[need.holder], name) }
     }
   }
@@ -140,11 +142,6 @@ fn State.acquire(edit self, acquisition: Acquisition, names: [Text]) {
   }
 
   @statuses[resource] = held_at(@depth)
-}
-
-// What an earlier round has kept only needs that round's resources, and not this one's.
-fn State.is_from_past_round(self, need: Need) -> Bool {
-  @keeps.has(need.holder) and @keeps.has(need.needed) and not @statuses[need.holder].is_held()
 }
 
 fn State.hand_over(edit self, handover: Handover, names: [Text]) {
@@ -201,10 +198,12 @@ fn State.repeat(edit self, repeat: Loop, names: [Text]) {
 
   // The first round would find these. Then loops inside loops would take twice as long each.
   for kept in kept_acquisitions(repeat) {
-    for needed in kept.needs { @needs.add(Need { holder: kept.release.resource, needed }) }
+    for needed in kept.needs {
+      need = Need { holder: kept.release.resource, needed }
+      if need.is_among(repeat.keeps) { @set_aside.add(need) } else { @needs.add(need) }
+    }
   }
 
-  outer_keeps = replace(edit @keeps, repeat.keeps)
   @depth += 1
   loop {
     for resource in repeat.uses { @use(resource, repeat.place, names) }
@@ -212,23 +211,34 @@ fn State.repeat(edit self, repeat: Loop, names: [Text]) {
     round.follow(repeat.body, names)
     if always_exits(repeat.body) { break }
 
-    round.end_round(repeat.place, names)
+    round.set_kept_aside(repeat.keeps, repeat.place, names)
+    round.release_own(repeat.place, names)
     if @includes(round) { break }
     @join(round)
   }
 
   @depth -= 1
-  @keeps = outer_keeps
-  for resource in repeat.keeps { @statuses[resource] = held_at(@depth) }
+  @end_loop(repeat.keeps)
 }
 
-// Sets aside what the loop keeps, and releases the round's own resources.
-fn State.end_round(edit self, place: Place, names: [Text]) {
-  if @keeps.first_where(resource => @statuses[resource].is_missing) is some(resource) {
+fn State.set_kept_aside(edit self, keeps: [Resource], place: Place, names: [Text]) {
+  if keeps.first_where(resource => @statuses[resource].is_missing) is some(resource) {
     fail Refusal { step: place, reason: :kept_missing(names[resource]) }
   }
 
-  for resource in @keeps { @statuses[resource] = untouched }
+  for resource in keeps { @statuses[resource] = untouched }
+  @set_aside.add_all(@needs.filter(need => need.is_among(keeps)))
+  @needs.retain(need => not need.is_among(keeps))
+}
+
+// From here on, each kept name stands for all of its rounds.
+fn State.end_loop(edit self, keeps: [Resource]) {
+  for resource in keeps { @statuses[resource] = held_at(@depth) }
+  @needs.add_all(@set_aside.filter(need => need.is_among(keeps)))
+  @set_aside.retain(need => not need.is_among(keeps))
+}
+
+fn State.release_own(edit self, place: Place, names: [Text]) {
   for need in @unmet {
     if @is_own(need.holder) { fail unmet_need(need, place, names) }
   }
@@ -253,6 +263,7 @@ fn State.is_own(self, resource: Resource) -> Bool {
 fn State.includes(self, other: State) -> Bool {
   @needs.has_all(other.needs)
     and @unmet.has_all(other.unmet)
+    and @set_aside.has_all(other.set_aside)
     and List.filled_by(@statuses.size, at => @statuses[at].joined(other.statuses[at])) == @statuses
 }
 
@@ -271,6 +282,7 @@ fn State.join(edit self, other: State) {
 
   @needs.add_all(other.needs)
   @unmet.add_all(other.unmet)
+  @set_aside.add_all(other.set_aside)
 }
 
 // No path through `ops` misuses a resource, and `after` has each handover that outlasts them.

@@ -104,6 +104,10 @@ test "inside the loop, a kept name is only that round's resource" {
   expect verdict([both]) == "built"
   expect verdict([both, give("fds[i]")])
     == "step 3: releasing maps[i] uses fds[i], which may have been handed over"
+  leaving = branch("c", [get("maps[i]"), open, finish("1")])
+  expect verdict([repeat("i", "c", [leaving, open, map], ["fds[i]", "maps[i]"])]) == "built"
+  expect verdict([both, give("fds[i]"), acquire("fds[i]", "", "close_all();")])
+    == "step 3: releasing maps[i] uses fds[i], which would be released first"
   expect verdict([repeat("i", "c", [map, open], ["fds[i]", "maps[i]"])])
     == "step 1.loop.2: releasing maps[i] uses fds[i], which would be released first"
 }
