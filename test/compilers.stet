@@ -1,20 +1,12 @@
 // Builds random procedures with each target's real compiler, runs every path through them, and
 // compares what ran with the model. A target whose compiler isn't installed is skipped.
 
-import cleanup { Description, Step, Style, Syntax, acquire, finish }
-import exec
-import io
-import settings
+import cleanup { Description, Step, Style, acquire, finish }
 import ../tests/generate { Sample }
 import ../tests/model { Check, Code, Gifts, Held, Move }
+import ../tests/toolchains { Target, entry_point, header, output_of }
 
 const sample_count = 120
-
-table Target | syntax: Syntax | tool: Str | file: Str | integer: Str {
-  c          | cleanup.c      | "gcc"     | "main.c"  | "int"
-  rust       | cleanup.rust   | "rustc"   | "main.rs" | "i32"
-  python     | cleanup.python | "python3" | "main.py" | "int"
-}
 
 data Mismatch { target: Target, style: Style, subject: Text }
 
@@ -51,14 +43,6 @@ fn support(target: Target, answers: Str) -> Text {
   }
 }
 
-fn header(target: Target, name: Str, returns_value: Bool) -> Text {
-  match target {
-    :c => "{if returns_value { "int" } else { "void" }} {name}(void)"
-    :rust => "fn {name}(){if returns_value { " -> i32" } else { "" }}"
-    :python => "def {name}()"
-  }
-}
-
 // An index starts out as it might be left by other code, which no cleanup should take for rounds.
 fn declaration(target: Target, index: Str) -> Text {
   match target {
@@ -74,29 +58,6 @@ fn repeated(target: Target, count: Int, body: Str) -> Text {
     :rust => "for _ in 0..{count} \{ {body} }\n"
     :python => "for _ in range({count}): {body}\n"
   }
-}
-
-fn entry_point(target: Target, body: Str) -> Text {
-  match target {
-    :c => "int main(void) \{\n{body}}\n"
-    :rust => "fn main() \{\n{body}}\n"
-    :python => body
-  }
-}
-
-fn output_of(target: Target, source: Str) -> Text {
-  io.with_temp_folder(folder => {
-    io.save("{folder}/{target.file}", source)
-    start = exec.Start { folder }
-    match target {
-      :c => _ = exec.output("gcc -std=c99 -O1 -Wall -Wextra -Werror main.c -o main", start)
-      :rust => _ = exec.output("rustc -D warnings main.rs -o main", start)
-      :python => return exec.output("python3 main.py", start)
-    }
-
-    program: Path = "{folder}/main"
-    exec.output("{program}")
-  })
 }
 
 fn compare(samples: [Sample], target: Target, style: Style) {
@@ -182,28 +143,8 @@ fn main() {
   samples = List.filled_by(sample_count, seed => generate.grow(seed, 35, false, _ => {}))
     + List.filled_by(sample_count, seed => generate.grow(seed, 35, true, _ => {}))
     + [89, 90, 98, 99, 120].flat_map(length => long_samples(length))
-  for target in Target.all {
-    if not is_installed(target) {
-      if settings.path("SKIP_FILE") is some(file) { io.save(file, "{target.tool} isn't installed") }
-      continue
-    }
-
-    for style in Style.all {
-      if style == :labeled and target.syntax.labels is none { continue }
-      compare(samples, target, style)
-      compare_values(target, style)
-    }
+  for (target, style) in toolchains.installed() {
+    compare(samples, target, style)
+    compare_values(target, style)
   }
-}
-
-fn is_installed(target: Target) -> Bool {
-  match target {
-    :c => exec.check_exists("gcc")
-    :rust => exec.check_exists("rustc")
-    :python => exec.check_exists("python3")
-  } catch _ {
-    return false
-  }
-
-  true
 }

@@ -186,3 +186,45 @@ test "a name that's listed twice is kept once" {
   twice = repeat("i", "i < n", [get("a[i]")], ["a[i]", "a [ i ]"])
   expect last_cleanup([twice]) == last_cleanup([keeping(["a[i]"])])
 }
+
+// test/loop_cases.stet runs the ones that are built.
+test "the owner's examples are refused, and name the step and the resource or index" {
+  cells = repeat("j", "j < 2", [get("cell[j]")], ["cell[j]"])
+  (label, clock, take_label) = (get("label"), get("clk[i]"), give("label"))
+  labeled_clock =
+    acquire("clk[i]", "clk[i] = get();", "put(label, clk[i]);", fails_if("!clk[i]", "-1"))
+  (steps, refusal): (List<Step>, Text) = each(
+    (
+      [
+        repeat(
+          "i",
+          "i < n",
+          [branch("big(i)", [get("tmp")]), call("", fails_if("bad(i)", "-2"))],
+          ["tmp"],
+        ),
+      ],
+      "step 1: tmp is kept, but a round may end without it",
+    ),
+    ([keeping(["a[i]"]), keeping(["b[i]"])], "step 2: another loop may still need the index i"),
+    (
+      [repeat("i", "i < n", [get("row[i]"), cells], ["row[i]", "cell[j]"])],
+      "step 1.loop.2.loop.1: cell[j] is kept by an outer loop, so this one can't acquire it",
+    ),
+    (
+      [get("dev"), repeat("i", "i < n", [label, clock], ["clk[i]"])],
+      "step 2: label may still be held at a round's end, and is older than clk[i], which is kept",
+    ),
+    (
+      [get("dev"), repeat("i", "i < n", [label, labeled_clock, take_label], ["clk[i]"])],
+      "step 2.loop.2: clk[i] is kept, but releasing it uses label, which only lasts for a round",
+    ),
+    (
+      [get("dev"), repeat("i", "i < n", [label, clock, take_label, give("dev")], ["clk[i]"])],
+      "step 2.loop.4: dev is from before the loop, so a round that hands it over has to finish",
+    ),
+  )
+
+  expect verdict(steps) == refusal
+  expect verdict([get("dev"), repeat("i", "i < n", [label, clock, take_label], ["clk[i]"])])
+    == "built"
+}
