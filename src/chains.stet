@@ -87,18 +87,25 @@ pub fn Chains.add(edit self, cleanups: [Cleanup]) -> Chain {
 
     spec before = @links
     spec older = chain
-    chain = @link(Link { cleanup, next: chain })
+    chain = @link(cleanup, chain)
     proof later_links_change_nothing(before, @links, older, cleanups[..at])
   }
 
   chain
 }
 
-fn Chains.link(edit self, link: Link) -> Int {
-  proved require if link.next is some(next) { 0 <= next < @links.size }
-  claim 0 <= result < @links.size and @links[result] == link
+fn Chains.link(edit self, cleanup: Cleanup, next: Chain) -> Int {
+  proved require is_within(next, @links)
+  claim 0 <= result < @links.size and @links[result] == Link { cleanup, next }
   claim (old @links).is_prefix_of(@links)
 
+  // A chain's links are usually added in a row, and comparing is faster than looking up.
+  guess = (next else -1) + 1
+  if @links.get(guess) is some(found) and found.next == next and found.cleanup == cleanup {
+    return guess
+  }
+
+  link = Link { cleanup, next }
   if @numbers.get(link) is some(number) { return number }
   @numbers[link] = @links.size
   @links.push(link)

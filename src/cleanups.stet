@@ -21,8 +21,8 @@ pub fn cleanups_of(holds: [Hold]) -> List<Cleanup> {
       continue
     }
 
-    if cleanups.last() is some(:unwind(last)) and last.index == index {
-      cleanups[cleanups.size - 1] = :unwind(Unwinding { ..last, holds: last.holds + [hold] })
+    if edit cleanups.last() is some(:unwind(last)) and last.index == index {
+      last.holds.push(hold)
     } else {
       older = holds[..at].filter(other => other.release.counter() == index)
       cleanups.push(:unwind(Unwinding { index, holds: [hold], older }))

@@ -225,7 +225,7 @@ fn Planner.repeat(edit self, repeat: Loop, edit held: List<Hold>) -> Stretch {
   outer_keeps = replace(edit @keeps, repeat.keeps)
   kept = @kept_by(repeat)
   for hold in kept {
-    holds.acquire(edit held, Release { ..hold.release, span: :past_rounds })
+    holds.acquire(edit held, Release { ..copy hold.release, span: :past_rounds })
   }
 
   var at_end = copy held

@@ -61,19 +61,24 @@ fn find_acquisitions(
 
 // Lists the acquisitions and handovers on the paths that get to the end of `ops`.
 pub fn lasting_changes(ops: [Op]) -> List<Op> {
-  if always_exits(ops) { return [] }
-
   var changes = List<Op>()
+  add_lasting_changes(ops, edit changes)
+  changes
+}
+
+fn add_lasting_changes(ops: [Op], edit changes: List<Op>) {
+  if always_exits(ops) { return }
   for op in ops {
     match op {
       :acquire(_) | :hand_over(_) => changes.push(op)
-      :branch(fork) => changes.append(lasting_changes(fork.then) + lasting_changes(fork.otherwise))
-      :repeat(inner) => changes.append(lasting_changes(inner.body))
+      :branch(fork) => {
+        add_lasting_changes(fork.then, edit changes)
+        add_lasting_changes(fork.otherwise, edit changes)
+      }
+      :repeat(inner) => add_lasting_changes(inner.body, edit changes)
       :run(_) | :use(_, _) | :overwrite(_) | :exit(_) => {}
     }
   }
-
-  changes
 }
 
 // Lists the acquisitions of what the loop keeps, on the paths that get to a round's end.

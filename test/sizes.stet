@@ -1,7 +1,9 @@
 // Builds and emits procedures that are far larger than real ones, in each shape that could be slow
 // or deep, and checks how many releases come out.
 
-import cleanup { Description, Step, Style, acquire, branch, call, fails_if, finish, transfer }
+import cleanup {
+  Description, Step, Style, acquire, branch, call, fails_if, finish, repeat, transfer,
+}
 
 data WrongCount { shape: Text, style: Style, releases: Int }
 data SlowJoin { making_flags: Duration, keeping_flags: Duration }
@@ -58,4 +60,33 @@ fn main() {
   var deep = List<Step>()
   for name in names(1000) { deep = [branch("is({name})", [get(name)], deep)] }
   run("1,000 branches deep", deep, 1000, 1000)
+  run_loops()
+}
+
+fn run_loops() {
+  // In nested blocks, each exit inside a round has its own copy of the releases.
+  kept = repeat("i", "more()", names(500).map(get), names(500))
+  run("500 kept by one loop", [kept], 500 + 499, 501 * 500 + 500 * 499 / 2)
+
+  in_turn = names(300).map(name => repeat("at_{name}", "more()", [get(name)], [name]))
+  run("300 loops in turn", in_turn, 300, 300 + 300 * 301 / 2)
+
+  // Each kept name gets a flag of its own, and they share one unwinding.
+  plain = names(500).map(name => acquire(name, "", "put(base, {name});"))
+  optional = names(500).map(name => branch("c", [transfer([name], "")]))
+  run(
+    "500 kept, each maybe handed over",
+    [repeat("i", "c", plain, names(500))] + optional,
+    500,
+    500,
+  )
+
+  // Every loop has to be checked for more than one round.
+  var deep = List<Step>()
+  for name in names(200) {
+    own = acquire("own_{name}", "", "drop();")
+    deep = [repeat("at_{name}", "c", [acquire(name, "", "put(base);"), own] + deep, [name])]
+  }
+
+  run("200 loops deep", deep, 200, 200)
 }
