@@ -5,7 +5,6 @@
 
 pub module
 
-import ./src/holds { Resource }
 import ./src/labeled
 import ./src/line_runs { body_outcome }
 import ./src/lines
@@ -17,7 +16,7 @@ import ./src/plan { Plan }
 import ./src/plan_runs { planned_outcome }
 import ./src/refusal
 import ./src/render { Frame }
-import ./src/runs { History, Run, ops_keep_accounts }
+import ./src/runs { Held, History, Run, ops_keep_accounts }
 import ./src/step_runs { described_run }
 import ./src/syntax
 import ./steps { Acquire, Branch, Call, Finish, Gives, Repeat, Transfer }
@@ -114,13 +113,13 @@ pub fn build(description: Description) -> Procedure fails Refusal {
   claim if succeeds { result.description == description }
 
   // Nothing leaks, and nothing is freed twice or without having been acquired. On every path, a
-  // resource is released or handed over once for each time that its acquisition succeeded.
+  // resource is released or handed over once for each time that its acquisition succeeded, and
+  // it's released with the indexes of the rounds that it was acquired in.
   claim if succeeds {
     every answers: List<Bool> {
       run = result.path(answers)
-      not run.is_faulty and every resource: Resource {
-        run.acquired.count_of(resource)
-          == run.history.release_count(resource) + run.given.count_of(resource)
+      not run.is_faulty and every held: Held {
+        run.acquired.count_of(held) == run.history.release_count(held) + run.given.count_of(held)
       }
     }
   }
@@ -130,19 +129,25 @@ pub fn build(description: Description) -> Procedure fails Refusal {
     every answers: List<Bool> { not result.path(answers).returns_released }
   }
 
-  // No release uses what a transfer has taken, whether it names it or its step is `.using` it.
+  // No release uses what a transfer or a round's end has taken, whether it names it or its step is
+  // `.using` it.
   claim if succeeds {
     every answers: List<Bool> { not result.path(answers).release_uses_taken }
+  }
+
+  // No loop starts on an index that an enclosing loop has, or that's needed to release something.
+  claim if succeeds {
+    every answers: List<Bool> { not result.path(answers).reuses_index }
   }
 
   lowered = lower.lower(description)
   ownership.check(lowered)
   prove every answers: List<Bool> {
-    every resource: Resource {
-      described_run(description, lowered.numbering, answers).accounts_for(resource)
+    every held: Held {
+      described_run(description, lowered.numbering, answers).accounts_for(held)
     }
   } by {
-    ops_keep_accounts(lowered.ops, Run { history: History { answers } }, resource)
+    ops_keep_accounts(lowered.ops, Run { history: History { answers } }, held)
   }
 
   frame = Frame {
@@ -165,7 +170,8 @@ pub fn build(description: Description) -> Procedure fails Refusal {
 // Returns the procedure's source code, which ends with a newline.
 pub fn Procedure.emit(self, target: Syntax, style: Style) -> Text fails SyntaxError {
   // On every path, the lines that are written run the author's text in order, then release what's
-  // held, newest first, and return the author's value. Writing them as text is only tested.
+  // held, newest first and each with its own round's index, and return the author's value. Writing
+  // them as text is only tested.
   claim before render.render(frame, _, body, _) {
     frame == @frame and every answers: List<Bool> {
       body_outcome(body, frame.result_type is none, History { answers }) == @path(answers).outcome()

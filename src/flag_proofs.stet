@@ -107,17 +107,17 @@ proof fn kept_truths_stay(truth: Truth, assigned: [Assignment], flags: Set<Flag>
   }
 }
 
-proof fn cleanup_stays(links: [Link], chain: Chain, assigned: [Assignment], flags: Set<Flag>) {
-  require are_closed(assigned, flags),
+proof fn cleanup_stays(links: [Link], chain: Chain, progress: Progress, flags: Set<Flag>) {
+  require are_closed(progress.assigned, flags),
     every link in links {
       link.cleanup.holds().all(hold => is_kept(hold.is_held, flags))
     }
 
-  claim released_by(chain_cleanups(links, chain), assigned.filter(change => flags.has(change.flag)))
-    == released_by(chain_cleanups(links, chain), assigned)
+  claim after_cleanups(chain_cleanups(links, chain), keeping(progress, flags))
+    == keeping(after_cleanups(chain_cleanups(links, chain), progress), flags)
 
   if chain is some(number) and 0 <= number < links.size {
-    cleanup_stays(links[..number], links[number].next, assigned, flags)
+    cleanup_stays(links[..number], links[number].next, progress, flags)
   }
 }
 
@@ -142,5 +142,5 @@ proof fn whole_plan(
   start = Progress { history }
   on_path(ops, actions, planned.body.exit, from, to, start, Run { history })
   end = after_stretch(actions, planned.body.exit, start)
-  if end.exit is some(exit) { cleanup_stays(to.links, exit.cleanup, end.assigned, flags) }
+  if end.exit is some(exit) { cleanup_stays(to.links, exit.cleanup, end, flags) }
 }

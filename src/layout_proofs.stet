@@ -5,16 +5,16 @@ import ./line_runs { Machine, after_line, after_lines, lines_in_turn, then_line 
 import ./lines { Line, Style }
 import ./plan { Action, Condition, Ending, Exit }
 import ./plan_runs {
-  Progress, actions_in_turn, after_action, after_actions, an_exit_is_final, released_by, one_action,
+  Progress, actions_in_turn, after_action, after_actions, after_cleanups, an_exit_is_final,
+  one_action,
 }
 
 pub spec data Layout { style: Style, links: List<Link> }
 
 // Runs the chain, and returns.
 pub spec fn cleaned_up(machine: Machine, chain: Chain, links: [Link]) -> Machine {
-  history =
-    machine.history.after_releasing(released_by(chain_cleanups(links, chain), machine.assigned))
-  Machine { ..machine, history, mode: :returned }
+  cleaned = after_cleanups(chain_cleanups(links, chain), machine.progress())
+  Machine { ..machine.with_cleanup(cleaned), mode: :returned }
 }
 
 pub spec fn settled(machine: Machine, owed: Chain, links: [Link]) -> Machine {
@@ -27,7 +27,12 @@ pub spec fn settled(machine: Machine, owed: Chain, links: [Link]) -> Machine {
 
 // Where the lines should be when the plan has got this far.
 pub spec fn machine_at(progress: Progress, layout: Layout) -> Machine {
-  machine = Machine { history: progress.history, assigned: progress.assigned }
+  machine = Machine {
+    history: progress.history,
+    assigned: progress.assigned,
+    counts: progress.counts,
+  }
+
   exit = progress.exit else return machine
   leaving = Machine {
     ..machine,

@@ -1,9 +1,9 @@
 // What it means to run a laid-out body, for claims. It's read a line at a time, as the target
 // would.
 
-import ./holds { Assignment }
+import ./holds { Assignment, Index }
 import ./lines { Line }
-import ./plan_runs { is_met, is_true }
+import ./plan_runs { Counts, Progress, after_cleanup, is_met }
 import ./runs { History, Outcome }
 
 // An arm that isn't taken is skipped, and the number counts the blocks that are open inside it. A
@@ -14,8 +14,18 @@ pub spec type Mode = running | skipping(Int) | jumping(Int) | returned
 pub spec data Machine {
   history: History,
   assigned: List<Assignment> = [],
+  counts: Counts = Counts {},
   result: Text? = none,
   mode: Mode = :running,
+}
+
+pub spec fn Machine.progress(self) -> Progress {
+  Progress { history: @history, assigned: @assigned, counts: @counts }
+}
+
+// A cleanup changes nothing else.
+pub spec fn Machine.with_cleanup(self, cleaned: Progress) -> Machine {
+  Machine { ..self, history: cleaned.history, counts: cleaned.counts }
 }
 
 pub spec fn after_lines(lines: [Line], machine: Machine) -> Machine {
@@ -47,13 +57,8 @@ pub spec fn after_running(line: Line, machine: Machine) -> Machine {
       mode: if is_met(condition, history) { :running } else { :skipping(0) },
     }
     :otherwise => Machine { ..machine, mode: :skipping(0) }
-    :close | :label(_) | :start(_) | :repeat(_, _, _) => machine
-    :release(:unwind(_)) => machine
-    :release(:release(hold)) => if is_true(hold.is_held, machine.assigned) {
-      Machine { ..machine, history: history.after(:released(hold.release)) }
-    } else {
-      machine
-    }
+    :close | :label(_) => machine
+    :release(cleanup) => machine.with_cleanup(after_cleanup(cleanup, machine.progress()))
     :save_result(value) => Machine {
       ..machine,
       history: history.after(:worked_out(value)),
@@ -67,7 +72,36 @@ pub spec fn after_running(line: Line, machine: Machine) -> Machine {
       mode: :returned,
     }
     :jump(number) => Machine { ..machine, mode: :jumping(number) }
+    :start(index) => Machine { ..machine, counts: machine.counts.with_number(index, 0) }
+    :repeat(index, condition, body) =>
+      after_passes(index, condition, body, machine, history.answers.size).after_asking(condition)
   }
+}
+
+// Runs at most `count` rounds. A jump or a return leaves the loop.
+pub spec fn after_passes(
+  index: Index,
+  condition: Text,
+  body: [Line],
+  start: Machine,
+  count: Int,
+) -> Machine {
+  if count <= 0 { return start }
+  machine = after_passes(index, condition, body, start, count - 1)
+  if machine.mode != :running or not machine.history.next_answer() { return machine }
+  after_lines(body, machine.after_asking(condition)).counted_up(index)
+}
+
+pub spec fn Machine.after_asking(self, condition: Text) -> Machine {
+  if @mode == :running {
+    Machine { ..self, history: @history.after_asking(condition) }
+  } else {
+    self
+  }
+}
+
+pub spec fn Machine.counted_up(self, index: Index) -> Machine {
+  if @mode == :running { Machine { ..self, counts: @counts.counted_up(index) } } else { self }
 }
 
 pub spec fn after_skipping(line: Line, depth: Int) -> Mode {

@@ -11,11 +11,11 @@ import ./paths { can_end }
 import ./refusal { Refusal }
 import ./rounds
 import ./runs {
-  History, Run, after_op, after_ops, always_finishes, finished_runs_stay, ops_in_turn,
+  History, Run, after_op, after_ops, after_rounds, always_finishes, finished_runs_stay, ops_in_turn,
 }
 import ./step_runs {
-  Marks, after_check, after_gives, after_names, after_step, after_steps, after_text, described_run,
-  marks_of, resource_named,
+  Marks, after_check, after_gives, after_names, after_repeats, after_step, after_steps, after_text,
+  described_run, marks_of, resource_named, resources_named,
 }
 import ../steps {
   Acquire, Action, Branch, Call, Description, Failure, Finish, Gives, Repeat, Step, Transfer,
@@ -224,6 +224,8 @@ fn Lowerer.branch(self, branch: Branch, site: Site) -> List<Op> {
 }
 
 fn Lowerer.repeat(self, repeat: Repeat, site: Site) -> List<Op> {
+  claim if succeeds { @means_step(result, :repeat(repeat), site) }
+
   place = site.place
   if repeat.index.is_blank() { fail Refusal { step: place, reason: :blank_index } }
   if repeat.condition.is_blank() { fail Refusal { step: place, reason: :blank_condition } }
@@ -234,6 +236,7 @@ fn Lowerer.repeat(self, repeat: Repeat, site: Site) -> List<Op> {
   body = @block(repeat.steps, "{place}.loop.")
   lowered = Loop { index, condition: repeat.condition, uses, body, keeps, place }
   rounds.check_keeps(lowered, @numbering.names.spellings)
+  proof lower_loop(self, lowered, repeat, site)
   [:repeat(lowered)]
 }
 

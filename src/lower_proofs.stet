@@ -111,3 +111,41 @@ proof fn each_is_given(
     )
   }
 }
+
+spec fn Lowerer.means_rounds(self, lowered: Loop, repeat: Repeat) -> Bool {
+  lowered.condition == repeat.condition and @means(lowered.body, repeat.steps)
+}
+
+proof fn lower_rounds(lowerer: Lowerer, lowered: Loop, repeat: Repeat, start: Run, count: Int) {
+  spec end = after_rounds(lowered, start, count)
+
+  require lowerer.means_rounds(lowered, repeat), not start.has_finished
+
+  claim end == after_repeats(repeat, lowered.keeps, lowerer.numbering, start, count)
+    and lowerer.fits(end)
+
+  if count > 0 { lower_rounds(lowerer, lowered, repeat, start, count - 1) }
+}
+
+proof fn lower_loop(lowerer: Lowerer, lowered: Loop, repeat: Repeat, site: Site) {
+  require lowerer.means_rounds(lowered, repeat)
+  require lowerer.numbering.indexes.find(repeat.index) == lowered.index
+  require lowered.keeps == resources_named(repeat.keeps, lowerer.numbering)
+  claim lowerer.means_step([:repeat(lowered)], :repeat(repeat), site)
+
+  prove every run: Run {
+    if not run.has_finished {
+      after_op(:repeat(lowered), run)
+          == after_step(:repeat(repeat), site.marks(), lowerer.numbering, run)
+        and lowerer.fits(after_op(:repeat(lowered), run))
+    }
+  } by {
+    lower_rounds(
+      lowerer,
+      lowered,
+      repeat,
+      run.after_starting(lowered.index),
+      run.history.answers.size,
+    )
+  }
+}

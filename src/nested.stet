@@ -12,7 +12,7 @@ import ./layout_proofs {
 import ./line_runs { Machine, after_lines, body_outcome, lines_in_turn, then_line }
 import ./lines { Line, before_cleanup, in_sequence }
 import ./plan { Action, Ending, Exit, Plan }
-import ./plan_runs { Progress, planned_outcome, released_by }
+import ./plan_runs { Progress, after_cleanups, planned_outcome }
 import ./runs { History }
 
 // Lines that still owe a cleanup and a return. If `owed` is none, they have returned.

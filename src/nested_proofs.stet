@@ -21,9 +21,9 @@ proof fn run_releases(cleanups: [Cleanup], older: [Cleanup], machine: Machine) {
 
   require machine.mode == :running
 
-  claim end == Machine { ..machine, history: end.history }
-  claim end.history.after_releasing(released_by(older, machine.assigned))
-    == machine.history.after_releasing(released_by(older + cleanups.reversed(), machine.assigned))
+  claim end == machine.with_cleanup(end.progress())
+  claim after_cleanups(older, end.progress())
+    == after_cleanups(older + cleanups.reversed(), machine.progress())
 
   if cleanups.last() is some(oldest) {
     newer = cleanups[..cleanups.size - 1]

@@ -10,8 +10,8 @@ import ./holds {
 }
 import ./lower { Fork, Loop, Lowered, Op }
 import ./plan_runs {
-  Progress, actions_in_turn, after_action, after_actions, an_exit_is_final, is_true, live,
-  planned_outcome, released_by,
+  Progress, actions_in_turn, after_action, after_actions, after_cleanups, an_exit_is_final,
+  each_held, is_true, live, planned_outcome,
 }
 import ./refusal { Reason, Refusal }
 import ./rounds { kept_acquisitions }

@@ -35,7 +35,7 @@ spec fn is_in_step(progress: Progress, run: Run, point: Point) -> Bool {
   } else {
     not run.has_finished
       and progress.history == run.history
-      and live(point.held, progress.assigned) == run.held
+      and each_held(live(point.held, progress.assigned), progress.counts) == run.held
   }
 }
 

@@ -1,11 +1,29 @@
 // What it means to run a procedure, for claims. A run keeps a real stack of what it holds, and
 // knows nothing of flags or shared cleanup.
 
-import ./holds { Need, Release, Resource }
-import ./lower { Op }
+import ./holds { Index, Need, Release, Resource }
+import ./lower { Loop, Op }
 
-// What can be seen from outside. Each of these runs one piece of the author's text.
-pub spec type Event = ran(Text) | asked(Text) | worked_out(Text) | released(Release)
+pub spec data Round { index: Index, number: Int }
+
+// One acquisition, and the rounds that it was made in, outermost first.
+pub spec data Held { resource: Resource, code: Int, rounds: List<Round> }
+
+pub spec fn has_index(rounds: [Round], index: Index) -> Bool {
+  any round in rounds { round.index == index }
+}
+
+// Whether it's released when a round of the loop with this index ends.
+pub spec fn Held.is_own(self, index: Index, keeps: [Resource]) -> Bool {
+  has_index(@rounds, index) and not keeps.has(@resource)
+}
+
+// A name that's held, and the number of loops around the steps that hold it.
+pub spec data Name { resource: Resource, depth: Int }
+
+// What can be seen from outside. Each of these runs one piece of the author's text. A release
+// runs with each index as it is in the `rounds` of what's released.
+pub spec type Event = ran(Text) | asked(Text) | worked_out(Text) | released(Held)
 
 // `answers` picks a path. It has the outcomes of the conditions that are still to be asked, and any
 // after those are false.
@@ -28,35 +46,48 @@ pub spec fn History.after_working_out(self, value: Text?) -> History {
 }
 
 // `held` is listed oldest first, and is released newest first.
-pub spec fn History.after_releasing(self, held: [Release]) -> History {
+pub spec fn History.after_releasing(self, held: [Held]) -> History {
   newest = held.last() else return self
   @after(:released(newest)).after_releasing(held[..held.size - 1])
 }
 
 pub spec data Run {
   history: History,
-  held: List<Release> = [],
+  held: List<Held> = [],
+  rounds: List<Round> = [],
+
+  // Outside loops, these name just what's in `held`. Inside its loop, a kept name is only for the
+  // current round. After the loop it stands for all of them, even if there were none.
+  names: List<Name> = [],
   has_finished: Bool = false,
   value: Text? = none,
 
   // These list each acquisition that succeeded, and each handover of something that was held.
-  acquired: List<Resource> = [],
-  given: List<Resource> = [],
+  acquired: List<Held> = [],
+  given: List<Held> = [],
 
-  // These have what the releases in `held` use, and what a transfer has taken since it was last
-  // acquired or assigned to.
+  // These have what the releases in `held` use. While a loop runs, what its past rounds need of
+  // their own kept resources is set aside, since the current round has new ones.
   needs: List<Need> = [],
-  taken: List<Resource> = [],
+  set_aside: List<Need> = [],
 
-  // It acquired what it still held or what an older release uses, or had to hand over what it
-  // didn't hold.
+  // These have what a transfer or a round's end has taken since it was last acquired or assigned
+  // to. What's `gone` includes what the caller is given too.
+  taken: List<Resource> = [],
+  gone: List<Resource> = [],
+
+  // It acquired what it still held or what an older release uses, or had to hand over or keep
+  // what it didn't hold.
   is_faulty: Bool = false,
 
   // It released the resource that it returned.
   returns_released: Bool = false,
 
-  // It ran a release that uses what a transfer had taken.
+  // It ran a release that uses what had been taken.
   release_uses_taken: Bool = false,
+
+  // It started a loop whose index was an enclosing one's, or was needed for what it still held.
+  reuses_index: Bool = false,
 }
 
 // All that a finished run did, and what it returned.
@@ -67,7 +98,7 @@ pub spec fn Run.outcome(self) -> Outcome? {
 }
 
 pub spec fn Run.holds(self, resource: Resource) -> Bool {
-  any release in @held { release.resource == resource }
+  any name in @names { name.resource == resource }
 }
 
 pub spec fn Run.after_code(self, code: Text) -> Run {
@@ -79,12 +110,15 @@ pub spec fn Run.after_asking(self, condition: Text) -> Run {
 }
 
 pub spec fn Run.after_acquiring(self, release: Release, needs: [Need]) -> Run {
+  held = Held { resource: release.resource, code: release.code, rounds: @rounds }
   Run {
     ..self,
-    held: @held + [release],
-    acquired: @acquired + [release.resource],
+    held: @held + [held],
+    names: @names + [Name { resource: release.resource, depth: @rounds.size }],
+    acquired: @acquired + [held],
     needs: @needs + needs,
     taken: @taken.filter(resource => resource != release.resource),
+    gone: @gone.filter(resource => resource != release.resource),
     is_faulty: @is_faulty
       or @holds(release.resource)
       or any need in @needs { need.needed == release.resource },
@@ -92,7 +126,11 @@ pub spec fn Run.after_acquiring(self, release: Release, needs: [Need]) -> Run {
 }
 
 pub spec fn Run.after_overwriting(self, resource: Resource) -> Run {
-  Run { ..self, taken: @taken.filter(other => other != resource) }
+  Run {
+    ..self,
+    taken: @taken.filter(other => other != resource),
+    gone: @gone.filter(other => other != resource),
+  }
 }
 
 pub spec fn Run.after_giving(
@@ -103,10 +141,12 @@ pub spec fn Run.after_giving(
 ) -> Run {
   Run {
     ..self,
-    held: @held.filter(release => release.resource != resource),
-    given: if @holds(resource) { @given + [resource] } else { @given },
+    held: @held.filter(held => held.resource != resource),
+    names: @names.filter(name => name.resource != resource),
+    given: @given + @held.filter(held => held.resource == resource),
     needs: @needs.filter(need => need.holder != resource),
     taken: if is_to_caller { @taken } else { @taken + [resource] },
+    gone: @gone + [resource],
     is_faulty: @is_faulty or not (is_optional or @holds(resource)),
   }
 }
@@ -120,7 +160,76 @@ pub spec fn Run.after_finishing(self, value: Text?, returned: Resource?) -> Run 
     has_finished: true,
     value,
     returns_released: returned is some(resource) and @holds(resource),
-    release_uses_taken: any need in @needs { @taken.has(need.needed) },
+    release_uses_taken: @release_uses_taken or any need in @needs { @taken.has(need.needed) },
+  }
+}
+
+pub spec fn Run.after_starting(self, index: Index) -> Run {
+  Run {
+    ..self,
+    rounds: @rounds + [Round { index, number: 0 }],
+    reuses_index: @reuses_index
+      or has_index(@rounds, index)
+      or any held in @held { has_index(held.rounds, index) },
+  }
+}
+
+pub spec fn Run.has_another_round(self) -> Bool { not @has_finished and @history.next_answer() }
+
+pub spec fn is_among(need: Need, resources: [Resource]) -> Bool {
+  resources.has(need.holder) and resources.has(need.needed)
+}
+
+// Ends a round, unless the run finished inside it.
+pub spec fn Run.after_round(self, keeps: [Resource]) -> Run {
+  if @has_finished { self } else { @after_keeping(keeps).after_releasing_own(keeps) }
+}
+
+pub spec fn Run.after_keeping(self, keeps: [Resource]) -> Run {
+  Run {
+    ..self,
+    names: @names.filter(name => not keeps.has(name.resource)),
+    needs: @needs.filter(need => not is_among(need, keeps)),
+    set_aside: @set_aside + @needs.filter(need => is_among(need, keeps)),
+    is_faulty: @is_faulty or any resource in keeps { not @holds(resource) },
+  }
+}
+
+pub spec fn Run.own_names(self) -> [Resource] {
+  @names.filter(name => name.depth >= @rounds.size).map(name => name.resource)
+}
+
+pub spec fn Run.after_releasing_own(self, keeps: [Resource]) -> Run {
+  round = @rounds.last() else return self
+  own = @own_names()
+  Run {
+    ..self,
+    history: @history.after_releasing(@held.filter(held => held.is_own(round.index, keeps))),
+    held: @held.filter(held => not held.is_own(round.index, keeps)),
+    rounds: @rounds[..@rounds.size - 1] + [Round { ..round, number: round.number + 1 }],
+    names: @names.filter(name => name.depth < @rounds.size),
+    needs: @needs.filter(need => not own.has(need.holder)),
+    taken: @taken + own,
+    gone: @gone + own,
+    release_uses_taken: @release_uses_taken
+      or any need in @needs { own.has(need.holder) and @taken.has(need.needed) },
+  }
+}
+
+// Asks the condition for the last time, unless the run finished inside the loop.
+pub spec fn Run.after_loop(self, condition: Text, keeps: [Resource]) -> Run {
+  if @has_finished { return self }
+  depth = max(@rounds.size - 1, 0)
+  Run {
+    ..self,
+    history: @history.after_asking(condition),
+    rounds: @rounds[..depth],
+    names: @names.filter(name => not keeps.has(name.resource))
+      + keeps.map(resource => Name { resource, depth }),
+    needs: @needs + @set_aside.filter(need => is_among(need, keeps)),
+    set_aside: @set_aside.filter(need => not is_among(need, keeps)),
+    taken: @taken.filter(resource => not keeps.has(resource)),
+    gone: @gone.filter(resource => not keeps.has(resource)),
   }
 }
 
@@ -147,54 +256,91 @@ pub spec fn after_op(op: Op, run: Run) -> Run {
     } else {
       after_ops(fork.otherwise, run.after_asking(fork.condition))
     }
-    :repeat(_) => run
+    :repeat(repeat) => after_rounds(
+      repeat,
+      run.after_starting(repeat.index),
+      run.history.answers.size,
+    ).after_loop(repeat.condition, repeat.keeps)
     :exit(exit) => run.after_finishing(exit.value, exit.returned)
   }
 }
 
-pub spec fn History.release_count(self, resource: Resource) -> Int {
-  @events.count(event => event is :released(release) and release.resource == resource)
+// Runs at most `count` rounds. Each takes an answer, so there are no more rounds than answers.
+pub spec fn after_rounds(repeat: Loop, start: Run, count: Int) -> Run {
+  if count <= 0 { return start }
+  run = after_rounds(repeat, start, count - 1)
+  if not run.has_another_round() { return run }
+  after_ops(repeat.body, run.after_asking(repeat.condition)).after_round(repeat.keeps)
 }
 
-// Each time that the resource was acquired, it has been released or handed over once, unless it's
-// still held. So nothing has leaked, been freed twice or been freed without being acquired.
-pub spec fn Run.accounts_for(self, resource: Resource) -> Bool {
-  still_held = @held.count(release => release.resource == resource)
-  still_held <= (if @has_finished { 0 } else { 1 })
-    and @acquired.count_of(resource)
-      == @history.release_count(resource) + @given.count_of(resource) + still_held
+pub spec fn History.release_count(self, held: Held) -> Int {
+  @events.count(event => event == :released(held))
 }
 
-pub proof fn ops_keep_accounts(ops: [Op], run: Run, resource: Resource) {
-  require run.is_faulty or run.accounts_for(resource)
-  claim after_ops(ops, run).is_faulty or after_ops(ops, run).accounts_for(resource)
+// Each time that the resource was acquired in these rounds, it has been released with their indexes
+// or handed over, once, unless it's still held. So nothing has leaked, been freed twice or been
+// freed without being acquired.
+pub spec fn Run.accounts_for(self, held: Held) -> Bool {
+  (@held.size == 0 or not @has_finished)
+    and @acquired.count_of(held)
+      == @history.release_count(held) + @given.count_of(held) + @held.count_of(held)
+}
+
+pub proof fn ops_keep_accounts(ops: [Op], run: Run, held: Held) {
+  require run.accounts_for(held)
+  claim after_ops(ops, run).accounts_for(held)
 
   if ops.last() is some(last) {
-    ops_keep_accounts(ops[..ops.size - 1], run, resource)
-    op_keeps_accounts(last, after_ops(ops[..ops.size - 1], run), resource)
+    ops_keep_accounts(ops[..ops.size - 1], run, held)
+    op_keeps_accounts(last, after_ops(ops[..ops.size - 1], run), held)
   }
 }
 
-proof fn op_keeps_accounts(op: Op, run: Run, resource: Resource) {
-  require run.is_faulty or run.accounts_for(resource)
-  claim after_op(op, run).is_faulty or after_op(op, run).accounts_for(resource)
+proof fn op_keeps_accounts(op: Op, run: Run, held: Held) {
+  require run.accounts_for(held)
+  claim after_op(op, run).accounts_for(held)
 
   if op is :branch(fork) {
-    ops_keep_accounts(fork.then, run.after_asking(fork.condition), resource)
-    ops_keep_accounts(fork.otherwise, run.after_asking(fork.condition), resource)
+    ops_keep_accounts(fork.then, run.after_asking(fork.condition), held)
+    ops_keep_accounts(fork.otherwise, run.after_asking(fork.condition), held)
+  }
+
+  if op is :repeat(repeat) {
+    rounds_keep_accounts(repeat, run.after_starting(repeat.index), run.history.answers.size, held)
   }
 
   if op is :exit(exit) {
-    each_is_released_once(run.history.after_working_out(exit.value), run.held, resource)
+    each_is_released_once(run.history.after_working_out(exit.value), run.held, held)
   }
 }
 
-proof fn each_is_released_once(history: History, held: [Release], resource: Resource) {
-  claim history.after_releasing(held).release_count(resource)
-    == history.release_count(resource) + held.count(release => release.resource == resource)
+proof fn rounds_keep_accounts(repeat: Loop, start: Run, count: Int, held: Held) {
+  require start.accounts_for(held)
+  claim after_rounds(repeat, start, count).accounts_for(held)
 
-  if held.last() is some(newest) {
-    each_is_released_once(history.after(:released(newest)), held[..held.size - 1], resource)
+  if count > 0 {
+    rounds_keep_accounts(repeat, start, count - 1, held)
+    asked = after_rounds(repeat, start, count - 1).after_asking(repeat.condition)
+    ops_keep_accounts(repeat.body, asked, held)
+    round_keeps_accounts(after_ops(repeat.body, asked), repeat.keeps, held)
+  }
+}
+
+proof fn round_keeps_accounts(run: Run, keeps: [Resource], held: Held) {
+  require run.accounts_for(held)
+  claim run.after_round(keeps).accounts_for(held)
+
+  if run.rounds.last() is some(round) {
+    each_is_released_once(run.history, run.held.filter(it => it.is_own(round.index, keeps)), held)
+  }
+}
+
+proof fn each_is_released_once(history: History, stack: [Held], held: Held) {
+  claim history.after_releasing(stack).release_count(held)
+    == history.release_count(held) + stack.count_of(held)
+
+  if stack.last() is some(newest) {
+    each_is_released_once(history.after(:released(newest)), stack[..stack.size - 1], held)
   }
 }
 

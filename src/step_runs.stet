@@ -1,11 +1,12 @@
 // What a description means, for claims. This is what the emitted body is proved to do.
 //
-// The numbering only says which names are the same resource, and which release text is which.
+// The numbering only says which names are the same resource or index, and which release text is
+// which.
 
 import ./holds { Need, Release, Resource }
 import ./numbering { Numbering }
 import ./runs { History, Run }
-import ../steps { Acquire, Action, Description, Failure, Finish, Gives, Step }
+import ../steps { Acquire, Action, Description, Failure, Finish, Gives, Repeat, Step }
 
 // The run in which the conditions have these outcomes, in the order that they're asked.
 pub spec fn described_run(description: Description, numbering: Numbering, answers: [Bool]) -> Run {
@@ -70,10 +71,29 @@ pub spec fn after_step(action: Action, marks: Marks, numbering: Numbering, run: 
     } else {
       after_steps(branch.otherwise, numbering, run.after_asking(branch.condition))
     }
-    :repeat(_) => run
+    :repeat(repeat) => {
+      index = numbering.indexes.find(repeat.index) else return Run { ..run, is_faulty: true }
+      keeps = resources_named(repeat.keeps, numbering)
+      after_repeats(repeat, keeps, numbering, run.after_starting(index), run.history.answers.size)
+        .after_loop(repeat.condition, keeps)
+    }
     :finish(finish) => after_gives(finish.gives, true, numbering, run)
       .after_finishing(finish.value, returned_by(finish, marks, numbering))
   }
+}
+
+// Runs at most `count` rounds. Each takes an answer, so there are no more rounds than answers.
+pub spec fn after_repeats(
+  repeat: Repeat,
+  keeps: [Resource],
+  numbering: Numbering,
+  start: Run,
+  count: Int,
+) -> Run {
+  if count <= 0 { return start }
+  run = after_repeats(repeat, keeps, numbering, start, count - 1)
+  if not run.has_another_round() { return run }
+  after_steps(repeat.steps, numbering, run.after_asking(repeat.condition)).after_round(keeps)
 }
 
 // A value stands for a resource if it's just that name, unless the step is ignoring it.
@@ -123,7 +143,7 @@ pub spec fn resource_named(name: Text, numbering: Numbering) -> Resource? {
   if name.size > Size.max_items() { none } else { numbering.names.find(name) }
 }
 
-spec fn resources_named(names: [Text], numbering: Numbering) -> [Resource] {
+pub spec fn resources_named(names: [Text], numbering: Numbering) -> [Resource] {
   names.filter_map(name => resource_named(name, numbering))
 }
 
