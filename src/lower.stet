@@ -7,7 +7,6 @@ part lower_proofs
 
 import ./holds { Index, Release, Resource }
 import ./numbering { Numbering }
-import ./paths { can_end }
 import ./refusal { Refusal }
 import ./rounds
 import ./runs {
@@ -87,14 +86,6 @@ pub fn lower(description: Description) -> Lowered {
 }
 
 pub fn always_exits(ops: [Op]) -> Bool {
-  claim if result {
-    every resource: Resource {
-      every from: Bool {
-        every to: Bool { not can_end(ops, resource, from, to) }
-      }
-    }
-  }
-
   claim if result { always_finishes(ops) }
 
   last = ops.last() else return false

@@ -5,10 +5,10 @@ part ownership_proofs
 
 import ./holds { Need, Resource }
 import ./lower { Acquisition, Fork, Handover, Loop, Lowered, Op, Place, Return, always_exits }
-import ./paths { can_end, can_misuse }
+import ./paths { has_misuse, misuses, rounds_misuse }
 import ./refusal { Reason, Refusal }
 import ./rounds { kept_acquisitions, lasting_changes }
-import ./runs { History, Run, after_op, after_ops, always_finishes }
+import ./runs { History, Run, after_op, after_ops, after_rounds, always_finishes, is_among }
 
 // Each Bool is true if it's so on some path to this point. A release at a round's end counts as a
 // handover. The depths count the loops that the resource was acquired in, on the paths that hold
@@ -40,7 +40,8 @@ fn Status.joined(self, other: Status) -> Status {
 
 // `needs` has those of each release that's held on some path. `unmet` has the needs whose resource
 // was handed over while the holder was held. That's only a fault if the holder is then released,
-// since it may be handed over too. `depth` counts the loops around this point.
+// since it may be handed over too. `depth` counts the loops around this point, and `kept` has what
+// they keep.
 //
 // Inside a loop, a kept name's status is for the current round. What a past round has kept needs
 // its own round's resources and not this one's, so those needs are `set_aside` until the loop ends.
@@ -49,12 +50,13 @@ type State {
   needs: Set<Need>,
   unmet: Set<Need>,
   set_aside: Set<Need> = Set(),
-  depth: Int = 0,
+  depth: Size = 0,
+  kept: List<Resource> = [],
 }
 
 pub fn check(procedure: Lowered) {
   claim if succeeds {
-    every resource in 0..procedure.names.size { not can_misuse(procedure.ops, resource, false) }
+    every history: History { not has_misuse(procedure.ops, Run { history }) }
   }
 
   claim if succeeds {
@@ -71,21 +73,18 @@ pub fn check(procedure: Lowered) {
 }
 
 fn State.follow(edit self, ops: [Op], names: [Text]) {
-  claim if succeeds { covers(ops, old @statuses, @statuses) }
-  claim if succeeds { tracks(ops, old self, self) }
+  claim if succeeds { tracks(ops, old self, self) and is_alike(self, old self) }
 
   for at, op in ops {
-    invariant covers(ops[..at], old @statuses, @statuses)
-
     // The state allows for every run that gets this far.
-    invariant tracks(ops[..at], old self, self)
+    invariant tracks(ops[..at], old self, self) and is_alike(self, old self)
 
     spec before = self
     match op {
       :run(_) => {}
       :use(resource, place) => @use(resource, place, names)
       :acquire(acquisition) => @acquire(acquisition, names)
-      :overwrite(resource) => @statuses[resource].is_handed_over = false
+      :overwrite(resource) => @overwrite(resource)
       :hand_over(handover) => @hand_over(handover, names)
       :branch(fork) => {
         var other = copy self
@@ -104,10 +103,14 @@ fn State.follow(edit self, ops: [Op], names: [Text]) {
       :repeat(repeat) => @repeat(repeat, names)
       :exit(exit) => @exit(exit, names)
     }
+
+    proof track_next(ops, at, old self, before, self)
   }
 }
 
 fn State.use(self, resource: Resource, place: Place, names: [Text]) {
+  claim if succeeds { is_usable(self, resource) }
+
   if @statuses[resource].is_handed_over {
     fail Refusal { step: place, reason: :used_after_handover(names[resource]) }
   }
@@ -142,6 +145,12 @@ fn State.acquire(edit self, acquisition: Acquisition, names: [Text]) {
   }
 
   @statuses[resource] = held_at(@depth)
+}
+
+fn State.overwrite(edit self, resource: Resource) {
+  claim tracks_op(:overwrite(resource), old self, self)
+
+  @statuses[resource].is_handed_over = false
 }
 
 fn State.hand_over(edit self, handover: Handover, names: [Text]) {
@@ -189,6 +198,44 @@ fn unmet_need(need: Need, step: Place, names: [Text]) -> Refusal {
 
 // Follows rounds until the state at the condition allows for any number of them.
 fn State.repeat(edit self, repeat: Loop, names: [Text]) {
+  claim if succeeds {
+    tracks_op(:repeat(repeat), old self, self) and is_alike(self, old self)
+  }
+
+  outer_kept = copy @kept
+  @enter_loop(repeat, names)
+  spec first = self
+  loop {
+    invariant includes(self, first)
+
+    for resource in repeat.uses { @use(resource, repeat.place, names) }
+    var round = copy self
+    round.follow(repeat.body, names)
+    spec (head, body_end) = (self, round)
+    if always_exits(repeat.body) {
+      proof track_last_round(repeat, head, body_end)
+      break
+    }
+
+    round.set_kept_aside(repeat.keeps, repeat.place, names)
+    spec kept = round
+    round.release_own(repeat.place, names)
+    if @includes(round) {
+      proof track_round(repeat, head, body_end, kept, round)
+      break
+    }
+
+    @join(round)
+  }
+
+  spec steady = self
+  @end_loop(repeat.keeps, outer_kept)
+  proof track_loop(repeat, old self, steady, self)
+}
+
+fn State.enter_loop(edit self, repeat: Loop, names: [Text]) {
+  claim if succeeds { is_inside(self, repeat.keeps, old self) }
+
   for change in lasting_changes(repeat.body) {
     if change is :hand_over(handover) and @statuses[handover.resource].is_held() {
       reason = Reason.handed_over_each_round(names[handover.resource])
@@ -205,62 +252,78 @@ fn State.repeat(edit self, repeat: Loop, names: [Text]) {
   }
 
   @depth += 1
-  loop {
-    for resource in repeat.uses { @use(resource, repeat.place, names) }
-    var round = copy self
-    round.follow(repeat.body, names)
-    if always_exits(repeat.body) { break }
-
-    round.set_kept_aside(repeat.keeps, repeat.place, names)
-    round.release_own(repeat.place, names)
-    if @includes(round) { break }
-    @join(round)
-  }
-
-  @depth -= 1
-  @end_loop(repeat.keeps)
+  @kept.extend(repeat.keeps)
 }
 
 fn State.set_kept_aside(edit self, keeps: [Resource], place: Place, names: [Text]) {
+  proved require every resource in keeps { @kept.has(resource) }
+  claim if succeeds {
+    tracks_keeping(keeps, old self, self) and is_alike(self, old self)
+  }
+
   if keeps.first_where(resource => @statuses[resource].is_missing) is some(resource) {
     fail Refusal { step: place, reason: :kept_missing(names[resource]) }
   }
 
-  for resource in keeps { @statuses[resource] = untouched }
+  for resource in keeps {
+    @statuses[resource] = Status { ..@statuses[resource], depths: none, is_missing: true }
+  }
+
   @set_aside.add_all(@needs.filter(need => need.is_among(keeps)))
   @needs.retain(need => not need.is_among(keeps))
+  proof track_keeping(keeps, old self, self)
 }
 
 // From here on, each kept name stands for all of its rounds.
-fn State.end_loop(edit self, keeps: [Resource]) {
+fn State.end_loop(edit self, keeps: [Resource], take outer_kept: List<Resource>) {
+  proved require @depth > 0, @kept == outer_kept + keeps
+  claim tracks_end(keeps, old self, self)
+  claim @depth == old @depth - 1 and @kept == outer_kept and @statuses.size == old @statuses.size
+
+  @depth -= 1
+  @kept = outer_kept
   for resource in keeps { @statuses[resource] = held_at(@depth) }
   @needs.add_all(@set_aside.filter(need => need.is_among(keeps)))
   @set_aside.retain(need => not need.is_among(keeps))
+  proof track_end(keeps, old self, self)
 }
 
 fn State.release_own(edit self, place: Place, names: [Text]) {
-  for need in @unmet {
-    if @is_own(need.holder) { fail unmet_need(need, place, names) }
+  proved require @depth > 0
+  claim if succeeds { tracks_release(old self, self) and is_alike(self, old self) }
+
+  own = @own_resources()
+  if @unmet.keys().first_where(need => own.has(need.holder)) is some(need) {
+    fail unmet_need(need, place, names)
   }
 
-  own = List.filled_by(@statuses.size, resource => @is_own(resource))
-  @needs.retain(need => not own[need.holder])
-  for need in @needs {
-    if own[need.needed] { @unmet.add(need) }
-  }
-
-  for resource, is_own in own {
-    if is_own { @statuses[resource] = gone }
-  }
+  @needs.retain(need => @kept.has(need.holder) or not own.has(need.holder))
+  @unmet.add_all(@needs.filter(need => own.has(need.needed)))
+  for resource in own { @statuses[resource] = gone }
+  proof track_release(own, old self, self)
 }
 
-fn State.is_own(self, resource: Resource) -> Bool {
-  depths = @statuses[resource].depths else return false
-  if depths.least < @depth <= depths.most { panic("a round has replaced an older resource") }
-  depths.most >= @depth
+fn State.own_resources(self) -> List<Resource> {
+  claim are_own(result, self)
+
+  var own = List<Resource>()
+  for resource, status in @statuses {
+    depths = status.depths else continue
+    if depths.most < @depth { continue }
+    if depths.least < @depth {
+      panic("a round has replaced a resource from before the loop")
+    }
+
+    own.push(resource)
+  }
+
+  own
 }
 
 fn State.includes(self, other: State) -> Bool {
+  proved require is_alike(self, other)
+  claim if result { includes(self, other) }
+
   @needs.has_all(other.needs)
     and @unmet.has_all(other.unmet)
     and @set_aside.has_all(other.set_aside)
@@ -268,13 +331,8 @@ fn State.includes(self, other: State) -> Bool {
 }
 
 fn State.join(edit self, other: State) {
-  proved require other.statuses.size == @statuses.size
+  proved require is_alike(self, other)
   claim includes(self, old self) and includes(self, other)
-  claim @statuses.size == old @statuses.size
-  claim every resource, status in @statuses {
-    status.is_handed_over
-      == ((old @statuses)[resource].is_handed_over or other.statuses[resource].is_handed_over)
-  }
 
   for resource, theirs in other.statuses {
     @statuses[resource] = @statuses[resource].joined(theirs)
@@ -283,16 +341,4 @@ fn State.join(edit self, other: State) {
   @needs.add_all(other.needs)
   @unmet.add_all(other.unmet)
   @set_aside.add_all(other.set_aside)
-}
-
-// No path through `ops` misuses a resource, and `after` has each handover that outlasts them.
-spec fn covers(ops: [Op], before: [Status], after: [Status]) -> Bool {
-  after.size == before.size and every resource in 0..before.size {
-    every from: Bool {
-      if before[resource].is_handed_over or not from {
-        not can_misuse(ops, resource, from)
-          and (after[resource].is_handed_over or not can_end(ops, resource, from, true))
-      }
-    }
-  }
 }

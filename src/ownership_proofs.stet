@@ -12,15 +12,28 @@ spec fn allows(state: State, run: Run) -> Bool {
 }
 
 spec fn allows_holds(state: State, run: Run) -> Bool {
-  every resource, status in state.statuses {
-    (if run.holds(resource) { status.is_held() } else { status.is_missing })
-      and (status.is_handed_over or not run.taken.has(resource))
-  }
+  run.rounds.size == state.depth
+    and (every name in run.names {
+      state.statuses.get(name.resource) is some(status) and has_depth(status, name.depth)
+    })
+    and (every resource, status in state.statuses { run.holds(resource) or status.is_missing })
+    and (every resource in run.taken { not is_usable(state, resource) })
+    and every resource in run.gone { not is_usable(state, resource) }
+}
+
+spec fn has_depth(status: Status, depth: Int) -> Bool {
+  status.depths is some(depths) and depths.least <= depth <= depths.most
+}
+
+spec fn is_usable(state: State, resource: Resource) -> Bool {
+  state.statuses.get(resource) is some(status) and not status.is_handed_over
 }
 
 spec fn allows_needs(state: State, run: Run) -> Bool {
-  every need in run.needs {
-    state.needs.has(need) and (state.unmet.has(need) or not run.taken.has(need.needed))
+  (every need in run.set_aside { state.set_aside.has(need) }) and every need in run.needs {
+    (run.holds(need.holder) or state.kept.has(need.holder))
+      and state.needs.has(need)
+      and (state.unmet.has(need) or not run.taken.has(need.needed))
   }
 }
 
@@ -33,26 +46,56 @@ spec fn has_noted(state: State, need: Need) -> Bool {
 spec fn tracks(ops: [Op], before: State, after: State) -> Bool {
   opaque
   every run: Run {
-    if allows(before, run) { allows(after, after_ops(ops, run)) }
+    if allows(before, run) {
+      allows(after, after_ops(ops, run)) and not has_misuse(ops, run)
+    }
   }
 }
 
 spec fn tracks_op(op: Op, before: State, after: State) -> Bool {
   opaque
   every run: Run {
-    if allows(before, run) { allows(after, after_op(op, run)) }
+    if allows(before, run) { allows(after, after_op(op, run)) and not misuses(op, run) }
   }
 }
 
+spec fn is_alike(state: State, other: State) -> Bool {
+  state.statuses.size == other.statuses.size
+    and state.depth == other.depth
+    and state.kept == other.kept
+}
+
+// The state allows for all that `outer` does, inside one more loop.
+spec fn is_inside(state: State, keeps: [Resource], outer: State) -> Bool {
+  state.depth == outer.depth + 1
+    and state.kept == outer.kept + keeps
+    and includes(state, State { ..outer, depth: state.depth, kept: state.kept })
+}
+
 spec fn includes(wider: State, state: State) -> Bool {
-  wider.needs.has_all(state.needs)
+  is_alike(wider, state)
+    and wider.needs.has_all(state.needs)
     and wider.unmet.has_all(state.unmet)
-    and wider.statuses.size == state.statuses.size
-    and every resource, status in state.statuses {
-      (wider.statuses[resource].is_held() or not status.is_held())
-        and (wider.statuses[resource].is_missing or not status.is_missing)
-        and (wider.statuses[resource].is_handed_over or not status.is_handed_over)
+    and wider.set_aside.has_all(state.set_aside)
+    and every resource, status in state.statuses { covers(wider.statuses[resource], status) }
+}
+
+spec fn covers(wider: Status, status: Status) -> Bool {
+  (wider.is_missing or not status.is_missing)
+    and (wider.is_handed_over or not status.is_handed_over)
+    and if status.depths is some(depths) {
+      wider.depths is some(range) and range.least <= depths.least and depths.most <= range.most
     }
+}
+
+proof fn still_allows(wider: State, state: State, run: Run) {
+  require includes(wider, state), allows(state, run)
+  claim allows(wider, run)
+}
+
+proof fn track_next(ops: [Op], at: Int, start: State, before: State, after: State) {
+  require 0 <= at < ops.size, tracks(ops[..at], start, before), tracks_op(ops[at], before, after)
+  claim tracks(ops[..at + 1], start, after)
 }
 
 proof fn track_handover(handover: Handover, before: State, after: State) {
@@ -61,6 +104,8 @@ proof fn track_handover(handover: Handover, before: State, after: State) {
   require 0 <= resource < before.statuses.size, after.statuses.size == before.statuses.size
   require handover.is_optional or not before.statuses[resource].is_missing
   require after.statuses[resource].is_missing, after.statuses[resource].is_handed_over
+  require is_alike(after, before), after.set_aside.has_all(before.set_aside)
+  require (handover.is_optional and handover.is_to_caller) or is_usable(before, resource)
   require every other, status in before.statuses {
     other == resource or after.statuses[other] == status
   }
@@ -82,4 +127,175 @@ proof fn track_fork(fork: Fork, before: State, then: State, otherwise: State, af
   require includes(after, then) or always_finishes(fork.then)
   require includes(after, otherwise) or always_finishes(fork.otherwise)
   claim tracks_op(:branch(fork), before, after)
+}
+
+spec fn tracks_keeping(keeps: [Resource], before: State, after: State) -> Bool {
+  opaque
+  every run: Run {
+    if allows(before, run) and not run.has_finished { allows(after, run.after_keeping(keeps)) }
+  }
+}
+
+// Only the statuses of these resources have changed.
+spec fn only_changes(resources: [Resource], before: State, after: State) -> Bool {
+  after.statuses.size == before.statuses.size
+    and (every resource in resources { 0 <= resource < before.statuses.size })
+    and every resource, status in before.statuses {
+      resources.has(resource) or after.statuses[resource] == status
+    }
+}
+
+proof fn track_keeping(keeps: [Resource], before: State, after: State) {
+  require only_changes(keeps, before, after), is_alike(after, before)
+  require every resource in keeps { before.kept.has(resource) }
+  require after.unmet.has_all(before.unmet), after.set_aside.has_all(before.set_aside)
+  require every resource in keeps {
+    not before.statuses[resource].is_missing
+      and after.statuses[resource].is_missing
+      and after.statuses[resource].is_handed_over == before.statuses[resource].is_handed_over
+  }
+
+  require every need in before.needs {
+    if is_among(need, keeps) { after.set_aside.has(need) } else { after.needs.has(need) }
+  }
+
+  claim tracks_keeping(keeps, before, after)
+}
+
+// On each path, these are the resources that are held, if at all, by the innermost round.
+spec fn are_own(own: [Resource], state: State) -> Bool {
+  (every resource in own { 0 <= resource < state.statuses.size })
+    and every resource, status in state.statuses {
+      if status.depths is some(depths) {
+        if own.has(resource) { depths.least >= state.depth } else { depths.most < state.depth }
+      }
+    }
+}
+
+spec fn tracks_release(before: State, after: State) -> Bool {
+  opaque
+  every run: Run {
+    every keeps: List<Resource> {
+      if allows(before, run) and not run.has_finished {
+        allows(after, run.after_releasing_own(keeps))
+      }
+    }
+  }
+}
+
+proof fn track_release(own: [Resource], before: State, after: State) {
+  require are_own(own, before),
+    only_changes(own, before, after),
+    is_alike(after, before),
+    before.depth > 0
+  require every resource in own { after.statuses[resource] == gone }
+  require after.unmet.has_all(before.unmet), after.set_aside.has_all(before.set_aside)
+  require every need in before.unmet { not own.has(need.holder) }
+  require every need in before.needs {
+    (own.has(need.holder) and not before.kept.has(need.holder))
+      or (after.needs.has(need) and (after.unmet.has(need) or not own.has(need.needed)))
+  }
+
+  claim tracks_release(before, after)
+
+  prove every run: Run {
+    every keeps: List<Resource> {
+      if allows(before, run) and not run.has_finished {
+        allows(after, run.after_releasing_own(keeps))
+      }
+    }
+  } by {
+    end = run.after_releasing_own(keeps)
+    prove every resource in run.own_names() { own.has(resource) }
+    prove every name in run.names { own.has(name.resource) == run.own_names().has(name.resource) }
+    prove every name in run.names { own.has(name.resource) == (name.depth >= before.depth) }
+    prove is_sound(end)
+    prove allows_holds(after, end)
+    prove allows_needs(after, end)
+  }
+}
+
+spec fn tracks_end(keeps: [Resource], before: State, after: State) -> Bool {
+  opaque
+  every run: Run {
+    every condition: Text {
+      if allows(before, run) { allows(after, run.after_loop(condition, keeps)) }
+    }
+  }
+}
+
+proof fn track_end(keeps: [Resource], before: State, after: State) {
+  require only_changes(keeps, before, after), after.depth == before.depth - 1
+  require before.kept == after.kept + keeps
+  require every resource in keeps { has_depth(after.statuses[resource], after.depth) }
+  require after.needs.has_all(before.needs), after.unmet.has_all(before.unmet)
+  require every need in before.set_aside {
+    if is_among(need, keeps) { after.needs.has(need) } else { after.set_aside.has(need) }
+  }
+
+  claim tracks_end(keeps, before, after)
+}
+
+// A round that starts with what the state allows also ends with that.
+spec fn is_steady(repeat: Loop, head: State) -> Bool {
+  opaque
+  (every resource in repeat.uses { is_usable(head, resource) }) and every run: Run {
+    if allows(head, run) {
+      allows(head, after_ops(repeat.body, run).after_round(repeat.keeps))
+        and not has_misuse(repeat.body, run)
+    }
+  }
+}
+
+proof fn track_last_round(repeat: Loop, head: State, end: State) {
+  require every resource in repeat.uses { is_usable(head, resource) }
+  require tracks(repeat.body, head, end), always_finishes(repeat.body)
+  claim is_steady(repeat, head)
+}
+
+proof fn track_round(repeat: Loop, head: State, end: State, kept: State, released: State) {
+  require every resource in repeat.uses { is_usable(head, resource) }
+  require tracks(repeat.body, head, end), tracks_keeping(repeat.keeps, end, kept)
+  require tracks_release(kept, released), includes(head, released)
+  claim is_steady(repeat, head)
+
+  prove every run: Run {
+    if allows(head, run) {
+      allows(head, after_ops(repeat.body, run).after_round(repeat.keeps))
+        and not has_misuse(repeat.body, run)
+    }
+  } by {
+    so_far = after_ops(repeat.body, run)
+    prove allows(end, so_far)
+    if not so_far.has_finished {
+      prove allows(kept, so_far.after_keeping(repeat.keeps))
+      still_allows(head, released, so_far.after_round(repeat.keeps))
+    }
+  }
+}
+
+proof fn track_rounds(repeat: Loop, head: State, start: Run, count: Int) {
+  require is_steady(repeat, head), allows(head, start)
+  claim allows(head, after_rounds(repeat, start, count)) and not rounds_misuse(repeat, start, count)
+
+  if count > 0 {
+    track_rounds(repeat, head, start, count - 1)
+    prove allows(head, after_rounds(repeat, start, count - 1).after_asking(repeat.condition))
+  }
+}
+
+proof fn track_loop(repeat: Loop, before: State, head: State, after: State) {
+  require is_inside(head, repeat.keeps, before)
+  require is_steady(repeat, head), tracks_end(repeat.keeps, head, after)
+  claim tracks_op(:repeat(repeat), before, after)
+
+  prove every run: Run {
+    if allows(before, run) {
+      allows(after, after_op(:repeat(repeat), run)) and not misuses(:repeat(repeat), run)
+    }
+  } by {
+    start = run.after_starting(repeat.index)
+    still_allows(head, State { ..before, depth: head.depth, kept: head.kept }, start)
+    track_rounds(repeat, head, start, run.history.answers.size)
+  }
 }

@@ -1,48 +1,41 @@
-// What "some path uses a resource after handing it over" means, for claims. Each of these follows
-// one resource. `from` and `to` say whether it stands handed over, at the start and at the end.
+// What "a run uses a resource that's gone" means, for claims. It's gone once it has been handed
+// over, or released at a round's end.
 
-import ./holds { Resource }
-import ./lower { Op }
+import ./lower { Loop, Op }
+import ./runs { Run, after_ops, after_rounds }
 
-// Whether some path gets to the end of `ops` without exiting.
-pub spec fn can_end(ops: [Op], resource: Resource, from: Bool, to: Bool) -> Bool {
-  last = ops.last() else return from == to
-  earlier = ops[..ops.size - 1]
-  (can_end(earlier, resource, from, false) and can_pass(last, resource, false, to))
-    or (can_end(earlier, resource, from, true) and can_pass(last, resource, true, to))
-}
-
-pub spec fn can_pass(op: Op, resource: Resource, from: Bool, to: Bool) -> Bool {
-  match op {
-    :run(_) | :use(_, _) | :repeat(_) => to == from
-    :acquire(acquisition) => to == (from and acquisition.release.resource != resource)
-    :overwrite(overwritten) => to == (from and overwritten != resource)
-    :hand_over(handover) => to == (from or handover.resource == resource)
-    :branch(fork) =>
-      can_end(fork.then, resource, from, to) or can_end(fork.otherwise, resource, from, to)
-    :exit(_) => false
-  }
-}
-
-// Whether some path uses the resource, or hands it over again, while it stands handed over.
-pub spec fn can_misuse(ops: [Op], resource: Resource, from: Bool) -> Bool {
+// Whether the run uses a resource that's gone, or hands it over again, on its way through `ops`.
+pub spec fn has_misuse(ops: [Op], run: Run) -> Bool {
   last = ops.last() else return false
   earlier = ops[..ops.size - 1]
-  can_misuse(earlier, resource, from)
-    or (can_end(earlier, resource, from, false) and misuses(last, resource, false))
-    or (can_end(earlier, resource, from, true) and misuses(last, resource, true))
+  has_misuse(earlier, run) or misuses(last, after_ops(earlier, run))
 }
 
-pub spec fn misuses(op: Op, resource: Resource, from: Bool) -> Bool {
+pub spec fn misuses(op: Op, run: Run) -> Bool {
+  if run.has_finished { return false }
   match op {
-    :run(_) | :acquire(_) | :overwrite(_) | :repeat(_) | :exit(_) => false
-    :use(used, _) => from and used == resource
+    :run(_) | :acquire(_) | :overwrite(_) | :exit(_) => false
+    :use(resource, _) => run.gone.has(resource)
 
     // To return a resource "if it's held" does nothing on a path where it isn't.
-    :hand_over(handover) => from
-      and handover.resource == resource
-      and not (handover.is_optional and handover.is_to_caller)
-    :branch(fork) =>
-      can_misuse(fork.then, resource, from) or can_misuse(fork.otherwise, resource, from)
+    :hand_over(handover) =>
+      run.gone.has(handover.resource) and not (handover.is_optional and handover.is_to_caller)
+    :branch(fork) => if run.history.next_answer() {
+      has_misuse(fork.then, run.after_asking(fork.condition))
+    } else {
+      has_misuse(fork.otherwise, run.after_asking(fork.condition))
+    }
+    :repeat(repeat) =>
+      rounds_misuse(repeat, run.after_starting(repeat.index), run.history.answers.size)
   }
+}
+
+// This covers the first `count` rounds, and the condition before and after each of them.
+pub spec fn rounds_misuse(repeat: Loop, start: Run, count: Int) -> Bool {
+  end = after_rounds(repeat, start, count)
+  if not end.has_finished and any resource in repeat.uses { end.gone.has(resource) } { return true }
+  if count <= 0 { return false }
+  run = after_rounds(repeat, start, count - 1)
+  rounds_misuse(repeat, start, count - 1)
+    or (run.has_another_round() and has_misuse(repeat.body, run.after_asking(repeat.condition)))
 }
