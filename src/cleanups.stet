@@ -1,7 +1,11 @@
 // Turns holds into the statements that release them. What a loop has kept is released by another
 // loop, which counts the same index back down to 0.
 
-import ./holds { Hold, Index }
+part cleanups_proofs
+
+import ./holds { Assignment, Hold, Index }
+import ./plan_runs { Progress, after_cleanup, after_cleanups, is_true, live }
+import ./stacks { after_newest, after_releases, counted_by, counting_down }
 
 pub type Cleanup = release(Hold) | unwind(Unwinding)
 
@@ -14,10 +18,16 @@ pub data Unwinding { index: Index, holds: List<Hold>, older: List<Hold> }
 
 // Both lists are oldest first.
 pub fn cleanups_of(holds: [Hold]) -> List<Cleanup> {
+  claim cleans(result, holds)
+
   var cleanups = List<Cleanup>()
   for at, hold in holds {
+    invariant cleans(cleanups, holds[..at]) and ends_whole(cleanups, holds[..at])
+
+    spec before = cleanups
     index = hold.release.counter() else {
       cleanups.push(:release(hold))
+      proof clean_next(before, cleanups, holds[..at], hold)
       continue
     }
 
@@ -27,6 +37,8 @@ pub fn cleanups_of(holds: [Hold]) -> List<Cleanup> {
       older = holds[..at].filter(other => other.release.counter() == index)
       cleanups.push(:unwind(Unwinding { index, holds: [hold], older }))
     }
+
+    proof clean_next(before, cleanups, holds[..at], hold)
   }
 
   cleanups
