@@ -6,6 +6,34 @@ spec fn is_kept(truth: Truth, flags: Set<Flag>) -> Bool {
   if truth is :flag(flag) { flags.has(flag) } else { true }
 }
 
+spec fn are_kept(holds: [Hold], flags: Set<Flag>) -> Bool {
+  every hold in holds { is_kept(hold.is_held, flags) }
+}
+
+spec fn only_tests(cleanups: [Cleanup], flags: Set<Flag>) -> Bool {
+  every cleanup in cleanups {
+    match cleanup {
+      :release(hold) => is_kept(hold.is_held, flags)
+      :unwind(it) => are_kept(it.older + it.holds, flags)
+    }
+  }
+}
+
+// Nothing that's kept depends on another flag.
+spec fn only_reads(actions: [Action], flags: Set<Flag>) -> Bool {
+  every action in actions { action_only_reads(action, flags) }
+}
+
+spec fn action_only_reads(action: Action, flags: Set<Flag>) -> Bool {
+  match action {
+    :run(_) | :start(_) => true
+    :assign(change) => is_kept(change.value, flags) or not flags.has(change.flag)
+    :branch(_, then, otherwise) => only_reads(then, flags) and only_reads(otherwise, flags)
+    :leave_if(_, ending) => only_reads(ending.actions, flags)
+    :repeat(rounds) => only_reads(rounds.actions, flags) and only_tests(rounds.own, flags)
+  }
+}
+
 // No flag that's kept gets its value from one that isn't.
 spec fn are_closed(assigned: [Assignment], flags: Set<Flag>) -> Bool {
   every change in assigned { is_kept(change.value, flags) or not flags.has(change.flag) }
@@ -15,11 +43,22 @@ spec fn keeping(progress: Progress, flags: Set<Flag>) -> Progress {
   Progress { ..progress, assigned: progress.assigned.filter(change => flags.has(change.flag)) }
 }
 
+spec fn is_dropped(start: Progress, end: Progress, fewer_end: Progress, flags: Set<Flag>) -> Bool {
+  if are_closed(start.assigned, flags) {
+    fewer_end == keeping(end, flags) and are_closed(end.assigned, flags)
+  }
+}
+
 // `fewer` does all that `actions` do, apart from assigning the other flags.
 spec fn only_drops(actions: [Action], fewer: [Action], flags: Set<Flag>) -> Bool {
   opaque
   every start: Progress {
-    after_actions(fewer, keeping(start, flags)) == keeping(after_actions(actions, start), flags)
+    is_dropped(
+      start,
+      after_actions(actions, start),
+      after_actions(fewer, keeping(start, flags)),
+      flags,
+    )
   }
 }
 
@@ -30,7 +69,6 @@ spec fn is_wanted(action: Action, flags: Set<Flag>) -> Bool {
 // The two are the same action, but for what's dropped inside it.
 spec fn only_drops_inside(action: Action, fewer: Action, flags: Set<Flag>) -> Bool {
   match action {
-    :repeat(_) => false
     :run(_) | :assign(_) | :start(_) => fewer == action
     :branch(condition, then, otherwise) => fewer is :branch(same, fewer_then, fewer_otherwise)
       and same == condition
@@ -40,19 +78,27 @@ spec fn only_drops_inside(action: Action, fewer: Action, flags: Set<Flag>) -> Bo
       and same == condition
       and fewer_ending.exit == ending.exit
       and only_drops(ending.actions, fewer_ending.actions, flags)
+    :repeat(rounds) => fewer is :repeat(fewer_rounds)
+      and fewer_rounds == Rounds { ..rounds, actions: fewer_rounds.actions }
+      and only_drops(rounds.actions, fewer_rounds.actions, flags)
   }
 }
 
 proof fn drop_each(actions: [Action], fewer: [Action], flags: Set<Flag>) {
   spec wanted = actions.filter(action => is_wanted(action, flags))
 
-  require fewer.size == wanted.size
+  require fewer.size == wanted.size, only_reads(actions, flags)
   require every at, action in wanted { only_drops_inside(action, fewer[at], flags) }
 
   claim only_drops(actions, fewer, flags)
 
   prove every start: Progress {
-    after_actions(fewer, keeping(start, flags)) == keeping(after_actions(actions, start), flags)
+    is_dropped(
+      start,
+      after_actions(actions, start),
+      after_actions(fewer, keeping(start, flags)),
+      flags,
+    )
   } by {
     drop_on_path(actions, fewer, flags, start)
   }
@@ -61,10 +107,15 @@ proof fn drop_each(actions: [Action], fewer: [Action], flags: Set<Flag>) {
 proof fn drop_on_path(actions: [Action], fewer: [Action], flags: Set<Flag>, start: Progress) {
   spec wanted = actions.filter(action => is_wanted(action, flags))
 
-  require fewer.size == wanted.size
+  require fewer.size == wanted.size, only_reads(actions, flags)
   require every at, action in wanted { only_drops_inside(action, fewer[at], flags) }
 
-  claim after_actions(fewer, keeping(start, flags)) == keeping(after_actions(actions, start), flags)
+  claim is_dropped(
+    start,
+    after_actions(actions, start),
+    after_actions(fewer, keeping(start, flags)),
+    flags,
+  )
 
   if actions.last() is some(last) {
     earlier = actions[..actions.size - 1]
@@ -78,8 +129,15 @@ proof fn drop_on_path(actions: [Action], fewer: [Action], flags: Set<Flag>, star
 }
 
 proof fn drop_inside(action: Action, fewer: Action, flags: Set<Flag>, start: Progress) {
-  require is_wanted(action, flags), only_drops_inside(action, fewer, flags)
-  claim after_action(fewer, keeping(start, flags)) == keeping(after_action(action, start), flags)
+  require is_wanted(action, flags),
+    action_only_reads(action, flags),
+    only_drops_inside(action, fewer, flags)
+  claim is_dropped(
+    start,
+    after_action(action, start),
+    after_action(fewer, keeping(start, flags)),
+    flags,
+  )
 
   if action is :branch(condition, then, otherwise)
       and fewer is :branch(_, fewer_then, fewer_otherwise) {
@@ -89,11 +147,44 @@ proof fn drop_inside(action: Action, fewer: Action, flags: Set<Flag>, start: Pro
   if action is :leave_if(condition, ending) and fewer is :leave_if(_, fewer_ending) {
     drops_on(ending.actions, fewer_ending.actions, flags, start.after_asking(condition))
   }
+
+  if action is :repeat(rounds) and fewer is :repeat(fewer_rounds) {
+    drop_in_rounds(rounds, fewer_rounds, flags, start, start.history.answers.size)
+  }
+}
+
+proof fn drop_in_rounds(
+  rounds: Rounds,
+  fewer: Rounds,
+  flags: Set<Flag>,
+  start: Progress,
+  count: Int,
+) {
+  require only_tests(rounds.own, flags), only_drops_inside(:repeat(rounds), :repeat(fewer), flags)
+  claim is_dropped(
+    start,
+    after_planned_rounds(rounds, start, count),
+    after_planned_rounds(fewer, keeping(start, flags), count),
+    flags,
+  )
+
+  if count > 0 and are_closed(start.assigned, flags) {
+    drop_in_rounds(rounds, fewer, flags, start, count - 1)
+    so_far = after_planned_rounds(rounds, start, count - 1)
+    asked = Progress { ..so_far, history: so_far.history.after_asking(rounds.condition) }
+    drops_on(rounds.actions, fewer.actions, flags, asked)
+    cleanups_stay(rounds.own, after_actions(rounds.actions, asked), flags)
+  }
 }
 
 proof fn drops_on(actions: [Action], fewer: [Action], flags: Set<Flag>, start: Progress) {
   require only_drops(actions, fewer, flags)
-  claim after_actions(fewer, keeping(start, flags)) == keeping(after_actions(actions, start), flags)
+  claim is_dropped(
+    start,
+    after_actions(actions, start),
+    after_actions(fewer, keeping(start, flags)),
+    flags,
+  )
 }
 
 proof fn kept_truths_stay(truth: Truth, assigned: [Assignment], flags: Set<Flag>) {
@@ -107,17 +198,42 @@ proof fn kept_truths_stay(truth: Truth, assigned: [Assignment], flags: Set<Flag>
   }
 }
 
-proof fn cleanup_stays(links: [Link], chain: Chain, progress: Progress, flags: Set<Flag>) {
-  require are_closed(progress.assigned, flags),
-    every link in links {
-      link.cleanup.holds().all(hold => is_kept(hold.is_held, flags))
+proof fn live_stay(holds: [Hold], assigned: [Assignment], flags: Set<Flag>) {
+  require are_kept(holds, flags), are_closed(assigned, flags)
+  claim live(holds, assigned.filter(change => flags.has(change.flag))) == live(holds, assigned)
+
+  if holds.last() is some(newest) {
+    live_stay(holds[..holds.size - 1], assigned, flags)
+    kept_truths_stay(newest.is_held, assigned, flags)
+  }
+}
+
+proof fn cleanups_stay(cleanups: [Cleanup], progress: Progress, flags: Set<Flag>) {
+  require are_closed(progress.assigned, flags), only_tests(cleanups, flags)
+  claim after_cleanups(cleanups, keeping(progress, flags))
+    == keeping(after_cleanups(cleanups, progress), flags)
+
+  if cleanups.last() is some(newest) {
+    match newest {
+      :release(hold) => kept_truths_stay(hold.is_held, progress.assigned, flags)
+      :unwind(it) => {
+        live_stay(it.holds, progress.assigned, flags)
+        live_stay(it.older + it.holds, progress.assigned, flags)
+      }
     }
 
-  claim after_cleanups(chain_cleanups(links, chain), keeping(progress, flags))
-    == keeping(after_cleanups(chain_cleanups(links, chain), progress), flags)
+    prove after_cleanup(newest, keeping(progress, flags))
+      == keeping(after_cleanup(newest, progress), flags)
+    cleanups_stay(cleanups[..cleanups.size - 1], after_cleanup(newest, progress), flags)
+  }
+}
+
+proof fn chain_only_tests(links: [Link], chain: Chain, flags: Set<Flag>) {
+  require every link in links { only_tests([link.cleanup], flags) }
+  claim only_tests(chain_cleanups(links, chain), flags)
 
   if chain is some(number) and 0 <= number < links.size {
-    cleanup_stays(links[..number], links[number].next, progress, flags)
+    chain_only_tests(links[..number], links[number].next, flags)
   }
 }
 
@@ -129,18 +245,23 @@ proof fn whole_plan(
   to: Point,
   history: History,
 ) {
-  spec from = Point { held: [], flag_count: 0, links: [] }
+  spec from = Point { held: [], flag_count: 0, links: [], indexes: [] }
 
   require is_planned(ops, actions, planned.body.exit, from, to), to.links == planned.chains.links
   require only_drops(actions, planned.body.actions, flags)
-  require every link in to.links {
-    link.cleanup.holds().all(hold => is_kept(hold.is_held, flags))
-  }
+  require every link in to.links { only_tests([link.cleanup], flags) }
 
   claim planned_outcome(planned, history) == after_ops(ops, Run { history }).outcome()
+  claim not after_ops(ops, Run { history }).reuses_index
 
   start = Progress { history }
+  stand_for_nothing(start.counts)
   on_path(ops, actions, planned.body.exit, from, to, start, Run { history })
+  drops_on(actions, planned.body.actions, flags, start)
   end = after_stretch(actions, planned.body.exit, start)
-  if end.exit is some(exit) { cleanup_stays(to.links, exit.cleanup, end, flags) }
+  if end.exit is some(exit) {
+    leaving = Progress { ..end, history: end.history.after_working_out(exit.value), exit: none }
+    chain_only_tests(to.links, exit.cleanup, flags)
+    cleanups_stay(chain_cleanups(to.links, exit.cleanup), leaving, flags)
+  }
 }

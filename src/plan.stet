@@ -1,21 +1,29 @@
 // Works out each exit's cleanup, and the flags that those need. Both styles are laid out from this.
 
-part plan_proofs, flag_proofs
+part plan_proofs, loop_proofs, flag_proofs
 
 import ./chains { Chain, Chains, Link, chain_cleanups, is_within }
-import ./cleanups { Cleanup, cleanups_of }
+import ./cleanups { Cleanup, cleans, cleans_from, cleanups_of, live_next }
 import ./holds {
   Assignment, Flag, Hold, Index, Junction, Release, Resource, Span, Truth, are_distinct, are_spare,
   has_flag, held_after, is_sound, traced_back,
 }
 import ./lower { Fork, Loop, Lowered, Op }
 import ./plan_runs {
-  Progress, actions_in_turn, after_action, after_actions, after_cleanups, an_exit_is_final,
-  each_held, is_true, live, planned_outcome,
+  Progress, actions_in_turn, after_action, after_actions, after_cleanup, after_cleanups,
+  after_planned_rounds, an_exit_is_final, as_held, Counts, is_true, live, planned_outcome,
 }
 import ./refusal { Reason, Refusal }
 import ./rounds { kept_acquisitions }
-import ./runs { History, Run, after_ops, finished_runs_stay, ops_in_turn }
+import ./runs {
+  History, Round, Run, after_op, after_ops, after_rounds, finished_runs_stay, has_index,
+  ops_in_turn,
+}
+import ./stacks {
+  after_releases, are_outside, is_round, releases_the_stack, leaves_index, setting,
+  stand_after_acquiring, stand_after_giving, stand_after_round, stand_after_starting, stand_for,
+  stand_for_nothing,
+}
 
 pub data Condition { text: Text, is_negated: Bool = false }
 
@@ -64,7 +72,8 @@ pub fn plan(procedure: Lowered) -> Plan {
   // On every path, the plan does just what the operations do with a real stack.
   claim if succeeds {
     every history: History {
-      planned_outcome(result, history) == after_ops(procedure.ops, Run { history }).outcome()
+      run = after_ops(procedure.ops, Run { history })
+      planned_outcome(result, history) == run.outcome() and not run.reuses_index
     }
   }
 
@@ -78,7 +87,8 @@ pub fn plan(procedure: Lowered) -> Plan {
   flags = Map.of(needed.keys().sorted(), flag => (flag, planner.flags[flag]))
   planned = Plan { body: Ending { actions: stretch.actions, exit }, chains: planner.chains, flags }
   prove every history: History {
-    planned_outcome(planned, history) == after_ops(procedure.ops, Run { history }).outcome()
+    run = after_ops(procedure.ops, Run { history })
+    planned_outcome(planned, history) == run.outcome() and not run.reuses_index
   } by {
     whole_plan(procedure.ops, actions, planned, needed, end, history)
   }
@@ -199,24 +209,46 @@ fn Planner.fork(edit self, fork: Fork, edit held: List<Hold>) -> Stretch {
   spec joined = junction
   held = junction.holds
   whole = Stretch { actions: [:branch(condition, then.actions, otherwise.actions)], exit: none }
-  proof plan_junction(fork, joined, then_arm, otherwise_arm, whole, from, middle, end, @point(held))
+  proof plan_junction(
+    fork,
+    joined,
+    first_unset,
+    then_arm,
+    otherwise_arm,
+    whole,
+    from,
+    middle,
+    end,
+    @point(held),
+  )
   whole
 }
 
-fn assign(assignments: [Assignment], first_new_flag: Flag) -> List<Action> {
-  claim result == as_actions(without_clearing(assignments, first_new_flag))
+fn assign(assignments: [Assignment], first_unset: Flag) -> List<Action> {
+  claim result == as_actions(without_clearing(assignments, first_unset))
 
-  // An arm is only asked to assign a flag that isn't its own. So one that's newer than the branch
-  // hasn't been touched on this path, and is still false.
-  changes = assignments.filter(each => each.value != :no or each.flag < first_new_flag)
+  // An arm is only asked to assign a flag that isn't its own. So outside loops, one that's newer
+  // than the branch hasn't been touched on this path, and is still false.
+  changes = assignments.filter(each => each.value != :no or each.flag < first_unset)
   changes.map(change => Action.assign(change))
 }
 
 // Every round starts with the same holds, so one round's plan does for all of them. Those holds
 // include the past rounds of what's kept, even in the first round, when there are none.
 fn Planner.repeat(edit self, repeat: Loop, edit held: List<Hold>) -> Stretch {
+  spec from = (old self).point(old held)
+
+  proved require is_sound(held, @flags.size)
+  claim if succeeds {
+    is_sound(held, @flags.size) and @flags.size >= old @flags.size
+  }
+
+  claim if succeeds {
+    is_planned([:repeat(repeat)], result.actions, result.exit, from, @point(held))
+  }
+
   index = repeat.index
-  if @indexes.has(index) or held.any(hold => hold.release.indexes.has(index)) {
+  if @indexes.has(index) or is_in_loop(held, index) {
     name = @procedure.numbering.indexes.spellings[index]
     fail Refusal { step: repeat.place, reason: :index_in_use(name) }
   }
@@ -224,28 +256,40 @@ fn Planner.repeat(edit self, repeat: Loop, edit held: List<Hold>) -> Stretch {
   @indexes.push(index)
   outer_keeps = replace(edit @keeps, repeat.keeps)
   kept = @kept_by(repeat)
-  for hold in kept {
-    holds.acquire(edit held, Release { ..copy hold.release, span: :past_rounds })
-  }
+  past = kept.map(hold => Hold { ..hold, release: Release { ..hold.release, span: :past_rounds } })
+  held.extend(past)
 
+  spec head = @point(held)
   var at_end = copy held
   Stretch { actions, exit } = @follow(repeat.body, edit at_end)
-  _ = @indexes.pop()
-  @keeps = outer_keeps
-
-  // If no round gets to its end, there's at most one.
-  action: Action = if exit is some(found) {
-    :leave_if(Condition { text: repeat.condition }, Ending { actions, exit: found })
+  spec end = @point(at_end)
+  var stretch = Stretch { actions: [:start(index)], exit: none }
+  if exit is some(found) {
+    // No round gets to its end, so there's at most one.
+    ending = Ending { actions, exit: found }
+    proof plan_one_round(repeat, ending, past, from, head, end)
+    stretch.actions.push(:leave_if(Condition { text: repeat.condition }, ending))
   } else {
-    own = cleanups_of(@own_holds(repeat, held, kept, at_end))
-    :repeat(Rounds { index, condition: repeat.condition, actions, own })
+    own = @own_holds(repeat, held, kept, at_end)
+    rounds = Rounds { index, condition: repeat.condition, actions, own: cleanups_of(own) }
+    proof plan_loop(repeat, rounds, past, kept, own, from, head, end)
+    stretch.actions.push(:repeat(rounds))
   }
 
-  Stretch { actions: [:start(index), action], exit: none }
+  _ = @indexes.pop()
+  @keeps = outer_keeps
+  prove @point(held) == after_end(from, head, end)
+  stretch
+}
+
+fn is_in_loop(holds: [Hold], index: Index) -> Bool {
+  holds.any(hold => hold.release.indexes.has(index))
 }
 
 // Returns what one path through a round keeps, which every other path has to agree with.
 fn Planner.kept_by(self, repeat: Loop) -> List<Hold> {
+  claim every hold in result { is_this_round(hold, @indexes, repeat.keeps) }
+
   var kept = List<Hold>(), seen = Set<Resource>()
   for acquisition in kept_acquisitions(repeat) {
     if seen.has(acquisition.release.resource) { continue }
@@ -264,10 +308,17 @@ fn Planner.own_holds(
   kept: [Hold],
   at_end: [Hold],
 ) -> List<Hold> {
+  claim if succeeds { at_end == at_start + kept + result }
+  claim if succeeds {
+    every hold in result { is_own_hold(hold, repeat, @indexes, at_start) }
+  }
+
   if at_end.first_items(at_start.size) != at_start { panic("a round has changed an older hold") }
 
   added = at_end[at_start.size..]
   for at, hold in kept {
+    invariant at <= added.size and added[..at] == kept[..at]
+
     if added[at] == hold { continue }
     (found, name) = (added[at].release.resource, @procedure.names[hold.release.resource])
     reason: Reason = if repeat.keeps.has(found) {
@@ -279,22 +330,55 @@ fn Planner.own_holds(
     fail Refusal { step: repeat.place, reason }
   }
 
-  copy added[kept.size..]
+  own = added[kept.size..]
+  if not own.all(hold => @can_release(hold.release, repeat, at_start)) {
+    panic("a round's end would release what isn't its own")
+  }
+
+  copy own
+}
+
+// It has to be the round's own, and unwinding it mustn't change an index that's still needed.
+fn Planner.can_release(self, release: Release, repeat: Loop, at_start: [Hold]) -> Bool {
+  if release.counter() is some(index) and (@indexes.has(index) or is_in_loop(at_start, index)) {
+    return false
+  }
+
+  release.indexes.has(repeat.index) and not repeat.keeps.has(release.resource)
 }
 
 // A disagreement may be settled before any exit, as when an optional resource is handed over.
 fn needed_flags(actions: [Action], chains: Chains) -> Set<Flag> {
+  claim every link in chains.links { only_tests([link.cleanup], result) }
+  claim only_reads(actions, result)
+
   var needed = Set<Flag>()
-  for link in chains.links { _ = add_tested(link.cleanup, edit needed) }
-  while add_needed(actions, edit needed) {}
-  needed
+  for at, link in chains.links {
+    invariant every done in chains.links[..at] { only_tests([done.cleanup], needed) }
+
+    _ = add_tested([link.cleanup], edit needed)
+  }
+
+  loop {
+    invariant every link in chains.links { only_tests([link.cleanup], needed) }
+
+    if not add_needed(actions, edit needed) { return needed }
+  }
 }
 
 // Adds the flags that a round's end tests, and those that are copied to one that's needed. Returns
 // true if any was new.
 fn add_needed(actions: [Action], edit needed: Set<Flag>) -> Bool {
+  claim needed.has_all(old needed)
+  claim result or (identical(needed, old needed) and only_reads(actions, needed))
+
   var has_grown = false
-  for action in reverse actions {
+  for at, action in reverse actions {
+    invariant needed.has_all(old needed)
+    invariant has_grown
+      or (identical(needed, old needed)
+        and every done in actions[at..] { action_only_reads(done, needed) })
+
     match action {
       :run(_) | :start(_) => {}
       :assign(change) => if needed.has(change.flag) and need(change.value, edit needed) {
@@ -306,10 +390,7 @@ fn add_needed(actions: [Action], edit needed: Set<Flag>) -> Bool {
       }
       :leave_if(_, ending) => if add_needed(ending.actions, edit needed) { has_grown = true }
       :repeat(rounds) => {
-        for cleanup in rounds.own {
-          if add_tested(cleanup, edit needed) { has_grown = true }
-        }
-
+        if add_tested(rounds.own, edit needed) { has_grown = true }
         if add_needed(rounds.actions, edit needed) { has_grown = true }
       }
     }
@@ -318,10 +399,23 @@ fn add_needed(actions: [Action], edit needed: Set<Flag>) -> Bool {
   has_grown
 }
 
-fn add_tested(cleanup: Cleanup, edit needed: Set<Flag>) -> Bool {
+fn add_tested(cleanups: [Cleanup], edit needed: Set<Flag>) -> Bool {
+  claim needed.has_all(old needed) and only_tests(cleanups, needed)
+  claim result or identical(needed, old needed)
+
   var has_grown = false
-  for hold in cleanup.holds() {
-    if need(hold.is_held, edit needed) { has_grown = true }
+  for at, cleanup in cleanups {
+    invariant needed.has_all(old needed) and only_tests(cleanups[..at], needed)
+    invariant has_grown or identical(needed, old needed)
+
+    holds = cleanup.holds()
+    for done, hold in holds {
+      invariant needed.has_all(old needed) and only_tests(cleanups[..at], needed)
+      invariant has_grown or identical(needed, old needed)
+      invariant are_kept(holds[..done], needed)
+
+      if need(hold.is_held, edit needed) { has_grown = true }
+    }
   }
 
   has_grown
@@ -337,6 +431,7 @@ fn need(truth: Truth, edit needed: Set<Flag>) -> Bool {
 
 // allow(deep-input): this goes as deep as the branches that the author has built.
 fn drop_other_flags(edit actions: List<Action>, flags: Set<Flag>) {
+  proved require only_reads(actions, flags)
   claim terminates
   claim only_drops(old actions, actions, flags)
 

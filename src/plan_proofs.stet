@@ -3,14 +3,14 @@
 part of plan
 
 // What the walk knows at one point.
-spec data Point { held: List<Hold>, flag_count: Int, links: List<Link> }
+spec data Point { held: List<Hold>, flag_count: Int, links: List<Link>, indexes: List<Index> }
 
 spec fn Planner.point(self, held: [Hold]) -> Point {
-  Point { held, flag_count: @flags.size, links: @chains.links }
+  Point { held, flag_count: @flags.size, links: @chains.links, indexes: @indexes }
 }
 
 spec fn Point.is_before(self, later: Point) -> Bool {
-  @flag_count <= later.flag_count and @links.is_prefix_of(later.links)
+  @flag_count <= later.flag_count and @links.is_prefix_of(later.links) and @indexes == later.indexes
 }
 
 // Between two points, the walk only deals in the flags that it started with and those that it made.
@@ -28,21 +28,25 @@ spec fn leads_to(from: Point, to: Point) -> Bool {
     }
 }
 
-// Either the holds and the flags give the run's stack, or both have finished in the same way.
+// Either the holds, flags and indexes give the run's stack, or both have finished in the same way.
 spec fn is_in_step(progress: Progress, run: Run, point: Point) -> Bool {
-  if progress.exit is not none {
-    run.has_finished and progress.outcome(point.links) == run.outcome()
-  } else {
-    not run.has_finished
-      and progress.history == run.history
-      and each_held(live(point.held, progress.assigned), progress.counts) == run.held
-  }
+  not run.reuses_index
+    and if progress.exit is not none {
+      run.has_finished and progress.outcome(point.links) == run.outcome()
+    } else {
+      not run.has_finished
+        and progress.history == run.history
+        and run.rounds == progress.counts.rounds_of(point.indexes)
+        and stand_for(live(point.held, progress.assigned), progress.counts, run.held)
+    }
 }
 
+// Outside loops, no flag has been assigned before the walk comes to it.
 spec fn can_start(progress: Progress, run: Run, point: Point) -> Bool {
   progress.exit is none
     and is_in_step(progress, run, point)
-    and every change in progress.assigned { change.flag < point.flag_count }
+    and (point.indexes.size > 0
+      or every change in progress.assigned { change.flag < point.flag_count })
 }
 
 spec fn has_kept_up(start: Progress, end: Progress, run: Run, from: Point, to: Point) -> Bool {
@@ -177,7 +181,13 @@ spec fn is_plain_step(op: Op, actions: [Action], exit: Exit?, from: Point, to: P
     :use(_, _) | :overwrite(_) => actions.size == 0 and exit is none and to.held == from.held
     :acquire(acquisition) => actions.size == 0
       and exit is none
-      and to.held == from.held + [Hold { release: acquisition.release, is_held: :yes }]
+      and to.held.last() is some(hold)
+      and to.held == from.held + [hold]
+      and hold.is_held == :yes
+      and hold.release
+        == Release { ..acquisition.release, indexes: hold.release.indexes, span: hold.release.span }
+      and hold.release.indexes == from.indexes
+      and hold.release.span != :past_rounds
     :hand_over(handover) => actions.size == 0
       and exit is none
       and to.held == from.held.filter(hold => hold.release.resource != handover.resource)
@@ -186,7 +196,7 @@ spec fn is_plain_step(op: Op, actions: [Action], exit: Exit?, from: Point, to: P
       and exit is some(found)
       and found.value == described.value
       and is_within(found.cleanup, to.links)
-      and chain_cleanups(to.links, found.cleanup) == cleanups_of(from.held)
+      and cleans(chain_cleanups(to.links, found.cleanup), from.held)
     :branch(_) | :repeat(_) => false
   }
 }
@@ -203,7 +213,22 @@ proof fn plan_plain(op: Op, actions: [Action], exit: Exit?, from: Point, to: Poi
     }
   } by {
     constants_stay(start.assigned)
-    if op is :hand_over(handover) { live_without(from.held, start.assigned, handover.resource) }
+    releases = live(from.held, start.assigned)
+    if op is :acquire(_) and to.held.last() is some(hold) {
+      live_next(from.held, hold, start.assigned)
+      stand_after_acquiring(releases, start.counts, run.held, hold.release)
+    }
+
+    if op is :hand_over(handover) {
+      live_without(from.held, start.assigned, handover.resource)
+      stand_after_giving(releases, start.counts, run.held, handover.resource)
+    }
+
+    if exit is some(found) {
+      leaving = Progress { ..start, history: start.history.after_working_out(found.value) }
+      cleans_from(chain_cleanups(to.links, found.cleanup), from.held, leaving)
+      releases_the_stack(releases, leaving, run.held)
+    }
   }
 }
 
@@ -299,8 +324,8 @@ proof fn plan_early_exit(
   }
 }
 
-spec fn without_clearing(assignments: [Assignment], first_new_flag: Flag) -> [Assignment] {
-  assignments.filter(each => each.value != :no or each.flag < first_new_flag)
+spec fn without_clearing(assignments: [Assignment], first_unset: Flag) -> [Assignment] {
+  assignments.filter(each => each.value != :no or each.flag < first_unset)
 }
 
 spec fn as_actions(changes: [Assignment]) -> [Action] {
@@ -310,6 +335,7 @@ spec fn as_actions(changes: [Assignment]) -> [Action] {
 proof fn plan_junction(
   fork: Fork,
   junction: Junction,
+  first_unset: Flag,
   then: Stretch,
   otherwise: Stretch,
   whole: Stretch,
@@ -318,10 +344,11 @@ proof fn plan_junction(
   end: Point,
   to: Point,
 ) {
-  spec left = without_clearing(junction.left, from.flag_count)
-  spec right = without_clearing(junction.right, from.flag_count)
+  spec left = without_clearing(junction.left, first_unset)
+  spec right = without_clearing(junction.right, first_unset)
 
-  require -(1 << 63) <= from.flag_count < 1 << 63
+  require -(1 << 63) <= from.flag_count <= to.flag_count < 1 << 63
+  require first_unset == if from.indexes.size == 0 { from.flag_count } else { to.flag_count }
   require are_planned(fork, then, otherwise, from, middle, end),
     then.exit is none,
     otherwise.exit is none
@@ -348,8 +375,8 @@ proof fn plan_junction(
 
   restart = Point { ..middle, held: from.held }
   points_of(fork.then, then.actions, none, from, middle)
-  plan_arm(fork.then, then.actions, junction.left, from, middle, from, to)
-  plan_arm(fork.otherwise, otherwise.actions, junction.right, restart, end, from, to)
+  plan_arm(fork.then, then.actions, junction.left, first_unset, from, middle, from, to)
+  plan_arm(fork.otherwise, otherwise.actions, junction.right, first_unset, restart, end, from, to)
   if whole.actions[0] is :branch(_, first, second) {
     (first_arm, second_arm) =
       (Stretch { actions: first, exit: none }, Stretch { actions: second, exit: none })
@@ -365,13 +392,16 @@ proof fn plan_arm(
   ops: [Op],
   actions: [Action],
   assignments: [Assignment],
+  first_unset: Flag,
   from: Point,
   to: Point,
   fork_start: Point,
   joined: Point,
 ) {
-  spec changes = without_clearing(assignments, fork_start.flag_count)
+  spec changes = without_clearing(assignments, first_unset)
 
+  require first_unset
+    == if from.indexes.size == 0 { fork_start.flag_count } else { joined.flag_count }
   require is_planned(ops, actions, none, from, to), leads_to(fork_start, joined)
   require fork_start.held == from.held,
     fork_start.flag_count <= from.flag_count,
@@ -401,7 +431,7 @@ proof fn plan_arm(
     prove after_stretch(actions, none, start) == so_far
     if so_far.exit is none {
       assigning(changes, so_far)
-      live_after_junction(joined.held, so_far.assigned, assignments, fork_start.flag_count)
+      live_after_junction(joined.held, so_far.assigned, assignments, first_unset)
     } else {
       an_exit_is_final(as_actions(changes), so_far)
       still_kept_up(start, so_far, after_ops(ops, run), from, to, fork_start, joined)
@@ -417,14 +447,14 @@ proof fn assigning(changes: [Assignment], progress: Progress) {
   if changes.size > 0 { assigning(changes[..changes.size - 1], progress) }
 }
 
-// No new flag that's in `assignments` has been assigned before.
+// No flag from `first_unset` on that's in `assignments` has been assigned before.
 spec fn are_untouched(
   assignments: [Assignment],
   assigned: [Assignment],
-  first_new_flag: Flag,
+  first_unset: Flag,
 ) -> Bool {
   every change in assignments {
-    change.flag < first_new_flag or every earlier in assigned { earlier.flag != change.flag }
+    change.flag < first_unset or every earlier in assigned { earlier.flag != change.flag }
   }
 }
 
@@ -432,16 +462,16 @@ proof fn live_after_junction(
   holds: [Hold],
   assigned: [Assignment],
   assignments: [Assignment],
-  first_new_flag: Flag,
+  first_unset: Flag,
 ) {
-  require are_distinct(assignments), are_untouched(assignments, assigned, first_new_flag)
-  claim live(holds, assigned + without_clearing(assignments, first_new_flag))
+  require are_distinct(assignments), are_untouched(assignments, assigned, first_unset)
+  claim live(holds, assigned + without_clearing(assignments, first_unset))
     == live(held_after(assignments, holds), assigned)
 
   if holds.last() is some(newest) {
     older = holds[..holds.size - 1]
-    live_after_junction(older, assigned, assignments, first_new_flag)
-    clearing_is_needless(newest.is_held, assigned, assignments, first_new_flag)
+    live_after_junction(older, assigned, assignments, first_unset)
+    clearing_is_needless(newest.is_held, assigned, assignments, first_unset)
     constants_stay(assigned)
   }
 }
@@ -450,24 +480,22 @@ proof fn clearing_is_needless(
   truth: Truth,
   assigned: [Assignment],
   assignments: [Assignment],
-  first_new_flag: Flag,
+  first_unset: Flag,
 ) {
-  require are_distinct(assignments), are_untouched(assignments, assigned, first_new_flag)
-  claim is_true(truth, assigned + without_clearing(assignments, first_new_flag))
+  require are_distinct(assignments), are_untouched(assignments, assigned, first_unset)
+  claim is_true(truth, assigned + without_clearing(assignments, first_unset))
     == is_true(traced_back(truth, assignments), assigned)
 
   if assignments.last() is some(last) {
     earlier = assignments[..assignments.size - 1]
-    so_far = assigned + without_clearing(earlier, first_new_flag)
+    so_far = assigned + without_clearing(earlier, first_unset)
     clearing_is_needless(
       if truth == :flag(last.flag) { last.value } else { truth },
       assigned,
       earlier,
-      first_new_flag,
+      first_unset,
     )
-    if last.value == :no and last.flag >= first_new_flag {
-      unassigned_stays(:flag(last.flag), so_far)
-    }
+    if last.value == :no and last.flag >= first_unset { unassigned_stays(:flag(last.flag), so_far) }
   }
 }
 

@@ -83,6 +83,8 @@ fn add_lasting_changes(ops: [Op], edit changes: List<Op>) {
 
 // Lists the acquisitions of what the loop keeps, on the paths that get to a round's end.
 pub fn kept_acquisitions(repeat: Loop) -> List<Acquisition> {
+  claim every found in result { repeat.keeps.has(found.release.resource) }
+
   if repeat.keeps.is_empty() { return [] }
 
   var kept = List<Acquisition>()

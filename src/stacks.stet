@@ -3,7 +3,7 @@
 
 import ./holds { Index, Release, Resource }
 import ./plan_runs { Counts, Progress, as_held, each_held, in_rounds }
-import ./runs { Held, History }
+import ./runs { Held, History, has_index }
 
 pub spec fn counted_by(releases: [Release], index: Index) -> [Release] {
   releases.filter(release => release.counter() == index)
@@ -110,6 +110,15 @@ pub proof fn releases_what_is_spread(releases: [Release], progress: Progress) {
     } else {
       releasing_in_turn(progress.history, spread(older, counts), [as_held(newest, counts)])
     }
+  }
+}
+
+pub proof fn leaves_index(releases: [Release], progress: Progress, index: Index) {
+  require every release in releases { release.counter() != index }
+  claim after_releases(releases, progress).counts.get(index) == progress.counts.get(index)
+
+  if releases.last() is some(newest) {
+    leaves_index(releases[..releases.size - 1], after_newest(releases, newest, progress), index)
   }
 }
 
@@ -296,4 +305,257 @@ pub proof fn stand_after_giving(
   )
 
   spread_without(releases, counts, resource)
+}
+
+proof fn with_past(base: [Release], past: [Release], index: Index, counts: Counts) {
+  require is_grouped(base), are_outside(base, index)
+  require every release in past { release.counter() == index }
+  claim is_grouped(base + past)
+    and is_topped(base + past, index)
+    and counted_by(base + past, index) == past
+  claim spread(base + past, counts)
+    == spread(base, counts) + in_rounds(past, index, counts.get(index), counts)
+
+  if past.last() is some(newest) {
+    older = past[..past.size - 1]
+    prove (base + past)[..base.size + past.size - 1] == base + older
+    prove base + past == base + older + [newest]
+    with_past(base, older, index, counts.counted_down(index))
+    counting_down(counts, index)
+    same_spread(base, counts, counts.counted_down(index))
+  } else {
+    none_are_counted(base, index)
+    no_rounds(past, index, counts.get(index), counts)
+  }
+}
+
+// Whether every one of these is released at the round's end, or none is.
+spec fn are_own(releases: [Release], index: Index, keeps: [Resource], is_own: Bool) -> Bool {
+  every release in releases {
+    (release.indexes.has(index) and not keeps.has(release.resource)) == is_own
+  }
+}
+
+proof fn held_has_index(release: Release, counts: Counts, index: Index) {
+  claim has_index(as_held(release, counts).rounds, index) == release.indexes.has(index)
+}
+
+proof fn own_rounds(
+  releases: [Release],
+  counter: Index,
+  count: Int,
+  counts: Counts,
+  index: Index,
+  keeps: [Resource],
+  is_own: Bool,
+) {
+  require are_own(releases, index, keeps, is_own)
+  claim every held in in_rounds(releases, counter, count, counts) {
+    held.is_own(index, keeps) == is_own
+  }
+
+  if count > 0 {
+    own_rounds(releases, counter, count - 1, counts, index, keeps, is_own)
+    last = counts.with_number(counter, count - 1)
+    prove every release in releases { as_held(release, last).is_own(index, keeps) == is_own } by {
+      held_has_index(release, last, index)
+    }
+  }
+}
+
+proof fn own_spread(
+  releases: [Release],
+  counts: Counts,
+  index: Index,
+  keeps: [Resource],
+  is_own: Bool,
+) {
+  require are_own(releases, index, keeps, is_own)
+  claim every held in spread(releases, counts) { held.is_own(index, keeps) == is_own }
+
+  if releases.last() is some(newest) {
+    older = releases[..releases.size - 1]
+    if newest.counter() is some(counter) {
+      own_spread(older, counts.counted_down(counter), index, keeps, is_own)
+      own_rounds(
+        counted_by(releases, counter),
+        counter,
+        counts.get(counter),
+        counts,
+        index,
+        keeps,
+        is_own,
+      )
+    } else {
+      own_spread(older, counts, index, keeps, is_own)
+      held_has_index(newest, counts, index)
+    }
+  }
+}
+
+pub proof fn stand_after_starting(
+  base: [Release],
+  past: [Release],
+  index: Index,
+  counts: Counts,
+  stack: [Held],
+) {
+  require stand_for(base, counts, stack), are_outside(base, index)
+  require every release in past { release.counter() == index }
+  claim stand_for(base + past, counts.with_number(index, 0), stack)
+  claim every held in stack { not has_index(held.rounds, index) }
+
+  setting(counts, index, 0)
+  with_past(base, past, index, counts.with_number(index, 0))
+  same_spread(base, counts, counts.with_number(index, 0))
+  own_spread(base, counts, index, [], false)
+}
+
+// Unwinding the newer ones leaves the indexes of the older ones alone.
+pub spec fn are_apart(older: [Release], newer: [Release]) -> Bool {
+  every release in newer {
+    if release.counter() is some(index) { are_outside(older, index) }
+  }
+}
+
+proof fn spread_in_turn(older: [Release], newer: [Release], counts: Counts) {
+  require are_apart(older, newer), is_grouped(older + newer)
+  claim spread(older + newer, counts) == spread(older, counts) + spread(newer, counts)
+
+  if newer.last() is some(newest) {
+    rest = newer[..newer.size - 1]
+    prove (older + newer)[..older.size + newer.size - 1] == older + rest
+    if newest.counter() is some(index) {
+      spread_in_turn(older, rest, counts.counted_down(index))
+      counting_down(counts, index)
+      same_spread(older, counts, counts.counted_down(index))
+      none_are_counted(older, index)
+      prove counted_by(older + newer, index) == counted_by(newer, index)
+    } else {
+      spread_in_turn(older, rest, counts)
+    }
+  }
+}
+
+proof fn older_are_grouped(older: [Release], newer: [Release]) {
+  require is_grouped(older + newer)
+  claim is_grouped(older)
+
+  if newer.size > 0 {
+    prove (older + newer)[..older.size + newer.size - 1] == older + newer[..newer.size - 1]
+    older_are_grouped(older, newer[..newer.size - 1])
+  }
+}
+
+proof fn spread_singly(releases: [Release], counts: Counts) {
+  require every release in releases { release.counter() is none }
+  claim spread(releases, counts) == each_held(releases, counts)
+
+  if releases.size > 0 { spread_singly(releases[..releases.size - 1], counts) }
+}
+
+// `past` stands for the past rounds of just the releases in `kept`.
+pub spec fn are_kept(past: [Release], kept: [Release], index: Index, keeps: [Resource]) -> Bool {
+  past.size == kept.size and every at, release in kept {
+    release.counter() is none
+      and keeps.has(release.resource)
+      and past[at].counter() == index
+      and past[at].resource == release.resource
+      and past[at].code == release.code
+      and past[at].indexes == release.indexes
+  }
+}
+
+// Once the index goes up, what this round has kept is among the past rounds.
+proof fn one_more_round(
+  base: [Release],
+  past: [Release],
+  kept: [Release],
+  index: Index,
+  keeps: [Resource],
+  counts: Counts,
+  next: Counts,
+) {
+  require is_grouped(base + past + kept),
+    are_outside(base, index),
+    are_kept(past, kept, index, keeps)
+  require agree(counts, next, base + past, index), next.get(index) == counts.get(index) + 1
+  claim spread(base + past, next) == spread(base + past + kept, counts)
+
+  number = counts.get(index)
+  older_are_grouped(base + past, kept)
+  older_are_grouped(base, past)
+  with_past(base, past, index, counts)
+  with_past(base, past, index, next)
+  spread_in_turn(base + past, kept, counts)
+  spread_singly(kept, counts)
+  prove agree(counts, next, base, index) and agree(counts, next, past, index)
+  same_spread(base, counts, next)
+  same_rounds(past, index, number, counts, next)
+  setting(next, index, number)
+  same_held(past, counts, next.with_number(index, number))
+  prove each_held(past, counts) == each_held(kept, counts)
+}
+
+// A round ends with `base`, `past`, `kept` and then `own`.
+pub spec fn is_round(
+  base: [Release],
+  past: [Release],
+  kept: [Release],
+  own: [Release],
+  index: Index,
+  keeps: [Resource],
+) -> Bool {
+  are_outside(base, index)
+    and are_kept(past, kept, index, keeps)
+    and are_apart(base + past + kept, own)
+    and every release in own {
+      release.indexes.has(index) and not keeps.has(release.resource)
+    }
+}
+
+proof fn own_come_last(older: [Held], own: [Held], index: Index, keeps: [Resource]) {
+  require every held in older { not held.is_own(index, keeps) }
+  require every held in own { held.is_own(index, keeps) }
+  claim (older + own).filter(held => held.is_own(index, keeps)) == own
+  claim (older + own).filter(held => not held.is_own(index, keeps)) == older
+}
+
+pub proof fn stand_after_round(
+  base: [Release],
+  past: [Release],
+  kept: [Release],
+  own: [Release],
+  index: Index,
+  keeps: [Resource],
+  progress: Progress,
+  stack: [Held],
+) {
+  spec end = after_releases(own, progress)
+
+  require is_round(base, past, kept, own, index, keeps),
+    stand_for(base + past + kept + own, progress.counts, stack)
+  require every release in own { release.counter() != index }
+
+  claim end.history
+    == progress.history.after_releasing(stack.filter(held => held.is_own(index, keeps)))
+  claim stand_for(
+    base + past,
+    end.counts.counted_up(index),
+    stack.filter(held => not held.is_own(index, keeps)),
+  )
+
+  (older, counts) = (base + past + kept, progress.counts)
+  releases_what_is_spread(own, progress)
+  spread_in_turn(older, own, counts)
+  older_are_grouped(older, own)
+  older_are_grouped(base + past, kept)
+  prove are_own(past, index, keeps, false) and are_own(kept, index, keeps, false)
+  own_spread(older, counts, index, keeps, false)
+  own_spread(own, counts, index, keeps, true)
+  own_come_last(spread(older, counts), spread(own, counts), index, keeps)
+  setting(end.counts, index, end.counts.get(index) + 1)
+  prove every release in base + past { older.has(release) }
+  prove agree(counts, end.counts, base + past, none)
+  one_more_round(base, past, kept, index, keeps, counts, end.counts.counted_up(index))
 }
