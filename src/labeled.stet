@@ -3,9 +3,10 @@
 part labeled_proofs
 
 import ./chains { Chains, Link, chain_cleanups, first_link }
+import ./holds { Index }
 import ./layout_proofs { Layout, cleaned_up, does, lay_in_turn, lay_labeled_exit }
-import ./line_runs { Machine, after_lines, body_outcome, then_line }
-import ./lines { Line, before_cleanup, each_line, in_sequence }
+import ./line_runs { Machine, after_line, after_lines, after_passes, body_outcome, then_line }
+import ./lines { Line, before_cleanup, in_sequence }
 import ./plan { Ending, Plan }
 import ./plan_runs { planned_outcome }
 import ./runs { History, Outcome }
@@ -34,8 +35,7 @@ pub fn lay_out(plan: Plan) -> List<Line> {
   }
 
   // Compilers complain of a label that nothing jumps to.
-  var targets = Set<Int>()
-  each_line(all, line => if line is :jump(number) { targets.add(number) })
+  targets = Set.of(jumps_in(all))
   spec written = all
   all.retain(line => if line is :label(number) { targets.has(number) } else { true })
   prove every history: History {
@@ -49,6 +49,24 @@ pub fn lay_out(plan: Plan) -> List<Line> {
   }
 
   all
+}
+
+fn jumps_in(lines: [Line]) -> List<Int> {
+  claim every number: Int {
+    if jumps_to(lines, number) { result.has(number) }
+  }
+
+  var targets = List<Int>()
+  for at, line in lines {
+    invariant every number: Int {
+      if jumps_to(lines[..at], number) { targets.has(number) }
+    }
+
+    if line is :jump(number) { targets.push(number) }
+    if line is :repeat(_, _, body) { targets.append(jumps_in(body)) }
+  }
+
+  targets
 }
 
 pub fn ending(planned: Ending, chains: Chains) -> List<Line> {

@@ -59,18 +59,60 @@ spec fn with_labels(lines: [Line], targets: Set<Int>) -> [Line] {
   lines.filter(line => if line is :label(number) { targets.has(number) } else { true })
 }
 
+spec fn jumps_to(lines: [Line], number: Int) -> Bool {
+  last = lines.last() else return false
+  jumps_to(lines[..lines.size - 1], number)
+    or (last is :jump(target) and target == number)
+    or (last is :repeat(_, _, body) and jumps_to(body, number))
+}
+
+// Nothing but a jump sets the machine looking for a label.
+proof fn only_jumps(lines: [Line], start: Machine, number: Int) {
+  require start.mode != :jumping(number)
+  claim jumps_to(lines, number) or after_lines(lines, start).mode != :jumping(number)
+
+  if lines.last() is some(last) and not jumps_to(lines, number) {
+    only_jumps(lines[..lines.size - 1], start, number)
+    machine = after_lines(lines[..lines.size - 1], start)
+    if last is :repeat(index, condition, body) {
+      passes_only_jump(index, condition, body, machine, machine.history.answers.size, number)
+    }
+  }
+}
+
+proof fn passes_only_jump(
+  index: Index,
+  condition: Text,
+  body: [Line],
+  start: Machine,
+  count: Int,
+  number: Int,
+) {
+  require start.mode != :jumping(number), not jumps_to(body, number)
+  claim after_passes(index, condition, body, start, count).mode != :jumping(number)
+
+  if count > 0 {
+    passes_only_jump(index, condition, body, start, count - 1, number)
+    only_jumps(
+      body,
+      after_passes(index, condition, body, start, count - 1).after_asking(condition),
+      number,
+    )
+  }
+}
+
 proof fn other_labels_are_idle(lines: [Line], targets: Set<Int>, history: History) {
   spec end = after_lines(lines, Machine { history })
 
-  require every line in lines {
-    if line is :jump(number) { targets.has(number) }
+  require every number: Int {
+    if jumps_to(lines, number) { targets.has(number) }
   }
 
   claim after_lines(with_labels(lines, targets), Machine { history }) == end
-  claim if end.mode is :jumping(number) { targets.has(number) }
 
   if lines.last() is some(last) {
     earlier = lines[..lines.size - 1]
     other_labels_are_idle(earlier, targets, history)
+    if last is :label(number) { only_jumps(earlier, Machine { history }, number) }
   }
 }

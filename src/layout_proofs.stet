@@ -1,12 +1,13 @@
 // The terms and lemmas that the proofs of both layouts use.
 
 import ./chains { Chain, Link, chain_cleanups }
-import ./line_runs { Machine, after_line, after_lines, lines_in_turn, then_line }
+import ./cleanups { Cleanup }
+import ./line_runs { Machine, after_line, after_lines, after_passes, lines_in_turn, then_line }
 import ./lines { Line, Style }
-import ./plan { Action, Condition, Ending, Exit }
+import ./plan { Action, Condition, Ending, Exit, Rounds }
 import ./plan_runs {
-  Progress, actions_in_turn, after_action, after_actions, after_cleanups, an_exit_is_final,
-  one_action,
+  Progress, actions_in_turn, after_action, after_actions, after_cleanups, after_planned_rounds,
+  an_exit_is_final, one_action,
 }
 
 pub spec data Layout { style: Style, links: List<Link> }
@@ -284,4 +285,98 @@ pub proof fn lay_labeled_exit(lines: [Line], exit: Exit, layout: Layout) {
   claim does(all, none, [], exit, layout)
 
   pass_plain(all)
+}
+
+pub spec fn as_releases(cleanups: [Cleanup]) -> [Line] {
+  cleanups.map(cleanup => Line.release(cleanup))
+}
+
+pub proof fn run_releases(cleanups: [Cleanup], older: [Cleanup], machine: Machine) {
+  spec end = after_lines(as_releases(cleanups), machine)
+
+  require machine.mode == :running
+
+  claim end == machine.with_cleanup(end.progress())
+  claim after_cleanups(older, end.progress())
+    == after_cleanups(older + cleanups.reversed(), machine.progress())
+
+  if cleanups.last() is some(oldest) {
+    newer = cleanups[..cleanups.size - 1]
+    run_releases(newer, older + [oldest], machine)
+    prove as_releases(cleanups) == as_releases(newer) + [:release(oldest)]
+    prove older + cleanups.reversed() == older + [oldest] + newer.reversed()
+    prove (older + [oldest])[..older.size] == older
+    then_line(as_releases(newer), :release(oldest), machine)
+  }
+}
+
+// `round` does what the body and then the round's releases do.
+pub spec fn is_laid_out(round: [Line], body: [Line], rounds: Rounds, layout: Layout) -> Bool {
+  opaque
+  does(body, none, rounds.actions, none, layout) and every machine: Machine {
+    if machine.mode == :running {
+      after_lines(round, machine) == after_lines(body + as_releases(rounds.own.reversed()), machine)
+    }
+  }
+}
+
+proof fn lay_round(round: [Line], body: [Line], rounds: Rounds, layout: Layout, start: Progress) {
+  spec end = after_actions(rounds.actions, start)
+
+  require is_laid_out(round, body, rounds, layout), start.exit is none
+
+  claim after_lines(round, machine_at(start, layout)).counted_up(rounds.index)
+    == machine_at(end.after_round(rounds.index, rounds.own), layout)
+
+  releases = as_releases(rounds.own.reversed())
+  on_path(start, body, none, rounds.actions, none, layout)
+  lines_in_turn(body, releases, machine_at(start, layout))
+  prove after_lines(round, machine_at(start, layout))
+    == after_lines(releases, machine_at(end, layout))
+  if end.exit is none {
+    run_releases(rounds.own.reversed(), [], machine_at(end, layout))
+    prove [] + rounds.own.reversed().reversed() == rounds.own
+  } else {
+    pass_plain(releases)
+  }
+}
+
+proof fn lay_rounds(
+  round: [Line],
+  body: [Line],
+  rounds: Rounds,
+  layout: Layout,
+  start: Progress,
+  count: Int,
+) {
+  require is_laid_out(round, body, rounds, layout)
+  claim after_passes(rounds.index, rounds.condition, round, machine_at(start, layout), count)
+    == machine_at(after_planned_rounds(rounds, start, count), layout)
+
+  if count > 0 {
+    lay_rounds(round, body, rounds, layout, start, count - 1)
+    so_far = after_planned_rounds(rounds, start, count - 1)
+    if so_far.exit is none {
+      lay_round(round, body, rounds, layout, Progress {
+        ..so_far,
+        history: so_far.history.after_asking(rounds.condition),
+      })
+    }
+  }
+}
+
+pub proof fn lay_loop(round: List<Line>, body: [Line], rounds: Rounds, layout: Layout) {
+  spec line = Line.repeat(rounds.index, rounds.condition, round)
+
+  require is_laid_out(round, body, rounds, layout)
+
+  claim does([line], none, [:repeat(rounds)], none, layout)
+
+  pass_plain([line])
+  prove every start: Progress {
+    does_from(start, [line], none, [:repeat(rounds)], none, layout)
+  } by {
+    one_action(:repeat(rounds), start)
+    lay_rounds(round, body, rounds, layout, start, start.history.answers.size)
+  }
 }

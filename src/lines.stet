@@ -8,7 +8,7 @@ import ./cleanups { Cleanup }
 import ./holds { Assignment, Index }
 import ./labeled
 import ./layout_proofs {
-  Layout, does, is_before_cleanup, lay_branch, lay_early_exit, lay_in_turn, lay_nothing,
+  Layout, does, is_before_cleanup, lay_branch, lay_early_exit, lay_in_turn, lay_loop, lay_nothing,
 }
 import ./line_runs { Machine, after_line, after_lines, body_outcome, then_line }
 import ./nested
@@ -34,14 +34,6 @@ pub type Line =
   | start(Index)
   // While the condition is true, this runs the lines and adds one to the index.
   | repeat(Index, Text, List<Line>)
-
-// Visits each line, and those inside each loop.
-pub fn each_line(lines: [Line], visit: fn(Line)) {
-  for line in lines {
-    visit(line)
-    if line is :repeat(_, _, body) { each_line(body, visit) }
-  }
-}
 
 // Lays out actions as they come. The style says how each early exit leaves.
 pub fn in_sequence(actions: [Action], style: Style, chains: Chains, may_share: Bool) -> List<Line> {
@@ -83,7 +75,10 @@ pub fn in_sequence(actions: [Action], style: Style, chains: Chains, may_share: B
       :repeat(rounds) => {
         body = in_sequence(rounds.actions, style, chains, may_share)
         releases = rounds.own.reversed().map(cleanup => Line.release(cleanup))
-        lines.push(:repeat(rounds.index, rounds.condition, without_empty_arms(body + releases)))
+        spec plain = body
+        round = without_empty_arms(body + releases)
+        proof lay_loop(round, plain, rounds, layout)
+        lines.push(:repeat(rounds.index, rounds.condition, round))
       }
     }
 

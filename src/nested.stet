@@ -6,8 +6,8 @@ part nested_proofs
 import ./chains { Chain, Chains, Link, chain_cleanups }
 import ./cleanups { Cleanup }
 import ./layout_proofs {
-  Layout, can_be_passed, does, does_from, lay_early_exit, lay_else, lay_in_turn, lay_nested_exit,
-  machine_at, pass_plain, settled,
+  Layout, as_releases, can_be_passed, does, does_from, lay_early_exit, lay_else, lay_in_turn,
+  lay_nested_exit, machine_at, pass_plain, run_releases, settled,
 }
 import ./line_runs { Machine, after_lines, body_outcome, lines_in_turn, then_line }
 import ./lines { Line, before_cleanup, in_sequence }

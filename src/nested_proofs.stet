@@ -12,29 +12,6 @@ spec fn pays(lines: [Line], owed: Chain, left: Chain, links: [Link]) -> Bool {
   }
 }
 
-spec fn as_releases(cleanups: [Cleanup]) -> [Line] {
-  cleanups.map(cleanup => Line.release(cleanup))
-}
-
-proof fn run_releases(cleanups: [Cleanup], older: [Cleanup], machine: Machine) {
-  spec end = after_lines(as_releases(cleanups), machine)
-
-  require machine.mode == :running
-
-  claim end == machine.with_cleanup(end.progress())
-  claim after_cleanups(older, end.progress())
-    == after_cleanups(older + cleanups.reversed(), machine.progress())
-
-  if cleanups.last() is some(oldest) {
-    newer = cleanups[..cleanups.size - 1]
-    run_releases(newer, older + [oldest], machine)
-    prove as_releases(cleanups) == as_releases(newer) + [:release(oldest)]
-    prove older + cleanups.reversed() == older + [oldest] + newer.reversed()
-    prove (older + [oldest])[..older.size] == older
-    then_line(as_releases(newer), :release(oldest), machine)
-  }
-}
-
 proof fn releases_pay(lines: [Line], cleanups: [Cleanup], owed: Chain, left: Chain, links: [Link]) {
   require owed is not none or left is none
   require chain_cleanups(links, owed) == chain_cleanups(links, left) + cleanups.reversed()

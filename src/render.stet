@@ -2,7 +2,7 @@
 
 import ./cleanups { Unwinding }
 import ./holds { Flag, Hold, Index, Resource, Truth }
-import ./lines { Line, each_line }
+import ./lines { Line }
 import ./mentions { words }
 import ./plan { Condition, Plan }
 import ./syntax { Syntax, fill }
@@ -88,6 +88,14 @@ fn choose_identifiers(frame: Frame, plan: Plan, body: [Line], syntax: Syntax) ->
   }
 
   identifiers
+}
+
+// Visits each line, and those inside each loop.
+fn each_line(lines: [Line], visit: fn(Line)) {
+  for line in lines {
+    visit(line)
+    if line is :repeat(_, _, body) { each_line(body, visit) }
+  }
 }
 
 fn stem(frame: Frame, resource: Resource) -> Text { words(frame.names[resource]).join("_") }
