@@ -61,6 +61,7 @@ demo/main.stet generates a driver's probe function, with a branch, a flag and a 
 | `call(code, failure)` | Runs the code. |
 | `transfer(names, code, failure)` | Runs code that takes the resources over. If it fails they're still held, unless you say `even_on_failure: true`, as `PyList_SetItem` needs. |
 | `branch(condition, then, otherwise)` | Runs one of two lists of steps. What either acquires stays held. |
+| `repeat(index, condition, steps, keeps)` | Runs rounds of steps while the condition is true. See [Loops](#loops). |
 | `finish(value, gives)` | Works out the value, releases what's held and returns. The caller takes over the resources in `gives`, so list there any that you return. |
 
 - **Failures** are optional. `fails_if(condition, value)` returns the value. `Failure { condition, steps }` runs any steps, which can log and finish, try something else, or carry on without the resource.
@@ -68,6 +69,7 @@ demo/main.stet generates a driver's probe function, with a branch, a flag and a 
 - **A step uses each resource that its text names.** Add `.using(["buf"])` if it reaches one through an alias, or `.ignoring(["buf"])` if a mention is no use, as in `buf = NULL;`. On an acquisition, both cover the release too. To declare a use by its code alone, put a blank `call("").using(["buf"])` just before it.
 - **A resource that you return goes in `gives`,** or in `if_held`. `finish("page")` is refused if any path would release page, unless that step is `.ignoring(["page"])`. The same goes for `fails_if(condition, "page")`, so write that as `Failure { condition, steps: [finish("page", gives: ["page"])] }`. Only a value that's just the name is checked, so `page->size` is built, and so is `(void *)page`, which dangles.
 - **Some uses aren't found.** When a name is acquired again, passing `&buf` counts as filling it, so `retain(&buf)` there isn't caught after a handover. A string in a form that C, C++, C#, Go, Python and Rust don't have, such as Lua's `[["]]`, can hide the names after it. Declare such a use with `.using`.
+- **A name that's acquired again by assignment,** as in `fd = open(p);`, is new even if that step fails, so its failure can return `fd`. The assignment is taken to run, even if your text puts it under a condition.
 - **Your text isn't parsed.** Declare variables in `locals`, since steps are moved between blocks. Don't return or jump in the text, since that would skip the cleanup. In Python, a text that's only a comment needs a `pass` too.
 - **Every line of a text is indented,** even inside a string literal. So write such a string on one line, with `\n` for its line breaks.
 - **The result is saved in a variable** of `result_type` while the cleanup runs. So in C, leave off an outer `const`, and give a function pointer a typedef.
@@ -80,44 +82,111 @@ demo/main.stet generates a driver's probe function, with a branch, a flag and a 
 
 It also refuses an unknown name, a blank name, release or condition, a missing or unexpected return value, and a step that can't be reached.
 
+## Loops
+```stet
+import local/cleanup { Description, acquire, call, fails_if, finish, repeat }
+
+fn main() {
+  queue = acquire("q[i]", "q[i] = queue_new(i);", "queue_free(q[i]);", fails_if("!q[i]", "-ENOMEM"))
+  procedure = cleanup.build(Description {
+    header: "int set_up(struct queue **q, unsigned n)",
+    result_type: "int",
+    locals: ["unsigned i;"],
+    steps: [
+      repeat("i", "i < n", [queue], keeps: ["q[i]"]),
+      call("", fails_if("start(q, n)", "-EIO")),
+      finish("0", gives: ["q[i]"]),
+    ],
+  })
+
+  Console.print(procedure.emit(cleanup.c, :labeled))
+}
+```
+That prints:
+```c
+int set_up(struct queue **q, unsigned n)
+{
+    unsigned i;
+    int result;
+
+    i = 0;
+    while (i < n) {
+        q[i] = queue_new(i);
+        if (!q[i]) {
+            result = -ENOMEM;
+            goto release_q_i;
+        }
+        i += 1;
+    }
+    if (start(q, n)) {
+        result = -EIO;
+        goto release_q_i;
+    }
+    return 0;
+release_q_i:
+    while (i > 0) {
+        i -= 1;
+        queue_free(q[i]);
+    }
+    return result;
+}
+```
+The index is an integer variable that you declare, signed or unsigned. It starts at 0, the condition is asked before each round, and it goes up by one after each round. A round can have any step, including another loop. There's no break or continue.
+
+- **A round's own resources** are those that it acquires and the loop doesn't keep, and what an inner loop keeps. They're released at the round's end, newest first. A later use is refused, in the same words as one after a handover.
+- **Kept resources** stay held, one for each round. An exit works out its value, and then counts the index back down to release them.
+- **After the loop, a kept name stands for all of its rounds,** even if there were none. Handing it over hands over all of them, and leaves the other kept names held.
+- **Your text may only read the index.** That isn't checked. Writing to it, in the loop or while anything that it kept is held, makes the cleanup release the wrong rounds.
+- **A kept resource needs a place for each round,** as `q[i]` has. That isn't checked either. It's only found in text as it's spelled, so declare a use of `q[0]` or `q[j]` with `.using(["q[i]"])`.
+
+The refusals above apply to paths with any number of rounds, and name a step inside as in `step 2.loop.1`. `build` also refuses a loop if:
+- a round that reaches its end has handed over something from before the loop. A path that finishes inside the round may.
+- a round can end without a kept resource, or with one of its own that's older than a kept one, or paths disagree about the kept ones' order or release text
+- a kept resource's release uses one of the round's own
+- a kept name is handed over inside its loop, is acquired by an inner loop, or isn't acquired in the loop at all
+- its index is blank, or is that of an enclosing loop, or of an earlier one whose kept resources may still be held
+
 ## Emitting it
-`procedure.emit(syntax, style)` returns the source code. The syntax is `cleanup.c`, `cleanup.rust`, `cleanup.python` or your own `Syntax`, which is a record of templates, as in `Syntax { ..cleanup.c, indent: "\t" }`. src/syntax.stet lists them.
+`procedure.emit(syntax, style)` returns the source code. The syntax is `cleanup.c`, `cleanup.rust`, `cleanup.python` or your own `Syntax`, which is a record of templates, as in `Syntax { ..cleanup.c, indent: "\t" }`. src/syntax.stet lists them. Its `loops` say how loops are written, and without them it only fails to emit a procedure that has one.
 
 - `:labeled` puts the cleanup at the end, where exits share it. C jumps there with `goto`, and Rust breaks out of labeled blocks. Python has no labels, so that fails.
-- `:nested` has no jumps. What follows a failure goes in its `else`, and the shared releases come after both. An exit inside a branch that otherwise carries on gets its own copy of them. So does every exit if sharing would go deeper than the syntax's `max_depth`, which is 90 for Python, since that allows 100 levels.
+- `:nested` has no jumps. What follows a failure goes in its `else`, and the shared releases come after both. An exit inside a round, or inside a branch that otherwise carries on, gets its own copy of them. So does every exit if sharing would go deeper than the syntax's `max_depth`, which is 90 for Python, since that allows 100 levels.
 
 Both styles use the same flags, and only where branches disagree about what's held or about its order.
 
 ## What's proved
-These hold for every procedure that `build` accepts, on every path, in both styles. They're about the *lines* that `emit` lays out: your pieces of text, and the ifs, flag assignments, releases, labels, jumps and returns around them. Writing those lines in a target's syntax is only tested.
+These hold for every procedure that `build` accepts, on every path and for any number of rounds, in both styles. They're about the *lines* that `emit` lays out: your pieces of text, and the ifs, loops, unwindings, flag assignments, releases, labels, jumps and returns around them. Writing those lines in a target's syntax is only tested.
 
 - **The lines do what you described.** They run your code and conditions in your order, work out your value, release just what's still held, newest first, each with its own release text, and return that value. A failed acquisition isn't held, so it's never released. A transfer hands over all that it lists, unless it fails without `even_on_failure`.
+- **Loops release each round's resources with that round's index,** and with those of the loops around it. A round's own are released at its end, before the condition is asked again. Kept ones are released on the way out, newest first, unless their name was handed over. No loop starts on an index that's still needed, and no round ends without what it keeps.
 - **Nothing leaks or is freed twice.** A resource is released or handed over once for each time that its acquisition succeeded. No path acquires a name that it still holds, or lacks a resource that it has to hand over.
-- **No path uses a resource after handing it over,** or hands it over twice. That covers the uses that were noted for the check. Finding them, and noting each at the right point in its step, are only tested.
-- **No release uses what a transfer has taken,** or what was acquired after it. That covers all that its acquisition is `.using`, and the names that were found in its text and aren't ignored. Finding those is only tested.
-- **A value that's just a resource's name is never released on the way out,** unless that `finish` is `.ignoring` it. Telling that it's just the name is only tested.
+- **No path uses a resource after handing it over,** or after a round's end has released it, or hands it over twice. That covers the uses that were noted for the check. Finding them, and noting each at the right point in its step, are only tested.
+- **No release uses what a transfer or a round's end has taken,** or what was acquired after it. That covers all that its acquisition is `.using`, and the names that were found in its text and aren't ignored. Finding those is only tested.
+- **A value that's just a resource's name is never released on the way out,** unless that `finish` is `.ignoring` it. Inside its loop, a kept name only means that round's resource. Telling that it's just the name is only tested.
 
 Two smaller rules are proved of the parts:
 - Where two branches meet with the same list of resources and flags, no flag is added or assigned.
 - In the plan, cleanup sequences that end in the same way share that ending. That labeled exits write it out once is only tested, and nested blocks may repeat it.
 
-The rules on lines, leaks, releases and values are the claims on `emit` and `build`, in cleanup.stet. What a description means is defined in src/step_runs.stet and src/runs.stet, and what lines do in src/line_runs.stet.
+The rules on lines, loops, leaks, releases and values are the claims on `emit` and `build`, in cleanup.stet. What a description means is defined in src/step_runs.stet and src/runs.stet, and what lines do in src/line_runs.stet and src/plan_runs.stet.
 
 ### Where the proofs stop
-- Your text isn't parsed. The proofs take it that it doesn't return, jump or touch the added variables, and that a release text does release its resource.
-- They take as given which names are the same resource, and that looking for a name doesn't panic.
+- Your text isn't parsed. The proofs take it that it doesn't return, jump or write to an index or the added variables, and that a release text does release its resource.
+- They take as given which names are the same resource or index, which steps fill a name by assignment, and that looking for a name doesn't panic.
 - They don't say that every block in the lines is closed, or that the flags and `result` are declared.
 - They start from a `Step`. The short functions that make and mark steps, such as `transfer` and `.using`, are only tested.
+- They rely on a few checks of the package's own bookkeeping at a round's end, such as that it still has what it started with. Those run on every `build`, and would panic.
 - They don't say that `build` accepts a sound procedure, or that it and `emit` never panic.
 
 ## What's only tested
-- Turning lines into text: the templates, the indentation, declaring each flag as false, and choosing added names that aren't yours.
+- Turning lines into text: the templates, the indentation, declaring each flag as false, writing an unwinding as a guarded loop that counts down, and choosing added names that aren't yours.
 - Finding uses in text, what `.using` and `.ignoring` do for a step's own code, telling names apart, and telling a step that fills a name from one that reads it.
+- The value that your code and conditions see in an index. The proofs only cover what releases see.
 - That sound procedures are accepted, the refusals that the rules above don't imply, and the step that a refusal names.
 - That across a whole procedure, a resource only has a flag if branches disagree about it, and that nested blocks have no jumps and stop sharing at `max_depth`.
 
-Every path of random procedures is compared with a plain model that keeps a real stack, both by interpreting the C and by running the output of all three syntaxes through gcc, rustc and Python. Those procedures have blank code, `.using`, `.ignoring`, values that are just a name and steps that hand over several resources. Procedures with 2,000 resources, 200,000 calls that can't fail or branches 1,000 deep each take a fraction of a second. In nested blocks, each step that can fail goes a level deeper, so 4,000 of them make 64 MB of C, where labeled exits make 0.2 MB.
+Every path of random procedures is compared with a plain model that keeps a real stack, both by interpreting the C and by running the output of all three syntaxes through gcc, rustc and Python. Those procedures have blank code, `.using`, `.ignoring`, values that are just a name, steps that hand over several resources, and loops, which are followed for up to two rounds. Procedures with 2,000 resources, 200,000 calls that can't fail, branches 1,000 deep, 500 kept names or loops 200 deep each take a fraction of a second. In nested blocks, each step that can fail goes a level deeper, so 4,000 of them make 64 MB of C, where labeled exits make 0.2 MB.
 
-slow/importer.sh, which `stet test` doesn't run, builds and proves the example above as a program of its own. Run it after changing a proof, since an importer proves some of the claims again under stricter rules.
+slow/importer.sh, which `stet test` doesn't run, builds and proves each example above as a program of its own. Run it after changing a proof, since an importer proves some of the claims again under stricter rules.
 
 A `Syntax` is checked at run time, on each `emit`, for templates that lack a hole, and for a blank `otherwise` or `return_nothing`.
