@@ -79,7 +79,9 @@ spec fn only_drops_inside(action: Action, fewer: Action, flags: Set<Flag>) -> Bo
       and fewer_ending.exit == ending.exit
       and only_drops(ending.actions, fewer_ending.actions, flags)
     :repeat(rounds) => fewer is :repeat(fewer_rounds)
-      and fewer_rounds == Rounds { ..rounds, actions: fewer_rounds.actions }
+      and fewer_rounds.index == rounds.index
+      and fewer_rounds.condition == rounds.condition
+      and fewer_rounds.own == rounds.own
       and only_drops(rounds.actions, fewer_rounds.actions, flags)
   }
 }

@@ -71,10 +71,13 @@ proof fn start_loop(
   start: Progress,
   run: Run,
 ) {
-  require is_head(index, past, from, head), can_start(start, run, from)
-  claim can_start(after_action(:start(index), start), run.after_starting(index), head)
+  spec counts = start.counts.with_number(index, 0)
 
-  (base, counts) = (live(from.held, start.assigned), start.counts.with_number(index, 0))
+  require is_head(index, past, from, head), can_start(start, run, from)
+
+  claim can_start(Progress { ..start, counts }, run.after_starting(index), head)
+
+  base = live(from.held, start.assigned)
   live_in_turn(from.held, past, start.assigned)
   live_are_held(from.held, start.assigned)
   live_are_held(past, start.assigned)

@@ -145,6 +145,7 @@ fn State.acquire(edit self, acquisition: Acquisition, names: [Text]) {
   }
 
   @statuses[resource] = held_at(@depth)
+  proof track_acquisition(acquisition, old self, self)  // An importer's proof needs this.
 }
 
 fn State.overwrite(edit self, resource: Resource) {

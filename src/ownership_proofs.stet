@@ -98,6 +98,22 @@ proof fn track_next(ops: [Op], at: Int, start: State, before: State, after: Stat
   claim tracks(ops[..at + 1], start, after)
 }
 
+proof fn track_acquisition(acquisition: Acquisition, before: State, after: State) {
+  spec resource = acquisition.release.resource
+
+  require only_changes([resource], before, after), is_alike(after, before)
+  require before.statuses[resource].depths is none, has_depth(after.statuses[resource], after.depth)
+  require after.needs.has_all(before.needs), after.unmet.has_all(before.unmet)
+  require after.set_aside.has_all(before.set_aside)
+  require every need in before.needs { need.needed != resource }
+  require every needed in acquisition.needs {
+    after.needs.has(Need { holder: resource, needed })
+      and (after.unmet.has(Need { holder: resource, needed }) or is_usable(before, needed))
+  }
+
+  claim tracks_op(:acquire(acquisition), before, after)
+}
+
 proof fn track_handover(handover: Handover, before: State, after: State) {
   spec resource = handover.resource
 
@@ -234,6 +250,25 @@ proof fn track_end(keeps: [Resource], before: State, after: State) {
   }
 
   claim tracks_end(keeps, before, after)
+
+  // An importer's proof needs these steps.
+  prove every run: Run {
+    every condition: Text {
+      if allows(before, run) and not run.has_finished {
+        allows_holds(after, run.after_loop(condition, keeps))
+      }
+    }
+  } by {
+    end = run.after_loop(condition, keeps)
+    prove end.rounds.size == after.depth
+    prove every resource in keeps { end.holds(resource) }
+    prove every name in run.names { end.holds(name.resource) }
+    prove every name in end.names {
+      after.statuses.get(name.resource) is some(status) and has_depth(status, name.depth)
+    }
+
+    prove every resource, status in after.statuses { end.holds(resource) or status.is_missing }
+  }
 }
 
 // A round that starts with what the state allows also ends with that.

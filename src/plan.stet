@@ -436,7 +436,17 @@ fn drop_other_flags(edit actions: List<Action>, flags: Set<Flag>) {
   claim only_drops(old actions, actions, flags)
 
   actions.retain(action => if action is :assign(it) { flags.has(it.flag) } else { true })
-  for edit action in actions {
+  spec wanted = actions
+  for at, edit action in actions {
+    // An importer's proof doesn't find this by itself.
+    invariant actions.size == wanted.size and every other, original in wanted {
+      if other < at {
+        only_drops_inside(original, actions[other], flags)
+      } else {
+        actions[other] == original
+      }
+    }
+
     match edit action {
       :run(_) | :assign(_) | :start(_) => {}
       :branch(_, then, otherwise) => {
