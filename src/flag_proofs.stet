@@ -141,11 +141,6 @@ proof fn drop_inside(action: Action, fewer: Action, flags: Set<Flag>, start: Pro
     flags,
   )
 
-  if action is :branch(condition, then, otherwise)
-      and fewer is :branch(_, fewer_then, fewer_otherwise) {
-    drops_on(then, fewer_then, flags, start.after_asking(condition))
-  }
-
   if action is :leave_if(condition, ending) and fewer is :leave_if(_, fewer_ending) {
     drops_on(ending.actions, fewer_ending.actions, flags, start.after_asking(condition))
   }
@@ -218,10 +213,7 @@ proof fn cleanups_stay(cleanups: [Cleanup], progress: Progress, flags: Set<Flag>
   if cleanups.last() is some(newest) {
     match newest {
       :release(hold) => kept_truths_stay(hold.is_held, progress.assigned, flags)
-      :unwind(it) => {
-        live_stay(it.holds, progress.assigned, flags)
-        live_stay(it.older + it.holds, progress.assigned, flags)
-      }
+      :unwind(it) => { live_stay(it.holds, progress.assigned, flags) }
     }
 
     prove after_cleanup(newest, keeping(progress, flags))
@@ -257,7 +249,6 @@ proof fn whole_plan(
   claim not after_ops(ops, Run { history }).reuses_index
 
   start = Progress { history }
-  stand_for_nothing(start.counts)
   on_path(ops, actions, planned.body.exit, from, to, start, Run { history })
   drops_on(actions, planned.body.actions, flags, start)
   end = after_stretch(actions, planned.body.exit, start)

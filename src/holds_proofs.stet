@@ -32,9 +32,6 @@ proof fn same_column(rows: [Row], side: Side, holds: [Hold], assignments: [Assig
   }
 
   claim held_after(assignments, holds) == column(rows, side)
-
-  prove holds.map(hold => Hold { ..hold, is_held: traced_back(hold.is_held, assignments) })
-    == rows.map(row => Hold { release: row.release, is_held: row.on(side) })
 }
 
 proof fn column_flags(rows: [Row], side: Side) {

@@ -57,11 +57,7 @@ fn jumps_in(lines: [Line]) -> List<Int> {
   }
 
   var targets = List<Int>()
-  for at, line in lines {
-    invariant every number: Int {
-      if jumps_to(lines[..at], number) { targets.has(number) }
-    }
-
+  for line in lines {
     if line is :jump(number) { targets.push(number) }
     if line is :repeat(_, _, body) { targets.append(jumps_in(body)) }
   }

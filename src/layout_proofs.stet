@@ -101,10 +101,6 @@ pub proof fn on_path(
 pub proof fn pass_both(first: [Line], second: [Line]) {
   require can_be_passed(first), can_be_passed(second)
   claim can_be_passed(first + second)
-
-  prove every machine: Machine {
-    if is_passing(machine) { after_lines(first + second, machine) == machine }
-  }
 }
 
 pub proof fn pass_plain(lines: [Line]) {
@@ -169,7 +165,6 @@ proof fn run_if_else(condition: Condition, then: [Line], otherwise: [Line], mach
   claim if is_passing(switched) { after_lines(otherwise, switched) == switched }
 
   head = [Line.open_if(condition)] + then
-  then_line(head + [:otherwise] + otherwise, :close, machine)
   lines_in_turn(head + [:otherwise], otherwise, machine)
   lines_in_turn([Line.open_if(condition)], then, machine)
 }
@@ -223,7 +218,6 @@ pub proof fn lay_early_exit(condition: Condition, ending: Ending, arm: [Line], l
 
   prove every start: Progress { does_from(start, lines, none, [action], none, layout) } by {
     run_if_then(condition, arm, machine_at(start, layout))
-    one_action(action, start)
     on_path(start.after_asking(condition), arm, none, ending.actions, ending.exit, layout)
   }
 }
@@ -283,8 +277,6 @@ pub proof fn lay_labeled_exit(lines: [Line], exit: Exit, layout: Layout) {
   require layout.style == :labeled, is_before_cleanup(lines, exit)
 
   claim does(all, none, [], exit, layout)
-
-  pass_plain(all)
 }
 
 pub spec fn as_releases(cleanups: [Cleanup]) -> [Line] {
@@ -303,10 +295,7 @@ pub proof fn run_releases(cleanups: [Cleanup], older: [Cleanup], machine: Machin
   if cleanups.last() is some(oldest) {
     newer = cleanups[..cleanups.size - 1]
     run_releases(newer, older + [oldest], machine)
-    prove as_releases(cleanups) == as_releases(newer) + [:release(oldest)]
-    prove older + cleanups.reversed() == older + [oldest] + newer.reversed()
     prove (older + [oldest])[..older.size] == older
-    then_line(as_releases(newer), :release(oldest), machine)
   }
 }
 
@@ -331,8 +320,6 @@ proof fn lay_round(round: [Line], body: [Line], rounds: Rounds, layout: Layout, 
   releases = as_releases(rounds.own.reversed())
   on_path(start, body, none, rounds.actions, none, layout)
   lines_in_turn(body, releases, machine_at(start, layout))
-  prove after_lines(round, machine_at(start, layout))
-    == after_lines(releases, machine_at(end, layout))
   if end.exit is none {
     run_releases(rounds.own.reversed(), [], machine_at(end, layout))
     prove [] + rounds.own.reversed().reversed() == rounds.own
@@ -372,11 +359,9 @@ pub proof fn lay_loop(round: List<Line>, body: [Line], rounds: Rounds, layout: L
 
   claim does([line], none, [:repeat(rounds)], none, layout)
 
-  pass_plain([line])
   prove every start: Progress {
     does_from(start, [line], none, [:repeat(rounds)], none, layout)
   } by {
-    one_action(:repeat(rounds), start)
     lay_rounds(round, body, rounds, layout, start, start.history.answers.size)
   }
 }

@@ -78,14 +78,8 @@ proof fn start_loop(
   claim can_start(Progress { ..start, counts }, run.after_starting(index), head)
 
   base = live(from.held, start.assigned)
-  live_in_turn(from.held, past, start.assigned)
   live_are_held(from.held, start.assigned)
-  live_are_held(past, start.assigned)
   stand_after_starting(base, live(past, start.assigned), index, start.counts, run.held)
-  setting(start.counts, index, 0)
-  prove counts.rounds_of(from.indexes) == run.rounds
-  prove not has_index(run.rounds, index)
-  prove counts.rounds_of(from.indexes + [index]) == run.rounds + [Round { index, number: 0 }]
 }
 
 proof fn end_loop(repeat: Loop, progress: Progress, run: Run, inside: Point, outside: Point) {
@@ -96,9 +90,6 @@ proof fn end_loop(repeat: Loop, progress: Progress, run: Run, inside: Point, out
     run.after_loop(repeat.condition, repeat.keeps),
     outside,
   )
-
-  prove progress.counts.rounds_of(inside.indexes)[..outside.indexes.size]
-    == progress.counts.rounds_of(outside.indexes)
 }
 
 // The round ends with what it started with, then `kept`, and then `own`.
@@ -143,10 +134,8 @@ proof fn live_at_round_end(
   }
 
   live_in_turn(from.held, past, assigned)
-  live_in_turn(head.held, kept, assigned)
   live_in_turn(head.held + kept, own, assigned)
   live_are_held(from.held, assigned)
-  live_are_held(head.held, assigned)
   live_are_held(own, assigned)
   all_are_live(past, assigned)
   all_are_live(kept, assigned)
@@ -180,7 +169,6 @@ proof fn end_round(
   if progress.exit is none {
     (index, assigned) = (repeat.index, progress.assigned)
     live_at_round_end(repeat, past, kept, own, from, head, end, assigned)
-    cleans_from(cleanups, own, progress)
     stand_after_round(
       live(from.held, assigned),
       live(past, assigned),
@@ -209,9 +197,6 @@ proof fn count_up(outer: [Index], index: Index, before: Counts, cleaned: Counts)
   claim rounds.last() == Round { index, number: before.get(index) }
   claim cleaned.counted_up(index).rounds_of(outer + [index])
     == rounds[..rounds.size - 1] + [Round { index, number: before.get(index) + 1 }]
-
-  setting(cleaned, index, cleaned.get(index) + 1)
-  prove cleaned.counted_up(index).rounds_of(outer) == before.rounds_of(outer)
 }
 
 // A round that starts in step ends in step.
@@ -265,7 +250,6 @@ proof fn plan_round(
   } by {
     on_path(repeat.body, rounds.actions, none, head, end, start, run)
     so_far = after_actions(rounds.actions, start)
-    prove after_stretch(rounds.actions, none, start) == so_far
     end_round(
       repeat,
       rounds.own,
@@ -358,10 +342,7 @@ proof fn plan_loop(
 
   claim is_planned([:repeat(repeat)], actions, none, from, to)
 
-  points_of(repeat.body, rounds.actions, none, head, end)
-  head_has_no_new_flags(repeat.index, past, from, head)
   plan_round(repeat, rounds, past, kept, own, from, head, end)
-  prove leads_to(from, to)
   prove every start: Progress {
     every run: Run {
       if can_start(start, run, from) {
@@ -383,8 +364,6 @@ proof fn plan_loop(
       (after_planned_rounds(rounds, first, count), after_rounds(repeat, started, count))
     end_loop(repeat, last, ended, between, to)
     two_actions(:start(repeat.index), :repeat(rounds), start)
-    prove after_stretch(actions, none, start) == last.after_loop(repeat.condition)
-    prove after_ops([:repeat(repeat)], run) == ended.after_loop(repeat.condition, repeat.keeps)
   }
 }
 

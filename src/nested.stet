@@ -71,7 +71,6 @@ fn nest(ending: Ending, chains: Chains, may_share: Bool) -> Unfinished {
       // Without a jump, an exit inside a branch that carries on can't reach any shared releases.
       opening = in_sequence(ending.actions[index..=index], :nested, chains, may_share)
       proof lay_in_turn(opening, [action], rest, owed, later, ending.exit, layout)
-      proof wrap(openings, closings, opening, [])
       openings.push(opening)
       continue
     }

@@ -133,12 +133,7 @@ fn State.acquire(edit self, acquisition: Acquisition, names: [Text]) {
     }
   }
 
-  for at, needed in acquisition.needs {
-    invariant @needs.has_all(old @needs) and @unmet.has_all(old @unmet)
-    invariant every done in acquisition.needs[..at] {
-      has_noted(self, Need { holder: resource, needed: done })
-    }
-
+  for needed in acquisition.needs {
     need = Need { holder: resource, needed }
     @needs.add(need)
     if @statuses[needed].is_handed_over { @unmet.add(need) }
@@ -207,16 +202,14 @@ fn State.repeat(edit self, repeat: Loop, names: [Text]) {
   @enter_loop(repeat, names)
   spec first = self
   loop {
+    // The state only grows, so it still allows for the runs that come to the loop.
     invariant includes(self, first)
 
     for resource in repeat.uses { @use(resource, repeat.place, names) }
     var round = copy self
     round.follow(repeat.body, names)
     spec (head, body_end) = (self, round)
-    if always_exits(repeat.body) {
-      proof track_last_round(repeat, head, body_end)
-      break
-    }
+    if always_exits(repeat.body) { break }
 
     round.set_kept_aside(repeat.keeps, repeat.place, names)
     spec kept = round

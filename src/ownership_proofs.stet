@@ -37,12 +37,6 @@ spec fn allows_needs(state: State, run: Run) -> Bool {
   }
 }
 
-spec fn has_noted(state: State, need: Need) -> Bool {
-  state.needs.has(need)
-    and state.statuses.get(need.needed) is some(status)
-    and (state.unmet.has(need) or not status.is_handed_over)
-}
-
 spec fn tracks(ops: [Op], before: State, after: State) -> Bool {
   opaque
   every run: Run {
@@ -282,12 +276,6 @@ spec fn is_steady(repeat: Loop, head: State) -> Bool {
   }
 }
 
-proof fn track_last_round(repeat: Loop, head: State, end: State) {
-  require every resource in repeat.uses { is_usable(head, resource) }
-  require tracks(repeat.body, head, end), always_finishes(repeat.body)
-  claim is_steady(repeat, head)
-}
-
 proof fn track_round(repeat: Loop, head: State, end: State, kept: State, released: State) {
   require every resource in repeat.uses { is_usable(head, resource) }
   require tracks(repeat.body, head, end), tracks_keeping(repeat.keeps, end, kept)
@@ -301,9 +289,7 @@ proof fn track_round(repeat: Loop, head: State, end: State, kept: State, release
     }
   } by {
     so_far = after_ops(repeat.body, run)
-    prove allows(end, so_far)
     if not so_far.has_finished {
-      prove allows(kept, so_far.after_keeping(repeat.keeps))
       still_allows(head, released, so_far.after_round(repeat.keeps))
     }
   }
@@ -330,7 +316,6 @@ proof fn track_loop(repeat: Loop, before: State, head: State, after: State) {
     }
   } by {
     start = run.after_starting(repeat.index)
-    still_allows(head, State { ..before, depth: head.depth, kept: head.kept }, start)
     track_rounds(repeat, head, start, run.history.answers.size)
   }
 }

@@ -278,7 +278,6 @@ fn Planner.repeat(edit self, repeat: Loop, edit held: List<Hold>) -> Stretch {
 
   _ = @indexes.pop()
   @keeps = outer_keeps
-  prove @point(held) == after_end(from, head, end)
   stretch
 }
 
@@ -317,8 +316,6 @@ fn Planner.own_holds(
 
   added = at_end[at_start.size..]
   for at, hold in kept {
-    invariant at <= added.size and added[..at] == kept[..at]
-
     if added[at] == hold { continue }
     (found, name) = (added[at].release.resource, @procedure.names[hold.release.resource])
     reason: Reason = if repeat.keeps.has(found) {
@@ -373,12 +370,7 @@ fn add_needed(actions: [Action], edit needed: Set<Flag>) -> Bool {
   claim result or (identical(needed, old needed) and only_reads(actions, needed))
 
   var has_grown = false
-  for at, action in reverse actions {
-    invariant needed.has_all(old needed)
-    invariant has_grown
-      or (identical(needed, old needed)
-        and every done in actions[at..] { action_only_reads(done, needed) })
-
+  for action in reverse actions {
     match action {
       :run(_) | :start(_) => {}
       :assign(change) => if needed.has(change.flag) and need(change.value, edit needed) {
@@ -405,13 +397,9 @@ fn add_tested(cleanups: [Cleanup], edit needed: Set<Flag>) -> Bool {
 
   var has_grown = false
   for at, cleanup in cleanups {
-    invariant needed.has_all(old needed) and only_tests(cleanups[..at], needed)
-    invariant has_grown or identical(needed, old needed)
-
     holds = cleanup.holds()
     for done, hold in holds {
       invariant needed.has_all(old needed) and only_tests(cleanups[..at], needed)
-      invariant has_grown or identical(needed, old needed)
       invariant are_kept(holds[..done], needed)
 
       if need(hold.is_held, edit needed) { has_grown = true }

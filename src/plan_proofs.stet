@@ -160,7 +160,6 @@ proof fn plan_next(
       on_path([op], more, exit, middle, to, so_far, run_so_far)
     } else {
       an_exit_is_final(more, so_far)
-      finished_runs_stay([op], run_so_far)
       still_kept_up(start, so_far, run_so_far, from, middle, from, to)
     }
   }
@@ -215,7 +214,6 @@ proof fn plan_plain(op: Op, actions: [Action], exit: Exit?, from: Point, to: Poi
     constants_stay(start.assigned)
     releases = live(from.held, start.assigned)
     if op is :acquire(_) and to.held.last() is some(hold) {
-      live_next(from.held, hold, start.assigned)
       stand_after_acquiring(releases, start.counts, run.held, hold.release)
     }
 
@@ -226,7 +224,6 @@ proof fn plan_plain(op: Op, actions: [Action], exit: Exit?, from: Point, to: Poi
 
     if exit is some(found) {
       leaving = Progress { ..start, history: start.history.after_working_out(found.value) }
-      cleans_from(chain_cleanups(to.links, found.cleanup), from.held, leaving)
       releases_the_stack(releases, leaving, run.held)
     }
   }
@@ -318,7 +315,6 @@ proof fn plan_early_exit(
       after_stretch(whole.actions, whole.exit, start) == after_stretch(arm.actions, arm.exit, asked)
     }
   } by {
-    actions_in_turn([whole.actions[0]], staying.actions, start)
     first = after_action(whole.actions[0], start)
     if first.exit is not none { an_exit_is_final(staying.actions, first) }
   }

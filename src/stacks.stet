@@ -78,8 +78,6 @@ pub proof fn counting_down(counts: Counts, index: Index) {
   claim every other: Index {
     counts.counted_down(index).get(other) == if other == index { 0 } else { counts.get(other) }
   }
-
-  setting(counts, index, 0)
 }
 
 proof fn releasing_in_turn(history: History, older: [Held], newer: [Held]) {
@@ -107,8 +105,6 @@ pub proof fn releases_what_is_spread(releases: [Release], progress: Progress) {
       counting_down(counts, index)
       unwound = in_rounds(counted_by(releases, index), index, counts.get(index), counts)
       releasing_in_turn(progress.history, spread(older, counts.counted_down(index)), unwound)
-    } else {
-      releasing_in_turn(progress.history, spread(older, counts), [as_held(newest, counts)])
     }
   }
 }
@@ -139,10 +135,6 @@ spec fn agree(first: Counts, second: Counts, releases: [Release], apart: Index?)
 proof fn same_held(releases: [Release], first: Counts, second: Counts) {
   require agree(first, second, releases, none)
   claim each_held(releases, first) == each_held(releases, second)
-
-  prove every release in releases { as_held(release, first) == as_held(release, second) } by {
-    prove first.rounds_of(release.indexes) == second.rounds_of(release.indexes)
-  }
 }
 
 proof fn same_rounds(releases: [Release], index: Index, count: Int, first: Counts, second: Counts) {
@@ -151,8 +143,6 @@ proof fn same_rounds(releases: [Release], index: Index, count: Int, first: Count
 
   if count > 0 {
     same_rounds(releases, index, count - 1, first, second)
-    setting(first, index, count - 1)
-    setting(second, index, count - 1)
     same_held(releases, first.with_number(index, count - 1), second.with_number(index, count - 1))
   }
 }
@@ -164,14 +154,10 @@ proof fn same_spread(releases: [Release], first: Counts, second: Counts) {
   if releases.last() is some(newest) {
     older = releases[..releases.size - 1]
     if newest.counter() is some(index) {
-      counting_down(first, index)
-      counting_down(second, index)
-      prove newest.indexes.has(index)
       same_spread(older, first.counted_down(index), second.counted_down(index))
       same_rounds(counted_by(releases, index), index, first.get(index), first, second)
     } else {
       same_spread(older, first, second)
-      prove first.rounds_of(newest.indexes) == second.rounds_of(newest.indexes)
     }
   }
 }
@@ -186,8 +172,6 @@ proof fn no_rounds(releases: [Release], index: Index, count: Int, counts: Counts
 proof fn none_are_counted(releases: [Release], index: Index) {
   require are_outside(releases, index)
   claim counted_by(releases, index).size == 0 and is_topped(releases, index)
-
-  prove every release in releases { release.counter() != index }
 }
 
 // The rounds of the loop that's on top come last.
@@ -198,13 +182,7 @@ proof fn top_rounds(releases: [Release], index: Index, counts: Counts) {
       + in_rounds(counted_by(releases, index), index, counts.get(index), counts)
 
   counting_down(counts, index)
-  if releases.last() is some(newest) and newest.counter() == index {
-    prove counts.counted_down(index).counted_down(index) == counts.counted_down(index)
-    prove spread(releases, counts.counted_down(index))
-      == spread(releases[..releases.size - 1], counts.counted_down(index))
-  } else {
-    none_are_counted(releases, index)
-    no_rounds(counted_by(releases, index), index, counts.get(index), counts)
+  if releases.last() is some(newest) and newest.counter() == index {} else {
     same_spread(releases, counts, counts.counted_down(index))
   }
 }
@@ -261,8 +239,6 @@ proof fn topped_without(releases: [Release], index: Index, resource: Resource) {
 
   if releases.last() is some(newest) and newest.counter() == index {
     topped_without(releases[..releases.size - 1], index, resource)
-  } else {
-    none_are_counted(without(releases, resource), index)
   }
 }
 
@@ -278,7 +254,6 @@ proof fn spread_without(releases: [Release], counts: Counts, resource: Resource)
     older = releases[..releases.size - 1]
     rest = without(older, resource)
     prove fewer == if newest.resource == resource { rest } else { rest + [newest] }
-    prove (rest + [newest])[..rest.size] == rest
     if newest.counter() is some(index) {
       spread_without(older, counts.counted_down(index), resource)
       topped_without(older, index, resource)
@@ -318,13 +293,10 @@ proof fn with_past(base: [Release], past: [Release], index: Index, counts: Count
 
   if past.last() is some(newest) {
     older = past[..past.size - 1]
-    prove (base + past)[..base.size + past.size - 1] == base + older
-    prove base + past == base + older + [newest]
     with_past(base, older, index, counts.counted_down(index))
     counting_down(counts, index)
     same_spread(base, counts, counts.counted_down(index))
   } else {
-    none_are_counted(base, index)
     no_rounds(past, index, counts.get(index), counts)
   }
 }
@@ -334,10 +306,6 @@ spec fn are_own(releases: [Release], index: Index, keeps: [Resource], is_own: Bo
   every release in releases {
     (release.indexes.has(index) and not keeps.has(release.resource)) == is_own
   }
-}
-
-proof fn held_has_index(release: Release, counts: Counts, index: Index) {
-  claim has_index(as_held(release, counts).rounds, index) == release.indexes.has(index)
 }
 
 proof fn own_rounds(
@@ -356,10 +324,6 @@ proof fn own_rounds(
 
   if count > 0 {
     own_rounds(releases, counter, count - 1, counts, index, keeps, is_own)
-    last = counts.with_number(counter, count - 1)
-    prove every release in releases { as_held(release, last).is_own(index, keeps) == is_own } by {
-      held_has_index(release, last, index)
-    }
   }
 }
 
@@ -388,7 +352,6 @@ proof fn own_spread(
       )
     } else {
       own_spread(older, counts, index, keeps, is_own)
-      held_has_index(newest, counts, index)
     }
   }
 }
@@ -424,13 +387,10 @@ proof fn spread_in_turn(older: [Release], newer: [Release], counts: Counts) {
 
   if newer.last() is some(newest) {
     rest = newer[..newer.size - 1]
-    prove (older + newer)[..older.size + newer.size - 1] == older + rest
     if newest.counter() is some(index) {
       spread_in_turn(older, rest, counts.counted_down(index))
-      counting_down(counts, index)
       same_spread(older, counts, counts.counted_down(index))
       none_are_counted(older, index)
-      prove counted_by(older + newer, index) == counted_by(newer, index)
     } else {
       spread_in_turn(older, rest, counts)
     }
@@ -441,10 +401,7 @@ proof fn older_are_grouped(older: [Release], newer: [Release]) {
   require is_grouped(older + newer)
   claim is_grouped(older)
 
-  if newer.size > 0 {
-    prove (older + newer)[..older.size + newer.size - 1] == older + newer[..newer.size - 1]
-    older_are_grouped(older, newer[..newer.size - 1])
-  }
+  if newer.size > 0 { older_are_grouped(older, newer[..newer.size - 1]) }
 }
 
 proof fn spread_singly(releases: [Release], counts: Counts) {
@@ -484,12 +441,10 @@ proof fn one_more_round(
 
   number = counts.get(index)
   older_are_grouped(base + past, kept)
-  older_are_grouped(base, past)
   with_past(base, past, index, counts)
   with_past(base, past, index, next)
   spread_in_turn(base + past, kept, counts)
   spread_singly(kept, counts)
-  prove agree(counts, next, base, index) and agree(counts, next, past, index)
   same_spread(base, counts, next)
   same_rounds(past, index, number, counts, next)
   setting(next, index, number)
@@ -548,14 +503,10 @@ pub proof fn stand_after_round(
   (older, counts) = (base + past + kept, progress.counts)
   releases_what_is_spread(own, progress)
   spread_in_turn(older, own, counts)
-  older_are_grouped(older, own)
   older_are_grouped(base + past, kept)
-  prove are_own(past, index, keeps, false) and are_own(kept, index, keeps, false)
   own_spread(older, counts, index, keeps, false)
   own_spread(own, counts, index, keeps, true)
   own_come_last(spread(older, counts), spread(own, counts), index, keeps)
   setting(end.counts, index, end.counts.get(index) + 1)
-  prove every release in base + past { older.has(release) }
-  prove agree(counts, end.counts, base + past, none)
   one_more_round(base, past, kept, index, keeps, counts, end.counts.counted_up(index))
 }
