@@ -228,3 +228,29 @@ test "the owner's examples are refused, and name the step and the resource or in
   expect verdict([get("dev"), repeat("i", "i < n", [label, clock, take_label], ["clk[i]"])])
     == "built"
 }
+
+// The random procedures are too small to have this.
+test "a round's releases stay together, even if another path has a release between them" {
+  apart = branch("d", [get("x"), keeping(["c[i]"])], [keeping(["a[i]", "b[i]"]), get("x")])
+  expect last_cleanup([branch("e", [apart], [keeping(["a[i]", "b[i]", "c[i]"])])]) == """
+        if has_c_i:
+            while i > 0:
+                i -= 1
+                put(c[i]);
+                if has_b_i:
+                    put(b[i]);
+                if has_a_i:
+                    put(a[i]);
+        if has_x:
+            put(x);
+        if has_b_i or has_a_i:
+            while i > 0:
+                i -= 1
+                if has_b_i:
+                    put(b[i]);
+                if has_a_i:
+                    put(a[i]);
+        return result
+
+    """
+}

@@ -143,3 +143,11 @@ test "an added name gets a number if a loop has it" {
   code = returning_int([get("a"), looping, finish("0")]).emit(cleanup.c, each(Style.all))
   expect code.contains("return result_2;")
 }
+
+test "the blocks inside a loop count toward Python's 100 levels of indentation" {
+  var deep: List<Step> = [call("work()")]
+  for _ in 0..15 { deep = [branch("c", deep)] }
+  steps = [get("a")] + List.filled(85, call("", fails_if("bad()", "1"))) + [repeat("i", "c", deep)]
+  code = returning_int(steps + [finish("0")]).emit(cleanup.python, :nested)
+  expect code.lines().count(line => line.starts_with("    ".repeat(100))) == 0
+}
