@@ -5,7 +5,7 @@ part labeled_proofs
 import ./chains { Chains, Link, chain_cleanups, first_link }
 import ./holds { Index }
 import ./layout_proofs { Layout, cleaned_up, does, lay_in_turn, lay_labeled_exit }
-import ./line_runs { Machine, after_line, after_lines, after_passes, body_outcome, then_line }
+import ./line_runs { Machine, after_lines, after_passes, body_outcome, then_line }
 import ./lines { Line, before_cleanup, in_sequence }
 import ./plan { Ending, Plan }
 import ./plan_runs { planned_outcome }

@@ -2,7 +2,7 @@
 
 import ./chains { Chain, Link, chain_cleanups }
 import ./cleanups { Cleanup }
-import ./line_runs { Machine, after_line, after_lines, after_passes, lines_in_turn, then_line }
+import ./line_runs { Machine, after_line, after_lines, after_passes, lines_in_turn }
 import ./lines { Line, Style }
 import ./plan { Action, Condition, Ending, Exit, Rounds }
 import ./plan_runs {

@@ -8,7 +8,7 @@ import ./cleanups { Cleanup }
 import ./holds { Assignment, Index }
 import ./labeled
 import ./layout_proofs {
-  Layout, does, is_before_cleanup, lay_branch, lay_early_exit, lay_in_turn, lay_loop, lay_nothing,
+  Layout, does, is_before_cleanup, lay_branch, lay_early_exit, lay_in_turn, lay_loop,
 }
 import ./line_runs { Machine, after_line, after_lines, body_outcome, then_line }
 import ./nested

@@ -9,10 +9,10 @@ import ./layout_proofs {
   Layout, as_releases, can_be_passed, does, does_from, lay_early_exit, lay_else, lay_in_turn,
   lay_nested_exit, machine_at, pass_plain, run_releases, settled,
 }
-import ./line_runs { Machine, after_lines, body_outcome, lines_in_turn, then_line }
+import ./line_runs { Machine, after_lines, body_outcome, lines_in_turn }
 import ./lines { Line, before_cleanup, in_sequence }
 import ./plan { Action, Ending, Exit, Plan }
-import ./plan_runs { Progress, after_cleanups, planned_outcome }
+import ./plan_runs { Progress, planned_outcome }
 import ./runs { History }
 
 // Lines that still owe a cleanup and a return. If `owed` is none, they have returned.

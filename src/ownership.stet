@@ -237,7 +237,7 @@ fn State.enter_loop(edit self, repeat: Loop, names: [Text]) {
     }
   }
 
-  // The first round would find these. Then loops inside loops would take twice as long each.
+  // Finding these would cost an extra round, which doubles the time for each level of nesting.
   for kept in kept_acquisitions(repeat) {
     for needed in kept.needs {
       need = Need { holder: kept.release.resource, needed }

@@ -3,26 +3,22 @@
 part plan_proofs, loop_proofs, flag_proofs
 
 import ./chains { Chain, Chains, Link, chain_cleanups, is_within }
-import ./cleanups { Cleanup, cleans, cleans_from, cleanups_of, live_next }
+import ./cleanups { Cleanup, cleans, cleanups_of }
 import ./holds {
   Assignment, Flag, Hold, Index, Junction, Release, Resource, Span, Truth, are_distinct, are_spare,
   has_flag, held_after, is_sound, traced_back,
 }
 import ./lower { Fork, Loop, Lowered, Op }
 import ./plan_runs {
-  Progress, actions_in_turn, after_action, after_actions, after_cleanup, after_cleanups,
-  after_planned_rounds, an_exit_is_final, as_held, Counts, is_true, live, planned_outcome,
+  Counts, Progress, actions_in_turn, after_action, after_actions, after_cleanup, after_cleanups,
+  after_planned_rounds, an_exit_is_final, is_true, live, planned_outcome,
 }
 import ./refusal { Reason, Refusal }
 import ./rounds { kept_acquisitions }
-import ./runs {
-  History, Round, Run, after_op, after_ops, after_rounds, finished_runs_stay, has_index,
-  ops_in_turn,
-}
+import ./runs { History, Round, Run, after_ops, after_rounds, ops_in_turn }
 import ./stacks {
-  after_releases, are_outside, is_round, releases_the_stack, leaves_index, setting,
-  stand_after_acquiring, stand_after_giving, stand_after_round, stand_after_starting, stand_for,
-  stand_for_nothing,
+  are_outside, is_round, leaves_index, releases_the_stack, stand_after_acquiring,
+  stand_after_giving, stand_after_round, stand_after_starting, stand_for,
 }
 
 pub data Condition { text: Text, is_negated: Bool = false }

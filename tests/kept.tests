@@ -1,6 +1,6 @@
 // The code that's emitted for what a loop keeps, and the ways of keeping that are refused.
 
-import cleanup { Step, Style, acquire, branch, call, fails_if, finish, repeat, transfer }
+import cleanup { Step, Style, acquire, branch, call, fails_if, finish, repeat }
 import ./samples { get, give, returning_int, stale, use, verdict }
 
 fn keeping(names: List<Text>) -> Step { repeat("i", "i < n", names.map(get), names) }

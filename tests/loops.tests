@@ -1,8 +1,7 @@
 // The code that's emitted for loops, and the loops that are refused.
 
 import cleanup {
-  Description, Failure, Step, Style, Syntax, acquire, branch, call, fails_if, finish, repeat,
-  transfer,
+  Description, Step, Style, Syntax, acquire, branch, call, fails_if, finish, repeat, transfer,
 }
 import ./samples { get, give, returning_int, stale, use, verdict }
 
