@@ -1,18 +1,18 @@
 # Notes
 
 ## Open questions
-- Should a loop be refused if it keeps a name that's one variable, as in `p = get();`? Each round overwrites it, so the last value is released once for each round. It's built, since the ticket doesn't refuse it, and a kept `lock` or `ref` needs no index.
+- Is one optional template acceptable, for releasing a kept name while another that's kept under the same index may still be held? The ticket says that your own syntax needs no change. But the release counts the index down, and the other name's rounds would leak unless their number is kept in a second integer, which no existing template can declare. C, Rust and Python have `loops.declare_count` for it. Your own syntax needs it for that case alone, and only if its `declare_result` isn't blank. Without it, `emit` fails and says so.
 
 ## Rules that must always hold
 1. However many rounds run, and wherever my procedure ends, everything that it acquired is released or handed over, exactly once.
-2. Releases run in the reverse of the order in which that run acquired them, each with its own round's index.
+2. Releases run in the reverse of the order in which that run acquired them, each with its own round's index. A `release` step takes its one resource out of that order, and leaves the rest in it.
 3. An acquisition that failed is never released.
-4. If any path uses a resource after it's handed over, or released at a round's end, I get a refusal and no code.
+4. If any path uses a resource after it's handed over, or released by a step or at a round's end, I get a refusal and no code.
 5. The generated code runs my operations in my order, and returns my value, in either style.
 6. A resource has no flag unless two branches meet that disagree about it.
 7. A name that the package adds is never one of mine.
 8. If my return value is just a resource's name, that resource is never released on the way out, unless I said `.ignoring`.
-9. A release never uses what a transfer has taken, whether its text names it or its acquisition is `.using` it.
+9. A release never uses what a transfer has taken or a step has released, whether its text names it or its acquisition is `.using` it.
 
 ## Other rules
 - Conditions are only text, so every combination of their outcomes counts as a path, even if two are the same.
@@ -30,7 +30,7 @@
 - In nested blocks, an exit inside a branch keeps its own copy of the releases. No flag is added for leaving.
 - Every line of a text is indented, even inside a string literal.
 - A procedure with no result type may run off its end, which releases what's held.
-- The names that are added are `result`, `has_NAME` and `release_NAME`, with a number if the author's text, a resource's name or a template has that word.
+- The names that are added are `result`, `has_NAME`, `release_NAME` and `rounds_INDEX`, with a number if the author's text, a resource's name or a template has that word.
 - In C, a value with a comma is put in parentheses where it's saved in `result`.
 - Handing over an older resource gives the later exits their own sequence, and not a flag.
 - A loop's `.using` and `.ignoring` cover its condition each time that it's asked, and not its steps.
@@ -42,3 +42,7 @@
 - Two indexes are the same if they only differ in spacing.
 - Exits share the release of a round's resource only if they're inside loops with the same indexes.
 - Inside a loop, a flag is assigned on both sides of a branch, since it may be left over from the last round.
+- A `release` that's `if_held` changes nothing on a path that doesn't hold the resource, so that path may still mention the name, in a step or in another release.
+- Releasing what another held resource's release uses is refused where that other release would run, as after a handover.
+- A `release` has no text, so `.ignoring` does nothing to it. What it's `.using` is used on every path, before it releases.
+- For the refusal about one variable, any assignment to the kept name in the step's code or condition counts, even beside other mentions, as in `p = get(); init(p);`, on a path that finishes, or if the step is `.ignoring` the name. It's only given if nothing else is refused.
