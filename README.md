@@ -137,13 +137,15 @@ The index is an integer variable that you declare, signed or unsigned. It starts
 - **Kept resources** stay held, one for each round. An exit works out its value, and then counts the index back down to release them.
 - **After the loop, a kept name stands for all of its rounds,** even if there were none. Handing it over hands over all of them, and leaves the other kept names held.
 - **Your text may only read the index.** That isn't checked. Writing to it, in the loop or while anything that it kept is held, makes the cleanup release the wrong rounds.
-- **A kept resource needs a place for each round,** as `q[i]` has. That isn't checked either. It's only found in text as it's spelled, so declare a use of `q[0]` or `q[j]` with `.using(["q[i]"])`.
+- **A kept resource needs a place for each round,** as `q[i]` has, unless its release needs none, as with a lock or a stack. Only the plainest mistake is refused: a step that assigns to a kept name, as in `p = get();`, if the name doesn't mention its loop's index and the release mentions the name. So `get(&p);`, `p, err = get()`, a release that reaches `p` through an alias and `q[i / 2]` are all built, though their rounds share a variable.
+- **A kept name is only found in text as it's spelled,** so declare a use of `q[0]` or `q[j]` with `.using(["q[i]"])`.
 
 The refusals above apply to paths with any number of rounds, and name a step inside as in `step 2.loop.1`. `build` also refuses a loop if:
 - a round that reaches its end has handed over something from before the loop. A path that finishes inside the round may.
 - a round can end without a kept resource, or with one of its own that's older than a kept one, or paths disagree about the kept ones' order or release text
 - a kept resource's release uses one of the round's own
 - a kept name is handed over inside its loop, is acquired by an inner loop, or isn't acquired in the loop at all
+- it keeps one variable, as above
 - its index is blank, or is that of an enclosing loop, or of an earlier one whose kept resources may still be held
 
 ## Emitting it

@@ -19,6 +19,7 @@ import ./src/render { Frame }
 import ./src/runs { Held, History, Run, ops_keep_accounts }
 import ./src/step_runs { described_run }
 import ./src/syntax
+import ./src/variables
 import ./steps { Acquire, Branch, Call, Finish, Gives, Repeat, Transfer }
 
 pub type Description = steps.Description
@@ -159,9 +160,11 @@ pub fn build(description: Description) -> Procedure fails Refusal {
     release_codes: lowered.numbering.release_codes(),
   }
 
+  planned = plan.plan(lowered)
+  variables.check(description.steps, lowered.numbering)
   Procedure {
     frame,
-    plan: plan.plan(lowered),
+    plan: planned,
     description: proof_only(description),
     numbering: proof_only(lowered.numbering),
   }

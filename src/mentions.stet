@@ -73,6 +73,11 @@ pub fn Names.is_assigned_in(self, resource: Resource, code: Str, condition: Str)
   false
 }
 
+// Whether the code assigns to the resource anywhere, whatever else it does with it.
+pub fn Names.has_assignment(self, resource: Resource, code: Str) -> Bool {
+  @mentions(code).any(mention => mention.resource == resource and mention.is_assigned())
+}
+
 // Anything else before the name may write through it, as in "*(int *)buf = 1;".
 fn Mention.is_assigned(self) -> Bool {
   after = @after.trim_start().trim_prefix(":")

@@ -25,6 +25,7 @@ pub type Reason =
   | kept_handed_over(Text)
   | kept_missing(Text)
   | kept_differently(Text)
+  | kept_in_one_variable(Text)
   // This names the round's own resource, and then the kept one.
   | older_than_kept(Text, Text)
   // These three name the resource that's released, and then the one that its release uses.
@@ -62,6 +63,8 @@ fn explain(reason: Reason) -> Text {
     :kept_handed_over(name) => "{name} is kept, so it can only be handed over after its loop"
     :kept_missing(name) => "{name} is kept, but a round may end without it"
     :kept_differently(name) => "{name} is kept, but paths disagree about its order or its release"
+    :kept_in_one_variable(name) =>
+      "{name} is kept, but each round would overwrite it, so its name needs the loop's index"
     :older_than_kept(name, kept) =>
       "{name} may still be held at a round's end, and is older than {kept}, which is kept"
     :release_uses_handed_over(name, used) =>

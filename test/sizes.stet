@@ -65,10 +65,15 @@ fn main() {
 
 fn run_loops() {
   // In nested blocks, each exit inside a round has its own copy of the releases.
-  kept = repeat("i", "more()", names(500).map(get), names(500))
+  indexed = names(500).map(name => "{name}[i]")
+  kept = repeat("i", "more()", indexed.map(get), indexed)
   run("500 kept by one loop", [kept], 500 + 499, 501 * 500 + 500 * 499 / 2)
 
-  in_turn = names(300).map(name => repeat("at_{name}", "more()", [get(name)], [name]))
+  in_turn = names(300).map(name => {
+    slot = "{name}[at_{name}]"
+    repeat("at_{name}", "more()", [get(slot)], [slot])
+  })
+
   run("300 loops in turn", in_turn, 300, 300 + 300 * 301 / 2)
 
   // Each kept name gets a flag of its own, and they share one unwinding.

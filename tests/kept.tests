@@ -1,6 +1,6 @@
 // The code that's emitted for what a loop keeps, and the ways of keeping that are refused.
 
-import cleanup { Step, Style, acquire, branch, call, fails_if, finish, repeat }
+import cleanup { Failure, Step, Style, acquire, branch, call, fails_if, finish, repeat, transfer }
 import ./samples { get, give, returning_int, stale, use, verdict }
 
 fn keeping(names: List<Text>) -> Step { repeat("i", "i < n", names.map(get), names) }
@@ -120,20 +120,20 @@ test "an exit can't hand over what the releases of earlier rounds use" {
 }
 
 test "every round has to end with the same kept resources, and with none of its own under them" {
-  (a, b) = (get("a"), get("b"))
-  differently = "a is kept, but paths disagree about its order or its release"
-  under = "t may still be held at a round's end, and is older than b, which is kept"
+  (a, b) = (get("a[i]"), get("b[i]"))
+  differently = "a[i] is kept, but paths disagree about its order or its release"
+  under = "t may still be held at a round's end, and is older than b[i], which is kept"
   (round, reason): (List<Step>, Text) = each(
-    ([a, branch("c", [b])], "b is kept, but a round may end without it"),
+    ([a, branch("c", [b])], "b[i] is kept, but a round may end without it"),
     ([branch("c", [a, b], [b, a])], differently),
-    ([branch("c", [a], [acquire("a", "", "drop(a);")]), b], differently),
+    ([branch("c", [a], [acquire("a[i]", "", "drop(a[i]);")]), b], differently),
     ([a, get("t"), b], under),
     ([a, branch("c", [b, get("t")], [get("t"), b])], under),
-    ([a, repeat("j", "c", [get("t")], ["t"]), b], under),
+    ([a, repeat("j", "c", [acquire("t", "", "put(t);")], ["t"]), b], under),
   )
 
-  expect verdict([repeat("i", "c", round, ["b", "a"])]) == "step 1: {reason}"
-  expect verdict([repeat("i", "c", round + [finish("1")], ["b", "a"])]) == "built"
+  expect verdict([repeat("i", "c", round, ["b[i]", "a[i]"])]) == "step 1: {reason}"
+  expect verdict([repeat("i", "c", round + [finish("1")], ["b[i]", "a[i]"])]) == "built"
 }
 
 test "an index can't be used again while what its loop kept may be held" {
@@ -253,4 +253,62 @@ test "a round's releases stay together, even if another path has a release betwe
         return result
 
     """
+}
+
+fn one_variable(name: Str) -> Text {
+  "{name} is kept, but each round would overwrite it, so its name needs the loop's index"
+}
+
+test "a loop can't keep a name that doesn't mention its index, if it's filled by assignment" {
+  name = each("p", "dev->p", "q[0]", "q[j]", "q[ii]", "s.i", `q["i"]`)
+  expect verdict([keeping([name])]) == "step 1.loop.1: {one_variable(name)}"
+}
+
+test "any assignment in the step overwrites the one variable" {
+  step = each(
+    acquire("p", "p = get();", "put(p);"),
+    acquire("p", "p = get(); init(p);", "put(p);"),
+    acquire("p", "p = grow(p);", "put(p);"),
+    acquire("p", "", "put(p);", fails_if("!(p = get())", "-1")),
+    acquire("p", "log(p);", "put(p);", fails_if("!(p = get())", "-1")),
+    get("p").ignoring(["p"]),
+  )
+
+  expect verdict([repeat("i", "c", [step], ["p"])]) == "step 1.loop.1: {one_variable("p")}"
+}
+
+test "the refusal about one variable names the step that assigns to it" {
+  by_address = acquire("p", "get(&p);", "put(p);")
+  retry = Failure { condition: "failed", steps: [get("p"), finish("1")] }
+  (round, place): (List<Step>, Text) = each(
+    ([branch("c", [get("p")], [by_address])], "1.then.1"),
+    ([branch("c", [by_address], [get("p")])], "1.otherwise.1"),
+    ([acquire("p", "get(&p);", "put(p);", retry)], "1.failure.1"),
+    ([call("", retry), by_address], "1.failure.1"),
+    ([transfer([], "", retry), by_address], "1.failure.1"),
+    ([repeat("j", "c", []), get("p")], "2"),
+  )
+
+  expect verdict([repeat("i", "c", round, ["p"])]) == "step 1.loop.{place}: {one_variable("p")}"
+}
+
+test "a kept name has to mention the index of its own loop" {
+  expect verdict([repeat("i", "c", [repeat("j", "c", [get("q[i]")], ["q[i]"])])])
+    == "step 1.loop.1.loop.1: {one_variable("q[i]")}"
+  expect verdict([repeat("j", "c", [keeping(["q[i]"])])]) == "built"
+  expect verdict([repeat("s.i", "c", [get("q[s . i + 1]")], ["q[s.i+1]"])]) == "built"
+}
+
+test "other kept names need no index" {
+  (name, step): (Text, Step) = each(
+    ("ref", acquire("ref", "hold(dev);", "drop(dev);")),
+    ("node", acquire("node", "node = push(s);", "pop(s);")),
+    ("lock", acquire("lock", "take(lock);", "drop(lock);")),
+    ("p", acquire("p", "get(&p);", "put(p);")),
+    ("p", acquire("p", "p->refs = more(p);", "put(p);")),
+  )
+
+  expect verdict([repeat("i", "i < n", [step, get("own")], [name])]) == "built"
+  expect verdict([get(name), give(name), repeat("i", "i < n", [step.ignoring([name])], [name])])
+    == "built"
 }
