@@ -20,7 +20,7 @@ import ./src/runs { Held, History, Run, ops_keep_accounts }
 import ./src/step_runs { described_run }
 import ./src/syntax
 import ./src/variables
-import ./steps { Acquire, Branch, Call, Finish, Gives, Repeat, Transfer }
+import ./steps { Acquire, Branch, Call, EarlyRelease, Finish, Gives, Repeat, Transfer }
 
 pub type Description = steps.Description
 pub type Step = steps.Step
@@ -60,6 +60,12 @@ pub fn transfer(
 ) -> Step {
   gives = Gives { always: resources, if_held }
   Step { action: :transfer(Transfer { gives, code, failure, even_on_failure }) }
+}
+
+// Releases the resource here, by the release that its acquisition gave on this path. Every path has
+// to hold it, unless it's only released `if_held`, which does nothing on a path that doesn't.
+pub fn release(resource: Str, if_held: Bool = false) -> Step {
+  Step { action: :release(EarlyRelease { resource, if_held }) }
 }
 
 // Runs one of two lists of steps. What either one acquires is still held afterward.

@@ -22,6 +22,7 @@ internal type Action =
   | acquire(Acquire)
   | call(Call)
   | transfer(Transfer)
+  | release(EarlyRelease)
   | branch(Branch)
   | repeat(Repeat)
   | finish(Finish)
@@ -29,6 +30,7 @@ internal type Action =
 internal data Acquire { resource: Text, code: Text, release: Text, failure: Failure? }
 internal data Call { code: Text, failure: Failure? }
 internal data Transfer { gives: Gives, code: Text, failure: Failure?, even_on_failure: Bool }
+internal data EarlyRelease { resource: Text, if_held: Bool }
 internal data Branch { condition: Text, then: List<Step>, otherwise: List<Step> }
 internal data Repeat { index: Text, condition: Text, steps: List<Step>, keeps: List<Text> }
 internal data Finish { value: Text?, gives: Gives }

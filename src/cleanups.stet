@@ -16,6 +16,9 @@ pub type Cleanup = release(Hold) | unwind(Unwinding)
 // loop. The later unwinding then does for both, and leaves no rounds for the earlier one.
 pub data Unwinding { index: Index, holds: List<Hold>, older: List<Hold> }
 
+// What a step runs to release one resource. The cleanups are listed oldest first.
+pub data EarlyCleanup { cleanups: List<Cleanup> }
+
 // Both lists are oldest first.
 pub fn cleanups_of(holds: [Hold]) -> List<Cleanup> {
   claim cleans(result, holds)

@@ -28,6 +28,7 @@ spec fn action_only_reads(action: Action, flags: Set<Flag>) -> Bool {
   match action {
     :run(_) | :start(_) => true
     :assign(change) => is_kept(change.value, flags) or not flags.has(change.flag)
+    :release(early) => only_tests(early.cleanups, flags)
     :branch(_, then, otherwise) => only_reads(then, flags) and only_reads(otherwise, flags)
     :leave_if(_, ending) => only_reads(ending.actions, flags)
     :repeat(rounds) => only_reads(rounds.actions, flags) and only_tests(rounds.own, flags)
@@ -69,7 +70,7 @@ spec fn is_wanted(action: Action, flags: Set<Flag>) -> Bool {
 // The two are the same action, but for what's dropped inside it.
 spec fn only_drops_inside(action: Action, fewer: Action, flags: Set<Flag>) -> Bool {
   match action {
-    :run(_) | :assign(_) | :start(_) => fewer == action
+    :run(_) | :assign(_) | :release(_) | :start(_) => fewer == action
     :branch(condition, then, otherwise) => fewer is :branch(same, fewer_then, fewer_otherwise)
       and same == condition
       and only_drops(then, fewer_then, flags)

@@ -17,7 +17,8 @@ import ./step_runs {
   described_run, marks_of, resource_named, resources_named,
 }
 import ../steps {
-  Acquire, Action, Branch, Call, Description, Failure, Finish, Gives, Repeat, Step, Transfer,
+  Acquire, Action, Branch, Call, Description, EarlyRelease, Failure, Finish, Gives, Repeat, Step,
+  Transfer,
 }
 
 // A step's path, for a refusal.
@@ -30,6 +31,7 @@ pub type Op =
   // An acquisition failed, but the name no longer has the value that was handed over.
   | overwrite(Resource)
   | hand_over(Handover)
+  | release(Disposal)
   | branch(Fork)
   | repeat(Loop)
   | exit(Return)
@@ -39,6 +41,7 @@ pub data Acquisition { release: Release, needs: List<Resource>, place: Place }
 
 // The caller only gets a resource after the cleanup, so the releases can still use it.
 pub data Handover { resource: Resource, is_optional: Bool, is_to_caller: Bool, place: Place }
+pub data Disposal { resource: Resource, is_optional: Bool, place: Place }
 pub data Fork { condition: Text, then: List<Op>, otherwise: List<Op> }
 
 // `uses` has the resources that are used each time that the condition is asked.
@@ -118,6 +121,7 @@ fn Lowerer.block(self, block: [Step], prefix: Str) -> List<Op> {
       :acquire(acquire) => @acquire(acquire, site)
       :call(call) => @call(call, site)
       :transfer(transfer) => @transfer(transfer, site)
+      :release(early) => @release(early, site)
       :branch(branch) => @branch(branch, site)
       :repeat(repeat) => @repeat(repeat, site)
       :finish(finish) => @finish(finish, site)
@@ -197,6 +201,13 @@ fn Lowerer.transfer(self, transfer: Transfer, site: Site) -> List<Op> {
   }
 
   @attempt(transfer.code, transfer.failure, on_failure, on_success, site)
+}
+
+fn Lowerer.release(self, early: EarlyRelease, site: Site) -> List<Op> {
+  claim if succeeds { @means_step(result, :release(early), site) }
+
+  resource = @resource(early.resource, site.place)
+  [:release(Disposal { resource, is_optional: early.if_held, place: site.place })]
 }
 
 fn Lowerer.branch(self, branch: Branch, site: Site) -> List<Op> {

@@ -42,7 +42,7 @@ fn Numbering.declare(edit self, block: [Step]) {
         _ = @indexes.add(repeat.index)
         @declare(repeat.steps)
       }
-      :finish(_) => {}
+      :release(_) | :finish(_) => {}
     }
   }
 }

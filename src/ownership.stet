@@ -4,16 +4,18 @@
 part ownership_proofs
 
 import ./holds { Need, Resource }
-import ./lower { Acquisition, Fork, Handover, Loop, Lowered, Op, Place, Return, always_exits }
+import ./lower {
+  Acquisition, Disposal, Fork, Handover, Loop, Lowered, Op, Place, Return, always_exits,
+}
 import ./paths { has_misuse, misuses, rounds_misuse }
 import ./refusal { Reason, Refusal }
 import ./rounds { kept_acquisitions, lasting_changes }
 import ./runs { History, Run, after_op, after_ops, after_rounds, always_finishes, is_among }
 
-// Each Bool is true if it's so on some path to this point. A release at a round's end counts as a
-// handover. The depths count the loops that the resource was acquired in, on the paths that hold
-// it.
-data Status { depths: Depths?, is_missing: Bool, is_handed_over: Bool }
+// Each Bool is true if it's so on some path to this point. A release, by a step or at a round's
+// end, counts as a handover, and `is_released` is only for wording a refusal about the first. The
+// depths count the loops that the resource was acquired in, on the paths that hold it.
+data Status { depths: Depths?, is_missing: Bool, is_handed_over: Bool, is_released: Bool = false }
 data Depths { least: Int, most: Int }
 
 const untouched = Status { depths: none, is_missing: true, is_handed_over: false }
@@ -35,6 +37,7 @@ fn Status.joined(self, other: Status) -> Status {
     depths,
     is_missing: @is_missing or other.is_missing,
     is_handed_over: @is_handed_over or other.is_handed_over,
+    is_released: @is_released or other.is_released,
   }
 }
 
@@ -86,6 +89,7 @@ fn State.follow(edit self, ops: [Op], names: [Text]) {
       :acquire(acquisition) => @acquire(acquisition, names)
       :overwrite(resource) => @overwrite(resource)
       :hand_over(handover) => @hand_over(handover, names)
+      :release(disposal) => @release(disposal, names)
       :branch(fork) => {
         var other = copy self
         @follow(fork.then, names)
@@ -111,9 +115,13 @@ fn State.follow(edit self, ops: [Op], names: [Text]) {
 fn State.use(self, resource: Resource, place: Place, names: [Text]) {
   claim if succeeds { is_usable(self, resource) }
 
-  if @statuses[resource].is_handed_over {
-    fail Refusal { step: place, reason: :used_after_handover(names[resource]) }
+  if not @statuses[resource].is_handed_over { return }
+  name = names[resource]
+  if @statuses[resource].is_released {
+    fail Refusal { step: place, reason: :used_after_release(name) }
   }
+
+  fail Refusal { step: place, reason: :used_after_handover(name) }
 }
 
 fn State.acquire(edit self, acquisition: Acquisition, names: [Text]) {
@@ -147,6 +155,7 @@ fn State.overwrite(edit self, resource: Resource) {
   claim tracks_op(:overwrite(resource), old self, self)
 
   @statuses[resource].is_handed_over = false
+  @statuses[resource].is_released = false
 }
 
 fn State.hand_over(edit self, handover: Handover, names: [Text]) {
@@ -178,18 +187,41 @@ fn State.hand_over(edit self, handover: Handover, names: [Text]) {
   proof track_handover(handover, old self, self)
 }
 
+fn State.release(edit self, disposal: Disposal, names: [Text]) {
+  claim if succeeds { tracks_op(:release(disposal), old self, self) }
+
+  Disposal { resource, is_optional, place } = disposal
+  if not is_optional { @use(resource, place, names) }
+  if @statuses[resource].is_missing and not is_optional {
+    fail Refusal { step: place, reason: :released_not_held(names[resource]) }
+  }
+
+  if @unmet.keys().first_where(need => need.holder == resource) is some(need) {
+    fail @unmet_need(need, place, names)
+  }
+
+  if @statuses[resource].is_held() { @statuses[resource] = Status { ..gone, is_released: true } }
+  @needs.retain(need => need.holder != resource)
+  @unmet.add_all(@needs.filter(need => need.needed == resource))
+}
+
 // All that's still held is released here.
 fn State.exit(self, exit: Return, names: [Text]) {
   claim if succeeds { tracks_op(:exit(exit), self, self) }
 
-  if @unmet.keys().first() is some(need) { fail unmet_need(need, exit.place, names) }
+  if @unmet.keys().first() is some(need) { fail @unmet_need(need, exit.place, names) }
   if exit.returned is some(resource) and @statuses[resource].is_held() {
     fail Refusal { step: exit.place, reason: :returns_released(names[resource]) }
   }
 }
 
-fn unmet_need(need: Need, step: Place, names: [Text]) -> Refusal {
-  Refusal { step, reason: :release_uses_handed_over(names[need.holder], names[need.needed]) }
+fn State.unmet_need(self, need: Need, step: Place, names: [Text]) -> Refusal {
+  (holder, needed) = (names[need.holder], names[need.needed])
+  if @statuses[need.needed].is_released {
+    return Refusal { step, reason: :release_uses_released(holder, needed) }
+  }
+
+  Refusal { step, reason: :release_uses_handed_over(holder, needed) }
 }
 
 // Follows rounds until the state at the condition allows for any number of them.
@@ -234,6 +266,10 @@ fn State.enter_loop(edit self, repeat: Loop, names: [Text]) {
     if change is :hand_over(handover) and @statuses[handover.resource].is_held() {
       reason = Reason.handed_over_each_round(names[handover.resource])
       fail Refusal { step: handover.place, reason }
+    }
+
+    if change is :release(disposal) and @statuses[disposal.resource].is_held() {
+      fail Refusal { step: disposal.place, reason: :released_each_round(names[disposal.resource]) }
     }
   }
 
@@ -288,7 +324,7 @@ fn State.release_own(edit self, place: Place, names: [Text]) {
 
   own = @own_resources()
   if @unmet.keys().first_where(need => own.has(need.holder)) is some(need) {
-    fail unmet_need(need, place, names)
+    fail @unmet_need(need, place, names)
   }
 
   @needs.retain(need => @kept.has(need.holder) or not own.has(need.holder))

@@ -1,10 +1,10 @@
 // What "a run uses a resource that's gone" means, for claims. It's gone once it has been handed
-// over, or released at a round's end.
+// over, or released by a step or at a round's end.
 
 import ./lower { Loop, Op }
 import ./runs { Run, after_ops, after_rounds }
 
-// Whether the run uses a resource that's gone, or hands it over again, on its way through `ops`.
+// Whether the run uses a resource that's gone, or parts with it again, on its way through `ops`.
 pub spec fn has_misuse(ops: [Op], run: Run) -> Bool {
   last = ops.last() else return false
   earlier = ops[..ops.size - 1]
@@ -20,6 +20,7 @@ pub spec fn misuses(op: Op, run: Run) -> Bool {
     // To return a resource "if it's held" does nothing on a path where it isn't.
     :hand_over(handover) =>
       run.gone.has(handover.resource) and not (handover.is_optional and handover.is_to_caller)
+    :release(disposal) => run.gone.has(disposal.resource) and not disposal.is_optional
     :branch(fork) => if run.history.next_answer() {
       has_misuse(fork.then, run.after_asking(fork.condition))
     } else {

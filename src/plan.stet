@@ -3,12 +3,12 @@
 part plan_proofs, loop_proofs, flag_proofs
 
 import ./chains { Chain, Chains, Link, chain_cleanups, is_within }
-import ./cleanups { Cleanup, cleans, cleanups_of }
+import ./cleanups { Cleanup, EarlyCleanup, cleans, cleanups_of }
 import ./holds {
   Assignment, Flag, Hold, Index, Junction, Release, Resource, Span, Truth, are_distinct, are_spare,
   has_flag, held_after, is_sound, traced_back,
 }
-import ./lower { Fork, Loop, Lowered, Op }
+import ./lower { Disposal, Fork, Loop, Lowered, Op }
 import ./plan_runs {
   Counts, Progress, actions_in_turn, after_action, after_actions, after_cleanup, after_cleanups,
   after_planned_rounds, an_exit_is_final, is_true, live, planned_outcome,
@@ -30,6 +30,7 @@ pub fn Condition.negated(self) -> Condition {
 pub type Action =
   | run(Text)
   | assign(Assignment)
+  | release(EarlyCleanup)
   // Some path through each arm carries on.
   | branch(Condition, List<Action>, List<Action>)
   | leave_if(Condition, Ending)
@@ -143,6 +144,7 @@ fn Planner.step(edit self, op: Op, edit held: List<Hold>) -> Stretch {
     :use(_, _) | :overwrite(_) => {}
     :acquire(acquisition) => holds.acquire(edit held, @in_round(acquisition.release))
     :hand_over(handover) => holds.hand_over(edit held, handover.resource)
+    :release(disposal) => return @release(disposal, edit held)
     :branch(fork) => return @fork(fork, edit held)
     :repeat(repeat) => return @repeat(repeat, edit held)
     :exit(exit) => stretch.exit = Exit {
@@ -158,6 +160,30 @@ fn Planner.step(edit self, op: Op, edit held: List<Hold>) -> Stretch {
 fn Planner.in_round(self, release: Release) -> Release {
   span: Span = if @keeps.has(release.resource) { :this_round } else { :single }
   Release { ..release, indexes: @indexes, span }
+}
+
+// Branches may have left the resource in several holds, and the flags pick each path's own.
+fn Planner.release(self, disposal: Disposal, edit held: List<Hold>) -> Stretch {
+  spec from = @point(old held)
+
+  proved require is_sound(held, @flags.size)
+  claim is_sound(held, @flags.size)
+  claim if succeeds {
+    is_planned([:release(disposal)], result.actions, result.exit, from, @point(held))
+  }
+
+  released = held.filter(hold => hold.release.resource == disposal.resource)
+  holds.hand_over(edit held, disposal.resource)
+
+  // Unwinding it would lose the rounds of what else its loop has kept.
+  for hold in released {
+    if hold.release.counter() is some(index) and is_in_loop(held, index) {
+      name = @procedure.numbering.indexes.spellings[index]
+      fail Refusal { step: disposal.place, reason: :index_in_use(name) }
+    }
+  }
+
+  Stretch { actions: [:release(EarlyCleanup { cleanups: cleanups_of(released) })], exit: none }
 }
 
 // An arm that always exits never meets the other, so the other simply carries on after it.
@@ -359,8 +385,8 @@ fn needed_flags(actions: [Action], chains: Chains) -> Set<Flag> {
   }
 }
 
-// Adds the flags that a round's end tests, and those that are copied to one that's needed. Returns
-// true if any was new.
+// Adds the flags that a round's end or an early release tests, and those that are copied to one
+// that's needed. Returns true if any was new.
 fn add_needed(actions: [Action], edit needed: Set<Flag>) -> Bool {
   claim needed.has_all(old needed)
   claim result or (identical(needed, old needed) and only_reads(actions, needed))
@@ -372,6 +398,7 @@ fn add_needed(actions: [Action], edit needed: Set<Flag>) -> Bool {
       :assign(change) => if needed.has(change.flag) and need(change.value, edit needed) {
         has_grown = true
       }
+      :release(early) => if add_tested(early.cleanups, edit needed) { has_grown = true }
       :branch(_, then, otherwise) => {
         if add_needed(then, edit needed) { has_grown = true }
         if add_needed(otherwise, edit needed) { has_grown = true }
@@ -432,7 +459,7 @@ fn drop_other_flags(edit actions: List<Action>, flags: Set<Flag>) {
     }
 
     match edit action {
-      :run(_) | :assign(_) | :start(_) => {}
+      :run(_) | :assign(_) | :release(_) | :start(_) => {}
       :branch(_, then, otherwise) => {
         drop_other_flags(edit then, flags)
         drop_other_flags(edit otherwise, flags)

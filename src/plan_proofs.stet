@@ -196,7 +196,7 @@ spec fn is_plain_step(op: Op, actions: [Action], exit: Exit?, from: Point, to: P
       and found.value == described.value
       and is_within(found.cleanup, to.links)
       and cleans(chain_cleanups(to.links, found.cleanup), from.held)
-    :branch(_) | :repeat(_) => false
+    :release(_) | :branch(_) | :repeat(_) => false
   }
 }
 

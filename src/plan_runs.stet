@@ -2,7 +2,7 @@
 // and its indexes.
 
 import ./chains { Link, chain_cleanups, is_within }
-import ./cleanups { Cleanup }
+import ./cleanups { Cleanup, EarlyCleanup }
 import ./holds { Assignment, Hold, Index, Release, Truth, traced_back }
 import ./plan { Action, Condition, Ending, Exit, Plan, Rounds }
 import ./runs { Held, History, Outcome, Round }
@@ -107,6 +107,14 @@ pub spec fn after_cleanups(cleanups: [Cleanup], progress: Progress) -> Progress 
   after_cleanups(cleanups[..cleanups.size - 1], after_cleanup(newest, progress))
 }
 
+pub spec fn after_early_cleanup(early: EarlyCleanup, progress: Progress) -> Progress {
+  opaque
+
+  claim result.assigned == progress.assigned and result.exit == progress.exit
+
+  after_cleanups(early.cleanups, progress)
+}
+
 pub spec fn is_met(condition: Condition, history: History) -> Bool {
   history.next_answer() != condition.is_negated
 }
@@ -129,6 +137,7 @@ pub spec fn after_action(action: Action, progress: Progress) -> Progress {
   match action {
     :run(code) => Progress { ..progress, history: progress.history.after(:ran(code)) }
     :assign(change) => Progress { ..progress, assigned: progress.assigned + [change] }
+    :release(early) => after_early_cleanup(early, progress)
     :branch(condition, then, otherwise) => if is_met(condition, progress.history) {
       after_actions(then, progress.after_asking(condition))
     } else {

@@ -15,21 +15,26 @@ pub type Reason =
   | unexpected_value
   | unreachable
   | used_after_handover(Text)
+  | used_after_release(Text)
   | not_held(Text)
+  | released_not_held(Text)
   | already_held(Text)
   | returns_released(Text)
   | index_in_use(Text)
   | handed_over_each_round(Text)
+  | released_each_round(Text)
   | kept_not_acquired(Text)
   | kept_in_inner_loop(Text)
   | kept_handed_over(Text)
+  | kept_released(Text)
   | kept_missing(Text)
   | kept_differently(Text)
   | kept_in_one_variable(Text)
   // This names the round's own resource, and then the kept one.
   | older_than_kept(Text, Text)
-  // These three name the resource that's released, and then the one that its release uses.
+  // These four name the resource that's released, and then the one that its release uses.
   | release_uses_handed_over(Text, Text)
+  | release_uses_released(Text, Text)
   | release_uses_newer(Text, Text)
   | kept_release_uses_own(Text, Text)
 
@@ -51,16 +56,21 @@ fn explain(reason: Reason) -> Text {
     :unexpected_value => "the procedure has no result type, so it can't return a value"
     :unreachable => "every path has finished before this step"
     :used_after_handover(name) => "{name} is used after it may have been handed over"
+    :used_after_release(name) => "{name} is used after it may have been released"
     :not_held(name) => "{name} is handed over, but may not be held"
+    :released_not_held(name) => "{name} is released, but may not be held"
     :already_held(name) => "{name} is acquired while it may still be held"
     :returns_released(name) =>
       "{name} is returned but may be released, so list it in `gives` or `if_held`"
     :index_in_use(index) => "another loop may still need the index {index}"
     :handed_over_each_round(name) =>
       "{name} is from before the loop, so a round that hands it over has to finish"
+    :released_each_round(name) =>
+      "{name} is from before the loop, so a round that releases it has to finish"
     :kept_not_acquired(name) => "{name} is kept, but the loop doesn't acquire it"
     :kept_in_inner_loop(name) => "{name} is kept by an outer loop, so this one can't acquire it"
     :kept_handed_over(name) => "{name} is kept, so it can only be handed over after its loop"
+    :kept_released(name) => "{name} is kept, so it can only be released after its loop"
     :kept_missing(name) => "{name} is kept, but a round may end without it"
     :kept_differently(name) => "{name} is kept, but paths disagree about its order or its release"
     :kept_in_one_variable(name) =>
@@ -69,6 +79,8 @@ fn explain(reason: Reason) -> Text {
       "{name} may still be held at a round's end, and is older than {kept}, which is kept"
     :release_uses_handed_over(name, used) =>
       "releasing {name} uses {used}, which may have been handed over"
+    :release_uses_released(name, used) =>
+      "releasing {name} uses {used}, which may have been released"
     :release_uses_newer(name, used) => "releasing {name} uses {used}, which would be released first"
     :kept_release_uses_own(name, used) =>
       "{name} is kept, but releasing it uses {used}, which only lasts for a round"

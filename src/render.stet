@@ -1,6 +1,6 @@
 // Writes a laid-out procedure in a target's syntax.
 
-import ./cleanups { Unwinding }
+import ./cleanups { Cleanup, Unwinding }
 import ./holds { Flag, Hold, Index, Resource, Truth }
 import ./lines { Line }
 import ./mentions { words }
@@ -122,8 +122,10 @@ fn Writer.line(edit self, line: Line, frame: Frame, identifiers: Identifiers) {
       @open(@syntax.otherwise)
     }
     :close => @close()
-    :release(:release(hold)) => @release(hold, frame, identifiers)
-    :release(:unwind(unwinding)) => @unwind(unwinding, frame, identifiers)
+    :release(cleanup) => @clean_up(cleanup, frame, identifiers)
+    :release_early(early) => for cleanup in reverse early.cleanups {
+      @clean_up(cleanup, frame, identifiers)
+    }
     :save_result(value) => @assign(identifiers.result, value)
     :return_saved => @return_with(frame.result_type.map(_ => identifiers.result))
     :return_now(value) => @return_with(value)
@@ -164,6 +166,13 @@ fn Writer.truth(self, truth: Truth, identifiers: Identifiers) -> Text {
     :yes => @syntax.true_value
     :no => @syntax.false_value
     :flag(flag) => identifiers.flags[flag]
+  }
+}
+
+fn Writer.clean_up(edit self, cleanup: Cleanup, frame: Frame, identifiers: Identifiers) {
+  match cleanup {
+    :release(hold) => @release(hold, frame, identifiers)
+    :unwind(unwinding) => @unwind(unwinding, frame, identifiers)
   }
 }
 

@@ -49,6 +49,9 @@ fn find_acquisitions(
       :hand_over(handover) => if keeps.has(handover.resource) {
         fail Refusal { step: handover.place, reason: :kept_handed_over(names[handover.resource]) }
       }
+      :release(disposal) => if keeps.has(disposal.resource) {
+        fail Refusal { step: disposal.place, reason: :kept_released(names[disposal.resource]) }
+      }
       :branch(fork) => {
         find_acquisitions(fork.then, keeps, is_inner, names, edit found)
         find_acquisitions(fork.otherwise, keeps, is_inner, names, edit found)
@@ -59,7 +62,7 @@ fn find_acquisitions(
   }
 }
 
-// Lists the acquisitions and handovers on the paths that get to the end of `ops`.
+// Lists the acquisitions, handovers and releases on the paths that get to the end of `ops`.
 pub fn lasting_changes(ops: [Op]) -> List<Op> {
   var changes = List<Op>()
   add_lasting_changes(ops, edit changes)
@@ -70,7 +73,7 @@ fn add_lasting_changes(ops: [Op], edit changes: List<Op>) {
   if always_exits(ops) { return }
   for op in ops {
     match op {
-      :acquire(_) | :hand_over(_) => changes.push(op)
+      :acquire(_) | :hand_over(_) | :release(_) => changes.push(op)
       :branch(fork) => {
         add_lasting_changes(fork.then, edit changes)
         add_lasting_changes(fork.otherwise, edit changes)

@@ -71,13 +71,13 @@ pub spec data Run {
   needs: List<Need> = [],
   set_aside: List<Need> = [],
 
-  // These have what a transfer or a round's end has taken since it was last acquired or assigned
-  // to. What's `gone` includes what the caller is given too.
+  // These have what a transfer, an early release or a round's end has taken since it was last
+  // acquired or assigned to. What's `gone` includes what the caller is given too.
   taken: List<Resource> = [],
   gone: List<Resource> = [],
 
-  // It acquired what it still held or what an older release uses, or had to hand over or keep
-  // what it didn't hold.
+  // It acquired what it still held or what an older release uses, or had to hand over, release or
+  // keep what it didn't hold.
   is_faulty: Bool = false,
 
   // It released the resource that it returned.
@@ -148,6 +148,22 @@ pub spec fn Run.after_giving(
     taken: if is_to_caller { @taken } else { @taken + [resource] },
     gone: @gone + [resource],
     is_faulty: @is_faulty or not (is_optional or @holds(resource)),
+  }
+}
+
+// Releases all that the name stands for, newest first. The name is only gone if it was held.
+pub spec fn Run.after_releasing_early(self, resource: Resource, is_optional: Bool) -> Run {
+  Run {
+    ..self,
+    history: @history.after_releasing(@held.filter(held => held.resource == resource)),
+    held: @held.filter(held => held.resource != resource),
+    names: @names.filter(name => name.resource != resource),
+    needs: @needs.filter(need => need.holder != resource),
+    taken: if @holds(resource) { @taken + [resource] } else { @taken },
+    gone: if @holds(resource) { @gone + [resource] } else { @gone },
+    is_faulty: @is_faulty or not (is_optional or @holds(resource)),
+    release_uses_taken: @release_uses_taken
+      or any need in @needs { need.holder == resource and @taken.has(need.needed) },
   }
 }
 
@@ -251,6 +267,7 @@ pub spec fn after_op(op: Op, run: Run) -> Run {
     :overwrite(resource) => run.after_overwriting(resource)
     :hand_over(handover) =>
       run.after_giving(handover.resource, handover.is_optional, handover.is_to_caller)
+    :release(disposal) => run.after_releasing_early(disposal.resource, disposal.is_optional)
     :branch(fork) => if run.history.next_answer() {
       after_ops(fork.then, run.after_asking(fork.condition))
     } else {

@@ -66,6 +66,11 @@ pub spec fn after_step(action: Action, marks: Marks, numbering: Numbering, run: 
 
       given
     }
+    :release(early) => {
+      resource = resource_named(early.resource, numbering)
+        else return Run { ..run, is_faulty: true }
+      run.after_releasing_early(resource, early.if_held)
+    }
     :branch(branch) => if run.history.next_answer() {
       after_steps(branch.then, numbering, run.after_asking(branch.condition))
     } else {

@@ -29,7 +29,7 @@ fn Scope.check(self, block: [Step], prefix: Str) {
         @check(branch.otherwise, "{place}.otherwise.")
       }
       :repeat(repeat) => @inside(repeat).check(repeat.steps, "{place}.loop.")
-      :finish(_) => {}
+      :release(_) | :finish(_) => {}
     }
   }
 }
