@@ -1,7 +1,7 @@
 # Notes
 
 ## Open questions
-- Is one optional template acceptable, for releasing a kept name while another that's kept under the same index may still be held? The ticket says that your own syntax needs no change. But the release counts the index down, and the other name's rounds would leak unless their number is kept in a second integer, which no existing template can declare. C, Rust and Python have `loops.declare_count` for it. Your own syntax needs it for that case alone, and only if its `declare_result` isn't blank. Without it, `emit` fails and says so.
+- Is one optional template acceptable, for releasing a kept name while another that's kept under the same index may still be held? The ticket says that your own syntax needs no change. But the release counts the index down, and the other name's rounds would leak unless their number is kept in a second integer, which no existing template can declare. C and Rust have `loops.declare_count` for it. Your own syntax needs it for that case alone, and not if its `declare_result` is blank, as Python's is. Without it, `emit` fails and says so.
 
 ## Rules that must always hold
 1. However many rounds run, and wherever my procedure ends, everything that it acquired is released or handed over, exactly once.

@@ -168,22 +168,23 @@ fn Planner.release(self, disposal: Disposal, edit held: List<Hold>) -> Stretch {
 
   proved require is_sound(held, @flags.size)
   claim is_sound(held, @flags.size)
-  claim if succeeds {
-    is_planned([:release(disposal)], result.actions, result.exit, from, @point(held))
-  }
+  claim is_planned([:release(disposal)], result.actions, result.exit, from, @point(held))
 
   released = held.filter(hold => hold.release.resource == disposal.resource)
   holds.hand_over(edit held, disposal.resource)
 
-  // Unwinding it would lose the rounds of what else its loop has kept.
+  var restored = List<Index>()
   for hold in released {
-    if hold.release.counter() is some(index) and is_in_loop(held, index) {
-      name = @procedure.numbering.indexes.spellings[index]
-      fail Refusal { step: disposal.place, reason: :index_in_use(name) }
-    }
+    index = hold.release.counter() else continue
+    if @needs_index(index, held) { restored.push_unique(index) }
   }
 
-  Stretch { actions: [:release(EarlyCleanup { cleanups: cleanups_of(released) })], exit: none }
+  early = EarlyCleanup { cleanups: cleanups_of(released), restored }
+  Stretch { actions: [:release(early)], exit: none }
+}
+
+fn Planner.needs_index(self, index: Index, held: [Hold]) -> Bool {
+  @indexes.has(index) or is_in_loop(held, index)
 }
 
 // An arm that always exits never meets the other, so the other simply carries on after it.
@@ -270,7 +271,7 @@ fn Planner.repeat(edit self, repeat: Loop, edit held: List<Hold>) -> Stretch {
   }
 
   index = repeat.index
-  if @indexes.has(index) or is_in_loop(held, index) {
+  if @needs_index(index, held) {
     name = @procedure.numbering.indexes.spellings[index]
     fail Refusal { step: repeat.place, reason: :index_in_use(name) }
   }
@@ -359,9 +360,7 @@ fn Planner.own_holds(
 
 // It has to be the round's own, and unwinding it mustn't change an index that's still needed.
 fn Planner.can_release(self, release: Release, repeat: Loop, at_start: [Hold]) -> Bool {
-  if release.counter() is some(index) and (@indexes.has(index) or is_in_loop(at_start, index)) {
-    return false
-  }
+  if release.counter() is some(index) and @needs_index(index, at_start) { return false }
 
   release.indexes.has(repeat.index) and not repeat.keeps.has(release.resource)
 }

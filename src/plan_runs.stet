@@ -30,6 +30,12 @@ pub spec fn Counts.counted_down(self, index: Index) -> Counts {
   if @get(index) > 0 { @with_number(index, 0) } else { self }
 }
 
+// Puts these indexes back as they were `before`.
+pub spec fn Counts.restoring(self, indexes: [Index], before: Counts) -> Counts {
+  last = indexes.last() else return self
+  @restoring(indexes[..indexes.size - 1], before).with_number(last, before.get(last))
+}
+
 pub spec fn Counts.rounds_of(self, indexes: [Index]) -> [Round] {
   indexes.map(index => Round { index, number: @get(index) })
 }
@@ -112,7 +118,8 @@ pub spec fn after_early_cleanup(early: EarlyCleanup, progress: Progress) -> Prog
 
   claim result.assigned == progress.assigned and result.exit == progress.exit
 
-  after_cleanups(early.cleanups, progress)
+  cleaned = after_cleanups(early.cleanups, progress)
+  Progress { ..cleaned, counts: cleaned.counts.restoring(early.restored, progress.counts) }
 }
 
 pub spec fn is_met(condition: Condition, history: History) -> Bool {

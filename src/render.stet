@@ -1,6 +1,6 @@
 // Writes a laid-out procedure in a target's syntax.
 
-import ./cleanups { Cleanup, Unwinding }
+import ./cleanups { Cleanup, EarlyCleanup, Unwinding }
 import ./holds { Flag, Hold, Index, Resource, Truth }
 import ./lines { Line }
 import ./mentions { words }
@@ -18,7 +18,12 @@ pub data Frame {
 }
 
 // The names that the package adds.
-data Identifiers { result: Text, flags: Map<Flag, Text>, labels: Map<Int, Text> }
+data Identifiers {
+  result: Text,
+  flags: Map<Flag, Text>,
+  labels: Map<Int, Text>,
+  counts: Map<Index, Text>,
+}
 
 type Writer { syntax: read Syntax, text: Text = "", depth: Size = 0, is_block_empty: Bool = false }
 
@@ -38,6 +43,10 @@ pub fn render(frame: Frame, plan: Plan, body: [Line], syntax: Syntax) -> Text {
     writer.statement(fill(syntax.declare_flag, [("name", name)]))
   }
 
+  for _, name in identifiers.counts {
+    writer.statement(syntax.count_declaration(name) else panic("the syntax has been checked"))
+  }
+
   if not writer.is_block_empty { writer.text.add("\n") }
 
   if syntax.labels is some(labels) and labels.is_block {
@@ -49,6 +58,20 @@ pub fn render(frame: Frame, plan: Plan, body: [Line], syntax: Syntax) -> Text {
   for line in body { writer.line(line, frame, identifiers) }
   writer.close()
   writer.text
+}
+
+pub fn can_declare_counts(body: [Line], syntax: Syntax) -> Bool {
+  syntax.count_declaration("count") is not none or restored_indexes(body).is_empty()
+}
+
+// Each of these has a count, which is 0 except while a step is releasing early.
+fn restored_indexes(body: [Line]) -> Set<Index> {
+  var indexes = Set<Index>()
+  each_line(body, line => {
+    if line is :release_early(early) { indexes.extend(early.restored) }
+  })
+
+  indexes
 }
 
 // Picks names that appear nowhere in the author's text, so that neither can capture the other.
@@ -74,17 +97,22 @@ fn choose_identifiers(frame: Frame, plan: Plan, body: [Line], syntax: Syntax) ->
     result: unused("result", edit taken),
     flags: Map(),
     labels: Map(),
+    counts: Map(),
   }
 
   for flag, resource in plan.flags {
-    identifiers.flags[flag] = unused("has_{stem(frame, resource)}", edit taken)
+    identifiers.flags[flag] = unused("has_{stem(frame.names[resource])}", edit taken)
   }
 
   for line in body {
     :label(number) = line else continue
     holds = plan.chains.links[number].cleanup.holds()
     resource = holds[holds.size - 1].release.resource
-    identifiers.labels[number] = unused("release_{stem(frame, resource)}", edit taken)
+    identifiers.labels[number] = unused("release_{stem(frame.names[resource])}", edit taken)
+  }
+
+  for index in restored_indexes(body) {
+    identifiers.counts[index] = unused("rounds_{stem(frame.indexes[index])}", edit taken)
   }
 
   identifiers
@@ -98,7 +126,7 @@ fn each_line(lines: [Line], visit: fn(Line)) {
   }
 }
 
-fn stem(frame: Frame, resource: Resource) -> Text { words(frame.names[resource]).join("_") }
+fn stem(name: Str) -> Text { words(name).join("_") }
 
 // `taken` has each name that's in use, and the last number that was tried after it.
 fn unused(base: Str, edit taken: Map<Text, Int>) -> Text {
@@ -122,20 +150,18 @@ fn Writer.line(edit self, line: Line, frame: Frame, identifiers: Identifiers) {
       @open(@syntax.otherwise)
     }
     :close => @close()
-    :release(cleanup) => @clean_up(cleanup, frame, identifiers)
-    :release_early(early) => for cleanup in reverse early.cleanups {
-      @clean_up(cleanup, frame, identifiers)
-    }
+    :release(cleanup) => @clean_up(cleanup, [], frame, identifiers)
+    :release_early(early) => @release_early(early, frame, identifiers)
     :save_result(value) => @assign(identifiers.result, value)
     :return_saved => @return_with(frame.result_type.map(_ => identifiers.result))
     :return_now(value) => @return_with(value)
     :jump(number) => @statement(fill(@labels().jump, [("label", identifiers.labels[number])]))
     :label(number) => @label(identifiers.labels[number])
-    :start(index) => @statement(with_index(@loops().start, index, frame))
+    :start(index) => @statement(with_index(@loops().start, frame.indexes[index]))
     :repeat(index, condition, body) => {
       @open(fill(@loops().open, [("condition", condition)]))
       for inner in body { @line(inner, frame, identifiers) }
-      @statement(with_index(@loops().count_up, index, frame))
+      @statement(with_index(@loops().count_up, frame.indexes[index]))
       @close()
     }
   }
@@ -157,9 +183,7 @@ fn Writer.loops(self) -> syntax.Loops {
 }
 
 // In Python, a space before the index would be an indent.
-fn with_index(template: Str, index: Index, frame: Frame) -> Text {
-  fill(template, [("index", frame.indexes[index].trim())])
-}
+fn with_index(template: Str, index: Str) -> Text { fill(template, [("index", index.trim())]) }
 
 fn Writer.truth(self, truth: Truth, identifiers: Identifiers) -> Text {
   match truth {
@@ -169,10 +193,30 @@ fn Writer.truth(self, truth: Truth, identifiers: Identifiers) -> Text {
   }
 }
 
-fn Writer.clean_up(edit self, cleanup: Cleanup, frame: Frame, identifiers: Identifiers) {
+// An index is put back by counting it up again. A copy would need the index's type, and would read
+// it on the paths that never set it.
+fn Writer.release_early(edit self, early: EarlyCleanup, frame: Frame, identifiers: Identifiers) {
+  for cleanup in reverse early.cleanups { @clean_up(cleanup, early.restored, frame, identifiers) }
+  for index in early.restored {
+    count = identifiers.counts[index]
+    @open(with_index(@loops().open_unwinding, count))
+    @statement(with_index(@loops().count_down, count))
+    @statement(with_index(@loops().count_up, frame.indexes[index]))
+    @close()
+  }
+}
+
+// Unwinding an index that's to be `restored` adds its rounds to its count.
+fn Writer.clean_up(
+  edit self,
+  cleanup: Cleanup,
+  restored: [Index],
+  frame: Frame,
+  identifiers: Identifiers,
+) {
   match cleanup {
     :release(hold) => @release(hold, frame, identifiers)
-    :unwind(unwinding) => @unwind(unwinding, frame, identifiers)
+    :unwind(unwinding) => @unwind(unwinding, restored.has(unwinding.index), frame, identifiers)
   }
 }
 
@@ -187,7 +231,13 @@ fn Writer.release(edit self, hold: Hold, frame: Frame, identifiers: Identifiers)
 }
 
 // Unless a path holds something that the loop has kept, the index may be unset, or another loop's.
-fn Writer.unwind(edit self, unwinding: Unwinding, frame: Frame, identifiers: Identifiers) {
+fn Writer.unwind(
+  edit self,
+  unwinding: Unwinding,
+  is_counted: Bool,
+  frame: Frame,
+  identifiers: Identifiers,
+) {
   var holds = unwinding.holds.reversed()
   is_guarded = holds.all(hold => hold.is_held != :yes)
   if is_guarded {
@@ -201,9 +251,13 @@ fn Writer.unwind(edit self, unwinding: Unwinding, frame: Frame, identifiers: Ide
     if holds.size == 1 { holds[0].is_held = :yes }
   }
 
-  @open(with_index(@loops().open_unwinding, unwinding.index, frame))
-  @statement(with_index(@loops().count_down, unwinding.index, frame))
+  @open(with_index(@loops().open_unwinding, frame.indexes[unwinding.index]))
+  @statement(with_index(@loops().count_down, frame.indexes[unwinding.index]))
   for hold in holds + unwinding.older.reversed() { @release(hold, frame, identifiers) }
+  if is_counted {
+    @statement(with_index(@loops().count_up, identifiers.counts[unwinding.index]))
+  }
+
   @close()
   if is_guarded { @close() }
 }

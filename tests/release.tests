@@ -2,7 +2,7 @@
 // refused.
 
 import cleanup {
-  Failure, Step, Style, acquire, branch, call, fails_if, finish, release, repeat, transfer,
+  Loops, Step, Style, Syntax, acquire, branch, call, fails_if, finish, release, repeat, transfer,
 }
 import ./samples { get, give, returning_int, stale, use, verdict }
 
@@ -161,4 +161,55 @@ test "after its loop, releasing a kept name unwinds it, and frees the index" {
 
   expect verdict([keeping(["m[i]"]), release("m[i]"), keeping(["m[i]"])]) == "built"
   expect verdict([keeping(["m[i]"]), release("m[i]"), use("m[i]")]) == "step 3: {released("m[i]")}"
+}
+
+fn pairs() -> Step { keeping(["a[i]", "b[i]"]) }
+
+test "the index is put back while another kept name needs it" {
+  expect python([pairs(), release("a[i]"), call("work()"), release("b[i]")]) == """
+        rounds_i = 0
+
+        i = 0
+        while i < n:
+            i += 1
+        while i > 0:
+            i -= 1
+            put(a[i])
+            rounds_i += 1
+        while rounds_i > 0:
+            rounds_i -= 1
+            i += 1
+        work()
+        while i > 0:
+            i -= 1
+            put(b[i])
+
+    """
+
+  expect verdict([pairs(), release("a[i]"), repeat("i", "c", [])])
+    == "step 3: another loop may still need the index i"
+}
+
+test "a count gets a number if the author has its name" {
+  expect python([pairs(), release("a[i]"), call("rounds_i")]).starts_with("    rounds_i_2 = 0\n")
+}
+
+fn declaring_count(template: Text?) -> Syntax {
+  Syntax { ..cleanup.c, loops: cleanup.c.loops.map(it => Loops { ..it, declare_count: template }) }
+}
+
+test "a syntax that can't declare a count only fails to emit a procedure that needs one" {
+  (plain, style) = (declaring_count(none), each(Style.all))
+  alone = returning_int([pairs(), give("b[i]"), release("a[i]"), finish("0")])
+  expect alone.emit(plain, style) == alone.emit(cleanup.c, style)
+
+  steps = [pairs(), release("a[i]")]
+  shared = returning_int(each(steps, [repeat("j", "c", steps)]) + [finish("0")])
+  expect shared.emit(plain, style) fails :no_count
+  expect shared.emit(cleanup.c, style).contains("long rounds_i = 0;")
+  expect shared.emit(Syntax { ..plain, declare_result: "" }, style).contains("  rounds_i = 0;")
+  expect shared.emit(declaring_count("int n;"), style) fails :missing_hole(
+    "loops.declare_count",
+    "name",
+  )
 }
