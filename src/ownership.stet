@@ -46,12 +46,16 @@ fn Status.joined(self, other: Status) -> Status {
 // since it may be handed over too. `depth` counts the loops around this point, and `kept` has what
 // they keep.
 //
+// A need is `loose` if no path that has it holds its resource, as when that acquisition failed. So
+// releasing the resource where it's held doesn't make the need unmet.
+//
 // Inside a loop, a kept name's status is for the current round. What a past round has kept needs
 // its own round's resources and not this one's, so those needs are `set_aside` until the loop ends.
 type State {
   statuses: List<Status>,
   needs: Set<Need>,
   unmet: Set<Need>,
+  loose: Set<Need> = Set(),
   set_aside: Set<Need> = Set(),
   depth: Size = 0,
   kept: List<Resource> = [],
@@ -143,12 +147,22 @@ fn State.acquire(edit self, acquisition: Acquisition, names: [Text]) {
 
   for needed in acquisition.needs {
     need = Need { holder: resource, needed }
-    @needs.add(need)
+    @add_need(need)
     if @statuses[needed].is_handed_over { @unmet.add(need) }
   }
 
   @statuses[resource] = held_at(@depth)
   proof track_acquisition(acquisition, old self, self)  // An importer's proof needs this.
+}
+
+fn State.add_need(edit self, need: Need) {
+  if need.needed == need.holder or @statuses[need.needed].is_held() {
+    _ = @loose.swap_remove(need)
+  } else if not @needs.has(need) {
+    @loose.add(need)
+  }
+
+  @needs.add(need)
 }
 
 fn State.overwrite(edit self, resource: Resource) {
@@ -202,7 +216,7 @@ fn State.release(edit self, disposal: Disposal, names: [Text]) {
 
   if @statuses[resource].is_held() { @statuses[resource] = Status { ..gone, is_released: true } }
   @needs.retain(need => need.holder != resource)
-  @unmet.add_all(@needs.filter(need => need.needed == resource))
+  @unmet.add_all(@needs.filter(need => need.needed == resource and not @loose.has(need)))
 }
 
 // All that's still held is released here.
@@ -277,7 +291,7 @@ fn State.enter_loop(edit self, repeat: Loop, names: [Text]) {
   for kept in kept_acquisitions(repeat) {
     for needed in kept.needs {
       need = Need { holder: kept.release.resource, needed }
-      if need.is_among(repeat.keeps) { @set_aside.add(need) } else { @needs.add(need) }
+      if need.is_among(repeat.keeps) { @set_aside.add(need) } else { @add_need(need) }
     }
   }
 
@@ -315,6 +329,7 @@ fn State.end_loop(edit self, keeps: [Resource], take outer_kept: List<Resource>)
   for resource in keeps { @statuses[resource] = held_at(@depth) }
   @needs.add_all(@set_aside.filter(need => need.is_among(keeps)))
   @set_aside.retain(need => not need.is_among(keeps))
+  @loose.retain(need => not keeps.has(need.needed))
   proof track_end(keeps, old self, self)
 }
 
@@ -356,9 +371,12 @@ fn State.includes(self, other: State) -> Bool {
 
   @needs.has_all(other.needs)
     and @unmet.has_all(other.unmet)
+    and @loose.all(need => other.can_be_loose(need))
     and @set_aside.has_all(other.set_aside)
     and List.filled_by(@statuses.size, at => @statuses[at].joined(other.statuses[at])) == @statuses
 }
+
+fn State.can_be_loose(self, need: Need) -> Bool { @loose.has(need) or not @needs.has(need) }
 
 fn State.join(edit self, other: State) {
   proved require is_alike(self, other)
@@ -368,6 +386,8 @@ fn State.join(edit self, other: State) {
     @statuses[resource] = @statuses[resource].joined(theirs)
   }
 
+  @loose.retain(need => other.can_be_loose(need))
+  @loose.add_all(other.loose.filter(need => not @needs.has(need)))
   @needs.add_all(other.needs)
   @unmet.add_all(other.unmet)
   @set_aside.add_all(other.set_aside)

@@ -112,7 +112,9 @@ fn choose_identifiers(frame: Frame, plan: Plan, body: [Line], syntax: Syntax) ->
   }
 
   for index in restored_indexes(body) {
-    identifiers.counts[index] = unused("rounds_{stem(frame.indexes[index])}", edit taken)
+    // Rust warns of two underscores in a row.
+    name = stem(frame.indexes[index])
+    identifiers.counts[index] = unused("rounds_{name.trim_chars("_")}", edit taken)
   }
 
   identifiers

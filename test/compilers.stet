@@ -142,6 +142,10 @@ fn code(number: Int) -> Code { Code { number, used: none } }
 fn main() {
   samples = List.filled_by(sample_count, seed => generate.grow(seed, 35, false, _ => {}))
     + List.filled_by(sample_count, seed => generate.grow(seed, 35, true, _ => {}))
+    + List.filled_by(
+      sample_count,
+      seed => generate.grow(seed, 35, seed % 4 > 0, _ => {}, has_releases: true),
+    )
     + [89, 90, 98, 99, 120].flat_map(length => long_samples(length))
   for (target, style) in toolchains.installed() {
     compare(samples, target, style)

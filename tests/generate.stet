@@ -15,15 +15,26 @@ const max_paths = 400.0
 
 pub data Sample { moves: List<Move>, returns_value: Bool }
 
-type Generator { rng: Rng, returns_value: Bool, has_loops: Bool, count: Int = 0 }
+type Generator {
+  rng: Rng,
+  returns_value: Bool,
+  has_loops: Bool,
+  has_releases: Bool,
+  count: Int = 0,
+}
 
 // Grows a procedure by putting moves in at random places, and keeping those that the model allows.
 // `visit` sees every attempt, including the faulty ones.
-pub fn grow<E>(seed: Int, attempts: Int, has_loops: Bool, visit: fn(Sample) fails E) -> Sample
-    fails E {
+pub fn grow<E>(
+  seed: Int,
+  attempts: Int,
+  has_loops: Bool,
+  visit: fn(Sample) fails E,
+  has_releases: Bool = false,
+) -> Sample fails E {
   var rng = random.new(seed)
   returns_value = rng.chance(0.7)
-  var generator = Generator { rng, returns_value, has_loops }
+  var generator = Generator { rng, returns_value, has_loops, has_releases }
   var moves: List<Move> = if returns_value {
     [Move { action: :leave(generator.code(), Gifts {}) }]
   } else {
@@ -96,6 +107,7 @@ fn Generator.insert(edit self, edit moves: List<Move>) {
 // allow(may-not-terminate): each move makes a seventh of another on average, so this soon stops.
 fn Generator.move(edit self) -> Move {
   if @has_loops and @rng.chance(0.25) { return @loops() }
+  if @has_releases and @rng.chance(0.25) { return @release() }
 
   action: Action = match @rng.below(14) {
     0..=2 => return @get(@resource())
@@ -147,6 +159,7 @@ fn Generator.repeat(edit self, index: Int) -> Move {
     if @rng.chance(0.7) { moves.push(@give(Gifts { always: [own] })) }
   }
 
+  if @has_releases and @rng.chance(0.1) { moves.push(@release()) }
   if @rng.chance(0.05) { keeps.push(@resource()) }
   @marked(:repeat(Loop { index, condition: @code(), moves, keeps }))
 }
@@ -170,6 +183,8 @@ fn Generator.get(edit self, resource: Int) -> Move {
 fn Generator.give(edit self, gifts: Gifts) -> Move {
   @marked(:give(@code_or_blank(), gifts, @check(), @rng.chance(0.5)))
 }
+
+fn Generator.release(edit self) -> Move { @marked(:release(@resource(), @rng.chance(0.6))) }
 
 fn Generator.leave(edit self, gifts: Gifts) -> Move {
   @marked(:leave(if @returns_value { @value() } else { none }, gifts))
@@ -239,6 +254,7 @@ fn Scope.step(self, action: Action) -> Step {
       even_on_failure,
       named(gifts.if_held),
     )
+    :release(resource, if_held) => cleanup.release(resources[resource], if_held)
     :choose(condition, then, otherwise) =>
       cleanup.branch(@call("ask", condition), @steps(then), @steps(otherwise))
     :repeat(repeat) => {

@@ -38,6 +38,8 @@ pub type Action =
   | work(Code?, Check?)
   // The Bool says that the gifts are taken even if the check fails.
   | give(Code?, Gifts, Check?, Bool)
+  // The Bool says that it's only released if it's held.
+  | release(Int, Bool)
   | choose(Code, List<Move>, List<Move>)
   | repeat(Loop)
   | leave(Code?, Gifts)
@@ -128,6 +130,7 @@ fn as_marked(move: Move) -> Action {
     :work(code, check) => :work(code?.without(ignored), check?.without(ignored))
     :give(code, gifts, check, even_on_failure) =>
       :give(code?.without(ignored), gifts, check?.without(ignored), even_on_failure)
+    :release(_, _) => move.action
     :choose(condition, then, otherwise) => :choose(condition.without(ignored), then, otherwise)
     :repeat(it) => :repeat(Loop { ..it, condition: it.condition.without(ignored) })
     :leave(value, gifts) => :leave(value?.without(ignored), gifts)
@@ -163,6 +166,7 @@ fn Verdict.step(edit self, action: Action, using: [Int], take runs: List<Run>) -
       @recover(check, failed.map(run => if even_on_failure { @give(run, gifts) } else { run }))
         + passed.map(run => @give(run, gifts))
     }
+    :release(resource, if_held) => runs.map(run => @release(run, resource, if_held))
     :choose(condition, then, otherwise) => {
       (yes, no) = @split(runs, condition)
       @walk(then, yes) + @walk(otherwise, no)
@@ -227,6 +231,20 @@ fn Verdict.give(edit self, take run: Run, gifts: Gifts) -> Run {
   }
 
   @part_with(run, gifts)
+}
+
+fn Verdict.release(edit self, take run: Run, resource: Int, if_held: Bool) -> Run {
+  @listed.add(resource)
+  if not run.stack.any(held => held.is_named(resource)) {
+    if not if_held { @is_faulty = true }
+    return run
+  }
+
+  others = run.stack.filter(held => held.resource != resource)
+  run.stack = others + run.stack.filter(held => held.resource == resource)
+  run = @release_above(run, others.size)
+  run.handed_over.push(resource)
+  run
 }
 
 fn Verdict.part_with(edit self, take run: Run, gifts: Gifts) -> Run {
@@ -340,6 +358,7 @@ fn can_keep(repeat: Loop) -> Bool {
     :get(_, held, _) => not repeat.keeps.has(held.resource)
       or acquired.all(it => repeat.keeps.has(it) or not held.uses(it))
     :give(_, gifts, _, _) | :leave(_, gifts) => not gifts.all().any(gift => repeat.keeps.has(gift))
+    :release(resource, _) => not repeat.keeps.has(resource)
     :repeat(inner) => not acquired_by(actions_in(inner.moves)).any(it => repeat.keeps.has(it))
     :work(_, _) | :choose(_, _, _) => true
   })

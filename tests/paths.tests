@@ -27,7 +27,7 @@ fn Machine.run(edit self, lines: [Str]) -> Int? {
       at += lines[at..].find_where(later => later == "{label}:") else panic("no label lies ahead")
     } else if line.strip_prefix("return") is some(value) {
       return if value.is_empty() { none } else { @evaluate(value.trim()) }
-    } else if line.trim_prefix("int ").cut_text(" = ") is (name, some(value)) {
+    } else if line.trim_prefix("int ").trim_prefix("long ").cut_text(" = ") is (name, some(value)) {
       @variables[name] = @evaluate(value)
     } else if line.starts_with("op(") {
       _ = @evaluate(line)
@@ -120,6 +120,11 @@ test "a procedure is refused just when a path is faulty, and otherwise each path
 test "so is a procedure with loops, on each path of up to two rounds" (seed: Int) {
   set_time_limit(120s)
   _ = generate.grow(seed, 28, true, compare)
+}
+
+test "so is a procedure that releases early, with loops or without" (seed: Int, has_loops: Bool) {
+  set_time_limit(120s)
+  _ = generate.grow(seed, 28, has_loops, compare, has_releases: true)
 }
 
 // Names the rarer kinds of move that are among these.
@@ -215,5 +220,32 @@ test "the random procedures with loops have each hard case, and each refusal" {
     "kept_differently",
     "older_than_kept",
     "kept_release_uses_own",
+  ].filter(kind => not seen.has(kind)) == []
+}
+
+test "the random procedures that release early have each hard case, and each refusal" {
+  set_time_limit(120s)
+  var seen = Set<Text>()
+  for seed in 0..200 {
+    _ = generate.grow(seed, 28, true, sample => {
+      procedure = cleanup.build(generate.describe(sample, "f()", "int")) catch e {
+        seen.add("{e.reason}".cut('(').0)
+        return
+      }
+
+      code = procedure.emit(cleanup.c, :labeled)
+      if code.contains("    rounds_i += 1;") { seen.add("restored index") }
+      if code.contains("            rounds_i += 1;") { seen.add("restored index in a block") }
+    }, has_releases: true)
+  }
+
+  expect [
+    "restored index",
+    "restored index in a block",
+    "used_after_release",
+    "released_not_held",
+    "released_each_round",
+    "kept_released",
+    "release_uses_released",
   ].filter(kind => not seen.has(kind)) == []
 }

@@ -119,6 +119,16 @@ test "no release can use what has been released, or handed over" {
   expect verdict(start + [release("dev"), give("map")]) == "built"
 }
 
+test "a release if held doesn't spoil a release that only names it where it isn't held" {
+  (pool, buf) = (get("pool"), acquire("buf", "", "put(pool, buf);"))
+  (maybe, unmet) =
+    (release_if_held("pool"), "releasing buf uses pool, which may have been released")
+  apart = each(branch("c", [pool], [buf]), branch("c", [buf], [pool]))
+  expect verdict([apart, maybe]) == "built"
+  together = each(branch("c", [pool, buf], [buf]), branch("c", [buf], [pool, buf]))
+  expect verdict([together, maybe]) == "step 3: {unmet}"
+}
+
 test "a round can only release an older resource on its way to a finish" {
   step = release("dev", each(false, true))
   refusal = "dev is from before the loop, so a round that releases it has to finish"
