@@ -2,7 +2,7 @@
 // or deep, and checks how many releases come out.
 
 import cleanup {
-  Description, Step, Style, acquire, branch, call, fails_if, finish, repeat, transfer,
+  Description, Step, Style, acquire, branch, call, fails_if, finish, release, repeat, transfer,
 }
 
 data WrongCount { shape: Text, style: Style, releases: Int }
@@ -61,6 +61,7 @@ fn main() {
   for name in names(1000) { deep = [branch("is({name})", [get(name)], deep)] }
   run("1,000 branches deep", deep, 1000, 1000)
   run_loops()
+  run_releases()
 }
 
 fn run_loops() {
@@ -94,4 +95,16 @@ fn run_loops() {
   }
 
   run("200 loops deep", deep, 200, 200)
+}
+
+fn run_releases() {
+  (all, plain) = (names(2000), names(2000).map(name => acquire(name, "", "put(base, {name});")))
+  releases = all.map(name => release(name, if_held: true))
+  run("2,000 released oldest first", plain + releases, 2000, 2000)
+  optional = plain[..500].map(step => branch("c", [step]))
+  run("500 optional resources, each released", optional + releases[..500], 500, 500)
+  kept = repeat("i", "c", plain[..500], all[..500])
+  run("500 kept, each released", [kept] + releases[..500], 500, 500)
+  pairs = List.filled(50_000, [copy plain[0], release("r0")]).flat_map(pair => pair)
+  run("50,000 acquired and released", pairs, 50_000, 50_000)
 }

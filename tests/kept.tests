@@ -187,7 +187,7 @@ test "a name that's listed twice is kept once" {
   expect last_cleanup([twice]) == last_cleanup([keeping(["a[i]"])])
 }
 
-// test/loop_cases.stet runs the ones that are built.
+// test/cases.stet runs the ones that are built.
 test "the owner's examples are refused, and name the step and the resource or index" {
   cells = repeat("j", "j < 2", [get("cell[j]")], ["cell[j]"])
   (label, clock, take_label) = (get("label"), get("clk[i]"), give("label"))

@@ -1,5 +1,5 @@
 // The code that's emitted for a step that releases early, and the ways of releasing that are
-// refused.
+// refused. test/cases.stet runs the owner's examples that are built.
 
 import cleanup {
   Loops, Step, Style, Syntax, acquire, branch, call, fails_if, finish, release, repeat, transfer,

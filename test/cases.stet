@@ -1,7 +1,8 @@
-// Runs the owner's examples of loops through each target's real compiler, with unsigned indexes.
+// Runs the owner's examples of loops and early releases through each target's real compiler, with
+// unsigned indexes.
 
 import cleanup {
-  Description, Step, Style, acquire, branch, call, fails_if, finish, repeat, transfer,
+  Description, Step, Style, acquire, branch, call, fails_if, finish, release, repeat, transfer,
 }
 import ../tests/toolchains { Target, entry_point, header, output_of }
 
@@ -17,7 +18,7 @@ fn get(name: Str) -> Step {
 
 fn rounds(steps: List<Step>, keeps: List<Text> = []) -> Step { repeat("i", "i < n", steps, keeps) }
 
-fn cases(target: Target) -> List<Case> {
+fn loop_cases(target: Target) -> List<Case> {
   done = finish("0")
   check = call("", fails_if("bad(i)", "-2"))
   index: Text = if target == :rust { "i as i32" } else { "i" }
@@ -66,12 +67,61 @@ fn cases(target: Target) -> List<Case> {
   ]
 }
 
+fn release_cases() -> List<Case> {
+  (done, work) = (finish("0"), call("work(0);"))
+  (peek, slow) = (call("", fails_if("bad(1)", "-2")), call("", fails_if("asked(bad(2))", "-3")))
+  probe = [get("buf"), get("lock"), peek, release("lock"), slow, done]
+  shared = [get("buf"), branch("big(0)", [get("lock")]), release("lock", true), work, done]
+  piped = [
+    branch("big(0)", [acquire("fd", "fd = get();", "work(fd);")], [get("fd")]),
+    release("fd"),
+    slow,
+    done,
+  ]
+  again = [get("item"), release("item"), get("item"), done]
+  early = [get("item"), branch("big(0)", [release("item")]), work, release("item", true), done]
+  clocks = [get("dev"), rounds([get("tmp"), release("tmp"), get("clk[i]")], ["clk[i]"]), done]
+  kept = [get("dev"), rounds([get("a[i]")], ["a[i]"]), release("a[i]"), slow, done]
+
+  // The other kept name still needs the index, even on a path where the loop never set it.
+  pairs = rounds([get("a[i]"), get("b[i]")], ["a[i]", "b[i]"])
+  one = [pairs, release("a[i]"), slow, done]
+  both = [pairs, release("b[i]"), release("a[i]"), work, done]
+  maybe = [branch("big(0)", [pairs]), release("b[i]", true), work, done]
+  twice = [repeat("j", "j < 2", [pairs, release("a[i]"), work]), done]
+  six = "a0 b0 a1 b1 a2 b2"
+  [
+    Case { steps: probe, gets: "buf lock", bad: 1, expected: "lock buf = -2" },
+    Case { steps: probe, gets: "buf lock", bad: 2, expected: "lock ? buf = -3" },
+    Case { steps: probe, gets: "buf lock", expected: "lock ? buf = 0" },
+    Case { steps: shared, gets: "buf lock", big: 0, expected: "lock work buf = 0" },
+    Case { steps: shared, gets: "buf", expected: "work buf = 0" },
+    Case { steps: piped, gets: "fd", big: 0, expected: "work ? = 0" },
+    Case { steps: piped, gets: "fd", expected: "fd ? = 0" },
+    Case { steps: again, gets: "x y", expected: "x y = 0" },
+    Case { steps: again, gets: "x -", expected: "x = -1" },
+    Case { steps: early, gets: "x", big: 0, expected: "x work = 0" },
+    Case { steps: early, gets: "x", expected: "work x = 0" },
+    Case { steps: clocks, gets: "dev t0 c0 t1 -", expected: "t0 t1 c0 dev = -1" },
+    Case { steps: kept, gets: "dev a0 a1 a2", expected: "a2 a1 a0 ? dev = 0" },
+    Case { steps: kept, gets: "dev a0 a1 a2", bad: 2, expected: "a2 a1 a0 ? dev = -3" },
+    Case { steps: kept, gets: "dev", n: 0, expected: "? dev = 0" },
+    Case { steps: one, gets: six, bad: 2, expected: "a2 a1 a0 ? b2 b1 b0 = -3" },
+    Case { steps: one, gets: "", n: 0, expected: "? = 0" },
+    Case { steps: both, gets: six, expected: "b2 b1 b0 a2 a1 a0 work = 0" },
+    Case { steps: maybe, gets: six, big: 0, expected: "b2 b1 b0 work a2 a1 a0 = 0" },
+    Case { steps: maybe, gets: "", expected: "work = 0" },
+    Case { steps: twice, gets: "a b c d", n: 1, expected: "a work b c work d = 0" },
+  ]
+}
+
 fn support(target: Target) -> Text {
   match target {
     :c => """
       #include <stdio.h>
       unsigned i, j, n, count, failing, bad_round, big_round;
-      int list, item, tmp, dev, label, fd, *bufs, room[3], a[3], b[3], row[3], cell[3], clk[3];
+      int buf, lock, list, item, tmp, dev, label, fd;
+      int *bufs, room[3], a[3], b[3], row[3], cell[3], clk[3];
       void begin(int f, int x, int y) \{ count = 0; failing = f; bad_round = x; big_round = y; }
       int get(void) \{ return ++count == failing ? 0 : count; }
       int open_file(unsigned at) \{ (void)at; return get() ? (int)count : -5; }
@@ -128,14 +178,14 @@ fn locals(target: Target, n: Int) -> List<Text> {
   if target != :rust { return ["n = {n};"] }
   [
     "let [mut i, mut j, n] = [7, 7, {n}usize];",
-    "let [mut list, mut item, mut tmp, mut dev, mut label, mut fd] = [0; 6];",
+    "let [mut buf, mut lock, mut list, mut item, mut tmp, mut dev, mut label, mut fd] = [0; 8];",
     "let [mut bufs, mut a, mut b, mut row, mut cell, mut clk] = [[0; 3]; 6];",
   ]
 }
 
 fn compare(target: Target, style: Style) {
   var procedures = "", calls = ""
-  all = cases(target)
+  all = loop_cases(target) + release_cases()
   for at, case in all {
     description = Description {
       header: header(target, "f{at}", true),
