@@ -136,8 +136,8 @@ pub fn build(description: Description) -> Procedure fails Refusal {
     every answers: List<Bool> { not result.path(answers).returns_released }
   }
 
-  // No release uses what a transfer or a round's end has taken, whether it names it or its step is
-  // `.using` it.
+  // No release uses what a transfer, an early release or a round's end has taken, whether it names
+  // it or its step is `.using` it.
   claim if succeeds {
     every answers: List<Bool> { not result.path(answers).release_uses_taken }
   }
@@ -178,9 +178,9 @@ pub fn build(description: Description) -> Procedure fails Refusal {
 
 // Returns the procedure's source code, which ends with a newline.
 pub fn Procedure.emit(self, target: Syntax, style: Style) -> Text fails SyntaxError {
-  // On every path, the lines that are written run the author's text in order, then release what's
-  // held, newest first and each with its own round's index, and return the author's value. Writing
-  // them as text is only tested.
+  // On every path, the lines that are written run the author's text and early releases in order,
+  // then release what's held, newest first and each with its own round's index, and return the
+  // author's value. Writing them as text is only tested.
   claim before render.render(frame, _, body, _) {
     frame == @frame and every answers: List<Bool> {
       body_outcome(body, frame.result_type is none, History { answers }) == @path(answers).outcome()

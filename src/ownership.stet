@@ -217,6 +217,7 @@ fn State.release(edit self, disposal: Disposal, names: [Text]) {
   if @statuses[resource].is_held() { @statuses[resource] = Status { ..gone, is_released: true } }
   @needs.retain(need => need.holder != resource)
   @unmet.add_all(@needs.filter(need => need.needed == resource and not @loose.has(need)))
+  proof track_disposal(disposal, old self, self)
 }
 
 // All that's still held is released here.

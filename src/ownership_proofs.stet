@@ -29,11 +29,16 @@ spec fn is_usable(state: State, resource: Resource) -> Bool {
   state.statuses.get(resource) is some(status) and not status.is_handed_over
 }
 
+spec fn may_hold(state: State, resource: Resource) -> Bool {
+  state.statuses.get(resource) is some(status) and status.depths is not none
+}
+
 spec fn allows_needs(state: State, run: Run) -> Bool {
   (every need in run.set_aside { state.set_aside.has(need) }) and every need in run.needs {
     (run.holds(need.holder) or state.kept.has(need.holder))
       and state.needs.has(need)
       and (state.unmet.has(need) or not run.taken.has(need.needed))
+      and not (state.loose.has(need) and run.holds(need.needed))
   }
 }
 
@@ -71,7 +76,13 @@ spec fn includes(wider: State, state: State) -> Bool {
     and wider.needs.has_all(state.needs)
     and wider.unmet.has_all(state.unmet)
     and wider.set_aside.has_all(state.set_aside)
+    and is_no_looser(wider, state)
     and every resource, status in state.statuses { covers(wider.statuses[resource], status) }
+}
+
+// None of the needs that `state` has is made loose.
+spec fn is_no_looser(wider: State, state: State) -> Bool {
+  every need in wider.loose { state.loose.has(need) or not state.needs.has(need) }
 }
 
 spec fn covers(wider: Status, status: Status) -> Bool {
@@ -98,11 +109,12 @@ proof fn track_acquisition(acquisition: Acquisition, before: State, after: State
   require only_changes([resource], before, after), is_alike(after, before)
   require before.statuses[resource].depths is none, has_depth(after.statuses[resource], after.depth)
   require after.needs.has_all(before.needs), after.unmet.has_all(before.unmet)
-  require after.set_aside.has_all(before.set_aside)
+  require after.set_aside.has_all(before.set_aside), is_no_looser(after, before)
   require every need in before.needs { need.needed != resource }
   require every needed in acquisition.needs {
     after.needs.has(Need { holder: resource, needed })
       and (after.unmet.has(Need { holder: resource, needed }) or is_usable(before, needed))
+      and not (after.loose.has(Need { holder: resource, needed }) and may_hold(after, needed))
   }
 
   claim tracks_op(:acquire(acquisition), before, after)
@@ -115,6 +127,7 @@ proof fn track_handover(handover: Handover, before: State, after: State) {
   require handover.is_optional or not before.statuses[resource].is_missing
   require after.statuses[resource].is_missing, after.statuses[resource].is_handed_over
   require is_alike(after, before), after.set_aside.has_all(before.set_aside)
+  require before.loose.has_all(after.loose)
   require (handover.is_optional and handover.is_to_caller) or is_usable(before, resource)
   require every other, status in before.statuses {
     other == resource or after.statuses[other] == status
@@ -130,6 +143,31 @@ proof fn track_handover(handover: Handover, before: State, after: State) {
   }
 
   claim tracks_op(:hand_over(handover), before, after)
+}
+
+proof fn track_disposal(disposal: Disposal, before: State, after: State) {
+  spec resource = disposal.resource
+
+  require only_changes([resource], before, after), is_alike(after, before)
+  require disposal.is_optional
+    or (is_usable(before, resource) and not before.statuses[resource].is_missing)
+  require if may_hold(before, resource) {
+    after.statuses[resource].is_missing and after.statuses[resource].is_handed_over
+  } else {
+    after.statuses[resource] == before.statuses[resource]
+  }
+
+  require after.unmet.has_all(before.unmet), after.set_aside.has_all(before.set_aside)
+  require before.loose.has_all(after.loose)
+  require every need in before.unmet { need.holder != resource }
+  require every need in before.needs {
+    if need.holder != resource {
+      after.needs.has(need)
+        and (need.needed != resource or before.loose.has(need) or after.unmet.has(need))
+    }
+  }
+
+  claim tracks_op(:release(disposal), before, after)
 }
 
 proof fn track_fork(fork: Fork, before: State, then: State, otherwise: State, after: State) {
@@ -158,6 +196,7 @@ spec fn only_changes(resources: [Resource], before: State, after: State) -> Bool
 proof fn track_keeping(keeps: [Resource], before: State, after: State) {
   require only_changes(keeps, before, after), is_alike(after, before)
   require every resource in keeps { before.kept.has(resource) }
+  require before.loose.has_all(after.loose)
   require after.unmet.has_all(before.unmet), after.set_aside.has_all(before.set_aside)
   require every resource in keeps {
     not before.statuses[resource].is_missing
@@ -200,6 +239,7 @@ proof fn track_release(own: [Resource], before: State, after: State) {
     before.depth > 0
   require every resource in own { after.statuses[resource] == gone }
   require after.unmet.has_all(before.unmet), after.set_aside.has_all(before.set_aside)
+  require before.loose.has_all(after.loose)
   require every need in before.unmet { not own.has(need.holder) }
   require every need in before.needs {
     (own.has(need.holder) and not before.kept.has(need.holder))
@@ -239,6 +279,7 @@ proof fn track_end(keeps: [Resource], before: State, after: State) {
   require before.kept == after.kept + keeps
   require every resource in keeps { has_depth(after.statuses[resource], after.depth) }
   require after.needs.has_all(before.needs), after.unmet.has_all(before.unmet)
+  require every need in after.loose { before.loose.has(need) and not keeps.has(need.needed) }
   require every need in before.set_aside {
     if is_among(need, keeps) { after.needs.has(need) } else { after.set_aside.has(need) }
   }

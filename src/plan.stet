@@ -1,9 +1,9 @@
 // Works out each exit's cleanup, and the flags that those need. Both styles are laid out from this.
 
-part plan_proofs, loop_proofs, flag_proofs
+part plan_proofs, loop_proofs, release_proofs, flag_proofs
 
 import ./chains { Chain, Chains, Link, chain_cleanups, is_within }
-import ./cleanups { Cleanup, EarlyCleanup, cleans, cleanups_of }
+import ./cleanups { Cleanup, EarlyCleanup, cleans, cleans_from, cleanups_of }
 import ./holds {
   Assignment, Flag, Hold, Index, Junction, Release, Resource, Span, Truth, are_distinct, are_spare,
   has_flag, held_after, is_sound, traced_back,
@@ -11,14 +11,15 @@ import ./holds {
 import ./lower { Disposal, Fork, Loop, Lowered, Op }
 import ./plan_runs {
   Counts, Progress, actions_in_turn, after_action, after_actions, after_cleanup, after_cleanups,
-  after_planned_rounds, an_exit_is_final, is_true, live, planned_outcome,
+  after_early_cleanup, after_planned_rounds, an_exit_is_final, is_true, live, planned_outcome,
 }
 import ./refusal { Reason, Refusal }
 import ./rounds { kept_acquisitions }
 import ./runs { History, Round, Run, after_ops, after_rounds, ops_in_turn }
 import ./stacks {
-  are_outside, is_round, leaves_index, releases_the_stack, stand_after_acquiring,
-  stand_after_giving, stand_after_round, stand_after_starting, stand_for,
+  are_outside, is_round, leaves_index, releases_one_resource, releases_the_stack, restoring,
+  stand_after_acquiring, stand_after_giving, stand_after_round, stand_after_starting, stand_for,
+  stand_with_other_counts, those,
 }
 
 pub data Condition { text: Text, is_negated: Bool = false }
@@ -180,6 +181,7 @@ fn Planner.release(self, disposal: Disposal, edit held: List<Hold>) -> Stretch {
   }
 
   early = EarlyCleanup { cleanups: cleanups_of(released), restored }
+  proof plan_release(disposal, early, from, @point(held))
   Stretch { actions: [:release(early)], exit: none }
 }
 

@@ -218,7 +218,7 @@ proof fn plan_plain(op: Op, actions: [Action], exit: Exit?, from: Point, to: Poi
     }
 
     if op is :hand_over(handover) {
-      live_without(from.held, start.assigned, handover.resource)
+      those_live(from.held, start.assigned, handover.resource, false)
       stand_after_giving(releases, start.counts, run.held, handover.resource)
     }
 
@@ -229,9 +229,9 @@ proof fn plan_plain(op: Op, actions: [Action], exit: Exit?, from: Point, to: Poi
   }
 }
 
-proof fn live_without(holds: [Hold], assigned: [Assignment], resource: Resource) {
-  claim live(holds.filter(hold => hold.release.resource != resource), assigned)
-    == live(holds, assigned).filter(release => release.resource != resource)
+proof fn those_live(holds: [Hold], assigned: [Assignment], resource: Resource, is_it: Bool) {
+  claim live(holds.filter(hold => (hold.release.resource == resource) == is_it), assigned)
+    == those(live(holds, assigned), resource, is_it)
 }
 
 proof fn constants_stay(assigned: [Assignment]) {

@@ -326,6 +326,14 @@ proof fn op_keeps_accounts(op: Op, run: Run, held: Held) {
     rounds_keep_accounts(repeat, run.after_starting(repeat.index), run.history.answers.size, held)
   }
 
+  if op is :release(disposal) {
+    each_is_released_once(
+      run.history,
+      run.held.filter(it => it.resource == disposal.resource),
+      held,
+    )
+  }
+
   if op is :exit(exit) {
     each_is_released_once(run.history.after_working_out(exit.value), run.held, held)
   }

@@ -9,8 +9,13 @@ pub spec fn counted_by(releases: [Release], index: Index) -> [Release] {
   releases.filter(release => release.counter() == index)
 }
 
-pub spec fn without(releases: [Release], resource: Resource) -> [Release] {
-  releases.filter(release => release.resource != resource)
+// Those of the resource if `is_it` is true, and otherwise those of all the others.
+pub spec fn those(releases: [Release], resource: Resource, is_it: Bool) -> [Release] {
+  releases.filter(release => (release.resource == resource) == is_it)
+}
+
+spec fn held_of_those(stack: [Held], resource: Resource, is_it: Bool) -> [Held] {
+  stack.filter(held => (held.resource == resource) == is_it)
 }
 
 // None of these was acquired in a loop with this index.
@@ -71,6 +76,17 @@ pub proof fn setting(counts: Counts, index: Index, number: Int) {
   claim every other: Index {
     counts.with_number(index, number).get(other)
       == if other == index { number } else { counts.get(other) }
+  }
+}
+
+pub proof fn restoring(counts: Counts, indexes: [Index], before: Counts, index: Index) {
+  claim counts.restoring(indexes, before).get(index)
+    == if indexes.has(index) { before.get(index) } else { counts.get(index) }
+
+  if indexes.last() is some(last) {
+    earlier = indexes[..indexes.size - 1]
+    restoring(counts, earlier, before, index)
+    setting(counts.restoring(earlier, before), last, before.get(last))
   }
 }
 
@@ -199,69 +215,77 @@ pub proof fn stand_after_acquiring(
   claim stand_for(releases + [release], counts, stack + [as_held(release, counts)])
 }
 
-proof fn rounds_without(
+proof fn rounds_of_those(
   releases: [Release],
   index: Index,
   count: Int,
   counts: Counts,
   resource: Resource,
+  is_it: Bool,
 ) {
-  claim in_rounds(without(releases, resource), index, count, counts)
-    == in_rounds(releases, index, count, counts).filter(held => held.resource != resource)
+  claim in_rounds(those(releases, resource, is_it), index, count, counts)
+    == held_of_those(in_rounds(releases, index, count, counts), resource, is_it)
 
   if count > 0 {
-    rounds_without(releases, index, count - 1, counts, resource)
-    held_without(releases, counts.with_number(index, count - 1), resource)
+    rounds_of_those(releases, index, count - 1, counts, resource, is_it)
+    each_of_those(releases, counts.with_number(index, count - 1), resource, is_it)
   }
 }
 
-proof fn held_without(releases: [Release], counts: Counts, resource: Resource) {
-  claim each_held(without(releases, resource), counts)
-    == each_held(releases, counts).filter(held => held.resource != resource)
+proof fn each_of_those(releases: [Release], counts: Counts, resource: Resource, is_it: Bool) {
+  claim each_held(those(releases, resource, is_it), counts)
+    == held_of_those(each_held(releases, counts), resource, is_it)
 
   if releases.size > 0 {
-    held_without(releases[..releases.size - 1], counts, resource)
+    each_of_those(releases[..releases.size - 1], counts, resource, is_it)
   }
 }
 
-proof fn counted_without(releases: [Release], index: Index, resource: Resource) {
-  claim counted_by(without(releases, resource), index)
-    == without(counted_by(releases, index), resource)
+proof fn those_counted(releases: [Release], index: Index, resource: Resource, is_it: Bool) {
+  claim counted_by(those(releases, resource, is_it), index)
+    == those(counted_by(releases, index), resource, is_it)
 
   if releases.size > 0 {
-    counted_without(releases[..releases.size - 1], index, resource)
+    those_counted(releases[..releases.size - 1], index, resource, is_it)
   }
 }
 
-proof fn topped_without(releases: [Release], index: Index, resource: Resource) {
+proof fn those_topped(releases: [Release], index: Index, resource: Resource, is_it: Bool) {
   require is_topped(releases, index)
-  claim is_topped(without(releases, resource), index)
+  claim is_topped(those(releases, resource, is_it), index)
 
   if releases.last() is some(newest) and newest.counter() == index {
-    topped_without(releases[..releases.size - 1], index, resource)
+    those_topped(releases[..releases.size - 1], index, resource, is_it)
   }
 }
 
-proof fn spread_without(releases: [Release], counts: Counts, resource: Resource) {
-  spec fewer = without(releases, resource)
+proof fn those_spread(releases: [Release], counts: Counts, resource: Resource, is_it: Bool) {
+  spec fewer = those(releases, resource, is_it)
 
   require is_grouped(releases)
 
   claim is_grouped(fewer)
-  claim spread(fewer, counts) == spread(releases, counts).filter(held => held.resource != resource)
+  claim spread(fewer, counts) == held_of_those(spread(releases, counts), resource, is_it)
 
   if releases.last() is some(newest) {
     older = releases[..releases.size - 1]
-    rest = without(older, resource)
-    prove fewer == if newest.resource == resource { rest } else { rest + [newest] }
+    rest = those(older, resource, is_it)
+    prove fewer == if (newest.resource == resource) == is_it { rest + [newest] } else { rest }
     if newest.counter() is some(index) {
-      spread_without(older, counts.counted_down(index), resource)
-      topped_without(older, index, resource)
+      those_spread(older, counts.counted_down(index), resource, is_it)
+      those_topped(older, index, resource, is_it)
       top_rounds(rest, index, counts)
-      counted_without(releases, index, resource)
-      rounds_without(counted_by(releases, index), index, counts.get(index), counts, resource)
+      those_counted(releases, index, resource, is_it)
+      rounds_of_those(
+        counted_by(releases, index),
+        index,
+        counts.get(index),
+        counts,
+        resource,
+        is_it,
+      )
     } else {
-      spread_without(older, counts, resource)
+      those_spread(older, counts, resource, is_it)
     }
   }
 }
@@ -274,12 +298,38 @@ pub proof fn stand_after_giving(
 ) {
   require stand_for(releases, counts, stack)
   claim stand_for(
-    without(releases, resource),
+    those(releases, resource, false),
     counts,
     stack.filter(held => held.resource != resource),
   )
 
-  spread_without(releases, counts, resource)
+  those_spread(releases, counts, resource, false)
+}
+
+pub proof fn releases_one_resource(
+  releases: [Release],
+  progress: Progress,
+  stack: [Held],
+  resource: Resource,
+) {
+  require stand_for(releases, progress.counts, stack)
+  claim after_releases(those(releases, resource, true), progress).history
+    == progress.history.after_releasing(stack.filter(held => held.resource == resource))
+
+  those_spread(releases, progress.counts, resource, true)
+  releases_what_is_spread(those(releases, resource, true), progress)
+}
+
+pub proof fn stand_with_other_counts(
+  releases: [Release],
+  first: Counts,
+  second: Counts,
+  stack: [Held],
+) {
+  require stand_for(releases, first, stack), agree(first, second, releases, none)
+  claim stand_for(releases, second, stack)
+
+  same_spread(releases, first, second)
 }
 
 proof fn with_past(base: [Release], past: [Release], index: Index, counts: Counts) {
