@@ -60,12 +60,13 @@ demo/main.stet generates a driver's probe function, with a branch, a flag and a 
 | `acquire(name, code, release, failure)` | Runs the code, and holds the resource unless that failed. The name is how your code refers to it, such as `buf` or `dev->regs`. |
 | `call(code, failure)` | Runs the code. |
 | `transfer(names, code, failure)` | Runs code that takes the resources over. If it fails they're still held, unless you say `even_on_failure: true`, as `PyList_SetItem` needs. |
+| `release(name, if_held)` | Releases one resource right there. See [Releasing early](#releasing-early). |
 | `branch(condition, then, otherwise)` | Runs one of two lists of steps. What either acquires stays held. |
 | `repeat(index, condition, steps, keeps)` | Runs rounds of steps while the condition is true. See [Loops](#loops). |
 | `finish(value, gives)` | Works out the value, releases what's held and returns. The caller takes over the resources in `gives`, so list there any that you return. |
 
 - **Failures** are optional. `fails_if(condition, value)` returns the value. `Failure { condition, steps }` runs any steps, which can log and finish, try something else, or carry on without the resource.
-- **Optional resources,** which only some paths hold, are handed over by listing them in `if_held` on a `transfer` or a `finish`.
+- **Optional resources,** which only some paths hold, are handed over by listing them in `if_held` on a `transfer` or a `finish`, and released early with `if_held: true`.
 - **A step uses each resource that its text names.** Add `.using(["buf"])` if it reaches one through an alias, or `.ignoring(["buf"])` if a mention is no use, as in `buf = NULL;`. On an acquisition, both cover the release too. To declare a use by its code alone, put a blank `call("").using(["buf"])` just before it.
 - **A resource that you return goes in `gives`,** or in `if_held`. `finish("page")` is refused if any path would release page, unless that step is `.ignoring(["page"])`. The same goes for `fails_if(condition, "page")`, so write that as `Failure { condition, steps: [finish("page", gives: ["page"])] }`. Only a value that's just the name is checked, so `page->size` is built, and so is `(void *)page`, which dangles.
 - **Some uses aren't found.** When a name is acquired again, passing `&buf` counts as filling it, so `retain(&buf)` there isn't caught after a handover. A string in a form that C, C++, C#, Go, Python and Rust don't have, such as Lua's `[["]]`, can hide the names after it. Declare such a use with `.using`.
@@ -75,9 +76,9 @@ demo/main.stet generates a driver's probe function, with a branch, a flag and a 
 - **The result is saved in a variable** of `result_type` while the cleanup runs. So in C, leave off an outer `const`, and give a function pointer a typedef.
 
 `build` fails with a `Refusal`, which names the step, as in `step 3.then.1: buf is used after it may have been handed over`. It refuses a procedure if any path:
-- uses a resource after handing it over, or hands it over again
-- hands over what it doesn't hold, or acquires a name that it still holds
-- has a release that uses something handed over, or something acquired after it
+- uses a resource after handing it over or releasing it, or does either again
+- hands over or releases what it doesn't hold, or acquires a name that it still holds
+- has a release that uses something handed over or released, or something acquired after it
 - releases the resource whose name it returns
 
 It also refuses an unknown name, a blank name, release or condition, a missing or unexpected return value, and a step that can't be reached.
@@ -141,12 +142,65 @@ The index is an integer variable that you declare, signed or unsigned. It starts
 - **A kept name is only found in text as it's spelled,** so declare a use of `q[0]` or `q[j]` with `.using(["q[i]"])`.
 
 The refusals above apply to paths with any number of rounds, and name a step inside as in `step 2.loop.1`. `build` also refuses a loop if:
-- a round that reaches its end has handed over something from before the loop. A path that finishes inside the round may.
+- a round that reaches its end has handed over or released something from before the loop. A path that finishes inside the round may.
 - a round can end without a kept resource, or with one of its own that's older than a kept one, or paths disagree about the kept ones' order or release text
 - a kept resource's release uses one of the round's own
-- a kept name is handed over inside its loop, is acquired by an inner loop, or isn't acquired in the loop at all
+- a kept name is handed over or released inside its loop, is acquired by an inner loop, or isn't acquired in the loop at all
 - it keeps one variable, as above
 - its index is blank, or is that of an enclosing loop, or of an earlier one whose kept resources may still be held
+
+## Releasing early
+```stet
+import local/cleanup { Description, acquire, branch, call, fails_if, finish, release }
+
+fn main() {
+  procedure = cleanup.build(Description {
+    header: "int probe(struct dev *dev)",
+    result_type: "int",
+    locals: ["char *buf;"],
+    steps: [
+      acquire("buf", "buf = malloc(64);", "free(buf);", fails_if("!buf", "-ENOMEM")),
+      branch("dev->shared", [acquire("lock", "take(dev);", "drop(dev);")]),
+      call("read_register(dev, buf);"),
+      release("lock", if_held: true),
+      finish("slow(buf)"),
+    ],
+  })
+
+  Console.print(procedure.emit(cleanup.c, :labeled))
+}
+```
+That prints:
+```c
+int probe(struct dev *dev)
+{
+    char *buf;
+    int result;
+    int has_lock = 0;
+
+    buf = malloc(64);
+    if (!buf) {
+        return -ENOMEM;
+    }
+    if (dev->shared) {
+        take(dev);
+        has_lock = 1;
+    }
+    read_register(dev, buf);
+    if (has_lock) {
+        drop(dev);
+    }
+    result = slow(buf);
+    free(buf);
+    return result;
+}
+```
+`release` runs the release text that the resource's acquisition gave on that path. It has no text of its own, and can't fail.
+
+- **Every path has to hold the resource,** unless you say `if_held: true`. Then it does nothing on a path that doesn't, even one that released it or handed it over earlier.
+- **No later exit or round's end releases it again.** As after a handover, later uses are refused, including those by another resource's release, and the name can be acquired again.
+- **After a loop, a kept name releases all of its rounds,** newest first, each with its own index. That may change the index, so don't read it afterward, in a step or in the release of something acquired since the loop.
+- **The loop's other kept names stay held.** If anything else may still be held under that index, the rounds are counted in an added variable, and the index is put back. That's the one case that your own syntax may need a new template for: `loops.declare_count`, unless its `declare_result` is blank. Without it, `emit` fails with `:no_count`. In C the count is a `long`.
 
 ## Emitting it
 `procedure.emit(syntax, style)` returns the source code. The syntax is `cleanup.c`, `cleanup.rust`, `cleanup.python` or your own `Syntax`, which is a record of templates, as in `Syntax { ..cleanup.c, indent: "\t" }`. src/syntax.stet lists them. Its `loops` say how loops are written, and without them it only fails to emit a procedure that has one.
@@ -160,10 +214,11 @@ Both styles use the same flags, and only where branches disagree about what's he
 These hold for every procedure that `build` accepts, on every path and for any number of rounds, in both styles. They're about the *lines* that `emit` lays out: your pieces of text, and the ifs, loops, unwindings, flag assignments, releases, labels, jumps and returns around them. Writing those lines in a target's syntax is only tested.
 
 - **The lines do what you described.** They run your code and conditions in your order, work out your value, release just what's still held, newest first, each with its own release text, and return that value. A failed acquisition isn't held, so it's never released. A transfer hands over all that it lists, unless it fails without `even_on_failure`.
-- **Loops release each round's resources with that round's index,** and with those of the loops around it. A round's own are released at its end, before the condition is asked again. Kept ones are released on the way out, newest first, unless their name was handed over. No loop starts on an index that's still needed, and no round ends without what it keeps.
-- **Nothing leaks or is freed twice.** A resource is released or handed over once for each time that its acquisition succeeded. No path acquires a name that it still holds, or lacks a resource that it has to hand over.
-- **No path uses a resource after handing it over,** or after a round's end has released it, or hands it over twice. That covers the uses that were noted for the check. Finding them, and noting each at the right point in its step, are only tested.
-- **No release uses what a transfer or a round's end has taken,** or what was acquired after it. That covers all that its acquisition is `.using`, and the names that were found in its text and aren't ignored. Finding those is only tested.
+- **A `release` step releases its resource right there,** by the text that it was acquired with on that path, and leaves the rest held in their order. On a path that doesn't hold it, nothing is released, and that's only accepted with `if_held`. A kept name's rounds are each released with their own index, and so are those of the names that stay held.
+- **Loops release each round's resources with that round's index,** and with those of the loops around it. A round's own are released at its end, before the condition is asked again. Kept ones are released on the way out, newest first, unless their name was handed over or released. No loop starts on an index that's still needed, and no round ends without what it keeps.
+- **Nothing leaks or is freed twice.** A resource is released or handed over once for each time that its acquisition succeeded. No path acquires a name that it still holds, or lacks a resource that it has to hand over or release.
+- **No path uses a resource after handing it over,** or after a step or a round's end has released it, or hands it over twice. That covers the uses that were noted for the check. Finding them, and noting each at the right point in its step, are only tested.
+- **No release uses what a transfer, a `release` step or a round's end has taken,** or what was acquired after it. That covers all that its acquisition is `.using`, and the names that were found in its text and aren't ignored. Finding those is only tested.
 - **A value that's just a resource's name is never released on the way out,** unless that `finish` is `.ignoring` it. Inside its loop, a kept name only means that round's resource. Telling that it's just the name is only tested.
 
 Two smaller rules are proved of the parts:
@@ -181,13 +236,13 @@ The rules on lines, loops, leaks, releases and values are the claims on `emit` a
 - They don't say that `build` accepts a sound procedure, or that it and `emit` never panic.
 
 ## What's only tested
-- Turning lines into text: the templates, the indentation, declaring each flag as false, writing an unwinding as a guarded loop that counts down, and choosing added names that aren't yours.
+- Turning lines into text: the templates, the indentation, declaring each flag as false, writing an unwinding as a guarded loop that counts down, putting an index back after an early release, and choosing added names that aren't yours.
 - Finding uses in text, what `.using` and `.ignoring` do for a step's own code, telling names apart, and telling a step that fills a name from one that reads it.
 - The value that your code and conditions see in an index. The proofs only cover what releases see.
-- That sound procedures are accepted, the refusals that the rules above don't imply, and the step that a refusal names.
+- That sound procedures are accepted, the refusals that the rules above don't imply, such as the one about keeping one variable, and the step that a refusal names.
 - That across a whole procedure, a resource only has a flag if branches disagree about it, and that nested blocks have no jumps and stop sharing at `max_depth`.
 
-Every path of random procedures is compared with a plain model that keeps a real stack, both by interpreting the C and by running the output of all three syntaxes through gcc, rustc and Python. Those procedures have blank code, `.using`, `.ignoring`, values that are just a name, steps that hand over several resources, and loops, which are followed for up to two rounds. Procedures with 2,000 resources, 200,000 calls that can't fail, branches 1,000 deep, 500 kept names or loops 200 deep each take a fraction of a second. In nested blocks, each step that can fail goes a level deeper, so 4,000 of them make 64 MB of C, where labeled exits make 0.2 MB.
+Every path of random procedures is compared with a plain model that keeps a real stack, both by interpreting the C and by running the output of all three syntaxes through gcc, rustc and Python. Those procedures have blank code, `.using`, `.ignoring`, values that are just a name, steps that hand over several resources, early releases, and loops, which are followed for up to two rounds. Procedures with 2,000 resources, 200,000 calls that can't fail, branches 1,000 deep, 500 kept names, 50,000 early releases or loops 200 deep each take about a second at most. In nested blocks, each step that can fail goes a level deeper, so 4,000 of them make 64 MB of C, where labeled exits make 0.2 MB.
 
 slow/importer.sh, which `stet test` doesn't run, builds and proves each example above as a program of its own. Run it after changing a proof, since an importer proves some of the claims again under stricter rules.
 

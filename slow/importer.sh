@@ -17,7 +17,7 @@ block() {
 stet new "$work/user" tool empty
 cd "$work/user"
 stet add "$package" local/cleanup
-for n in 1 2; do
+for n in 1 2 3; do
   block stet $n > src/main.stet
   { block c $n; echo; } > "$work/expected"
   stet run src/main.stet | diff - "$work/expected"
