@@ -144,12 +144,6 @@ proof fn drop_inside(action: Action, fewer: Action, flags: Set<Flag>, start: Pro
 
   if action is :release(early) and are_closed(start.assigned, flags) {
     cleanups_stay(early.cleanups, start, flags)
-    unfold after_early_cleanup(early, start)
-    unfold after_early_cleanup(early, keeping(start, flags))
-  }
-
-  if action is :leave_if(condition, ending) and fewer is :leave_if(_, fewer_ending) {
-    drops_on(ending.actions, fewer_ending.actions, flags, start.after_asking(condition))
   }
 
   if action is :repeat(rounds) and fewer is :repeat(fewer_rounds) {

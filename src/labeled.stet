@@ -43,7 +43,6 @@ pub fn lay_out(plan: Plan) -> List<Line> {
       body_outcome(all, false, history) == outcome
     }
   } by {
-    unfold is_written(written, 0, plan)
     prove is_written_from(history, written, 0, plan)
     other_labels_are_idle(written, targets, history)
   }

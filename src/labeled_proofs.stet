@@ -45,7 +45,6 @@ proof fn write_link(before: [Line], kept: [Line], after: [Line], number: Int, pl
   older = chain_cleanups(plan.chains.links, link.next)
   prove (older + [link.cleanup])[..older.size] == older
   prove every history: History { is_written_from(history, after, number, plan) } by {
-    unfold is_written(before, number + 1, plan)
     prove is_written_from(history, before, number + 1, plan)
     start = Machine { history }
     then_line(kept, :jump(number), start)

@@ -295,7 +295,6 @@ pub proof fn run_releases(cleanups: [Cleanup], older: [Cleanup], machine: Machin
   if cleanups.last() is some(oldest) {
     newer = cleanups[..cleanups.size - 1]
     run_releases(newer, older + [oldest], machine)
-    prove (older + [oldest])[..older.size] == older
   }
 }
 

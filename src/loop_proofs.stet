@@ -78,6 +78,8 @@ proof fn start_loop(
   claim can_start(Progress { ..start, counts }, run.after_starting(index), head)
 
   base = live(from.held, start.assigned)
+
+  // No hold depends on the index, so none of those that are live does.
   live_are_held(from.held, start.assigned)
   stand_after_starting(base, live(past, start.assigned), index, start.counts, run.held)
 }

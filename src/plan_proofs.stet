@@ -214,6 +214,7 @@ proof fn plan_plain(op: Op, actions: [Action], exit: Exit?, from: Point, to: Poi
     constants_stay(start.assigned)
     releases = live(from.held, start.assigned)
     if op is :acquire(_) and to.held.last() is some(hold) {
+      // The new hold goes on top of the stack.
       stand_after_acquiring(releases, start.counts, run.held, hold.release)
     }
 

@@ -30,10 +30,10 @@ proof fn needed_index_stays(
   claim after_early_cleanup(early, start).counts.get(index) == start.counts.get(index)
 
   released = from.held.filter(hold => hold.release.resource == resource)
-  unfold after_early_cleanup(early, start)
-  cleans_from(early.cleanups, released, start)
   restoring(after_cleanups(early.cleanups, start).counts, early.restored, start.counts, index)
   if not early.restored.has(index) {
+    // The cleanups only run these holds, and none of them counts this index.
+    cleans_from(early.cleanups, released, start)
     live_are_held(released, start.assigned)
     leaves_index(live(released, start.assigned), start, index)
   }

@@ -270,7 +270,6 @@ proof fn those_spread(releases: [Release], counts: Counts, resource: Resource, i
   if releases.last() is some(newest) {
     older = releases[..releases.size - 1]
     rest = those(older, resource, is_it)
-    prove fewer == if (newest.resource == resource) == is_it { rest + [newest] } else { rest }
     if newest.counter() is some(index) {
       those_spread(older, counts.counted_down(index), resource, is_it)
       those_topped(older, index, resource, is_it)
@@ -344,7 +343,6 @@ proof fn with_past(base: [Release], past: [Release], index: Index, counts: Count
   if past.last() is some(newest) {
     older = past[..past.size - 1]
     with_past(base, older, index, counts.counted_down(index))
-    counting_down(counts, index)
     same_spread(base, counts, counts.counted_down(index))
   } else {
     no_rounds(past, index, counts.get(index), counts)
