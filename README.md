@@ -214,12 +214,14 @@ Both styles use the same flags, and only where branches disagree about what's he
 These hold for every procedure that `build` accepts, on every path and for any number of rounds, in both styles. They're about the *lines* that `emit` lays out: your pieces of text, and the ifs, loops, unwindings, flag assignments, releases, labels, jumps and returns around them. Writing those lines in a target's syntax is only tested.
 
 - **The lines do what you described.** They run your code and conditions in your order, work out your value, release just what's still held, newest first, each with its own release text, and return that value. A failed acquisition isn't held, so it's never released. A transfer hands over all that it lists, unless it fails without `even_on_failure`.
-- **A `release` step releases its resource right there,** by the text that it was acquired with on that path, and leaves the rest held in their order. On a path that doesn't hold it, nothing is released, and that's only accepted with `if_held`. A kept name's rounds are each released with their own index, and so are those of the names that stay held.
-- **Loops release each round's resources with that round's index,** and with those of the loops around it. A round's own are released at its end, before the condition is asked again. Kept ones are released on the way out, newest first, unless their name was handed over or released. No loop starts on an index that's still needed, and no round ends without what it keeps.
-- **Nothing leaks or is freed twice.** A resource is released or handed over once for each time that its acquisition succeeded. No path acquires a name that it still holds, or lacks a resource that it has to hand over or release.
-- **No path uses a resource after handing it over,** or after a step or a round's end has released it, or hands it over twice. That covers the uses that were noted for the check. Finding them, and noting each at the right point in its step, are only tested.
-- **No release uses what a transfer, a `release` step or a round's end has taken,** or what was acquired after it. That covers all that its acquisition is `.using`, and the names that were found in its text and aren't ignored. Finding those is only tested.
-- **A value that's just a resource's name is never released on the way out,** unless that `finish` is `.ignoring` it. Inside its loop, a kept name only means that round's resource. Telling that it's just the name is only tested.
+- **A `release` step releases its resource right there,** by the text that it was acquired with on that path, and leaves the rest held in their order. On a path that doesn't hold it, nothing is released, and that's only accepted with `if_held`. A kept name's rounds are each released with their own index. So are those of the names that stay held, though the code that puts the index back for them is only tested.
+- **Loops release each round's resources with that round's index,** and with those of the loops around it. A round's own are released at its end, before the condition is asked again. Kept ones are released on the way out, newest first, unless their name was handed over or released. No round ends without what it keeps. No loop starts on the index of a loop around it, or of an earlier loop whose kept resources are still held.
+- **Nothing leaks or is freed twice.** Each time that an acquisition succeeds, its release text runs once, or the resource is handed over once. No path acquires a name that it still holds, or lacks a resource that it has to hand over or release.
+- **No path uses a resource after handing it over,** or after a step or a round's end has released it, or hands it over twice.
+- **No release uses what a transfer, a `release` step or a round's end has taken,** or what was acquired after it. That includes all that its acquisition is `.using`.
+- **A value that's just a resource's name is never released on the way out,** unless that `finish` is `.ignoring` it. Inside its loop, a kept name only means that round's resource.
+
+The last three rules only cover what you declare with `.using`, and the names that the package finds in your text and you aren't `.ignoring`. Finding those names is only tested, and so is the point in a step at which each use counts.
 
 Two smaller rules are proved of the parts:
 - Where two branches meet with the same list of resources and flags, no flag is added or assigned.
@@ -228,8 +230,12 @@ Two smaller rules are proved of the parts:
 The rules on lines, loops, leaks, releases and values are the claims on `emit` and `build`, in cleanup.stet. What a description means is defined in src/step_runs.stet and src/runs.stet, and what lines do in src/line_runs.stet and src/plan_runs.stet.
 
 ### Where the proofs stop
-- Your text isn't parsed. The proofs take it that it doesn't return, jump or write to an index or the added variables, and that a release text does release its resource.
-- They take as given which names are the same resource or index, which steps fill a name by assignment, and that looking for a name doesn't panic.
+- Your text isn't parsed. The proofs assume that it doesn't return, throw, jump, or write to an index or the added variables.
+- They say when a release text runs, and not what its variables hold by then. So these can still be built, and release the wrong thing:
+  - A loop whose rounds keep their resources in one variable. Only some of those are refused.
+  - A release that reads a loop's index, if its resource was acquired outside that loop. If you acquire `slot[i]` and then loop over `i`, another slot is released.
+- They assume that an index lasts as long as the procedure. If it's part of a resource, as `dev->n` is, the cleanup may count it down after `dev` is gone. To have that refused, mark the kept acquisition `.using(["dev"])`.
+- They trust the code that tells whether two names are the same resource or index, and whether a step fills a name by assignment. They also assume that looking for a name doesn't panic.
 - They don't say that every block in the lines is closed, or that the flags and `result` are declared.
 - They start from a `Step`. The short functions that make and mark steps, such as `transfer` and `.using`, are only tested.
 - They rely on a few checks of the package's own bookkeeping at a round's end, such as that it still has what it started with. Those run on every `build`, and would panic.
