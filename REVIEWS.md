@@ -61,3 +61,72 @@ README.md or NOTES.md gives each of these. I tried them, and each is built with 
 - **Text that isn't parsed.** A step that writes to the index leaves kept locks held, a `return` in a step skips the cleanup, and a transfer's `put(p); *p = 1;` is a use after free. A Python exception skips the cleanup too, which README.md doesn't say in those words.
 - **A failed acquisition may be used.** If its failure carries on, a later `*p = 1;` is built.
 - **Nested blocks can be huge.** 300 resources that are released oldest first, with a step that can fail after each release, make 77 MB of C, or 319 MB if each release is in a branch. Labeled exits make 1 MB.
+
+## 2027-01-09, of c3bcef2
+The code is the same as in the review above, so its bugs are still open. None of them is repeated here.
+
+### What I tried
+- I watched how the output grows as branches reorder what's held, and timed long else-if chains, 8,000 releases that use one device, 2,000 loops and a text of 200,000 lines. That found bug 1.
+- I looked for wrong refusals. About 133,000 random procedures, many with a round's own resources among its kept ones, were built or refused just as a model of my own said, for any number of rounds. Half were refused, and none panicked.
+- I wrote a syntax for Go, and 900 of those procedures compiled in both styles. I didn't run them.
+- I wrote everyday C, Rust and Python by hand, along with loops that run no rounds and indexes that are read after their loop. That found the other bugs.
+
+### Bugs
+Each procedure ends with `finish("0")`, and each bug shows in both styles.
+
+**1. With two resources that branches release and acquire again, the code grows exponentially.**
+```stet
+// take(x) is acquire(x, "lock(&x);", "unlock(&x);").
+// relock(x) is branch("contended(&x)", [release(x), take(x)]).
+take("a"), take("b"),
+relock("a"), relock("b"), relock("b"), relock("a"),  // Repeat this line.
+```
+- Right: code that grows with the number of branches. Every path holds both locks after each branch, in one of two orders, and README.md says that 50,000 early releases take about a second. With the order a, b, a, b, 40 branches make 80 flags and 43 KB at once.
+- Seen: each repeat triples the flags. Random orders blow up too, as does a `transfer` in place of the `release`. With three, four or eight locks it took more branches, nested inside each other.
+
+| Branches | Flags | C, with labeled exits | Time |
+|-|-|-|-|
+| 8 | 38 | 6 KB | |
+| 16 | 374 | 55 KB | |
+| 24 | 3,398 | 0.5 MB | |
+| 40 | 275,558 | 44 MB | 9 s |
+| 44 | not counted | 134 MB | 94 s |
+
+**2. A round's end sets an inner loop's index to 0, and the author's text then reads the wrong count.** This handles items in batches of four, for as long as the last batch was full. There are 10 items.
+```stet
+repeat("i", "i == 0 || j == 4", [
+  repeat("j", "j < 4 && more()", [acquire("buf[j]", "buf[j] = get();", "put(buf[j]);")], keeps: ["buf[j]"]),
+  call("flush(buf, j);"),
+]),
+```
+- Right: it flushes 4, 4 and 2 items, as it does if that `call` is a `transfer` of buf[j]. A refusal would do too. README.md lets text read an index, and only says that an exit or a `release` step counts it down. This has neither before the read.
+- Seen: it's built, flushes 4 items and returns 0. The other 6 are never handled, with no warning.
+
+**3. A loop that keeps a released name makes it usable again, even if no round runs.**
+```stet
+acquire("node", "node = malloc(4);", "free(node);"),
+release("node"),
+repeat("i", "i < n", [acquire("node", "node = push(s);", "pop(s);")], keeps: ["node"]),
+call("use(node);"),
+```
+- Right: a refusal at step 4, naming node, as there is without `keeps`. By the ticket's must-hold 2, a use after a release on any path is refused. A kept name does stand for its rounds "even if there were none", but on that path the variable still has what step 2 freed.
+- Seen: it's built. If n is 0, AddressSanitizer reports a use after free.
+
+**4. A Rust `let` condition gives code that doesn't compile, if the package negates it.**
+```stet
+acquire("lock", "", "unlock();", Failure { condition: "let Err(_) = try_lock()", steps: [] }),
+```
+- Right: code that compiles, as it does once the failure has a step, such as a `println!`. The condition is valid after `if` and declares nothing, and README.md doesn't say that a condition has to be an expression.
+- Seen: `if !(let Err(_) = try_lock()) {`, which rustc rejects. A `branch` is negated in the same way if only its `otherwise` finishes.
+
+### Known gaps, for the owner to decide
+These follow from rules in README.md or NOTES.md, or from limits that they don't give. I tried each.
+- **Everyday ways to acquire a round's own resource are refused.** Each of these gets "is used after it may have been handed over" at step 1.loop.1, though the procedure has no handover. `.ignoring` gets past it, but the message doesn't say so.
+  - `p = malloc(sizeof *p);`
+  - `enable(clk[i]);` for clk[i], which is a different one in each round
+  - Python's `lock.acquire()` for lock, which also can't be taken again after `release("lock")`
+  - Python's `f = open(f"part{i}")` for f, since the string's prefix counts as a mention
+- **Python's strings count as uses.** After `release("f")`, `print(f"x")` is refused, and so is `log('lock is free')` after `release("lock")`.
+- **The caller can get a resource whose part was just released.** Acquire dev and `dev->regs`, and `finish("dev", gives: ["dev"])`. It's built with no warning, releases `dev->regs` and returns dev. Should that be refused unless the part is listed too?
+- **A target's own depth limit is passed with no warning.** A chain of 99 cases, each in the last one's `otherwise`, makes Python that fails with "too many levels of indentation", since there's no `elif`. 1,000 resources that can each fail make Rust that crashes rustc, in either style, and 300 with labeled exits compile.
+- **A `//` comment at the end of a condition or a value** swallows the `) {` or `;` that's added after it.
