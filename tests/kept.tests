@@ -1,9 +1,7 @@
 // The code that's emitted for what a loop keeps, and the ways of keeping that are refused.
 
 import cleanup { Failure, Step, Style, acquire, branch, call, fails_if, finish, repeat, transfer }
-import ./samples { get, give, returning_int, stale, use, verdict }
-
-fn keeping(names: List<Text>) -> Step { repeat("i", "i < n", names.map(get), names) }
+import ./samples { get, give, keeping, returning_int, stale, use, verdict }
 
 test "the exits in a loop and after it share one unwinding" {
   steps = [keeping(["a[i]", "b[i]"]), finish("i")]

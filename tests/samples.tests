@@ -1,10 +1,12 @@
 // Procedures that the tests of each style share.
 
-import cleanup { Description, Step, acquire, branch, call, fails_if, finish, transfer }
+import cleanup { Description, Step, acquire, branch, call, fails_if, finish, repeat, transfer }
 
 pub fn get(name: Str) -> Step {
   acquire(name, "{name} = get();", "put({name});", fails_if("!{name}", "-1"))
 }
+
+pub fn keeping(names: List<Text>) -> Step { repeat("i", "i < n", names.map(get), names) }
 
 pub fn returning_int(steps: List<Step>) -> cleanup.Procedure {
   cleanup.build(Description { header: "int f(void)", result_type: "int", steps })
