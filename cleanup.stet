@@ -131,6 +131,15 @@ pub fn build(description: Description) -> Procedure fails Refusal {
     }
   }
 
+  // Releases run in reverse order of acquisition. An exit releases all that's held, newest first,
+  // and neither a step nor a round's end releases anything from under a newer resource.
+  claim if succeeds {
+    every answers: List<Bool> {
+      run = result.path(answers)
+      not run.releases_out_of_order and not run.ends_round_out_of_order
+    }
+  }
+
   // No caller gets a resource that has been released, unless the author said `.ignoring`.
   claim if succeeds {
     every answers: List<Bool> { not result.path(answers).returns_released }

@@ -18,6 +18,14 @@ pub spec fn Held.is_own(self, index: Index, keeps: [Resource]) -> Bool {
   has_index(@rounds, index) and not keeps.has(@resource)
 }
 
+pub spec fn indexes_of(rounds: [Round]) -> [Index] { rounds.map(round => round.index) }
+
+// Whether one loop kept both, and has ended. `indexes` has those of the loops that are running.
+pub spec fn Held.alternates_with(self, other: Held, indexes: [Index]) -> Bool {
+  indexes_of(@rounds) == indexes_of(other.rounds)
+    and any index in indexes_of(@rounds) { not indexes.has(index) }
+}
+
 // A name that's held, and the number of loops around the steps that hold it.
 pub spec data Name { resource: Resource, depth: Int }
 
@@ -88,6 +96,10 @@ pub spec data Run {
 
   // It started a loop whose index was an enclosing one's, or was needed for what it still held.
   reuses_index: Bool = false,
+
+  // A step, or a round's end, released something while a newer resource stayed held.
+  releases_out_of_order: Bool = false,
+  ends_round_out_of_order: Bool = false,
 }
 
 // All that a finished run did, and what it returned.
@@ -151,6 +163,16 @@ pub spec fn Run.after_giving(
   }
 }
 
+// Two names that one loop keeps each count as the newer, even if it only ran one round.
+pub spec fn Run.holds_newer_than(self, resource: Resource) -> Bool {
+  any at, held in @held {
+    held.resource == resource and any other_at, other in @held {
+      other.resource != resource
+        and (other_at > at or held.alternates_with(other, indexes_of(@rounds)))
+    }
+  }
+}
+
 // Releases all that the name stands for, newest first. The name is only gone if it was held.
 pub spec fn Run.after_releasing_early(self, resource: Resource, is_optional: Bool) -> Run {
   Run {
@@ -164,6 +186,7 @@ pub spec fn Run.after_releasing_early(self, resource: Resource, is_optional: Boo
     is_faulty: @is_faulty or not (is_optional or @holds(resource)),
     release_uses_taken: @release_uses_taken
       or any need in @needs { need.holder == resource and @taken.has(need.needed) },
+    releases_out_of_order: @releases_out_of_order or @holds_newer_than(resource),
   }
 }
 
@@ -218,10 +241,12 @@ pub spec fn Run.own_names(self) -> [Resource] {
 pub spec fn Run.after_releasing_own(self, keeps: [Resource]) -> Run {
   round = @rounds.last() else return self
   own = @own_names()
+  released = @held.filter(held => held.is_own(round.index, keeps))
+  rest = @held.filter(held => not held.is_own(round.index, keeps))
   Run {
     ..self,
-    history: @history.after_releasing(@held.filter(held => held.is_own(round.index, keeps))),
-    held: @held.filter(held => not held.is_own(round.index, keeps)),
+    history: @history.after_releasing(released),
+    held: rest,
     rounds: @rounds[..@rounds.size - 1] + [Round { ..round, number: round.number + 1 }],
     names: @names.filter(name => name.depth < @rounds.size),
     needs: @needs.filter(need => not own.has(need.holder)),
@@ -229,6 +254,7 @@ pub spec fn Run.after_releasing_own(self, keeps: [Resource]) -> Run {
     gone: @gone + own,
     release_uses_taken: @release_uses_taken
       or any need in @needs { own.has(need.holder) and @taken.has(need.needed) },
+    ends_round_out_of_order: @ends_round_out_of_order or @held != rest + released,
   }
 }
 

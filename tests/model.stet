@@ -26,6 +26,8 @@ pub fn weight(index: Int) -> Int { 100_000 * 10.pow(index) }
 
 fn Held.is_named(self, resource: Int) -> Bool { @resource == resource and not @origin.is_past }
 
+fn real(stack: [Held]) -> List<Held> { stack.filter(held => not held.origin.is_name_only) }
+
 fn Held.uses(self, resource: Int) -> Bool { @release.used == resource or @using.has(resource) }
 
 // The author says that the move also uses what's in `using`, and that its own pieces of code don't
@@ -241,7 +243,9 @@ fn Verdict.release(edit self, take run: Run, resource: Int, if_held: Bool) -> Ru
   }
 
   others = run.stack.filter(held => held.resource != resource)
-  run.stack = others + run.stack.filter(held => held.resource == resource)
+  reordered = others + run.stack.filter(held => held.resource == resource)
+  if real(reordered) != real(run.stack) { @is_faulty = true }
+  run.stack = reordered
   run = @release_above(run, others.size)
   run.handed_over.push(resource)
   run
@@ -322,8 +326,7 @@ fn Verdict.repeat(edit self, repeat: Loop, using: [Int], start: [Run]) -> List<R
 }
 
 fn Run.needs_index(self, index: Int) -> Bool {
-  real = @stack.filter(held => not held.origin.is_name_only)
-  (@rounds + real.flat_map(held => held.origin.rounds)).any(round => round.index == index)
+  (@rounds + real(@stack).flat_map(held => held.origin.rounds)).any(round => round.index == index)
 }
 
 // Adds the round's kept resources and their releases, in order, to `kept_lists`.
@@ -338,8 +341,7 @@ fn Verdict.end_round(edit self, take run: Run, edit kept_lists: Set<List<(Int, I
   added = copy run.stack[base.size..]
   (kept, own) =
     (added.filter(it => @keeps.has(it.resource)), added.filter(it => not @keeps.has(it.resource)))
-  real = added.filter(held => not held.origin.is_name_only)
-  if real.first_items(kept.size) != kept { @is_faulty = true }
+  if real(added).first_items(kept.size) != kept { @is_faulty = true }
   if not @keeps.all(resource => kept.any(held => held.resource == resource)) { @is_faulty = true }
   kept_lists.add(kept.map(held => (held.resource, held.release.number)))
 
