@@ -5,7 +5,7 @@
 
 ## Rules that must always hold
 1. However many rounds run, and wherever my procedure ends, everything that it acquired is released or handed over, exactly once.
-2. Releases run in the reverse of the order in which that run acquired them, each with its own round's index. A `release` step takes its one resource out of that order, and leaves the rest in it.
+2. Releases run in the reverse of the order in which that run acquired them, early ones included, each with its own round's index.
 3. An acquisition that failed is never released.
 4. If any path uses a resource after it's handed over, or released by a step or at a round's end, I get a refusal and no code.
 5. The generated code runs my operations in my order, and returns my value, in either style.
@@ -43,6 +43,6 @@
 - Exits share the release of a round's resource only if they're inside loops with the same indexes.
 - Inside a loop, a flag is assigned on both sides of a branch, since it may be left over from the last round.
 - A `release` that's `if_held` changes nothing on a path that doesn't hold the resource, so that path may still mention the name, in a step or in another release.
-- Releasing what another held resource's release uses is refused where that other release would run, as after a handover.
+- A release that's out of order is refused ahead of any fault in what's held or used, even one at an earlier step.
 - A `release` has no text, so `.ignoring` does nothing to it. What it's `.using` is used on every path, before it releases.
 - For the refusal about one variable, any assignment to the kept name in the step's code or condition counts, even beside other mentions, as in `p = get(); init(p);`, on a path that finishes, or if the step is `.ignoring` the name. It's only given if nothing else is refused.

@@ -198,9 +198,10 @@ int probe(struct dev *dev)
 `release` runs the release text that the resource's acquisition gave on that path. It has no text of its own, and can't fail.
 
 - **Every path has to hold the resource,** unless you say `if_held: true`. Then it does nothing on a path that doesn't, even one that released it or handed it over earlier.
+- **It has to be the newest resource that's held.** It's refused if any path that holds it still holds a newer one, even one that's handed over later. If you mean another order, use a transfer, as in `transfer(["power"], "power_off(dev);")`.
 - **No later exit or round's end releases it again.** As after a handover, later uses are refused, including those by another resource's release, and the name can be acquired again.
 - **After a loop, a kept name releases all of its rounds,** newest first, each with its own index. That may change the index, so don't read it afterward, in a step or in the release of something acquired since the loop.
-- **The loop's other kept names stay held.** If anything else may still be held under that index, the rounds are counted in an added variable, and the index is put back. That's the one case that your own syntax may need a new template for: `loops.declare_count`, unless its `declare_result` is blank. Without it, `emit` fails with `:no_count`. In C the count is a `long`.
+- **Two names that one loop keeps alternate,** so neither can be released while the other is held. Hand the other over first.
 
 ## Emitting it
 `procedure.emit(syntax, style)` returns the source code. The syntax is `cleanup.c`, `cleanup.rust`, `cleanup.python` or your own `Syntax`, which is a record of templates, as in `Syntax { ..cleanup.c, indent: "\t" }`. src/syntax.stet lists them. Its `loops` say how loops are written, and without them it only fails to emit a procedure that has one.

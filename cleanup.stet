@@ -11,6 +11,7 @@ import ./src/lines
 import ./src/lower
 import ./src/nested
 import ./src/numbering { Numbering }
+import ./src/order
 import ./src/ownership
 import ./src/plan { Plan }
 import ./src/plan_runs { planned_outcome }
@@ -63,7 +64,8 @@ pub fn transfer(
 }
 
 // Releases the resource here, by the release that its acquisition gave on this path. Every path has
-// to hold it, unless it's only released `if_held`, which does nothing on a path that doesn't.
+// to hold it, unless it's only released `if_held`, which does nothing on a path that doesn't. No
+// path that holds it may still hold a newer resource.
 pub fn release(resource: Str, if_held: Bool = false) -> Step {
   Step { action: :release(EarlyRelease { resource, if_held }) }
 }
@@ -157,6 +159,7 @@ pub fn build(description: Description) -> Procedure fails Refusal {
   }
 
   lowered = lower.lower(description)
+  order.check(lowered)
   ownership.check(lowered)
   prove every answers: List<Bool> {
     every held: Held {

@@ -32,6 +32,8 @@ pub type Reason =
   | kept_in_one_variable(Text)
   // This names the round's own resource, and then the kept one.
   | older_than_kept(Text, Text)
+  // This names the resource that's released, and then the newer one.
+  | released_out_of_order(Text, Text)
   // These four name the resource that's released, and then the one that its release uses.
   | release_uses_handed_over(Text, Text)
   | release_uses_released(Text, Text)
@@ -77,6 +79,8 @@ fn explain(reason: Reason) -> Text {
       "{name} is kept, but each round would overwrite it, so its name needs the loop's index"
     :older_than_kept(name, kept) =>
       "{name} may still be held at a round's end, and is older than {kept}, which is kept"
+    :released_out_of_order(name, newer) =>
+      "{name} is released, but a newer {newer} may still be held"
     :release_uses_handed_over(name, used) =>
       "releasing {name} uses {used}, which may have been handed over"
     :release_uses_released(name, used) =>

@@ -83,13 +83,6 @@ fn release_cases() -> List<Case> {
   clocks = [get("dev"), rounds([get("tmp"), release("tmp"), get("clk[i]")], ["clk[i]"]), done]
   kept = [get("dev"), rounds([get("a[i]")], ["a[i]"]), release("a[i]"), slow, done]
 
-  // The other kept name still needs the index, even on a path where the loop never set it.
-  pairs = rounds([get("a[i]"), get("b[i]")], ["a[i]", "b[i]"])
-  one = [pairs, release("a[i]"), slow, done]
-  both = [pairs, release("b[i]"), release("a[i]"), work, done]
-  maybe = [branch("big(0)", [pairs]), release("b[i]", true), work, done]
-  twice = [repeat("j", "j < 2", [pairs, release("a[i]"), work]), done]
-  six = "a0 b0 a1 b1 a2 b2"
   [
     Case { steps: probe, gets: "buf lock", bad: 1, expected: "lock buf = -2" },
     Case { steps: probe, gets: "buf lock", bad: 2, expected: "lock ? buf = -3" },
@@ -106,12 +99,35 @@ fn release_cases() -> List<Case> {
     Case { steps: kept, gets: "dev a0 a1 a2", expected: "a2 a1 a0 ? dev = 0" },
     Case { steps: kept, gets: "dev a0 a1 a2", bad: 2, expected: "a2 a1 a0 ? dev = -3" },
     Case { steps: kept, gets: "dev", n: 0, expected: "? dev = 0" },
-    Case { steps: one, gets: six, bad: 2, expected: "a2 a1 a0 ? b2 b1 b0 = -3" },
-    Case { steps: one, gets: "", n: 0, expected: "? = 0" },
-    Case { steps: both, gets: six, expected: "b2 b1 b0 a2 a1 a0 work = 0" },
-    Case { steps: maybe, gets: six, big: 0, expected: "b2 b1 b0 work a2 a1 a0 = 0" },
-    Case { steps: maybe, gets: "", expected: "work = 0" },
-    Case { steps: twice, gets: "a b c d", n: 1, expected: "a work b c work d = 0" },
+  ]
+}
+
+fn order_cases() -> List<Case> {
+  (done, work) = (finish("0"), call("work(0);"))
+  start: List<Step> = [get("buf"), get("lock")]
+  in_order = start + [release("lock"), release("buf"), work, done]
+  handed = start + [transfer(["lock"], "take(lock);"), release("buf"), work, done]
+  by_transfer = start + [transfer(["buf"], "put(buf);"), done]
+  either = [branch("big(0)", [get("buf")], [get("lock")]), release("buf", true), work, done]
+  pairs = rounds([get("a[i]"), get("b[i]")], ["a[i]", "b[i]"])
+  one = [pairs, transfer(["b[i]"], ""), release("a[i]"), work, done]
+
+  // The other arm's rounds still need the index.
+  apart = branch("big(0)", [rounds([get("a[i]")], ["a[i]"])], [rounds([get("b[i]")], ["b[i]"])])
+  arms = [apart, release("a[i]", true), work, done]
+  twice = [repeat("j", "j < 2", [apart, release("a[i]", true), work]), done]
+  [
+    Case { steps: in_order, gets: "buf lock", expected: "lock buf work = 0" },
+    Case { steps: handed, gets: "buf lock", expected: "buf work = 0" },
+    Case { steps: by_transfer, gets: "buf lock", expected: "buf lock = 0" },
+    Case { steps: either, gets: "buf", big: 0, expected: "buf work = 0" },
+    Case { steps: either, gets: "lock", expected: "work lock = 0" },
+    Case { steps: one, gets: "a0 b0 a1 b1 a2 b2", expected: "a2 a1 a0 work = 0" },
+    Case { steps: one, gets: "", n: 0, expected: "work = 0" },
+    Case { steps: arms, gets: "a0 a1 a2", big: 0, expected: "a2 a1 a0 work = 0" },
+    Case { steps: arms, gets: "b0 b1 b2", expected: "work b2 b1 b0 = 0" },
+    Case { steps: twice, gets: "a b c d", n: 2, big: 0, expected: "b a work d c work = 0" },
+    Case { steps: twice, gets: "a b c d", n: 2, expected: "work b a work d c = 0" },
   ]
 }
 
@@ -185,7 +201,7 @@ fn locals(target: Target, n: Int) -> List<Text> {
 
 fn compare(target: Target, style: Style) {
   var procedures = "", calls = ""
-  all = loop_cases(target) + release_cases()
+  all = loop_cases(target) + release_cases() + order_cases()
   for at, case in all {
     description = Description {
       header: header(target, "f{at}", true),

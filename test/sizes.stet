@@ -100,11 +100,22 @@ fn run_loops() {
 fn run_releases() {
   (all, plain) = (names(2000), names(2000).map(name => acquire(name, "", "put(base, {name});")))
   releases = all.map(name => release(name, if_held: true))
-  run("2,000 released oldest first", plain + releases, 2000, 2000)
+  run("2,000 released newest first", plain + releases.reversed(), 2000, 2000)
+  run("2,000 that can fail, each released", all.map(get) + releases.reversed(), 3999, 3999)
   optional = plain[..500].map(step => branch("c", [step]))
-  run("500 optional resources, each released", optional + releases[..500], 500, 500)
+  run("500 optional resources, each released", optional + releases[..500].reversed(), 500, 500)
+
+  // A kept name can only be released once the others have been handed over.
   kept = repeat("i", "c", plain[..500], all[..500])
-  run("500 kept, each released", [kept] + releases[..500], 500, 500)
+  thinned = List.filled_by(500, at => {
+    branch("c", [
+      transfer([], "", if_held: all[..500].filter(name => name != all[at])),
+      releases[at],
+      finish("1"),
+    ])
+  })
+
+  run("500 kept, each released on its own path", [kept] + thinned, 1000, 1000)
   pairs = List.filled(50_000, [copy plain[0], release("r0")]).flat_map(pair => pair)
   run("50,000 acquired and released", pairs, 50_000, 50_000)
 }

@@ -141,7 +141,19 @@ fn Generator.move(edit self) -> Move {
 fn Generator.loops(edit self) -> Move {
   if @rng.chance(0.7) { return @repeat(@rng.below(indexes.size)) }
   index = @rng.below(indexes.size)
+  if @has_releases and @rng.chance(0.4) { return @release_one_arm(index) }
   @marked(:choose(@code(), [@repeat(index)], if @rng.chance(0.7) { [@repeat(index)] } else { [] }))
+}
+
+// Each arm's loop keeps one name under the same index, and then the first is released.
+fn Generator.release_one_arm(edit self, index: Int) -> Move {
+  kept = [@resource(), @resource()]
+  arms = kept.map(resource => Move {
+    action: :repeat(Loop { index, condition: @code(), moves: [@get(resource)], keeps: [resource] }),
+  })
+
+  either = Move { action: :choose(@code(), [arms[0]], [arms[1]]) }
+  Move { action: :choose(@code(), [either, Move { action: :release(kept[0], true) }], []) }
 }
 
 fn Generator.repeat(edit self, index: Int) -> Move {

@@ -2,11 +2,7 @@
 // owner's examples that are built.
 
 import cleanup { Step, acquire, branch, call, fails_if, finish, release, repeat, transfer }
-import ./samples { get, give, keeping, verdict }
-
-fn blocked(name: Str, newer: Str) -> Text {
-  "{name} is released, but a newer {newer} may still be held"
-}
+import ./samples { blocked, get, give, keeping, verdict }
 
 test "a resource can't be released while a newer one is held, whatever becomes of that one" {
   early = [get("a"), get("b"), release("a", each(false, true))]

@@ -2,7 +2,7 @@
 
 import cleanup { Style, Syntax }
 import ./generate { Sample }
-import ./model { Move }
+import ./model { Action, Move }
 
 // Runs the C that's emitted for a sample, a line at a time.
 type Machine { answers: List<Bool>, trace: List<Int> = [], variables: Map<Text, Int> = Map() }
@@ -223,25 +223,34 @@ test "the random procedures with loops have each hard case, and each refusal" {
   ].filter(kind => not seen.has(kind)) == []
 }
 
+// Whether it releases what one arm's loop keeps, while the other arm's still needs the same index.
+fn unwinds_one_arm(action: Action) -> Bool {
+  :choose(_, [either, after], _) = action else return false
+  :choose(_, [first], [second]) = either.action else return false
+  (:repeat(ours), :repeat(theirs), :release(resource, _)) =
+    (first.action, second.action, after.action) else return false
+  ours.index == theirs.index
+    and ours.keeps.has(resource)
+    and theirs.keeps.any(other => other != resource)
+}
+
 test "the random procedures that release early have each hard case, and each refusal" {
   set_time_limit(120s)
   var seen = Set<Text>()
   for seed in 0..200 {
     _ = generate.grow(seed, 28, true, sample => {
-      procedure = cleanup.build(generate.describe(sample, "f()", "int")) catch e {
+      _ = cleanup.build(generate.describe(sample, "f()", "int")) catch e {
         seen.add("{e.reason}".cut('(').0)
         return
       }
 
-      code = procedure.emit(cleanup.c, :labeled)
-      if code.contains("    rounds_i += 1;") { seen.add("restored index") }
-      if code.contains("            rounds_i += 1;") { seen.add("restored index in a block") }
+      if model.actions_in(sample.moves).any(unwinds_one_arm) { seen.add("one arm unwound") }
     }, has_releases: true)
   }
 
   expect [
-    "restored index",
-    "restored index in a block",
+    "one arm unwound",
+    "released_out_of_order",
     "used_after_release",
     "released_not_held",
     "released_each_round",

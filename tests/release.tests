@@ -1,10 +1,8 @@
 // The code that's emitted for a step that releases early, and the ways of releasing that are
 // refused. test/cases.stet runs the owner's examples that are built.
 
-import cleanup {
-  Loops, Step, Style, Syntax, acquire, branch, call, fails_if, finish, release, repeat, transfer,
-}
-import ./samples { get, give, returning_int, stale, use, verdict }
+import cleanup { Step, acquire, branch, call, fails_if, finish, release, repeat, transfer }
+import ./samples { blocked, get, give, returning_int, stale, use, verdict }
 
 fn released(name: Str) -> Text { "{name} is used after it may have been released" }
 fn release_if_held(name: Str) -> Step { release(name, if_held: true) }
@@ -110,23 +108,22 @@ test "a release if held does nothing where it isn't held" {
 test "no release can use what has been released, or handed over" {
   start = [get("dev"), acquire("map", "", "unmap(dev);")]
   unmet = "releasing map uses dev, which may have been"
-  expect verdict(start + [release("dev")]) == "step 4: {unmet} released"
-  expect verdict(start + [release("dev"), release("map", each(false, true))])
+  expect verdict(start + [release("dev")]) == "step 3: {blocked("dev", "map")}"
+  expect verdict([get("dev"), release("dev"), start[1], release("map", each(false, true))])
     == "step 4: {unmet} released"
   expect verdict(start + [give("dev"), release("map")]) == "step 4: {unmet} handed over"
   expect verdict([get("dev"), release("dev"), start[1]]) == "step 4: {unmet} released"
   expect verdict(start + [release("map"), release("dev")]) == "built"
-  expect verdict(start + [release("dev"), give("map")]) == "built"
+  expect verdict([get("dev"), release("dev"), start[1], give("map")]) == "built"
 }
 
 test "a release if held doesn't spoil a release that only names it where it isn't held" {
   (pool, buf) = (get("pool"), acquire("buf", "", "put(pool, buf);"))
-  (maybe, unmet) =
-    (release_if_held("pool"), "releasing buf uses pool, which may have been released")
+  maybe = release_if_held("pool")
   apart = each(branch("c", [pool], [buf]), branch("c", [buf], [pool]))
   expect verdict([apart, maybe]) == "built"
   together = each(branch("c", [pool, buf], [buf]), branch("c", [buf], [pool, buf]))
-  expect verdict([together, maybe]) == "step 3: {unmet}"
+  expect verdict([together, maybe]) == "step 2: {blocked("pool", "buf")}"
 }
 
 test "a round can only release an older resource on its way to a finish" {
@@ -173,53 +170,15 @@ test "after its loop, releasing a kept name unwinds it, and frees the index" {
   expect verdict([keeping(["m[i]"]), release("m[i]"), use("m[i]")]) == "step 3: {released("m[i]")}"
 }
 
-fn pairs() -> Step { keeping(["a[i]", "b[i]"]) }
+test "a kept name is unwound by itself if another path has kept something under its index" {
+  either = branch("x", [keeping(["p[i]"])], [keeping(["q[i]"])])
+  expect python([either, release_if_held("p[i]"), call("work()")]).contains("""
+        if has_p_i:
+            while i > 0:
+                i -= 1
+                put(p[i])
+    """)
 
-test "the index is put back while another kept name needs it" {
-  expect python([pairs(), release("a[i]"), call("work()"), release("b[i]")]) == """
-        rounds_i = 0
-
-        i = 0
-        while i < n:
-            i += 1
-        while i > 0:
-            i -= 1
-            put(a[i])
-            rounds_i += 1
-        while rounds_i > 0:
-            rounds_i -= 1
-            i += 1
-        work()
-        while i > 0:
-            i -= 1
-            put(b[i])
-
-    """
-
-  expect verdict([pairs(), release("a[i]"), repeat("i", "c", [])])
+  expect verdict([either, release_if_held("p[i]"), repeat("i", "c", [])])
     == "step 3: another loop may still need the index i"
-}
-
-test "a count gets a number if the author has its name" {
-  expect python([pairs(), release("a[i]"), call("rounds_i")]).starts_with("    rounds_i_2 = 0\n")
-}
-
-fn declaring_count(template: Text?) -> Syntax {
-  Syntax { ..cleanup.c, loops: cleanup.c.loops.map(it => Loops { ..it, declare_count: template }) }
-}
-
-test "a syntax that can't declare a count only fails to emit a procedure that needs one" {
-  (plain, style) = (declaring_count(none), each(Style.all))
-  alone = returning_int([pairs(), give("b[i]"), release("a[i]"), finish("0")])
-  expect alone.emit(plain, style) == alone.emit(cleanup.c, style)
-
-  steps = [pairs(), release("a[i]")]
-  shared = returning_int(each(steps, [repeat("j", "c", steps)]) + [finish("0")])
-  expect shared.emit(plain, style) fails :no_count
-  expect shared.emit(cleanup.c, style).contains("long rounds_i = 0;")
-  expect shared.emit(Syntax { ..plain, declare_result: "" }, style).contains("  rounds_i = 0;")
-  expect shared.emit(declaring_count("int n;"), style) fails :missing_hole(
-    "loops.declare_count",
-    "name",
-  )
 }

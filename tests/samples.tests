@@ -21,6 +21,10 @@ pub fn give(name: Str) -> Step { transfer([name], "take({name});") }
 pub fn use(name: Str) -> Step { call("use({name});") }
 pub fn stale(name: Str) -> Text { "{name} is used after it may have been handed over" }
 
+pub fn blocked(name: Str, newer: Str) -> Text {
+  "{name} is released, but a newer {newer} may still be held"
+}
+
 pub fn straight() -> cleanup.Procedure {
   returning_int([
     get("a"),
