@@ -1,7 +1,7 @@
 # Notes
 
 ## Open questions
-- Is one optional template acceptable, for releasing a kept name while another that's kept under the same index may still be held? The ticket says that your own syntax needs no change. But the release counts the index down, and the other name's rounds would leak unless their number is kept in a second integer, which no existing template can declare. C and Rust have `loops.declare_count` for it. Your own syntax needs it for that case alone, and not if its `declare_result` is blank, as Python's is. Without it, `emit` fails and says so.
+None.
 
 ## Rules that must always hold
 1. However many rounds run, and wherever my procedure ends, everything that it acquired is released or handed over, exactly once.
@@ -30,7 +30,7 @@
 - In nested blocks, an exit inside a branch keeps its own copy of the releases. No flag is added for leaving.
 - Every line of a text is indented, even inside a string literal.
 - A procedure with no result type may run off its end, which releases what's held.
-- The names that are added are `result`, `has_NAME`, `release_NAME` and `rounds_INDEX`, with a number if the author's text, a resource's name or a template has that word.
+- The names that are added are `result`, `has_NAME` and `release_NAME`, with a number if the author's text, a resource's name or a template has that word.
 - In C, a value with a comma is put in parentheses where it's saved in `result`.
 - Handing over an older resource gives the later exits their own sequence, and not a flag.
 - A loop's `.using` and `.ignoring` cover its condition each time that it's asked, and not its steps.

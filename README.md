@@ -215,7 +215,7 @@ Both styles use the same flags, and only where branches disagree about what's he
 These hold for every procedure that `build` accepts, on every path and for any number of rounds, in both styles. They're about the *lines* that `emit` lays out: your pieces of text, and the ifs, loops, unwindings, flag assignments, releases, labels, jumps and returns around them. Writing those lines in a target's syntax is only tested.
 
 - **The lines do what you described.** They run your code and conditions in your order, work out your value, release just what's still held, newest first, each with its own release text, and return that value. A failed acquisition isn't held, so it's never released. A transfer hands over all that it lists, unless it fails without `even_on_failure`.
-- **A `release` step releases its resource right there,** by the text that it was acquired with on that path, and leaves the rest held in their order. On a path that doesn't hold it, nothing is released, and that's only accepted with `if_held`. A kept name's rounds are each released with their own index. So are those of the names that stay held, though the code that puts the index back for them is only tested.
+- **A `release` step releases its resource right there,** by the text that it was acquired with on that path, and leaves the rest held in their order. On a path that doesn't hold it, nothing is released, and that's only accepted with `if_held`. A kept name's rounds are each released with their own index.
 - **Loops release each round's resources with that round's index,** and with those of the loops around it. A round's own are released at its end, before the condition is asked again. Kept ones are released on the way out, newest first, unless their name was handed over or released. No round ends without what it keeps. No loop starts on the index of a loop around it, or of an earlier loop whose kept resources are still held.
 - **Nothing leaks or is freed twice.** Each time that an acquisition succeeds, its release text runs once, or the resource is handed over once. No path acquires a name that it still holds, or lacks a resource that it has to hand over or release.
 - **No path uses a resource after handing it over,** or after a step or a round's end has released it, or hands it over twice.
@@ -243,7 +243,7 @@ The rules on lines, loops, leaks, releases and values are the claims on `emit` a
 - They don't say that `build` accepts a sound procedure, or that it and `emit` never panic.
 
 ## What's only tested
-- Turning lines into text: the templates, the indentation, declaring each flag as false, writing an unwinding as a guarded loop that counts down, putting an index back after an early release, and choosing added names that aren't yours.
+- Turning lines into text: the templates, the indentation, declaring each flag as false, writing an unwinding as a guarded loop that counts down, and choosing added names that aren't yours.
 - Finding uses in text, what `.using` and `.ignoring` do for a step's own code, telling names apart, and telling a step that fills a name from one that reads it.
 - The value that your code and conditions see in an index. The proofs only cover what releases see.
 - That sound procedures are accepted, the refusals that the rules above don't imply, such as the one about keeping one variable, and the step that a refusal names.

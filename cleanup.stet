@@ -211,6 +211,5 @@ pub fn Procedure.emit(self, target: Syntax, style: Style) -> Text fails SyntaxEr
   }
 
   if target.loops is none and body.any(line => line is :start(_)) { fail :no_loops }
-  if not render.can_declare_counts(body, target) { fail :no_count }
   render.render(@frame, @plan, lines.tidied(body, returns_nothing), target)
 }

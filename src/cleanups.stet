@@ -16,10 +16,6 @@ pub type Cleanup = release(Hold) | unwind(Unwinding)
 // loop. The later unwinding then does for both, and leaves no rounds for the earlier one.
 pub data Unwinding { index: Index, holds: List<Hold>, older: List<Hold> }
 
-// What a step runs to release one resource. The cleanups are listed oldest first. After them, each
-// index in `restored` is put back as it was, since something else still needs its rounds.
-pub data EarlyCleanup { cleanups: List<Cleanup>, restored: List<Index> }
-
 // Both lists are oldest first.
 pub fn cleanups_of(holds: [Hold]) -> List<Cleanup> {
   claim cleans(result, holds)

@@ -28,7 +28,7 @@ spec fn action_only_reads(action: Action, flags: Set<Flag>) -> Bool {
   match action {
     :run(_) | :start(_) => true
     :assign(change) => is_kept(change.value, flags) or not flags.has(change.flag)
-    :release(early) => only_tests(early.cleanups, flags)
+    :release(cleanups) => only_tests(cleanups, flags)
     :branch(_, then, otherwise) => only_reads(then, flags) and only_reads(otherwise, flags)
     :leave_if(_, ending) => only_reads(ending.actions, flags)
     :repeat(rounds) => only_reads(rounds.actions, flags) and only_tests(rounds.own, flags)
@@ -142,8 +142,8 @@ proof fn drop_inside(action: Action, fewer: Action, flags: Set<Flag>, start: Pro
     flags,
   )
 
-  if action is :release(early) and are_closed(start.assigned, flags) {
-    cleanups_stay(early.cleanups, start, flags)
+  if action is :release(cleanups) and are_closed(start.assigned, flags) {
+    cleanups_stay(cleanups, start, flags)
   }
 
   if action is :repeat(rounds) and fewer is :repeat(fewer_rounds) {

@@ -3,7 +3,7 @@
 
 import ./holds { Assignment, Index }
 import ./lines { Line }
-import ./plan_runs { Counts, Progress, after_cleanup, after_early_cleanup, is_met }
+import ./plan_runs { Counts, Progress, after_cleanup, after_cleanups, is_met }
 import ./runs { History, Outcome }
 
 // An arm that isn't taken is skipped, and the number counts the blocks that are open inside it. A
@@ -59,7 +59,7 @@ pub spec fn after_running(line: Line, machine: Machine) -> Machine {
     :otherwise => Machine { ..machine, mode: :skipping(0) }
     :close | :label(_) => machine
     :release(cleanup) => machine.with_cleanup(after_cleanup(cleanup, machine.progress()))
-    :release_early(early) => machine.with_cleanup(after_early_cleanup(early, machine.progress()))
+    :release_early(cleanups) => machine.with_cleanup(after_cleanups(cleanups, machine.progress()))
     :save_result(value) => Machine {
       ..machine,
       history: history.after(:worked_out(value)),

@@ -4,7 +4,7 @@
 part tidy_proofs
 
 import ./chains { Chains }
-import ./cleanups { Cleanup, EarlyCleanup }
+import ./cleanups { Cleanup }
 import ./holds { Assignment, Index }
 import ./labeled
 import ./layout_proofs {
@@ -26,7 +26,7 @@ pub type Line =
   | otherwise
   | close
   | release(Cleanup)
-  | release_early(EarlyCleanup)
+  | release_early(List<Cleanup>)
   | save_result(Text)
   | return_saved
   | return_now(Text?)
@@ -51,7 +51,7 @@ pub fn in_sequence(actions: [Action], style: Style, chains: Chains, may_share: B
     match action {
       :run(code) => lines.push(:code(code))
       :assign(assignment) => lines.push(:assign(assignment))
-      :release(early) => lines.push(:release_early(early))
+      :release(cleanups) => lines.push(:release_early(cleanups))
       :branch(condition, then, otherwise) => {
         first = in_sequence(then, style, chains, may_share)
         second = in_sequence(otherwise, style, chains, may_share)

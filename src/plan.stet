@@ -3,7 +3,7 @@
 part plan_proofs, loop_proofs, release_proofs, flag_proofs
 
 import ./chains { Chain, Chains, Link, chain_cleanups, is_within }
-import ./cleanups { Cleanup, EarlyCleanup, cleans, cleans_from, cleanups_of }
+import ./cleanups { Cleanup, cleans, cleans_from, cleanups_of }
 import ./holds {
   Assignment, Flag, Hold, Index, Junction, Release, Resource, Span, Truth, are_distinct, are_spare,
   has_flag, held_after, is_sound, traced_back,
@@ -11,13 +11,13 @@ import ./holds {
 import ./lower { Disposal, Fork, Loop, Lowered, Op }
 import ./plan_runs {
   Counts, Progress, actions_in_turn, after_action, after_actions, after_cleanup, after_cleanups,
-  after_early_cleanup, after_planned_rounds, an_exit_is_final, is_true, live, planned_outcome,
+  after_planned_rounds, an_exit_is_final, is_true, live, planned_outcome,
 }
 import ./refusal { Reason, Refusal }
 import ./rounds { kept_acquisitions }
 import ./runs { History, Round, Run, after_ops, after_rounds, ops_in_turn }
 import ./stacks {
-  are_outside, is_round, leaves_index, releases_one_resource, releases_the_stack, restoring,
+  are_outside, is_round, leaves_index, releases_one_resource, releases_the_stack,
   stand_after_acquiring, stand_after_giving, stand_after_round, stand_after_starting, stand_for,
   stand_with_other_counts, those,
 }
@@ -31,7 +31,8 @@ pub fn Condition.negated(self) -> Condition {
 pub type Action =
   | run(Text)
   | assign(Assignment)
-  | release(EarlyCleanup)
+  // The cleanups are listed oldest first.
+  | release(List<Cleanup>)
   // Some path through each arm carries on.
   | branch(Condition, List<Action>, List<Action>)
   | leave_if(Condition, Ending)
@@ -173,16 +174,9 @@ fn Planner.release(self, disposal: Disposal, edit held: List<Hold>) -> Stretch {
 
   released = held.filter(hold => hold.release.resource == disposal.resource)
   holds.hand_over(edit held, disposal.resource)
-
-  var restored = List<Index>()
-  for hold in released {
-    index = hold.release.counter() else continue
-    if @needs_index(index, held) { restored.push_unique(index) }
-  }
-
-  early = EarlyCleanup { cleanups: cleanups_of(released), restored }
-  proof plan_release(disposal, early, from, @point(held))
-  Stretch { actions: [:release(early)], exit: none }
+  cleanups = cleanups_of(released)
+  proof plan_release(disposal, cleanups, from, @point(held))
+  Stretch { actions: [:release(cleanups)], exit: none }
 }
 
 fn Planner.needs_index(self, index: Index, held: [Hold]) -> Bool {
@@ -399,7 +393,7 @@ fn add_needed(actions: [Action], edit needed: Set<Flag>) -> Bool {
       :assign(change) => if needed.has(change.flag) and need(change.value, edit needed) {
         has_grown = true
       }
-      :release(early) => if add_tested(early.cleanups, edit needed) { has_grown = true }
+      :release(cleanups) => if add_tested(cleanups, edit needed) { has_grown = true }
       :branch(_, then, otherwise) => {
         if add_needed(then, edit needed) { has_grown = true }
         if add_needed(otherwise, edit needed) { has_grown = true }

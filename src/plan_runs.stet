@@ -2,7 +2,7 @@
 // and its indexes.
 
 import ./chains { Link, chain_cleanups, is_within }
-import ./cleanups { Cleanup, EarlyCleanup }
+import ./cleanups { Cleanup }
 import ./holds { Assignment, Hold, Index, Release, Truth, traced_back }
 import ./plan { Action, Condition, Ending, Exit, Plan, Rounds }
 import ./runs { Held, History, Outcome, Round }
@@ -28,12 +28,6 @@ pub spec fn Counts.counted_up(self, index: Index) -> Counts { @with_number(index
 
 pub spec fn Counts.counted_down(self, index: Index) -> Counts {
   if @get(index) > 0 { @with_number(index, 0) } else { self }
-}
-
-// Puts these indexes back as they were `before`.
-pub spec fn Counts.restoring(self, indexes: [Index], before: Counts) -> Counts {
-  last = indexes.last() else return self
-  @restoring(indexes[..indexes.size - 1], before).with_number(last, before.get(last))
 }
 
 pub spec fn Counts.rounds_of(self, indexes: [Index]) -> [Round] {
@@ -113,15 +107,6 @@ pub spec fn after_cleanups(cleanups: [Cleanup], progress: Progress) -> Progress 
   after_cleanups(cleanups[..cleanups.size - 1], after_cleanup(newest, progress))
 }
 
-pub spec fn after_early_cleanup(early: EarlyCleanup, progress: Progress) -> Progress {
-  opaque
-
-  claim result.assigned == progress.assigned and result.exit == progress.exit
-
-  cleaned = after_cleanups(early.cleanups, progress)
-  Progress { ..cleaned, counts: cleaned.counts.restoring(early.restored, progress.counts) }
-}
-
 pub spec fn is_met(condition: Condition, history: History) -> Bool {
   history.next_answer() != condition.is_negated
 }
@@ -144,7 +129,7 @@ pub spec fn after_action(action: Action, progress: Progress) -> Progress {
   match action {
     :run(code) => Progress { ..progress, history: progress.history.after(:ran(code)) }
     :assign(change) => Progress { ..progress, assigned: progress.assigned + [change] }
-    :release(early) => after_early_cleanup(early, progress)
+    :release(cleanups) => after_cleanups(cleanups, progress)
     :branch(condition, then, otherwise) => if is_met(condition, progress.history) {
       after_actions(then, progress.after_asking(condition))
     } else {

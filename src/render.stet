@@ -1,7 +1,7 @@
 // Writes a laid-out procedure in a target's syntax.
 
-import ./cleanups { Cleanup, EarlyCleanup, Unwinding }
-import ./holds { Flag, Hold, Index, Resource, Truth }
+import ./cleanups { Cleanup, Unwinding }
+import ./holds { Flag, Hold, Resource, Truth }
 import ./lines { Line }
 import ./mentions { words }
 import ./plan { Condition, Plan }
@@ -18,12 +18,7 @@ pub data Frame {
 }
 
 // The names that the package adds.
-data Identifiers {
-  result: Text,
-  flags: Map<Flag, Text>,
-  labels: Map<Int, Text>,
-  counts: Map<Index, Text>,
-}
+data Identifiers { result: Text, flags: Map<Flag, Text>, labels: Map<Int, Text> }
 
 type Writer { syntax: read Syntax, text: Text = "", depth: Size = 0, is_block_empty: Bool = false }
 
@@ -43,10 +38,6 @@ pub fn render(frame: Frame, plan: Plan, body: [Line], syntax: Syntax) -> Text {
     writer.statement(fill(syntax.declare_flag, [("name", name)]))
   }
 
-  for _, name in identifiers.counts {
-    writer.statement(syntax.count_declaration(name) else panic("the syntax has been checked"))
-  }
-
   if not writer.is_block_empty { writer.text.add("\n") }
 
   if syntax.labels is some(labels) and labels.is_block {
@@ -58,20 +49,6 @@ pub fn render(frame: Frame, plan: Plan, body: [Line], syntax: Syntax) -> Text {
   for line in body { writer.line(line, frame, identifiers) }
   writer.close()
   writer.text
-}
-
-pub fn can_declare_counts(body: [Line], syntax: Syntax) -> Bool {
-  syntax.count_declaration("count") is not none or restored_indexes(body).is_empty()
-}
-
-// Each of these has a count, which is 0 except while a step is releasing early.
-fn restored_indexes(body: [Line]) -> Set<Index> {
-  var indexes = Set<Index>()
-  each_line(body, line => {
-    if line is :release_early(early) { indexes.extend(early.restored) }
-  })
-
-  indexes
 }
 
 // Picks names that appear nowhere in the author's text, so that neither can capture the other.
@@ -97,7 +74,6 @@ fn choose_identifiers(frame: Frame, plan: Plan, body: [Line], syntax: Syntax) ->
     result: unused("result", edit taken),
     flags: Map(),
     labels: Map(),
-    counts: Map(),
   }
 
   for flag, resource in plan.flags {
@@ -109,12 +85,6 @@ fn choose_identifiers(frame: Frame, plan: Plan, body: [Line], syntax: Syntax) ->
     holds = plan.chains.links[number].cleanup.holds()
     resource = holds[holds.size - 1].release.resource
     identifiers.labels[number] = unused("release_{stem(frame.names[resource])}", edit taken)
-  }
-
-  for index in restored_indexes(body) {
-    // Rust warns of two underscores in a row.
-    name = stem(frame.indexes[index])
-    identifiers.counts[index] = unused("rounds_{name.trim_chars("_")}", edit taken)
   }
 
   identifiers
@@ -152,8 +122,10 @@ fn Writer.line(edit self, line: Line, frame: Frame, identifiers: Identifiers) {
       @open(@syntax.otherwise)
     }
     :close => @close()
-    :release(cleanup) => @clean_up(cleanup, [], frame, identifiers)
-    :release_early(early) => @release_early(early, frame, identifiers)
+    :release(cleanup) => @clean_up(cleanup, frame, identifiers)
+    :release_early(cleanups) => {
+      for cleanup in reverse cleanups { @clean_up(cleanup, frame, identifiers) }
+    }
     :save_result(value) => @assign(identifiers.result, value)
     :return_saved => @return_with(frame.result_type.map(_ => identifiers.result))
     :return_now(value) => @return_with(value)
@@ -195,30 +167,10 @@ fn Writer.truth(self, truth: Truth, identifiers: Identifiers) -> Text {
   }
 }
 
-// An index is put back by counting it up again. A copy would need the index's type, and would read
-// it on the paths that never set it.
-fn Writer.release_early(edit self, early: EarlyCleanup, frame: Frame, identifiers: Identifiers) {
-  for cleanup in reverse early.cleanups { @clean_up(cleanup, early.restored, frame, identifiers) }
-  for index in early.restored {
-    count = identifiers.counts[index]
-    @open(with_index(@loops().open_unwinding, count))
-    @statement(with_index(@loops().count_down, count))
-    @statement(with_index(@loops().count_up, frame.indexes[index]))
-    @close()
-  }
-}
-
-// Unwinding an index that's to be `restored` adds its rounds to its count.
-fn Writer.clean_up(
-  edit self,
-  cleanup: Cleanup,
-  restored: [Index],
-  frame: Frame,
-  identifiers: Identifiers,
-) {
+fn Writer.clean_up(edit self, cleanup: Cleanup, frame: Frame, identifiers: Identifiers) {
   match cleanup {
     :release(hold) => @release(hold, frame, identifiers)
-    :unwind(unwinding) => @unwind(unwinding, restored.has(unwinding.index), frame, identifiers)
+    :unwind(unwinding) => @unwind(unwinding, frame, identifiers)
   }
 }
 
@@ -233,13 +185,7 @@ fn Writer.release(edit self, hold: Hold, frame: Frame, identifiers: Identifiers)
 }
 
 // Unless a path holds something that the loop has kept, the index may be unset, or another loop's.
-fn Writer.unwind(
-  edit self,
-  unwinding: Unwinding,
-  is_counted: Bool,
-  frame: Frame,
-  identifiers: Identifiers,
-) {
+fn Writer.unwind(edit self, unwinding: Unwinding, frame: Frame, identifiers: Identifiers) {
   var holds = unwinding.holds.reversed()
   is_guarded = holds.all(hold => hold.is_held != :yes)
   if is_guarded {
@@ -256,10 +202,6 @@ fn Writer.unwind(
   @open(with_index(@loops().open_unwinding, frame.indexes[unwinding.index]))
   @statement(with_index(@loops().count_down, frame.indexes[unwinding.index]))
   for hold in holds + unwinding.older.reversed() { @release(hold, frame, identifiers) }
-  if is_counted {
-    @statement(with_index(@loops().count_up, identifiers.counts[unwinding.index]))
-  }
-
   @close()
   if is_guarded { @close() }
 }

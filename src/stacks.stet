@@ -79,17 +79,6 @@ pub proof fn setting(counts: Counts, index: Index, number: Int) {
   }
 }
 
-pub proof fn restoring(counts: Counts, indexes: [Index], before: Counts, index: Index) {
-  claim counts.restoring(indexes, before).get(index)
-    == if indexes.has(index) { before.get(index) } else { counts.get(index) }
-
-  if indexes.last() is some(last) {
-    earlier = indexes[..indexes.size - 1]
-    restoring(counts, earlier, before, index)
-    setting(counts.restoring(earlier, before), last, before.get(last))
-  }
-}
-
 pub proof fn counting_down(counts: Counts, index: Index) {
   claim every other: Index {
     counts.counted_down(index).get(other) == if other == index { 0 } else { counts.get(other) }

@@ -42,32 +42,13 @@ pub data Loops {
   open_unwinding: Text,  // Opens a block that's repeated while $index is above 0.
   count_down: Text,      // Takes one from $index.
   either: Text,          // A condition that's true if $left or $right is.
-
-  // Declares $name as an integer that starts out at 0, and can count any loop's rounds. That's only
-  // needed to release one of a loop's kept names early, while another is still held.
-  declare_count: Text? = none,
-}
-
-// A language that needn't declare the result needn't declare a count either.
-internal fn Syntax.count_declaration(self, name: Str) -> Text? {
-  loops = try @loops
-  if loops.declare_count is some(template) { return fill(template, [("name", name)]) }
-  if @declare_result.is_blank() { fill(loops.start, [("index", name)]) } else { none }
 }
 
 // Lists every template, so that the names in them can be avoided.
 internal fn Syntax.templates(self) -> List<Text> {
   labels: List<Text> = if @labels is some(found) { [found.jump, found.label] } else { [] }
   loops: List<Text> = if @loops is some(found) {
-    [
-      found.start,
-      found.open,
-      found.count_up,
-      found.open_unwinding,
-      found.count_down,
-      found.either,
-      found.declare_count else "",
-    ]
+    [found.start, found.open, found.count_up, found.open_unwinding, found.count_down, found.either]
   } else {
     []
   }
@@ -90,15 +71,13 @@ internal fn Syntax.templates(self) -> List<Text> {
   ]
 }
 
-pub type SyntaxError = no_labels | no_loops | no_count | missing_hole(Text, Text) | blank(Text)
+pub type SyntaxError = no_labels | no_loops | missing_hole(Text, Text) | blank(Text)
 
 SyntaxError is Shown {
   fn text(self) -> Text {
     match self {
       :no_labels => "this syntax has no labels, so it can only be emitted as nested blocks"
       :no_loops => "this syntax has no loops, and the procedure has one"
-      :no_count =>
-        "this syntax needs loops.declare_count, to release a kept name while another is still held"
       :missing_hole(field, hole) => "the syntax's {field} has to contain ${hole}"
       :blank(field) => "the syntax's {field} can't be blank"
     }
@@ -128,7 +107,6 @@ pub const c = Syntax {
     open_unwinding: `while ($index > 0) {`,
     count_down: `$index -= 1;`,
     either: `$left || $right`,
-    declare_count: `long $name = 0;`,
   },
 }
 
@@ -154,7 +132,6 @@ pub const rust = Syntax {
     open_unwinding: `while $index > 0 {`,
     count_down: `$index -= 1;`,
     either: `$left || $right`,
-    declare_count: `let mut $name: u64 = 0;`,
   },
 }
 
@@ -211,9 +188,6 @@ pub fn check(syntax: Syntax, returns_nothing: Bool) {
     require_hole("loops.count_down", loops.count_down, "index")
     require_hole("loops.either", loops.either, "left")
     require_hole("loops.either", loops.either, "right")
-    if loops.declare_count is some(template) {
-      require_hole("loops.declare_count", template, "name")
-    }
   }
 
   // Without these, both arms of a branch would run, or an early exit would carry on.

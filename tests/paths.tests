@@ -27,7 +27,7 @@ fn Machine.run(edit self, lines: [Str]) -> Int? {
       at += lines[at..].find_where(later => later == "{label}:") else panic("no label lies ahead")
     } else if line.strip_prefix("return") is some(value) {
       return if value.is_empty() { none } else { @evaluate(value.trim()) }
-    } else if line.trim_prefix("int ").trim_prefix("long ").cut_text(" = ") is (name, some(value)) {
+    } else if line.trim_prefix("int ").cut_text(" = ") is (name, some(value)) {
       @variables[name] = @evaluate(value)
     } else if line.starts_with("op(") {
       _ = @evaluate(line)

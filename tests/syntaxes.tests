@@ -58,13 +58,6 @@ fn with_each_template(change: fn(Str) -> Text) -> List<(Text, Syntax)> {
     ),
     ("count_down", Syntax { ..c, loops: Loops { ..loops, count_down: change(loops.count_down) } }),
     ("either", Syntax { ..c, loops: Loops { ..loops, either: change(loops.either) } }),
-    (
-      "declare_count",
-      Syntax {
-        ..c,
-        loops: Loops { ..loops, declare_count: loops.declare_count.map(it => change(it)) },
-      },
-    ),
   ]
 }
 
