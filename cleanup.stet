@@ -153,7 +153,8 @@ pub fn build(description: Description) -> Procedure fails Refusal {
     every answers: List<Bool> { not result.path(answers).release_uses_taken }
   }
 
-  // No loop starts on an index that an enclosing loop has, or that's needed to release something.
+  // No loop starts on an index that an enclosing loop has, that a held resource was acquired
+  // under, or that a held resource's release mentions.
   claim if succeeds {
     every answers: List<Bool> { not result.path(answers).reuses_index }
   }

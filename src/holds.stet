@@ -11,8 +11,15 @@ pub type Flag = Int
 pub type Index = Int
 
 // One resource may be acquired in two ways, and then has two releases, such as fclose and pclose.
-// `indexes` has those of the loops that it was acquired in, outermost first.
-pub data Release { resource: Resource, code: Int, indexes: List<Index> = [], span: Span = :single }
+// `reads` has the indexes that the release mentions, and `indexes` has those of the loops that it
+// was acquired in, outermost first.
+pub data Release {
+  resource: Resource,
+  code: Int,
+  reads: List<Index> = [],
+  indexes: List<Index> = [],
+  span: Span = :single,
+}
 
 // A resource that its loop keeps has one hold for `this_round`, while that round is running, and
 // one for all the `past_rounds`.

@@ -13,8 +13,8 @@ import ./runs {
   History, Run, after_op, after_ops, after_rounds, always_finishes, finished_runs_stay, ops_in_turn,
 }
 import ./step_runs {
-  Marks, after_check, after_gives, after_names, after_repeats, after_step, after_steps, after_text,
-  described_run, marks_of, resource_named, resources_named,
+  Keeping, Marks, after_check, after_gives, after_names, after_repeats, after_step, after_steps,
+  after_text, described_run, keeping_of, marks_of, resource_named, resources_named,
 }
 import ../steps {
   Acquire, Action, Branch, Call, Description, EarlyRelease, Failure, Finish, Gives, Repeat, Step,
@@ -60,7 +60,7 @@ pub data Return { value: Text?, returned: Resource?, place: Place }
 // Every path through `ops` ends at an exit, and every operation is on some path.
 pub data Lowered { ops: List<Op>, names: List<Text>, numbering: Numbering }
 
-type Lowerer { numbering: read Numbering, returns_value: Bool }
+type Lowerer { numbering: read Numbering, returns_value: Bool, keeping: Keeping = Keeping {} }
 
 // The step that's being lowered.
 data Site { place: Place, ignored: List<Resource>, used: List<Resource> }
@@ -149,7 +149,9 @@ fn Lowerer.acquire(self, acquire: Acquire, step_site: Site) -> List<Op> {
   own_use: List<Op> = if reads_itself { [:use(resource, place)] } else { [] }
 
   code = @numbering.code_of(acquire.release) else panic("every release has been numbered")
-  release = Release { resource, code }
+  var reads = @numbering.indexes.mentioned_in(acquire.release)
+  if @keeping.resources.has(resource) { reads.extend(@keeping.reads) }
+  release = Release { resource, code, reads }
   needs = @used_by(acquire.release, site) + site.used
   success = Op.acquire(Acquisition { release, needs, place })
   is_overwritten = acquire.failure is some(failure)
@@ -235,10 +237,12 @@ fn Lowerer.repeat(self, repeat: Repeat, site: Site) -> List<Op> {
   index = @numbering.indexes.find(repeat.index) else panic("every index has been numbered")
   uses = site.used + @used_by(repeat.index, site) + @used_by(repeat.condition, site)
   keeps = repeat.keeps.map(name => @resource(name, place))
-  body = @block(repeat.steps, "{place}.loop.")
+  keeping = Keeping { resources: keeps, reads: @numbering.indexes.mentioned_in(repeat.index) }
+  inner = Lowerer { ..self, keeping }
+  body = inner.block(repeat.steps, "{place}.loop.")
   lowered = Loop { index, condition: repeat.condition, uses, body, keeps, place }
   rounds.check_keeps(lowered, @numbering.names.spellings)
-  proof lower_loop(self, lowered, repeat, site)
+  proof lower_loop(self, inner, lowered, repeat, site)
   [:repeat(lowered)]
 }
 
@@ -286,7 +290,7 @@ fn Lowerer.attempt(
         if failure is some(check) and tried.history.next_answer() {
           failed = after_ops(on_failure, asked)
           failed.has_finished
-            or (after_ops(result, run) == after_steps(check.steps, @numbering, failed)
+            or (after_ops(result, run) == after_steps(check.steps, @keeping, @numbering, failed)
               and @fits(after_ops(result, run)))
         } else {
           after_ops(result, run) == after_ops(on_success, asked)

@@ -31,7 +31,8 @@ spec fn Lowerer.fits(self, run: Run) -> Bool {
 spec fn Lowerer.means(self, ops: [Op], block: [Step]) -> Bool {
   every run: Run {
     if not run.has_finished {
-      after_ops(ops, run) == after_steps(block, @numbering, run) and @fits(after_ops(ops, run))
+      after_ops(ops, run) == after_steps(block, @keeping, @numbering, run)
+        and @fits(after_ops(ops, run))
     }
   }
 }
@@ -41,7 +42,7 @@ spec fn Site.marks(self) -> Marks { Marks { used: @used, ignored: @ignored } }
 spec fn Lowerer.means_step(self, ops: [Op], action: Action, site: Site) -> Bool {
   every run: Run {
     if not run.has_finished {
-      after_ops(ops, run) == after_step(action, site.marks(), @numbering, run)
+      after_ops(ops, run) == after_step(action, site.marks(), @keeping, @numbering, run)
         and @fits(after_ops(ops, run))
     }
   }
@@ -63,7 +64,8 @@ proof fn lower_next(
 
   prove every run: Run {
     if not run.has_finished {
-      after_ops(ops + uses + more, run) == after_steps(block[..at + 1], lowerer.numbering, run)
+      after_ops(ops + uses + more, run)
+          == after_steps(block[..at + 1], lowerer.keeping, lowerer.numbering, run)
         and lowerer.fits(after_ops(ops + uses + more, run))
     }
   } by {
@@ -113,7 +115,9 @@ proof fn each_is_given(
 }
 
 spec fn Lowerer.means_rounds(self, lowered: Loop, repeat: Repeat) -> Bool {
-  lowered.condition == repeat.condition and @means(lowered.body, repeat.steps)
+  lowered.condition == repeat.condition
+    and lowered.keeps == @keeping.resources
+    and @means(lowered.body, repeat.steps)
 }
 
 proof fn lower_rounds(lowerer: Lowerer, lowered: Loop, repeat: Repeat, start: Run, count: Int) {
@@ -121,27 +125,29 @@ proof fn lower_rounds(lowerer: Lowerer, lowered: Loop, repeat: Repeat, start: Ru
 
   require lowerer.means_rounds(lowered, repeat), not start.has_finished
 
-  claim end == after_repeats(repeat, lowered.keeps, lowerer.numbering, start, count)
+  claim end == after_repeats(repeat, lowerer.keeping, lowerer.numbering, start, count)
     and lowerer.fits(end)
 
   if count > 0 { lower_rounds(lowerer, lowered, repeat, start, count - 1) }
 }
 
-proof fn lower_loop(lowerer: Lowerer, lowered: Loop, repeat: Repeat, site: Site) {
-  require lowerer.means_rounds(lowered, repeat)
+proof fn lower_loop(lowerer: Lowerer, inner: Lowerer, lowered: Loop, repeat: Repeat, site: Site) {
+  require identical(inner.numbering, lowerer.numbering),
+    inner.returns_value == lowerer.returns_value
+  require inner.means_rounds(lowered, repeat)
   require lowerer.numbering.indexes.find(repeat.index) == lowered.index
-  require lowered.keeps == resources_named(repeat.keeps, lowerer.numbering)
+  require inner.keeping == keeping_of(repeat, lowerer.numbering)
   claim lowerer.means_step([:repeat(lowered)], :repeat(repeat), site)
 
   prove every run: Run {
     if not run.has_finished {
       after_op(:repeat(lowered), run)
-          == after_step(:repeat(repeat), site.marks(), lowerer.numbering, run)
+          == after_step(:repeat(repeat), site.marks(), lowerer.keeping, lowerer.numbering, run)
         and lowerer.fits(after_op(:repeat(lowered), run))
     }
   } by {
     lower_rounds(
-      lowerer,
+      inner,
       lowered,
       repeat,
       run.after_starting(lowered.index),

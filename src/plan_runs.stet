@@ -36,7 +36,12 @@ pub spec fn Counts.rounds_of(self, indexes: [Index]) -> [Round] {
 
 // What a release's text releases, as the indexes stand.
 pub spec fn as_held(release: Release, counts: Counts) -> Held {
-  Held { resource: release.resource, code: release.code, rounds: counts.rounds_of(release.indexes) }
+  Held {
+    resource: release.resource,
+    code: release.code,
+    reads: release.reads,
+    rounds: counts.rounds_of(release.indexes),
+  }
 }
 
 pub spec fn each_held(releases: [Release], counts: Counts) -> [Held] {

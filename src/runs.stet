@@ -6,8 +6,9 @@ import ./lower { Loop, Op }
 
 pub spec data Round { index: Index, number: Int }
 
-// One acquisition, and the rounds that it was made in, outermost first.
-pub spec data Held { resource: Resource, code: Int, rounds: List<Round> }
+// One acquisition, the indexes that its release mentions, and the rounds that it was made in,
+// outermost first.
+pub spec data Held { resource: Resource, code: Int, reads: List<Index>, rounds: List<Round> }
 
 pub spec fn has_index(rounds: [Round], index: Index) -> Bool {
   any round in rounds { round.index == index }
@@ -94,7 +95,8 @@ pub spec data Run {
   // It ran a release that uses what had been taken.
   release_uses_taken: Bool = false,
 
-  // It started a loop whose index was an enclosing one's, or was needed for what it still held.
+  // It started a loop whose index was an enclosing one's, or was needed to release something that
+  // it still held.
   reuses_index: Bool = false,
 
   // A step, or a round's end, released something while a newer resource stayed held.
@@ -122,7 +124,13 @@ pub spec fn Run.after_asking(self, condition: Text) -> Run {
 }
 
 pub spec fn Run.after_acquiring(self, release: Release, needs: [Need]) -> Run {
-  held = Held { resource: release.resource, code: release.code, rounds: @rounds }
+  held = Held {
+    resource: release.resource,
+    code: release.code,
+    reads: release.reads,
+    rounds: @rounds,
+  }
+
   Run {
     ..self,
     held: @held + [held],
@@ -209,7 +217,7 @@ pub spec fn Run.after_starting(self, index: Index) -> Run {
     rounds: @rounds + [Round { index, number: 0 }],
     reuses_index: @reuses_index
       or has_index(@rounds, index)
-      or any held in @held { has_index(held.rounds, index) },
+      or any held in @held { has_index(held.rounds, index) or held.reads.has(index) },
   }
 }
 

@@ -3,21 +3,21 @@
 // The numbering only says which names are the same resource or index, and which release text is
 // which.
 
-import ./holds { Need, Release, Resource }
+import ./holds { Index, Need, Release, Resource }
 import ./numbering { Numbering }
 import ./runs { History, Run }
 import ../steps { Acquire, Action, Description, Failure, Finish, Gives, Repeat, Step }
 
 // The run in which the conditions have these outcomes, in the order that they're asked.
 pub spec fn described_run(description: Description, numbering: Numbering, answers: [Bool]) -> Run {
-  run = after_steps(description.steps, numbering, Run { history: History { answers } })
+  run = after_steps(description.steps, Keeping {}, numbering, Run { history: History { answers } })
   if run.has_finished { run } else { run.after_finishing(none, none) }
 }
 
-pub spec fn after_steps(block: [Step], numbering: Numbering, run: Run) -> Run {
+pub spec fn after_steps(block: [Step], keeping: Keeping, numbering: Numbering, run: Run) -> Run {
   last = block.last() else return run
-  so_far = after_steps(block[..block.size - 1], numbering, run)
-  after_step(last.action, marks_of(last, numbering), numbering, so_far)
+  so_far = after_steps(block[..block.size - 1], keeping, numbering, run)
+  after_step(last.action, marks_of(last, numbering), keeping, numbering, so_far)
 }
 
 // What a step is `.using` and `.ignoring`.
@@ -30,7 +30,24 @@ pub spec fn marks_of(step: Step, numbering: Numbering) -> Marks {
   }
 }
 
-pub spec fn after_step(action: Action, marks: Marks, numbering: Numbering, run: Run) -> Run {
+// What the innermost loop keeps. Releasing those counts the loop's index down, so it also `reads`
+// the indexes that are mentioned in that one.
+pub data Keeping { resources: List<Resource> = [], reads: List<Index> = [] }
+
+pub spec fn keeping_of(repeat: Repeat, numbering: Numbering) -> Keeping {
+  Keeping {
+    resources: resources_named(repeat.keeps, numbering),
+    reads: numbering.indexes.mentioned_in(repeat.index),
+  }
+}
+
+pub spec fn after_step(
+  action: Action,
+  marks: Marks,
+  keeping: Keeping,
+  numbering: Numbering,
+  run: Run,
+) -> Run {
   if run.has_finished { return run }
   match action {
     :acquire(acquire) => {
@@ -38,16 +55,16 @@ pub spec fn after_step(action: Action, marks: Marks, numbering: Numbering, run: 
       asked = after_check(acquire.failure, tried)
       if acquire.failure is some(failure) and tried.history.next_answer() {
         failed = after_failing(acquire, failure, numbering, asked)
-        return after_steps(failure.steps, numbering, failed)
+        return after_steps(failure.steps, keeping, numbering, failed)
       }
 
-      after_acquire(acquire, marks, numbering, asked)
+      after_acquire(acquire, marks, keeping, numbering, asked)
     }
     :call(call) => {
       tried = after_text(call.code, run)
       asked = after_check(call.failure, tried)
       if call.failure is some(failure) and tried.history.next_answer() {
-        return after_steps(failure.steps, numbering, asked)
+        return after_steps(failure.steps, keeping, numbering, asked)
       }
 
       asked
@@ -59,6 +76,7 @@ pub spec fn after_step(action: Action, marks: Marks, numbering: Numbering, run: 
       if transfer.failure is some(failure) and tried.history.next_answer() {
         return after_steps(
           failure.steps,
+          keeping,
           numbering,
           if transfer.even_on_failure { given } else { asked },
         )
@@ -72,15 +90,15 @@ pub spec fn after_step(action: Action, marks: Marks, numbering: Numbering, run: 
       run.after_releasing_early(resource, early.if_held)
     }
     :branch(branch) => if run.history.next_answer() {
-      after_steps(branch.then, numbering, run.after_asking(branch.condition))
+      after_steps(branch.then, keeping, numbering, run.after_asking(branch.condition))
     } else {
-      after_steps(branch.otherwise, numbering, run.after_asking(branch.condition))
+      after_steps(branch.otherwise, keeping, numbering, run.after_asking(branch.condition))
     }
     :repeat(repeat) => {
       index = numbering.indexes.find(repeat.index) else return Run { ..run, is_faulty: true }
-      keeps = resources_named(repeat.keeps, numbering)
-      after_repeats(repeat, keeps, numbering, run.after_starting(index), run.history.answers.size)
-        .after_loop(repeat.condition, keeps)
+      inner = keeping_of(repeat, numbering)
+      after_repeats(repeat, inner, numbering, run.after_starting(index), run.history.answers.size)
+        .after_loop(repeat.condition, inner.resources)
     }
     :finish(finish) => after_gives(finish.gives, true, numbering, run)
       .after_finishing(finish.value, returned_by(finish, marks, numbering))
@@ -90,15 +108,16 @@ pub spec fn after_step(action: Action, marks: Marks, numbering: Numbering, run: 
 // Runs at most `count` rounds. Each takes an answer, so there are no more rounds than answers.
 pub spec fn after_repeats(
   repeat: Repeat,
-  keeps: [Resource],
+  keeping: Keeping,
   numbering: Numbering,
   start: Run,
   count: Int,
 ) -> Run {
   if count <= 0 { return start }
-  run = after_repeats(repeat, keeps, numbering, start, count - 1)
+  run = after_repeats(repeat, keeping, numbering, start, count - 1)
   if not run.has_another_round() { return run }
-  after_steps(repeat.steps, numbering, run.after_asking(repeat.condition)).after_round(keeps)
+  after_steps(repeat.steps, keeping, numbering, run.after_asking(repeat.condition))
+    .after_round(keeping.resources)
 }
 
 // A value stands for a resource if it's just that name, unless the step is ignoring it.
@@ -115,7 +134,13 @@ pub spec fn after_check(failure: Failure?, run: Run) -> Run {
   if failure is some(found) { run.after_asking(found.condition) } else { run }
 }
 
-pub spec fn after_acquire(acquire: Acquire, marks: Marks, numbering: Numbering, run: Run) -> Run {
+pub spec fn after_acquire(
+  acquire: Acquire,
+  marks: Marks,
+  keeping: Keeping,
+  numbering: Numbering,
+  run: Run,
+) -> Run {
   resource = numbering.names.find(acquire.resource) else return Run { ..run, is_faulty: true }
   code = numbering.code_of(acquire.release) else return Run { ..run, is_faulty: true }
 
@@ -123,7 +148,9 @@ pub spec fn after_acquire(acquire: Acquire, marks: Marks, numbering: Numbering, 
   named = numbering.names.mentioned_in(acquire.release)
   used = named.filter(other => not (marks.ignored + [resource]).has(other)) + marks.used
   needs = used.map(needed => Need { holder: resource, needed })
-  run.after_acquiring(Release { resource, code }, needs)
+  reads = numbering.indexes.mentioned_in(acquire.release)
+    + if keeping.resources.has(resource) { keeping.reads } else { [] }
+  run.after_acquiring(Release { resource, code, reads }, needs)
 }
 
 // A name that the step fills by assignment is new, even though the step failed.

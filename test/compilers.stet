@@ -43,12 +43,11 @@ fn support(target: Target, answers: Str) -> Text {
   }
 }
 
-// An index starts out as it might be left by other code, which no cleanup should take for rounds.
 fn declaration(target: Target, index: Str) -> Text {
   match target {
-    :c => "int {index} = 7; (void){index};"
-    :rust => "let mut {index} = 7;"
-    :python => "{index} = 7"
+    :c => "int {index} = {model.leftover}; (void){index};"
+    :rust => "let mut {index} = {model.leftover};"
+    :python => "{index} = {model.leftover}"
   }
 }
 

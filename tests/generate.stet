@@ -188,7 +188,9 @@ fn Generator.get(edit self, resource: Int) -> Move {
   // Most releases of a resource read the same, and some name a resource.
   other = @rng.below(20)
   used = if other < resources.size { some(other) } else { none }
-  release = Code { number: 10_000 + resource * 100 + (used else -1) + 1, used }
+  reads = @index_read()
+  number = 10_000 + resource * 100 + ((reads else -1) + 1) * 10 + (used else -1) + 1
+  release = Code { number, used, reads }
   @marked(:get(@code_or_blank(), Held { resource, release }, @check()))
 }
 
@@ -220,6 +222,10 @@ fn Generator.code_or_blank(edit self) -> Code? {
 fn Generator.code(edit self) -> Code {
   @count += 1
   Code { number: @count, used: if @rng.chance(0.2) { @resource() } else { none } }
+}
+
+fn Generator.index_read(edit self) -> Int? {
+  if @has_loops and @rng.chance(0.15) { @rng.below(indexes.size) } else { none }
 }
 
 // Half of these list one resource, and the rest list several. Now and then one is listed twice.
@@ -300,5 +306,6 @@ fn Scope.run(self, code: Code?) -> Text {
 fn Scope.call(self, function: Str, code: Code) -> Text {
   if code.is_name { return resources[code.number] }
   used: Str = if code.used is some(resource) { resources[resource] } else { "0" }
-  "{function}({code.number}{@offset}, {used})"
+  reading = code.reads.map(index => " + {model.reading_weight} * {indexes[index]}") else ""
+  "{function}({code.number}{@offset}{reading}, {used})"
 }

@@ -2,8 +2,9 @@
 // knows nothing of flags or shared cleanup.
 
 // A piece of code, which records its number when it runs, and may use a resource. A value may
-// instead be just the name of the resource with that number, which records nothing.
-pub data Code { number: Int, used: Int?, is_name: Bool = false }
+// instead be just the name of the resource with that number, which records nothing. Code
+// that `reads` an index records that index's value too.
+pub data Code { number: Int, used: Int?, is_name: Bool = false, reads: Int? = none }
 pub data Check { condition: Code, moves: List<Move> }
 pub data Gifts { always: List<Int> = [], if_held: List<Int> = [] }
 
@@ -14,7 +15,14 @@ pub data Held { resource: Int, release: Code, using: List<Int> = [], origin: Ori
 
 // The rounds that it was acquired in. If it `is_past`, its round has ended and kept it. One that
 // `is_name_only` is never released, and just holds a kept name for all of that name's rounds.
-pub data Origin { rounds: List<Round> = [], is_past: Bool = false, is_name_only: Bool = false }
+// `number` is what its release has to record, going by the indexes as they were then.
+pub data Origin {
+  rounds: List<Round> = [],
+  number: Int = 0,
+  is_past: Bool = false,
+  is_name_only: Bool = false,
+}
+
 pub data Round { index: Int, number: Int }
 pub data Loop { index: Int, condition: Code, moves: List<Move>, keeps: List<Int> }
 
@@ -23,6 +31,12 @@ pub const max_rounds = 2
 
 // Code in a loop adds each index to its number, in a decimal place of its own.
 pub fn weight(index: Int) -> Int { 100_000 * 10.pow(index) }
+
+// An index that the code `reads` has a place above those.
+pub const reading_weight = 100_000_000
+
+// Each index starts out as it might be left by other code, which no cleanup should take for rounds.
+pub const leftover = 7
 
 fn Held.is_named(self, resource: Int) -> Bool { @resource == resource and not @origin.is_past }
 
@@ -53,6 +67,7 @@ pub data Run {
   value: Int? = none,
   stack: List<Held> = [],
   handed_over: List<Int> = [],
+  counts: List<Int> = [leftover, leftover, leftover],
 
   // For each loop that it's in, this has the round, and the stack at that round's start.
   rounds: List<Round> = [],
@@ -181,22 +196,20 @@ fn Verdict.step(edit self, action: Action, using: [Int], take runs: List<Run>) -
   }
 }
 
-fn Verdict.run(edit self, take run: Run, code: Code, rounds: [Round]) -> Run {
+fn Verdict.run(edit self, take run: Run, code: Code) -> Run {
   if code.used is some(resource) and run.handed_over.has(resource) { @is_faulty = true }
-  if not code.is_name { run.trace.push(number_in(code, rounds)) }
+  if not code.is_name { run.trace.push(run.number_of(code)) }
   run
 }
 
-fn number_in(code: Code, rounds: [Round]) -> Int {
-  if code.is_name {
-    code.number
-  } else {
-    code.number + rounds.sum(it => it.number * weight(it.index))
-  }
+fn Run.number_of(self, code: Code) -> Int {
+  if code.is_name { return code.number }
+  read_value = if code.reads is some(index) { @counts[index] } else { 0 }
+  code.number + @rounds.sum(it => it.number * weight(it.index)) + read_value * reading_weight
 }
 
 fn Verdict.run_all(edit self, runs: [Run], code: Code?) -> List<Run> {
-  runs.map(run => if code is some(found) { @run(run, found, run.rounds) } else { run })
+  runs.map(run => if code is some(found) { @run(run, found) } else { run })
 }
 
 // Returns the runs in which the condition is true, and those in which it's false or is missing.
@@ -221,7 +234,8 @@ fn Verdict.get(edit self, take run: Run, held: Held) -> Run {
   }
 
   @acquired.add(held.resource)
-  run.stack.push(Held { ..held, origin: Origin { rounds: run.rounds } })
+  origin = Origin { rounds: run.rounds, number: run.number_of(held.release) }
+  run.stack.push(Held { ..held, origin })
   run.handed_over.retain(resource => resource != held.resource)
   run
 }
@@ -264,8 +278,8 @@ fn Verdict.part_with(edit self, take run: Run, gifts: Gifts) -> Run {
 
 fn Verdict.leave(edit self, take run: Run, value: Code?, gifts: Gifts) {
   if value is some(code) {
-    run = @run(run, code, run.rounds)
-    run.value = number_in(code, run.rounds)
+    run = @run(run, code)
+    run.value = run.number_of(code)
   }
 
   run = @part_with(run, gifts)
@@ -280,7 +294,10 @@ fn Verdict.release_above(edit self, take run: Run, size: Int) -> Run {
   while run.stack.size > size and run.stack.pop() is some(held) {
     if held.origin.is_name_only { continue }
     if run.handed_over.any(taken => held.uses(taken)) { @is_faulty = true }
-    run = @run(run, held.release, held.origin.rounds)
+    run.trace.push(held.origin.number)
+    if held.origin.is_past and held.origin.rounds.last() is some(round) {
+      run.counts[round.index] = 0
+    }
   }
 
   run
@@ -293,6 +310,7 @@ fn Verdict.repeat(edit self, repeat: Loop, using: [Int], start: [Run]) -> List<R
   var runs = copy start, ended = List<Run>(), kept_lists = Set<List<(Int, Int)>>()
   for number in 0..=max_rounds {
     if runs.any(run => using.any(used => run.handed_over.has(used))) { @is_faulty = true }
+    for edit run in runs { run.counts[repeat.index] = number }
     (going_on, done) = @split(runs, repeat.condition)
     ended.append(done)
     if number == max_rounds or going_on.is_empty() { break }
@@ -327,6 +345,7 @@ fn Verdict.repeat(edit self, repeat: Loop, using: [Int], start: [Run]) -> List<R
 
 fn Run.needs_index(self, index: Int) -> Bool {
   (@rounds + real(@stack).flat_map(held => held.origin.rounds)).any(round => round.index == index)
+    or @stack.any(held => held.release.reads == index)
 }
 
 // Adds the round's kept resources and their releases, in order, to `kept_lists`.

@@ -5,7 +5,7 @@ import ./generate { Sample }
 import ./model { Action, Move }
 
 // Runs the C that's emitted for a sample, a line at a time.
-type Machine { answers: List<Bool>, trace: List<Int> = [], variables: Map<Text, Int> = Map() }
+type Machine { answers: List<Bool>, trace: List<Int> = [], variables: Map<Text, Int> }
 
 fn Machine.run(edit self, lines: [Str]) -> Int? {
   var at = 2
@@ -103,7 +103,8 @@ fn compare(sample: Sample) {
     expect style == :labeled or not code.contains("goto")
     lines = code.lines()
     for run in verdict.runs {
-      var machine = Machine { answers: run.answers }
+      variables = Map.of(generate.indexes, index => (index, model.leftover))
+      var machine = Machine { answers: run.answers, variables }
       expect machine.run(lines) == run.value
       expect machine.trace == run.trace
     }
