@@ -13,6 +13,7 @@ None.
 7. A name that the package adds is never one of mine.
 8. If my return value is just a resource's name, that resource is never released on the way out, unless I said `.ignoring`.
 9. A release never uses what a transfer has taken or a step has released, whether its text names it or its acquisition is `.using` it.
+10. The generated code never changes an index that a held resource's release mentions, except to run the rounds that own that resource, or to release them.
 
 ## Other rules
 - Conditions are only text, so every combination of their outcomes counts as a path, even if two are the same.
@@ -46,3 +47,4 @@ None.
 - A release that's out of order is refused ahead of any fault in what's held or used, even one at an earlier step.
 - A `release` has no text, so `.ignoring` does nothing to it. What it's `.using` is used on every path, before it releases.
 - For the refusal about one variable, any assignment to the kept name in the step's code or condition counts, even beside other mentions, as in `p = get(); init(p);`, on a path that finishes, or if the step is `.ignoring` the name. It's only given if nothing else is refused.
+- Releasing what a loop keeps mentions each index that the loop's own index does. So while it's held under `refs[i]`, no loop can start on `i`.

@@ -148,6 +148,7 @@ The refusals above apply to paths with any number of rounds, and name a step ins
 - a kept name is handed over or released inside its loop, is acquired by an inner loop, or isn't acquired in the loop at all
 - it keeps one variable, as above
 - its index is blank, or is that of an enclosing loop, or of an earlier one whose kept resources may still be held
+- it can start while a resource is held whose release mentions its index, even one that's handed over later, or that an outer loop's earlier round has kept
 
 ## Releasing early
 ```stet
@@ -232,9 +233,7 @@ The rules on lines, loops, leaks, releases and values are the claims on `emit` a
 
 ### Where the proofs stop
 - Your text isn't parsed. The proofs assume that it doesn't return, throw, jump, or write to an index or the added variables.
-- They say when a release text runs, and not what its variables hold by then. So these can still be built, and release the wrong thing:
-  - A loop whose rounds keep their resources in one variable. Only some of those are refused.
-  - A release that reads a loop's index, if its resource was acquired outside that loop. If you acquire `slot[i]` and then loop over `i`, another slot is released.
+- They say when a release text runs, and not what its variables hold by then. So a loop whose rounds keep their resources in one variable can still be built, and release the wrong thing. Only some of those are refused.
 - They assume that an index lasts as long as the procedure. If it's part of a resource, as `dev->n` is, the cleanup may count it down after `dev` is gone. To have that refused, mark the kept acquisition `.using(["dev"])`.
 - They trust the code that tells whether two names are the same resource or index, and whether a step fills a name by assignment. They also assume that looking for a name doesn't panic.
 - They don't say that every block in the lines is closed, or that the flags and `result` are declared.

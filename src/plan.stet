@@ -266,12 +266,8 @@ fn Planner.repeat(edit self, repeat: Loop, edit held: List<Hold>) -> Stretch {
     is_planned([:repeat(repeat)], result.actions, result.exit, from, @point(held))
   }
 
+  @check_index(repeat, held)
   index = repeat.index
-  if @needs_index(index, held) {
-    name = @procedure.numbering.indexes.spellings[index]
-    fail Refusal { step: repeat.place, reason: :index_in_use(name) }
-  }
-
   @indexes.push(index)
   outer_keeps = replace(edit @keeps, repeat.keeps)
   kept = @kept_by(repeat)
@@ -298,6 +294,16 @@ fn Planner.repeat(edit self, repeat: Loop, edit held: List<Hold>) -> Stretch {
   _ = @indexes.pop()
   @keeps = outer_keeps
   stretch
+}
+
+// Starting the loop sets its index to 0.
+fn Planner.check_index(self, repeat: Loop, held: [Hold]) {
+  (step, name) = (repeat.place, @procedure.numbering.indexes.spellings[repeat.index])
+  if @needs_index(repeat.index, held) { fail Refusal { step, reason: :index_in_use(name) } }
+  if held.first_where(hold => hold.release.reads.has(repeat.index)) is some(hold) {
+    reason = Reason.release_needs_index(@procedure.names[hold.release.resource], name)
+    fail Refusal { step, reason }
+  }
 }
 
 fn is_in_loop(holds: [Hold], index: Index) -> Bool {

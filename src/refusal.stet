@@ -21,6 +21,8 @@ pub type Reason =
   | already_held(Text)
   | returns_released(Text)
   | index_in_use(Text)
+  // This names the resource that's held, and then the index that its release mentions.
+  | release_needs_index(Text, Text)
   | handed_over_each_round(Text)
   | released_each_round(Text)
   | kept_not_acquired(Text)
@@ -65,6 +67,8 @@ fn explain(reason: Reason) -> Text {
     :returns_released(name) =>
       "{name} is returned but may be released, so list it in `gives` or `if_held`"
     :index_in_use(index) => "another loop may still need the index {index}"
+    :release_needs_index(name, index) =>
+      "releasing {name} needs {index}, which this loop would change"
     :handed_over_each_round(name) =>
       "{name} is from before the loop, so a round that hands it over has to finish"
     :released_each_round(name) =>

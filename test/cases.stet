@@ -131,6 +131,21 @@ fn order_cases() -> List<Case> {
   ]
 }
 
+fn index_cases() -> List<Case> {
+  done = finish("0")
+  search = repeat("i", "i < 2", [])
+  lock = acquire("lock", "a[i] = get();", "put(a[i]);")
+  (over_i, over_j) = (rounds([call("work(0);")]), repeat("j", "j < n", [call("work(0);")]))
+  [
+    Case { steps: [search, lock, over_j, done], gets: "a2", expected: "work work work a2 = 0" },
+    Case {
+      steps: [search, lock, release("lock"), over_i, done],
+      gets: "a2",
+      expected: "a2 work work work = 0",
+    },
+  ]
+}
+
 fn support(target: Target) -> Text {
   match target {
     :c => """
@@ -201,7 +216,7 @@ fn locals(target: Target, n: Int) -> List<Text> {
 
 fn compare(target: Target, style: Style) {
   var procedures = "", calls = ""
-  all = loop_cases(target) + release_cases() + order_cases()
+  all = loop_cases(target) + release_cases() + order_cases() + index_cases()
   for at, case in all {
     description = Description {
       header: header(target, "f{at}", true),

@@ -19,8 +19,8 @@ fn needed(name: Str, index: Str) -> Text {
 test "a loop can't start while a held resource's release mentions its index" {
   (search, work) = (repeat("i", "busy[i]", []), over("i", [call("work(i);")]))
   later: List<Step> = each([], [give("locks[i]")], [release("locks[i]")])
-  expect verdict([search, each(lock(), branch("c", [lock()])), work] + later)
-    == "step 3: {needed("locks[i]", "i")}"
+  expect verdict([search, lock(), work] + later) == "step 3: {needed("locks[i]", "i")}"
+  expect verdict([search, branch("c", [lock()]), work]) == "step 3: {needed("locks[i]", "i")}"
   expect verdict([get("i"), over("i")]) == "step 2: {needed("i", "i")}"
   expect verdict([lock(), over("i", [finish("1")])]) == "step 2: {needed("locks[i]", "i")}"
 }

@@ -213,6 +213,7 @@ test "the random procedures with loops have each hard case, and each refusal" {
     "inner unwinding",
     "nested loops",
     "index_in_use",
+    "release_needs_index",
     "handed_over_each_round",
     "kept_not_acquired",
     "kept_in_inner_loop",
