@@ -1,8 +1,8 @@
 // The added code mustn't change an index that something still needs. test/cases.stet runs the
 // owner's examples that are built.
 
-import cleanup { Step, acquire, branch, call, finish, release, repeat }
-import ./samples { get, give, verdict }
+import cleanup { Step, acquire, branch, call, finish, release, repeat, transfer }
+import ./samples { blocked, get, give, verdict }
 
 fn over(index: Str, steps: List<Step> = [], keeps: List<Text> = []) -> Step {
   repeat(index, "{index} < n", steps, keeps)
@@ -57,4 +57,53 @@ test "releasing what a loop keeps needs each index that its own index mentions" 
   expect verdict([over("refs[i]", [hold], ["ref"]), over("i")]) == "step 2: {needed("ref", "i")}"
   expect verdict([over("refs[i]", [hold]), over("i")]) == "built"
   expect verdict([over("i", [over("refs[i]", [hold], ["ref"])]), over("i")]) == "built"
+}
+
+fn holding() -> Step {
+  over("dev->n", [acquire("ref", "hold();", "drop();")], ["ref"])
+}
+
+const lost_dev = "releasing ref uses dev, which may have been handed over"
+
+test "releasing what a loop keeps uses each resource that its index mentions" {
+  start: List<Step> = [get("dev"), holding()]
+  expect verdict(start + [give("dev")]) == "step 4: {lost_dev}"
+  expect verdict(start + [give("dev"), release("ref")]) == "step 4: {lost_dev}"
+  expect verdict(start + [release("dev")]) == "step 3: {blocked("dev", "ref")}"
+  expect verdict([get("list"), over("i", start + [give("dev")])]) == "step 2: {lost_dev}"
+  expect verdict([holding(), get("dev")])
+    == "step 2: releasing ref uses dev, which would be released first"
+}
+
+test "an exit inside the loop counts the index down too" {
+  leaving = branch("c", [give("dev"), finish("1")])
+  expect verdict([get("dev"), over("dev->n", [leaving, acquire("ref", "", "drop();")], ["ref"])])
+    == "step 2.loop.1.then.2: {lost_dev}"
+}
+
+test "the resource can go with the rounds, after them, or to the caller" {
+  rest: List<Step> = each(
+    [transfer(["dev", "ref"], "take(dev);")],
+    [release("ref"), give("dev")],
+    [branch("c", [finish("dev", ["dev"])])],
+  )
+
+  expect verdict([get("dev"), holding()] + rest) == "built"
+}
+
+test "releasing a round's own resource doesn't use the index" {
+  round = [acquire("ref", "hold();", "drop();"), branch("c", [give("dev"), finish("1")])]
+  expect verdict([get("dev"), over("dev->n", round)]) == "built"
+}
+
+test "only the loop can be `ignoring` what its index mentions" {
+  hold = acquire("ref", "hold();", "drop();")
+  expect verdict([get("dev"), holding().ignoring(["dev"]), give("dev")]) == "built"
+  expect verdict([get("dev"), over("dev->n", [hold.ignoring(["dev"])], ["ref"]), give("dev")])
+    == "step 4: {lost_dev}"
+}
+
+test "an index may mention the name that its loop keeps, as that name's own release may" {
+  (index, name) = each(("i", "i"), ("stack->n", "stack"))
+  expect verdict([over(index, [acquire(name, "push();", "pop();")], [name])]) == "built"
 }
