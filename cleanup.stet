@@ -148,7 +148,7 @@ pub fn build(description: Description) -> Procedure fails Refusal {
   }
 
   // No release uses what a transfer, an early release or a round's end has taken, whether it names
-  // it or its step is `.using` it.
+  // it, its step is `.using` it, or it's kept by a loop whose index names it.
   claim if succeeds {
     every answers: List<Bool> { not result.path(answers).release_uses_taken }
   }

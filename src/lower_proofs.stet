@@ -136,7 +136,7 @@ proof fn lower_loop(lowerer: Lowerer, inner: Lowerer, lowered: Loop, repeat: Rep
     inner.returns_value == lowerer.returns_value
   require inner.means_rounds(lowered, repeat)
   require lowerer.numbering.indexes.find(repeat.index) == lowered.index
-  require inner.keeping == keeping_of(repeat, lowerer.numbering)
+  require inner.keeping == keeping_of(repeat, site.marks(), lowerer.numbering)
   claim lowerer.means_step([:repeat(lowered)], :repeat(repeat), site)
 
   prove every run: Run {

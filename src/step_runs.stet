@@ -30,13 +30,18 @@ pub spec fn marks_of(step: Step, numbering: Numbering) -> Marks {
   }
 }
 
-// What the innermost loop keeps. Releasing those counts the loop's index down, so it also `reads`
-// the indexes that are mentioned in that one.
-pub data Keeping { resources: List<Resource> = [], reads: List<Index> = [] }
+// What the innermost loop keeps. Releasing those counts the loop's index down, so it `uses` the
+// resources that the index mentions, and `reads` the indexes.
+pub data Keeping {
+  resources: List<Resource> = [],
+  uses: List<Resource> = [],
+  reads: List<Index> = [],
+}
 
-pub spec fn keeping_of(repeat: Repeat, numbering: Numbering) -> Keeping {
+pub spec fn keeping_of(repeat: Repeat, marks: Marks, numbering: Numbering) -> Keeping {
   Keeping {
     resources: resources_named(repeat.keeps, numbering),
+    uses: numbering.names.mentioned_in(repeat.index).filter(used => not marks.ignored.has(used)),
     reads: numbering.indexes.mentioned_in(repeat.index),
   }
 }
@@ -96,7 +101,7 @@ pub spec fn after_step(
     }
     :repeat(repeat) => {
       index = numbering.indexes.find(repeat.index) else return Run { ..run, is_faulty: true }
-      inner = keeping_of(repeat, numbering)
+      inner = keeping_of(repeat, marks, numbering)
       after_repeats(repeat, inner, numbering, run.after_starting(index), run.history.answers.size)
         .after_loop(repeat.condition, inner.resources)
     }
@@ -147,9 +152,10 @@ pub spec fn after_acquire(
   // The release uses the other resources that it names, and all that the step is `.using`.
   named = numbering.names.mentioned_in(acquire.release)
   used = named.filter(other => not (marks.ignored + [resource]).has(other)) + marks.used
-  needs = used.map(needed => Need { holder: resource, needed })
-  reads = numbering.indexes.mentioned_in(acquire.release)
-    + if keeping.resources.has(resource) { keeping.reads } else { [] }
+  unwinding = if keeping.resources.has(resource) { keeping } else { Keeping {} }
+  needs = (used + unwinding.uses.filter(other => other != resource))
+    .map(needed => Need { holder: resource, needed })
+  reads = numbering.indexes.mentioned_in(acquire.release) + unwinding.reads
   run.after_acquiring(Release { resource, code, reads }, needs)
 }
 

@@ -16,6 +16,7 @@ fn support(target: Target, answers: Str) -> Text {
     :c => """
       #include <stdio.h>
       enum \{ a, b, c, d };
+      int _n[4];
       static const char *answers = "{answers}";
       int op(int n, int used) \{ (void)used; printf("%d ", n); return n; }
       int ask(int n, int used) \{ op(n, used); return *answers++ == '1'; }
@@ -25,6 +26,14 @@ fn support(target: Target, answers: Str) -> Text {
       #![allow(non_upper_case_globals, unused_assignments)]
       use std::sync::atomic::\{AtomicUsize, Ordering};
       const a: i32 = 0; const b: i32 = 1; const c: i32 = 2; const d: i32 = 3;
+      struct Counter(i32);
+      impl std::ops::Index<i32> for Counter \{
+          type Output = i32;
+          fn index(&self, _: i32) -> &i32 \{ &self.0 }
+      }
+      impl std::ops::IndexMut<i32> for Counter \{
+          fn index_mut(&mut self, _: i32) -> &mut i32 \{ &mut self.0 }
+      }
       static AT: AtomicUsize = AtomicUsize::new(0);
       fn op(n: i32, _: i32) -> i32 \{ print!("\{n} "); n }
       fn ask(n: i32, _: i32) -> bool \{
@@ -35,6 +44,7 @@ fn support(target: Target, answers: Str) -> Text {
       """
     :python => """
       a, b, c, d = range(4)
+      _n = [0] * 4
       answers = iter("{answers}")
       def op(n, _): print(n, end=" "); return n
       def ask(n, _): op(n, 0); return next(answers) == "1"
@@ -44,7 +54,10 @@ fn support(target: Target, answers: Str) -> Text {
 }
 
 fn declaration(target: Target, index: Str) -> Text {
+  is_embedded = index == generate.indexes[model.embedded_index]
   match target {
+    :c if is_embedded => "{index} = {model.leftover};"
+    :rust if is_embedded => "let mut _n = Counter({model.leftover});"
     :c => "int {index} = {model.leftover}; (void){index};"
     :rust => "let mut {index} = {model.leftover};"
     :python => "{index} = {model.leftover}"

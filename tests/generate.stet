@@ -7,8 +7,12 @@ import ./model { Action, Check, Code, Gifts, Held, Loop, Move }
 // There are few, so that moves often name the same one.
 pub const resources: List<Text> = ["a", "b", "c", "d"]
 
-// Rust doesn't warn if one of these is unused.
-pub const indexes: List<Text> = ["_i", "_j", "_k"]
+// Rust doesn't warn if one of these is unused. The last is inside a resource.
+pub const indexes: List<Text> = ["_i", "_j", "_k", "_n[d]"]
+
+fn owner_of(index: Int) -> Int? {
+  if index == model.embedded_index { resources.find("d") } else { none }
+}
 
 // A loop squares its number of paths, and the model follows each one.
 const max_paths = 400.0
@@ -149,7 +153,7 @@ fn Generator.loops(edit self) -> Move {
 fn Generator.release_one_arm(edit self, index: Int) -> Move {
   kept = [@resource(), @resource()]
   arms = kept.map(resource => Move {
-    action: :repeat(Loop { index, condition: @code(), moves: [@get(resource)], keeps: [resource] }),
+    action: :repeat(Loop { index, owner: owner_of(index), condition: @code(), moves: [@get(resource)], keeps: [resource] }),
   })
 
   either = Move { action: :choose(@code(), [arms[0]], [arms[1]]) }
@@ -171,9 +175,10 @@ fn Generator.repeat(edit self, index: Int) -> Move {
     if @rng.chance(0.7) { moves.push(@give(Gifts { always: [own] })) }
   }
 
+  if index + 1 < indexes.size and @rng.chance(0.25) { moves.push(@repeat(index + 1)) }
   if @has_releases and @rng.chance(0.1) { moves.push(@release()) }
   if @rng.chance(0.05) { keeps.push(@resource()) }
-  @marked(:repeat(Loop { index, condition: @code(), moves, keeps }))
+  @marked(:repeat(Loop { index, owner: owner_of(index), condition: @code(), moves, keeps }))
 }
 
 fn Generator.marked(edit self, action: Action) -> Move {
@@ -225,7 +230,7 @@ fn Generator.code(edit self) -> Code {
 }
 
 fn Generator.index_read(edit self) -> Int? {
-  if @has_loops and @rng.chance(0.15) { @rng.below(indexes.size) } else { none }
+  if @has_loops and @rng.chance(0.15) { @rng.below(model.embedded_index) } else { none }
 }
 
 // Half of these list one resource, and the rest list several. Now and then one is listed twice.
@@ -277,7 +282,8 @@ fn Scope.step(self, action: Action) -> Step {
       cleanup.branch(@call("ask", condition), @steps(then), @steps(otherwise))
     :repeat(repeat) => {
       index = indexes[repeat.index]
-      inner = Scope { offset: "{@offset} + {model.weight(repeat.index)} * {index}" }
+      var inner = copy self
+      if repeat.owner is none { inner.offset.add(" + {model.weight(repeat.index)} * {index}") }
       cleanup.repeat(
         index,
         @call("ask", repeat.condition),

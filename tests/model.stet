@@ -24,13 +24,18 @@ pub data Origin {
 }
 
 pub data Round { index: Int, number: Int }
-pub data Loop { index: Int, condition: Code, moves: List<Move>, keeps: List<Int> }
+
+// `owner` is the resource that the index is inside.
+pub data Loop { index: Int, owner: Int?, condition: Code, moves: List<Move>, keeps: List<Int> }
 
 // Every fault shows by the end of the second round.
 pub const max_rounds = 2
 
 // Code in a loop adds each index to its number, in a decimal place of its own.
 pub fn weight(index: Int) -> Int { 100_000 * 10.pow(index) }
+
+// This index is inside a resource. No code mentions it, since that would be a use by itself.
+pub const embedded_index = 3
 
 // An index that the code `reads` has a place above those.
 pub const reading_weight = 100_000_000
@@ -67,7 +72,7 @@ pub data Run {
   value: Int? = none,
   stack: List<Held> = [],
   handed_over: List<Int> = [],
-  counts: List<Int> = [leftover, leftover, leftover],
+  counts: List<Int> = [leftover, leftover, leftover, leftover],
 
   // For each loop that it's in, this has the round, and the stack at that round's start.
   rounds: List<Round> = [],
@@ -83,8 +88,9 @@ pub data Verdict {
   acquired: Set<Int> = Set(),
   listed: Set<Int> = Set(),
 
-  // What the innermost loop keeps.
+  // What the innermost loop keeps, and the resource that its index is inside.
   keeps: List<Int> = [],
+  owner: Int? = none,
 }
 
 pub fn judge(moves: [Move]) -> Verdict {
@@ -149,7 +155,10 @@ fn as_marked(move: Move) -> Action {
       :give(code?.without(ignored), gifts, check?.without(ignored), even_on_failure)
     :release(_, _) => move.action
     :choose(condition, then, otherwise) => :choose(condition.without(ignored), then, otherwise)
-    :repeat(it) => :repeat(Loop { ..it, condition: it.condition.without(ignored) })
+    :repeat(it) => {
+      owner = if ignored.any(resource => it.owner == resource) { none } else { it.owner }
+      :repeat(Loop { ..it, owner, condition: it.condition.without(ignored) })
+    }
     :leave(value, gifts) => :leave(value?.without(ignored), gifts)
   }
 }
@@ -205,7 +214,8 @@ fn Verdict.run(edit self, take run: Run, code: Code) -> Run {
 fn Run.number_of(self, code: Code) -> Int {
   if code.is_name { return code.number }
   read_value = if code.reads is some(index) { @counts[index] } else { 0 }
-  code.number + @rounds.sum(it => it.number * weight(it.index)) + read_value * reading_weight
+  mentioned = @rounds.filter(it => it.index != embedded_index)
+  code.number + mentioned.sum(it => it.number * weight(it.index)) + read_value * reading_weight
 }
 
 fn Verdict.run_all(edit self, runs: [Run], code: Code?) -> List<Run> {
@@ -235,7 +245,12 @@ fn Verdict.get(edit self, take run: Run, held: Held) -> Run {
 
   @acquired.add(held.resource)
   origin = Origin { rounds: run.rounds, number: run.number_of(held.release) }
-  run.stack.push(Held { ..held, origin })
+  var using = copy held.using
+  if @owner is some(owner) and owner != held.resource and @keeps.has(held.resource) {
+    using.push(owner)
+  }
+
+  run.stack.push(Held { ..held, using, origin })
   run.handed_over.retain(resource => resource != held.resource)
   run
 }
@@ -307,9 +322,13 @@ fn Verdict.repeat(edit self, repeat: Loop, using: [Int], start: [Run]) -> List<R
   if not can_keep(repeat) or start.any(run => run.needs_index(repeat.index)) { @is_faulty = true }
 
   outer_keeps = replace(edit @keeps, repeat.keeps)
+  outer_owner = replace(edit @owner, repeat.owner)
   var runs = copy start, ended = List<Run>(), kept_lists = Set<List<(Int, Int)>>()
   for number in 0..=max_rounds {
-    if runs.any(run => using.any(used => run.handed_over.has(used))) { @is_faulty = true }
+    if runs.any(run => run.handed_over.any(gone => using.has(gone) or repeat.owner == gone)) {
+      @is_faulty = true
+    }
+
     for edit run in runs { run.counts[repeat.index] = number }
     (going_on, done) = @split(runs, repeat.condition)
     ended.append(done)
@@ -327,6 +346,7 @@ fn Verdict.repeat(edit self, repeat: Loop, using: [Int], start: [Run]) -> List<R
 
   if kept_lists.size > 1 { @is_faulty = true }
   @keeps = outer_keeps
+  @owner = outer_owner
   for edit run in ended {
     origin = Origin {
       rounds: run.rounds + [Round { index: repeat.index, number: 0 }],
@@ -377,7 +397,7 @@ fn can_keep(repeat: Loop) -> Bool {
   acquired = acquired_by(inside)
   repeat.keeps.all(resource => acquired.has(resource)) and inside.all(action => match action {
     :get(_, held, _) => not repeat.keeps.has(held.resource)
-      or acquired.all(it => repeat.keeps.has(it) or not held.uses(it))
+      or acquired.all(it => repeat.keeps.has(it) or not (held.uses(it) or repeat.owner == it))
     :give(_, gifts, _, _) | :leave(_, gifts) => not gifts.all().any(gift => repeat.keeps.has(gift))
     :release(resource, _) => not repeat.keeps.has(resource)
     :repeat(inner) => not acquired_by(actions_in(inner.moves)).any(it => repeat.keeps.has(it))
