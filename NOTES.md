@@ -13,7 +13,7 @@ None.
 7. A name that the package adds is never one of mine.
 8. If my return value is just a resource's name, that resource is never released on the way out, unless I said `.ignoring`.
 9. A release never uses what a transfer has taken or a step has released, whether its text names it or its acquisition is `.using` it.
-10. The generated code never changes an index that a held resource's release mentions, except to run the rounds that own that resource, or to release them.
+10. The generated code never changes an index that a held resource's release mentions, except to run the rounds that own that resource, or to release them. It never touches an index inside a resource that's gone.
 
 ## Other rules
 - Conditions are only text, so every combination of their outcomes counts as a path, even if two are the same.
@@ -34,7 +34,7 @@ None.
 - The names that are added are `result`, `has_NAME` and `release_NAME`, with a number if the author's text, a resource's name or a template has that word.
 - In C, a value with a comma is put in parentheses where it's saved in `result`.
 - Handing over an older resource gives the later exits their own sequence, and not a flag.
-- A loop's `.using` and `.ignoring` cover its condition each time that it's asked, and not its steps.
+- A loop's `.using` and `.ignoring` cover its condition each time that it's asked, and not its steps. Its `.ignoring` also covers its index, even where that's counted down, and a kept acquisition's doesn't.
 - Inside its loop, a kept name means that round's resource alone. So `fails_if("fds[i] < 0", "fds[i]")` is built, and one kept resource's release may use an older one of the same round.
 - Listing a kept name in a `finish` inside its loop counts as handing it over there.
 - A path that finishes inside a round may acquire the kept resources in any order, with any release text, or not at all.
@@ -48,3 +48,4 @@ None.
 - A `release` has no text, so `.ignoring` does nothing to it. What it's `.using` is used on every path, before it releases.
 - For the refusal about one variable, any assignment to the kept name in the step's code or condition counts, even beside other mentions, as in `p = get(); init(p);`, on a path that finishes, or if the step is `.ignoring` the name. It's only given if nothing else is refused.
 - Releasing what a loop keeps mentions each index that the loop's own index does. So while it's held under `refs[i]`, no loop can start on `i`.
+- An index may mention a name that its own loop keeps, as that name's release may, since the loop uses the index before it acquires anything.

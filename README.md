@@ -136,6 +136,7 @@ The index is an integer variable that you declare, signed or unsigned. It starts
 
 - **A round's own resources** are those that it acquires and the loop doesn't keep, and what an inner loop keeps. They're released at the round's end, newest first. A later use is refused, in the same words as one after a handover.
 - **Kept resources** stay held, one for each round. An exit works out its value, and then counts the index back down to release them.
+- **Releasing what a loop keeps uses each resource that its index mentions.** With the index `dev->n`, handing dev over is refused if the kept rounds would be released later, just as if their release named dev.
 - **After the loop, a kept name stands for all of its rounds,** even if there were none. Handing it over hands over all of them, and leaves the other kept names held.
 - **Your text may only read the index.** That isn't checked. Writing to it, in the loop or while anything that it kept is held, makes the cleanup release the wrong rounds.
 - **A kept resource needs a place for each round,** as `q[i]` has, unless its release needs none, as with a lock or a stack. Only the plainest mistake is refused: a step that assigns to a kept name, as in `p = get();`, if the name doesn't mention its loop's index and the release mentions the name. So `get(&p);`, `p, err = get()`, a release that reaches `p` through an alias and `q[i / 2]` are all built, though their rounds share a variable.
@@ -234,7 +235,6 @@ The rules on lines, loops, leaks, releases and values are the claims on `emit` a
 ### Where the proofs stop
 - Your text isn't parsed. The proofs assume that it doesn't return, throw, jump, or write to an index or the added variables.
 - They say when a release text runs, and not what its variables hold by then. So a loop whose rounds keep their resources in one variable can still be built, and release the wrong thing. Only some of those are refused.
-- They assume that an index lasts as long as the procedure. If it's part of a resource, as `dev->n` is, the cleanup may count it down after `dev` is gone. To have that refused, mark the kept acquisition `.using(["dev"])`.
 - They trust the code that tells whether two names are the same resource or index, and whether a step fills a name by assignment. They also assume that looking for a name doesn't panic.
 - They don't say that every block in the lines is closed, or that the flags and `result` are declared.
 - They start from a `Step`. The short functions that make and mark steps, such as `transfer` and `.using`, are only tested.

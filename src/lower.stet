@@ -36,7 +36,8 @@ pub type Op =
   | repeat(Loop)
   | exit(Return)
 
-// `needs` has the other resources that the release names, and all that the step is `.using`.
+// `needs` has the other resources that the release names, and all that the step is `.using`. If
+// its loop keeps it, that includes those that the loop's index names.
 pub data Acquisition { release: Release, needs: List<Resource>, place: Place }
 
 // The caller only gets a resource after the cleanup, so the releases can still use it.
@@ -149,10 +150,11 @@ fn Lowerer.acquire(self, acquire: Acquire, step_site: Site) -> List<Op> {
   own_use: List<Op> = if reads_itself { [:use(resource, place)] } else { [] }
 
   code = @numbering.code_of(acquire.release) else panic("every release has been numbered")
-  var reads = @numbering.indexes.mentioned_in(acquire.release)
-  if @keeping.resources.has(resource) { reads.extend(@keeping.reads) }
+  unwinding = if @keeping.resources.has(resource) { @keeping } else { Keeping {} }
+  reads = @numbering.indexes.mentioned_in(acquire.release) + unwinding.reads
   release = Release { resource, code, reads }
-  needs = @used_by(acquire.release, site) + site.used
+  needs =
+    @used_by(acquire.release, site) + site.used + unwinding.uses.filter(other => other != resource)
   success = Op.acquire(Acquisition { release, needs, place })
   is_overwritten = acquire.failure is some(failure)
     and @numbering.names.is_assigned_in(resource, acquire.code, failure.condition)
@@ -235,9 +237,11 @@ fn Lowerer.repeat(self, repeat: Repeat, site: Site) -> List<Op> {
   if repeat.condition.is_blank() { fail Refusal { step: place, reason: :blank_condition } }
 
   index = @numbering.indexes.find(repeat.index) else panic("every index has been numbered")
-  uses = site.used + @used_by(repeat.index, site) + @used_by(repeat.condition, site)
+  index_uses = @used_by(repeat.index, site)
+  uses = site.used + index_uses + @used_by(repeat.condition, site)
   keeps = repeat.keeps.map(name => @resource(name, place))
-  keeping = Keeping { resources: keeps, reads: @numbering.indexes.mentioned_in(repeat.index) }
+  index_reads = @numbering.indexes.mentioned_in(repeat.index)
+  keeping = Keeping { resources: keeps, uses: index_uses, reads: index_reads }
   inner = Lowerer { ..self, keeping }
   body = inner.block(repeat.steps, "{place}.loop.")
   lowered = Loop { index, condition: repeat.condition, uses, body, keeps, place }

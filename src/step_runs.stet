@@ -153,8 +153,11 @@ pub spec fn after_acquire(
   named = numbering.names.mentioned_in(acquire.release)
   used = named.filter(other => not (marks.ignored + [resource]).has(other)) + marks.used
   unwinding = if keeping.resources.has(resource) { keeping } else { Keeping {} }
-  needs = (used + unwinding.uses.filter(other => other != resource))
-    .map(needed => Need { holder: resource, needed })
+  needs = (used + unwinding.uses.filter(other => other != resource)).map(needed => Need {
+    holder: resource,
+    needed,
+  })
+
   reads = numbering.indexes.mentioned_in(acquire.release) + unwinding.reads
   run.after_acquiring(Release { resource, code, reads }, needs)
 }

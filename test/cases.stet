@@ -131,12 +131,18 @@ fn order_cases() -> List<Case> {
   ]
 }
 
-fn index_cases() -> List<Case> {
+fn index_cases(target: Target) -> List<Case> {
   done = finish("0")
   search = repeat("i", "i < 2", [])
   lock = acquire("lock", "a[i] = get();", "put(a[i]);")
   (over_i, over_j) = (rounds([call("work(0);")]), repeat("j", "j < n", [call("work(0);")]))
+  index: Text = if target == :rust { "refs[dev as usize]" } else { "refs[dev]" }
+  holding = repeat(index, "{index} < n", [acquire("ref", "", "work(0);")], ["ref"])
+  together = [get("dev"), holding, transfer(["dev", "ref"], "put(dev);"), done]
+  in_turn = [get("dev"), holding, release("ref"), transfer(["dev"], "put(dev);"), done]
   [
+    Case { steps: together, gets: "dev", expected: "dev = 0" },
+    Case { steps: in_turn, gets: "dev", expected: "work work work dev = 0" },
     Case { steps: [search, lock, over_j, done], gets: "a2", expected: "work work work a2 = 0" },
     Case {
       steps: [search, lock, release("lock"), over_i, done],
@@ -150,7 +156,7 @@ fn support(target: Target) -> Text {
   match target {
     :c => """
       #include <stdio.h>
-      unsigned i, j, n, count, failing, bad_round, big_round;
+      unsigned i, j, n, refs[2], count, failing, bad_round, big_round;
       int buf, lock, list, item, tmp, dev, label, fd;
       int *bufs, room[3], a[3], b[3], row[3], cell[3], clk[3];
       void begin(int f, int x, int y) \{ count = 0; failing = f; bad_round = x; big_round = y; }
@@ -188,7 +194,7 @@ fn support(target: Target) -> Text {
       fn show(value: i32) \{ println!("= \{value}"); }
       """
     :python => """
-      a, b, row, cell, clk = ([0] * 3 for _ in range(5))
+      a, b, row, cell, clk, refs = ([0] * 3 for _ in range(6))
       def begin(*given): global state; state = [0, *given]
       def get(): state[0] += 1; return 0 if state[0] == state[1] else state[0]
       def open_file(_): return get() or -5
@@ -209,6 +215,7 @@ fn locals(target: Target, n: Int) -> List<Text> {
   if target != :rust { return ["n = {n};"] }
   [
     "let [mut i, mut j, n] = [7, 7, {n}usize];",
+    "let mut refs = [7usize; 2];",
     "let [mut buf, mut lock, mut list, mut item, mut tmp, mut dev, mut label, mut fd] = [0; 8];",
     "let [mut bufs, mut a, mut b, mut row, mut cell, mut clk] = [[0; 3]; 6];",
   ]
@@ -216,7 +223,7 @@ fn locals(target: Target, n: Int) -> List<Text> {
 
 fn compare(target: Target, style: Style) {
   var procedures = "", calls = ""
-  all = loop_cases(target) + release_cases() + order_cases() + index_cases()
+  all = loop_cases(target) + release_cases() + order_cases() + index_cases(target)
   for at, case in all {
     description = Description {
       header: header(target, "f{at}", true),

@@ -26,6 +26,7 @@ fn support(target: Target, answers: Str) -> Text {
       #![allow(non_upper_case_globals, unused_assignments)]
       use std::sync::atomic::\{AtomicUsize, Ordering};
       const a: i32 = 0; const b: i32 = 1; const c: i32 = 2; const d: i32 = 3;
+      #[allow(dead_code)]
       struct Counter(i32);
       impl std::ops::Index<i32> for Counter \{
           type Output = i32;

@@ -153,7 +153,13 @@ fn Generator.loops(edit self) -> Move {
 fn Generator.release_one_arm(edit self, index: Int) -> Move {
   kept = [@resource(), @resource()]
   arms = kept.map(resource => Move {
-    action: :repeat(Loop { index, owner: owner_of(index), condition: @code(), moves: [@get(resource)], keeps: [resource] }),
+    action: :repeat(Loop {
+      index,
+      owner: owner_of(index),
+      condition: @code(),
+      moves: [@get(resource)],
+      keeps: [resource],
+    }),
   })
 
   either = Move { action: :choose(@code(), [arms[0]], [arms[1]]) }
@@ -283,7 +289,10 @@ fn Scope.step(self, action: Action) -> Step {
     :repeat(repeat) => {
       index = indexes[repeat.index]
       var inner = copy self
-      if repeat.owner is none { inner.offset.add(" + {model.weight(repeat.index)} * {index}") }
+      if repeat.owner is none {
+        inner.offset.add(" + {model.weight(repeat.index)} * {index}")
+      }
+
       cleanup.repeat(
         index,
         @call("ask", repeat.condition),
