@@ -1,6 +1,8 @@
 // The code that's emitted for what a loop keeps, and the ways of keeping that are refused.
 
-import cleanup { Failure, Step, Style, acquire, branch, call, fails_if, finish, repeat, transfer }
+import cleanup {
+  Failure, Step, Style, acquire, branch, call, fails_if, finish, release, repeat, transfer,
+}
 import ./samples { get, give, keeping, returning_int, stale, use, verdict }
 
 test "the exits in a loop and after it share one unwinding" {
@@ -309,4 +311,64 @@ test "other kept names need no index" {
   expect verdict([repeat("i", "i < n", [step, get("own")], [name])]) == "built"
   expect verdict([get(name), give(name), repeat("i", "i < n", [step.ignoring([name])], [name])])
     == "built"
+}
+
+fn pushing(name: Str) -> Step {
+  repeat("i", "i < n", [acquire(name, "{name} = push(s);", "pop(s);")], [name])
+}
+
+test "a loop that keeps a name doesn't make it usable again, since it may run no rounds" {
+  (parting, how): (Step, Text) = each(
+    (release("node"), "released"),
+    (give("node"), "handed over"),
+    (branch("c", [release("node")], [release("node")]), "released"),
+  )
+
+  step = each(
+    use("node"),
+    give("node"),
+    branch("node->ready", []),
+    release("node").using(["node"]),
+    repeat("j", "more(node)", []),
+  )
+
+  expect verdict([get("node"), parting, pushing("node"), step])
+    == "step 4: node is used after it may have been {how}"
+}
+
+test "one path that parts with the name before the loop is enough, and so is a round's end" {
+  expect verdict([branch("c", [get("node"), give("node")]), pushing("node"), use("node")])
+    == "step 3: {stale("node")}"
+  expect verdict([repeat("j", "c", [pushing("node"), use("node")])])
+    == "step 1.loop.2: {stale("node")}"
+  expect verdict([pushing("node"), use("node")]) == "built"
+}
+
+test "a later release can't use such a name, but one of the same round can" {
+  start: List<Step> = [get("node"), give("node")]
+  link = acquire("link", "", "unlink(node);")
+  expect verdict(start + [pushing("node"), link])
+    == "step 5: releasing link uses node, which may have been handed over"
+  node = acquire("node", "get(&node);", "put(node);")
+  expect verdict(start + [repeat("i", "c", [node, link], ["node", "link"])]) == "built"
+}
+
+test "its rounds can still be handed over or released, but only once" {
+  start = [get("node"), each(release("node"), give("node")), pushing("node")]
+  (parting, how): (Step, Text) = each(
+    (release("node", each(false, true)), "released"),
+    (transfer(["node"], "take(s);"), "handed over"),
+    (transfer([], "take(s);", if_held: ["node"]), "handed over"),
+  )
+
+  expect verdict(start[..] + [parting, get("node"), use("node")]) == "built"
+  expect verdict(start[..] + [branch("c", [finish("1", ["node"])])]) == "built"
+  expect verdict(start[..] + [parting, transfer([], "", if_held: ["node"])])
+    == "step 5: node is used after it may have been {how}"
+}
+
+test "a kept name that mentions its loop's index can be used after the loop" {
+  expect verdict([pushing("m[i]"), release("m[i]"), pushing("m[i]"), use("m[i]")]) == "built"
+  expect verdict([get("m[j]"), release("m[j]"), pushing("m[j]"), use("m[j]")])
+    == "step 4: m[j] is used after it may have been released"
 }
