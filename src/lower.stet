@@ -45,13 +45,15 @@ pub data Handover { resource: Resource, is_optional: Bool, is_to_caller: Bool, p
 pub data Disposal { resource: Resource, is_optional: Bool, place: Place }
 pub data Fork { condition: Text, then: List<Op>, otherwise: List<Op> }
 
-// `uses` has the resources that are used each time that the condition is asked.
+// `uses` has the resources that are used each time that the condition is asked. `indexed` has the
+// kept ones whose names mention the index.
 pub data Loop {
   index: Index,
   condition: Text,
   uses: List<Resource>,
   body: List<Op>,
   keeps: List<Resource>,
+  indexed: List<Resource>,
   place: Place,
 }
 
@@ -244,7 +246,8 @@ fn Lowerer.repeat(self, repeat: Repeat, site: Site) -> List<Op> {
   keeping = Keeping { resources: keeps, uses: index_uses, reads: index_reads }
   inner = Lowerer { ..self, keeping }
   body = inner.block(repeat.steps, "{place}.loop.")
-  lowered = Loop { index, condition: repeat.condition, uses, body, keeps, place }
+  indexed = keeps.filter(resource => @numbering.is_indexed(resource, index))
+  lowered = Loop { index, condition: repeat.condition, uses, body, keeps, indexed, place }
   rounds.check_keeps(lowered, @numbering.names.spellings)
   proof lower_loop(self, inner, lowered, repeat, site)
   [:repeat(lowered)]

@@ -137,6 +137,8 @@ proof fn lower_loop(lowerer: Lowerer, inner: Lowerer, lowered: Loop, repeat: Rep
   require inner.means_rounds(lowered, repeat)
   require lowerer.numbering.indexes.find(repeat.index) == lowered.index
   require inner.keeping == keeping_of(repeat, site.marks(), lowerer.numbering)
+  require lowered.indexed
+    == lowered.keeps.filter(resource => lowerer.numbering.is_indexed(resource, lowered.index))
   claim lowerer.means_step([:repeat(lowered)], :repeat(repeat), site)
 
   prove every run: Run {

@@ -1,6 +1,7 @@
 // Numbers a description's resources, indexes and release texts. That's done before it's lowered,
 // since a release can mention a resource that's acquired later.
 
+import ./holds { Index, Resource }
 import ./mentions { Names }
 import ../steps { Step }
 
@@ -14,6 +15,11 @@ pub fn Numbering.of(block: [Step]) -> Numbering {
 }
 
 pub fn Numbering.code_of(self, release: Str) -> Int? { @codes.get(release) }
+
+// Whether the resource's name mentions the index, as `q[i]` does.
+pub fn Numbering.is_indexed(self, resource: Resource, index: Index) -> Bool {
+  @names.spellings.get(resource) is some(name) and @indexes.mentioned_in(name).has(index)
+}
 
 // Lists the release texts by their numbers.
 pub fn Numbering.release_codes(self) -> List<Text> {

@@ -270,7 +270,7 @@ fn State.repeat(edit self, repeat: Loop, names: [Text]) {
   }
 
   spec steady = self
-  @end_loop(repeat.keeps, outer_kept)
+  @end_loop(repeat.keeps, repeat.indexed, outer_kept)
   proof track_loop(repeat, old self, steady, self)
 }
 
@@ -320,9 +320,9 @@ fn State.set_kept_aside(edit self, keeps: [Resource], place: Place, names: [Text
 }
 
 // From here on, each kept name stands for all of its rounds.
-fn State.end_loop(edit self, keeps: [Resource], take outer_kept: List<Resource>) {
+fn State.end_loop(edit self, keeps: [Resource], indexed: [Resource], take outer_kept: List<Resource>) {
   proved require @depth > 0, @kept == outer_kept + keeps
-  claim tracks_end(keeps, old self, self)
+  claim tracks_end(keeps, indexed, old self, self)
   claim @depth == old @depth - 1 and @kept == outer_kept and @statuses.size == old @statuses.size
 
   @depth -= 1
@@ -331,7 +331,7 @@ fn State.end_loop(edit self, keeps: [Resource], take outer_kept: List<Resource>)
   @needs.add_all(@set_aside.filter(need => need.is_among(keeps)))
   @set_aside.retain(need => not need.is_among(keeps))
   @loose.retain(need => not keeps.has(need.needed))
-  proof track_end(keeps, old self, self)
+  proof track_end(keeps, indexed, old self, self)
 }
 
 fn State.release_own(edit self, place: Place, names: [Text]) {

@@ -265,16 +265,16 @@ proof fn track_release(own: [Resource], before: State, after: State) {
   }
 }
 
-spec fn tracks_end(keeps: [Resource], before: State, after: State) -> Bool {
+spec fn tracks_end(keeps: [Resource], indexed: [Resource], before: State, after: State) -> Bool {
   opaque
   every run: Run {
     every condition: Text {
-      if allows(before, run) { allows(after, run.after_loop(condition, keeps)) }
+      if allows(before, run) { allows(after, run.after_loop(condition, keeps, indexed)) }
     }
   }
 }
 
-proof fn track_end(keeps: [Resource], before: State, after: State) {
+proof fn track_end(keeps: [Resource], indexed: [Resource], before: State, after: State) {
   require only_changes(keeps, before, after), after.depth == before.depth - 1
   require before.kept == after.kept + keeps
   require every resource in keeps { has_depth(after.statuses[resource], after.depth) }
@@ -284,17 +284,17 @@ proof fn track_end(keeps: [Resource], before: State, after: State) {
     if is_among(need, keeps) { after.needs.has(need) } else { after.set_aside.has(need) }
   }
 
-  claim tracks_end(keeps, before, after)
+  claim tracks_end(keeps, indexed, before, after)
 
   // An importer's proof needs these steps.
   prove every run: Run {
     every condition: Text {
       if allows(before, run) and not run.has_finished {
-        allows_holds(after, run.after_loop(condition, keeps))
+        allows_holds(after, run.after_loop(condition, keeps, indexed))
       }
     }
   } by {
-    end = run.after_loop(condition, keeps)
+    end = run.after_loop(condition, keeps, indexed)
     prove end.rounds.size == after.depth
     prove every resource in keeps { end.holds(resource) }
     prove every name in run.names { end.holds(name.resource) }
@@ -348,7 +348,7 @@ proof fn track_rounds(repeat: Loop, head: State, start: Run, count: Int) {
 
 proof fn track_loop(repeat: Loop, before: State, head: State, after: State) {
   require is_inside(head, repeat.keeps, before)
-  require is_steady(repeat, head), tracks_end(repeat.keeps, head, after)
+  require is_steady(repeat, head), tracks_end(repeat.keeps, repeat.indexed, head, after)
   claim tracks_op(:repeat(repeat), before, after)
 
   prove every run: Run {

@@ -15,7 +15,7 @@ pub spec fn misuses(op: Op, run: Run) -> Bool {
   if run.has_finished { return false }
   match op {
     :run(_) | :acquire(_) | :overwrite(_) | :exit(_) => false
-    :use(resource, _) => run.gone.has(resource)
+    :use(resource, _) => not run.can_use(resource)
 
     // To return a resource "if it's held" does nothing on a path where it isn't.
     :hand_over(handover) =>
@@ -34,7 +34,7 @@ pub spec fn misuses(op: Op, run: Run) -> Bool {
 // This covers the first `count` rounds, and the condition before and after each of them.
 pub spec fn rounds_misuse(repeat: Loop, start: Run, count: Int) -> Bool {
   end = after_rounds(repeat, start, count)
-  if not end.has_finished and any resource in repeat.uses { end.gone.has(resource) } { return true }
+  if not end.has_finished and any resource in repeat.uses { not end.can_use(resource) } { return true }
   if count <= 0 { return false }
   run = after_rounds(repeat, start, count - 1)
   rounds_misuse(repeat, start, count - 1)

@@ -81,8 +81,11 @@ pub spec data Run {
   set_aside: List<Need> = [],
 
   // These have what a transfer, an early release or a round's end has taken since it was last
-  // acquired or assigned to. What's `gone` includes what the caller is given too.
+  // acquired or assigned to. It can't be used.
   taken: List<Resource> = [],
+
+  // These can't be handed over or released again. That includes what the caller is given, and
+  // leaves out a name that a loop has since kept, even with no rounds.
   gone: List<Resource> = [],
 
   // It acquired what it still held or what an older release uses, or had to hand over, release or
@@ -113,6 +116,10 @@ pub spec fn Run.outcome(self) -> Outcome? {
 
 pub spec fn Run.holds(self, resource: Resource) -> Bool {
   any name in @names { name.resource == resource }
+}
+
+pub spec fn Run.can_use(self, resource: Resource) -> Bool {
+  not @taken.has(resource) and not @gone.has(resource)
 }
 
 pub spec fn Run.after_code(self, code: Text) -> Run {
@@ -267,8 +274,12 @@ pub spec fn Run.after_releasing_own(self, keeps: [Resource]) -> Run {
 }
 
 // Asks the condition for the last time, unless the run finished inside the loop.
-pub spec fn Run.after_loop(self, condition: Text, keeps: [Resource]) -> Run {
+//
+// Only a round makes a kept name new, unless it's `indexed`, and so stands for no variable if there
+// were none. What a past round's release needs is that round's own.
+pub spec fn Run.after_loop(self, condition: Text, keeps: [Resource], indexed: [Resource]) -> Run {
   if @has_finished { return self }
+  past_needs = @set_aside.filter(need => is_among(need, keeps))
   depth = max(@rounds.size - 1, 0)
   Run {
     ..self,
@@ -276,9 +287,11 @@ pub spec fn Run.after_loop(self, condition: Text, keeps: [Resource]) -> Run {
     rounds: @rounds[..depth],
     names: @names.filter(name => not keeps.has(name.resource))
       + keeps.map(resource => Name { resource, depth }),
-    needs: @needs + @set_aside.filter(need => is_among(need, keeps)),
+    needs: @needs + past_needs,
     set_aside: @set_aside.filter(need => not is_among(need, keeps)),
-    taken: @taken.filter(resource => not keeps.has(resource)),
+    taken: @taken.filter(resource => {
+      not indexed.has(resource) and every need in past_needs { need.needed != resource }
+    }),
     gone: @gone.filter(resource => not keeps.has(resource)),
   }
 }
@@ -311,7 +324,7 @@ pub spec fn after_op(op: Op, run: Run) -> Run {
       repeat,
       run.after_starting(repeat.index),
       run.history.answers.size,
-    ).after_loop(repeat.condition, repeat.keeps)
+    ).after_loop(repeat.condition, repeat.keeps, repeat.indexed)
     :exit(exit) => run.after_finishing(exit.value, exit.returned)
   }
 }

@@ -102,8 +102,9 @@ pub spec fn after_step(
     :repeat(repeat) => {
       index = numbering.indexes.find(repeat.index) else return Run { ..run, is_faulty: true }
       inner = keeping_of(repeat, marks, numbering)
+      indexed = inner.resources.filter(resource => numbering.is_indexed(resource, index))
       after_repeats(repeat, inner, numbering, run.after_starting(index), run.history.answers.size)
-        .after_loop(repeat.condition, inner.resources)
+        .after_loop(repeat.condition, inner.resources, indexed)
     }
     :finish(finish) => after_gives(finish.gives, true, numbering, run)
       .after_finishing(finish.value, returned_by(finish, marks, numbering))

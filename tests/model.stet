@@ -256,8 +256,10 @@ fn Verdict.get(edit self, take run: Run, held: Held) -> Run {
 }
 
 fn Verdict.give(edit self, take run: Run, gifts: Gifts) -> Run {
-  for gift in gifts.all() {
-    if run.handed_over.has(gift) { @is_faulty = true }
+  for at, gift in gifts.all() {
+    // A kept name's rounds can be handed over, even if there were none and it can't be used.
+    is_held = run.stack.any(held => held.is_named(gift)) and not gifts.all()[..at].has(gift)
+    if run.handed_over.has(gift) and not is_held { @is_faulty = true }
     run.handed_over.push(gift)
   }
 
@@ -356,7 +358,6 @@ fn Verdict.repeat(edit self, repeat: Loop, using: [Int], start: [Run]) -> List<R
     for resource in repeat.keeps {
       number = kept_lists.keys().first()?.first_where(it => it.0 == resource)?.1 else 0
       run.stack.push(Held { resource, release: Code { number, used: none }, origin })
-      run.handed_over.retain(other => other != resource)
     }
   }
 
