@@ -138,6 +138,7 @@ The index is an integer variable that you declare, signed or unsigned. It starts
 - **Kept resources** stay held, one for each round. An exit works out its value, and then counts the index back down to release them.
 - **Releasing what a loop keeps uses each resource that its index mentions.** With the index `dev->n`, handing dev over is refused if the kept rounds would be released later, just as if their release named dev.
 - **After the loop, a kept name stands for all of its rounds,** even if there were none. Handing it over hands over all of them, and leaves the other kept names held.
+- **A loop doesn't make a name usable again,** since it may run no rounds. If the name may have been released or handed over before the loop, using it afterward is refused, though its rounds can still be handed over or released. That doesn't cover a kept name that mentions its loop's index, so a use of `q[i]` after the loop is built, even if `q[i]` was released before it and no round runs.
 - **Your text may only read the index.** That isn't checked. Writing to it, in the loop or while anything that it kept is held, makes the cleanup release the wrong rounds.
 - **A kept resource needs a place for each round,** as `q[i]` has, unless its release needs none, as with a lock or a stack. Only the plainest mistake is refused: a step that assigns to a kept name, as in `p = get();`, if the name doesn't mention its loop's index and the release mentions the name. So `get(&p);`, `p, err = get()`, a release that reaches `p` through an alias and `q[i / 2]` are all built, though their rounds share a variable.
 - **A kept name is only found in text as it's spelled,** so declare a use of `q[0]` or `q[j]` with `.using(["q[i]"])`.

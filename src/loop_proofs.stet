@@ -432,7 +432,8 @@ proof fn plan_one_round(
     at_most_one_round(repeat, started, run.history.answers.size)
     two_actions(:start(repeat.index), leaving, start)
     ended = after_rounds(repeat, started, run.history.answers.size)
-    prove after_ops([:repeat(repeat)], run) == ended.after_loop(repeat.condition, repeat.keeps, repeat.indexed)
+    prove after_ops([:repeat(repeat)], run)
+      == ended.after_loop(repeat.condition, repeat.keeps, repeat.indexed)
     if run.history.next_answer() {
       prove after_stretch(actions, none, start) == after_stretch(ending.actions, ending.exit, asked)
     } else {

@@ -15,7 +15,17 @@ import ./runs { History, Run, after_op, after_ops, after_rounds, always_finishes
 // Each Bool is true if it's so on some path to this point. A release, by a step or at a round's
 // end, counts as a handover, and `is_released` is only for wording a refusal about the first. The
 // depths count the loops that the resource was acquired in, on the paths that hold it.
-data Status { depths: Depths?, is_missing: Bool, is_handed_over: Bool, is_released: Bool = false }
+//
+// A name `is_stale` if it was handed over, and a loop has since kept it. Its rounds are held, but
+// if there were none, its variable still has the old value.
+data Status {
+  depths: Depths?,
+  is_missing: Bool,
+  is_handed_over: Bool,
+  is_stale: Bool = false,
+  is_released: Bool = false,
+}
+
 data Depths { least: Int, most: Int }
 
 const untouched = Status { depths: none, is_missing: true, is_handed_over: false }
@@ -27,6 +37,8 @@ fn held_at(depth: Int) -> Status {
 
 fn Status.is_held(self) -> Bool { @depths is not none }
 
+fn Status.can_be_used(self) -> Bool { not @is_handed_over and not @is_stale }
+
 fn Status.joined(self, other: Status) -> Status {
   var depths = @depths else other.depths
   if @depths is some(ours) and other.depths is some(theirs) {
@@ -37,6 +49,7 @@ fn Status.joined(self, other: Status) -> Status {
     depths,
     is_missing: @is_missing or other.is_missing,
     is_handed_over: @is_handed_over or other.is_handed_over,
+    is_stale: @is_stale or other.is_stale,
     is_released: @is_released or other.is_released,
   }
 }
@@ -119,13 +132,13 @@ fn State.follow(edit self, ops: [Op], names: [Text]) {
 fn State.use(self, resource: Resource, place: Place, names: [Text]) {
   claim if succeeds { is_usable(self, resource) }
 
-  if not @statuses[resource].is_handed_over { return }
-  name = names[resource]
-  if @statuses[resource].is_released {
-    fail Refusal { step: place, reason: :used_after_release(name) }
-  }
+  if not @statuses[resource].can_be_used() { fail @late_use(resource, place, names) }
+}
 
-  fail Refusal { step: place, reason: :used_after_handover(name) }
+fn State.late_use(self, resource: Resource, step: Place, names: [Text]) -> Refusal {
+  name = names[resource]
+  if @statuses[resource].is_released { return Refusal { step, reason: :used_after_release(name) } }
+  Refusal { step, reason: :used_after_handover(name) }
 }
 
 fn State.acquire(edit self, acquisition: Acquisition, names: [Text]) {
@@ -148,7 +161,7 @@ fn State.acquire(edit self, acquisition: Acquisition, names: [Text]) {
   for needed in acquisition.needs {
     need = Need { holder: resource, needed }
     @add_need(need)
-    if @statuses[needed].is_handed_over { @unmet.add(need) }
+    if not @statuses[needed].can_be_used() { @unmet.add(need) }
   }
 
   @statuses[resource] = held_at(@depth)
@@ -169,6 +182,7 @@ fn State.overwrite(edit self, resource: Resource) {
   claim tracks_op(:overwrite(resource), old self, self)
 
   @statuses[resource].is_handed_over = false
+  @statuses[resource].is_stale = false
   @statuses[resource].is_released = false
 }
 
@@ -178,7 +192,10 @@ fn State.hand_over(edit self, handover: Handover, names: [Text]) {
   resource = handover.resource
 
   // A transfer's code runs on every path, even for an optional resource. A return has no such code.
-  if not (handover.is_optional and handover.is_to_caller) { @use(resource, handover.place, names) }
+  if @statuses[resource].is_handed_over and not (handover.is_optional and handover.is_to_caller) {
+    fail @late_use(resource, handover.place, names)
+  }
+
   if @statuses[resource].is_missing and not handover.is_optional {
     fail Refusal { step: handover.place, reason: :not_held(names[resource]) }
   }
@@ -205,7 +222,10 @@ fn State.release(edit self, disposal: Disposal, names: [Text]) {
   claim if succeeds { tracks_op(:release(disposal), old self, self) }
 
   Disposal { resource, is_optional, place } = disposal
-  if not is_optional { @use(resource, place, names) }
+  if @statuses[resource].is_handed_over and not is_optional {
+    fail @late_use(resource, place, names)
+  }
+
   if @statuses[resource].is_missing and not is_optional {
     fail Refusal { step: place, reason: :released_not_held(names[resource]) }
   }
@@ -320,14 +340,25 @@ fn State.set_kept_aside(edit self, keeps: [Resource], place: Place, names: [Text
 }
 
 // From here on, each kept name stands for all of its rounds.
-fn State.end_loop(edit self, keeps: [Resource], indexed: [Resource], take outer_kept: List<Resource>) {
+fn State.end_loop(
+  edit self,
+  keeps: [Resource],
+  indexed: [Resource],
+  take outer_kept: List<Resource>,
+) {
   proved require @depth > 0, @kept == outer_kept + keeps
   claim tracks_end(keeps, indexed, old self, self)
   claim @depth == old @depth - 1 and @kept == outer_kept and @statuses.size == old @statuses.size
 
   @depth -= 1
   @kept = outer_kept
-  for resource in keeps { @statuses[resource] = held_at(@depth) }
+  for resource in keeps {
+    status = @statuses[resource]
+    is_stale = not status.can_be_used() and not indexed.has(resource)
+    is_released = is_stale and status.is_released
+    @statuses[resource] = Status { ..held_at(@depth), is_stale, is_released }
+  }
+
   @needs.add_all(@set_aside.filter(need => need.is_among(keeps)))
   @set_aside.retain(need => not need.is_among(keeps))
   @loose.retain(need => not keeps.has(need.needed))

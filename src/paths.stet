@@ -34,7 +34,10 @@ pub spec fn misuses(op: Op, run: Run) -> Bool {
 // This covers the first `count` rounds, and the condition before and after each of them.
 pub spec fn rounds_misuse(repeat: Loop, start: Run, count: Int) -> Bool {
   end = after_rounds(repeat, start, count)
-  if not end.has_finished and any resource in repeat.uses { not end.can_use(resource) } { return true }
+  if not end.has_finished and any resource in repeat.uses { not end.can_use(resource) } {
+    return true
+  }
+
   if count <= 0 { return false }
   run = after_rounds(repeat, start, count - 1)
   rounds_misuse(repeat, start, count - 1)

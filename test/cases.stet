@@ -140,7 +140,14 @@ fn index_cases(target: Target) -> List<Case> {
   holding = repeat(index, "{index} < n", [acquire("ref", "", "work(0);")], ["ref"])
   together = [get("dev"), holding, transfer(["dev", "ref"], "put(dev);"), done]
   in_turn = [get("dev"), holding, release("ref"), transfer(["dev"], "put(dev);"), done]
+  pushing = rounds([acquire("item", "item = get();", "work(0);")], ["item"])
+  freed: List<Step> = [get("item"), release("item"), pushing]
+  taken = freed + [transfer(["item"], "take(0);"), done]
   [
+    Case { steps: freed + [done], gets: "x", expected: "x work work work = 0" },
+    Case { steps: freed + [release("item"), done], gets: "x", expected: "x work work work = 0" },
+    Case { steps: freed + [release("item"), done], gets: "x", n: 0, expected: "x = 0" },
+    Case { steps: taken, gets: "x", expected: "x = 0" },
     Case { steps: together, gets: "dev", expected: "dev = 0" },
     Case { steps: in_turn, gets: "dev", expected: "work work work dev = 0" },
     Case { steps: [search, lock, over_j, done], gets: "a2", expected: "work work work a2 = 0" },
