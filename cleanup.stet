@@ -13,6 +13,7 @@ import ./src/nested
 import ./src/numbering { Numbering }
 import ./src/order
 import ./src/ownership
+import ./src/paths { has_misreading }
 import ./src/plan { Plan }
 import ./src/plan_runs { planned_outcome }
 import ./src/refusal
@@ -157,6 +158,12 @@ pub fn build(description: Description) -> Procedure fails Refusal {
   // under, or that a held resource's release mentions.
   claim if succeeds {
     every answers: List<Bool> { not result.path(answers).reuses_index }
+  }
+
+  // No text mentions an index that an early release or a round's end has counted down.
+  claim if succeeds {
+    last lower.lower returned found
+      and every history: History { not has_misreading(found.ops, Run { history }) }
   }
 
   lowered = lower.lower(description)

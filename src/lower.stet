@@ -27,6 +27,7 @@ pub type Place = Text
 pub type Op =
   | run(Text)
   | use(Resource, Place)
+  | read_index(Index, Place)
   | acquire(Acquisition)
   // An acquisition failed, but the name no longer has the value that was handed over.
   | overwrite(Resource)
@@ -45,12 +46,13 @@ pub data Handover { resource: Resource, is_optional: Bool, is_to_caller: Bool, p
 pub data Disposal { resource: Resource, is_optional: Bool, place: Place }
 pub data Fork { condition: Text, then: List<Op>, otherwise: List<Op> }
 
-// `uses` has the resources that are used each time that the condition is asked. `indexed` has the
-// kept ones whose names mention the index.
+// `uses` and `reads` have the resources and the indexes that are needed each time that the
+// condition is asked. `indexed` has the kept resources whose names mention the index.
 pub data Loop {
   index: Index,
   condition: Text,
   uses: List<Resource>,
+  reads: List<Index>,
   body: List<Op>,
   keeps: List<Resource>,
   indexed: List<Resource>,
@@ -243,11 +245,12 @@ fn Lowerer.repeat(self, repeat: Repeat, site: Site) -> List<Op> {
   uses = site.used + index_uses + @used_by(repeat.condition, site)
   keeps = repeat.keeps.map(name => @resource(name, place))
   index_reads = @numbering.indexes.mentioned_in(repeat.index)
+  reads = index_reads + @numbering.indexes.mentioned_in(repeat.condition)
   keeping = Keeping { resources: keeps, uses: index_uses, reads: index_reads }
   inner = Lowerer { ..self, keeping }
   body = inner.block(repeat.steps, "{place}.loop.")
   indexed = keeps.filter(resource => @numbering.is_indexed(resource, index))
-  lowered = Loop { index, condition: repeat.condition, uses, body, keeps, indexed, place }
+  lowered = Loop { index, condition: repeat.condition, uses, reads, body, keeps, indexed, place }
   rounds.check_keeps(lowered, @numbering.names.spellings)
   proof lower_loop(self, inner, lowered, repeat, site)
   [:repeat(lowered)]
@@ -394,6 +397,7 @@ fn Lowerer.uses(self, code: Str, site: Site) -> List<Op> {
   claim is_idle(result)
 
   @used_by(code, site).map(resource => Op.use(resource, site.place))
+    + @numbering.indexes.mentioned_in(code).map(index => Op.read_index(index, site.place))
 }
 
 fn Lowerer.used_by(self, code: Str, site: Site) -> List<Resource> {

@@ -2,9 +2,9 @@
 
 part of lower
 
-// The operations only note uses, which do nothing when they run.
+// The operations only note uses and reads, which do nothing when they run.
 spec fn is_idle(ops: [Op]) -> Bool {
-  every op in ops { op is :use(_, _) }
+  every op in ops { op is :use(_, _) | :read_index(_, _) }
 }
 
 proof fn stays_idle(ops: [Op]) {

@@ -93,6 +93,8 @@ fn Mention.is_passed_by_address(self) -> Bool {
 }
 
 fn Names.mentions(self, code: Str) -> List<Mention> {
+  if @spellings.is_empty() { return [] }
+
   tokens = tokenize(code)
   var found = List<Mention>()
   for start, first in tokens {

@@ -27,7 +27,13 @@ fn add_released(ops: [Op], edit released: Set<Resource>) {
         add_released(fork.otherwise, edit released)
       }
       :repeat(repeat) => add_released(repeat.body, edit released)
-      :run(_) | :use(_, _) | :acquire(_) | :overwrite(_) | :hand_over(_) | :exit(_) => {}
+      :run(_)
+        | :use(_, _)
+        | :read_index(_, _)
+        | :acquire(_)
+        | :overwrite(_)
+        | :hand_over(_)
+        | :exit(_) => {}
     }
   }
 }
@@ -35,7 +41,7 @@ fn add_released(ops: [Op], edit released: Set<Resource>) {
 fn State.follow(edit self, ops: [Op], names: [Text]) {
   for op in ops {
     match op {
-      :run(_) | :use(_, _) | :overwrite(_) | :exit(_) => {}
+      :run(_) | :use(_, _) | :read_index(_, _) | :overwrite(_) | :exit(_) => {}
       :acquire(acquisition) => @acquire([acquisition.release.resource])
       :hand_over(handover) => @part_with(handover.resource)
       :release(disposal) => @release(disposal, names)

@@ -101,7 +101,7 @@ fn State.follow(edit self, ops: [Op], names: [Text]) {
 
     spec before = self
     match op {
-      :run(_) => {}
+      :run(_) | :read_index(_, _) => {}
       :use(resource, place) => @use(resource, place, names)
       :acquire(acquisition) => @acquire(acquisition, names)
       :overwrite(resource) => @overwrite(resource)

@@ -1,7 +1,7 @@
 // What it means to run a procedure, for claims. A run keeps a real stack of what it holds, and
 // knows nothing of flags or shared cleanup.
 
-import ./holds { Index, Need, Release, Resource }
+import ./holds { Index, Need, Resource }
 import ./lower { Loop, Op }
 
 pub spec data Round { index: Index, number: Int }
@@ -29,6 +29,9 @@ pub spec fn Held.alternates_with(self, other: Held, indexes: [Index]) -> Bool {
 
 // A name that's held, and the number of loops around the steps that hold it.
 pub spec data Name { resource: Resource, depth: Int }
+
+// A name whose loop has ended, after one round or more. Releasing it counts the index down.
+pub spec data Counter { name: Name, index: Index }
 
 // What can be seen from outside. Each of these runs one piece of the author's text. A release
 // runs with each index as it is in the `rounds` of what's released.
@@ -88,6 +91,11 @@ pub spec data Run {
   // leaves out a name that a loop has since kept, even with no rounds.
   gone: List<Resource> = [],
 
+  // These have the names that stand for past rounds, and the indexes that releasing such a name has
+  // counted down, since the last loop that started on them.
+  counters: List<Counter> = [],
+  counted_down: List<Index> = [],
+
   // It acquired what it still held or what an older release uses, or had to hand over, release or
   // keep what it didn't hold.
   is_faulty: Bool = false,
@@ -130,25 +138,23 @@ pub spec fn Run.after_asking(self, condition: Text) -> Run {
   Run { ..self, history: @history.after_asking(condition) }
 }
 
-pub spec fn Run.after_acquiring(self, release: Release, needs: [Need]) -> Run {
-  held = Held {
-    resource: release.resource,
-    code: release.code,
-    reads: release.reads,
-    rounds: @rounds,
-  }
-
+pub spec fn Run.after_acquiring(
+  self,
+  resource: Resource,
+  code: Int,
+  reads: [Index],
+  needs: [Need],
+) -> Run {
+  held = Held { resource, code, reads, rounds: @rounds }
   Run {
     ..self,
     held: @held + [held],
-    names: @names + [Name { resource: release.resource, depth: @rounds.size }],
+    names: @names + [Name { resource, depth: @rounds.size }],
     acquired: @acquired + [held],
     needs: @needs + needs,
-    taken: @taken.filter(resource => resource != release.resource),
-    gone: @gone.filter(resource => resource != release.resource),
-    is_faulty: @is_faulty
-      or @holds(release.resource)
-      or any need in @needs { need.needed == release.resource },
+    taken: @taken.filter(other => other != resource),
+    gone: @gone.filter(other => other != resource),
+    is_faulty: @is_faulty or @holds(resource) or any need in @needs { need.needed == resource },
   }
 }
 
@@ -170,6 +176,7 @@ pub spec fn Run.after_giving(
     ..self,
     held: @held.filter(held => held.resource != resource),
     names: @names.filter(name => name.resource != resource),
+    counters: @counters.filter(counter => counter.name.resource != resource),
     given: @given + @held.filter(held => held.resource == resource),
     needs: @needs.filter(need => need.holder != resource),
     taken: if is_to_caller { @taken } else { @taken + [resource] },
@@ -196,6 +203,11 @@ pub spec fn Run.after_releasing_early(self, resource: Resource, is_optional: Boo
     held: @held.filter(held => held.resource != resource),
     names: @names.filter(name => name.resource != resource),
     needs: @needs.filter(need => need.holder != resource),
+    counters: @counters.filter(counter => counter.name.resource != resource),
+    counted_down: @counted_down
+      + @counters
+        .filter(counter => counter.name.resource == resource)
+        .map(counter => counter.index),
     taken: if @holds(resource) { @taken + [resource] } else { @taken },
     gone: if @holds(resource) { @gone + [resource] } else { @gone },
     is_faulty: @is_faulty or not (is_optional or @holds(resource)),
@@ -222,6 +234,7 @@ pub spec fn Run.after_starting(self, index: Index) -> Run {
   Run {
     ..self,
     rounds: @rounds + [Round { index, number: 0 }],
+    counted_down: @counted_down.filter(other => other != index),
     reuses_index: @reuses_index
       or has_index(@rounds, index)
       or any held in @held { has_index(held.rounds, index) or held.reads.has(index) },
@@ -265,6 +278,11 @@ pub spec fn Run.after_releasing_own(self, keeps: [Resource]) -> Run {
     rounds: @rounds[..@rounds.size - 1] + [Round { ..round, number: round.number + 1 }],
     names: @names.filter(name => name.depth < @rounds.size),
     needs: @needs.filter(need => not own.has(need.holder)),
+    counters: @counters.filter(counter => counter.name.depth < @rounds.size),
+    counted_down: @counted_down
+      + @counters
+        .filter(counter => counter.name.depth >= @rounds.size)
+        .map(counter => counter.index),
     taken: @taken + own,
     gone: @gone + own,
     release_uses_taken: @release_uses_taken
@@ -287,6 +305,12 @@ pub spec fn Run.after_loop(self, condition: Text, keeps: [Resource], indexed: [R
     rounds: @rounds[..depth],
     names: @names.filter(name => not keeps.has(name.resource))
       + keeps.map(resource => Name { resource, depth }),
+    counters: if @rounds.last() is some(round) and round.number > 0 {
+      @counters
+        + keeps.map(resource => Counter { name: Name { resource, depth }, index: round.index })
+    } else {
+      @counters
+    },
     needs: @needs + past_needs,
     set_aside: @set_aside.filter(need => not is_among(need, keeps)),
     taken: @taken.filter(resource => {
@@ -305,11 +329,11 @@ pub spec fn after_op(op: Op, run: Run) -> Run {
   if run.has_finished { return run }
   match op {
     :run(code) => run.after_code(code)
-    :use(_, _) => run
+    :use(_, _) | :read_index(_, _) => run
     :acquire(acquisition) => {
       release = acquisition.release
       needs = acquisition.needs.map(needed => Need { holder: release.resource, needed })
-      run.after_acquiring(release, needs)
+      run.after_acquiring(release.resource, release.code, release.reads, needs)
     }
     :overwrite(resource) => run.after_overwriting(resource)
     :hand_over(handover) =>

@@ -3,7 +3,7 @@
 // The numbering only says which names are the same resource or index, and which release text is
 // which.
 
-import ./holds { Index, Need, Release, Resource }
+import ./holds { Index, Need, Resource }
 import ./numbering { Numbering }
 import ./runs { History, Run }
 import ../steps { Acquire, Action, Description, Failure, Finish, Gives, Repeat, Step }
@@ -160,7 +160,7 @@ pub spec fn after_acquire(
   })
 
   reads = numbering.indexes.mentioned_in(acquire.release) + unwinding.reads
-  run.after_acquiring(Release { resource, code, reads }, needs)
+  run.after_acquiring(resource, code, reads, needs)
 }
 
 // A name that the step fills by assignment is new, even though the step failed.

@@ -166,6 +166,7 @@ fn Generator.release_one_arm(edit self, index: Int) -> Move {
   Move { action: :choose(@code(), [either, Move { action: :release(kept[0], true) }], []) }
 }
 
+// allow(may-not-terminate): each inner loop has a later index, and there are only a few.
 fn Generator.repeat(edit self, index: Int) -> Move {
   var keeps = List.filled_by(resources.size, resource => resource)
   @rng.shuffle(edit keeps)
@@ -232,7 +233,8 @@ fn Generator.code_or_blank(edit self) -> Code? {
 
 fn Generator.code(edit self) -> Code {
   @count += 1
-  Code { number: @count, used: if @rng.chance(0.2) { @resource() } else { none } }
+  used = if @rng.chance(0.2) { some(@resource()) } else { none }
+  Code { number: @count, used, reads: @index_read() }
 }
 
 fn Generator.index_read(edit self) -> Int? {

@@ -72,7 +72,11 @@ pub data Run {
   value: Int? = none,
   stack: List<Held> = [],
   handed_over: List<Int> = [],
+
+  // Each index has the number of rounds that its last loop has run. Releasing what that loop kept
+  // spoils it.
   counts: List<Int> = [leftover, leftover, leftover, leftover],
+  spoiled: List<Int> = [],
 
   // For each loop that it's in, this has the round, and the stack at that round's start.
   rounds: List<Round> = [],
@@ -207,6 +211,7 @@ fn Verdict.step(edit self, action: Action, using: [Int], take runs: List<Run>) -
 
 fn Verdict.run(edit self, take run: Run, code: Code) -> Run {
   if code.used is some(resource) and run.handed_over.has(resource) { @is_faulty = true }
+  if run.spoiled.any(index => code.reads == index) { @is_faulty = true }
   if not code.is_name { run.trace.push(run.number_of(code)) }
   run
 }
@@ -243,6 +248,7 @@ fn Verdict.get(edit self, take run: Run, held: Held) -> Run {
     }
   }
 
+  if run.spoiled.any(index => held.release.reads == index) { @is_faulty = true }
   @acquired.add(held.resource)
   origin = Origin { rounds: run.rounds, number: run.number_of(held.release) }
   var using = copy held.using
@@ -313,7 +319,7 @@ fn Verdict.release_above(edit self, take run: Run, size: Int) -> Run {
     if run.handed_over.any(taken => held.uses(taken)) { @is_faulty = true }
     run.trace.push(held.origin.number)
     if held.origin.is_past and held.origin.rounds.last() is some(round) {
-      run.counts[round.index] = 0
+      run.spoiled.push(round.index)
     }
   }
 
@@ -331,7 +337,11 @@ fn Verdict.repeat(edit self, repeat: Loop, using: [Int], start: [Run]) -> List<R
       @is_faulty = true
     }
 
-    for edit run in runs { run.counts[repeat.index] = number }
+    for edit run in runs {
+      run.counts[repeat.index] = number
+      run.spoiled.retain(index => index != repeat.index)
+    }
+
     (going_on, done) = @split(runs, repeat.condition)
     ended.append(done)
     if number == max_rounds or going_on.is_empty() { break }
