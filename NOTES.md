@@ -50,3 +50,6 @@ None.
 - Releasing what a loop keeps mentions each index that the loop's own index does. So while it's held under `refs[i]`, no loop can start on `i`.
 - An index may mention a name that its own loop keeps, as that name's release may, since the loop uses the index before it acquires anything.
 - What an outer loop's earlier round released at its end counts as released before an inner loop. So if that loop keeps a name with no index, the outer round can't use the name after it.
+- A release text that mentions an index that may have been counted down is refused at its acquisition, even if that resource is handed over later.
+- `.using` and `.ignoring` only take resources, so neither changes which indexes a text mentions. The names that a step lists aren't text.
+- The refusal about an index that was counted down is only given if nothing else is refused, apart from keeping one variable.

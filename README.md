@@ -139,6 +139,7 @@ The index is an integer variable that you declare, signed or unsigned. It starts
 - **Releasing what a loop keeps uses each resource that its index mentions.** With the index `dev->n`, handing dev over is refused if the kept rounds would be released later, just as if their release named dev.
 - **After the loop, a kept name stands for all of its rounds,** even if there were none. Handing it over hands over all of them, and leaves the other kept names held.
 - **A loop doesn't make a name usable again,** since it may run no rounds. If the name may have been released or handed over before the loop, using it afterward is refused, though its rounds can still be handed over or released. That doesn't cover a kept name that mentions its loop's index, so a use of `q[i]` after the loop is built, even if `q[i]` was released before it and no round runs.
+- **An index can't be read once it may have been counted down,** by an early release, or by a round's end that releases what an inner loop kept. Any of your text that mentions it is refused, including a release, an outer loop's condition and another loop's index, until a loop starts on it again. Handing the kept names over leaves the index as it was.
 - **Your text may only read the index.** That isn't checked. Writing to it, in the loop or while anything that it kept is held, makes the cleanup release the wrong rounds.
 - **A kept resource needs a place for each round,** as `q[i]` has, unless its release needs none, as with a lock or a stack. Only the plainest mistake is refused: a step that assigns to a kept name, as in `p = get();`, if the name doesn't mention its loop's index and the release mentions the name. So `get(&p);`, `p, err = get()`, a release that reaches `p` through an alias and `q[i / 2]` are all built, though their rounds share a variable.
 - **A kept name is only found in text as it's spelled,** so declare a use of `q[0]` or `q[j]` with `.using(["q[i]"])`.
@@ -203,7 +204,7 @@ int probe(struct dev *dev)
 - **Every path has to hold the resource,** unless you say `if_held: true`. Then it does nothing on a path that doesn't, even one that released it or handed it over earlier.
 - **It has to be the newest resource that's held.** It's refused if any path that holds it still holds a newer one, even one that's handed over later. If you mean another order, use a transfer, as in `transfer(["power"], "power_off(dev);")`.
 - **No later exit or round's end releases it again.** As after a handover, later uses are refused, including those by another resource's release, and the name can be acquired again.
-- **After a loop, a kept name releases all of its rounds,** newest first, each with its own index. That may change the index, so don't read it afterward, in a step or in the release of something acquired since the loop.
+- **After a loop, a kept name releases all of its rounds,** newest first, each with its own index. That counts the index down, so your text can't mention it again until another loop starts on it.
 - **Two names that one loop keeps alternate,** so neither can be released while the other is held. Hand the other over first.
 
 ## Emitting it

@@ -5,6 +5,7 @@
 
 pub module
 
+import ./src/counts
 import ./src/labeled
 import ./src/line_runs { body_outcome }
 import ./src/lines
@@ -187,6 +188,7 @@ pub fn build(description: Description) -> Procedure fails Refusal {
   }
 
   planned = plan.plan(lowered)
+  counts.check(lowered)
   variables.check(description.steps, lowered.numbering)
   Procedure {
     frame,

@@ -23,6 +23,7 @@ pub type Reason =
   | index_in_use(Text)
   // This names the resource that's held, and then the index that its release mentions.
   | release_needs_index(Text, Text)
+  | read_after_counting_down(Text)
   | handed_over_each_round(Text)
   | released_each_round(Text)
   | kept_not_acquired(Text)
@@ -69,6 +70,7 @@ fn explain(reason: Reason) -> Text {
     :index_in_use(index) => "another loop may still need the index {index}"
     :release_needs_index(name, index) =>
       "releasing {name} needs {index}, which this loop would change"
+    :read_after_counting_down(index) => "{index} is read after it may have been counted down"
     :handed_over_each_round(name) =>
       "{name} is from before the loop, so a round that hands it over has to finish"
     :released_each_round(name) =>

@@ -159,6 +159,29 @@ fn index_cases(target: Target) -> List<Case> {
   ]
 }
 
+// Ten items are handled in batches of four, and `put` shows each batch's size as "#4".
+fn count_cases(target: Target) -> List<Case> {
+  (i, j): (Text, Text) = if target == :rust { ("i as i32", "j as i32") } else { ("i", "j") }
+  and_also: Text = if target == :python { "and" } else { "&&" }
+  or_else: Text = if target == :python { "or" } else { "||" }
+  batch =
+    repeat("j", "j < 4 {and_also} 4 * i + j < 10", [acquire("b[j]", "", "work(0);")], ["b[j]"])
+  given = repeat("i", "i == 0 {or_else} j == 4", [batch, transfer(["b[j]"], "put({j});")])
+  used = rounds([batch, call("put({j});").using(["b[j]"])])
+  kept = rounds([get("a[i]")], ["a[i]"])
+  again = [kept, release("a[i]"), rounds([]), finish(i)]
+  [
+    Case { steps: [given, finish("0")], gets: "", expected: "#4 #4 #2 = 0" },
+    Case {
+      steps: [used, finish("0")],
+      gets: "",
+      expected: "#4 work work work work #4 work work work work #2 work work = 0",
+    },
+    Case { steps: [kept, finish(i)], gets: "a0 a1 a2", expected: "a2 a1 a0 = 3" },
+    Case { steps: again, gets: "a0 a1 a2", expected: "a2 a1 a0 = 3" },
+  ]
+}
+
 fn support(target: Target) -> Text {
   match target {
     :c => """
@@ -230,7 +253,11 @@ fn locals(target: Target, n: Int) -> List<Text> {
 
 fn compare(target: Target, style: Style) {
   var procedures = "", calls = ""
-  all = loop_cases(target) + release_cases() + order_cases() + index_cases(target)
+  all = loop_cases(target)
+    + release_cases()
+    + order_cases()
+    + index_cases(target)
+    + count_cases(target)
   for at, case in all {
     description = Description {
       header: header(target, "f{at}", true),

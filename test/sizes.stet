@@ -95,6 +95,14 @@ fn run_loops() {
   }
 
   run("200 loops deep", deep, 200, 200)
+
+  // Each level starts on an index that the innermost one counts down.
+  deep = [repeat("k", "c", [acquire("a", "", "put(base);")], ["a"])]
+  for name in names(200) {
+    deep = [repeat("k", "c", []), repeat("at_{name}", "c", deep)]
+  }
+
+  run("200 loops deep, with an index counted down", deep, 1, 1)
 }
 
 fn run_releases() {

@@ -214,6 +214,7 @@ test "the random procedures with loops have each hard case, and each refusal" {
     "nested loops",
     "index_in_use",
     "release_needs_index",
+    "read_after_counting_down",
     "handed_over_each_round",
     "kept_not_acquired",
     "kept_in_inner_loop",
