@@ -246,8 +246,7 @@ proof fn whole_plan(
   require only_drops(actions, planned.body.actions, flags)
   require every link in to.links { only_tests([link.cleanup], flags) }
 
-  claim planned_outcome(planned, history) == after_ops(ops, Run { history }).outcome()
-  claim not after_ops(ops, Run { history }).reuses_index
+  claim is_faithful(planned, after_ops(ops, Run { history }), history)
 
   start = Progress { history }
   on_path(ops, actions, planned.body.exit, from, to, start, Run { history })

@@ -25,6 +25,7 @@ spec fn is_own_hold(hold: Hold, repeat: Loop, indexes: [Index], at_start: [Hold]
 spec fn is_head(index: Index, past: [Hold], from: Point, head: Point) -> Bool {
   not from.indexes.has(index)
     and is_outside(from.held, index)
+    and (every hold in from.held { not hold.release.reads.has(index) })
     and (every hold in past { hold.is_held == :yes and hold.release.counter() == index })
     and head == Point { ..from, held: from.held + past, indexes: from.indexes + [index] }
 }
@@ -251,19 +252,10 @@ proof fn plan_round(
     }
   } by {
     on_path(repeat.body, rounds.actions, none, head, end, start, run)
-    so_far = after_actions(rounds.actions, start)
-    end_round(
-      repeat,
-      rounds.own,
-      past,
-      kept,
-      own,
-      from,
-      head,
-      end,
-      so_far,
-      after_ops(repeat.body, run),
-    )
+    (so_far, run_so_far) = (after_actions(rounds.actions, start), after_ops(repeat.body, run))
+    if not run_so_far.releases_out_of_order {
+      end_round(repeat, rounds.own, past, kept, own, from, head, end, so_far, run_so_far)
+    }
   }
 }
 
@@ -309,16 +301,12 @@ proof fn plan_rounds(
   if count > 0 {
     plan_rounds(repeat, rounds, head, between, start, run, count - 1)
     so_far = after_planned_rounds(rounds, start, count - 1)
-    if so_far.exit is none {
+    run_so_far = after_rounds(repeat, run, count - 1)
+    if run_so_far.releases_out_of_order {
+      ops_follow_on(repeat.body, run_so_far.after_asking(repeat.condition))
+    } else if so_far.exit is none {
       asked = Progress { ..so_far, history: so_far.history.after_asking(rounds.condition) }
-      steady_from(
-        repeat,
-        rounds,
-        head,
-        between,
-        asked,
-        after_rounds(repeat, run, count - 1).after_asking(repeat.condition),
-      )
+      steady_from(repeat, rounds, head, between, asked, run_so_far.after_asking(repeat.condition))
     }
   }
 }
@@ -364,7 +352,7 @@ proof fn plan_loop(
     plan_rounds(repeat, rounds, head, between, first, started, count)
     (last, ended) =
       (after_planned_rounds(rounds, first, count), after_rounds(repeat, started, count))
-    end_loop(repeat, last, ended, between, to)
+    if not ended.releases_out_of_order { end_loop(repeat, last, ended, between, to) }
     two_actions(:start(repeat.index), :repeat(rounds), start)
   }
 }
@@ -375,13 +363,25 @@ proof fn two_actions(first: Action, second: Action, start: Progress) {
 
 proof fn at_most_one_round(repeat: Loop, start: Run, count: Int) {
   spec end = after_ops(repeat.body, start.after_asking(repeat.condition))
+  spec run = after_rounds(repeat, start, count)
 
-  require end.has_finished
+  require end.has_finished or end.releases_out_of_order
 
-  claim after_rounds(repeat, start, count)
-    == if count > 0 and start.has_another_round() { end } else { start }
+  claim if count <= 0 or not start.has_another_round() {
+    run == start
+  } else if end.releases_out_of_order {
+    run.releases_out_of_order
+  } else {
+    run == end
+  }
 
-  if count > 0 { at_most_one_round(repeat, start, count - 1) }
+  if count > 0 {
+    at_most_one_round(repeat, start, count - 1)
+    ops_follow_on(
+      repeat.body,
+      after_rounds(repeat, start, count - 1).after_asking(repeat.condition),
+    )
+  }
 }
 
 proof fn plan_one_round(
@@ -429,9 +429,9 @@ proof fn plan_one_round(
       asked,
       started.after_asking(repeat.condition),
     )
-    at_most_one_round(repeat, started, run.history.answers.size)
     two_actions(:start(repeat.index), leaving, start)
     ended = after_rounds(repeat, started, run.history.answers.size)
+    at_most_one_round(repeat, started, run.history.answers.size)
     prove after_ops([:repeat(repeat)], run)
       == ended.after_loop(repeat.condition, repeat.keeps, repeat.indexed)
     if run.history.next_answer() {

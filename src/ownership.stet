@@ -352,7 +352,10 @@ fn State.end_loop(
 
   @depth -= 1
   @kept = outer_kept
-  for resource in keeps {
+  for at, resource in keeps {
+    invariant only_changes(keeps[..at], old self, self)
+    invariant every done in keeps[..at] { is_kept(done, indexed, old self, self) }
+
     status = @statuses[resource]
     is_stale = not status.can_be_used() and not indexed.has(resource)
     is_released = is_stale and status.is_released

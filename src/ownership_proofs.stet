@@ -18,7 +18,7 @@ spec fn allows_holds(state: State, run: Run) -> Bool {
     })
     and (every resource, status in state.statuses { run.holds(resource) or status.is_missing })
     and (every resource in run.taken { not is_usable(state, resource) })
-    and every resource in run.gone { not is_usable(state, resource) }
+    and every resource in run.gone { may_be_gone(state, resource) }
 }
 
 spec fn has_depth(status: Status, depth: Int) -> Bool {
@@ -26,7 +26,11 @@ spec fn has_depth(status: Status, depth: Int) -> Bool {
 }
 
 spec fn is_usable(state: State, resource: Resource) -> Bool {
-  state.statuses.get(resource) is some(status) and not status.is_handed_over
+  state.statuses.get(resource) is some(status) and not status.is_handed_over and not status.is_stale
+}
+
+spec fn may_be_gone(state: State, resource: Resource) -> Bool {
+  if state.statuses.get(resource) is some(status) { status.is_handed_over } else { true }
 }
 
 spec fn may_hold(state: State, resource: Resource) -> Bool {
@@ -88,6 +92,7 @@ spec fn is_no_looser(wider: State, state: State) -> Bool {
 spec fn covers(wider: Status, status: Status) -> Bool {
   (wider.is_missing or not status.is_missing)
     and (wider.is_handed_over or not status.is_handed_over)
+    and (wider.is_stale or not status.is_stale)
     and if status.depths is some(depths) {
       wider.depths is some(range) and range.least <= depths.least and depths.most <= range.most
     }
@@ -128,7 +133,7 @@ proof fn track_handover(handover: Handover, before: State, after: State) {
   require after.statuses[resource].is_missing, after.statuses[resource].is_handed_over
   require is_alike(after, before), after.set_aside.has_all(before.set_aside)
   require before.loose.has_all(after.loose)
-  require (handover.is_optional and handover.is_to_caller) or is_usable(before, resource)
+  require (handover.is_optional and handover.is_to_caller) or not may_be_gone(before, resource)
   require every other, status in before.statuses {
     other == resource or after.statuses[other] == status
   }
@@ -150,7 +155,7 @@ proof fn track_disposal(disposal: Disposal, before: State, after: State) {
 
   require only_changes([resource], before, after), is_alike(after, before)
   require disposal.is_optional
-    or (is_usable(before, resource) and not before.statuses[resource].is_missing)
+    or (not may_be_gone(before, resource) and not before.statuses[resource].is_missing)
   require if may_hold(before, resource) {
     after.statuses[resource].is_missing and after.statuses[resource].is_handed_over
   } else {
@@ -202,6 +207,7 @@ proof fn track_keeping(keeps: [Resource], before: State, after: State) {
     not before.statuses[resource].is_missing
       and after.statuses[resource].is_missing
       and after.statuses[resource].is_handed_over == before.statuses[resource].is_handed_over
+      and after.statuses[resource].is_stale == before.statuses[resource].is_stale
   }
 
   require every need in before.needs {
@@ -274,10 +280,17 @@ spec fn tracks_end(keeps: [Resource], indexed: [Resource], before: State, after:
   }
 }
 
+// The name is held after its loop, which hasn't made it usable unless it's indexed.
+spec fn is_kept(resource: Resource, indexed: [Resource], before: State, after: State) -> Bool {
+  after.statuses.get(resource) is some(status)
+    and has_depth(status, after.depth)
+    and (indexed.has(resource) or is_usable(before, resource) or status.is_stale)
+}
+
 proof fn track_end(keeps: [Resource], indexed: [Resource], before: State, after: State) {
   require only_changes(keeps, before, after), after.depth == before.depth - 1
   require before.kept == after.kept + keeps
-  require every resource in keeps { has_depth(after.statuses[resource], after.depth) }
+  require every resource in keeps { is_kept(resource, indexed, before, after) }
   require after.needs.has_all(before.needs), after.unmet.has_all(before.unmet)
   require every need in after.loose { before.loose.has(need) and not keeps.has(need.needed) }
   require every need in before.set_aside {

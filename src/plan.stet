@@ -15,9 +15,12 @@ import ./plan_runs {
 }
 import ./refusal { Reason, Refusal }
 import ./rounds { kept_acquisitions }
-import ./runs { History, Round, Run, after_ops, after_rounds, ops_in_turn }
+import ./runs {
+  History, Round, Run, after_ops, after_rounds, finished_runs_stay, indexes_of, ops_follow_on,
+  ops_in_turn,
+}
 import ./stacks {
-  are_outside, is_round, leaves_index, releases_one_resource, releases_the_stack,
+  are_outside, is_on_the_stack, is_round, leaves_index, releases_one_resource, releases_the_stack,
   stand_after_acquiring, stand_after_giving, stand_after_round, stand_after_starting, stand_for,
   stand_with_other_counts, those,
 }
@@ -67,12 +70,20 @@ type Planner {
 // Planned operations. `exit` is none if some path through them carries on.
 data Stretch { actions: List<Action>, exit: Exit? }
 
+pub spec fn is_faithful(planned: Plan, run: Run, history: History) -> Bool {
+  if not run.releases_out_of_order {
+    planned_outcome(planned, history) == run.outcome()
+      and not run.reuses_index
+      and not run.ends_round_out_of_order
+  }
+}
+
 pub fn plan(procedure: Lowered) -> Plan {
-  // On every path, the plan does just what the operations do with a real stack.
+  // On every path, the plan does just what the operations do with a real stack, so long as their
+  // early releases are in order.
   claim if succeeds {
     every history: History {
-      run = after_ops(procedure.ops, Run { history })
-      planned_outcome(result, history) == run.outcome() and not run.reuses_index
+      is_faithful(result, after_ops(procedure.ops, Run { history }), history)
     }
   }
 
@@ -86,8 +97,7 @@ pub fn plan(procedure: Lowered) -> Plan {
   flags = Map.of(needed.keys().sorted(), flag => (flag, planner.flags[flag]))
   planned = Plan { body: Ending { actions: stretch.actions, exit }, chains: planner.chains, flags }
   prove every history: History {
-    run = after_ops(procedure.ops, Run { history })
-    planned_outcome(planned, history) == run.outcome() and not run.reuses_index
+    is_faithful(planned, after_ops(procedure.ops, Run { history }), history)
   } by {
     whole_plan(procedure.ops, actions, planned, needed, end, history)
   }
@@ -174,9 +184,20 @@ fn Planner.release(self, disposal: Disposal, edit held: List<Hold>) -> Stretch {
 
   released = held.filter(hold => hold.release.resource == disposal.resource)
   holds.hand_over(edit held, disposal.resource)
+  if not released.all(hold => @can_unwind(hold.release, held)) {
+    panic("an early release would count down the index of a loop that's running")
+  }
+
   cleanups = cleanups_of(released)
   proof plan_release(disposal, cleanups, from, @point(held))
   Stretch { actions: [:release(cleanups)], exit: none }
+}
+
+// Other holds may have the same index if they're from loops that have ended too. No path has both.
+fn Planner.can_unwind(self, release: Release, others: [Hold]) -> Bool {
+  index = release.counter() else return true
+  not @indexes.has(index)
+    and others.all(it => not it.release.indexes.has(index) or it.release.indexes == release.indexes)
 }
 
 fn Planner.needs_index(self, index: Index, held: [Hold]) -> Bool {

@@ -31,6 +31,7 @@ spec fn leads_to(from: Point, to: Point) -> Bool {
 // Either the holds, flags and indexes give the run's stack, or both have finished in the same way.
 spec fn is_in_step(progress: Progress, run: Run, point: Point) -> Bool {
   not run.reuses_index
+    and not run.ends_round_out_of_order
     and if progress.exit is not none {
       run.has_finished and progress.outcome(point.links) == run.outcome()
     } else {
@@ -49,10 +50,13 @@ spec fn can_start(progress: Progress, run: Run, point: Point) -> Bool {
       or every change in progress.assigned { change.flag < point.flag_count })
 }
 
+// Nothing is said of a run that has released out of order, since an unwinding may then have counted
+// down an index that's still needed.
 spec fn has_kept_up(start: Progress, end: Progress, run: Run, from: Point, to: Point) -> Bool {
-  is_in_step(end, run, to) and every change in end.assigned {
-    start.assigned.has(change) or is_own_flag(change.flag, from, to)
-  }
+  run.releases_out_of_order
+    or (is_in_step(end, run, to) and every change in end.assigned {
+      start.assigned.has(change) or is_own_flag(change.flag, from, to)
+    })
 }
 
 // The actions and then the exit keep up with the operations, on every path.
@@ -156,7 +160,9 @@ proof fn plan_next(
     ops_in_turn(done, [op], run)
     (so_far, run_so_far) = (after_actions(actions, start), after_ops(done, run))
     prove after_stretch(actions, none, start) == so_far
-    if so_far.exit is none {
+    if run_so_far.releases_out_of_order {
+      ops_follow_on([op], run_so_far)
+    } else if so_far.exit is none {
       on_path([op], more, exit, middle, to, so_far, run_so_far)
     } else {
       an_exit_is_final(more, so_far)
@@ -171,6 +177,20 @@ proof fn plan_rest(ops: [Op], count: Int, actions: [Action], exit: Exit?, from: 
     exit is not none,
     is_planned(ops[..count], actions, exit, from, to)
   claim is_planned(ops, actions, exit, from, to)
+
+  prove every start: Progress {
+    every run: Run {
+      if can_start(start, run, from) {
+        has_kept_up(start, after_stretch(actions, exit, start), after_ops(ops, run), from, to)
+      }
+    }
+  } by {
+    on_path(ops[..count], actions, exit, from, to, start, run)
+    so_far = after_ops(ops[..count], run)
+    ops_in_turn(ops[..count], ops[count..], run)
+    ops_follow_on(ops[count..], so_far)
+    if so_far.has_finished { finished_runs_stay(ops[count..], so_far) }
+  }
 }
 
 // What an operation that isn't a branch does to the walk.
@@ -427,7 +447,7 @@ proof fn plan_arm(
     actions_in_turn(actions, as_actions(changes), start)
     so_far = after_actions(actions, start)
     prove after_stretch(actions, none, start) == so_far
-    if so_far.exit is none {
+    if after_ops(ops, run).releases_out_of_order {} else if so_far.exit is none {
       assigning(changes, so_far)
       live_after_junction(joined.held, so_far.assigned, assignments, first_unset)
     } else {

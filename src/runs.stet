@@ -454,3 +454,48 @@ pub proof fn ops_in_turn(first: [Op], second: [Op], run: Run) {
 
   if second.size > 0 { ops_in_turn(first, second[..second.size - 1], run) }
 }
+
+// A run that carries on is inside the same loops as it was, and none makes up for a release that
+// was out of order.
+pub spec fn follows_on(end: Run, start: Run) -> Bool {
+  (end.has_finished
+      or (not start.has_finished and indexes_of(end.rounds) == indexes_of(start.rounds)))
+    and (end.releases_out_of_order or not start.releases_out_of_order)
+}
+
+pub proof fn ops_follow_on(ops: [Op], run: Run) {
+  claim follows_on(after_ops(ops, run), run)
+
+  if ops.last() is some(last) {
+    ops_follow_on(ops[..ops.size - 1], run)
+    op_follows_on(last, after_ops(ops[..ops.size - 1], run))
+  }
+}
+
+pub proof fn op_follows_on(op: Op, run: Run) {
+  claim follows_on(after_op(op, run), run)
+
+  if op is :branch(fork) {
+    ops_follow_on(fork.then, run.after_asking(fork.condition))
+    ops_follow_on(fork.otherwise, run.after_asking(fork.condition))
+  }
+
+  if op is :repeat(repeat) {
+    rounds_follow_on(repeat, run.after_starting(repeat.index), run.history.answers.size)
+  }
+}
+
+pub proof fn rounds_follow_on(repeat: Loop, start: Run, count: Int) {
+  claim follows_on(after_rounds(repeat, start, count), start)
+
+  if count > 0 {
+    rounds_follow_on(repeat, start, count - 1)
+    asked = after_rounds(repeat, start, count - 1).after_asking(repeat.condition)
+    ops_follow_on(repeat.body, asked)
+    round_follows_on(after_ops(repeat.body, asked), repeat.keeps)
+  }
+}
+
+pub proof fn round_follows_on(run: Run, keeps: [Resource]) {
+  claim follows_on(run.after_round(keeps), run)
+}

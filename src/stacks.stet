@@ -3,7 +3,7 @@
 
 import ./holds { Index, Release, Resource }
 import ./plan_runs { Counts, Progress, as_held, each_held, in_rounds }
-import ./runs { Held, History, has_index }
+import ./runs { Held, History, has_index, indexes_of }
 
 pub spec fn counted_by(releases: [Release], index: Index) -> [Release] {
   releases.filter(release => release.counter() == index)
@@ -115,10 +115,12 @@ pub proof fn releases_what_is_spread(releases: [Release], progress: Progress) {
 }
 
 pub proof fn leaves_index(releases: [Release], progress: Progress, index: Index) {
-  require every release in releases { release.counter() != index }
+  require progress.counts.get(index) == 0
+    or every release in releases { release.counter() != index }
   claim after_releases(releases, progress).counts.get(index) == progress.counts.get(index)
 
   if releases.last() is some(newest) {
+    if newest.counter() is some(counter) { counting_down(progress.counts, counter) }
     leaves_index(releases[..releases.size - 1], after_newest(releases, newest, progress), index)
   }
 }
@@ -308,6 +310,46 @@ pub proof fn releases_one_resource(
   releases_what_is_spread(those(releases, resource, true), progress)
 }
 
+// The stack has something that this release stands for.
+pub spec fn has_one_of(stack: [Held], release: Release) -> Bool {
+  any held in stack {
+    held.resource == release.resource and indexes_of(held.rounds) == release.indexes
+  }
+}
+
+proof fn is_spread(releases: [Release], counts: Counts, release: Release) {
+  require releases.has(release), if release.counter() is some(index) { counts.get(index) > 0 }
+  claim has_one_of(spread(releases, counts), release)
+
+  if releases.last() is some(newest) {
+    older = releases[..releases.size - 1]
+    if newest.counter() is some(index) {
+      counting_down(counts, index)
+      if release.counter() == index {
+        last_round = counts.with_number(index, counts.get(index) - 1)
+        prove counted_by(releases, index).has(release)
+        prove each_held(counted_by(releases, index), last_round).has(as_held(release, last_round))
+        prove spread(releases, counts).has(as_held(release, last_round))
+        prove indexes_of(as_held(release, last_round).rounds) == release.indexes
+      } else {
+        is_spread(older, counts.counted_down(index), release)
+      }
+    } else if newest != release {
+      is_spread(older, counts, release)
+    } else {
+      prove indexes_of(as_held(release, counts).rounds) == release.indexes
+    }
+  }
+}
+
+pub proof fn is_on_the_stack(releases: [Release], counts: Counts, stack: [Held], release: Release) {
+  require stand_for(releases, counts, stack)
+  require releases.has(release), if release.counter() is some(index) { counts.get(index) > 0 }
+  claim has_one_of(stack, release)
+
+  is_spread(releases, counts, release)
+}
+
 pub proof fn stand_with_other_counts(
   releases: [Release],
   first: Counts,
@@ -393,6 +435,34 @@ proof fn own_spread(
   }
 }
 
+proof fn unread_rounds(
+  releases: [Release],
+  counter: Index,
+  count: Int,
+  counts: Counts,
+  index: Index,
+) {
+  require every release in releases { not release.reads.has(index) }
+  claim every held in in_rounds(releases, counter, count, counts) { not held.reads.has(index) }
+
+  if count > 0 { unread_rounds(releases, counter, count - 1, counts, index) }
+}
+
+proof fn unread_spread(releases: [Release], counts: Counts, index: Index) {
+  require every release in releases { not release.reads.has(index) }
+  claim every held in spread(releases, counts) { not held.reads.has(index) }
+
+  if releases.last() is some(newest) {
+    older = releases[..releases.size - 1]
+    if newest.counter() is some(counter) {
+      unread_spread(older, counts.counted_down(counter), index)
+      unread_rounds(counted_by(releases, counter), counter, counts.get(counter), counts, index)
+    } else {
+      unread_spread(older, counts, index)
+    }
+  }
+}
+
 pub proof fn stand_after_starting(
   base: [Release],
   past: [Release],
@@ -401,14 +471,18 @@ pub proof fn stand_after_starting(
   stack: [Held],
 ) {
   require stand_for(base, counts, stack), are_outside(base, index)
+  require every release in base { not release.reads.has(index) }
   require every release in past { release.counter() == index }
   claim stand_for(base + past, counts.with_number(index, 0), stack)
-  claim every held in stack { not has_index(held.rounds, index) }
+  claim every held in stack {
+    not has_index(held.rounds, index) and not held.reads.has(index)
+  }
 
   setting(counts, index, 0)
   with_past(base, past, index, counts.with_number(index, 0))
   same_spread(base, counts, counts.with_number(index, 0))
   own_spread(base, counts, index, [], false)
+  unread_spread(base, counts, index)
 }
 
 // Unwinding the newer ones leaves the indexes of the older ones alone.
@@ -456,6 +530,7 @@ pub spec fn are_kept(past: [Release], kept: [Release], index: Index, keeps: [Res
       and past[at].counter() == index
       and past[at].resource == release.resource
       and past[at].code == release.code
+      and past[at].reads == release.reads
       and past[at].indexes == release.indexes
   }
 }
@@ -531,6 +606,9 @@ pub proof fn stand_after_round(
 
   claim end.history
     == progress.history.after_releasing(stack.filter(held => held.is_own(index, keeps)))
+  claim stack
+    == stack.filter(held => not held.is_own(index, keeps))
+      + stack.filter(held => held.is_own(index, keeps))
   claim stand_for(
     base + past,
     end.counts.counted_up(index),
