@@ -147,6 +147,9 @@ fn State.join(edit self, other: State) {
   claim includes(self, old self) and includes(self, other)
 
   for resource, theirs in other.newer {
+    invariant every older, found in old @newer { has_row(self, older, found) }
+    invariant every older, found in other.newer { _rest.has(older) or has_row(self, older, found) }
+
     @newer.get_or_insert(resource, BitSet.new()).add_all(theirs)
   }
 }

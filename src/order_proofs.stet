@@ -60,6 +60,10 @@ spec fn includes(wider: State, state: State) -> Bool {
     }
 }
 
+spec fn has_row(state: State, older: Resource, newer: BitSet) -> Bool {
+  state.newer.get(older) is some(found) and found.has_all(newer)
+}
+
 // The resources may be held, and may be above all that may be held.
 spec fn has_on_top(state: State, resources: [Resource]) -> Bool {
   every resource in resources {
