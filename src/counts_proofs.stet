@@ -102,7 +102,6 @@ proof fn track_rounds(repeat: Loop, head: State, end: State, start: Run, count: 
   if count > 0 {
     track_rounds(repeat, head, end, start, count - 1)
     asked = after_rounds(repeat, start, count - 1).after_asking(repeat.condition)
-    prove allows(head, asked)
     if not always_finishes(repeat.body) {
       track_round_end(head, end, after_ops(repeat.body, asked), repeat.keeps)
     }

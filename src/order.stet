@@ -10,7 +10,7 @@ import ./lower { Acquisition, Disposal, Fork, Handover, Loop, Lowered, Op, alway
 import ./refusal { Reason, Refusal }
 import ./runs {
   Held, History, Run, after_op, after_ops, after_rounds, always_finishes, has_index, indexes_of,
-  op_follows_on, ops_follow_on, round_follows_on, rounds_follow_on,
+  op_follows_on, ops_follow_on, rounds_follow_on,
 }
 
 // `watched` has the resources that some step releases. For each of those that a path to this point
@@ -86,8 +86,6 @@ fn State.follow(edit self, ops: [Op], names: [Text]) {
       }
       :repeat(repeat) => @repeat(repeat, names)
     }
-
-    proof track_next(ops, at, old self, before, self)
   }
 }
 

@@ -86,38 +86,14 @@ spec fn is_without(state: State, resource: Resource, before: State) -> Bool {
   }
 }
 
-proof fn track_next(ops: [Op], at: Int, start: State, before: State, after: State) {
-  require 0 <= at < ops.size, tracks(ops[..at], start, before), tracks_op(ops[at], before, after)
-  claim tracks(ops[..at + 1], start, after)
-}
-
 proof fn track_acquisition(acquisition: Acquisition, before: State, after: State) {
   require includes(after, before), has_on_top(after, [acquisition.release.resource])
   claim tracks_op(:acquire(acquisition), before, after)
 }
 
-proof fn cover_without(
-  resource: Resource,
-  before: State,
-  after: State,
-  stack: [Held],
-  indexes: [Index],
-) {
-  require is_without(after, resource, before), covers(before, stack, indexes)
-  claim covers(after, stack.filter(held => held.resource != resource), indexes)
-}
-
 proof fn track_handover(handover: Handover, before: State, after: State) {
   require is_without(after, handover.resource, before)
   claim tracks_op(:hand_over(handover), before, after)
-
-  prove every run: Run {
-    if allows(before, run) and not run.has_finished {
-      allows(after, after_op(:hand_over(handover), run))
-    }
-  } by {
-    cover_without(handover.resource, before, after, run.held, indexes_of(run.rounds))
-  }
 }
 
 proof fn track_disposal(disposal: Disposal, before: State, after: State) {
@@ -129,15 +105,6 @@ proof fn track_disposal(disposal: Disposal, before: State, after: State) {
   }
 
   claim tracks_op(:release(disposal), before, after)
-
-  prove every run: Run {
-    if allows(before, run) and not run.has_finished {
-      allows(after, after_op(:release(disposal), run))
-    }
-  } by {
-    cover_without(resource, before, after, run.held, indexes_of(run.rounds))
-    prove not run.holds_newer_than(resource)
-  }
 }
 
 proof fn track_fork(fork: Fork, before: State, then: State, otherwise: State, after: State) {
@@ -224,11 +191,6 @@ proof fn cover_round_end(repeat: Loop, head: State, base: [Held], stack: [Held],
   claim covers(head, rest, outer)
 
   prove is_built_on(rest, base, repeat.index, head)
-  prove every held in rest {
-    has_index(held.rounds, repeat.index) == indexes_of(held.rounds).has(repeat.index)
-  }
-
-  prove every held in rest { may_hold(head, held.resource) }
 }
 
 // Between rounds, the state allows for the stack as it will be seen after the loop.
@@ -251,13 +213,10 @@ proof fn track_round(repeat: Loop, head: State, end: State, run: Run, outer: [In
 
   so_far = after_ops(repeat.body, run)
   prove allows(head, run)
-  prove allows(end, so_far)
   if not so_far.has_finished {
     ops_follow_on(repeat.body, run)
-    round_follows_on(so_far, repeat.keeps)
     ops_build_on(repeat.body, run, run.held, repeat.index, head)
     cover_round_end(repeat, head, run.held, so_far.held, outer)
-    prove so_far.rounds.last()?.index == repeat.index
   }
 }
 

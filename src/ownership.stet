@@ -353,6 +353,7 @@ fn State.end_loop(
   @depth -= 1
   @kept = outer_kept
   for at, resource in keeps {
+    // The names so far are held, and are only usable if they were before or are indexed.
     invariant only_changes(keeps[..at], old self, self)
     invariant every done in keeps[..at] { is_kept(done, indexed, old self, self) }
 

@@ -142,7 +142,6 @@ proof fn plan_next(
   claim is_planned(done + [op], actions + more, exit, from, to)
 
   points_of(done, actions, none, from, middle)
-  points_of([op], more, exit, middle, to)
   prove every start: Progress {
     every run: Run {
       if can_start(start, run, from) {
@@ -157,7 +156,6 @@ proof fn plan_next(
     }
   } by {
     actions_in_turn(actions, more, start)
-    ops_in_turn(done, [op], run)
     (so_far, run_so_far) = (after_actions(actions, start), after_ops(done, run))
     prove after_stretch(actions, none, start) == so_far
     if run_so_far.releases_out_of_order {
@@ -185,7 +183,6 @@ proof fn plan_rest(ops: [Op], count: Int, actions: [Action], exit: Exit?, from: 
       }
     }
   } by {
-    on_path(ops[..count], actions, exit, from, to, start, run)
     so_far = after_ops(ops[..count], run)
     ops_in_turn(ops[..count], ops[count..], run)
     ops_follow_on(ops[count..], so_far)

@@ -36,8 +36,6 @@ proof fn both_are_held(
 
   is_on_the_stack(releases, counts, run.held, unwound)
   is_on_the_stack(releases, counts, run.held, other)
-  prove indexes_of(run.rounds) == indexes
-  prove any index in unwound.indexes { not indexes.has(index) }
 }
 
 proof fn needed_index_stays(
@@ -126,6 +124,7 @@ proof fn release_on_path(
 }
 
 proof fn plan_release(disposal: Disposal, cleanups: [Cleanup], from: Point, to: Point) {
+  require cleanups.size <= Size.max_items()  // An importer's proof needs this.
   require is_sound(from.held, from.flag_count),
     releases_early(disposal.resource, cleanups, from, to)
   claim is_planned([:release(disposal)], [:release(cleanups)], none, from, to)

@@ -492,10 +492,5 @@ pub proof fn rounds_follow_on(repeat: Loop, start: Run, count: Int) {
     rounds_follow_on(repeat, start, count - 1)
     asked = after_rounds(repeat, start, count - 1).after_asking(repeat.condition)
     ops_follow_on(repeat.body, asked)
-    round_follows_on(after_ops(repeat.body, asked), repeat.keeps)
   }
-}
-
-pub proof fn round_follows_on(run: Run, keeps: [Resource]) {
-  claim follows_on(run.after_round(keeps), run)
 }

@@ -107,7 +107,6 @@ pub proof fn releases_what_is_spread(releases: [Release], progress: Progress) {
     (older, counts) = (releases[..releases.size - 1], progress.counts)
     releases_what_is_spread(older, after_newest(releases, newest, progress))
     if newest.counter() is some(index) {
-      counting_down(counts, index)
       unwound = in_rounds(counted_by(releases, index), index, counts.get(index), counts)
       releasing_in_turn(progress.history, spread(older, counts.counted_down(index)), unwound)
     }
@@ -120,7 +119,6 @@ pub proof fn leaves_index(releases: [Release], progress: Progress, index: Index)
   claim after_releases(releases, progress).counts.get(index) == progress.counts.get(index)
 
   if releases.last() is some(newest) {
-    if newest.counter() is some(counter) { counting_down(progress.counts, counter) }
     leaves_index(releases[..releases.size - 1], after_newest(releases, newest, progress), index)
   }
 }
@@ -324,20 +322,14 @@ proof fn is_spread(releases: [Release], counts: Counts, release: Release) {
   if releases.last() is some(newest) {
     older = releases[..releases.size - 1]
     if newest.counter() is some(index) {
-      counting_down(counts, index)
       if release.counter() == index {
         last_round = counts.with_number(index, counts.get(index) - 1)
-        prove counted_by(releases, index).has(release)
         prove each_held(counted_by(releases, index), last_round).has(as_held(release, last_round))
-        prove spread(releases, counts).has(as_held(release, last_round))
-        prove indexes_of(as_held(release, last_round).rounds) == release.indexes
       } else {
         is_spread(older, counts.counted_down(index), release)
       }
     } else if newest != release {
       is_spread(older, counts, release)
-    } else {
-      prove indexes_of(as_held(release, counts).rounds) == release.indexes
     }
   }
 }
@@ -478,7 +470,6 @@ pub proof fn stand_after_starting(
     not has_index(held.rounds, index) and not held.reads.has(index)
   }
 
-  setting(counts, index, 0)
   with_past(base, past, index, counts.with_number(index, 0))
   same_spread(base, counts, counts.with_number(index, 0))
   own_spread(base, counts, index, [], false)
