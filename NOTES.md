@@ -1,7 +1,8 @@
 # Notes
 
 ## Open questions
-None.
+- Should `.ignoring` take an index? It only takes resources, as does `.using`, so there's no way past a refusal about an index but to reword the text. That matters if a comment or an inner scope's own `i` counts as a mention.
+- Should a loop be refused if its index mentions a name that the loop itself keeps, as `stack->n` does with stack? It's built, as that name's own release may mention it, and the loop already uses the index before it acquires anything. But the unwinding reads the index once more after the last release.
 
 ## Rules that must always hold
 1. However many rounds run, and wherever my procedure ends, everything that it acquired is released or handed over, exactly once.
@@ -48,8 +49,7 @@ None.
 - A `release` has no text, so `.ignoring` does nothing to it. What it's `.using` is used on every path, before it releases.
 - For the refusal about one variable, any assignment to the kept name in the step's code or condition counts, even beside other mentions, as in `p = get(); init(p);`, on a path that finishes, or if the step is `.ignoring` the name. It's only given if nothing else is refused.
 - Releasing what a loop keeps mentions each index that the loop's own index does. So while it's held under `refs[i]`, no loop can start on `i`.
-- An index may mention a name that its own loop keeps, as that name's release may, since the loop uses the index before it acquires anything.
 - What an outer loop's earlier round released at its end counts as released before an inner loop. So if that loop keeps a name with no index, the outer round can't use the name after it.
 - A release text that mentions an index that may have been counted down is refused at its acquisition, even if that resource is handed over later.
-- `.using` and `.ignoring` only take resources, so neither changes which indexes a text mentions. The names that a step lists aren't text.
+- The names that a step lists aren't text, so `release("m[i]")` doesn't mention `i`.
 - The refusal about an index that was counted down is only given if nothing else is refused, apart from keeping one variable.

@@ -60,7 +60,7 @@ demo/main.stet generates a driver's probe function, with a branch, a flag and a 
 | `acquire(name, code, release, failure)` | Runs the code, and holds the resource unless that failed. The name is how your code refers to it, such as `buf` or `dev->regs`. |
 | `call(code, failure)` | Runs the code. |
 | `transfer(names, code, failure)` | Runs code that takes the resources over. If it fails they're still held, unless you say `even_on_failure: true`, as `PyList_SetItem` needs. |
-| `release(name, if_held)` | Releases one resource right there. See [Releasing early](#releasing-early). |
+| `release(name, if_held)` | Releases the newest resource right there. See [Releasing early](#releasing-early). |
 | `branch(condition, then, otherwise)` | Runs one of two lists of steps. What either acquires stays held. |
 | `repeat(index, condition, steps, keeps)` | Runs rounds of steps while the condition is true. See [Loops](#loops). |
 | `finish(value, gives)` | Works out the value, releases what's held and returns. The caller takes over the resources in `gives`, so list there any that you return. |
@@ -69,6 +69,7 @@ demo/main.stet generates a driver's probe function, with a branch, a flag and a 
 - **Optional resources,** which only some paths hold, are handed over by listing them in `if_held` on a `transfer` or a `finish`, and released early with `if_held: true`.
 - **A step uses each resource that its text names.** Add `.using(["buf"])` if it reaches one through an alias, or `.ignoring(["buf"])` if a mention is no use, as in `buf = NULL;`. On an acquisition, both cover the release too. To declare a use by its code alone, put a blank `call("").using(["buf"])` just before it.
 - **A resource that you return goes in `gives`,** or in `if_held`. `finish("page")` is refused if any path would release page, unless that step is `.ignoring(["page"])`. The same goes for `fails_if(condition, "page")`, so write that as `Failure { condition, steps: [finish("page", gives: ["page"])] }`. Only a value that's just the name is checked, so `page->size` is built, and so is `(void *)page`, which dangles.
+- **Giving the caller a resource doesn't give its parts.** If you acquire `dev` and `dev->regs`, and only list dev in `gives`, that's built, and `dev->regs` is released before dev is returned. List each part that the caller should get.
 - **Some uses aren't found.** When a name is acquired again, passing `&buf` counts as filling it, so `retain(&buf)` there isn't caught after a handover. A string in a form that C, C++, C#, Go, Python and Rust don't have, such as Lua's `[["]]`, can hide the names after it. Declare such a use with `.using`.
 - **A name that's acquired again by assignment,** as in `fd = open(p);`, is new even if that step fails, so its failure can return `fd`. The assignment is taken to run, even if your text puts it under a condition.
 - **Your text isn't parsed.** Declare variables in `locals`, since steps are moved between blocks. Don't return or jump in the text, since that would skip the cleanup. In Python, a text that's only a comment needs a `pass` too.
@@ -80,8 +81,13 @@ demo/main.stet generates a driver's probe function, with a branch, a flag and a 
 - hands over or releases what it doesn't hold, or acquires a name that it still holds
 - has a release that uses something handed over or released, or something acquired after it
 - releases the resource whose name it returns
+- releases a resource early while it still holds a newer one
+- starts a loop while it holds a resource whose release mentions that loop's index
+- has to count down an index that's inside a resource that it has handed over or released
+- uses a name after a loop that keeps it, if it released that name or handed it over before the loop, with [one limit](#loops)
+- has text that mentions an index after an early release or a round's end has counted it down
 
-It also refuses an unknown name, a blank name, release or condition, a missing or unexpected return value, and a step that can't be reached.
+An index is found in text just as a resource's name is. `build` also refuses an unknown name, a blank name, release or condition, a missing or unexpected return value, and a step that can't be reached.
 
 ## Loops
 ```stet
@@ -136,7 +142,7 @@ The index is an integer variable that you declare, signed or unsigned. It starts
 
 - **A round's own resources** are those that it acquires and the loop doesn't keep, and what an inner loop keeps. They're released at the round's end, newest first. A later use is refused, in the same words as one after a handover.
 - **Kept resources** stay held, one for each round. An exit works out its value, and then counts the index back down to release them.
-- **Releasing what a loop keeps uses each resource that its index mentions.** With the index `dev->n`, handing dev over is refused if the kept rounds would be released later, just as if their release named dev.
+- **Releasing what a loop keeps uses each resource that its index mentions.** With the index `dev->n`, handing dev over is refused if the kept rounds would be released later, just as if their release named dev. That leaves out a name that the loop is `.ignoring`.
 - **After the loop, a kept name stands for all of its rounds,** even if there were none. Handing it over hands over all of them, and leaves the other kept names held.
 - **A loop doesn't make a name usable again,** since it may run no rounds. If the name may have been released or handed over before the loop, using it afterward is refused, though its rounds can still be handed over or released. That doesn't cover a kept name that mentions its loop's index, so a use of `q[i]` after the loop is built, even if `q[i]` was released before it and no round runs.
 - **An index can't be read once it may have been counted down,** by an early release, or by a round's end that releases what an inner loop kept. Any of your text that mentions it is refused, including a release, an outer loop's condition and another loop's index, until a loop starts on it again. Handing the kept names over leaves the index as it was.
@@ -219,38 +225,42 @@ Both styles use the same flags, and only where branches disagree about what's he
 These hold for every procedure that `build` accepts, on every path and for any number of rounds, in both styles. They're about the *lines* that `emit` lays out: your pieces of text, and the ifs, loops, unwindings, flag assignments, releases, labels, jumps and returns around them. Writing those lines in a target's syntax is only tested.
 
 - **The lines do what you described.** They run your code and conditions in your order, work out your value, release just what's still held, newest first, each with its own release text, and return that value. A failed acquisition isn't held, so it's never released. A transfer hands over all that it lists, unless it fails without `even_on_failure`.
-- **A `release` step releases its resource right there,** by the text that it was acquired with on that path, and leaves the rest held in their order. On a path that doesn't hold it, nothing is released, and that's only accepted with `if_held`. A kept name's rounds are each released with their own index.
+- **Releases run in reverse order of acquisition, early ones included.** No exit, round's end or `release` step releases a resource while a newer one stays held.
+- **A `release` step releases its resource right there,** by the text that it was acquired with on that path. On a path that doesn't hold it, nothing is released, and that's only accepted with `if_held`. A kept name's rounds are each released with their own index.
 - **Loops release each round's resources with that round's index,** and with those of the loops around it. A round's own are released at its end, before the condition is asked again. Kept ones are released on the way out, newest first, unless their name was handed over or released. No round ends without what it keeps. No loop starts on the index of a loop around it, or of an earlier loop whose kept resources are still held.
+- **No loop starts on an index that a held resource's release mentions.** For what a loop keeps, that includes the indexes that are mentioned in that loop's own.
+- **No text mentions an index that an early release or a round's end has counted down,** until another loop starts on it. A release's text counts where its resource is acquired.
 - **Nothing leaks or is freed twice.** Each time that an acquisition succeeds, its release text runs once, or the resource is handed over once. No path acquires a name that it still holds, or lacks a resource that it has to hand over or release.
-- **No path uses a resource after handing it over,** or after a step or a round's end has released it, or hands it over twice.
-- **No release uses what a transfer, a `release` step or a round's end has taken,** or what was acquired after it. That includes all that its acquisition is `.using`.
+- **No path uses a resource after handing it over,** or after a step or a round's end has released it, or hands it over twice. A loop that keeps the name and runs no rounds doesn't change that, unless the name mentions the loop's index, though it gives the name rounds of its own to hand over or release.
+- **No release uses what a transfer, a `release` step or a round's end has taken,** or what was acquired after it. That includes all that its acquisition is `.using`, and if its loop keeps it, the other resources that the loop's index mentions.
 - **A value that's just a resource's name is never released on the way out,** unless that `finish` is `.ignoring` it. Inside its loop, a kept name only means that round's resource.
 
-The last three rules only cover what you declare with `.using`, and the names that the package finds in your text and you aren't `.ignoring`. Finding those names is only tested, and so is the point in a step at which each use counts.
+The last three rules only cover what you declare with `.using`, and the names that the package finds in your text and you aren't `.ignoring`. Finding those names is only tested, and so is the point in a step at which each use counts. The same goes for finding the indexes that a text mentions.
 
 Two smaller rules are proved of the parts:
 - Where two branches meet with the same list of resources and flags, no flag is added or assigned.
 - In the plan, cleanup sequences that end in the same way share that ending. That labeled exits write it out once is only tested, and nested blocks may repeat it.
 
-The rules on lines, loops, leaks, releases and values are the claims on `emit` and `build`, in cleanup.stet. What a description means is defined in src/step_runs.stet and src/runs.stet, and what lines do in src/line_runs.stet and src/plan_runs.stet.
+The rules on lines, order, loops, indexes, leaks, releases and values are the claims on `emit` and `build`, in cleanup.stet. What a description means is defined in src/step_runs.stet, src/runs.stet and src/paths.stet, and what lines do in src/line_runs.stet and src/plan_runs.stet.
 
 ### Where the proofs stop
 - Your text isn't parsed. The proofs assume that it doesn't return, throw, jump, or write to an index or the added variables.
 - They say when a release text runs, and not what its variables hold by then. So a loop whose rounds keep their resources in one variable can still be built, and release the wrong thing. Only some of those are refused.
-- They trust the code that tells whether two names are the same resource or index, and whether a step fills a name by assignment. They also assume that looking for a name doesn't panic.
+- They trust the code that tells whether two names are the same resource or index, whether a kept name mentions its loop's index, and whether a step fills a name by assignment. They also assume that looking for a name doesn't panic.
 - They don't say that every block in the lines is closed, or that the flags and `result` are declared.
 - They start from a `Step`. The short functions that make and mark steps, such as `transfer` and `.using`, are only tested.
-- They rely on a few checks of the package's own bookkeeping at a round's end, such as that it still has what it started with. Those run on every `build`, and would panic.
+- They rely on a few checks of the package's own bookkeeping at a round's end and at an early release, such as that a round still has what it started with. Those run on every `build`, and would panic.
 - They don't say that `build` accepts a sound procedure, or that it and `emit` never panic.
 
 ## What's only tested
 - Turning lines into text: the templates, the indentation, declaring each flag as false, writing an unwinding as a guarded loop that counts down, and choosing added names that aren't yours.
 - Finding uses in text, what `.using` and `.ignoring` do for a step's own code, telling names apart, and telling a step that fills a name from one that reads it.
-- The value that your code and conditions see in an index. The proofs only cover what releases see.
+- The value that your text sees in an index. The proofs only cover what a release sees in the indexes of the loops that it was acquired in. So it's only tested that counting one loop's index down never spoils it for another resource's release that's still to run.
+- That an unwinding with no rounds to release doesn't read an index inside a resource that's gone.
 - That sound procedures are accepted, the refusals that the rules above don't imply, such as the one about keeping one variable, and the step that a refusal names.
 - That across a whole procedure, a resource only has a flag if branches disagree about it, and that nested blocks have no jumps and stop sharing at `max_depth`.
 
-Every path of random procedures is compared with a plain model that keeps a real stack, both by interpreting the C and by running the output of all three syntaxes through gcc, rustc and Python. Those procedures have blank code, `.using`, `.ignoring`, values that are just a name, steps that hand over several resources, early releases, and loops, which are followed for up to two rounds. Procedures with 2,000 resources, 200,000 calls that can't fail, branches 1,000 deep, 500 kept names, 50,000 early releases or loops 200 deep each take about a second at most. In nested blocks, each step that can fail goes a level deeper, so 4,000 of them make 64 MB of C, where labeled exits make 0.2 MB.
+Every path of random procedures is compared with a plain model that keeps a real stack, both by interpreting the C and by running the output of all three syntaxes through gcc, rustc and Python. Those procedures have blank code, `.using`, `.ignoring`, values that are just a name, steps that hand over several resources, early releases, text that reads any index, an index inside a resource, and loops, which are followed for up to two rounds. Procedures with 2,000 resources, 200,000 calls that can't fail, branches 1,000 deep, 500 kept names, 50,000 early releases or loops 200 deep each take about a second at most. Checking the order grows with the square of the number of resources that are held at once and released early, so 20,000 of those take longer. In nested blocks, each step that can fail goes a level deeper, so 4,000 of them make 64 MB of C, where labeled exits make 0.2 MB.
 
 slow/importer.sh, which `stet test` doesn't run, builds and proves each example above as a program of its own. Run it after changing a proof, since an importer proves some of the claims again under stricter rules.
 

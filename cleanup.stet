@@ -188,6 +188,8 @@ pub fn build(description: Description) -> Procedure fails Refusal {
   }
 
   planned = plan.plan(lowered)
+
+  // This comes after planning, since a loop that reuses an index should be refused for that.
   counts.check(lowered)
   variables.check(description.steps, lowered.numbering)
   Procedure {

@@ -1,6 +1,8 @@
 // Refuses an early release if any path that holds its resource still holds a newer one.
 //
 // The plan's list of holds can't tell, since two holds that have flags may never be on one path.
+// This runs before the check of ownership, so that releasing what a newer resource's release uses
+// is refused at that step, and not at a later exit.
 
 part order_proofs
 
