@@ -1,9 +1,5 @@
 # Notes
 
-## Open questions
-- Should `.ignoring` take an index? It only takes resources, as does `.using`, so there's no way past a refusal about an index but to reword the text. That matters if a comment or an inner scope's own `i` counts as a mention.
-- Should a loop be refused if its index mentions a name that the loop itself keeps, as `stack->n` does with stack? It's built, as that name's own release may mention it, and the loop already uses the index before it acquires anything. But the unwinding reads the index once more after the last release.
-
 ## Rules that must always hold
 1. However many rounds run, and wherever my procedure ends, everything that it acquired is released or handed over, exactly once.
 2. Releases run in the reverse of the order in which that run acquired them, early ones included, each with its own round's index.
@@ -14,7 +10,7 @@
 7. A name that the package adds is never one of mine.
 8. If my return value is just a resource's name, that resource is never released on the way out, unless I said `.ignoring`.
 9. A release never uses what a transfer has taken or a step has released, whether its text names it or its acquisition is `.using` it.
-10. The generated code never changes an index that a held resource's release mentions, except to run the rounds that own that resource, or to release them. It never touches an index inside a resource that's gone.
+10. The generated code never changes an index that a held resource's release mentions, except to run the rounds that own that resource, or to release them. It never touches an index inside a resource that's gone, unless the index's own loop keeps that resource. Such an index has to outlive those releases.
 
 ## Other rules
 - Conditions are only text, so every combination of their outcomes counts as a path, even if two are the same.
@@ -47,7 +43,7 @@
 - A `release` that's `if_held` changes nothing on a path that doesn't hold the resource, so that path may still mention the name, in a step or in another release.
 - A release that's out of order is refused ahead of any fault in what's held or used, even one at an earlier step.
 - A `release` has no text, so `.ignoring` does nothing to it. What it's `.using` is used on every path, before it releases.
-- For the refusal about one variable, any assignment to the kept name in the step's code or condition counts, even beside other mentions, as in `p = get(); init(p);`, on a path that finishes, or if the step is `.ignoring` the name. It's only given if nothing else is refused.
+- For the refusal about one variable, an assignment is the kept name before `=` or `:=`, at the start of a line or after `;`, `(`, `{` or `=`, in the acquisition's code or condition. It counts even beside other mentions, as in `p = get(); init(p);`, on a path that finishes, or if the step is `.ignoring` the name. It's only given if nothing else is refused.
 - Releasing what a loop keeps mentions each index that the loop's own index does. So while it's held under `refs[i]`, no loop can start on `i`.
 - What an outer loop's earlier round released at its end counts as released before an inner loop. So if that loop keeps a name with no index, the outer round can't use the name after it.
 - A release text that mentions an index that may have been counted down is refused at its acquisition, even if that resource is handed over later.

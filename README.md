@@ -146,6 +146,8 @@ The index is an integer variable that you declare, signed or unsigned. It starts
 - **After the loop, a kept name stands for all of its rounds,** even if there were none. Handing it over hands over all of them, and leaves the other kept names held.
 - **A loop doesn't make a name usable again,** since it may run no rounds. If the name may have been released or handed over before the loop, using it afterward is refused, though its rounds can still be handed over or released. That doesn't cover a kept name that mentions its loop's index, so a use of `q[i]` after the loop is built, even if `q[i]` was released before it and no round runs.
 - **An index can't be read once it may have been counted down,** by an early release, or by a round's end that releases what an inner loop kept. Any of your text that mentions it is refused, including a release, an outer loop's condition and another loop's index, until a loop starts on it again. Handing the kept names over leaves the index as it was.
+- **`.ignoring` takes no index,** and neither does `.using`. The only way past a refusal about an index is to reword the text.
+- **An index may be inside a name that its own loop keeps,** as `stack->n` is inside `stack`. It then has to outlive those releases, since the cleanup reads it once more after the last one.
 - **Your text may only read the index.** That isn't checked. Writing to it, in the loop or while anything that it kept is held, makes the cleanup release the wrong rounds.
 - **A kept resource needs a place for each round,** as `q[i]` has, unless its release needs none, as with a lock or a stack. Only the plainest mistake is refused: a step that assigns to a kept name, as in `p = get();`, if the name doesn't mention its loop's index and the release mentions the name. So `get(&p);`, `p, err = get()`, a release that reaches `p` through an alias and `q[i / 2]` are all built, though their rounds share a variable.
 - **A kept name is only found in text as it's spelled,** so declare a use of `q[0]` or `q[j]` with `.using(["q[i]"])`.
