@@ -67,6 +67,20 @@ fn loop_cases(target: Target) -> List<Case> {
   ]
 }
 
+// A loop keeps three names, and branches hand over all but one.
+fn flag_cases() -> List<Case> {
+  names: List<Text> = ["a[i]", "b[i]", "row[i]"]
+  left: List<(Text, Text)> = [("a[i]", "p2 p1 p0"), ("b[i]", "q2 q1 q0"), ("row[i]", "r2 r1 r0")]
+  left.map(((held, released)) => {
+    handovers = names.map(name => {
+      branch(if name == held { "n != 3" } else { "n == 3" }, [transfer([name], "")])
+    })
+
+    steps = [rounds(names.map(get), names)] + handovers + [finish("0")]
+    Case { steps, gets: "p0 q0 r0 p1 q1 r1 p2 q2 r2", expected: "{released} = 0" }
+  })
+}
+
 fn release_cases() -> List<Case> {
   (done, work) = (finish("0"), call("work(0);"))
   (peek, slow) = (call("", fails_if("bad(1)", "-2")), call("", fails_if("asked(bad(2))", "-3")))
@@ -254,6 +268,7 @@ fn locals(target: Target, n: Int) -> List<Text> {
 fn compare(target: Target, style: Style) {
   var procedures = "", calls = ""
   all = loop_cases(target)
+    + flag_cases()
     + release_cases()
     + order_cases()
     + index_cases(target)

@@ -56,6 +56,11 @@ test "only releasing a loop's rounds counts its index down" {
   expect verdict([keeping(["m[i]"]), repeat("j", "j < i", [get("tmp")]), use("i")]) == "built"
 }
 
+test "a step can't be `ignoring` an index" {
+  steps = [keeping(["p[i]"]), release("p[i]"), call("work(i);").ignoring(["i"])]
+  expect verdict(steps) == "step 3: no step acquires i"
+}
+
 test "a name that's listed isn't text, and neither is a member or a plain string" {
   step = each(release("m[i]", true), call(`log("i", s.i, s->i, ii);`))
   expect verdict([keeping(["m[i]"]), release("m[i]"), step]) == "built"

@@ -67,6 +67,26 @@ test "a loop that may not have run is only unwound if something that it kept is 
     """)
 }
 
+test "an unwinding's guard has the flag of each name that it may release" {
+  handovers = [
+    branch("x", [give("p[i]")]),
+    branch("y", [give("q[i]")]),
+    branch("z", [give("r[i]")]),
+  ]
+  expect last_cleanup([keeping(["p[i]", "q[i]", "r[i]"])] + handovers).starts_with("""
+        if has_r_i or has_q_i or has_p_i:
+            while i > 0:
+                i -= 1
+                if has_r_i:
+                    put(r[i]);
+                if has_q_i:
+                    put(q[i]);
+                if has_p_i:
+                    put(p[i]);
+        return result
+    """)
+}
+
 test "only the kept name that branches disagree about gets a flag" {
   both = keeping(["a[i]", "b[i]"])
   steps: List<Step> =
@@ -371,4 +391,9 @@ test "a kept name that mentions its loop's index can be used after the loop" {
   expect verdict([pushing("m[i]"), release("m[i]"), pushing("m[i]"), use("m[i]")]) == "built"
   expect verdict([get("m[j]"), release("m[j]"), pushing("m[j]"), use("m[j]")])
     == "step 4: m[j] is used after it may have been released"
+}
+
+test "mentioning another loop's index doesn't make it usable" {
+  steps = [repeat("j", "j < n", []), get("p[j]"), release("p[j]"), pushing("p[j]"), use("p[j]")]
+  expect verdict(steps) == "step 5: p[j] is used after it may have been released"
 }

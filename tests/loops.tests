@@ -103,6 +103,23 @@ test "a later round may fill its own name by assignment, but not by address, if 
   expect verdict([repeat("i", "i < n", [open])]) == expected
 }
 
+test "a round that names its own resource as it fills it has to be `ignoring` it" {
+  fill = acquire("p", "p = malloc(sizeof *p);", "free(p);")
+  expect verdict([repeat("i", "i < n", [fill])]) == "step 1.loop.1: {stale("p")}"
+
+  steps = [repeat("i", "i < n", [fill.ignoring(["p"])]), finish("0")]
+  expect returning_int(steps).emit(cleanup.c, each(Style.all)).ends_with("""
+        while (i < n) \{
+            p = malloc(sizeof *p);
+            free(p);
+            i += 1;
+        }
+        return 0;
+    }
+
+    """)
+}
+
 test "a round can only hand over an older resource on its way to a finish" {
   older = each(get("dev"), branch("c", [get("dev")]))
   take_dev = transfer([], "take(dev);", if_held: ["dev"])

@@ -1,4 +1,5 @@
 import cleanup { Description, Failure, Step, acquire, branch, call, fails_if, finish, transfer }
+import ./samples
 
 fn verdict(steps: List<Step>, result_type: Text? = none) -> Text {
   _ = cleanup.build(Description { header: "f()", result_type, steps }) catch e { return "{e}" }
@@ -353,6 +354,21 @@ test "giving or ignoring another resource doesn't let the returned one be releas
 test "a returned name may be any expression, however it's spaced" {
   expect verdict([get("dev->regs"), finish("dev -> regs")], "T")
     == "step 2: dev->regs is returned but may be released, so list it in `gives` or `if_held`"
+}
+
+test "giving the caller a resource doesn't give its parts" {
+  steps = [samples.get("dev"), samples.get("dev->regs"), finish("dev", gives: ["dev"])]
+  expect samples.returning_int(steps).emit(cleanup.python, :nested).ends_with("""
+        if !dev->regs:
+            result = -1
+        else:
+            result = dev
+            put(dev->regs);
+            return result
+        put(dev);
+        return result
+
+    """)
 }
 
 test "a name that no path holds can be returned" {

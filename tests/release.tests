@@ -1,7 +1,7 @@
 // The code that's emitted for a step that releases early, and the ways of releasing that are
 // refused. test/cases.stet runs the owner's examples that are built.
 
-import cleanup { Step, acquire, branch, call, fails_if, finish, release, repeat, transfer }
+import cleanup { Failure, Step, acquire, branch, call, fails_if, finish, release, repeat, transfer }
 import ./samples { blocked, get, give, returning_int, stale, use, verdict }
 
 fn released(name: Str) -> Text { "{name} is used after it may have been released" }
@@ -94,6 +94,12 @@ test "a name can be acquired again after its release" {
   expect verdict(start + [get("a"), give("a"), use("a")]) == "step 5: {stale("a")}"
   expect verdict(start + [acquire("a", "a = get();", "put(a);", fails_if("a < 0", "a"))]) == "built"
   expect verdict(start + [call("a = NULL;").ignoring(["a"])]) == "built"
+}
+
+test "a release isn't blamed once the name has been filled again, even by a step that failed" {
+  again = acquire("a", "a = get();", "put(a);", Failure { condition: "!a", steps: [] })
+  maybe_give = branch("x", [transfer([], "take(a);", if_held: ["a"])])
+  expect verdict([get("a"), release("a"), again, maybe_give, use("a")]) == "step 5: {stale("a")}"
 }
 
 test "a release if held does nothing where it isn't held" {
