@@ -5,16 +5,17 @@
 
 pub module
 
-import ./src/counts
+import ./src/checks/counts
+import ./src/checks/order
+import ./src/checks/ownership
+import ./src/checks/variables
 import ./src/labeled
 import ./src/line_runs { body_outcome }
 import ./src/lines
 import ./src/lower
 import ./src/nested
 import ./src/numbering { Numbering }
-import ./src/order
-import ./src/ownership
-import ./src/paths { has_misreading }
+import ./src/paths { has_misreading, has_misuse }
 import ./src/plan { Plan }
 import ./src/plan_runs { planned_outcome }
 import ./src/refusal
@@ -22,7 +23,6 @@ import ./src/render { Frame }
 import ./src/runs { Held, History, Run, ops_keep_accounts }
 import ./src/step_runs { described_run }
 import ./src/syntax
-import ./src/variables
 import ./steps { Acquire, Branch, Call, EarlyRelease, Finish, Gives, Repeat, Transfer }
 
 pub type Description = steps.Description
@@ -144,6 +144,12 @@ pub fn build(description: Description) -> Procedure fails Refusal {
     }
   }
 
+  // No path uses a resource once it has been handed over or released, or parts with it again.
+  claim if succeeds {
+    last lower.lower returned found
+      and every history: History { not has_misuse(found.ops, Run { history }) }
+  }
+
   // No caller gets a resource that has been released, unless the author said `.ignoring`.
   claim if succeeds {
     every answers: List<Bool> { not result.path(answers).returns_released }
@@ -167,9 +173,18 @@ pub fn build(description: Description) -> Procedure fails Refusal {
       and every history: History { not has_misreading(found.ops, Run { history }) }
   }
 
-  lowered = lower.lower(description)
-  order.check(lowered)
-  ownership.check(lowered)
+  // The order of these six calls decides which refusal an author gets. The first to find a fault
+  // wins, even if a later one would name an earlier step, so a cause has to come before its
+  // effects. Releasing dev from under a map that uses it is blamed on that step, and not on a later
+  // exit. A loop that reuses an index is refused for that, and not for reading it once it's counted
+  // down.
+  lowered = lower.lower(description)  // A malformed step, or a name that its loop can't keep.
+  order.check(lowered)  // An early release from under a newer resource.
+  ownership.check(lowered)  // A fault in what's held or used.
+  planned = plan.plan(lowered)  // An index that's still needed, or a round that ends out of order.
+  counts.check(lowered)  // Text that reads an index that has been counted down.
+  variables.check(description.steps, lowered.numbering)  // A loop that keeps one variable.
+
   prove every answers: List<Bool> {
     every held: Held {
       described_run(description, lowered.numbering, answers).accounts_for(held)
@@ -178,6 +193,7 @@ pub fn build(description: Description) -> Procedure fails Refusal {
     ops_keep_accounts(lowered.ops, Run { history: History { answers } }, held)
   }
 
+  spec numbered = lowered.numbering
   frame = Frame {
     header: description.header,
     result_type: description.result_type,
@@ -187,16 +203,11 @@ pub fn build(description: Description) -> Procedure fails Refusal {
     release_codes: lowered.numbering.release_codes(),
   }
 
-  planned = plan.plan(lowered)
-
-  // This comes after planning, since a loop that reuses an index should be refused for that.
-  counts.check(lowered)
-  variables.check(description.steps, lowered.numbering)
   Procedure {
     frame,
     plan: planned,
     description: proof_only(description),
-    numbering: proof_only(lowered.numbering),
+    numbering: proof_only(numbered),
   }
 }
 

@@ -1,10 +1,10 @@
 // Refuses a loop that keeps one variable. Each round would overwrite it, so the last value would be
 // released once for each round, and the others never.
 
-import ./holds { Resource }
-import ./numbering { Numbering }
-import ./refusal { Refusal }
-import ../steps { Acquire, Failure, Repeat, Step }
+import ../holds { Resource }
+import ../numbering { Numbering }
+import ../refusal { Refusal }
+import ../../steps { Acquire, Failure, Repeat, Step }
 
 // `unindexed` has what the innermost loop keeps under names that don't mention its index.
 type Scope { numbering: read Numbering, unindexed: Set<Resource> = Set() }

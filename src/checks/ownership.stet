@@ -3,14 +3,14 @@
 
 part ownership_proofs
 
-import ./holds { Need, Resource }
-import ./lower {
+import ../holds { Need, Resource }
+import ../lower {
   Acquisition, Disposal, Fork, Handover, Loop, Lowered, Op, Place, Return, always_exits,
 }
-import ./paths { has_misuse, misuses, rounds_misuse }
-import ./refusal { Reason, Refusal }
-import ./rounds { kept_acquisitions, lasting_changes }
-import ./runs { History, Run, after_op, after_ops, after_rounds, always_finishes, is_among }
+import ../paths { has_misuse, misuses, rounds_misuse }
+import ../refusal { Reason, Refusal }
+import ../rounds { kept_acquisitions, lasting_changes }
+import ../runs { History, Run, after_op, after_ops, after_rounds, always_finishes, is_among }
 
 // Each Bool is true if it's so on some path to this point. A release, by a step or at a round's
 // end, counts as a handover, and `is_released` is only for wording a refusal about the first. The

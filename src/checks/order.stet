@@ -1,16 +1,14 @@
 // Refuses an early release if any path that holds its resource still holds a newer one.
 //
 // The plan's list of holds can't tell, since two holds that have flags may never be on one path.
-// This runs before the check of ownership, so that releasing what a newer resource's release uses
-// is refused at that step, and not at a later exit.
 
 part order_proofs
 
 import bitset { BitSet }
-import ./holds { Index, Resource }
-import ./lower { Acquisition, Disposal, Fork, Handover, Loop, Lowered, Op, always_exits }
-import ./refusal { Reason, Refusal }
-import ./runs {
+import ../holds { Index, Resource }
+import ../lower { Acquisition, Disposal, Fork, Handover, Loop, Lowered, Op, always_exits }
+import ../refusal { Reason, Refusal }
+import ../runs {
   Held, History, Run, after_op, after_ops, after_rounds, always_finishes, has_index, indexes_of,
   op_follows_on, ops_follow_on, rounds_follow_on,
 }

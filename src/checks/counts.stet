@@ -3,11 +3,11 @@
 
 part counts_proofs
 
-import ./holds { Index, Resource }
-import ./lower { Disposal, Fork, Handover, Loop, Lowered, Op, Place, always_exits }
-import ./paths { has_misreading, misreads, rounds_misread }
-import ./refusal { Refusal }
-import ./runs {
+import ../holds { Index, Resource }
+import ../lower { Disposal, Fork, Handover, Loop, Lowered, Op, Place, always_exits }
+import ../paths { has_misreading, misreads, rounds_misread }
+import ../refusal { Refusal }
+import ../runs {
   Counter, History, Run, after_op, after_ops, after_rounds, always_finishes, rounds_follow_on,
 }
 
