@@ -3,6 +3,7 @@
 
 part counts_proofs
 
+import ./forks { meet }
 import ../holds { Index, Resource }
 import ../lower { Disposal, Fork, Handover, Loop, Lowered, Op, Place, always_exits }
 import ../paths { has_misreading, misreads, rounds_misread }
@@ -57,12 +58,7 @@ fn State.follow(edit self, ops: [Op], edit walk: Walk) {
         @follow(fork.then, edit walk)
         other.follow(fork.otherwise, edit walk)
         spec (then, otherwise) = (self, other)
-        if always_exits(fork.then) {
-          self = other
-        } else if not always_exits(fork.otherwise) {
-          @join(other)
-        }
-
+        meet(fork, edit self, other, State.join)
         proof track_fork(fork, before, then, otherwise, self)
       }
       :repeat(repeat) => @repeat(repeat, edit walk)

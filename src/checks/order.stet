@@ -5,6 +5,7 @@
 part order_proofs
 
 import bitset { BitSet }
+import ./forks { meet }
 import ../holds { Index, Resource }
 import ../lower { Acquisition, Disposal, Fork, Handover, Loop, Lowered, Op, always_exits }
 import ../refusal { Reason, Refusal }
@@ -72,17 +73,12 @@ fn State.follow(edit self, ops: [Op], names: [Text]) {
       }
       :release(disposal) => @release(disposal, names)
       :branch(fork) => {
-        var then = copy self
-        then.follow(fork.then, names)
-        @follow(fork.otherwise, names)
-        spec (after_then, after_otherwise) = (then, self)
-        if always_exits(fork.otherwise) {
-          self = then
-        } else if not always_exits(fork.then) {
-          @join(then)
-        }
-
-        proof track_fork(fork, before, after_then, after_otherwise, self)
+        var other = copy self
+        @follow(fork.then, names)
+        other.follow(fork.otherwise, names)
+        spec (then, otherwise) = (self, other)
+        meet(fork, edit self, other, State.join)
+        proof track_fork(fork, before, then, otherwise, self)
       }
       :repeat(repeat) => @repeat(repeat, names)
     }

@@ -3,6 +3,7 @@
 
 part ownership_proofs
 
+import ./forks { meet }
 import ../holds { Need, Resource }
 import ../lower {
   Acquisition, Disposal, Fork, Handover, Loop, Lowered, Op, Place, Return, always_exits,
@@ -111,14 +112,8 @@ fn State.follow(edit self, ops: [Op], names: [Text]) {
         var other = copy self
         @follow(fork.then, names)
         other.follow(fork.otherwise, names)
-        spec then = self
-        spec otherwise = other
-        if always_exits(fork.then) {
-          self = other
-        } else if not always_exits(fork.otherwise) {
-          @join(other)
-        }
-
+        spec (then, otherwise) = (self, other)
+        meet(fork, edit self, other, State.join)
         proof track_fork(fork, before, then, otherwise, self)
       }
       :repeat(repeat) => @repeat(repeat, names)
