@@ -13,8 +13,8 @@ import ./runs {
   History, Run, after_op, after_ops, after_rounds, always_finishes, finished_runs_stay, ops_in_turn,
 }
 import ./step_runs {
-  Keeping, Marks, after_check, after_gives, after_names, after_repeats, after_step, after_steps,
-  after_text, described_run, keeping_of, marks_of, resource_named, resources_named,
+  Marks, after_check, after_gives, after_names, after_repeats, after_step, after_steps, after_text,
+  described_run, keeping_of, marks_of, resource_named, resources_named,
 }
 import ../steps {
   Acquire, Action, Branch, Call, Description, EarlyRelease, Failure, Finish, Gives, Repeat, Step,
@@ -64,6 +64,14 @@ pub data Return { value: Text?, returned: Resource?, place: Place }
 
 // Every path through `ops` ends at an exit, and every operation is on some path.
 pub data Lowered { ops: List<Op>, names: List<Text>, numbering: Numbering }
+
+// What the innermost loop keeps. Releasing those counts the loop's index down, so it `uses` the
+// resources that the index mentions, and `reads` the indexes.
+pub data Keeping {
+  resources: List<Resource> = [],
+  uses: List<Resource> = [],
+  reads: List<Index> = [],
+}
 
 type Lowerer { numbering: read Numbering, returns_value: Bool, keeping: Keeping = Keeping {} }
 
@@ -147,22 +155,18 @@ fn Lowerer.acquire(self, acquire: Acquire, step_site: Site) -> List<Op> {
   if acquire.resource.is_blank() { fail Refusal { step: place, reason: :blank_name } }
   if acquire.release.is_blank() { fail Refusal { step: place, reason: :blank_release } }
 
-  // The step may fill a variable that was handed over earlier, but may not read its old value.
   resource = @resource(acquire.resource, place)
-  site = Site { ..step_site, ignored: step_site.ignored + [resource] }
-  reads_itself = @reads_before_filling(acquire, resource, step_site)
-  own_use: List<Op> = if reads_itself { [:use(resource, place)] } else { [] }
+  filling = @numbering.names.filling(resource, acquire.code, acquire.failure?.condition else "")
 
-  code = @numbering.code_of(acquire.release) else panic("every release has been numbered")
-  unwinding = if @keeping.resources.has(resource) { @keeping } else { Keeping {} }
-  reads = @numbering.indexes.mentioned_in(acquire.release) + unwinding.reads
-  release = Release { resource, code, reads }
-  needs =
-    @used_by(acquire.release, site) + site.used + unwinding.uses.filter(other => other != resource)
-  success = Op.acquire(Acquisition { release, needs, place })
-  is_overwritten = acquire.failure is some(failure)
-    and @numbering.names.is_assigned_in(resource, acquire.code, failure.condition)
-  on_failure: List<Op> = if is_overwritten { [:overwrite(resource)] } else { [] }
+  // The step may fill a variable that was handed over earlier, but may not read its old value. No
+  // other mention of its own name is a use, so the rest of the step ignores that name.
+  reads_old_value = filling == :reads and not step_site.ignored.has(resource)
+  own_use: List<Op> = if reads_old_value { [:use(resource, place)] } else { [] }
+  site = Site { ..step_site, ignored: step_site.ignored + [resource] }
+
+  // An assignment replaces the old value even if the step fails, or is `.ignoring` the name.
+  on_failure: List<Op> = if filling == :assigned { [:overwrite(resource)] } else { [] }
+  success = Op.acquire(@acquisition(resource, acquire.release, site))
   ops = @attempt(acquire.code, acquire.failure, on_failure, [success], site)
   proof {
     stays_idle(own_use)
@@ -172,15 +176,13 @@ fn Lowerer.acquire(self, acquire: Acquire, step_site: Site) -> List<Op> {
   own_use + ops
 }
 
-// Once the code has filled the variable, the condition only sees the new value.
-fn Lowerer.reads_before_filling(self, acquire: Acquire, resource: Resource, site: Site) -> Bool {
-  for text in [acquire.code, acquire.failure?.condition else ""] {
-    if @used_by(text, site).has(resource) {
-      return not @numbering.names.is_only_filled(resource, text)
-    }
-  }
-
-  false
+// Works out the resources and the indexes that the release needs.
+fn Lowerer.acquisition(self, resource: Resource, release: Str, site: Site) -> Acquisition {
+  code = @numbering.code_of(release) else panic("every release has been numbered")
+  unwinding = if @keeping.resources.has(resource) { @keeping } else { Keeping {} }
+  reads = @numbering.indexes.mentioned_in(release) + unwinding.reads
+  needs = @used_by(release, site) + site.used + unwinding.uses.filter(other => other != resource)
+  Acquisition { release: Release { resource, code, reads }, needs, place: site.place }
 }
 
 fn Lowerer.call(self, call: Call, site: Site) -> List<Op> {

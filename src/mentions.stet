@@ -56,21 +56,23 @@ pub fn Names.mentioned_in(self, code: Str) -> List<Resource> {
   @mentions(code).map(mention => mention.resource)
 }
 
-// Whether the code names the resource just once, to give it a new value. A second mention, as in
-// "buf = dup(buf);", may read the old one.
-pub fn Names.is_only_filled(self, resource: Resource, code: Str) -> Bool {
-  @mentions(code).filter(mention => mention.resource == resource) is [only]
-    and (only.is_assigned() or only.is_passed_by_address())
-}
+// What a step does to the variable that it acquires. One that `reads` it may see the old value.
+pub type Filling = unnamed | assigned | by_address | reads
 
-// Whether the first of the texts that names the resource names it just once, to assign to it.
-pub fn Names.is_assigned_in(self, resource: Resource, code: Str, condition: Str) -> Bool {
+// Only the first text that names the resource counts, since once the code has filled the variable,
+// the condition only sees the new value. It has to name it just once, since a second mention, as in
+// "buf = dup(buf);", may read the old one.
+pub fn Names.filling(self, resource: Resource, code: Str, condition: Str) -> Filling {
   for text in [code, condition] {
-    found = @mentions(text).filter(mention => mention.resource == resource)
-    if not found.is_empty() { return found is [only] and only.is_assigned() }
+    match @mentions(text).filter(mention => mention.resource == resource) {
+      [] => {}
+      [only] if only.is_assigned() => return :assigned
+      [only] if only.is_passed_by_address() => return :by_address
+      else => return :reads
+    }
   }
 
-  false
+  :unnamed
 }
 
 // Whether the code assigns to the resource anywhere, whatever else it does with it.

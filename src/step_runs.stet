@@ -3,7 +3,8 @@
 // The numbering only says which names are the same resource or index, and which release text is
 // which.
 
-import ./holds { Index, Need, Resource }
+import ./holds { Need, Resource }
+import ./lower { Keeping }
 import ./numbering { Numbering }
 import ./runs { History, Run }
 import ../steps { Acquire, Action, Description, Failure, Finish, Gives, Repeat, Step }
@@ -28,14 +29,6 @@ pub spec fn marks_of(step: Step, numbering: Numbering) -> Marks {
     used: resources_named(step.also_uses, numbering),
     ignored: resources_named(step.ignores, numbering),
   }
-}
-
-// What the innermost loop keeps. Releasing those counts the loop's index down, so it `uses` the
-// resources that the index mentions, and `reads` the indexes.
-pub data Keeping {
-  resources: List<Resource> = [],
-  uses: List<Resource> = [],
-  reads: List<Index> = [],
 }
 
 pub spec fn keeping_of(repeat: Repeat, marks: Marks, numbering: Numbering) -> Keeping {
@@ -171,8 +164,8 @@ pub spec fn after_failing(
   run: Run,
 ) -> Run {
   resource = numbering.names.find(acquire.resource) else return Run { ..run, is_faulty: true }
-  is_assigned = numbering.names.is_assigned_in(resource, acquire.code, failure.condition)
-  if is_assigned { run.after_overwriting(resource) } else { run }
+  filling = numbering.names.filling(resource, acquire.code, failure.condition)
+  if filling == :assigned { run.after_overwriting(resource) } else { run }
 }
 
 pub spec fn after_gives(gives: Gives, is_to_caller: Bool, numbering: Numbering, run: Run) -> Run {
