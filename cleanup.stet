@@ -183,7 +183,7 @@ pub fn build(description: Description) -> Procedure fails Refusal {
   ownership.check(lowered)  // A fault in what's held or used.
   planned = plan.plan(lowered)  // An index that's still needed, or a round that ends out of order.
   counts.check(lowered)  // Text that reads an index that has been counted down.
-  variables.check(description.steps, lowered.numbering)  // A loop that keeps one variable.
+  variables.check(lowered)  // A loop that keeps one variable.
 
   prove every answers: List<Bool> {
     every held: Held {

@@ -28,6 +28,8 @@ pub type Op =
   | run(Text)
   | use(Resource, Place)
   | read_index(Index, Place)
+  // The step assigns to a name that its loop keeps, and that its release mentions.
+  | assign_kept(Resource, Place)
   | acquire(Acquisition)
   // An acquisition failed, but the name no longer has the value that was handed over.
   | overwrite(Resource)
@@ -47,7 +49,11 @@ pub data Disposal { resource: Resource, is_optional: Bool, place: Place }
 pub data Fork { condition: Text, then: List<Op>, otherwise: List<Op> }
 
 // `uses` and `reads` have the resources and the indexes that are needed each time that the
-// condition is asked. `indexed` has the kept resources whose names mention the index.
+// condition is asked.
+//
+// `indexed` has the kept resources whose names mention the index, as they were first acquired.
+// `unindexed` has those that don't, as the loop lists them. That's the rest, unless spacing changes
+// what a name mentions: `s. i` is the same name as `s.i`, but only the first mentions `i`.
 pub data Loop {
   index: Index,
   condition: Text,
@@ -56,6 +62,7 @@ pub data Loop {
   body: List<Op>,
   keeps: List<Resource>,
   indexed: List<Resource>,
+  unindexed: List<Resource>,
   place: Place,
 }
 
@@ -159,21 +166,33 @@ fn Lowerer.acquire(self, acquire: Acquire, step_site: Site) -> List<Op> {
   filling = @numbering.names.filling(resource, acquire.code, acquire.failure?.condition else "")
 
   // The step may fill a variable that was handed over earlier, but may not read its old value. No
-  // other mention of its own name is a use, so the rest of the step ignores that name.
-  reads_old_value = filling == :reads and not step_site.ignored.has(resource)
-  own_use: List<Op> = if reads_old_value { [:use(resource, place)] } else { [] }
+  // other mention of its own name is a use.
   site = Site { ..step_site, ignored: step_site.ignored + [resource] }
+  reads_old_value = filling == :reads and not step_site.ignored.has(resource)
+  var notes: List<Op> = if reads_old_value { [:use(resource, place)] } else { [] }
+  if @assigns_kept(acquire, resource) { notes.push(:assign_kept(resource, place)) }
 
   // An assignment replaces the old value even if the step fails, or is `.ignoring` the name.
   on_failure: List<Op> = if filling == :assigned { [:overwrite(resource)] } else { [] }
   success = Op.acquire(@acquisition(resource, acquire.release, site))
   ops = @attempt(acquire.code, acquire.failure, on_failure, [success], site)
   proof {
-    stays_idle(own_use)
-    in_turn(own_use, ops)
+    stays_idle(notes)
+    in_turn(notes, ops)
   }
 
-  own_use + ops
+  notes + ops
+}
+
+// Unlike `filling`, this counts an assignment in either text, whatever else the step does with the
+// name, since the last round's value is lost all the same.
+fn Lowerer.assigns_kept(self, acquire: Acquire, resource: Resource) -> Bool {
+  if not @keeping.resources.has(resource) { return false }
+
+  names = @numbering.names
+  texts = [acquire.code, acquire.failure?.condition else ""]
+  names.mentioned_in(acquire.release).has(resource)
+    and texts.any(text => names.has_assignment(resource, text))
 }
 
 // Works out the resources and the indexes that the release needs.
@@ -252,7 +271,21 @@ fn Lowerer.repeat(self, repeat: Repeat, site: Site) -> List<Op> {
   inner = Lowerer { ..self, keeping }
   body = inner.block(repeat.steps, "{place}.loop.")
   indexed = keeps.filter(resource => @numbering.is_indexed(resource, index))
-  lowered = Loop { index, condition: repeat.condition, uses, reads, body, keeps, indexed, place }
+  unindexed = repeat.keeps
+    .filter(name => not @numbering.indexes.mentioned_in(name).has(index))
+    .map(name => @resource(name, place))
+  lowered = Loop {
+    index,
+    condition: repeat.condition,
+    uses,
+    reads,
+    body,
+    keeps,
+    indexed,
+    unindexed,
+    place,
+  }
+
   rounds.check_keeps(lowered, @numbering.names.spellings)
   proof lower_loop(self, inner, lowered, repeat, site)
   [:repeat(lowered)]

@@ -2,9 +2,9 @@
 
 part of lower
 
-// The operations only note uses and reads, which do nothing when they run.
+// The operations only note what the text does with names, and do nothing when they run.
 spec fn is_idle(ops: [Op]) -> Bool {
-  every op in ops { op is :use(_, _) | :read_index(_, _) }
+  every op in ops { op is :use(_, _) | :read_index(_, _) | :assign_kept(_, _) }
 }
 
 proof fn stays_idle(ops: [Op]) {

@@ -14,7 +14,8 @@ pub spec fn has_misuse(ops: [Op], run: Run) -> Bool {
 pub spec fn misuses(op: Op, run: Run) -> Bool {
   if run.has_finished { return false }
   match op {
-    :run(_) | :read_index(_, _) | :acquire(_) | :overwrite(_) | :exit(_) => false
+    :run(_) | :read_index(_, _) | :assign_kept(_, _) | :acquire(_) | :overwrite(_) | :exit(_) =>
+      false
     :use(resource, _) => not run.can_use(resource)
 
     // To return a resource "if it's held" does nothing on a path where it isn't.
@@ -54,7 +55,13 @@ pub spec fn has_misreading(ops: [Op], run: Run) -> Bool {
 pub spec fn misreads(op: Op, run: Run) -> Bool {
   if run.has_finished { return false }
   match op {
-    :run(_) | :use(_, _) | :overwrite(_) | :hand_over(_) | :release(_) | :exit(_) => false
+    :run(_)
+      | :use(_, _)
+      | :assign_kept(_, _)
+      | :overwrite(_)
+      | :hand_over(_)
+      | :release(_)
+      | :exit(_) => false
     :read_index(index, _) => run.counted_down.has(index)
     :acquire(acquisition) => any index in acquisition.release.reads { run.counted_down.has(index) }
     :branch(fork) => if run.history.next_answer() {

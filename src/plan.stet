@@ -153,7 +153,7 @@ fn Planner.step(edit self, op: Op, edit held: List<Hold>) -> Stretch {
   var stretch = Stretch { actions: [], exit: none }
   match op {
     :run(code) => stretch.actions.push(:run(code))
-    :use(_, _) | :read_index(_, _) | :overwrite(_) => {}
+    :use(_, _) | :read_index(_, _) | :assign_kept(_, _) | :overwrite(_) => {}
     :acquire(acquisition) => holds.acquire(edit held, @in_round(acquisition.release))
     :hand_over(handover) => holds.hand_over(edit held, handover.resource)
     :release(disposal) => return @release(disposal, edit held)

@@ -194,7 +194,7 @@ proof fn plan_rest(ops: [Op], count: Int, actions: [Action], exit: Exit?, from: 
 spec fn is_plain_step(op: Op, actions: [Action], exit: Exit?, from: Point, to: Point) -> Bool {
   from.is_before(to) and match op {
     :run(code) => actions == [:run(code)] and exit is none and to.held == from.held
-    :use(_, _) | :read_index(_, _) | :overwrite(_) =>
+    :use(_, _) | :read_index(_, _) | :assign_kept(_, _) | :overwrite(_) =>
       actions.size == 0 and exit is none and to.held == from.held
     :acquire(acquisition) => actions.size == 0
       and exit is none

@@ -57,7 +57,7 @@ fn find_acquisitions(
         find_acquisitions(fork.otherwise, keeps, is_inner, names, edit found)
       }
       :repeat(inner) => find_acquisitions(inner.body, keeps, true, names, edit found)
-      :run(_) | :use(_, _) | :read_index(_, _) | :overwrite(_) | :exit(_) => {}
+      :run(_) | :use(_, _) | :read_index(_, _) | :assign_kept(_, _) | :overwrite(_) | :exit(_) => {}
     }
   }
 }
@@ -79,7 +79,7 @@ fn add_lasting_changes(ops: [Op], edit changes: List<Op>) {
         add_lasting_changes(fork.otherwise, edit changes)
       }
       :repeat(inner) => add_lasting_changes(inner.body, edit changes)
-      :run(_) | :use(_, _) | :read_index(_, _) | :overwrite(_) | :exit(_) => {}
+      :run(_) | :use(_, _) | :read_index(_, _) | :assign_kept(_, _) | :overwrite(_) | :exit(_) => {}
     }
   }
 }

@@ -329,7 +329,7 @@ pub spec fn after_op(op: Op, run: Run) -> Run {
   if run.has_finished { return run }
   match op {
     :run(code) => run.after_code(code)
-    :use(_, _) | :read_index(_, _) => run
+    :use(_, _) | :read_index(_, _) | :assign_kept(_, _) => run
     :acquire(acquisition) => {
       release = acquisition.release
       needs = acquisition.needs.map(needed => Need { holder: release.resource, needed })

@@ -304,6 +304,7 @@ test "the refusal about one variable names the step that assigns to it" {
     ([branch("c", [get("p")], [by_address])], "1.then.1"),
     ([branch("c", [by_address], [get("p")])], "1.otherwise.1"),
     ([acquire("p", "get(&p);", "put(p);", retry)], "1.failure.1"),
+    ([acquire("p", "p = get();", "put(p);", retry)], "1"),
     ([call("", retry), by_address], "1.failure.1"),
     ([transfer([], "", retry), by_address], "1.failure.1"),
     ([repeat("j", "c", []), get("p")], "2"),
@@ -317,6 +318,12 @@ test "a kept name has to mention the index of its own loop" {
     == "step 1.loop.1.loop.1: {one_variable("q[i]")}"
   expect verdict([repeat("j", "c", [keeping(["q[i]"])])]) == "built"
   expect verdict([repeat("s.i", "c", [get("q[s . i + 1]")], ["q[s.i+1]"])]) == "built"
+}
+
+test "that goes by the name as its loop lists it, since a space after a dot makes a mention" {
+  expect verdict([repeat("i", "c", [get("s. i")], ["s.i"])])
+    == "step 1.loop.1: {one_variable("s. i")}"
+  expect verdict([repeat("i", "c", [get("s.i")], ["s. i"])]) == "built"
 }
 
 test "other kept names need no index" {

@@ -41,7 +41,7 @@ fn State.follow(edit self, ops: [Op], edit walk: Walk) {
 
     spec before = self
     match op {
-      :run(_) | :use(_, _) | :overwrite(_) | :exit(_) => {}
+      :run(_) | :use(_, _) | :assign_kept(_, _) | :overwrite(_) | :exit(_) => {}
       :read_index(index, place) => @check_reads([index], place, walk.indexes)
       :acquire(acquisition) =>
         @check_reads(acquisition.release.reads, acquisition.place, walk.indexes)

@@ -43,6 +43,7 @@ fn add_released(ops: [Op], edit released: Set<Resource>) {
       :run(_)
         | :use(_, _)
         | :read_index(_, _)
+        | :assign_kept(_, _)
         | :acquire(_)
         | :overwrite(_)
         | :hand_over(_)
@@ -62,7 +63,7 @@ fn State.follow(edit self, ops: [Op], names: [Text]) {
 
     spec before = self
     match op {
-      :run(_) | :use(_, _) | :read_index(_, _) | :overwrite(_) | :exit(_) => {}
+      :run(_) | :use(_, _) | :read_index(_, _) | :assign_kept(_, _) | :overwrite(_) | :exit(_) => {}
       :acquire(acquisition) => {
         @acquire([acquisition.release.resource])
         proof track_acquisition(acquisition, before, self)

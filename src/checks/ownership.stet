@@ -102,7 +102,7 @@ fn State.follow(edit self, ops: [Op], names: [Text]) {
 
     spec before = self
     match op {
-      :run(_) | :read_index(_, _) => {}
+      :run(_) | :read_index(_, _) | :assign_kept(_, _) => {}
       :use(resource, place) => @use(resource, place, names)
       :acquire(acquisition) => @acquire(acquisition, names)
       :overwrite(resource) => @overwrite(resource)

@@ -2,62 +2,31 @@
 // released once for each round, and the others never.
 
 import ../holds { Resource }
-import ../numbering { Numbering }
+import ../lower { Lowered, Op }
 import ../refusal { Refusal }
-import ../../steps { Acquire, Failure, Repeat, Step }
 
-// `unindexed` has what the innermost loop keeps under names that don't mention its index.
-type Scope { numbering: read Numbering, unindexed: Set<Resource> = Set() }
+pub fn check(procedure: Lowered) { check_ops(procedure.ops, Set(), procedure.names) }
 
-pub fn check(block: [Step], numbering: Numbering) {
-  has_loops = not numbering.indexes.spellings.is_empty()
-  if has_loops { Scope { numbering }.check(block, "") }
-}
-
-fn Scope.check(self, block: [Step], prefix: Str) {
-  for at, step in block {
-    place = "{prefix}{at + 1}"
-    match step.action {
-      :acquire(acquire) => {
-        @check_acquisition(acquire, place)
-        @check_failure(acquire.failure, place)
+// `unindexed` is that of the innermost loop.
+fn check_ops(ops: [Op], unindexed: Set<Resource>, names: [Text]) {
+  for op in ops {
+    match op {
+      :assign_kept(resource, step) => if unindexed.has(resource) {
+        fail Refusal { step, reason: :kept_in_one_variable(names[resource]) }
       }
-      :call(call) => @check_failure(call.failure, place)
-      :transfer(transfer) => @check_failure(transfer.failure, place)
-      :branch(branch) => {
-        @check(branch.then, "{place}.then.")
-        @check(branch.otherwise, "{place}.otherwise.")
+      :branch(fork) => {
+        check_ops(fork.then, unindexed, names)
+        check_ops(fork.otherwise, unindexed, names)
       }
-      :repeat(repeat) => @inside(repeat).check(repeat.steps, "{place}.loop.")
-      :release(_) | :finish(_) => {}
+      :repeat(repeat) => check_ops(repeat.body, Set.of(repeat.unindexed), names)
+      :run(_)
+        | :use(_, _)
+        | :read_index(_, _)
+        | :acquire(_)
+        | :overwrite(_)
+        | :hand_over(_)
+        | :release(_)
+        | :exit(_) => {}
     }
   }
-}
-
-fn Scope.check_failure(self, failure: Failure?, place: Str) {
-  if failure is some(found) { @check(found.steps, "{place}.failure.") }
-}
-
-fn Scope.inside(self, repeat: Repeat) -> Scope {
-  indexes = @numbering.indexes
-  index = indexes.find(repeat.index) else panic("every index has been numbered")
-  unindexed = repeat.keeps.filter(name => not indexes.mentioned_in(name).has(index))
-  Scope { numbering: @numbering, unindexed: Set.of(unindexed.map(name => @resource(name))) }
-}
-
-fn Scope.check_acquisition(self, acquire: Acquire, place: Str) {
-  names = @numbering.names
-  resource = @resource(acquire.resource)
-  if not @unindexed.has(resource) or not names.mentioned_in(acquire.release).has(resource) {
-    return
-  }
-
-  texts = [acquire.code, acquire.failure?.condition else ""]
-  if texts.any(text => names.has_assignment(resource, text)) {
-    fail Refusal { step: place, reason: :kept_in_one_variable(names.spellings[resource]) }
-  }
-}
-
-fn Scope.resource(self, name: Str) -> Resource {
-  @numbering.names.find(name) else panic("an unknown name has been refused")
 }
