@@ -198,7 +198,7 @@ pub fn build(description: Description) -> Procedure fails Refusal {
     header: description.header,
     result_type: description.result_type,
     locals: description.locals,
-    names: lowered.names,
+    names: lowered.numbering.names.spellings,
     indexes: lowered.numbering.indexes.spellings,
     release_codes: lowered.numbering.release_codes(),
   }

@@ -108,7 +108,8 @@ pub fn acquire(edit holds: List<Hold>, release: Release) {
   holds.push(Hold { release, is_held: :yes })
 }
 
-pub fn hand_over(edit holds: List<Hold>, resource: Resource) {
+// Takes out a resource that has been handed over or released.
+pub fn part_with(edit holds: List<Hold>, resource: Resource) {
   claim holds == (old holds).filter(hold => hold.release.resource != resource)
   claim every count: Int {
     if is_sound(old holds, count) { is_sound(holds, count) }

@@ -2,10 +2,10 @@ fn hold(resource: Resource, is_held: Truth = :yes) -> Hold {
   Hold { release: Release { resource, code: 0 }, is_held }
 }
 
-test "a handover takes one resource out, and leaves the rest in order" {
+test "parting with a resource takes it out, and leaves the rest in order" {
   var holds = List<Hold>()
   for resource in [2, 0, 1] { acquire(edit holds, Release { resource, code: 0 }) }
-  hand_over(edit holds, 0)
+  part_with(edit holds, 0)
   expect holds == [hold(2), hold(1)]
 }
 

@@ -70,7 +70,7 @@ pub data Loop {
 pub data Return { value: Text?, returned: Resource?, place: Place }
 
 // Every path through `ops` ends at an exit, and every operation is on some path.
-pub data Lowered { ops: List<Op>, names: List<Text>, numbering: Numbering }
+pub data Lowered { ops: List<Op>, numbering: Numbering }
 
 // What the innermost loop keeps. Releasing those counts the loop's index down, so it `uses` the
 // resources that the index mentions, and `reads` the indexes.
@@ -105,7 +105,7 @@ pub fn lower(description: Description) -> Lowered {
     ops.push(:exit(Return { value: none, returned: none, place: "end" }))
   }
 
-  Lowered { ops, names: numbering.names.spellings, numbering }
+  Lowered { ops, numbering }
 }
 
 pub fn always_exits(ops: [Op]) -> Bool {

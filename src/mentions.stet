@@ -1,25 +1,27 @@
-// Finds the resources that a piece of the target's code names.
+// Finds the names that a piece of the target's code mentions, whether of resources or of indexes.
 //
 // The target's grammar isn't known, so this errs toward finding too many. A wrong find is a refusal
-// that the author sees, and a miss would be a use after handover that nobody does.
+// that the author sees, and a miss would be a fault in the generated code that nobody does.
 
-import ./holds { Resource }
+// Names are numbered from 0, in the order that they're added.
+pub type Number = Int
 
 // A word or a piece of punctuation. A mention can't start at a word straight after `.` or `->`, or
 // inside a plain string. But a name can have those in it, as `dev->regs` and `files["log"]` do.
 data Token { text: Str, start: Size, can_start: Bool }
 
-// A resource's name, and the code on each side of it.
-data Mention { before: Str, resource: Resource, after: Str }
+// A name, and the code on each side of it.
+data Mention { before: Str, number: Number, after: Str }
 
 const operators: List<Text> = ["...", "..", "->", "--"]
 const spaces = ascii_set(" \t")
 
-// The names of a procedure's resources. A name can be any expression, such as `dev->regs`.
+// The names of a procedure's resources, or those of its indexes. A name can be any expression, such
+// as `dev->regs`.
 pub type Names {
   pub readonly spellings: List<Text>,
 
-  resources: Map<Identity, Resource>,
+  numbers: Map<Identity, Number>,
 
   // Has every run of tokens that a name starts with.
   prefixes: Set<Text>,
@@ -32,11 +34,11 @@ fn Identity.of(name: Str) -> Identity {
   Identity { tokens: tokenize(name).map(token => copy token.text), strings: strings_in(name) }
 }
 
-pub fn Names.new() -> Names { Names { spellings: [], resources: Map(), prefixes: Set() } }
+pub fn Names.new() -> Names { Names { spellings: [], numbers: Map(), prefixes: Set() } }
 
-// Returns the name's resource, which is a new one unless the name only differs in its spacing.
-pub fn Names.add(edit self, name: Str) -> Resource {
-  if @find(name) is some(resource) { return resource }
+// Returns the name's number, which is a new one unless the name only differs in its spacing.
+pub fn Names.add(edit self, name: Str) -> Number {
+  if @find(name) is some(number) { return number }
 
   var key = ""
   for token in tokenize(name) {
@@ -44,27 +46,27 @@ pub fn Names.add(edit self, name: Str) -> Resource {
     @prefixes.add(key)
   }
 
-  @resources[Identity.of(name)] = @spellings.size
+  @numbers[Identity.of(name)] = @spellings.size
   @spellings.push(name)
   @spellings.size - 1
 }
 
-pub fn Names.find(self, name: Str) -> Resource? { @resources.get(Identity.of(name)) }
+pub fn Names.find(self, name: Str) -> Number? { @numbers.get(Identity.of(name)) }
 
-// Lists a resource once for each time that it's named.
-pub fn Names.mentioned_in(self, code: Str) -> List<Resource> {
-  @mentions(code).map(mention => mention.resource)
+// Lists a name's number once for each time that it's mentioned.
+pub fn Names.mentioned_in(self, code: Str) -> List<Number> {
+  @mentions(code).map(mention => mention.number)
 }
 
 // What a step does to the variable that it acquires. One that `reads` it may see the old value.
 pub type Filling = unnamed | assigned | by_address | reads
 
-// Only the first text that names the resource counts, since once the code has filled the variable,
-// the condition only sees the new value. It has to name it just once, since a second mention, as in
+// Only the first text that mentions the name counts, since once the code has filled the variable,
+// the condition only sees the new value. It has to do so just once, since a second mention, as in
 // "buf = dup(buf);", may read the old one.
-pub fn Names.filling(self, resource: Resource, code: Str, condition: Str) -> Filling {
+pub fn Names.filling(self, number: Number, code: Str, condition: Str) -> Filling {
   for text in [code, condition] {
-    match @mentions(text).filter(mention => mention.resource == resource) {
+    match @mentions(text).filter(mention => mention.number == number) {
       [] => {}
       [only] if only.is_assigned() => return :assigned
       [only] if only.is_passed_by_address() => return :by_address
@@ -75,9 +77,9 @@ pub fn Names.filling(self, resource: Resource, code: Str, condition: Str) -> Fil
   :unnamed
 }
 
-// Whether the code assigns to the resource anywhere, whatever else it does with it.
-pub fn Names.has_assignment(self, resource: Resource, code: Str) -> Bool {
-  @mentions(code).any(mention => mention.resource == resource and mention.is_assigned())
+// Whether the code assigns to the name anywhere, whatever else it does with it.
+pub fn Names.has_assignment(self, number: Number, code: Str) -> Bool {
+  @mentions(code).any(mention => mention.number == number and mention.is_assigned())
 }
 
 // Anything else before the name may write through it, as in "*(int *)buf = 1;".
@@ -108,8 +110,8 @@ fn Names.mentions(self, code: Str) -> List<Mention> {
       if not @prefixes.has(key) { break }
 
       end = token.start + token.text.size
-      resource = @find(code[first.start..end]) else continue
-      found.push(Mention { before: code[..first.start], resource, after: code[end..] })
+      number = @find(code[first.start..end]) else continue
+      found.push(Mention { before: code[..first.start], number, after: code[end..] })
     }
   }
 

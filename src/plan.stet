@@ -155,7 +155,7 @@ fn Planner.step(edit self, op: Op, edit held: List<Hold>) -> Stretch {
     :run(code) => stretch.actions.push(:run(code))
     :use(_, _) | :read_index(_, _) | :assign_kept(_, _) | :overwrite(_) => {}
     :acquire(acquisition) => holds.acquire(edit held, @in_round(acquisition.release))
-    :hand_over(handover) => holds.hand_over(edit held, handover.resource)
+    :hand_over(handover) => holds.part_with(edit held, handover.resource)
     :release(disposal) => return @release(disposal, edit held)
     :branch(fork) => return @fork(fork, edit held)
     :repeat(repeat) => return @repeat(repeat, edit held)
@@ -183,7 +183,7 @@ fn Planner.release(self, disposal: Disposal, edit held: List<Hold>) -> Stretch {
   claim is_planned([:release(disposal)], result.actions, result.exit, from, @point(held))
 
   released = held.filter(hold => hold.release.resource == disposal.resource)
-  holds.hand_over(edit held, disposal.resource)
+  holds.part_with(edit held, disposal.resource)
   if not released.all(hold => @can_unwind(hold.release, held)) {
     panic("an early release would count down the index of a loop that's running")
   }
@@ -322,7 +322,8 @@ fn Planner.check_index(self, repeat: Loop, held: [Hold]) {
   (step, name) = (repeat.place, @procedure.numbering.indexes.spellings[repeat.index])
   if @needs_index(repeat.index, held) { fail Refusal { step, reason: :index_in_use(name) } }
   if held.first_where(hold => hold.release.reads.has(repeat.index)) is some(hold) {
-    reason = Reason.release_needs_index(@procedure.names[hold.release.resource], name)
+    reason =
+      Reason.release_needs_index(@procedure.numbering.names.spellings[hold.release.resource], name)
     fail Refusal { step, reason }
   }
 }
@@ -363,11 +364,12 @@ fn Planner.own_holds(
   added = at_end[at_start.size..]
   for at, hold in kept {
     if added[at] == hold { continue }
-    (found, name) = (added[at].release.resource, @procedure.names[hold.release.resource])
+    (found, name) =
+      (added[at].release.resource, @procedure.numbering.names.spellings[hold.release.resource])
     reason: Reason = if repeat.keeps.has(found) {
       :kept_differently(name)
     } else {
-      :older_than_kept(@procedure.names[found], name)
+      :older_than_kept(@procedure.numbering.names.spellings[found], name)
     }
 
     fail Refusal { step: repeat.place, reason }

@@ -3,7 +3,7 @@
 import cleanup {
   Failure, Step, Style, acquire, branch, call, fails_if, finish, release, repeat, transfer,
 }
-import ./samples { get, give, keeping, returning_int, stale, use, verdict }
+import ./samples { get, give, keeping, returning_int, handed_over, use, verdict }
 
 test "the exits in a loop and after it share one unwinding" {
   steps = [keeping(["a[i]", "b[i]"]), finish("i")]
@@ -110,7 +110,7 @@ test "a kept resource needs no flag if paths only disagree about the round's own
 test "after the loop, a kept name is held like any other" {
   both = keeping(["a[i]", "b[i]"])
   expect verdict([both, give("a[i]"), use("b[i]"), get("a[i]")]) == "built"
-  expect verdict([both, give("a[i]"), use("a[i]")]) == "step 3: {stale("a[i]")}"
+  expect verdict([both, give("a[i]"), use("a[i]")]) == "step 3: {handed_over("a[i]")}"
   expect verdict([both, get("a[i]")]) == "step 2: a[i] is acquired while it may still be held"
   expect verdict([get("a"), keeping(["a"])])
     == "step 2.loop.1: a is acquired while it may still be held"
@@ -191,7 +191,7 @@ test "a kept name can't be handed over inside its loop, even on the way out" {
 test "what an inner loop keeps is the outer round's own" {
   inner = repeat("j", "c", [get("cell[j]")], ["cell[j]"])
   expect verdict([repeat("i", "c", [inner, give("cell[j]")])]) == "built"
-  expect verdict([repeat("i", "c", [inner]), use("cell[j]")]) == "step 2: {stale("cell[j]")}"
+  expect verdict([repeat("i", "c", [inner]), use("cell[j]")]) == "step 2: {handed_over("cell[j]")}"
 }
 
 test "a kept resource's release can't use one of the round's own" {
@@ -365,9 +365,9 @@ test "a loop that keeps a name doesn't make it usable again, since it may run no
 
 test "one path that parts with the name before the loop is enough, and so is a round's end" {
   expect verdict([branch("c", [get("node"), give("node")]), pushing("node"), use("node")])
-    == "step 3: {stale("node")}"
+    == "step 3: {handed_over("node")}"
   expect verdict([repeat("j", "c", [pushing("node"), use("node")])])
-    == "step 1.loop.2: {stale("node")}"
+    == "step 1.loop.2: {handed_over("node")}"
   expect verdict([pushing("node"), use("node")]) == "built"
 }
 

@@ -3,7 +3,7 @@
 import cleanup {
   Description, Step, Style, Syntax, acquire, branch, call, fails_if, finish, repeat, transfer,
 }
-import ./samples { get, give, returning_int, stale, use, verdict }
+import ./samples { get, give, returning_int, handed_over, use, verdict }
 
 test "a round releases its own resources before the index goes up" {
   steps = [get("list"), repeat("i", "i < n", [get("item"), use("item")]), finish("0")]
@@ -78,13 +78,13 @@ test "a round's own resource can't be used once that round has ended" {
     ([repeat("i", "i < n", [repeat("j", "j < n", [use("item")])] + round)], "2.loop.1.loop.1"),
   )
 
-  expect verdict([get("list")] + steps) == "step {place}: {stale("item")}"
+  expect verdict([get("list")] + steps) == "step {place}: {handed_over("item")}"
 }
 
 test "a loop's `ignoring` covers its condition, and not its steps" {
   expect verdict([repeat("i", "item != 0", [get("item")]).ignoring(["item"])]) == "built"
   expect verdict([repeat("i", "c", [use("item"), get("item")]).ignoring(["item"])])
-    == "step 1.loop.1: {stale("item")}"
+    == "step 1.loop.1: {handed_over("item")}"
 }
 
 test "no release can use a resource that has been released or handed over in a round" {
@@ -96,8 +96,10 @@ test "no release can use a resource that has been released or handed over in a r
 }
 
 test "a later round may fill its own name by assignment, but not by address, if it can fail" {
-  (code, expected): (Text, Text) =
-    each(("fd = open(i);", "built"), ("open_into(&fd);", "step 1.loop.1.failure.1: {stale("fd")}"))
+  (code, expected): (Text, Text) = each(
+    ("fd = open(i);", "built"),
+    ("open_into(&fd);", "step 1.loop.1.failure.1: {handed_over("fd")}"),
+  )
 
   open = acquire("fd", code, "close(fd);", fails_if("fd < 0", "fd"))
   expect verdict([repeat("i", "i < n", [open])]) == expected
@@ -105,7 +107,7 @@ test "a later round may fill its own name by assignment, but not by address, if 
 
 test "a round that names its own resource as it fills it has to be `ignoring` it" {
   fill = acquire("p", "p = malloc(sizeof *p);", "free(p);")
-  expect verdict([repeat("i", "i < n", [fill])]) == "step 1.loop.1: {stale("p")}"
+  expect verdict([repeat("i", "i < n", [fill])]) == "step 1.loop.1: {handed_over("p")}"
 
   steps = [repeat("i", "i < n", [fill.ignoring(["p"])]), finish("0")]
   expect returning_int(steps).emit(cleanup.c, each(Style.all)).ends_with("""

@@ -71,7 +71,7 @@ pub data Run {
   trace: List<Int> = [],
   value: Int? = none,
   stack: List<Held> = [],
-  handed_over: List<Int> = [],
+  gone: List<Int> = [],  // These have been handed over or released.
 
   // Each index has the number of rounds that its last loop has run. Releasing what that loop kept
   // spoils it.
@@ -110,7 +110,7 @@ fn Verdict.walk(edit self, moves: [Move], start: List<Run>) -> List<Run> {
   var runs = copy start
   for move in moves {
     if runs.is_empty() { @is_faulty = true }
-    if runs.any(run => move.using.any(used => run.handed_over.has(used))) { @is_faulty = true }
+    if runs.any(run => move.using.any(used => run.gone.has(used))) { @is_faulty = true }
     @listed.extend(move.using + move.ignoring)
     runs = @step(as_marked(move), move.using, runs)
     @note_disputes(runs)
@@ -210,7 +210,7 @@ fn Verdict.step(edit self, action: Action, using: [Int], take runs: List<Run>) -
 }
 
 fn Verdict.run(edit self, take run: Run, code: Code) -> Run {
-  if code.used is some(resource) and run.handed_over.has(resource) { @is_faulty = true }
+  if code.used is some(resource) and run.gone.has(resource) { @is_faulty = true }
   if run.spoiled.any(index => code.reads == index) { @is_faulty = true }
   if not code.is_name { run.trace.push(run.number_of(code)) }
   run
@@ -257,7 +257,7 @@ fn Verdict.get(edit self, take run: Run, held: Held) -> Run {
   }
 
   run.stack.push(Held { ..held, using, origin })
-  run.handed_over.retain(resource => resource != held.resource)
+  run.gone.retain(resource => resource != held.resource)
   run
 }
 
@@ -265,8 +265,8 @@ fn Verdict.give(edit self, take run: Run, gifts: Gifts) -> Run {
   for at, gift in gifts.all() {
     // A kept name's rounds can be handed over, even if there were none and it can't be used.
     is_held = run.stack.any(held => held.is_named(gift)) and not gifts.all()[..at].has(gift)
-    if run.handed_over.has(gift) and not is_held { @is_faulty = true }
-    run.handed_over.push(gift)
+    if run.gone.has(gift) and not is_held { @is_faulty = true }
+    run.gone.push(gift)
   }
 
   @part_with(run, gifts)
@@ -284,7 +284,7 @@ fn Verdict.release(edit self, take run: Run, resource: Int, if_held: Bool) -> Ru
   if real(reordered) != real(run.stack) { @is_faulty = true }
   run.stack = reordered
   run = @release_above(run, others.size)
-  run.handed_over.push(resource)
+  run.gone.push(resource)
   run
 }
 
@@ -316,7 +316,7 @@ fn Verdict.leave(edit self, take run: Run, value: Code?, gifts: Gifts) {
 fn Verdict.release_above(edit self, take run: Run, size: Int) -> Run {
   while run.stack.size > size and run.stack.pop() is some(held) {
     if held.origin.is_name_only { continue }
-    if run.handed_over.any(taken => held.uses(taken)) { @is_faulty = true }
+    if run.gone.any(taken => held.uses(taken)) { @is_faulty = true }
     run.trace.push(held.origin.number)
     if held.origin.is_past and held.origin.rounds.last() is some(round) {
       run.spoiled.push(round.index)
@@ -333,7 +333,7 @@ fn Verdict.repeat(edit self, repeat: Loop, using: [Int], start: [Run]) -> List<R
   outer_owner = replace(edit @owner, repeat.owner)
   var runs = copy start, ended = List<Run>(), kept_lists = Set<List<(Int, Int)>>()
   for number in 0..=max_rounds {
-    if runs.any(run => run.handed_over.any(gone => using.has(gone) or repeat.owner == gone)) {
+    if runs.any(run => run.gone.any(it => using.has(it) or repeat.owner == it)) {
       @is_faulty = true
     }
 
@@ -398,7 +398,7 @@ fn Verdict.end_round(edit self, take run: Run, edit kept_lists: Set<List<(Int, I
   run.stack =
     base + kept.map(held => Held { ..held, origin: Origin { ..held.origin, is_past: true } }) + own
   run = @release_above(run, base.size + kept.size)
-  run.handed_over.extend(own.map(held => held.resource))
+  run.gone.extend(own.map(held => held.resource))
   run
 }
 

@@ -1,7 +1,7 @@
 // Which refusal an author gets for a procedure that has several faults. `build` gives the order.
 
 import cleanup { Step, branch, call, release, repeat }
-import ./samples { blocked, get, give, keeping, stale, use, verdict }
+import ./samples { blocked, get, give, keeping, handed_over, use, verdict }
 
 fn late_use() -> List<Step> { [get("a"), give("a"), use("a")] }
 
@@ -20,7 +20,7 @@ test "a malformed step comes before a release out of order, and that before a la
 
 test "a late use comes before an index that's still needed" {
   expect verdict(one_index_twice()) == "step 2: another loop may still need the index i"
-  expect verdict(one_index_twice() + late_use()) == "step 5: {stale("a")}"
+  expect verdict(one_index_twice() + late_use()) == "step 5: {handed_over("a")}"
 }
 
 test "an index that's still needed comes before one that was counted down" {
@@ -34,5 +34,5 @@ test "keeping one variable comes last" {
 
   reading = one_variable() + [call("work(i);")]
   expect verdict(reading) == "step 4: i is read after it may have been counted down"
-  expect verdict(reading + late_use()) == "step 7: {stale("a")}"
+  expect verdict(reading + late_use()) == "step 7: {handed_over("a")}"
 }

@@ -2,7 +2,7 @@
 // refused. test/cases.stet runs the owner's examples that are built.
 
 import cleanup { Failure, Step, acquire, branch, call, fails_if, finish, release, repeat, transfer }
-import ./samples { blocked, get, give, returning_int, stale, use, verdict }
+import ./samples { blocked, get, give, returning_int, handed_over, use, verdict }
 
 fn released(name: Str) -> Text { "{name} is used after it may have been released" }
 fn release_if_held(name: Str) -> Step { release(name, if_held: true) }
@@ -85,13 +85,13 @@ test "a resource can't be used after its release, on any path" {
   expect verdict([get("a"), releasing, step]) == "step 3: {released("a")}"
   expect verdict([get("a"), releasing, branch("c", [finish("a")])])
     == "step 3.then.1: {released("a")}"
-  expect verdict([get("a"), give("a"), release("a")]) == "step 3: {stale("a")}"
+  expect verdict([get("a"), give("a"), release("a")]) == "step 3: {handed_over("a")}"
 }
 
 test "a name can be acquired again after its release" {
   start = [get("a"), release("a")]
   expect verdict(start + [get("a"), use("a"), release("a")]) == "built"
-  expect verdict(start + [get("a"), give("a"), use("a")]) == "step 5: {stale("a")}"
+  expect verdict(start + [get("a"), give("a"), use("a")]) == "step 5: {handed_over("a")}"
   expect verdict(start + [acquire("a", "a = get();", "put(a);", fails_if("a < 0", "a"))]) == "built"
   expect verdict(start + [call("a = NULL;").ignoring(["a"])]) == "built"
 }
@@ -99,7 +99,8 @@ test "a name can be acquired again after its release" {
 test "a release isn't blamed once the name has been filled again, even by a step that failed" {
   again = acquire("a", "a = get();", "put(a);", Failure { condition: "!a", steps: [] })
   maybe_give = branch("x", [transfer([], "take(a);", if_held: ["a"])])
-  expect verdict([get("a"), release("a"), again, maybe_give, use("a")]) == "step 5: {stale("a")}"
+  expect verdict([get("a"), release("a"), again, maybe_give, use("a")])
+    == "step 5: {handed_over("a")}"
 }
 
 test "a release if held does nothing where it isn't held" {
@@ -108,7 +109,7 @@ test "a release if held does nothing where it isn't held" {
   expect python([a, give("a"), maybe]) == "    take(a);\n"
   expect python([branch("c", [maybe]), use("a"), a, give("a")])
     == "    if c:\n        pass\n    use(a);\n    take(a);\n"
-  expect verdict([a, give("a"), maybe, use("a")]) == "step 4: {stale("a")}"
+  expect verdict([a, give("a"), maybe, use("a")]) == "step 4: {handed_over("a")}"
 }
 
 test "no release can use what has been released, or handed over" {

@@ -19,7 +19,7 @@ pub fn verdict(steps: List<Step>) -> Text {
 
 pub fn give(name: Str) -> Step { transfer([name], "take({name});") }
 pub fn use(name: Str) -> Step { call("use({name});") }
-pub fn stale(name: Str) -> Text { "{name} is used after it may have been handed over" }
+pub fn handed_over(name: Str) -> Text { "{name} is used after it may have been handed over" }
 
 pub fn blocked(name: Str, newer: Str) -> Text {
   "{name} is released, but a newer {newer} may still be held"

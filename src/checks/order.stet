@@ -28,7 +28,7 @@ pub fn check(procedure: Lowered) {
   var watched = Set<Resource>()
   add_released(procedure.ops, edit watched)
   var state = State { watched }
-  state.follow(procedure.ops, procedure.names)
+  state.follow(procedure.ops, procedure.numbering.names.spellings)
 }
 
 fn add_released(ops: [Op], edit released: Set<Resource>) {

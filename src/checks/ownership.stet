@@ -13,32 +13,35 @@ import ../refusal { Reason, Refusal }
 import ../rounds { kept_acquisitions, lasting_changes }
 import ../runs { History, Run, after_op, after_ops, after_rounds, always_finishes, is_among }
 
-// Each Bool is true if it's so on some path to this point. A release, by a step or at a round's
-// end, counts as a handover, and `is_released` is only for wording a refusal about the first. The
-// depths count the loops that the resource was acquired in, on the paths that hold it.
+// Each Bool is true if it's so on some path to this point. The depths count the loops that the
+// resource was acquired in, on the paths that hold it.
 //
-// A name `is_stale` if it was handed over, and a loop has since kept it. Its rounds are held, but
-// if there were none, its variable still has the old value.
+// A name `is_gone` once it has been handed over, or released by a step or at a round's end. It
+// `has_old_value` if it was gone, and a loop has since kept it. Its rounds are held, but if there
+// were none, its variable hasn't been filled again.
+//
+// `blames_release` only words a refusal, which then says "released" and not "handed over". It's set
+// by a `release` step, and not by a round's end.
 data Status {
   depths: Depths?,
   is_missing: Bool,
-  is_handed_over: Bool,
-  is_stale: Bool = false,
-  is_released: Bool = false,
+  is_gone: Bool,
+  has_old_value: Bool = false,
+  blames_release: Bool = false,
 }
 
 data Depths { least: Int, most: Int }
 
-const untouched = Status { depths: none, is_missing: true, is_handed_over: false }
-const gone = Status { depths: none, is_missing: true, is_handed_over: true }
+const untouched = Status { depths: none, is_missing: true, is_gone: false }
+const gone = Status { depths: none, is_missing: true, is_gone: true }
 
 fn held_at(depth: Int) -> Status {
-  Status { depths: Depths { least: depth, most: depth }, is_missing: false, is_handed_over: false }
+  Status { depths: Depths { least: depth, most: depth }, is_missing: false, is_gone: false }
 }
 
 fn Status.is_held(self) -> Bool { @depths is not none }
 
-fn Status.can_be_used(self) -> Bool { not @is_handed_over and not @is_stale }
+fn Status.can_be_used(self) -> Bool { not @is_gone and not @has_old_value }
 
 fn Status.joined(self, other: Status) -> Status {
   var depths = @depths else other.depths
@@ -49,16 +52,15 @@ fn Status.joined(self, other: Status) -> Status {
   Status {
     depths,
     is_missing: @is_missing or other.is_missing,
-    is_handed_over: @is_handed_over or other.is_handed_over,
-    is_stale: @is_stale or other.is_stale,
-    is_released: @is_released or other.is_released,
+    is_gone: @is_gone or other.is_gone,
+    has_old_value: @has_old_value or other.has_old_value,
+    blames_release: @blames_release or other.blames_release,
   }
 }
 
 // `needs` has those of each release that's held on some path. `unmet` has the needs whose resource
-// was handed over while the holder was held. That's only a fault if the holder is then released,
-// since it may be handed over too. `depth` counts the loops around this point, and `kept` has what
-// they keep.
+// has gone while the holder was held. That's only a fault if the holder is then released, since it
+// may be handed over. `depth` counts the loops around this point, and `kept` has what they keep.
 //
 // A need is `loose` if no path that has it holds its resource, as when that acquisition failed. So
 // releasing the resource where it's held doesn't make the need unmet.
@@ -84,13 +86,9 @@ pub fn check(procedure: Lowered) {
     every history: History { is_sound(after_ops(procedure.ops, Run { history })) }
   }
 
-  var state = State {
-    statuses: List.filled(procedure.names.size, untouched),
-    needs: Set(),
-    unmet: Set(),
-  }
-
-  state.follow(procedure.ops, procedure.names)
+  names = procedure.numbering.names.spellings
+  var state = State { statuses: List.filled(names.size, untouched), needs: Set(), unmet: Set() }
+  state.follow(procedure.ops, names)
 }
 
 fn State.follow(edit self, ops: [Op], names: [Text]) {
@@ -132,7 +130,10 @@ fn State.use(self, resource: Resource, place: Place, names: [Text]) {
 
 fn State.late_use(self, resource: Resource, step: Place, names: [Text]) -> Refusal {
   name = names[resource]
-  if @statuses[resource].is_released { return Refusal { step, reason: :used_after_release(name) } }
+  if @statuses[resource].blames_release {
+    return Refusal { step, reason: :used_after_release(name) }
+  }
+
   Refusal { step, reason: :used_after_handover(name) }
 }
 
@@ -176,9 +177,9 @@ fn State.add_need(edit self, need: Need) {
 fn State.overwrite(edit self, resource: Resource) {
   claim tracks_op(:overwrite(resource), old self, self)
 
-  @statuses[resource].is_handed_over = false
-  @statuses[resource].is_stale = false
-  @statuses[resource].is_released = false
+  @statuses[resource].is_gone = false
+  @statuses[resource].has_old_value = false
+  @statuses[resource].blames_release = false
 }
 
 fn State.hand_over(edit self, handover: Handover, names: [Text]) {
@@ -187,7 +188,7 @@ fn State.hand_over(edit self, handover: Handover, names: [Text]) {
   resource = handover.resource
 
   // A transfer's code runs on every path, even for an optional resource. A return has no such code.
-  if @statuses[resource].is_handed_over and not (handover.is_optional and handover.is_to_caller) {
+  if @statuses[resource].is_gone and not (handover.is_optional and handover.is_to_caller) {
     fail @late_use(resource, handover.place, names)
   }
 
@@ -217,9 +218,7 @@ fn State.release(edit self, disposal: Disposal, names: [Text]) {
   claim if succeeds { tracks_op(:release(disposal), old self, self) }
 
   Disposal { resource, is_optional, place } = disposal
-  if @statuses[resource].is_handed_over and not is_optional {
-    fail @late_use(resource, place, names)
-  }
+  if @statuses[resource].is_gone and not is_optional { fail @late_use(resource, place, names) }
 
   if @statuses[resource].is_missing and not is_optional {
     fail Refusal { step: place, reason: :released_not_held(names[resource]) }
@@ -229,7 +228,10 @@ fn State.release(edit self, disposal: Disposal, names: [Text]) {
     fail @unmet_need(need, place, names)
   }
 
-  if @statuses[resource].is_held() { @statuses[resource] = Status { ..gone, is_released: true } }
+  if @statuses[resource].is_held() {
+    @statuses[resource] = Status { ..gone, blames_release: true }
+  }
+
   @needs.retain(need => need.holder != resource)
   @unmet.add_all(@needs.filter(need => need.needed == resource and not @loose.has(need)))
   proof track_disposal(disposal, old self, self)
@@ -247,7 +249,7 @@ fn State.exit(self, exit: Return, names: [Text]) {
 
 fn State.unmet_need(self, need: Need, step: Place, names: [Text]) -> Refusal {
   (holder, needed) = (names[need.holder], names[need.needed])
-  if @statuses[need.needed].is_released {
+  if @statuses[need.needed].blames_release {
     return Refusal { step, reason: :release_uses_released(holder, needed) }
   }
 
@@ -353,9 +355,9 @@ fn State.end_loop(
     invariant every done in keeps[..at] { is_kept(done, indexed, old self, self) }
 
     status = @statuses[resource]
-    is_stale = not status.can_be_used() and not indexed.has(resource)
-    is_released = is_stale and status.is_released
-    @statuses[resource] = Status { ..held_at(@depth), is_stale, is_released }
+    has_old_value = not status.can_be_used() and not indexed.has(resource)
+    blames_release = has_old_value and status.blames_release
+    @statuses[resource] = Status { ..held_at(@depth), has_old_value, blames_release }
   }
 
   @needs.add_all(@set_aside.filter(need => need.is_among(keeps)))

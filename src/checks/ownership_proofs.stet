@@ -26,11 +26,11 @@ spec fn has_depth(status: Status, depth: Int) -> Bool {
 }
 
 spec fn is_usable(state: State, resource: Resource) -> Bool {
-  state.statuses.get(resource) is some(status) and not status.is_handed_over and not status.is_stale
+  state.statuses.get(resource) is some(status) and not status.is_gone and not status.has_old_value
 }
 
 spec fn may_be_gone(state: State, resource: Resource) -> Bool {
-  if state.statuses.get(resource) is some(status) { status.is_handed_over } else { true }
+  if state.statuses.get(resource) is some(status) { status.is_gone } else { true }
 }
 
 spec fn may_hold(state: State, resource: Resource) -> Bool {
@@ -91,8 +91,8 @@ spec fn is_no_looser(wider: State, state: State) -> Bool {
 
 spec fn covers(wider: Status, status: Status) -> Bool {
   (wider.is_missing or not status.is_missing)
-    and (wider.is_handed_over or not status.is_handed_over)
-    and (wider.is_stale or not status.is_stale)
+    and (wider.is_gone or not status.is_gone)
+    and (wider.has_old_value or not status.has_old_value)
     and if status.depths is some(depths) {
       wider.depths is some(range) and range.least <= depths.least and depths.most <= range.most
     }
@@ -130,7 +130,7 @@ proof fn track_handover(handover: Handover, before: State, after: State) {
 
   require 0 <= resource < before.statuses.size, after.statuses.size == before.statuses.size
   require handover.is_optional or not before.statuses[resource].is_missing
-  require after.statuses[resource].is_missing, after.statuses[resource].is_handed_over
+  require after.statuses[resource].is_missing, after.statuses[resource].is_gone
   require is_alike(after, before), after.set_aside.has_all(before.set_aside)
   require before.loose.has_all(after.loose)
   require (handover.is_optional and handover.is_to_caller) or not may_be_gone(before, resource)
@@ -157,7 +157,7 @@ proof fn track_disposal(disposal: Disposal, before: State, after: State) {
   require disposal.is_optional
     or (not may_be_gone(before, resource) and not before.statuses[resource].is_missing)
   require if may_hold(before, resource) {
-    after.statuses[resource].is_missing and after.statuses[resource].is_handed_over
+    after.statuses[resource].is_missing and after.statuses[resource].is_gone
   } else {
     after.statuses[resource] == before.statuses[resource]
   }
@@ -206,8 +206,8 @@ proof fn track_keeping(keeps: [Resource], before: State, after: State) {
   require every resource in keeps {
     not before.statuses[resource].is_missing
       and after.statuses[resource].is_missing
-      and after.statuses[resource].is_handed_over == before.statuses[resource].is_handed_over
-      and after.statuses[resource].is_stale == before.statuses[resource].is_stale
+      and after.statuses[resource].is_gone == before.statuses[resource].is_gone
+      and after.statuses[resource].has_old_value == before.statuses[resource].has_old_value
   }
 
   require every need in before.needs {
@@ -284,7 +284,7 @@ spec fn tracks_end(keeps: [Resource], indexed: [Resource], before: State, after:
 spec fn is_kept(resource: Resource, indexed: [Resource], before: State, after: State) -> Bool {
   after.statuses.get(resource) is some(status)
     and has_depth(status, after.depth)
-    and (indexed.has(resource) or is_usable(before, resource) or status.is_stale)
+    and (indexed.has(resource) or is_usable(before, resource) or status.has_old_value)
 }
 
 proof fn track_end(keeps: [Resource], indexed: [Resource], before: State, after: State) {

@@ -5,7 +5,9 @@ import ../holds { Resource }
 import ../lower { Lowered, Op }
 import ../refusal { Refusal }
 
-pub fn check(procedure: Lowered) { check_ops(procedure.ops, Set(), procedure.names) }
+pub fn check(procedure: Lowered) {
+  check_ops(procedure.ops, Set(), procedure.numbering.names.spellings)
+}
 
 // `unindexed` is that of the innermost loop.
 fn check_ops(ops: [Op], unindexed: Set<Resource>, names: [Text]) {
