@@ -1,6 +1,6 @@
 // Works out each exit's cleanup, and the flags that those need. Both styles are laid out from this.
 
-part plan_proofs, loop_proofs, release_proofs, flag_proofs
+part plan_proofs, loop_proofs, release_proofs
 
 import ./chains { Chain, Chains, Link, chain_cleanups, is_within }
 import ./cleanups { Cleanup, cleans, cleans_from, cleanups_of }
@@ -13,6 +13,7 @@ import ./plan_runs {
   Counts, Progress, actions_in_turn, after_action, after_actions, after_cleanup, after_cleanups,
   after_planned_rounds, an_exit_is_final, is_true, live, planned_outcome,
 }
+import ./pruning { chain_only_tests, cleanups_stay, drops_on, only_drops, only_tests }
 import ./refusal { Reason, Refusal }
 import ./rounds { kept_acquisitions }
 import ./runs {
@@ -92,8 +93,7 @@ pub fn plan(procedure: Lowered) -> Plan {
   exit = stretch.exit else panic("a lowered procedure always exits")
 
   spec (actions, end) = (stretch.actions, planner.point(held))
-  needed = needed_flags(stretch.actions, planner.chains)
-  drop_other_flags(edit stretch.actions, needed)
+  needed = pruning.prune(edit stretch.actions, planner.chains)
   flags = Map.of(needed.keys().sorted(), flag => (flag, planner.flags[flag]))
   planned = Plan { body: Ending { actions: stretch.actions, exit }, chains: planner.chains, flags }
   prove every history: History {
@@ -388,110 +388,4 @@ fn Planner.can_release(self, release: Release, repeat: Loop, at_start: [Hold]) -
   if release.counter() is some(index) and @needs_index(index, at_start) { return false }
 
   release.indexes.has(repeat.index) and not repeat.keeps.has(release.resource)
-}
-
-// A disagreement may be settled before any exit, as when an optional resource is handed over.
-fn needed_flags(actions: [Action], chains: Chains) -> Set<Flag> {
-  claim every link in chains.links { only_tests([link.cleanup], result) }
-  claim only_reads(actions, result)
-
-  var needed = Set<Flag>()
-  for at, link in chains.links {
-    invariant every done in chains.links[..at] { only_tests([done.cleanup], needed) }
-
-    _ = add_tested([link.cleanup], edit needed)
-  }
-
-  loop {
-    invariant every link in chains.links { only_tests([link.cleanup], needed) }
-
-    if not add_needed(actions, edit needed) { return needed }
-  }
-}
-
-// Adds the flags that a round's end or an early release tests, and those that are copied to one
-// that's needed. Returns true if any was new.
-fn add_needed(actions: [Action], edit needed: Set<Flag>) -> Bool {
-  claim needed.has_all(old needed)
-  claim result or (identical(needed, old needed) and only_reads(actions, needed))
-
-  var has_grown = false
-  for action in reverse actions {
-    match action {
-      :run(_) | :start(_) => {}
-      :assign(change) => if needed.has(change.flag) and need(change.value, edit needed) {
-        has_grown = true
-      }
-      :release(cleanups) => if add_tested(cleanups, edit needed) { has_grown = true }
-      :branch(_, then, otherwise) => {
-        if add_needed(then, edit needed) { has_grown = true }
-        if add_needed(otherwise, edit needed) { has_grown = true }
-      }
-      :leave_if(_, ending) => if add_needed(ending.actions, edit needed) { has_grown = true }
-      :repeat(rounds) => {
-        if add_tested(rounds.own, edit needed) { has_grown = true }
-        if add_needed(rounds.actions, edit needed) { has_grown = true }
-      }
-    }
-  }
-
-  has_grown
-}
-
-fn add_tested(cleanups: [Cleanup], edit needed: Set<Flag>) -> Bool {
-  claim needed.has_all(old needed) and only_tests(cleanups, needed)
-  claim result or identical(needed, old needed)
-
-  var has_grown = false
-  for at, cleanup in cleanups {
-    holds = cleanup.holds()
-    for done, hold in holds {
-      invariant needed.has_all(old needed) and only_tests(cleanups[..at], needed)
-      invariant are_kept(holds[..done], needed)
-
-      if need(hold.is_held, edit needed) { has_grown = true }
-    }
-  }
-
-  has_grown
-}
-
-// Returns true if this is a flag that wasn't needed yet.
-fn need(truth: Truth, edit needed: Set<Flag>) -> Bool {
-  :flag(flag) = truth else return false
-  if needed.has(flag) { return false }
-  needed.add(flag)
-  true
-}
-
-// allow(deep-input): this goes as deep as the branches that the author has built.
-fn drop_other_flags(edit actions: List<Action>, flags: Set<Flag>) {
-  proved require only_reads(actions, flags)
-  claim terminates
-  claim only_drops(old actions, actions, flags)
-
-  actions.retain(action => if action is :assign(it) { flags.has(it.flag) } else { true })
-  spec wanted = actions
-  for at, edit action in actions {
-    // An importer's proof doesn't find this by itself.
-    invariant actions.size == wanted.size and every other, original in wanted {
-      if other < at {
-        only_drops_inside(original, actions[other], flags)
-      } else {
-        actions[other] == original
-      }
-    }
-
-    match edit action {
-      :run(_) | :assign(_) | :release(_) | :start(_) => {}
-      :branch(_, then, otherwise) => {
-        drop_other_flags(edit then, flags)
-        drop_other_flags(edit otherwise, flags)
-      }
-      :leave_if(_, ending) => drop_other_flags(edit ending.actions, flags)
-      :repeat(rounds) => drop_other_flags(edit rounds.actions, flags)
-    }
-  }
-
-  proof drop_each(old actions, actions, flags)
 }

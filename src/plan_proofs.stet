@@ -518,3 +518,30 @@ proof fn unassigned_stays(truth: Truth, assigned: [Assignment]) {
   require every change in assigned { truth != :flag(change.flag) }
   claim traced_back(truth, assigned) == truth
 }
+
+proof fn whole_plan(
+  ops: [Op],
+  actions: [Action],
+  planned: Plan,
+  flags: Set<Flag>,
+  to: Point,
+  history: History,
+) {
+  spec from = Point { held: [], flag_count: 0, links: [], indexes: [] }
+
+  require is_planned(ops, actions, planned.body.exit, from, to), to.links == planned.chains.links
+  require only_drops(actions, planned.body.actions, flags)
+  require every link in to.links { only_tests([link.cleanup], flags) }
+
+  claim is_faithful(planned, after_ops(ops, Run { history }), history)
+
+  start = Progress { history }
+  on_path(ops, actions, planned.body.exit, from, to, start, Run { history })
+  drops_on(actions, planned.body.actions, flags, start)
+  end = after_stretch(actions, planned.body.exit, start)
+  if end.exit is some(exit) {
+    leaving = Progress { ..end, history: end.history.after_working_out(exit.value), exit: none }
+    chain_only_tests(to.links, exit.cleanup, flags)
+    cleanups_stay(chain_cleanups(to.links, exit.cleanup), leaving, flags)
+  }
+}

@@ -1,6 +1,6 @@
 // Why dropping the flags that no cleanup needs changes no path's outcome.
 
-part of plan
+part of pruning
 
 spec fn is_kept(truth: Truth, flags: Set<Flag>) -> Bool {
   if truth is :flag(flag) { flags.has(flag) } else { true }
@@ -10,7 +10,7 @@ spec fn are_kept(holds: [Hold], flags: Set<Flag>) -> Bool {
   every hold in holds { is_kept(hold.is_held, flags) }
 }
 
-spec fn only_tests(cleanups: [Cleanup], flags: Set<Flag>) -> Bool {
+pub spec fn only_tests(cleanups: [Cleanup], flags: Set<Flag>) -> Bool {
   every cleanup in cleanups {
     match cleanup {
       :release(hold) => is_kept(hold.is_held, flags)
@@ -51,7 +51,7 @@ spec fn is_dropped(start: Progress, end: Progress, fewer_end: Progress, flags: S
 }
 
 // `fewer` does all that `actions` do, apart from assigning the other flags.
-spec fn only_drops(actions: [Action], fewer: [Action], flags: Set<Flag>) -> Bool {
+pub spec fn only_drops(actions: [Action], fewer: [Action], flags: Set<Flag>) -> Bool {
   opaque
   every start: Progress {
     is_dropped(
@@ -175,7 +175,7 @@ proof fn drop_in_rounds(
   }
 }
 
-proof fn drops_on(actions: [Action], fewer: [Action], flags: Set<Flag>, start: Progress) {
+pub proof fn drops_on(actions: [Action], fewer: [Action], flags: Set<Flag>, start: Progress) {
   require only_drops(actions, fewer, flags)
   claim is_dropped(
     start,
@@ -206,7 +206,7 @@ proof fn live_stay(holds: [Hold], assigned: [Assignment], flags: Set<Flag>) {
   }
 }
 
-proof fn cleanups_stay(cleanups: [Cleanup], progress: Progress, flags: Set<Flag>) {
+pub proof fn cleanups_stay(cleanups: [Cleanup], progress: Progress, flags: Set<Flag>) {
   require are_closed(progress.assigned, flags), only_tests(cleanups, flags)
   claim after_cleanups(cleanups, keeping(progress, flags))
     == keeping(after_cleanups(cleanups, progress), flags)
@@ -223,38 +223,11 @@ proof fn cleanups_stay(cleanups: [Cleanup], progress: Progress, flags: Set<Flag>
   }
 }
 
-proof fn chain_only_tests(links: [Link], chain: Chain, flags: Set<Flag>) {
+pub proof fn chain_only_tests(links: [Link], chain: Chain, flags: Set<Flag>) {
   require every link in links { only_tests([link.cleanup], flags) }
   claim only_tests(chain_cleanups(links, chain), flags)
 
   if chain is some(number) and 0 <= number < links.size {
     chain_only_tests(links[..number], links[number].next, flags)
-  }
-}
-
-proof fn whole_plan(
-  ops: [Op],
-  actions: [Action],
-  planned: Plan,
-  flags: Set<Flag>,
-  to: Point,
-  history: History,
-) {
-  spec from = Point { held: [], flag_count: 0, links: [], indexes: [] }
-
-  require is_planned(ops, actions, planned.body.exit, from, to), to.links == planned.chains.links
-  require only_drops(actions, planned.body.actions, flags)
-  require every link in to.links { only_tests([link.cleanup], flags) }
-
-  claim is_faithful(planned, after_ops(ops, Run { history }), history)
-
-  start = Progress { history }
-  on_path(ops, actions, planned.body.exit, from, to, start, Run { history })
-  drops_on(actions, planned.body.actions, flags, start)
-  end = after_stretch(actions, planned.body.exit, start)
-  if end.exit is some(exit) {
-    leaving = Progress { ..end, history: end.history.after_working_out(exit.value), exit: none }
-    chain_only_tests(to.links, exit.cleanup, flags)
-    cleanups_stay(chain_cleanups(to.links, exit.cleanup), leaving, flags)
   }
 }
