@@ -118,6 +118,11 @@ pub fn part_with(edit holds: List<Hold>, resource: Resource) {
   holds.retain(hold => hold.release.resource != resource)
 }
 
+// Whether the index is that of a loop that's `running`, or of one that a hold was acquired in.
+pub fn needs_index(index: Index, running: [Index], holds: [Hold]) -> Bool {
+  running.has(index) or holds.any(hold => hold.release.indexes.has(index))
+}
+
 // `flags` has the resource that each flag stands for, and gets any new ones.
 pub fn join(left: [Hold], right: [Hold], edit flags: List<Resource>) -> Junction {
   proved require is_sound(left, flags.size), is_sound(right, flags.size)

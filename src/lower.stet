@@ -5,10 +5,10 @@
 
 part lower_proofs
 
+import ./checks/loops
 import ./holds { Index, Release, Resource }
 import ./numbering { Numbering }
 import ./refusal { Refusal }
-import ./rounds
 import ./runs {
   History, Run, after_op, after_ops, after_rounds, always_finishes, finished_runs_stay, ops_in_turn,
 }
@@ -286,7 +286,7 @@ fn Lowerer.repeat(self, repeat: Repeat, site: Site) -> List<Op> {
     place,
   }
 
-  rounds.check_keeps(lowered, @numbering.names.spellings)
+  loops.check_keeps(lowered, @numbering.names.spellings)
   proof lower_loop(self, inner, lowered, repeat, site)
   [:repeat(lowered)]
 }

@@ -3,10 +3,11 @@
 part plan_proofs, loop_proofs, release_proofs
 
 import ./chains { Chain, Chains, Link, chain_cleanups, is_within }
+import ./checks/loops
 import ./cleanups { Cleanup, cleans, cleans_from, cleanups_of }
 import ./holds {
   Assignment, Flag, Hold, Index, Junction, Release, Resource, Span, Truth, are_distinct, are_spare,
-  has_flag, held_after, is_sound, traced_back,
+  has_flag, held_after, is_sound, needs_index, traced_back,
 }
 import ./lower { Disposal, Fork, Loop, Lowered, Op }
 import ./plan_runs {
@@ -14,7 +15,6 @@ import ./plan_runs {
   after_planned_rounds, an_exit_is_final, is_true, live, planned_outcome,
 }
 import ./pruning { chain_only_tests, cleanups_stay, drops_on, only_drops, only_tests }
-import ./refusal { Reason, Refusal }
 import ./rounds { kept_acquisitions }
 import ./runs {
   History, Round, Run, after_ops, after_rounds, finished_runs_stay, indexes_of, ops_follow_on,
@@ -200,10 +200,6 @@ fn Planner.can_unwind(self, release: Release, others: [Hold]) -> Bool {
     and others.all(it => not it.release.indexes.has(index) or it.release.indexes == release.indexes)
 }
 
-fn Planner.needs_index(self, index: Index, held: [Hold]) -> Bool {
-  @indexes.has(index) or is_in_loop(held, index)
-}
-
 // An arm that always exits never meets the other, so the other simply carries on after it.
 fn Planner.fork(edit self, fork: Fork, edit held: List<Hold>) -> Stretch {
   spec from = (old self).point(old held)
@@ -287,7 +283,7 @@ fn Planner.repeat(edit self, repeat: Loop, edit held: List<Hold>) -> Stretch {
     is_planned([:repeat(repeat)], result.actions, result.exit, from, @point(held))
   }
 
-  @check_index(repeat, held)
+  loops.check_index(repeat, @indexes, held, @procedure.numbering)
   index = repeat.index
   @indexes.push(index)
   outer_keeps = replace(edit @keeps, repeat.keeps)
@@ -315,21 +311,6 @@ fn Planner.repeat(edit self, repeat: Loop, edit held: List<Hold>) -> Stretch {
   _ = @indexes.pop()
   @keeps = outer_keeps
   stretch
-}
-
-// Starting the loop sets its index to 0.
-fn Planner.check_index(self, repeat: Loop, held: [Hold]) {
-  (step, name) = (repeat.place, @procedure.numbering.indexes.spellings[repeat.index])
-  if @needs_index(repeat.index, held) { fail Refusal { step, reason: :index_in_use(name) } }
-  if held.first_where(hold => hold.release.reads.has(repeat.index)) is some(hold) {
-    reason =
-      Reason.release_needs_index(@procedure.numbering.names.spellings[hold.release.resource], name)
-    fail Refusal { step, reason }
-  }
-}
-
-fn is_in_loop(holds: [Hold], index: Index) -> Bool {
-  holds.any(hold => hold.release.indexes.has(index))
 }
 
 // Returns what one path through a round keeps, which every other path has to agree with.
@@ -362,19 +343,7 @@ fn Planner.own_holds(
   if at_end.first_items(at_start.size) != at_start { panic("a round has changed an older hold") }
 
   added = at_end[at_start.size..]
-  for at, hold in kept {
-    if added[at] == hold { continue }
-    (found, name) =
-      (added[at].release.resource, @procedure.numbering.names.spellings[hold.release.resource])
-    reason: Reason = if repeat.keeps.has(found) {
-      :kept_differently(name)
-    } else {
-      :older_than_kept(@procedure.numbering.names.spellings[found], name)
-    }
-
-    fail Refusal { step: repeat.place, reason }
-  }
-
+  loops.check_round_end(repeat, kept, added, @procedure.numbering.names.spellings)
   own = added[kept.size..]
   if not own.all(hold => @can_release(hold.release, repeat, at_start)) {
     panic("a round's end would release what isn't its own")
@@ -385,7 +354,7 @@ fn Planner.own_holds(
 
 // It has to be the round's own, and unwinding it mustn't change an index that's still needed.
 fn Planner.can_release(self, release: Release, repeat: Loop, at_start: [Hold]) -> Bool {
-  if release.counter() is some(index) and @needs_index(index, at_start) { return false }
+  if release.counter() is some(index) and needs_index(index, @indexes, at_start) { return false }
 
   release.indexes.has(repeat.index) and not repeat.keeps.has(release.resource)
 }
