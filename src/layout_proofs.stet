@@ -298,6 +298,27 @@ pub proof fn run_releases(cleanups: [Cleanup], older: [Cleanup], machine: Machin
   }
 }
 
+pub proof fn lay_release(lines: [Line], cleanups: List<Cleanup>, layout: Layout) {
+  require if cleanups.size == 0 {
+    lines == [:idle]
+  } else {
+    lines == as_releases(cleanups.reversed())
+  }
+
+  claim does(lines, none, [:release(cleanups)], none, layout)
+
+  pass_plain(lines)
+  prove every start: Progress {
+    does_from(start, lines, none, [:release(cleanups)], none, layout)
+  } by {
+    one_action(:release(cleanups), start)
+    if start.exit is none {
+      run_releases(cleanups.reversed(), [], machine_at(start, layout))
+      prove [] + cleanups.reversed().reversed() == cleanups
+    }
+  }
+}
+
 // `round` does what the body and then the round's releases do.
 pub spec fn is_laid_out(round: [Line], body: [Line], rounds: Rounds, layout: Layout) -> Bool {
   opaque

@@ -3,7 +3,7 @@
 
 import ./holds { Assignment, Index }
 import ./lines { Line }
-import ./plan_runs { Counts, Progress, after_cleanup, after_cleanups, is_met }
+import ./plan_runs { Counts, Progress, after_cleanup, is_met }
 import ./runs { History, Outcome }
 
 // An arm that isn't taken is skipped, and the number counts the blocks that are open inside it. A
@@ -57,9 +57,8 @@ pub spec fn after_running(line: Line, machine: Machine) -> Machine {
       mode: if is_met(condition, history) { :running } else { :skipping(0) },
     }
     :otherwise => Machine { ..machine, mode: :skipping(0) }
-    :close | :label(_) => machine
+    :close | :label(_) | :idle => machine
     :release(cleanup) => machine.with_cleanup(after_cleanup(cleanup, machine.progress()))
-    :release_early(cleanups) => machine.with_cleanup(after_cleanups(cleanups, machine.progress()))
     :save_result(value) => Machine {
       ..machine,
       history: history.after(:worked_out(value)),

@@ -8,7 +8,7 @@ import ./cleanups { Cleanup }
 import ./holds { Assignment, Index }
 import ./labeled
 import ./layout_proofs {
-  Layout, does, is_before_cleanup, lay_branch, lay_early_exit, lay_in_turn, lay_loop,
+  Layout, does, is_before_cleanup, lay_branch, lay_early_exit, lay_in_turn, lay_loop, lay_release,
 }
 import ./line_runs { Machine, after_line, after_lines, body_outcome, then_line }
 import ./nested
@@ -26,7 +26,9 @@ pub type Line =
   | otherwise
   | close
   | release(Cleanup)
-  | release_early(List<Cleanup>)
+  // A `release` step that no path has anything for. It has no text, but its arm doesn't count as
+  // empty, and so is still written.
+  | idle
   | save_result(Text)
   | return_saved
   | return_now(Text?)
@@ -51,7 +53,11 @@ pub fn in_sequence(actions: [Action], style: Style, chains: Chains, may_share: B
     match action {
       :run(code) => lines.push(:code(code))
       :assign(assignment) => lines.push(:assign(assignment))
-      :release(cleanups) => lines.push(:release_early(cleanups))
+      :release(cleanups) => {
+        releases: List<Line> = if cleanups.is_empty() { [:idle] } else { releasing(cleanups) }
+        proof lay_release(releases, cleanups, layout)
+        lines.append(releases)
+      }
       :branch(condition, then, otherwise) => {
         first = in_sequence(then, style, chains, may_share)
         second = in_sequence(otherwise, style, chains, may_share)
@@ -76,9 +82,8 @@ pub fn in_sequence(actions: [Action], style: Style, chains: Chains, may_share: B
       :start(index) => lines.push(:start(index))
       :repeat(rounds) => {
         body = in_sequence(rounds.actions, style, chains, may_share)
-        releases = rounds.own.reversed().map(cleanup => Line.release(cleanup))
         spec plain = body
-        round = without_empty_arms(body + releases)
+        round = without_empty_arms(body + releasing(rounds.own))
         proof lay_loop(round, plain, rounds, layout)
         lines.push(:repeat(rounds.index, rounds.condition, round))
       }
@@ -88,6 +93,11 @@ pub fn in_sequence(actions: [Action], style: Style, chains: Chains, may_share: B
   }
 
   lines
+}
+
+// The cleanups are listed oldest first, and are run newest first.
+fn releasing(cleanups: [Cleanup]) -> List<Line> {
+  cleanups.reversed().map(cleanup => Line.release(cleanup))
 }
 
 // The value is worked out before the cleanup, since it may read what's about to be released.

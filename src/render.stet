@@ -123,9 +123,7 @@ fn Writer.line(edit self, line: Line, frame: Frame, identifiers: Identifiers) {
     }
     :close => @close()
     :release(cleanup) => @clean_up(cleanup, frame, identifiers)
-    :release_early(cleanups) => {
-      for cleanup in reverse cleanups { @clean_up(cleanup, frame, identifiers) }
-    }
+    :idle => {}
     :save_result(value) => @assign(identifiers.result, value)
     :return_saved => @return_with(frame.result_type.map(_ => identifiers.result))
     :return_now(value) => @return_with(value)

@@ -112,6 +112,14 @@ test "a release if held does nothing where it isn't held" {
   expect verdict([a, give("a"), maybe, use("a")]) == "step 4: {handed_over("a")}"
 }
 
+test "an arm is still written if its only step has nothing to release" {
+  (a, maybe, work) = (acquire("a", "", "put(a)"), release_if_held("a"), call("work()"))
+  expect python([a, release("a"), branch("c", [maybe], [work])])
+    == "    put(a)\n    if c:\n        pass\n    else:\n        work()\n"
+  expect python([a, release("a"), branch("c", [work], [maybe])])
+    == "    put(a)\n    if c:\n        work()\n    else:\n        pass\n"
+}
+
 test "no release can use what has been released, or handed over" {
   start = [get("dev"), acquire("map", "", "unmap(dev);")]
   unmet = "releasing map uses dev, which may have been"
