@@ -50,11 +50,6 @@ pub spec fn Chains.reaches(self, chain: Chain, end: Chain) -> Bool {
   0 <= number < @links.size and @reaches(@links[number].next, end)
 }
 
-pub proof fn chain_stays(links: [Link], longer: [Link], chain: Chain) {
-  require links.is_prefix_of(longer), is_within(chain, links)
-  claim chain_cleanups(longer, chain) == chain_cleanups(links, chain)
-}
-
 pub proof fn first_link(chains: Chains, number: Int) {
   require 0 <= number < chains.links.size
   claim chain_cleanups(chains.links, number)

@@ -108,8 +108,6 @@ pub proof fn pass_plain(lines: [Line]) {
   claim can_be_passed(lines)
 }
 
-pub proof fn lay_nothing(layout: Layout) { claim does([], none, [], none, layout) }
-
 pub proof fn lay_in_turn(
   first: [Line],
   actions: [Action],

@@ -192,8 +192,6 @@ proof fn top_rounds(releases: [Release], index: Index, counts: Counts) {
   }
 }
 
-pub proof fn stand_for_nothing(counts: Counts) { claim stand_for([], counts, []) }
-
 pub proof fn stand_after_acquiring(
   releases: [Release],
   counts: Counts,
