@@ -3,7 +3,7 @@
 import cleanup {
   Failure, Step, Style, acquire, branch, call, fails_if, finish, release, repeat, transfer,
 }
-import ./samples { get, give, keeping, returning_int, handed_over, use, verdict }
+import ./samples { get, give, keeping, python, returning_int, handed_over, use, verdict }
 
 test "the exits in a loop and after it share one unwinding" {
   steps = [keeping(["a[i]", "b[i]"]), finish("i")]
@@ -42,11 +42,8 @@ test "the exits in a loop and after it share one unwinding" {
     """
 }
 
-// Returns the end of the Python for these steps, from the last exit's value on.
-fn last_cleanup(steps: List<Step>) -> Text {
-  code = returning_int(steps + [finish("0")]).emit(cleanup.python, :nested)
-  code.cut_text("result = 0\n").1 else ""
-}
+// Returns what follows the last exit's value.
+fn last_cleanup(steps: List<Step>) -> Text { python(steps).cut_text("result = 0\n").1 else "" }
 
 test "a loop that may not have run is only unwound if something that it kept is held" {
   expect last_cleanup([branch("c", [keeping(["a[i]"])])]).starts_with("""

@@ -2,16 +2,10 @@
 // refused. test/cases.stet runs the owner's examples that are built.
 
 import cleanup { Failure, Step, acquire, branch, call, fails_if, finish, release, repeat, transfer }
-import ./samples { blocked, get, give, returning_int, handed_over, use, verdict }
+import ./samples { blocked, get, give, handed_over, keeping, python, returning_int, use, verdict }
 
 fn released(name: Str) -> Text { "{name} is used after it may have been released" }
 fn release_if_held(name: Str) -> Step { release(name, if_held: true) }
-
-// Returns the Python for these steps, between the header and the last return.
-fn python(steps: List<Step>) -> Text {
-  code = returning_int(steps + [finish("0")]).emit(cleanup.python, :nested)
-  code.trim_prefix("int f(void):\n").trim_suffix("    return 0\n")
-}
 
 test "the exits after a release don't release it again, and need no flag" {
   steps = [
@@ -165,18 +159,21 @@ test "a round's own resource can be released early, and a kept one can't" {
     == "step 1.loop.1: {released("tmp")}"
 }
 
-fn keeping(names: List<Text>) -> Step {
-  repeat("i", "i < n", names.map(name => acquire(name, "", "put({name})")), names)
-}
-
 test "after its loop, releasing a kept name unwinds it, and frees the index" {
   expect python([keeping(["m[i]"]), release("m[i]"), call("start()")]) == """
         i = 0
         while i < n:
+            m[i] = get();
+            if !m[i]:
+                result = -1
+                while i > 0:
+                    i -= 1
+                    put(m[i]);
+                return result
             i += 1
         while i > 0:
             i -= 1
-            put(m[i])
+            put(m[i]);
         start()
 
     """
@@ -191,7 +188,7 @@ test "a kept name is unwound by itself if another path has kept something under 
         if has_p_i:
             while i > 0:
                 i -= 1
-                put(p[i])
+                put(p[i]);
     """)
 
   expect verdict([either, release_if_held("p[i]"), repeat("i", "c", [])])

@@ -1,28 +1,47 @@
-// Procedures that the tests of each style share.
+// The steps, verdicts and procedures that the tests share.
 
-import cleanup { Description, Step, acquire, branch, call, fails_if, finish, repeat, transfer }
-
-pub fn get(name: Str) -> Step {
-  acquire(name, "{name} = get();", "put({name});", fails_if("!{name}", "-1"))
+import cleanup {
+  Description, Failure, Step, acquire, branch, call, fails_if, finish, repeat, transfer,
 }
 
+// If this fails, the procedure returns -1.
+pub fn get(name: Str) -> Step { get_or(name, fails_if("!{name}", "-1")) }
+
+// This can't fail.
+pub fn hold(name: Str) -> Step { get_or(name, none) }
+
+pub fn get_or(name: Str, failure: Failure?) -> Step {
+  acquire(name, "{name} = get();", "put({name});", failure)
+}
+
+pub fn give(name: Str) -> Step { transfer([name], "take({name});") }
+pub fn use(name: Str) -> Step { call("use({name});") }
 pub fn keeping(names: List<Text>) -> Step { repeat("i", "i < n", names.map(get), names) }
+
+// Returns "built" or the refusal, for a procedure that runs these steps and then returns 0.
+pub fn verdict(steps: List<Step>) -> Text { verdict_as_is(steps + [finish("0")], "int") }
+
+// This adds no last step.
+pub fn verdict_as_is(steps: List<Step>, result_type: Text? = none) -> Text {
+  _ = cleanup.build(Description { header: "f()", result_type, steps }) catch e { return "{e}" }
+  "built"
+}
+
+pub fn handed_over(name: Str) -> Text { "{name} is used after it may have been handed over" }
+
+pub fn blocked(name: Str, newer: Str) -> Text {
+  "{name} is released, but a newer {newer} may still be held"
+}
 
 pub fn returning_int(steps: List<Step>) -> cleanup.Procedure {
   cleanup.build(Description { header: "int f(void)", result_type: "int", steps })
 }
 
-pub fn verdict(steps: List<Step>) -> Text {
-  _ = returning_int(steps + [finish("0")]) catch e { return "{e}" }
-  "built"
-}
-
-pub fn give(name: Str) -> Step { transfer([name], "take({name});") }
-pub fn use(name: Str) -> Step { call("use({name});") }
-pub fn handed_over(name: Str) -> Text { "{name} is used after it may have been handed over" }
-
-pub fn blocked(name: Str, newer: Str) -> Text {
-  "{name} is released, but a newer {newer} may still be held"
+// Returns the Python for a procedure that runs these steps and then returns 0. It leaves out the
+// header, and that last return if it has no cleanup.
+pub fn python(steps: List<Step>) -> Text {
+  code = returning_int(steps + [finish("0")]).emit(cleanup.python, :nested)
+  code.trim_prefix("int f(void):\n").trim_suffix("    return 0\n")
 }
 
 pub fn straight() -> cleanup.Procedure {
