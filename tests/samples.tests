@@ -1,7 +1,7 @@
 // The steps, verdicts and procedures that the tests share.
 
 import cleanup {
-  Description, Failure, Step, acquire, branch, call, fails_if, finish, repeat, transfer,
+  Description, Failure, Step, Style, acquire, branch, call, fails_if, finish, repeat, transfer,
 }
 
 // If this fails, the procedure returns -1.
@@ -42,6 +42,12 @@ pub fn returning_int(steps: List<Step>) -> cleanup.Procedure {
 pub fn python(steps: List<Step>) -> Text {
   code = returning_int(steps + [finish("0")]).emit(cleanup.python, :nested)
   code.trim_prefix("int f(void):\n").trim_suffix("    return 0\n")
+}
+
+// Returns the C for just these steps, in each style.
+pub fn code_of(steps: List<Step>) -> Text {
+  description = Description { header: "f()", result_type: "T", steps }
+  cleanup.build(description).emit(cleanup.c, each(Style.all))
 }
 
 pub fn straight() -> cleanup.Procedure {
