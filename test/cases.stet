@@ -1,5 +1,5 @@
-// Runs the owner's examples of loops and early releases through each target's real compiler, with
-// unsigned indexes.
+// Runs handwritten procedures with loops and early releases through each target's real compiler,
+// with unsigned indexes.
 
 import cleanup {
   Description, Step, Style, acquire, branch, call, fails_if, finish, release, repeat, transfer,

@@ -1,5 +1,4 @@
-// The author's text can't read an index that a release has counted down. test/cases.stet runs the
-// owner's examples that are built.
+// The author's text can't read an index that a release has counted down.
 
 import cleanup { Step, acquire, branch, call, fails_if, finish, release, repeat, transfer }
 import ./samples { get, give, keeping, use, verdict }

@@ -1,8 +1,7 @@
-// The added code mustn't change an index that something still needs. test/cases.stet runs the
-// owner's examples that are built.
+// The added code mustn't change an index that something still needs.
 
 import cleanup { Step, acquire, branch, call, finish, release, repeat, transfer }
-import ./samples { blocked, get, give, verdict }
+import ./samples { blocked, get, give, keeping, verdict }
 
 fn over(index: Str, steps: List<Step> = [], keeps: List<Text> = []) -> Step {
   repeat(index, "{index} < n", steps, keeps)
@@ -14,6 +13,16 @@ fn lock() -> Step {
 
 fn needed(name: Str, index: Str) -> Text {
   "releasing {name} needs {index}, which this loop would change"
+}
+
+test "an index can't be used again while what its loop kept may be held" {
+  (first, second) = (keeping(["a[i]"]), keeping(["b[i]"]))
+  in_use = "another loop may still need the index i"
+  expect verdict([each(first, branch("c", [first])), second]) == "step 2: {in_use}"
+  expect verdict([first, branch("c", [give("a[i]")]), repeat("i", "c", [])]) == "step 3: {in_use}"
+  expect verdict([first, give("a[i]"), second]) == "built"
+  expect verdict([branch("c", [first], [second])]) == "built"
+  expect verdict([repeat("j", "c", [first]), second]) == "built"
 }
 
 test "a loop can't start while a held resource's release mentions its index" {

@@ -1,5 +1,4 @@
-// An early release has to keep to the reverse order of acquisition. test/cases.stet runs the
-// owner's examples that are built.
+// An early release has to keep to the reverse order of acquisition.
 
 import cleanup { Step, acquire, branch, call, fails_if, finish, release, repeat, transfer }
 import ./samples { blocked, get, give, keeping, verdict }

@@ -1,7 +1,9 @@
 // When a name can be acquired again, and whether that makes it usable.
 
-import cleanup { Description, Failure, Step, acquire, branch, call, fails_if }
-import ./samples { get_or, give, handed_over, hold, use, verdict, verdict_as_is }
+import cleanup {
+  Description, Failure, Step, acquire, branch, call, fails_if, finish, release, repeat, transfer,
+}
+import ./samples { get, get_or, give, handed_over, hold, use, verdict, verdict_as_is }
 
 test "a resource that may be held can't be acquired over" {
   expect verdict_as_is([branch("c", [hold("a")]), hold("a")])
@@ -111,4 +113,69 @@ test "a failed step only makes its own name new, and doesn't hold it" {
   expect verdict_as_is(start + [use("a")]) == "built"
   expect verdict_as_is(start + [use("fd")]) == "step 6: {handed_over("fd")}"
   expect verdict_as_is(start + [give("a")]) == "step 6: a is handed over, but may not be held"
+}
+
+fn pushing(name: Str) -> Step {
+  repeat("i", "i < n", [acquire(name, "{name} = push(s);", "pop(s);")], [name])
+}
+
+test "a loop that keeps a name doesn't make it usable again, since it may run no rounds" {
+  (parting, how): (Step, Text) = each(
+    (release("node"), "released"),
+    (give("node"), "handed over"),
+    (branch("c", [release("node")], [release("node")]), "released"),
+  )
+
+  step = each(
+    use("node"),
+    give("node"),
+    branch("node->ready", []),
+    release("node").using(["node"]),
+    repeat("j", "more(node)", []),
+  )
+
+  expect verdict([get("node"), parting, pushing("node"), step])
+    == "step 4: node is used after it may have been {how}"
+}
+
+test "one path that parts with the name before the loop is enough, and so is a round's end" {
+  expect verdict([branch("c", [get("node"), give("node")]), pushing("node"), use("node")])
+    == "step 3: {handed_over("node")}"
+  expect verdict([repeat("j", "c", [pushing("node"), use("node")])])
+    == "step 1.loop.2: {handed_over("node")}"
+  expect verdict([pushing("node"), use("node")]) == "built"
+}
+
+test "a later release can't use a kept name that was gone, but one of the same round can" {
+  start: List<Step> = [get("node"), give("node")]
+  link = acquire("link", "", "unlink(node);")
+  expect verdict(start + [pushing("node"), link])
+    == "step 5: releasing link uses node, which may have been handed over"
+  node = acquire("node", "get(&node);", "put(node);")
+  expect verdict(start + [repeat("i", "c", [node, link], ["node", "link"])]) == "built"
+}
+
+test "such a name's rounds can still be handed over or released, but only once" {
+  start = [get("node"), each(release("node"), give("node")), pushing("node")]
+  (parting, how): (Step, Text) = each(
+    (release("node", each(false, true)), "released"),
+    (transfer(["node"], "take(s);"), "handed over"),
+    (transfer([], "take(s);", if_held: ["node"]), "handed over"),
+  )
+
+  expect verdict(start[..] + [parting, get("node"), use("node")]) == "built"
+  expect verdict(start[..] + [branch("c", [finish("1", ["node"])])]) == "built"
+  expect verdict(start[..] + [parting, transfer([], "", if_held: ["node"])])
+    == "step 5: node is used after it may have been {how}"
+}
+
+test "a kept name that mentions its loop's index can be used after the loop" {
+  expect verdict([pushing("m[i]"), release("m[i]"), pushing("m[i]"), use("m[i]")]) == "built"
+  expect verdict([get("m[j]"), release("m[j]"), pushing("m[j]"), use("m[j]")])
+    == "step 4: m[j] is used after it may have been released"
+}
+
+test "a kept name that only mentions another loop's index can't" {
+  steps = [repeat("j", "j < n", []), get("p[j]"), release("p[j]"), pushing("p[j]"), use("p[j]")]
+  expect verdict(steps) == "step 5: p[j] is used after it may have been released"
 }

@@ -1,5 +1,5 @@
 // The code that's emitted for a step that releases early, and the ways of releasing that are
-// refused. test/cases.stet runs the owner's examples that are built.
+// refused.
 
 import cleanup { Failure, Step, acquire, branch, call, fails_if, finish, release, repeat, transfer }
 import ./samples { blocked, get, give, handed_over, keeping, python, returning_int, use, verdict }
