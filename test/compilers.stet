@@ -2,7 +2,7 @@
 // compares what ran with the model. A target whose compiler isn't installed is skipped.
 
 import cleanup { Description, Step, Style, acquire, finish }
-import ../tests/generate { Sample }
+import ../tests/generate { Features, Sample }
 import ../tests/model { Check, Code, Gifts, Held, Move }
 import ../tests/toolchains { Target, entry_point, header, output_of }
 
@@ -152,13 +152,14 @@ fn may_fail(condition: Code, moves: List<Move>) -> Move {
 
 fn code(number: Int) -> Code { Code { number, used: none } }
 
+fn random_samples(features_of: fn(Int) -> Features) -> List<Sample> {
+  List.filled_by(sample_count, seed => generate.grow(seed, 35, features_of(seed), _ => {}))
+}
+
 fn main() {
-  samples = List.filled_by(sample_count, seed => generate.grow(seed, 35, false, _ => {}))
-    + List.filled_by(sample_count, seed => generate.grow(seed, 35, true, _ => {}))
-    + List.filled_by(
-      sample_count,
-      seed => generate.grow(seed, 35, seed % 4 > 0, _ => {}, has_releases: true),
-    )
+  samples = random_samples(_ => Features {})
+    + random_samples(_ => Features { has_loops: true })
+    + random_samples(seed => Features { has_loops: seed % 4 > 0, has_releases: true })
     + [89, 90, 98, 99, 120].flat_map(length => long_samples(length))
   for (target, style) in toolchains.installed() {
     compare(samples, target, style)

@@ -19,26 +19,18 @@ const max_paths = 400.0
 
 pub data Sample { moves: List<Move>, returns_value: Bool }
 
-type Generator {
-  rng: Rng,
-  returns_value: Bool,
-  has_loops: Bool,
-  has_releases: Bool,
-  count: Int = 0,
-}
+// The kinds of step that only some procedures are given.
+pub data Features { has_loops: Bool = false, has_releases: Bool = false }
+
+type Generator { rng: Rng, returns_value: Bool, features: Features, count: Int = 0 }
 
 // Grows a procedure by putting moves in at random places, and keeping those that the model allows.
 // `visit` sees every attempt, including the faulty ones.
-pub fn grow<E>(
-  seed: Int,
-  attempts: Int,
-  has_loops: Bool,
-  visit: fn(Sample) fails E,
-  has_releases: Bool = false,
-) -> Sample fails E {
+pub fn grow<E>(seed: Int, attempts: Int, features: Features, visit: fn(Sample) fails E) -> Sample
+    fails E {
   var rng = random.new(seed)
   returns_value = rng.chance(0.7)
-  var generator = Generator { rng, returns_value, has_loops, has_releases }
+  var generator = Generator { rng, returns_value, features }
   var moves: List<Move> = if returns_value {
     [Move { action: :leave(generator.code(), Gifts {}) }]
   } else {
@@ -48,7 +40,7 @@ pub fn grow<E>(
   for _ in 0..attempts {
     var attempt = copy moves
     generator.insert(edit attempt)
-    if has_loops and paths_through(attempt).total() > max_paths { continue }
+    if features.has_loops and paths_through(attempt).total() > max_paths { continue }
     visit(Sample { moves: attempt, returns_value })
     if not model.judge(attempt).is_faulty { moves = attempt }
   }
@@ -110,8 +102,8 @@ fn Generator.insert(edit self, edit moves: List<Move>) {
 
 // allow(may-not-terminate): each move makes a seventh of another on average, so this soon stops.
 fn Generator.move(edit self) -> Move {
-  if @has_loops and @rng.chance(0.25) { return @loops() }
-  if @has_releases and @rng.chance(0.25) { return @release() }
+  if @features.has_loops and @rng.chance(0.25) { return @loops() }
+  if @features.has_releases and @rng.chance(0.25) { return @release() }
 
   action: Action = match @rng.below(14) {
     0..=2 => return @get(@resource())
@@ -145,7 +137,7 @@ fn Generator.move(edit self) -> Move {
 fn Generator.loops(edit self) -> Move {
   if @rng.chance(0.7) { return @repeat(@rng.below(indexes.size)) }
   index = @rng.below(indexes.size)
-  if @has_releases and @rng.chance(0.4) { return @release_one_arm(index) }
+  if @features.has_releases and @rng.chance(0.4) { return @release_one_arm(index) }
   @marked(:choose(@code(), [@repeat(index)], if @rng.chance(0.7) { [@repeat(index)] } else { [] }))
 }
 
@@ -183,7 +175,7 @@ fn Generator.repeat(edit self, index: Int) -> Move {
   }
 
   if index + 1 < indexes.size and @rng.chance(0.25) { moves.push(@repeat(index + 1)) }
-  if @has_releases and @rng.chance(0.1) { moves.push(@release()) }
+  if @features.has_releases and @rng.chance(0.1) { moves.push(@release()) }
   if @rng.chance(0.05) { keeps.push(@resource()) }
   @marked(:repeat(Loop { index, owner: owner_of(index), condition: @code(), moves, keeps }))
 }
@@ -238,7 +230,7 @@ fn Generator.code(edit self) -> Code {
 }
 
 fn Generator.index_read(edit self) -> Int? {
-  if @has_loops and @rng.chance(0.15) { @rng.below(model.embedded_index) } else { none }
+  if @features.has_loops and @rng.chance(0.15) { @rng.below(model.embedded_index) } else { none }
 }
 
 // Half of these list one resource, and the rest list several. Now and then one is listed twice.

@@ -1,7 +1,7 @@
 // Compares the package with the model, on every path of random procedures.
 
 import cleanup { Style, Syntax }
-import ./generate { Sample }
+import ./generate { Features, Sample }
 import ./model { Action, Move }
 
 // Runs the C that's emitted for a sample, a line at a time.
@@ -115,17 +115,17 @@ test "a procedure is refused just when a path is faulty, and otherwise each path
   seed: Int,
 ) {
   set_time_limit(120s)
-  _ = generate.grow(seed, 28, false, compare)
+  _ = generate.grow(seed, 28, Features {}, compare)
 }
 
 test "so is a procedure with loops, on each path of up to two rounds" (seed: Int) {
   set_time_limit(120s)
-  _ = generate.grow(seed, 28, true, compare)
+  _ = generate.grow(seed, 28, Features { has_loops: true }, compare)
 }
 
 test "so is a procedure that releases early, with loops or without" (seed: Int, has_loops: Bool) {
   set_time_limit(120s)
-  _ = generate.grow(seed, 28, has_loops, compare, has_releases: true)
+  _ = generate.grow(seed, 28, Features { has_loops, has_releases: true }, compare)
 }
 
 // Names the rarer kinds of move that are among these.
@@ -166,7 +166,7 @@ fn kinds(moves: [Move]) -> List<Text> {
 test "the random procedures that are accepted have each hard case" {
   var seen = Set<Text>()
   for seed in 0..500 {
-    sample = generate.grow(seed, 28, false, _ => {})
+    sample = generate.grow(seed, 28, Features {}, _ => {})
     seen.extend(kinds(sample.moves))
     code = cleanup.build(generate.describe(sample, "f()", "int")).emit(cleanup.c, :labeled)
     if code.contains(" = has_") { seen.add("copied flag") }
@@ -192,7 +192,7 @@ test "the random procedures with loops have each hard case, and each refusal" {
   set_time_limit(120s)
   var seen = Set<Text>()
   for seed in 0..200 {
-    _ = generate.grow(seed, 28, true, sample => {
+    _ = generate.grow(seed, 28, Features { has_loops: true }, sample => {
       procedure = cleanup.build(generate.describe(sample, "f()", "int")) catch e {
         seen.add("{e.reason}".cut('(').0)
         return
@@ -241,14 +241,14 @@ test "the random procedures that release early have each hard case, and each ref
   set_time_limit(120s)
   var seen = Set<Text>()
   for seed in 0..200 {
-    _ = generate.grow(seed, 28, true, sample => {
+    _ = generate.grow(seed, 28, Features { has_loops: true, has_releases: true }, sample => {
       _ = cleanup.build(generate.describe(sample, "f()", "int")) catch e {
         seen.add("{e.reason}".cut('(').0)
         return
       }
 
       if model.actions_in(sample.moves).any(unwinds_one_arm) { seen.add("one arm unwound") }
-    }, has_releases: true)
+    })
   }
 
   expect [
