@@ -309,10 +309,8 @@ pub proof fn lay_release(lines: [Line], cleanups: List<Cleanup>, layout: Layout)
   prove every start: Progress {
     does_from(start, lines, none, [:release(cleanups)], none, layout)
   } by {
-    one_action(:release(cleanups), start)
     if start.exit is none {
       run_releases(cleanups.reversed(), [], machine_at(start, layout))
-      prove [] + cleanups.reversed().reversed() == cleanups
     }
   }
 }

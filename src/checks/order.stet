@@ -66,6 +66,8 @@ fn State.follow(edit self, ops: [Op], names: [Text]) {
       :run(_) | :use(_, _) | :read_index(_, _) | :assign_kept(_, _) | :overwrite(_) | :exit(_) => {}
       :acquire(acquisition) => {
         @acquire([acquisition.release.resource])
+
+        // The new resource is on top of every stack that the state allows for.
         proof track_acquisition(acquisition, before, self)
       }
       :hand_over(handover) => {

@@ -350,8 +350,10 @@ fn State.end_loop(
   @depth -= 1
   @kept = outer_kept
   for at, resource in keeps {
-    // The names so far are held, and are only usable if they were before or are indexed.
+    // The other names are as they were.
     invariant only_changes(keeps[..at], old self, self)
+
+    // The names so far are held, and are only usable if they were before or are indexed.
     invariant every done in keeps[..at] { is_kept(done, indexed, old self, self) }
 
     status = @statuses[resource]
