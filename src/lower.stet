@@ -265,15 +265,14 @@ fn Lowerer.repeat(self, repeat: Repeat, site: Site) -> List<Op> {
   index_uses = @used_by(repeat.index, site)
   uses = site.used + index_uses + @used_by(repeat.condition, site)
   keeps = repeat.keeps.map(name => @resource(name, place))
+  prove keeps == resources_named(repeat.keeps, @numbering)  // An importer's proof needs this.
   index_reads = @numbering.indexes.mentioned_in(repeat.index)
   reads = index_reads + @numbering.indexes.mentioned_in(repeat.condition)
   keeping = Keeping { resources: keeps, uses: index_uses, reads: index_reads }
   inner = Lowerer { ..self, keeping }
   body = inner.block(repeat.steps, "{place}.loop.")
   indexed = keeps.filter(resource => @numbering.is_indexed(resource, index))
-  unindexed = repeat.keeps
-    .filter(name => not @numbering.indexes.mentioned_in(name).has(index))
-    .map(name => @resource(name, place))
+  unindexed = @unindexed(repeat.keeps, index)
   lowered = Loop {
     index,
     condition: repeat.condition,
@@ -289,6 +288,12 @@ fn Lowerer.repeat(self, repeat: Repeat, site: Site) -> List<Op> {
   loops.check_keeps(lowered, @numbering.names.spellings)
   proof lower_loop(self, inner, lowered, repeat, site)
   [:repeat(lowered)]
+}
+
+fn Lowerer.unindexed(self, keeps: [Text], index: Index) -> List<Resource> {
+  keeps
+    .filter(name => not @numbering.indexes.mentioned_in(name).has(index))
+    .map(name => @numbering.names.find(name) else panic("an unknown name has been refused"))
 }
 
 fn Lowerer.finish(self, finish: Finish, site: Site) -> List<Op> {
