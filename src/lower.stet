@@ -28,7 +28,7 @@ pub type Op =
   | run(Text)
   | use(Resource, Place)
   | read_index(Index, Place)
-  // The step assigns to a name that its loop keeps, and that its release mentions.
+  // The step assigns to a name that its loop keeps with no index, and that its release mentions.
   | assign_kept(Resource, Place)
   | acquire(Acquisition)
   // An acquisition failed, but the name no longer has the value that was handed over.
@@ -49,11 +49,7 @@ pub data Disposal { resource: Resource, is_optional: Bool, place: Place }
 pub data Fork { condition: Text, then: List<Op>, otherwise: List<Op> }
 
 // `uses` and `reads` have the resources and the indexes that are needed each time that the
-// condition is asked.
-//
-// `indexed` has the kept resources whose names mention the index, as they were first acquired.
-// `unindexed` has those that don't, as the loop lists them. That's the rest, unless spacing changes
-// what a name mentions: `s. i` is the same name as `s.i`, but only the first mentions `i`.
+// condition is asked. `indexed` has the kept resources whose names mention the index.
 pub data Loop {
   index: Index,
   condition: Text,
@@ -62,7 +58,6 @@ pub data Loop {
   body: List<Op>,
   keeps: List<Resource>,
   indexed: List<Resource>,
-  unindexed: List<Resource>,
   place: Place,
 }
 
@@ -80,7 +75,13 @@ pub data Keeping {
   reads: List<Index> = [],
 }
 
-type Lowerer { numbering: read Numbering, returns_value: Bool, keeping: Keeping = Keeping {} }
+// `unindexed` has what the innermost loop keeps under names that don't mention its index.
+type Lowerer {
+  numbering: read Numbering,
+  returns_value: Bool,
+  keeping: Keeping = Keeping {},
+  unindexed: Set<Resource> = Set(),
+}
 
 // The step that's being lowered.
 data Site { place: Place, ignored: List<Resource>, used: List<Resource> }
@@ -187,7 +188,7 @@ fn Lowerer.acquire(self, acquire: Acquire, step_site: Site) -> List<Op> {
 // Unlike `filling`, this counts an assignment in either text, whatever else the step does with the
 // name, since the last round's value is lost all the same.
 fn Lowerer.assigns_kept(self, acquire: Acquire, resource: Resource) -> Bool {
-  if not @keeping.resources.has(resource) { return false }
+  if not @unindexed.has(resource) { return false }
 
   names = @numbering.names
   texts = [acquire.code, acquire.failure?.condition else ""]
@@ -269,31 +270,23 @@ fn Lowerer.repeat(self, repeat: Repeat, site: Site) -> List<Op> {
   index_reads = @numbering.indexes.mentioned_in(repeat.index)
   reads = index_reads + @numbering.indexes.mentioned_in(repeat.condition)
   keeping = Keeping { resources: keeps, uses: index_uses, reads: index_reads }
-  inner = Lowerer { ..self, keeping }
+  inner = Lowerer { ..self, keeping, unindexed: @unindexed_of(repeat.keeps, index) }
   body = inner.block(repeat.steps, "{place}.loop.")
   indexed = keeps.filter(resource => @numbering.is_indexed(resource, index))
-  unindexed = @unindexed(repeat.keeps, index)
-  lowered = Loop {
-    index,
-    condition: repeat.condition,
-    uses,
-    reads,
-    body,
-    keeps,
-    indexed,
-    unindexed,
-    place,
-  }
-
+  lowered = Loop { index, condition: repeat.condition, uses, reads, body, keeps, indexed, place }
   loops.check_keeps(lowered, @numbering.names.spellings)
   proof lower_loop(self, inner, lowered, repeat, site)
   [:repeat(lowered)]
 }
 
-fn Lowerer.unindexed(self, keeps: [Text], index: Index) -> List<Resource> {
-  keeps
-    .filter(name => not @numbering.indexes.mentioned_in(name).has(index))
-    .map(name => @numbering.names.find(name) else panic("an unknown name has been refused"))
+// This goes by the names as the loop lists them, and `Loop.indexed` by how they were first
+// acquired. Those can differ, since `s. i` is the same name as `s.i`, but only the first mentions
+// `i`.
+fn Lowerer.unindexed_of(self, keeps: [Text], index: Index) -> Set<Resource> {
+  listed = keeps.filter(name => not @numbering.indexes.mentioned_in(name).has(index))
+  Set.of(
+    listed.map(name => @numbering.names.find(name) else panic("an unknown name has been refused"))
+  )
 }
 
 fn Lowerer.finish(self, finish: Finish, site: Site) -> List<Op> {
